@@ -1,0 +1,30 @@
+// A lesson is a video in segments, each of which plays for one interval and comes in several sizes.
+import json { Json }
+
+pub const max_segments = 100_000
+pub const max_versions = 16
+pub const max_version_size = 64 << 20
+
+pub type Score = Int where 0 <= it <= 1_000_000  // Higher is better.
+pub type VersionSize = Int where 1 <= it <= max_version_size
+pub type Checksum = Text where it.size == 64 and it.bytes.all(c => c is '0'..='9' | 'a'..='f')
+
+pub data Version is Json { file: Text, bytes: VersionSize, score: Score, sha256: Checksum }
+
+// The first version is the basic one, and each later one is larger and better.
+pub data Segment { versions: List<Version> } where 1 <= versions.size <= max_versions
+
+pub data Lesson { name: Text, segments: List<Segment> } where 1 <= segments.size <= max_segments
+
+// Orders the supplied versions by size, and leaves out any that costs more and looks no better.
+pub fn Segment.new(supplied: [Version]) -> Segment {
+  require 1 <= supplied.size <= max_versions
+
+  by_size = supplied.sorted_by(version => (version.bytes, -version.score))
+  var versions: List<Version> = [by_size[0]]
+  for version in by_size[1..] {
+    if version.score > versions[versions.size - 1].score { versions.push(version) }
+  }
+
+  Segment { versions }
+}

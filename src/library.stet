@@ -1,0 +1,75 @@
+// The lessons on disk. Each is a folder with a manifest, lesson.json, and the files that it names.
+import codec
+import io
+import json { Json }
+import sha256
+import ./lesson { Lesson, Segment, Version, max_segments, max_versions }
+
+const max_manifest_size = 256 << 20
+
+pub type Library { folder: Path, lessons: Map<Text, Frozen<Lesson>> }
+
+type Supplied = List<Version> where 1 <= it.size <= max_versions
+
+data Manifest is Json { segment_ms: Int, segments: List<Supplied> }
+  where 1 <= segments.size <= max_segments
+
+type Flaw = bad_name | other_length(segment_ms: Int) | outside(file: Text) | damaged(file: Text)
+
+Flaw is Shown {
+  fn text(self) -> LogLine {
+    match self {
+      :bad_name => "its name has a space or a control character"
+      :other_length(segment_ms) => "its segments last {segment_ms} ms, which isn't the interval"
+      :outside(file) => "{file} isn't inside its folder"
+      :damaged(file) => "{file} doesn't have the size and checksum in the manifest"
+    }
+  }
+}
+
+// Reads and checks every lesson. One that's broken is logged and left out, so that it doesn't keep
+// the other classes from starting.
+pub fn load(folder: Path, interval: Duration) -> Library {
+  var library = Library { folder, lessons: Map() }
+  for name in io.list_names(folder) {
+    lesson = library.load_lesson(name, interval) catch e {
+      Log.line("left out the lesson {name}: {e}")
+      continue
+    }
+
+    library.lessons[name] = Frozen.of(lesson)
+  }
+
+  library
+}
+
+fn Library.load_lesson(self, name: Str, interval: Duration) -> Lesson {
+  if name.bytes.any(byte => byte <= ' ') { fail Flaw.bad_name }
+  manifest = json.decode<Manifest>(io.read("{@folder}/{name}/lesson.json", max_manifest_size))
+  if Duration.from_ms(manifest.segment_ms) != interval {
+    fail Flaw.other_length(manifest.segment_ms)
+  }
+
+  segments = manifest.segments.map(supplied => Segment(supplied))
+  for segment in segments {
+    for version in segment.versions { _ = @read_checked(name, version) }
+  }
+
+  Lesson { name, segments }
+}
+
+pub fn Library.is_empty(self) -> Bool { @lessons.is_empty() }
+
+pub fn Library.find(self, name: Str) -> Frozen<Lesson>? { @lessons.get(name) }
+
+// Returns a version's bytes. The file may have changed since it was loaded, so it's checked again.
+pub fn Library.read_checked(self, lesson_name: Str, version: Version) -> List<u8> {
+  folder: Path = "{@folder}/{lesson_name}"
+  path = folder.inside(version.file) else fail Flaw.outside(version.file)
+  contents = io.read(path, version.bytes)
+  if contents.size != version.bytes or codec.hex(sha256.sha256(contents)) != version.sha256 {
+    fail Flaw.damaged(version.file)
+  }
+
+  contents
+}

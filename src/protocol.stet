@@ -1,0 +1,42 @@
+// What rooms and the server say to each other. README.md describes it for a client's author.
+import ./lesson { Lesson }
+
+// Every line that the server sends is padded to this size, so a plan knows its exact cost.
+pub const line_size = 128
+
+pub const max_request_size = 512
+
+pub data Request { lesson_name: Text, first_segment: Size }
+
+pub type Refusal = bad_request | no_such_lesson | no_such_segment | busy
+
+// Some bytes of one version of a segment.
+pub data Piece { segment: Size, version: Size, offset: Size, length: Size }
+
+pub fn parse_request(line: [u8]) -> Request? {
+  match (try line.utf8()).words().list() {
+    ["PLAY", lesson_name] => Request { lesson_name, first_segment: 0 }
+    ["PLAY", lesson_name, first] => {
+      Request { lesson_name, first_segment: try Size.of(try first.parse_digits(10)) }
+    }
+    else => none
+  }
+}
+
+// The line that comes before a piece's bytes.
+pub fn piece_line(lesson: Lesson, piece: Piece) -> Text {
+  version = lesson.segments[piece.segment].versions[piece.version]
+  place = "{piece.segment} {lesson.segments.size} {piece.version}"
+  padded("DUE {place} {version.score} {piece.offset} {piece.length} {version.sha256}")
+}
+
+pub fn refusal_line(refusal: Refusal) -> Text { padded("REFUSED {refusal.name}") }
+
+// Takes the place of a piece whose file can't be read, or fails its check.
+pub fn damaged_line(piece: Piece) -> Text { padded("DAMAGED {piece.segment}") }
+
+fn padded(text: Str) -> Text {
+  require text.size < line_size
+
+  text + " ".repeat(line_size - 1 - text.size) + "\n"
+}

@@ -1,0 +1,24 @@
+import ./lesson { Segment, Version, max_segments, max_version_size, max_versions }
+
+expect parse_request("PLAY vowels") == Request { lesson_name: "vowels", first_segment: 0 }
+expect parse_request("PLAY vowels 12") == Request { lesson_name: "vowels", first_segment: 12 }
+
+test "anything else isn't a request" {
+  line = each("", "PLAY", "play a", "PLAY a -1", "PLAY a 1 2", "PLAY a 99999999999999999999")
+  expect parse_request(line) is none
+}
+
+test "the longest line fits" {
+  size = max_version_size
+  version = Version { file: "", bytes: size, score: 1_000_000, sha256: "f".repeat(64) }
+  var segments = List.filled(max_segments - 1, Segment { versions: [version] })
+  segments.push(Segment { versions: List.filled(max_versions, version) })
+  piece = Piece {
+    segment: max_segments - 1,
+    version: max_versions - 1,
+    offset: size / 2,
+    length: size / 2,
+  }
+
+  expect piece_line(Lesson { name: "", segments }, piece).size == line_size
+}

@@ -1,0 +1,30 @@
+// Made-up lessons for the tests. A scene is a segment's versions, each as a size and a score.
+import codec
+import json
+import sha256
+import ./lesson { Score, Version, VersionSize }
+
+pub type Scene = List<(VersionSize, Score)>
+
+pub const slide: Scene = [(100, 90), (200, 95)]
+pub const mouth: Scene = [(300, 30), (1000, 60), (2000, 80)]
+
+// Each size has its own file, in which a byte depends on its position.
+pub fn contents(size: VersionSize) -> List<u8> { List.filled_by(size, i => u8((size + i) % 251)) }
+
+fn version(bytes: VersionSize, score: Score) -> Version {
+  Version { file: "{bytes}.bin", bytes, score, sha256: codec.hex(sha256.sha256(contents(bytes))) }
+}
+
+// The files of a lesson whose segments last two seconds.
+pub fn files(name: Str, scenes: [Scene]) -> List<(Text, List<u8>)> {
+  var by_path = Map<Text, List<u8>>()
+  segments = scenes.map(scene => scene.map(((bytes, score)) => version(bytes, score)))
+  for each in segments.flat_map(versions => versions) {
+    by_path["lessons/{name}/{each.file}"] = contents(each.bytes)
+  }
+
+  manifest = json.object().put("segment_ms", 2000).put("segments", segments).finish()
+  by_path["lessons/{name}/lesson.json"] = manifest.into_bytes()
+  by_path.map((path, bytes) => (path, bytes))
+}
