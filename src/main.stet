@@ -1,4 +1,4 @@
-// classrooms --listen HOST:PORT --lessons DIR [--interval 2s]
+// classrooms --listen HOST:PORT --lessons DIR --budget BYTES [--interval 2s]
 //
 // Paces several lesson videos through one fixed link. README.md describes the protocol.
 
@@ -8,17 +8,20 @@ import tasks
 import server/config
 import server/listener
 import ./library
+import ./link { Budget, Link }
+import ./pace { Line }
 import ./talk
 
 data Options is cli.Cli {
   listen: net.Address,      // where rooms connect
   lessons: cli.File,        // the folder that holds the lessons
+  budget: Budget,           // the bytes that the link may carry in one interval
   interval: Duration = 2s,  // how long a segment plays
 }
 
 // The exit code is 2 for a bad option, and 1 for any other failure.
 fn main() {
-  Options { listen: address, lessons: folder, interval } = cli.read<Options>("classrooms")
+  Options { listen: address, lessons: folder, budget, interval } = cli.read<Options>("classrooms")
   if interval < 1ms {
     fail cli.invalid("classrooms", "--interval has to be at least 1ms")
   }
@@ -26,13 +29,16 @@ fn main() {
   lessons = library.load(folder.path(), interval)
   if lessons.is_empty() { fail config.exit_error(1, "there is no lesson to play") }
 
-  has_listened = listener.serve(
-    address.host,
-    address.port,
-    talk.options,
-    port => Console.line("listening on {address.line_with_port(port)}"),
-    connection => talk.handle_connection(edit connection, lessons),
-    talk.send_goodbye,
-  )
-  if not has_listened { tasks.quit(1) }
+  with Line = Link(budget) {
+    has_listened = listener.serve(
+      address.host,
+      address.port,
+      talk.options,
+      port => Console.line("listening on {address.line_with_port(port)}"),
+      connection => talk.handle_connection(edit connection, lessons),
+      talk.send_goodbye,
+      background: () => pace.keep_time(interval),
+    )
+    if not has_listened { tasks.quit(1) }
+  }
 }

@@ -1,5 +1,6 @@
 // These tests run the real main on a simulated network, disk and clock.
-import server/scenarios { checkpoint, run_command, write_bytes, write_file }
+import tasks
+import server/scenarios { close, run_command, write_bytes, write_file }
 import ./samples { mouth, slide }
 
 with scenarios
@@ -9,7 +10,7 @@ fn with_server(scenario: fn()) {
     samples.files("slides", [slide, slide, slide]) + samples.files("vowels", [mouth, mouth, mouth])
   scenarios.run(
     main,
-    settings: ["--listen", "127.0.0.1:8090", "--lessons", "lessons"],
+    settings: ["--listen", "127.0.0.1:8090", "--lessons", "lessons", "--budget", "2048"],
     files: files.map(file => (file.0[..], file.1[..])),
     scenario,
   )
@@ -25,6 +26,34 @@ test "a class gets its segments, from the one that it asks for" {
     reply = write_bytes("a", "PLAY slides 2\n", 3s)
     expect reply.bytes().starts_with("DUE 2 3 0 90 0 100 ")
     expect reply.bytes()[128..] == samples.contents(100)
+  })
+}
+
+test "segments come one interval apart" {
+  with_server(() => {
+    expect ask("a", "PLAY slides").starts_with("DUE 0 3 ")
+    expect write_bytes("a", "", 1500ms).bytes().is_empty()
+    expect write_bytes("a", "", 1s).bytes().starts_with("DUE 1 3 ")
+  })
+}
+
+test "of the classes that ask at once, only those that fit are admitted" {
+  with_server(() => {
+    replies = simulate(only: [], () => tasks.map_index(4, i => ask("room-{i}", "PLAY vowels")))
+    expect replies.count(reply => reply.starts_with("DUE 0 ")) == 2
+    expect replies.count(reply => reply == "REFUSED link_full") == 2
+  })
+}
+
+test "refusals beyond an interval's allowance wait for the next" {
+  with_server(() => {
+    replies = tasks.map_index(10, i => write_bytes("room-{i}", "PLAY grammar\n", 1s).bytes())
+    expect replies.count(reply => not reply.is_empty()) == 8
+    for i, reply in replies {
+      if reply.is_empty() {
+        expect write_bytes("room-{i}", "", 2s).bytes().starts_with("REFUSED")
+      }
+    }
   })
 }
 
@@ -58,7 +87,7 @@ test "a broken lesson is left out, and the server doesn't start with none" {
       ("[[", "[[],[", "segments[0]"),
     )
     write_file("lessons/slides/lesson.json", manifest.replace(good, bad))
-    result = run_command("--listen 127.0.0.1:8090 --lessons lessons")
+    result = run_command("--listen 127.0.0.1:8090 --lessons lessons --budget 2048")
     expect result.exit_code == 1
     expect result.stderr.contains(reason) and result.stderr.contains("no lesson to play")
   })

@@ -8,7 +8,7 @@ pub const max_request_size = 512
 
 pub data Request { lesson_name: Text, first_segment: Size }
 
-pub type Refusal = bad_request | no_such_lesson | no_such_segment | busy
+pub type Refusal = bad_request | no_such_lesson | no_such_segment | link_full | busy
 
 // Some bytes of one version of a segment.
 pub data Piece { segment: Size, version: Size, offset: Size, length: Size }

@@ -2,7 +2,7 @@
 import codec
 import json
 import sha256
-import ./lesson { Score, Version, VersionSize }
+import ./lesson { Lesson, Score, Segment, Version, VersionSize }
 
 pub type Scene = List<(VersionSize, Score)>
 
@@ -14,6 +14,14 @@ pub fn contents(size: VersionSize) -> List<u8> { List.filled_by(size, i => u8((s
 
 fn version(bytes: VersionSize, score: Score) -> Version {
   Version { file: "{bytes}.bin", bytes, score, sha256: codec.hex(sha256.sha256(contents(bytes))) }
+}
+
+pub fn lesson(scenes: [Scene]) -> Frozen<Lesson> {
+  segments = scenes.map(scene => Segment(scene.map(((bytes, score)) => {
+    Version { file: "", bytes, score, sha256: "0".repeat(64) }
+  })))
+
+  Frozen.of(Lesson { name: "sample", segments })
 }
 
 // The files of a lesson whose segments last two seconds.

@@ -1,0 +1,65 @@
+// The link that all rooms share. It admits classes, and divides each interval's budget among them.
+// Nothing here waits or uses a port.
+import ./lesson { Lesson }
+import ./protocol { Piece, line_size }
+import ./room { Room, RoomId }
+
+pub const max_rooms = 256
+
+// Refusals cross the link too, so a small part of each budget is kept for them.
+pub const refusals_per_interval = 8
+
+pub type Budget = Int where 2048 <= it <= 1 << 40
+
+pub type Link {
+  pub readonly budget: Budget,
+  pub readonly rooms: List<Room> = [],  // In the order that they were admitted.
+  refusals: Size = 0,                   // How many have been sent in this interval.
+  next_id: Int = 0,
+}
+
+pub fn Link.new(budget: Budget) -> Link { Link { budget } }
+
+// The part of the budget that's for lessons.
+pub fn Link.capacity(self) -> Size { @budget - refusals_per_interval * line_size }
+
+// ## Classes
+
+// Admits a class, which starts in the next interval, or returns none if there's no space for it.
+pub fn Link.admit(edit self, lesson: Frozen<Lesson>, first_segment: Size) -> RoomId? {
+  if @rooms.size >= max_rooms { return none }
+  newcomer = Room(RoomId(@next_id), lesson, first_segment)
+  for ahead in 0..newcomer.segments_left() {
+    promised = @rooms.sum(room => room.basic_cost(ahead))
+    if promised + newcomer.basic_cost(ahead) > @capacity() { return none }
+  }
+
+  id = newcomer.id
+  @next_id += 1
+  @rooms.push(newcomer)
+  id
+}
+
+pub fn Link.leave(edit self, id: RoomId) {
+  if @position(id) is some(at) { _ = @rooms.remove(at) }
+}
+
+fn Link.position(self, id: RoomId) -> Size? { @rooms.find_where(room => room.id == id) }
+
+pub fn Link.take_piece(edit self, id: RoomId) -> Piece? { @rooms[try @position(id)].take_piece() }
+
+// Charges one refusal to this interval, or returns false if it has to wait for another.
+pub fn Link.charge_refusal(edit self) -> Bool {
+  if @refusals >= refusals_per_interval { return false }
+  @refusals += 1
+  true
+}
+
+// ## Intervals
+
+pub fn Link.begin_interval(edit self) {
+  @refusals = 0
+  for edit room in @rooms {
+    if room.segments_left() > 0 { room.grant_due() }
+  }
+}
