@@ -6,6 +6,9 @@ import ./room { Room, RoomId }
 
 pub const max_rooms = 256
 
+// A room is cut off when this many intervals in a row end before its due segment has arrived.
+const max_times_late = 4
+
 // Refusals cross the link too, so a small part of each budget is kept for them.
 pub const refusals_per_interval = 8
 
@@ -46,6 +49,16 @@ pub fn Link.leave(edit self, id: RoomId) {
 
 fn Link.position(self, id: RoomId) -> Size? { @rooms.find_where(room => room.id == id) }
 
+pub fn Link.is_playing(self, id: RoomId) -> Bool { @position(id) is not none }
+
+pub fn Link.is_complete(self, id: RoomId) -> Bool {
+  @position(id) is some(at) and @rooms[at].is_complete()
+}
+
+pub fn Link.confirm(edit self, id: RoomId, bytes: Size) -> Bool {
+  @rooms[@position(id) else return false].confirm(bytes)
+}
+
 pub fn Link.take_piece(edit self, id: RoomId) -> Piece? { @rooms[try @position(id)].take_piece() }
 
 // Charges one refusal to this interval, or returns false if it has to wait for another.
@@ -59,7 +72,21 @@ pub fn Link.charge_refusal(edit self) -> Bool {
 
 pub fn Link.begin_interval(edit self) {
   @refusals = 0
+  @cut_off_laggards()
   for edit room in @rooms {
     if room.segments_left() > 0 { room.grant_due() }
+  }
+}
+
+// Bytes that are still on their way may arrive in the new interval, so they count against its
+// budget too. If that leaves too little for the basic versions, the rooms that are furthest behind
+// have to go.
+fn Link.cut_off_laggards(edit self) {
+  for edit room in @rooms { room.end_interval() }
+
+  @rooms.retain(room => room.times_late < max_times_late)
+  while @rooms.sum(room => room.unconfirmed + room.basic_cost(0)) > @capacity() {
+    furthest = @rooms.find_max_by(room => room.unconfirmed) else panic("an empty link has space")
+    _ = @rooms.remove(furthest)
   }
 }

@@ -7,6 +7,16 @@ fn Link.start(edit self, scenes: [Scene]) -> RoomId {
   @admit(lesson(scenes), 0) else panic("the class was refused")
 }
 
+fn Link.confirm_all(edit self, id: RoomId) -> List<Piece> {
+  var pieces = List<Piece>()
+  while @take_piece(id) is some(piece) {
+    expect @confirm(id, 128 + piece.length)
+    pieces.push(piece)
+  }
+
+  pieces
+}
+
 // A scene whose only version takes this many bytes with its line.
 fn costing(bytes: Int) -> Scene { [(bytes - 128, 50)] }
 
@@ -40,4 +50,40 @@ test "there's a limit on rooms, however wide the link is" {
   for _ in 0..256 { _ = link.start([slide]) }
 
   expect link.admit(lesson([slide]), 0) is none
+}
+
+test "a room can confirm only what has been taken to be sent" {
+  var link = link_with(2000)
+  id = link.start([costing(500)])
+  link.begin_interval()
+  expect not link.confirm(id, 1)
+  _ = link.take_piece(id)
+  expect link.confirm(id, 499) and not link.is_complete(id)
+  expect not link.confirm(id, 2)
+  expect link.confirm(id, 1) and link.is_complete(id)
+}
+
+test "a room is cut off the fourth time in a row that it's late, and catching up forgives it" {
+  var link = link_with(9000)
+  id = link.start(List.filled(20, slide))
+  for _ in 0..4 { link.begin_interval() }
+
+  expect link.confirm_all(id).size == 4
+  for _ in 0..4 { link.begin_interval() }
+
+  expect link.is_playing(id)
+  link.begin_interval()
+  expect not link.is_playing(id)
+}
+
+test "late bytes count against the next budget, and only the room furthest behind pays for that" {
+  var link = link_with(2000)
+  slow = link.start([costing(300), costing(300)])
+  stuck = link.start([costing(700), costing(700)])
+  prompt = link.start([costing(500), costing(500)])
+  link.begin_interval()
+  _ = link.confirm_all(prompt)
+  link.begin_interval()
+  expect link.rooms.map(room => room.id) == [slow, prompt]
+  expect link.take_piece(stuck) is none
 }

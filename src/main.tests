@@ -1,6 +1,8 @@
 // These tests run the real main on a simulated network, disk and clock.
 import tasks
-import server/scenarios { close, run_command, write_bytes, write_file }
+import server/scenarios {
+  checkpoint, close, run_command, send_sigterm, write_bytes, write_bytes_until, write_file,
+}
 import ./samples { mouth, slide }
 
 with scenarios
@@ -26,6 +28,39 @@ test "a class gets its segments, from the one that it asks for" {
     reply = write_bytes("a", "PLAY slides 2\n", 3s)
     expect reply.bytes().starts_with("DUE 2 3 0 90 0 100 ")
     expect reply.bytes()[128..] == samples.contents(100)
+  })
+}
+
+test "a class ends once it has confirmed its last byte" {
+  with_server(() => {
+    expect ask("a", "PLAY slides 2").starts_with("DUE 2 3 ")
+    expect not write_bytes("a", "GOT 200\n", 1s).is_closed()
+    expect write_bytes("a", "GOT 28\n", 1s).is_closed()
+  })
+}
+
+test "a class that hangs up, lies or goes silent gives its share back" {
+  with_server(() => {
+    _ = tasks.map(["a", "b"], name => ask(name, "PLAY vowels"))
+    expect ask("c", "PLAY vowels") == "REFUSED link_full"
+    match each(0..4) {
+      0 => close("a")
+      1 => expect write_bytes("a", "GOT 429\n", 100ms).is_closed()
+      2 => expect write_bytes("a", "PLAY slides\n", 100ms).is_closed()
+      else => expect write_bytes_until("a", "", 5s, _ => false).is_closed()
+    }
+
+    expect ask("d", "PLAY vowels").starts_with("DUE 0 3 ")
+  })
+}
+
+test "a shutdown doesn't wait for a class to finish" {
+  with_server(() => {
+    expect ask("a", "PLAY slides").starts_with("DUE 0 3 ")
+    since = checkpoint()
+    send_sigterm()
+    expect since.exit_codes() == [0]
+    expect checkpoint().at - since.at < 1000
   })
 }
 

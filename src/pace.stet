@@ -2,7 +2,16 @@
 import tasks
 import ./link { Link }
 
-pub shared port Line = Link { admit, leave, take_piece, charge_refusal, begin_interval }
+pub shared port Line = Link {
+  admit,
+  leave,
+  is_playing,
+  is_complete,
+  confirm,
+  take_piece,
+  charge_refusal,
+  begin_interval,
+}
 
 pub const interval_began = tasks.Notify.new()
 

@@ -13,6 +13,9 @@ pub type Refusal = bad_request | no_such_lesson | no_such_segment | link_full | 
 // Some bytes of one version of a segment.
 pub data Piece { segment: Size, version: Size, offset: Size, length: Size }
 
+// What a piece takes from the budget.
+pub fn Piece.cost(self) -> Size { line_size + @length }
+
 pub fn parse_request(line: [u8]) -> Request? {
   match (try line.utf8()).words().list() {
     ["PLAY", lesson_name] => Request { lesson_name, first_segment: 0 }
@@ -21,6 +24,12 @@ pub fn parse_request(line: [u8]) -> Request? {
     }
     else => none
   }
+}
+
+// Returns how many more bytes a room says that it has received.
+pub fn parse_receipt(line: [u8]) -> Size? {
+  ["GOT", count] = (try line.utf8()).words().list() else return none
+  Size.of(try count.parse_digits(10))
 }
 
 // The line that comes before a piece's bytes.

@@ -7,8 +7,11 @@ pub type RoomId = distinct Int
 pub type Room {
   pub readonly id: RoomId,
   pub readonly lesson: Frozen<Lesson>,
-  pub readonly next: Size,                // The segment that's due in the next interval.
+  pub readonly next: Size,  // The segment that's due in the next interval.
   pub readonly outbox: List<Piece> = [],  // What's granted, and not yet taken to be sent.
+  pub readonly unconfirmed: Size = 0,  // The bytes that are granted, and may not have arrived.
+  pub readonly lacking: Size = 0,  // How many of those it needs to have all that's been due.
+  pub readonly times_late: Size = 0,  // How many intervals in a row have ended with some lacking.
 }
 
 pub fn Room.new(id: RoomId, take lesson: Frozen<Lesson>, first_segment: Size) -> Room {
@@ -16,6 +19,8 @@ pub fn Room.new(id: RoomId, take lesson: Frozen<Lesson>, first_segment: Size) ->
 }
 
 pub fn Room.segments_left(self) -> Int { @lesson.segments.size - @next }
+
+pub fn Room.is_complete(self) -> Bool { @segments_left() == 0 and @unconfirmed == 0 }
 
 // The bytes that the basic version takes, `ahead` intervals after the next one.
 pub fn Room.basic_cost(self, ahead: Size) -> Size {
@@ -28,8 +33,26 @@ pub fn Room.grant_due(edit self) {
   require @segments_left() > 0
 
   length = @lesson.segments[@next].versions[0].bytes
-  @outbox.push(Piece { segment: @next, version: 0, offset: 0, length })
+  @grant(Piece { segment: @next, version: 0, offset: 0, length })
+  @lacking = @unconfirmed
   @next += 1
+}
+
+fn Room.grant(edit self, piece: Piece) {
+  @outbox.push(piece)
+  @unconfirmed += piece.cost()
+}
+
+// Records that more bytes have arrived. Returns false if that many can't have been sent.
+pub fn Room.confirm(edit self, bytes: Size) -> Bool {
+  if bytes > @unconfirmed - @outbox.sum(piece => piece.cost()) { return false }
+  @unconfirmed -= bytes
+  @lacking = max(@lacking - bytes, 0)
+  true
+}
+
+pub fn Room.end_interval(edit self) {
+  @times_late = if @lacking > 0 { @times_late + 1 } else { 0 }
 }
 
 pub fn Room.take_piece(edit self) -> Piece? {

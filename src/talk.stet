@@ -16,7 +16,13 @@ pub const options: listener.Options = listener.Options {
 }
 
 // However a class's connection ends, its share of the link is given back.
-unique type Seat { id: RoomId } cleanup Line.leave(id)
+unique type Seat { id: RoomId, socket: net.ConnId } cleanup vacate(id, socket)
+
+fn vacate(id: RoomId, socket: net.ConnId) {
+  // After an ordinary close, the system would go on sending bytes that no budget counts any more.
+  if not Line.is_complete(id) { net.reset(socket) }
+  Line.leave(id)
+}
 
 pub fn handle_connection(edit connection: listener.Connection, library: Library) {
   connection.mark_idle()
@@ -28,24 +34,50 @@ pub fn handle_connection(edit connection: listener.Connection, library: Library)
   }
 
   id = Line.admit(lesson, request.first_segment) else return refuse(connection.socket, :link_full)
-  seat = Seat { id }
-  for _ in request.first_segment..lesson.segments.size {
-    :ok(piece) = interval_began.wait_for_item(() => Line.take_piece(seat.id)) else return
-    if not send_piece(connection.socket, library, lesson.value, piece) { return }
+  seat = Seat { id, socket: connection.socket }
+
+  // Receipts are read while a write waits, so that the link knows what's still on its way.
+  tasks.cancel_when(
+    () => read_receipts(edit connection, id),
+    () => tasks.cancel_when(
+      () => send_pieces(seat.socket, library, lesson.value, id),
+      () => wait_until_cut_off(lesson.name, id),
+    ),
+  )
+}
+
+// Returns when the room has all of its lesson, or sends anything but a true receipt.
+fn read_receipts(edit connection: listener.Connection, id: RoomId) {
+  connection.idle_timeout = forever  // The link cuts off a room that goes silent.
+  while not Line.is_complete(id) {
+    connection.mark_idle()
+    bytes = protocol.parse_receipt(connection.read_line(protocol.max_request_size)) else return
+    if not Line.confirm(id, bytes) { return }
   }
 }
 
-// Returns false if the class can't go on.
-fn send_piece(socket: net.Conn, library: Library, lesson: Lesson, piece: Piece) -> Bool {
-  version = lesson.segments[piece.segment].versions[piece.version]
-  contents = library.read_checked(lesson.name, version) catch e {
-    Log.line("can't send the lesson {lesson.name}: {e}")
-    _ = Net.write(socket, protocol.damaged_line(piece))
-    return false
-  }
+fn send_pieces(socket: net.Conn, library: Library, lesson: Lesson, id: RoomId) {
+  while interval_began.wait_for_item(() => Line.take_piece(id)) is :ok(piece) {
+    version = lesson.segments[piece.segment].versions[piece.version]
+    contents = library.read_checked(lesson.name, version) catch e {
+      Log.line("can't send the lesson {lesson.name}: {e}")
 
-  line = protocol.piece_line(lesson, piece)
-  Net.write_pieces(socket, [line.bytes, contents[piece.offset..][..piece.length]]) is :sent
+      // Returning would reset the connection and lose this line. So wait for the room to hang up,
+      // or to be cut off.
+      if Net.write(socket, protocol.damaged_line(piece)) is :sent { _ = tasks.sleep(forever) }
+      return
+    }
+
+    line = protocol.piece_line(lesson, piece)
+    bytes = contents[piece.offset..][..piece.length]
+    if Net.write_pieces(socket, [line.bytes, bytes]) is not :sent { return }
+  }
+}
+
+fn wait_until_cut_off(lesson_name: Str, id: RoomId) {
+  if interval_began.wait_until(forever, () => not Line.is_playing(id)) {
+    Log.line("cut off a class that fell behind in the lesson {lesson_name}")
+  }
 }
 
 // Sends a refusal in the first interval that has space for it. In a flood, it gives up in silence.
