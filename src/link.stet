@@ -3,6 +3,7 @@
 import ./lesson { Lesson }
 import ./protocol { Piece, line_size }
 import ./room { Room, RoomId }
+import ./share
 
 pub const max_rooms = 256
 
@@ -70,12 +71,19 @@ pub fn Link.charge_refusal(edit self) -> Bool {
 
 // ## Intervals
 
+// Grants each room the segment that's due. Nobody is upgraded while a room lacks an earlier one.
 pub fn Link.begin_interval(edit self) {
   @refusals = 0
   @cut_off_laggards()
-  for edit room in @rooms {
-    if room.segments_left() > 0 { room.grant_due() }
+  if @rooms.any(room => room.lacking > 0) {
+    for edit room in @rooms { room.grant_due(0) }
+
+    return
   }
+
+  var choices = @rooms.map(room => room.choice(0))
+  _ = share.raise_lowest(edit choices, @capacity() - @rooms.sum(room => room.unconfirmed))
+  for index, choice in choices { @rooms[index].grant_due(choice.offer().version) }
 }
 
 // Bytes that are still on their way may arrive in the new interval, so they count against its

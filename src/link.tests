@@ -87,3 +87,29 @@ test "late bytes count against the next budget, and only the room furthest behin
   expect link.rooms.map(room => room.id) == [slow, prompt]
   expect link.take_piece(stuck) is none
 }
+
+// Plays one interval in which these rooms keep up, and returns the version that each one shows.
+fn Link.play(edit self, ids: [RoomId]) -> List<Size> {
+  @begin_interval()
+  ids.map(id => @confirm_all(id)[0].version)
+}
+
+test "bytes follow the difficult scene from room to room" {
+  var link = link_with(2356)
+  ids = [link.start([mouth, slide, mouth]), link.start([slide, mouth, mouth])]
+  expect link.play(ids) == [2, 0]
+  expect link.play(ids) == [0, 2]
+  expect link.play(ids) == [1, 1]
+}
+
+test "nobody is upgraded while a room lacks even a byte of a due segment" {
+  var link = link_with(9000)
+  prompt = link.start([mouth, mouth, mouth])
+  slow = link.start([slide, slide, slide])
+  expect link.play([prompt]) == [2]
+  _ = link.take_piece(slow)
+  expect link.confirm(slow, 327)
+  expect link.play([prompt, slow]) == [0, 0]
+  expect link.confirm(slow, 1)
+  expect link.play([prompt, slow]) == [2, 1]
+}

@@ -26,15 +26,15 @@ fn ask(connection: Str, line: Str) -> Text {
 test "a class gets its segments, from the one that it asks for" {
   with_server(() => {
     reply = write_bytes("a", "PLAY slides 2\n", 3s)
-    expect reply.bytes().starts_with("DUE 2 3 0 90 0 100 ")
-    expect reply.bytes()[128..] == samples.contents(100)
+    expect reply.bytes().starts_with("DUE 2 3 1 95 0 200 ")
+    expect reply.bytes()[128..] == samples.contents(200)
   })
 }
 
 test "a class ends once it has confirmed its last byte" {
   with_server(() => {
     expect ask("a", "PLAY slides 2").starts_with("DUE 2 3 ")
-    expect not write_bytes("a", "GOT 200\n", 1s).is_closed()
+    expect not write_bytes("a", "GOT 300\n", 1s).is_closed()
     expect write_bytes("a", "GOT 28\n", 1s).is_closed()
   })
 }
@@ -103,7 +103,7 @@ test "a request that can't be met is refused" {
 
 test "a file that has changed since the server started isn't sent" {
   with_server(() => {
-    write_file("lessons/slides/100.bin", samples.contents(100).reversed())
+    write_file("lessons/slides/200.bin", samples.contents(200).reversed())
     expect ask("a", "PLAY slides") == "DAMAGED 0"
   })
 }

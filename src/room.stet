@@ -1,6 +1,7 @@
 // One class that's playing: where it is in its lesson, and what it has been granted.
 import ./lesson { Lesson }
 import ./protocol { Piece, line_size }
+import ./share { Choice, Offer }
 
 pub type RoomId = distinct Int
 
@@ -28,12 +29,23 @@ pub fn Room.basic_cost(self, ahead: Size) -> Size {
   line_size + @lesson.segments[@next + ahead].versions[0].bytes
 }
 
-// Grants the segment that's due, and moves on to the next.
-pub fn Room.grant_due(edit self) {
-  require @segments_left() > 0
+// The ways to show the segment that's due `ahead` intervals after the next one.
+pub fn Room.choice(self, ahead: Size) -> Choice {
+  // Past the lesson's end, there's nothing to pay for or to improve.
+  if ahead >= @segments_left() { return Choice([Offer { version: 0, cost: 0, score: 0 }]) }
+  versions = @lesson.segments[@next + ahead].versions
+  Choice(List.filled_by(versions.size, version => Offer {
+    version,
+    cost: u32(line_size + versions[version].bytes),
+    score: versions[version].score,
+  }))
+}
 
-  length = @lesson.segments[@next].versions[0].bytes
-  @grant(Piece { segment: @next, version: 0, offset: 0, length })
+// Grants a version of the segment that's due, if there is one, and moves on to the next.
+pub fn Room.grant_due(edit self, version: Size) {
+  if @segments_left() == 0 { return }
+  length = @lesson.segments[@next].versions[version].bytes
+  @grant(Piece { segment: @next, version, offset: 0, length })
   @lacking = @unconfirmed
   @next += 1
 }
