@@ -1,5 +1,6 @@
 // The link that all rooms share. It admits classes, and divides each interval's budget among them.
 // Nothing here waits or uses a port.
+import ./lend
 import ./lesson { Lesson }
 import ./protocol { Piece, line_size }
 import ./room { Room, RoomId }
@@ -71,19 +72,32 @@ pub fn Link.charge_refusal(edit self) -> Bool {
 
 // ## Intervals
 
-// Grants each room the segment that's due. Nobody is upgraded while a room lacks an earlier one.
+// Grants each room the segment that's due, and lends what's left. While a room lacks an earlier
+// segment, nobody is upgraded or lent anything.
 pub fn Link.begin_interval(edit self) {
   @refusals = 0
   @cut_off_laggards()
   if @rooms.any(room => room.lacking > 0) {
-    for edit room in @rooms { room.grant_due(0) }
+    for edit room in @rooms { room.grant_due(room.version_without_upgrade()) }
 
     return
   }
 
   var choices = @rooms.map(room => room.choice(0))
-  _ = share.raise_lowest(edit choices, @capacity() - @rooms.sum(room => room.unconfirmed))
+  spare = share.raise_lowest(edit choices, @capacity() - @rooms.sum(room => room.unconfirmed))
   for index, choice in choices { @rooms[index].grant_due(choice.offer().version) }
+
+  @lend_spare(spare)
+}
+
+fn Link.lend_spare(edit self, spare: Size) {
+  var left = spare
+  for loan in lend.propose_loans(@rooms, spare, @capacity()) {
+    length = min(loan.length, lend.lendable(left))
+    if length == 0 { return }
+    @rooms[loan.room].grant_ahead(loan.ahead, loan.version, length)
+    left -= line_size + length
+  }
 }
 
 // Bytes that are still on their way may arrive in the new interval, so they count against its

@@ -113,3 +113,56 @@ test "nobody is upgraded while a room lacks even a byte of a due segment" {
   expect link.confirm(slow, 1)
   expect link.play([prompt, slow]) == [2, 1]
 }
+
+// Plays this many intervals, and returns the versions that were shown in the last.
+fn Link.play_for(edit self, intervals: Size, ids: [RoomId]) -> List<Size> {
+  for _ in 1..intervals { _ = @play(ids) }
+
+  @play(ids)
+}
+
+test "quiet intervals pay for a version that's larger than the whole budget" {
+  var link = link_with(1100)
+  id = link.start([slide, slide, mouth])
+  link.begin_interval()
+  expect link.confirm_all(id) == [
+    Piece { is_due: true, segment: 0, version: 1, offset: 0, length: 200 },
+    Piece { is_due: false, segment: 2, version: 2, offset: 0, length: 644 },
+  ]
+  expect link.play_for(2, [id]) == [2]
+  expect link.is_complete(id)
+}
+
+test "nothing is sent ahead for a scene that its own interval can carry" {
+  var link = link_with(3000)
+  id = link.start([slide, mouth])
+  link.begin_interval()
+  expect link.confirm_all(id).size == 1
+}
+
+test "the scene that would look worst gets the loan, even if another comes sooner" {
+  var link = link_with(1500)
+  fair: Scene = [(1000, 70), (2000, 90)]
+  poor: Scene = [(1000, 20), (2000, 60)]
+  id = link.start([costing(200), fair, costing(1500), poor])
+  expect link.play_for(2, [id]) == [0]
+  expect link.play_for(2, [id]) == [1]
+}
+
+test "a room's spare time is lent to another room" {
+  var link = link_with(1500)
+  ids = [link.start([slide, slide, slide]), link.start([costing(200), costing(200), mouth])]
+  expect link.play_for(3, ids) == [1, 2]
+}
+
+test "while a room is late, nothing is lent, but a version that has all been lent is shown" {
+  var link = link_with(3000)
+  prompt = link.start([slide, mouth, mouth])
+  _ = link.start([slide, slide, slide])
+  _ = link.play([prompt])
+  link.rooms[0].grant_ahead(0, 1, 1000)
+  _ = link.confirm_all(prompt)
+  link.begin_interval()
+  expect link.confirm_all(prompt)
+    == [Piece { is_due: true, segment: 1, version: 1, offset: 1000, length: 0 }]
+}

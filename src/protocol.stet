@@ -10,8 +10,9 @@ pub data Request { lesson_name: Text, first_segment: Size }
 
 pub type Refusal = bad_request | no_such_lesson | no_such_segment | link_full | busy
 
-// Some bytes of one version of a segment.
-pub data Piece { segment: Size, version: Size, offset: Size, length: Size }
+// Some bytes of one version of a segment. A due piece completes the version that the room should
+// show, and may be empty. The others are sent ahead, for the room to keep.
+pub data Piece { is_due: Bool, segment: Size, version: Size, offset: Size, length: Size }
 
 // What a piece takes from the budget.
 pub fn Piece.cost(self) -> Size { line_size + @length }
@@ -36,7 +37,8 @@ pub fn parse_receipt(line: [u8]) -> Size? {
 pub fn piece_line(lesson: Lesson, piece: Piece) -> Text {
   version = lesson.segments[piece.segment].versions[piece.version]
   place = "{piece.segment} {lesson.segments.size} {piece.version}"
-  padded("DUE {place} {version.score} {piece.offset} {piece.length} {version.sha256}")
+  kind = if piece.is_due { "DUE" } else { "AHEAD" }
+  padded("{kind} {place} {version.score} {piece.offset} {piece.length} {version.sha256}")
 }
 
 pub fn refusal_line(refusal: Refusal) -> Text { padded("REFUSED {refusal.name}") }

@@ -17,6 +17,7 @@ test "the longest line fits" {
   var segments = List.filled(max_segments - 1, Segment { versions: [version] })
   segments.push(Segment { versions: List.filled(max_versions, version) })
   piece = Piece {
+    is_due: false,
     segment: max_segments - 1,
     version: max_versions - 1,
     offset: size / 2,
