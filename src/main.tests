@@ -1,4 +1,6 @@
 // These tests run the real main on a simulated network, disk and clock.
+import codec
+import sha256
 import tasks
 import server/scenarios {
   checkpoint, close, run_command, send_sigterm, write_bytes, write_bytes_until, write_file,
@@ -8,8 +10,9 @@ import ./samples { mouth, slide }
 with scenarios
 
 fn with_server(scenario: fn()) {
-  files =
-    samples.files("slides", [slide, slide, slide]) + samples.files("vowels", [mouth, mouth, mouth])
+  files = samples.files("slides", [slide, slide, slide])
+    + samples.files("vowels", [mouth, mouth, mouth])
+    + samples.files("dialogue", [slide, slide, slide, slide, slide, mouth])
   scenarios.run(
     main,
     settings: ["--listen", "127.0.0.1:8090", "--lessons", "lessons", "--budget", "2048"],
@@ -125,5 +128,53 @@ test "a broken lesson is left out, and the server doesn't start with none" {
     result = run_command("--listen 127.0.0.1:8090 --lessons lessons --budget 2048")
     expect result.exit_code == 1
     expect result.stderr.contains(reason) and result.stderr.contains("no lesson to play")
+  })
+}
+
+// What a room saw: the scores that it showed, and when each batch of bytes arrived.
+data Viewing { scores: List<Int> = [], arrivals: List<(Int, Size)> = [] }
+
+// Plays a lesson to its end as a real room would, and checks each segment against its checksum.
+fn watch(connection: Str, lesson_name: Str) -> Viewing {
+  var viewing = Viewing {}, held = Map<(Text, Text), List<u8>>(), message = "PLAY {lesson_name}\n"
+  loop {
+    reply = write_bytes(connection, message, 3s)
+    batch = reply.bytes()
+    viewing.arrivals.push((checkpoint().at, batch.size))
+    var rest = batch[..]
+    while not rest.is_empty() {
+      line = rest[..128].utf8_lossy()
+      [kind, segment, _, version, score, _, length, checksum] =
+        line.words().list() else panic("not a piece: {line}")
+      end = 128 + (length.to_int() else panic("not a length"))
+      edit contents = held.get_or_insert((segment, version), [])
+      contents.extend(rest[128..end])
+      if kind == "DUE" {
+        expect codec.hex(sha256.sha256(contents)) == checksum
+        viewing.scores.push(score.to_int() else panic("not a score"))
+      }
+
+      rest = rest[end..]
+    }
+
+    if reply.is_closed() { return viewing }
+    message = "GOT {batch.size}\n"
+  }
+}
+
+test "two rooms play at once within the budget, and the difficult scene gets a head start" {
+  with_server(() => {
+    start = checkpoint().at
+    viewings =
+      simulate(only: [], () => tasks.map(["slides", "dialogue"], name => watch(name, name)))
+    expect viewings[0].scores == [95, 95, 95]
+    expect viewings[1].scores == [95, 95, 95, 95, 95, 80]
+
+    var received = Map<Int, Int>()
+    for (at, bytes) in viewings.flat_map(viewing => viewing.arrivals) {
+      received.get_or_insert((at - start + 1000) / 2000, 0) += bytes
+    }
+
+    expect received.all((_, bytes) => bytes <= 1024)
   })
 }
