@@ -1,0 +1,98 @@
+#!/usr/bin/env python3
+"""Runs the built server on real sockets, with the demo's client, for what a simulation can't show."""
+import concurrent.futures
+import contextlib
+import multiprocessing
+import os
+import signal
+import socket
+import subprocess
+import sys
+import time
+
+sys.dont_write_bytecode = True
+sys.path.insert(0, os.path.join(os.path.dirname(os.path.abspath(__file__)), "..", "demo"))
+from make_lessons import SCENES, write_lesson
+from room import Stopped, play
+
+INTERVAL = 2
+socket.setdefaulttimeout(60)
+
+
+@contextlib.contextmanager
+def server(port, budget):
+    """Yields the process and a way to watch a lesson. Checks the budget when the block ends."""
+    began = time.monotonic()
+    command = [os.environ["PROGRAM"], "--listen", f"127.0.0.1:{port}", "--lessons", "lessons"]
+    process = subprocess.Popen([*command, "--budget", str(budget)], stdout=subprocess.PIPE)
+    arrivals = []
+
+    def watch(lesson):
+        record = lambda size: arrivals.append((time.monotonic(), size))
+        try:
+            return [shown.score for shown in play(("127.0.0.1", port), lesson, 0, record)]
+        except Stopped as reason:
+            return str(reason)
+
+    try:
+        assert process.stdout.readline().startswith(b"listening on")
+        yield process, watch
+        process.terminate()
+        assert process.wait(10) == 0
+    finally:
+        process.kill()
+
+    total = 0
+    for at, size in sorted(arrivals):
+        total += size
+        assert total <= budget * (1 + (at - began) // INTERVAL), "the rooms received too much"
+
+
+def the_most_rooms(port):
+    with server(port, 256 * 40_000) as (_, watch):
+        with concurrent.futures.ThreadPoolExecutor(260) as pool:
+            results = list(pool.map(watch, ["vowels"] * 260))
+    assert results.count("REFUSED link_full") == 4, results
+    assert sum(isinstance(scores, list) and len(scores) == 6 for scores in results) == 256, results
+
+
+def the_largest_version(port):
+    with server(port, 40 << 20) as (_, watch):
+        assert watch("largest") == [90, 90, 99]
+
+
+def a_room_that_stops_reading(port):
+    with server(port, 20 << 20) as (_, watch), socket.create_connection(("127.0.0.1", port)) as stuck:
+        stuck.sendall(b"PLAY heavy\n")
+        stuck.recv(1)
+
+        # The other room has basic versions until the stuck one has been late four times.
+        assert watch("slides") == [88, 88, 88, 96, 96]
+        with contextlib.suppress(ConnectionResetError):
+            while stuck.recv(1 << 20):
+                pass
+            raise AssertionError("what was queued for the stuck room was still sent")
+
+
+def a_server_that_is_held_up(port):
+    with server(port, 100_000) as (process, _):
+        times = []
+        for shown in play(("127.0.0.1", port), "slides", 2):
+            times.append(time.monotonic())
+            if shown.segment == 2:
+                process.send_signal(signal.SIGSTOP)
+                time.sleep(2.5 * INTERVAL)
+                process.send_signal(signal.SIGCONT)
+    assert times[2] - times[1] > INTERVAL / 2, "it caught up in a burst"
+
+
+write_lesson("lessons/vowels", [SCENES[kind] for kind in "sssmms"])
+write_lesson("lessons/slides", [SCENES["s"]] * 5)
+write_lesson("lessons/heavy", [[(1_000, 10), (16 << 20, 90)]] * 9)
+write_lesson("lessons/largest", [[(1_000, 90)]] * 2 + [[(1_000, 10), (64 << 20, 99)]])
+
+checks = [the_most_rooms, the_largest_version, a_room_that_stops_reading, a_server_that_is_held_up]
+with concurrent.futures.ProcessPoolExecutor(len(checks), multiprocessing.get_context("fork")) as pool:
+    runs = [pool.submit(check, int(os.environ["PORT"]) + i) for i, check in enumerate(checks)]
+    for run in runs:
+        run.result()
