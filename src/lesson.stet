@@ -1,7 +1,7 @@
 // A lesson is a video in segments, each of which plays for one interval and comes in several sizes.
 import json { Json }
 
-pub const max_segments = 100_000
+pub const max_segments = 20_000  // Admitting a class takes time in proportion to its segments.
 pub const max_versions = 16
 pub const max_version_size = 64 << 20
 

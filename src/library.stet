@@ -5,7 +5,7 @@ import json { Json }
 import sha256
 import ./lesson { Lesson, Segment, Version, max_segments, max_versions }
 
-const max_manifest_size = 256 << 20
+const max_manifest_size = 64 << 20
 
 pub type Library { folder: Path, lessons: Map<Text, Frozen<Lesson>> }
 
