@@ -3,7 +3,7 @@
 import ./lesson { Score }
 import ./protocol { line_size }
 import ./room { Room }
-import ./share { Choice }
+import ./share { Choice, sums_le }
 
 // How many intervals ahead a room may be sent bytes, and so has to keep them.
 pub const lookahead = 10
@@ -26,9 +26,12 @@ data Step { score: Score, forecast: Size, from: Size }
 // Returns the loans that would most help the worst pictures ahead, the most urgent first. They may
 // add up to more than `spare`, since they also count on what the coming intervals will have left.
 pub fn propose_loans(rooms: [Room], spare: Size, capacity: Size) -> List<Loan> {
+  proved require every ahead: Size { rooms.sum(room => room.basic_cost(ahead)) <= capacity }
+
   var forecasts = List<Forecast>(), spares: List<Size> = [spare]
   for ahead in 0..lookahead {
     var choices = rooms.map(room => room.choice(ahead))
+    proof sums_le(choices, rooms, choice => choice.offer().cost, room => room.basic_cost(ahead))
     spares.push(share.raise_lowest(edit choices, capacity))
     for room, choice in choices {
       forecasts.push(Forecast { room, ahead, unaided_score: choice.offer().score, choice })

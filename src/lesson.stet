@@ -12,7 +12,10 @@ pub type Checksum = Text where it.size == 64 and it.bytes.all(c => c is '0'..='9
 pub data Version is Json { file: Text, bytes: VersionSize, score: Score, sha256: Checksum }
 
 // The first version is the basic one, and each later one is larger and better.
-pub data Segment { versions: List<Version> } where 1 <= versions.size <= max_versions
+pub data Segment { versions: List<Version> }
+  where 1 <= versions.size <= max_versions and every j in 0..versions.size {
+    every i in 0..j { versions[i].score < versions[j].score }
+  }
 
 pub data Lesson { name: Text, segments: List<Segment> } where 1 <= segments.size <= max_segments
 
@@ -27,4 +30,8 @@ pub fn Segment.new(supplied: [Version]) -> Segment {
   }
 
   Segment { versions }
+}
+
+pub spec fn Lesson.has_version(self, segment: Int, version: Int) -> Bool {
+  0 <= segment < @segments.size and 0 <= version < @segments[segment].versions.size
 }

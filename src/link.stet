@@ -1,10 +1,10 @@
 // The link that all rooms share. It admits classes, and divides each interval's budget among them.
 // Nothing here waits or uses a port.
-import ./lend
-import ./lesson { Lesson }
+import ./lend { Loan }
+import ./lesson { Lesson, Score, max_segments }
 import ./protocol { Piece, line_size }
 import ./room { Room, RoomId }
-import ./share
+import ./share { Choice, sums_le }
 
 pub const max_rooms = 256
 
@@ -13,6 +13,7 @@ const max_times_late = 4
 
 // Refusals cross the link too, so a small part of each budget is kept for them.
 pub const refusals_per_interval = 8
+const refusal_bytes = refusals_per_interval * line_size
 
 pub type Budget = Int where 2048 <= it <= 1 << 40
 
@@ -22,21 +23,50 @@ pub type Link {
   refusals: Size = 0,                   // How many have been sent in this interval.
   next_id: Int = 0,
 }
+  // **The budget.** Only an interval's start grants bytes, and a room can only receive those that
+  // it has been granted and hasn't confirmed. So this bounds all that arrives in one interval.
+  claim @rooms.sum(room => room.unconfirmed) + @refusals * line_size <= @budget
+  claim @rooms.sum(room => room.unconfirmed) <= @budget - refusal_bytes
+  claim @refusals <= refusals_per_interval and @rooms.size <= max_rooms
+
+  // **The promise.** Everyone's basic versions fit in every interval to come.
+  claim every ahead: Size { promised(@rooms, ahead) <= @budget - refusal_bytes }
+
+spec fn promised(rooms: [Room], ahead: Size) -> Int { rooms.sum(room => room.basic_cost(ahead)) }
 
 pub fn Link.new(budget: Budget) -> Link { Link { budget } }
 
 // The part of the budget that's for lessons.
-pub fn Link.capacity(self) -> Size { @budget - refusals_per_interval * line_size }
+pub fn Link.capacity(self) -> Size { @budget - refusal_bytes }
 
 // ## Classes
 
 // Admits a class, which starts in the next interval, or returns none if there's no space for it.
 pub fn Link.admit(edit self, lesson: Frozen<Lesson>, first_segment: Size) -> RoomId? {
+  require first_segment < lesson.segments.size
+
+  // A class is refused only if it has to be, and asking never disturbs the others.
+  claim (result is not none)
+    == (old @rooms.size < max_rooms and every segment in first_segment..lesson.segments.size {
+      promised(old @rooms, segment - first_segment)
+          + line_size
+          + lesson.segments[segment].versions[0].bytes
+        <= @capacity()
+    })
+
+  claim @rooms.starts_with(old @rooms)
+  claim if result is some(id) {
+    @rooms.last() is some(room)
+      and room.id == id
+      and room.lesson == lesson
+      and room.next == first_segment
+  }
+
   if @rooms.size >= max_rooms { return none }
   newcomer = Room(RoomId(@next_id), lesson, first_segment)
   for ahead in 0..newcomer.segments_left() {
-    promised = @rooms.sum(room => room.basic_cost(ahead))
-    if promised + newcomer.basic_cost(ahead) > @capacity() { return none }
+    taken = @rooms.sum(room => room.basic_cost(ahead))
+    if taken + newcomer.basic_cost(ahead) > @capacity() { return none }
   }
 
   id = newcomer.id
@@ -72,43 +102,240 @@ pub fn Link.charge_refusal(edit self) -> Bool {
 
 // ## Intervals
 
-// Grants each room the segment that's due, and lends what's left. While a room lacks an earlier
-// segment, nobody is upgraded or lent anything.
+// Grants each room the segment that's due, and lends what's left.
 pub fn Link.begin_interval(edit self) {
   @refusals = 0
   @cut_off_laggards()
-  if @rooms.any(room => room.lacking > 0) {
-    for edit room in @rooms { room.grant_due(room.version_without_upgrade()) }
-
-    return
-  }
-
-  var choices = @rooms.map(room => room.choice(0))
-  spare = share.raise_lowest(edit choices, @capacity() - @rooms.sum(room => room.unconfirmed))
-  for index, choice in choices { @rooms[index].grant_due(choice.offer().version) }
-
-  @lend_spare(spare)
+  @grant_segments()
 }
 
-fn Link.lend_spare(edit self, spare: Size) {
-  var left = spare
-  for loan in lend.propose_loans(@rooms, spare, @capacity()) {
-    length = min(loan.length, lend.lendable(left))
-    if length == 0 { return }
-    @rooms[loan.room].grant_ahead(loan.ahead, loan.version, length)
-    left -= line_size + length
+fn Link.grant_segments(edit self) {
+  proved require @has_space_for_basics()
+
+  // Every room that has a segment due is granted it.
+  claim @rooms.size == old @rooms.size
+  claim every i, room in old @rooms {
+    @rooms[i].id == room.id and @rooms[i].next == min(room.next + 1, room.lesson.segments.size)
   }
+
+  // **Basics first.** While a room lacks a segment, no byte of an upgrade is granted to anyone.
+  claim if old @is_behind() {
+    every i, room in @rooms {
+      every at in old @rooms[i].outbox.size..room.outbox.size {
+        room.outbox[at].is_due and (room.outbox[at].version == 0 or room.outbox[at].length == 0)
+      }
+    }
+  }
+
+  if @is_behind() {
+    @grant_due(@versions_without_upgrades())
+  } else {
+    @grant_due(@fairest_versions())
+    @lend_spare()
+  }
+}
+
+fn Link.is_behind(self) -> Bool {
+  claim result == any room in @rooms { room.lacking > 0 }
+
+  @rooms.any(room => room.lacking > 0)
+}
+
+fn Link.has_space_for_basics(self) -> Bool {
+  @rooms.sum(room => room.unconfirmed + room.basic_cost(0)) <= @capacity()
 }
 
 // Bytes that are still on their way may arrive in the new interval, so they count against its
 // budget too. If that leaves too little for the basic versions, the rooms that are furthest behind
 // have to go.
 fn Link.cut_off_laggards(edit self) {
+  claim @has_space_for_basics()
+
+  // A room that has confirmed everything is never cut off, whatever the others do.
+  claim every room in old @rooms { room.unconfirmed > 0 or is_seated(@rooms, room.id) }
+
+  @end_interval()
+  @rooms.retain(room => room.times_late < max_times_late)
+  while not @has_space_for_basics() {
+    invariant every room in old @rooms { room.unconfirmed > 0 or is_seated(@rooms, room.id) }
+
+    @cut_off_furthest()
+  }
+}
+
+spec fn is_seated(rooms: [Room], id: RoomId) -> Bool {
+  any room in rooms { room.id == id and room.unconfirmed == 0 }
+}
+
+fn Link.end_interval(edit self) {
+  claim @rooms.size == old @rooms.size
+  claim every i, room in @rooms {
+    room.id == old @rooms[i].id
+      and room.unconfirmed == old @rooms[i].unconfirmed
+      and (room.unconfirmed > 0 or room.times_late == 0)
+  }
+
   for edit room in @rooms { room.end_interval() }
 
-  @rooms.retain(room => room.times_late < max_times_late)
-  while @rooms.sum(room => room.unconfirmed + room.basic_cost(0)) > @capacity() {
-    furthest = @rooms.find_max_by(room => room.unconfirmed) else panic("an empty link has space")
-    _ = @rooms.remove(furthest)
+  proof sums_le(@rooms, old @rooms, room => room.unconfirmed, room => room.unconfirmed)
+  prove every ahead: Size { promised(@rooms, ahead) <= promised(old @rooms, ahead) } by {
+    sums_le(@rooms, old @rooms, room => room.basic_cost(ahead), room => room.basic_cost(ahead))
   }
+}
+
+fn Link.cut_off_furthest(edit self) {
+  proved require not @has_space_for_basics()
+
+  claim every room in old @rooms { room.unconfirmed > 0 or is_seated(@rooms, room.id) }
+
+  furthest = @rooms.find_max_by(room => room.unconfirmed) else panic("an empty link has space")
+  prove promised(@rooms, 0) <= @capacity()
+  prove @rooms[furthest].unconfirmed > 0
+  _ = @rooms.remove(furthest)
+}
+
+// Whether each room could be granted its entry in `versions`, within this interval's budget.
+spec fn Link.can_carry(self, versions: [Size]) -> Bool {
+  versions.size == @rooms.size
+    and (every i, room in @rooms { room.may_show(0, versions[i]) })
+    and @rooms.sum(room => room.unconfirmed) + costs(@rooms, versions).sum()
+      <= @budget - refusal_bytes
+}
+
+spec fn costs(rooms: [Room], versions: [Size]) -> [Int] {
+  claim result.size == rooms.size
+  claim every i, room in rooms { result[i] == room.cost(0, versions.get(i) else 0) }
+
+  range_list(0, rooms.size).map(i => rooms[i].cost(0, versions.get(i) else 0))
+}
+
+spec fn Link.all_reach(self, versions: [Size], score: Int) -> Bool {
+  versions.size == @rooms.size and every i, room in @rooms { room.reaches(versions[i], score) }
+}
+
+fn Link.versions_without_upgrades(self) -> List<Size> {
+  proved require @has_space_for_basics()
+
+  claim @can_carry(result)
+  claim every i, room in @rooms { result[i] == 0 or room.cost(0, result[i]) == line_size }
+
+  versions = @rooms.map(room => room.version_without_upgrade())
+  proof sums_le(costs(@rooms, versions), @rooms, cost => cost, room => room.basic_cost(0))
+  versions
+}
+
+fn Link.fairest_versions(self) -> List<Size> {
+  proved require @has_space_for_basics()
+
+  claim @can_carry(result)
+
+  // **The worst picture.** No other choice of versions that fits has a better lowest score.
+  claim every rival: List<Size> {
+    every score: Score {
+      if @can_carry(rival) and @all_reach(rival, score) { @all_reach(result, score) }
+    }
+  }
+
+  var choices = @rooms.map(room => room.choice(0))
+  proof sums_le(choices, @rooms, choice => choice.offer().cost, room => room.basic_cost(0))
+  _ = share.raise_lowest(edit choices, @capacity() - @rooms.sum(room => room.unconfirmed))
+  versions = choices.map(choice => choice.offer().version)
+  prove every i, room in @rooms {
+    room.is_offered(choices[i].offers, 0) and versions[i] == choices[i].offer().version
+  }
+
+  proof sums_le(costs(@rooms, versions), choices, cost => cost, choice => choice.offer().cost)
+  prove every rival: List<Size> {
+    every score: Score {
+      if @can_carry(rival) and @all_reach(rival, score) { @all_reach(versions, score) }
+    }
+  } by {
+    rival_sets_price(@rooms, choices, rival, score)
+    prove every choice in choices { choice.at >= share.rung(choice.offers, score) }
+    prove every i, room in @rooms { room.reaches(versions[i], score) } by {
+      rung_reaches(room, choices[i], rival[i], score)
+    }
+  }
+
+  versions
+}
+
+fn Link.grant_due(edit self, versions: [Size]) {
+  proved require @can_carry(versions)
+
+  claim @rooms.size == old @rooms.size
+  claim every i, room in @rooms { room.was_granted_due(old @rooms[i], versions[i]) }
+
+  for index in 0..@rooms.size {
+    invariant @rooms.size == old @rooms.size
+    invariant every i in 0..index { @rooms[i].was_granted_due(old @rooms[i], versions[i]) }
+    invariant every i in index..@rooms.size { identical(@rooms[i], old @rooms[i]) }
+    invariant @rooms.sum(room => room.unconfirmed)
+      == (old @rooms).sum(room => room.unconfirmed) + costs(old @rooms, versions)[..index].sum()
+
+    @rooms[index].grant_due(versions[index])
+  }
+
+  prove every ahead: Size { promised(@rooms, ahead) <= @capacity() } by {
+    spec later: Size = min(ahead, max_segments) + 1
+    sums_le(@rooms, old @rooms, room => room.basic_cost(ahead), room => room.basic_cost(later))
+    prove promised(old @rooms, later) <= @capacity()
+  }
+}
+
+fn Link.lend_spare(edit self) {
+  // **Loans.** They come after what's due, and leave it as it was.
+  claim @rooms.size == old @rooms.size
+  claim every i, room in @rooms { room.was_only_lent(old @rooms[i]) }
+
+  for loan in lend.propose_loans(@rooms, @spare(), @capacity()) {
+    invariant @rooms.size == old @rooms.size
+    invariant every i, room in @rooms { room.was_only_lent(old @rooms[i]) }
+
+    length = min(loan.length, lend.lendable(@spare()))
+    if length == 0 { return }
+    @lend(Loan { ..loan, length })
+  }
+}
+
+fn Link.spare(self) -> Size { @capacity() - @rooms.sum(room => room.unconfirmed) }
+
+fn Link.lend(edit self, loan: Loan) {
+  proved require line_size + loan.length <= @spare()
+
+  claim @rooms.size == old @rooms.size
+  claim every i, room in @rooms { room.was_only_lent(old @rooms[i]) }
+
+  @rooms[loan.room].grant_ahead(loan.ahead, loan.version, loan.length)
+}
+
+// ## Lemmas
+
+proof fn rung_reaches(room: Room, choice: Choice, rival: Size, score: Int) {
+  require room.is_offered(choice.offers, 0) and room.reaches(rival, score)
+
+  claim share.price(choice, score) <= room.cost(0, rival)
+  claim if choice.at >= share.rung(choice.offers, score) {
+    room.reaches(choice.offer().version, score)
+  }
+
+  if room.segments_left() > 0 {
+    prove choice.offers[rival].score >= score
+    prove share.rung(choice.offers, score) <= rival
+  }
+}
+
+proof fn rival_sets_price(rooms: [Room], choices: [Choice], rival: [Size], score: Int) {
+  require choices.size == rooms.size and rival.size == rooms.size
+  require every i, room in rooms {
+    room.is_offered(choices[i].offers, 0) and room.reaches(rival[i], score)
+  }
+
+  claim choices.sum(choice => share.price(choice, score)) <= costs(rooms, rival).sum()
+
+  prove every i, room in rooms { share.price(choices[i], score) <= room.cost(0, rival[i]) } by {
+    rung_reaches(room, choices[i], rival[i], score)
+  }
+
+  sums_le(choices, costs(rooms, rival), choice => share.price(choice, score), cost => cost)
 }

@@ -15,7 +15,13 @@ test "the longest line fits" {
   size = max_version_size
   version = Version { file: "", bytes: size, score: 1_000_000, sha256: "f".repeat(64) }
   var segments = List.filled(max_segments - 1, Segment { versions: [version] })
-  segments.push(Segment { versions: List.filled(max_versions, version) })
+  segments.push(Segment {
+    versions: List.filled_by(max_versions, i => Version {
+      ..version,
+      score: 1_000_001 - max_versions + i,
+    }),
+  })
+
   piece = Piece {
     is_due: false,
     segment: max_segments - 1,

@@ -15,23 +15,73 @@ pub type Room {
   pub readonly times_late: Size = 0,  // How many intervals in a row have ended with some lacking.
   lent: Map<(Size, Size), Size> = Map(),  // The bytes granted early, by segment and version.
 }
+  claim @next <= @lesson.segments.size
+  claim @lacking <= @unconfirmed
+
+  // Nothing is sent without having been counted.
+  claim @outbox.sum(piece => piece.cost()) <= @unconfirmed
+
+  claim every key, bytes in @lent {
+    @lesson.has_version(key.0, key.1) and bytes <= @lesson.segments[key.0].versions[key.1].bytes
+  }
 
 pub fn Room.new(id: RoomId, take lesson: Frozen<Lesson>, first_segment: Size) -> Room {
+  require first_segment < lesson.segments.size
+
   Room { id, lesson, next: first_segment }
 }
 
-pub fn Room.segments_left(self) -> Int { @lesson.segments.size - @next }
+pub fn Room.segments_left(self) -> Size { @lesson.segments.size - @next }
 
 pub fn Room.is_complete(self) -> Bool { @segments_left() == 0 and @unconfirmed == 0 }
 
 // The bytes that the basic version takes, `ahead` intervals after the next one.
-pub fn Room.basic_cost(self, ahead: Size) -> Size {
-  if ahead >= @segments_left() { return 0 }
+pub fn Room.basic_cost(self, ahead: Int) -> Size {
+  if not (0 <= ahead < @segments_left()) { return 0 }
   line_size + @lesson.segments[@next + ahead].versions[0].bytes
+}
+
+// The bytes that it would take to complete a version, `ahead` intervals after the next one.
+pub spec fn Room.cost(self, ahead: Int, version: Int) -> Int {
+  segment = @next + ahead
+  if not @lesson.has_version(segment, version) { return 0 }
+  line_size
+    + @lesson.segments[segment].versions[version].bytes
+    - (@lent.get((segment, version)) else 0)
+}
+
+pub spec fn Room.may_show(self, ahead: Int, version: Int) -> Bool {
+  ahead >= @segments_left() or @lesson.has_version(@next + ahead, version)
+}
+
+// Whether a version of the due segment has at least this score, if a segment is due at all.
+pub spec fn Room.reaches(self, version: Int, score: Int) -> Bool {
+  @segments_left() == 0
+    or (@lesson.has_version(@next, version)
+      and @lesson.segments[@next].versions[version].score >= score)
+}
+
+// Whether the offers have true costs and scores, and match each version with one that's no worse.
+pub spec fn Room.is_offered(self, offers: [Offer], ahead: Size) -> Bool {
+  if ahead >= @segments_left() {
+    return every offer in offers { offer.cost == 0 }
+  }
+
+  versions = @lesson.segments[@next + ahead].versions
+  offers.size == versions.size and every version, offer in offers {
+    offer.version < versions.size
+      and offer.cost == @cost(ahead, offer.version)
+      and offer.score == versions[offer.version].score
+      and offer.cost <= @cost(ahead, version)
+      and offer.score >= versions[version].score
+  }
 }
 
 // The ways to show the segment that's due `ahead` intervals after the next one.
 pub fn Room.choice(self, ahead: Size) -> Choice {
+  claim result.at == 0 and result.offer().cost <= @basic_cost(ahead)
+  claim @is_offered(result.offers, ahead)
+
   // Past the lesson's end, there's nothing to pay for or to improve.
   if ahead >= @segments_left() { return Choice([Offer { version: 0, cost: 0, score: 0 }]) }
   segment = @next + ahead
@@ -44,6 +94,21 @@ pub fn Room.choice(self, ahead: Size) -> Choice {
 
   // A head start can make a better version cheaper than a worse one, and it then takes its place.
   for at in reverse 1..offers.size {
+    invariant offers.size == versions.size
+    invariant every i, offer in offers {
+      i <= offer.version < versions.size
+        and offer.score == versions[offer.version].score
+        and offer.cost == @cost(ahead, offer.version)
+        and offer.cost <= @cost(ahead, i)
+        and (i >= at - 1 or offer.version == i)
+    }
+
+    invariant every j in at - 1..offers.size {
+      every i in at - 1..j {
+        offers[i].cost <= offers[j].cost and offers[i].version <= offers[j].version
+      }
+    }
+
     if offers[at].cost <= offers[at - 1].cost { offers[at - 1] = offers[at] }
   }
 
@@ -53,6 +118,9 @@ pub fn Room.choice(self, ahead: Size) -> Choice {
 // The version of the due segment to show when there may be no upgrades. It's the basic one, unless
 // all of a better one has already been lent.
 pub fn Room.version_without_upgrade(self) -> Size {
+  claim @may_show(0, result) and @cost(0, result) <= @basic_cost(0)
+  claim result == 0 or @cost(0, result) == line_size
+
   if @segments_left() == 0 { return 0 }
   for version in reverse 1..@lesson.segments[@next].versions.size {
     if @missing(@next, version) == 0 { return version }
@@ -69,8 +137,33 @@ fn Room.missing(self, segment: Size, version: Size) -> Size {
   @lesson.segments[segment].versions[version].bytes - @head_start(segment, version)
 }
 
+// Whether this is the room `before`, with a version of its due segment granted.
+pub spec fn Room.was_granted_due(self, before: Room, version: Int) -> Bool {
+  @id == before.id
+    and @lesson == before.lesson
+    and @unconfirmed == before.unconfirmed + before.cost(0, version)
+    and if before.segments_left() == 0 {
+      @next == before.next and @outbox == before.outbox
+    } else {
+      @next == before.next + 1
+        and @lacking == @unconfirmed
+        and @outbox.size == before.outbox.size + 1
+        and @outbox.starts_with(before.outbox)
+        and @outbox.last() is some(piece)
+        and piece.is_due
+        and piece.segment == before.next
+        and piece.version == version
+        and piece.cost() == before.cost(0, version)
+        and piece.offset + piece.length == @lesson.segments[before.next].versions[version].bytes
+    }
+}
+
 // Grants the rest of a version of the segment that's due, if there is one, and moves on.
 pub fn Room.grant_due(edit self, version: Size) {
+  proved require @may_show(0, version)
+
+  claim @was_granted_due(old self, version)
+
   if @segments_left() == 0 { return }
   segment = @next
   offset = @head_start(segment, version)
@@ -80,8 +173,20 @@ pub fn Room.grant_due(edit self, version: Size) {
   @next += 1
 }
 
+// Whether this is the room `before`, with nothing added but pieces that are sent ahead.
+pub spec fn Room.was_only_lent(self, before: Room) -> Bool {
+  @id == before.id
+    and @lesson == before.lesson
+    and @next == before.next
+    and @lacking == before.lacking
+    and @outbox.starts_with(before.outbox)
+    and every i in before.outbox.size..@outbox.size { not @outbox[i].is_due }
+}
+
 // Grants the next bytes of a version of a later segment.
 pub fn Room.grant_ahead(edit self, ahead: Size, version: Size, length: Size) {
+  claim @was_only_lent(old self) and @unconfirmed == old @unconfirmed + line_size + length
+
   segment = @next + ahead
   if length > @missing(segment, version) { panic("a loan is never more than what's missing") }
   offset = @head_start(segment, version)
