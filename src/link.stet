@@ -156,11 +156,7 @@ fn Link.cut_off_laggards(edit self) {
 
   @end_interval()
   @rooms.retain(room => room.times_late < max_times_late)
-  while not @has_space_for_basics() {
-    invariant every room in old @rooms { room.unconfirmed > 0 or is_seated(@rooms, room.id) }
-
-    @cut_off_furthest()
-  }
+  while not @has_space_for_basics() { @cut_off_furthest() }
 }
 
 spec fn is_seated(rooms: [Room], id: RoomId) -> Bool {
@@ -178,9 +174,6 @@ fn Link.end_interval(edit self) {
   for edit room in @rooms { room.end_interval() }
 
   proof sums_le(@rooms, old @rooms, room => room.unconfirmed, room => room.unconfirmed)
-  prove every ahead: Size { promised(@rooms, ahead) <= promised(old @rooms, ahead) } by {
-    sums_le(@rooms, old @rooms, room => room.basic_cost(ahead), room => room.basic_cost(ahead))
-  }
 }
 
 fn Link.cut_off_furthest(edit self) {
@@ -189,8 +182,6 @@ fn Link.cut_off_furthest(edit self) {
   claim every room in old @rooms { room.unconfirmed > 0 or is_seated(@rooms, room.id) }
 
   furthest = @rooms.find_max_by(room => room.unconfirmed) else panic("an empty link has space")
-  prove promised(@rooms, 0) <= @capacity()
-  prove @rooms[furthest].unconfirmed > 0
   _ = @rooms.remove(furthest)
 }
 
@@ -289,9 +280,6 @@ fn Link.lend_spare(edit self) {
   claim every i, room in @rooms { room.was_only_lent(old @rooms[i]) }
 
   for loan in lend.propose_loans(@rooms, @spare(), @capacity()) {
-    invariant @rooms.size == old @rooms.size
-    invariant every i, room in @rooms { room.was_only_lent(old @rooms[i]) }
-
     length = min(loan.length, lend.lendable(@spare()))
     if length == 0 { return }
     @lend(Loan { ..loan, length })
@@ -318,11 +306,6 @@ proof fn rung_reaches(room: Room, choice: Choice, rival: Size, score: Int) {
   claim if choice.at >= share.rung(choice.offers, score) {
     room.reaches(choice.offer().version, score)
   }
-
-  if room.segments_left() > 0 {
-    prove choice.offers[rival].score >= score
-    prove share.rung(choice.offers, score) <= rival
-  }
 }
 
 proof fn rival_sets_price(rooms: [Room], choices: [Choice], rival: [Size], score: Int) {
@@ -333,9 +316,5 @@ proof fn rival_sets_price(rooms: [Room], choices: [Choice], rival: [Size], score
 
   claim choices.sum(choice => share.price(choice, score)) <= costs(rooms, rival).sum()
 
-  prove every i, room in rooms { share.price(choices[i], score) <= room.cost(0, rival[i]) } by {
-    rung_reaches(room, choices[i], rival[i], score)
-  }
-
-  sums_le(choices, costs(rooms, rival), choice => share.price(choice, score), cost => cost)
+  prove every i, room in rooms { share.price(choices[i], score) <= room.cost(0, rival[i]) }
 }

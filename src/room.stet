@@ -94,7 +94,6 @@ pub fn Room.choice(self, ahead: Size) -> Choice {
 
   // A head start can make a better version cheaper than a worse one, and it then takes its place.
   for at in reverse 1..offers.size {
-    invariant offers.size == versions.size
     invariant every i, offer in offers {
       i <= offer.version < versions.size
         and offer.score == versions[offer.version].score

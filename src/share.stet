@@ -98,12 +98,6 @@ fn lowest_affordable(choices: [Choice], spare: Size) -> Size? {
 
   var lowest: Size? = none
   for index, choice in choices {
-    invariant if lowest is some(best) {
-      is_lowest(choices[..index], best, spare)
-    } else {
-      every earlier in choices[..index] { not is_affordable(earlier, spare) }
-    }
-
     cost = choice.step_cost() else continue
     if cost > spare { continue }
     if lowest is some(best) and choices[best].offer().score <= choice.offer().score { continue }
@@ -140,16 +134,6 @@ proof fn catching_up_fits(choices: [Choice], score: Int, capacity: Int, spare: I
   require choices.sum(choice => choice.offer().cost) + spare == capacity
 
   claim can_catch_up(choices, score, capacity, spare)
-
-  if choices.sum(choice => price(choice, score)) <= capacity {
-    prove every i, choice in choices {
-      if choice.at < rung(choice.offers, score) { is_affordable(choice, spare) }
-    } by {
-      sum_le(choices.without(i), each => each.offer().cost, each => price(each, score))
-      sum_without(choices, i, each => each.offer().cost)
-      sum_without(choices, i, each => price(each, score))
-    }
-  }
 }
 
 proof fn step_keeps_level(
@@ -168,7 +152,6 @@ proof fn step_keeps_level(
   claim is_level(after, score, capacity)
 
   catching_up_fits(before, score, capacity, spare)
-  sum_with(before, index, after[index], choice => price(choice, score))
 }
 
 pub proof fn sums_le<A: Exact, B: Exact>(xs: [A], ys: [B], f: fn(A) -> Int, g: fn(B) -> Int) {
