@@ -1,5 +1,7 @@
 // Decides which difficult scenes get a head start from the bytes that an interval has left over.
 // It only proposes loans. The link holds them to what's spare.
+must only panic explicitly
+
 import ./lesson { Score }
 import ./protocol { line_size }
 import ./room { Room }
@@ -39,10 +41,11 @@ pub fn propose_loans(rooms: [Room], spare: Size, capacity: Size) -> List<Loan> {
   }
 
   for step in steps_from_worst(forecasts) {
-    edit forecast = forecasts[step.forecast]
+    edit forecast = forecasts.get(step.forecast) else panic("a step belongs to a forecast")
     if forecast.choice.at != step.from { continue }  // An earlier step didn't fit.
     cost = forecast.choice.step_cost() else panic("a step leads to another offer")
-    forecast.borrowed += draw(edit spares[..forecast.ahead + 2], cost) else continue
+    borrowed = draw(edit spares[..forecast.ahead + 2], cost) else continue
+    forecast.borrowed = Size.of(forecast.borrowed + borrowed) else panic("a version is smaller")
     forecast.choice.step_up()
   }
 
@@ -73,8 +76,10 @@ fn steps_from_worst(forecasts: [Forecast]) -> List<Step> {
 // Returns how much came from the earlier ones, or none if there isn't enough. It draws on the
 // latest first, which leaves the earliest for scenes that come sooner.
 fn draw(edit spares: [Size], cost: Size) -> Size? {
+  require not spares.is_empty()
+
   own = spares.size - 1
-  if cost > spares[own] + spares[..own].sum(spare => lendable(spare)) { return none }
+  if cost - spares[own] > spares[..own].sum(spare => i128(lendable(spare))) { return none }
   from_own = min(cost, spares[own])
   spares[own] -= from_own
   var owed = cost - from_own

@@ -32,6 +32,6 @@ pub fn Segment.new(supplied: [Version]) -> Segment {
   Segment { versions }
 }
 
-pub spec fn Lesson.has_version(self, segment: Int, version: Int) -> Bool {
+pub fn Lesson.has_version(self, segment: Int, version: Int) -> Bool {
   0 <= segment < @segments.size and 0 <= version < @segments[segment].versions.size
 }

@@ -1,10 +1,12 @@
 // The link that all rooms share. It admits classes, and divides each interval's budget among them.
 // Nothing here waits or uses a port.
+must only panic explicitly
+
 import ./lend { Loan }
 import ./lesson { Lesson, Score, max_segments }
 import ./protocol { Piece, line_size }
 import ./room { Room, RoomId }
-import ./share { Choice, sums_le }
+import ./share { Choice, max_budget, sums_le }
 
 pub const max_rooms = 256
 
@@ -15,7 +17,7 @@ const max_times_late = 4
 pub const refusals_per_interval = 8
 const refusal_bytes = refusals_per_interval * line_size
 
-pub type Budget = Int where 2048 <= it <= 1 << 40
+pub type Budget = Int where 2048 <= it <= max_budget
 
 pub type Link {
   pub readonly budget: Budget,
@@ -38,6 +40,9 @@ pub fn Link.new(budget: Budget) -> Link { Link { budget } }
 
 // The part of the budget that's for lessons.
 pub fn Link.capacity(self) -> Size { @budget - refusal_bytes }
+
+// The part of the capacity that isn't on its way to a room.
+fn Link.spare(self) -> Size { @capacity() - @rooms.sum(room => room.unconfirmed) }
 
 // ## Classes
 
@@ -62,6 +67,8 @@ pub fn Link.admit(edit self, lesson: Frozen<Lesson>, first_segment: Size) -> Roo
       and room.next == first_segment
   }
 
+  claim @spare() == old @spare()
+
   if @rooms.size >= max_rooms { return none }
   newcomer = Room(RoomId(@next_id), lesson, first_segment)
   for ahead in 0..newcomer.segments_left() {
@@ -76,6 +83,8 @@ pub fn Link.admit(edit self, lesson: Frozen<Lesson>, first_segment: Size) -> Roo
 }
 
 pub fn Link.leave(edit self, id: RoomId) {
+  claim @spare() >= old @spare()
+
   if @position(id) is some(at) { _ = @rooms.remove(at) }
 }
 
@@ -88,10 +97,16 @@ pub fn Link.is_complete(self, id: RoomId) -> Bool {
 }
 
 pub fn Link.confirm(edit self, id: RoomId, bytes: Size) -> Bool {
+  claim @spare() == old @spare() + if result { bytes } else { 0 }
+
   @rooms[@position(id) else return false].confirm(bytes)
 }
 
-pub fn Link.take_piece(edit self, id: RoomId) -> Piece? { @rooms[try @position(id)].take_piece() }
+pub fn Link.take_piece(edit self, id: RoomId) -> Piece? {
+  claim @spare() == old @spare()
+
+  @rooms[try @position(id)].take_piece()
+}
 
 // Charges one refusal to this interval, or returns false if it has to wait for another.
 pub fn Link.charge_refusal(edit self) -> Bool {
@@ -229,7 +244,7 @@ fn Link.fairest_versions(self) -> List<Size> {
 
   var choices = @rooms.map(room => room.choice(0))
   proof sums_le(choices, @rooms, choice => choice.offer().cost, room => room.basic_cost(0))
-  _ = share.raise_lowest(edit choices, @capacity() - @rooms.sum(room => room.unconfirmed))
+  _ = share.raise_lowest(edit choices, @spare())
   versions = choices.map(choice => choice.offer().version)
   prove every i, room in @rooms {
     room.is_offered(choices[i].offers, 0) and versions[i] == choices[i].offer().version
@@ -286,15 +301,14 @@ fn Link.lend_spare(edit self) {
   }
 }
 
-fn Link.spare(self) -> Size { @capacity() - @rooms.sum(room => room.unconfirmed) }
-
 fn Link.lend(edit self, loan: Loan) {
   proved require line_size + loan.length <= @spare()
 
   claim @rooms.size == old @rooms.size
   claim every i, room in @rooms { room.was_only_lent(old @rooms[i]) }
 
-  @rooms[loan.room].grant_ahead(loan.ahead, loan.version, loan.length)
+  edit room = @rooms.get(loan.room) else panic("a loan is for a room that's playing")
+  room.grant_ahead(loan.ahead, loan.version, loan.length)
 }
 
 // ## Lemmas

@@ -1,7 +1,9 @@
 // One class that's playing: where it is in its lesson, and what it has been granted.
-import ./lesson { Lesson }
+must only panic explicitly
+
+import ./lesson { Lesson, max_version_size }
 import ./protocol { Piece, line_size }
-import ./share { Choice, Offer }
+import ./share { Choice, Offer, max_budget }
 
 pub type RoomId = distinct Int
 
@@ -133,6 +135,8 @@ fn Room.head_start(self, segment: Size, version: Size) -> Size {
 }
 
 fn Room.missing(self, segment: Size, version: Size) -> Size {
+  proved require @lesson.has_version(segment, version)
+
   @lesson.segments[segment].versions[version].bytes - @head_start(segment, version)
 }
 
@@ -159,7 +163,7 @@ pub spec fn Room.was_granted_due(self, before: Room, version: Int) -> Bool {
 
 // Grants the rest of a version of the segment that's due, if there is one, and moves on.
 pub fn Room.grant_due(edit self, version: Size) {
-  proved require @may_show(0, version)
+  proved require @may_show(0, version) and @unconfirmed <= max_budget
 
   claim @was_granted_due(old self, version)
 
@@ -184,30 +188,37 @@ pub spec fn Room.was_only_lent(self, before: Room) -> Bool {
 
 // Grants the next bytes of a version of a later segment.
 pub fn Room.grant_ahead(edit self, ahead: Size, version: Size, length: Size) {
+  proved require @unconfirmed <= max_budget
+
   claim @was_only_lent(old self) and @unconfirmed == old @unconfirmed + line_size + length
 
   segment = @next + ahead
-  if length > @missing(segment, version) { panic("a loan is never more than what's missing") }
+  if not @lesson.has_version(segment, version) or length > @missing(segment, version) {
+    panic("a loan is for bytes that the room is missing")
+  }
+
   offset = @head_start(segment, version)
   @grant(Piece { is_due: false, segment, version, offset, length })
   @lent[(segment, version)] = offset + length
 }
 
 fn Room.grant(edit self, piece: Piece) {
+  proved require @unconfirmed <= max_budget and piece.length <= max_version_size
+
   @outbox.push(piece)
   @unconfirmed += piece.cost()
 }
 
 // Records that more bytes have arrived. Returns false if that many can't have been sent.
 pub fn Room.confirm(edit self, bytes: Size) -> Bool {
-  if bytes > @unconfirmed - @outbox.sum(piece => piece.cost()) { return false }
+  if bytes > @unconfirmed - @outbox.sum(piece => i128(piece.cost())) { return false }
   @unconfirmed -= bytes
   @lacking = max(@lacking - bytes, 0)
   true
 }
 
 pub fn Room.end_interval(edit self) {
-  @times_late = if @lacking > 0 { @times_late + 1 } else { 0 }
+  if @lacking > 0 { @times_late += 1 } else { @times_late = 0 }
 }
 
 pub fn Room.take_piece(edit self) -> Piece? {

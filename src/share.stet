@@ -1,5 +1,9 @@
 // Divides one interval's bytes among the rooms, raising the lowest score first.
+must only panic explicitly
+
 import ./lesson { Score }
+
+pub const max_budget = 1 << 40
 
 // One way to show a segment, and the bytes that it would take.
 pub data Offer { version: Size, cost: u32, score: Score }
