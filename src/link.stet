@@ -34,6 +34,7 @@ pub type Link {
   // **The promise.** Everyone's basic versions fit in every interval to come.
   claim every ahead: Size { promised(@rooms, ahead) <= @budget - refusal_bytes }
 
+// What the basic versions take, `ahead` intervals after the next one.
 spec fn promised(rooms: [Room], ahead: Size) -> Int { rooms.sum(room => room.basic_cost(ahead)) }
 
 pub fn Link.new(budget: Budget) -> Link { Link { budget } }
@@ -119,6 +120,11 @@ pub fn Link.charge_refusal(edit self) -> Bool {
 
 // Grants each room the segment that's due, and lends what's left.
 pub fn Link.begin_interval(edit self) {
+  // A room that keeps up is granted its next segment, whatever the others do.
+  claim every room in old @rooms {
+    room.unconfirmed > 0 or any later in @rooms { later.has_moved_on_from(room) }
+  }
+
   @refusals = 0
   @cut_off_laggards()
   @grant_segments()
@@ -129,9 +135,7 @@ fn Link.grant_segments(edit self) {
 
   // Every room that has a segment due is granted it.
   claim @rooms.size == old @rooms.size
-  claim every i, room in old @rooms {
-    @rooms[i].id == room.id and @rooms[i].next == min(room.next + 1, room.lesson.segments.size)
-  }
+  claim every i, room in old @rooms { @rooms[i].has_moved_on_from(room) }
 
   // **Basics first.** While a room lacks a segment, no byte of an upgrade is granted to anyone.
   claim if old @is_behind() {
@@ -167,21 +171,24 @@ fn Link.cut_off_laggards(edit self) {
   claim @has_space_for_basics()
 
   // A room that has confirmed everything is never cut off, whatever the others do.
-  claim every room in old @rooms { room.unconfirmed > 0 or is_seated(@rooms, room.id) }
+  claim every room in old @rooms { room.unconfirmed > 0 or is_seated(@rooms, room) }
 
   @end_interval()
   @rooms.retain(room => room.times_late < max_times_late)
   while not @has_space_for_basics() { @cut_off_furthest() }
 }
 
-spec fn is_seated(rooms: [Room], id: RoomId) -> Bool {
-  any room in rooms { room.id == id and room.unconfirmed == 0 }
+spec fn is_seated(rooms: [Room], prompt: Room) -> Bool {
+  any room in rooms {
+    room.is_same_class(prompt) and room.next == prompt.next and room.unconfirmed == 0
+  }
 }
 
 fn Link.end_interval(edit self) {
   claim @rooms.size == old @rooms.size
   claim every i, room in @rooms {
-    room.id == old @rooms[i].id
+    room.is_same_class(old @rooms[i])
+      and room.next == old @rooms[i].next
       and room.unconfirmed == old @rooms[i].unconfirmed
       and (room.unconfirmed > 0 or room.times_late == 0)
   }
@@ -194,7 +201,7 @@ fn Link.end_interval(edit self) {
 fn Link.cut_off_furthest(edit self) {
   proved require not @has_space_for_basics()
 
-  claim every room in old @rooms { room.unconfirmed > 0 or is_seated(@rooms, room.id) }
+  claim every room in old @rooms { room.unconfirmed > 0 or is_seated(@rooms, room) }
 
   furthest = @rooms.find_max_by(room => room.unconfirmed) else panic("an empty link has space")
   _ = @rooms.remove(furthest)
@@ -208,6 +215,7 @@ spec fn Link.can_carry(self, versions: [Size]) -> Bool {
       <= @budget - refusal_bytes
 }
 
+// What each room's entry in `versions` would cost.
 spec fn costs(rooms: [Room], versions: [Size]) -> [Int] {
   claim result.size == rooms.size
   claim every i, room in rooms { result[i] == room.cost(0, versions.get(i) else 0) }

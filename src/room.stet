@@ -140,10 +140,18 @@ fn Room.missing(self, segment: Size, version: Size) -> Size {
   @lesson.segments[segment].versions[version].bytes - @head_start(segment, version)
 }
 
+pub spec fn Room.is_same_class(self, other: Room) -> Bool {
+  @id == other.id and @lesson == other.lesson
+}
+
+// Whether this is the room `before`, once the segment that it had due has been granted.
+pub spec fn Room.has_moved_on_from(self, before: Room) -> Bool {
+  @is_same_class(before) and @next == min(before.next + 1, before.lesson.segments.size)
+}
+
 // Whether this is the room `before`, with a version of its due segment granted.
 pub spec fn Room.was_granted_due(self, before: Room, version: Int) -> Bool {
-  @id == before.id
-    and @lesson == before.lesson
+  @is_same_class(before)
     and @unconfirmed == before.unconfirmed + before.cost(0, version)
     and if before.segments_left() == 0 {
       @next == before.next and @outbox == before.outbox
@@ -178,8 +186,7 @@ pub fn Room.grant_due(edit self, version: Size) {
 
 // Whether this is the room `before`, with nothing added but pieces that are sent ahead.
 pub spec fn Room.was_only_lent(self, before: Room) -> Bool {
-  @id == before.id
-    and @lesson == before.lesson
+  @is_same_class(before)
     and @next == before.next
     and @lacking == before.lacking
     and @outbox.starts_with(before.outbox)

@@ -43,6 +43,7 @@ pub spec fn rung(offers: [Offer], score: Int) -> Int {
   offers.find_where(offer => offer.score >= score) else offers.size - 1
 }
 
+// What it costs to bring a room to this score, or to its best.
 pub spec fn price(choice: Choice, score: Int) -> Int {
   choice.offers[rung(choice.offers, score)].cost
 }
@@ -158,6 +159,7 @@ proof fn step_keeps_level(
   catching_up_fits(before, score, capacity, spare)
 }
 
+// Compares the sums of two lists, item by item.
 pub proof fn sums_le<A: Exact, B: Exact>(xs: [A], ys: [B], f: fn(A) -> Int, g: fn(B) -> Int) {
   require xs.size == ys.size, every i in 0..xs.size { f(xs[i]) <= g(ys[i]) }
 
