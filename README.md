@@ -1,3 +1,59 @@
 # Many Classrooms on One Line
 
-A TCP server that paces several lesson videos through one fixed link. SPEC.md says what it's for.
+A TCP server that paces several lesson videos through one fixed link. In each interval, every room gets one segment. The server starts them all at the basic version, and keeps raising the lowest quality score that it can afford to. What's left over is sent ahead, for the scenes that would otherwise look worst. A new class starts only if everyone's basic versions fit to the end of every lesson.
+
+## Try it
+`stet build` writes the server to tmp/main. The demo's lessons and client need Python 3.
+
+    python3 demo/make_lessons.py tmp/lessons
+    tmp/main --listen 127.0.0.1:7000 --lessons tmp/lessons --budget 150000
+
+Then, in another terminal:
+
+    for lesson in vowels grammar dialogue; do python3 demo/room.py 127.0.0.1:7000 $lesson & done; wait
+
+Each room prints a line for each segment, such as `vowels 3: score 91, 180000 bytes, 120000 of them early`.
+
+`--budget` is the bytes that the link may carry in one interval, and `--interval` is how long that is (2s by default). The budget counts every byte that the server sends, but not TCP's own headers, so set it somewhat below what the link can really carry. There's no sign-in, so listen only where the classrooms can reach.
+
+## Lessons
+Each lesson is a folder, whose `lesson.json` lists every segment's versions:
+
+    {"segment_ms": 2000, "segments": [
+      [{"file": "0-low.m4s", "bytes": 30000, "score": 32, "sha256": "…"},
+       {"file": "0-high.m4s", "bytes": 180000, "score": 91, "sha256": "…"}]
+    ]}
+
+`segment_ms` has to equal the interval, and a checksum is in lower-case hex. A score is a whole number up to 1,000,000, on one scale for all lessons, where higher is better. The smallest version is the basic one. A lesson may have 20,000 segments, each in up to 16 versions of up to 64 MiB.
+
+## The protocol
+A connection is one class. The room sends these lines:
+
+| Line | Meaning |
+|-|-|
+| `PLAY lesson [first_segment]` | Asks to start, once. Segments count from 0. |
+| `GOT bytes` | That many more bytes have arrived, lines included. Send it as you read. |
+
+Each of the server's lines is padded with spaces to 128 bytes, including its newline:
+
+| Line | Meaning |
+|-|-|
+| `DUE segment count version score offset length sha256` | The next `length` bytes, which may be none, complete this version. Check it and show it. `count` is the lesson's number of segments. |
+| `AHEAD segment count version score offset length sha256` | The next `length` bytes belong at `offset` in a version of one of the next ten segments. Keep them until that segment is due, which may be in another version. |
+| `REFUSED reason` | The class didn't start: `link_full`, `no_such_lesson`, `no_such_segment`, `bad_request` or `busy`. |
+| `DAMAGED segment` | The server's copy failed its check, so the class is over. Hang up. |
+
+A class that's admitted gets its first `DUE` when the next interval begins. The server closes the connection once the last byte is confirmed. It resets the connection of a room that falls too far behind (NOTES.md), which can ask to `PLAY` again from where it was.
+
+## What's proved
+These are about the bytes that the link grants, in src/link.stet.
+- What's granted and not yet confirmed, together with the interval's refusals, never exceeds the budget. Admitting a class, confirming and leaving grant nothing.
+- Everyone's basic versions fit in every interval to come. A class is refused for a full link only if they wouldn't, or if 256 are playing.
+- A room that has confirmed all of its bytes is granted its next segment, whatever the others do.
+- If an interval begins with a room recorded as lacking a due segment, no byte of an upgrade is granted in it.
+- Otherwise, of all the choices of versions that fit, none has a better lowest score than the one that the link works out.
+- Lending only adds pieces after those that are due, and changes none of them.
+
+Every file's size and checksum are checked at startup, and again each time that any of it is sent. Each loan is checked to be for bytes that its room is missing.
+
+The rest is only tested: that the sockets carry just what was granted, in order and one interval apart; recording what a room lacks; that the choice of versions is the one granted; which scenes get loans; when a late room is cut off; and reading lessons and requests. The tests play random classes against rooms that keep their own accounts, run the whole server in simulation, and run the built one with 256 rooms, a 64 MiB version and a room that stops reading.
