@@ -57,7 +57,8 @@ if __name__ == "__main__":
         for shown in play((host, int(port)), lesson, *sys.argv[3:]):
             print(
                 f"{lesson} {shown.segment}: score {shown.score}, {len(shown.contents)} bytes,"
-                f" {shown.head_start} of them early",
+                f" {shown.head_start} of them early\n",
+                end="",  # One write, so that rooms that share a terminal keep their lines apart.
                 flush=True,
             )
     except (Stopped, OSError) as reason:
