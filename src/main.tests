@@ -83,15 +83,28 @@ test "of the classes that ask at once, only those that fit are admitted" {
   })
 }
 
-test "refusals beyond an interval's allowance wait for the next" {
+test "refusals of every kind share an interval's allowance, and the rest wait for the next" {
   with_server(() => {
-    replies = tasks.map_index(10, i => write_bytes("room-{i}", "PLAY grammar\n", 1s).bytes())
+    _ = tasks.map(["a", "b"], name => ask(name, "PLAY vowels"))
+    request = each("PLAY grammar", "PLAY slides 3", "PLAY vowels", "STOP", "x".repeat(600))
+    replies = tasks.map_index(10, i => {
+      write_bytes("room-{i}", if i % 2 == 0 { "PLAY grammar\n" } else { "{request}\n" }, 1s).bytes()
+    })
+
     expect replies.count(reply => not reply.is_empty()) == 8
     for i, reply in replies {
-      if reply.is_empty() {
-        expect write_bytes("room-{i}", "", 2s).bytes().starts_with("REFUSED")
-      }
+      line = if reply.is_empty() { write_bytes("room-{i}", "", 2s).bytes() } else { reply }
+      expect line.starts_with("REFUSED") and line.size == 128
     }
+  })
+}
+
+test "in a flood, a refusal waits for a minute, and then its connection closes in silence" {
+  with_server(() => {
+    expect ask("a", "PLAY slides 2").starts_with("DUE 2 ")
+    replies = tasks.map_index(260, i => write_bytes("room-{i}", "PLAY grammar\n", 61s))
+    expect replies.all(reply => reply.is_closed())
+    expect replies.count(reply => not reply.bytes().is_empty()) == 8 * 31
   })
 }
 
@@ -104,10 +117,46 @@ test "a request that can't be met is refused" {
   })
 }
 
+// Spoils a file in each of the ways that it could be spoiled while the server runs.
+fn damage(path: Str) {
+  contents = scenarios.read_file_bytes(path) else panic("there is no {path}")
+  last = contents.size - 1
+  match each(0..5) {
+    0 => write_file(path, contents.reversed())
+    1 => write_file(path, contents[..last] + [contents[last] ^ 1])
+    2 => write_file(path, contents[..last])
+    3 => write_file(path, contents + [0])
+    else => scenarios.remove_file(path)
+  }
+}
+
+fn padded(line: Str) -> Text { line.pad_end(127) + "\n" }
+
 test "a file that has changed since the server started isn't sent" {
   with_server(() => {
-    write_file("lessons/slides/200.bin", samples.contents(200).reversed())
+    damage("lessons/slides/200.bin")
     expect ask("a", "PLAY slides") == "DAMAGED 0"
+  })
+}
+
+test "a file is checked again each time that it's sent" {
+  with_server(() => {
+    expect ask("a", "PLAY slides").starts_with("DUE 0 3 1 ")
+    damage("lessons/slides/200.bin")
+    expect write_bytes("a", "GOT 328\n", 3s).bytes() == padded("DAMAGED 1").bytes
+  })
+}
+
+test "a damaged file ends the class even if it's only being sent ahead" {
+  with_server(() => {
+    damage("lessons/dialogue/1000.bin")
+    reply = write_bytes("a", "PLAY dialogue 3\n", 3s).bytes()
+    expect reply.starts_with("DUE 3 6 1 95 0 200 ")
+    expect reply[328..] == padded("DAMAGED 5").bytes
+
+    // Nothing follows, and a room that doesn't hang up is cut off.
+    rest = write_bytes_until("a", "GOT 456\n", 12s, _ => false)
+    expect rest.bytes().is_empty() and rest.is_closed()
   })
 }
 

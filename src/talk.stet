@@ -11,7 +11,8 @@ import ./room { RoomId }
 const max_refusal_wait = 60s
 
 pub const options: listener.Options = listener.Options {
-  shutdown_timeout: 4s,
+  on_end_timeout: 2s,  // How long a refusal from send_goodbye may wait for an interval with space.
+  shutdown_timeout: 6s,  // The listener cuts on_end_timeout down to a third of this.
   limits: tasks.Limits { cpu: :per_slice(10s), memory: (1 << 20) + 3 * max_version_size },
 }
 

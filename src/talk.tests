@@ -1,0 +1,41 @@
+// The real main has thousands of slots for connections. These tests serve with one, to fill it.
+import server/scenarios { write_bytes }
+import ./library
+import ./link { Link }
+import ./pace
+import ./samples { slide }
+
+with scenarios
+
+fn serve_one_connection() -> u8 {
+  lessons = library.load("lessons", 2s) catch e { panic("can't load the lessons: {e}") }
+  with Line = Link(2048) {
+    _ = listener.serve(
+      "127.0.0.1",
+      8090,
+      listener.Options { ..options, max_connections: 1, evict_when_full: :never },
+      _ => {},
+      connection => handle_connection(edit connection, lessons),
+      send_goodbye,
+      background: () => pace.keep_time(2s),
+    )
+  }
+
+  0
+}
+
+test "a full server's refusals are charged to the budget too, and wait two seconds for space" {
+  files = samples.files("slides", [slide, slide, slide])
+  scenarios.run(serve_one_connection, files: files.map(file => (file.0[..], file.1[..])), () => {
+    expect write_bytes("first", "PLAY slides\n", 3s).bytes().starts_with("DUE 0 ")
+
+    // An interval has just begun, so the next is almost two seconds away.
+    now = tasks.map_index(20, i => write_bytes("room-{i}", "PLAY slides\n", 1s))
+    waiting = List.filled_by(20, i => i).filter(i => not now[i].is_closed())
+    later = tasks.map(waiting, i => write_bytes("room-{i}", "", 1500ms))
+    busy = "REFUSED busy".pad_end(127) + "\n"
+    expect now.count(reply => reply.bytes() == busy.bytes) == 8
+    expect later.count(reply => reply.bytes() == busy.bytes) == 8
+    expect later.count(reply => reply.is_closed() and reply.bytes().is_empty()) == 4
+  })
+}
