@@ -166,3 +166,47 @@ test "while a room is late, nothing is lent, but a version that has all been len
   expect link.confirm_all(prompt)
     == [Piece { is_due: true, segment: 1, version: 1, offset: 1000, length: 0 }]
 }
+
+// The pieces that are sent ahead in one interval, as their segments, for each of these rooms.
+fn Link.play_loans(edit self, ids: [RoomId]) -> List<List<Size>> {
+  @begin_interval()
+  ids.map(id => @confirm_all(id).filter(piece => not piece.is_due).map(piece => piece.segment))
+}
+
+test "a scene gets a head start from ten segments away, and no further" {
+  var link = link_with(1100)
+
+  // This needs the 772 bytes that each of ten intervals can lend, and 972 from its own.
+  hardest: Scene = [(100, 10), (8692, 90)]
+  id = link.start(List.filled(11, costing(200)) + [hardest])
+  expect link.play_loans([id]) == [[]]
+  for _ in 1..=10 { expect link.play_loans([id]) == [[11]] }
+
+  expect link.play([id]) == [1]
+}
+
+test "of the scenes in one interval, the one that would look worst is lent to first" {
+  var link = link_with(2000)
+  fair: Scene = [(800, 70), (1500, 90)]
+  poor: Scene = [(800, 20), (1500, 60)]
+  is_poor_first = each(false, true)
+  ids = (if is_poor_first { [poor, fair] } else { [fair, poor] }).map(scene => {
+    link.start([costing(200), costing(200), scene])
+  })
+
+  // Both scenes need a loan, and this interval has less to lend than either needs.
+  busy = link.start([costing(1300)])
+  expect link.play_loans(ids) == if is_poor_first { [[2], []] } else { [[], [2]] }
+  _ = link.confirm_all(busy)
+  expect link.play_for(2, ids) == [1, 1]
+}
+
+test "when two scenes can both be provided for, the one that comes sooner is lent to first" {
+  var link = link_with(1500)
+  fair: Scene = [(100, 70), (2000, 90)]
+  poor: Scene = [(100, 20), (2000, 60)]
+  id = link.start([costing(700), fair, costing(200), poor])
+  expect link.play_loans([id]) == [[1]]
+  expect link.play([id]) == [1]
+  expect link.play_for(2, [id]) == [1]
+}
