@@ -1,5 +1,7 @@
 // Plays random classes on a link, and checks the rules in NOTES.md from what the rooms see. The
 // rooms here keep their own accounts, and use none of the link's arithmetic.
+import arrays
+import random
 import ./lesson { Score }
 import ./link { Link }
 import ./room { RoomId }
@@ -21,11 +23,16 @@ type SceneNumber = Int where 0 <= it < 4
 type Seat = Int where 0 <= it < 4
 type Script = List<SceneNumber> where 1 <= it.size <= 14
 
+// What a room still hasn't received when an interval ends.
+type Shortfall = nothing | its_loans | one_due_byte | bytes(u16) | everything
+
 type Event =
-  | start(Script)
+  | start(Script, first_segment: u8)
   | hang_up(Seat)
+  | catch_up(Seat)
   | interval
   | interval_with_late_room(Seat, bytes_short: u16)
+  | interval_with_late_rooms([Shortfall; 4])
 
 type Viewer {
   id: RoomId,
@@ -35,24 +42,49 @@ type Viewer {
   // The bytes that haven't arrived, and how many of those come after the last due piece.
   on_the_way: Int = 0,
   trailing: Int = 0,
+  times_late: Int = 0,
 }
 
-type City { link: Link, viewers: List<Viewer> = [] }
+type Rarity = several_late | only_loans_late | late_too_often | crowded_out | loan_used | refused
+
+type City { link: Link, viewers: List<Viewer> = [], seen: Set<Rarity> = Set() }
+
+fn Viewer.is_late(self) -> Bool { @on_the_way > @trailing }
+
+fn Viewer.receive(edit self, edit link: Link, shortfall: Shortfall) {
+  left = min(@on_the_way, match shortfall {
+    :nothing => 0
+    :its_loans => @trailing
+    :one_due_byte => @trailing + 1
+    :bytes(count) => count
+    :everything => @on_the_way
+  })
+
+  expect not link.confirm(@id, @on_the_way + 1)
+  expect link.confirm(@id, @on_the_way - left)
+  @on_the_way = left
+}
 
 fn basic_load(scenes: [Scene], at: Int) -> Int {
   if at < scenes.size { line + scenes[at][0].0 } else { 0 }
 }
 
-fn City.start(edit self, script: Script) {
+fn City.start(edit self, script: Script, first_segment: u8) {
   wanted = script.map(number => repertoire[number])
+  first = first_segment % wanted.size
   fits = List
     .filled_by(14, at => {
-      basic_load(wanted, at) + @viewers.sum(viewer => basic_load(viewer.scenes, viewer.shown + at))
+      basic_load(wanted, first + at)
+        + @viewers.sum(viewer => basic_load(viewer.scenes, viewer.shown + at))
     })
     .all(load => load <= capacity)
-  id = @link.admit(samples.lesson(wanted), 0)
+  id = @link.admit(samples.lesson(wanted), first)
   expect (id is not none) == fits
-  if id is some(admitted) { @viewers.push(Viewer { id: admitted, scenes: wanted }) }
+  if id is some(admitted) {
+    @viewers.push(Viewer { id: admitted, scenes: wanted, shown: first })
+  } else {
+    @seen.add(:refused)
+  }
 }
 
 // The bytes that it would take to show the due segment at this score or better.
@@ -94,49 +126,114 @@ fn Viewer.watch(edit self, edit link: Link, may_upgrade: Bool) -> Score? {
   score
 }
 
-fn City.play_interval(edit self, late_seat: Seat, bytes_short: Int) {
-  @link.begin_interval()
-  for viewer in @viewers { expect @link.is_playing(viewer.id) or viewer.on_the_way > 0 }
-
-  @viewers.retain(viewer => @link.is_playing(viewer.id))
-  may_upgrade = @viewers.all(viewer => viewer.on_the_way <= viewer.trailing)
-  before = copy @viewers
-  var scores = List<Score>()
+// Removes the rooms that NOTES.md says are cut off when an interval ends.
+fn City.cut_off(edit self) {
   for edit viewer in @viewers {
-    if viewer.watch(edit @link, may_upgrade) is some(score) { scores.push(score) }
+    viewer.times_late = if viewer.is_late() { viewer.times_late + 1 } else { 0 }
+    if viewer.times_late == 4 { @seen.add(:late_too_often) }
   }
 
-  expect @viewers.sum(viewer => viewer.on_the_way) <= capacity
-  if may_upgrade and scores.min() is some(worst) {
-    expect before.sum(viewer => viewer.on_the_way + viewer.price(worst + 1)) > capacity
-  }
-
-  for seat, edit viewer in @viewers {
-    left = if seat == late_seat { min(bytes_short, viewer.on_the_way) } else { 0 }
-    expect @link.confirm(viewer.id, viewer.on_the_way - left)
-    viewer.on_the_way = left
+  @viewers.retain(viewer => viewer.times_late < 4)
+  while @viewers.sum(viewer => viewer.on_the_way + basic_load(viewer.scenes, viewer.shown))
+      > capacity {
+    furthest = @viewers.find_max_by(viewer => viewer.on_the_way) else panic("nobody is playing")
+    expect @viewers.remove(furthest).on_the_way > 0
+    @seen.add(:crowded_out)
   }
 }
 
+fn City.play_interval(edit self, shortfall_at: fn(Int) -> Shortfall) {
+  @link.begin_interval()
+  @cut_off()
+  expect @link.rooms.map(room => room.id) == @viewers.map(viewer => viewer.id)
+
+  late = @viewers.count(viewer => viewer.is_late())
+  if late > 1 { @seen.add(:several_late) }
+  if late == 0 and @viewers.any(viewer => viewer.on_the_way > 0) { @seen.add(:only_loans_late) }
+
+  before = copy @viewers
+  var shown = List<(Viewer, Score)>()
+  for seat, edit viewer in @viewers {
+    if viewer.watch(edit @link, late == 0) is some(score) { shown.push((before[seat], score)) }
+  }
+
+  expect @viewers.sum(viewer => viewer.on_the_way) <= capacity
+  if late == 0 {
+    expect_best_use(shown, capacity - before.sum(viewer => viewer.on_the_way))
+  }
+
+  if shown.any(((viewer, score)) => viewer.has_head_start_on(score)) { @seen.add(:loan_used) }
+
+  for seat, edit viewer in @viewers { viewer.receive(edit @link, shortfall_at(seat)) }
+}
+
+fn Viewer.has_head_start_on(self, score: Score) -> Bool {
+  @held.any((key, _) => key.0 == @shown and @scenes[key.0][key.1].1 == score)
+}
+
+// `shown` has each room as it was before the interval, and the score that it then showed.
+fn expect_best_use(shown: [(Viewer, Score)], available: Int) {
+  worst = shown.map(((_, score)) => score).min() else return
+  expect shown.sum(((viewer, _)) => viewer.price(worst + 1)) > available
+
+  // The bytes that were lent or unused couldn't have improved any segment that was due.
+  left = available - shown.sum(((viewer, score)) => viewer.price(score))
+  for (viewer, score) in shown { expect viewer.price(score + 1) - viewer.price(score) > left }
+}
+
+fn City.play(edit self, event: Event) {
+  match event {
+    :start(script, first_segment) => @start(script, first_segment)
+    :hang_up(seat) => if seat < @viewers.size { @link.leave(@viewers.remove(seat).id) }
+    :catch_up(seat) => if seat < @viewers.size { @viewers[seat].receive(edit @link, :nothing) }
+    :interval => @play_interval(_ => :nothing)
+    :interval_with_late_room(late, bytes_short) => {
+      @play_interval(seat => if seat == late { :bytes(bytes_short) } else { :nothing })
+    }
+    :interval_with_late_rooms(shortfalls) => @play_interval(seat => shortfalls[seat % 4])
+  }
+}
+
+fn City.play_to_the_end(edit self) {
+  for _ in 0..14 { @play(:interval) }
+
+  expect @viewers.all(viewer => @link.is_complete(viewer.id))
+}
+
 test "the rules hold whoever comes, goes or falls behind" (
-  first: [Script; 2],
+  first: [(Script, u8); 2],
   events: List<Event>,
 ) {
   var city = City { link: Link(budget) }
-  for script in first { city.start(script) }
+  for (script, first_segment) in first { city.start(script, first_segment) }
 
-  for event in events {
-    match event {
-      :start(script) => city.start(script)
-      :hang_up(seat) => if seat < city.viewers.size {
-        city.link.leave(city.viewers.remove(seat).id)
-      }
-      :interval => city.play_interval(0, 0)
-      :interval_with_late_room(seat, bytes_short) => city.play_interval(seat, bytes_short)
+  for event in events { city.play(event) }
+
+  city.play_to_the_end()
+}
+
+// Generated lists of events are short, and seldom get a room cut off.
+test "the rules hold through a long day, in which every rare thing happens" {
+  var rng = random.new(each(1, 2, 3)), city = City { link: Link(budget) }
+  shortfalls: List<Shortfall> = [:nothing, :its_loans, :one_due_byte, :bytes(500), :everything]
+  for _ in 0..2000 {
+    script: List<SceneNumber> = List.filled_by(1 + rng.below(14), _ => rng.below(4))
+    city.play(match rng.below(8) {
+      0 | 1 => :start(script, u8(rng.below(14)))
+      2 => :catch_up(rng.below(4))
+      3 => :interval
+      4 => :interval_with_late_rooms([:its_loans; 4])
+      else => :interval_with_late_rooms(arrays.map([0; 4], _ => shortfalls[rng.below(5)]))
+    })
+
+    // As on the wire, a class leaves when it has confirmed its last byte.
+    while city.viewers.find_where(viewer => city.link.is_complete(viewer.id)) is some(seat) {
+      viewer = city.viewers.remove(seat)
+      expect viewer.shown == viewer.scenes.size and viewer.on_the_way == 0
+      city.link.leave(viewer.id)
     }
   }
 
-  for _ in 0..14 { city.play_interval(0, 0) }
-
-  expect city.viewers.all(viewer => city.link.is_complete(viewer.id))
+  city.play_to_the_end()
+  expect city.seen == Set.of(Rarity.all)
 }
