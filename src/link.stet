@@ -34,6 +34,19 @@ pub type Link {
   // **The promise.** Everyone's basic versions fit in every interval to come.
   claim every ahead: Size { promised(@rooms, ahead) <= @budget - refusal_bytes }
 
+  // An id names one room, and is never used again.
+  claim every room in @rooms { Int(room.id) < @next_id }
+  claim every j, later in @rooms {
+    every i in 0..j { Int(@rooms[i].id) < Int(later.id) }
+  }
+
+  claim every pub method { @budget == old @budget and @next_id >= old @next_id }
+
+  // Only an interval's start grants bytes, or renews the allowance for refusals.
+  claim every pub method except [begin_interval] {
+    @spare() >= old @spare() and @refusals >= old @refusals
+  }
+
 // What the basic versions take, `ahead` intervals after the next one.
 spec fn promised(rooms: [Room], ahead: Size) -> Int { rooms.sum(room => room.basic_cost(ahead)) }
 
@@ -60,12 +73,10 @@ pub fn Link.admit(edit self, lesson: Frozen<Lesson>, first_segment: Size) -> Roo
         <= @capacity()
     })
 
-  claim @rooms.starts_with(old @rooms)
+  claim if result is none { identical(self, old self) }
   claim if result is some(id) {
-    @rooms.last() is some(room)
-      and room.id == id
-      and room.lesson == lesson
-      and room.next == first_segment
+    not (old self).is_playing(id)
+      and identical(@rooms, old @rooms + [Room(id, lesson, first_segment)])
   }
 
   claim @spare() == old @spare()
@@ -84,7 +95,11 @@ pub fn Link.admit(edit self, lesson: Frozen<Lesson>, first_segment: Size) -> Roo
 }
 
 pub fn Link.leave(edit self, id: RoomId) {
-  claim @spare() >= old @spare()
+  claim not @is_playing(id)
+  claim match (old self).position(id) {
+    some(at) => identical(@rooms, (old @rooms).without(at))
+    none => identical(@rooms, old @rooms)
+  }
 
   if @position(id) is some(at) { _ = @rooms.remove(at) }
 }
@@ -99,18 +114,32 @@ pub fn Link.is_complete(self, id: RoomId) -> Bool {
 
 pub fn Link.confirm(edit self, id: RoomId, bytes: Size) -> Bool {
   claim @spare() == old @spare() + if result { bytes } else { 0 }
+  claim @has_same_rooms_but(old self, id)
+  claim if not result { identical(self, old self) }
 
   @rooms[@position(id) else return false].confirm(bytes)
 }
 
 pub fn Link.take_piece(edit self, id: RoomId) -> Piece? {
   claim @spare() == old @spare()
+  claim @has_same_rooms_but(old self, id)
 
   @rooms[try @position(id)].take_piece()
 }
 
+// Whether every room but this one is just as it was `before`.
+spec fn Link.has_same_rooms_but(self, before: Link, id: RoomId) -> Bool {
+  @rooms.size == before.rooms.size and every i, room in before.rooms {
+    @rooms[i].is_same_class(room) and (room.id == id or identical(@rooms[i], room))
+  }
+}
+
 // Charges one refusal to this interval, or returns false if it has to wait for another.
 pub fn Link.charge_refusal(edit self) -> Bool {
+  claim result == (old @refusals < refusals_per_interval)
+  claim @refusals == old @refusals + if result { 1 } else { 0 }
+  claim identical(@rooms, old @rooms)
+
   if @refusals >= refusals_per_interval { return false }
   @refusals += 1
   true

@@ -30,6 +30,10 @@ pub type Room {
 pub fn Room.new(id: RoomId, take lesson: Frozen<Lesson>, first_segment: Size) -> Room {
   require first_segment < lesson.segments.size
 
+  claim result.id == id and result.lesson == lesson and result.next == first_segment
+  claim result.outbox.is_empty() and result.unconfirmed == 0 and result.times_late == 0
+  claim result.lent.is_empty()
+
   Room { id, lesson, next: first_segment }
 }
 
