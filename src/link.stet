@@ -5,7 +5,7 @@ must only panic explicitly
 import ./lend { Loan }
 import ./lesson { Lesson, Score, max_segments }
 import ./protocol { Piece, line_size }
-import ./room { Room, RoomId }
+import ./room { Room, RoomId, lacking_means_late }
 import ./share { Choice, max_budget, sums_le }
 
 pub const max_rooms = 256
@@ -117,12 +117,26 @@ pub fn Link.confirm(edit self, id: RoomId, bytes: Size) -> Bool {
   claim @has_same_rooms_but(old self, id)
   claim if not result { identical(self, old self) }
 
+  // A receipt is accepted if that many bytes have been taken to be sent, and is then recorded.
+  claim match (old self).position(id) {
+    some(at) => result == (old @rooms[at]).may_confirm(bytes)
+      and (not result or @rooms[at].has_confirmed(old @rooms[at], bytes))
+    none => not result
+  }
+
   @rooms[@position(id) else return false].confirm(bytes)
 }
 
 pub fn Link.take_piece(edit self, id: RoomId) -> Piece? {
   claim @spare() == old @spare()
   claim @has_same_rooms_but(old self, id)
+
+  // A room's pieces come out as they were granted, each once.
+  claim match (old self).position(id) {
+    some(at) =>
+      result == (old @rooms[at]).outbox.first() and @rooms[at].has_given_piece(old @rooms[at])
+    none => result is none
+  }
 
   @rooms[try @position(id)].take_piece()
 }
@@ -184,14 +198,16 @@ fn Link.grant_segments(edit self) {
 }
 
 fn Link.is_behind(self) -> Bool {
-  claim result == any room in @rooms { room.lacking > 0 }
+  claim result == any room in @rooms { room.is_late() }
+
+  prove every room in @rooms { (room.lacking > 0) == room.is_late() } by {
+    lacking_means_late(room)
+  }
 
   @rooms.any(room => room.lacking > 0)
 }
 
-fn Link.has_space_for_basics(self) -> Bool {
-  @rooms.sum(room => room.unconfirmed + room.basic_cost(0)) <= @capacity()
-}
+fn Link.has_space_for_basics(self) -> Bool { @rooms.sum(room => room.basic_cost(0)) <= @spare() }
 
 // Bytes that are still on their way may arrive in the new interval, so they count against its
 // budget too. If that leaves too little for the basic versions, the rooms that are furthest behind
@@ -215,12 +231,7 @@ spec fn is_seated(rooms: [Room], prompt: Room) -> Bool {
 
 fn Link.end_interval(edit self) {
   claim @rooms.size == old @rooms.size
-  claim every i, room in @rooms {
-    room.is_same_class(old @rooms[i])
-      and room.next == old @rooms[i].next
-      and room.unconfirmed == old @rooms[i].unconfirmed
-      and (room.unconfirmed > 0 or room.times_late == 0)
-  }
+  claim every i, room in @rooms { room.has_ended_interval(old @rooms[i]) }
 
   for edit room in @rooms { room.end_interval() }
 
@@ -233,7 +244,11 @@ fn Link.cut_off_furthest(edit self) {
   claim every room in old @rooms { room.unconfirmed > 0 or is_seated(@rooms, room) }
 
   furthest = @rooms.find_max_by(room => room.unconfirmed) else panic("an empty link has space")
+  prove @rooms[furthest].unconfirmed > 0
   _ = @rooms.remove(furthest)
+  prove every i, room in old @rooms {
+    i == furthest or identical(@rooms[if i < furthest { i } else { i - 1 }], room)
+  }
 }
 
 // Whether each room could be granted its entry in `versions`, within this interval's budget.

@@ -63,6 +63,15 @@ test "a room can confirm only what has been taken to be sent" {
   expect link.confirm(id, 1) and link.is_complete(id)
 }
 
+test "pieces that have waited through several intervals still come in order" {
+  var link = link_with(9000)
+  id = link.admit(lesson(List.filled(9, slide)), 4) else panic("the class was refused")
+  for _ in 0..3 { link.begin_interval() }
+
+  expect link.confirm_all(id).map(piece => (piece.segment, piece.version))
+    == [(4, 1), (5, 0), (6, 0)]
+}
+
 test "a room is cut off the fourth time in a row that it's late, and catching up forgives it" {
   var link = link_with(9000)
   id = link.start(List.filled(20, slide))

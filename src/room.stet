@@ -16,6 +16,7 @@ pub type Room {
   pub readonly lacking: Size = 0,  // How many of those it needs to have all that's been due.
   pub readonly times_late: Size = 0,  // How many intervals in a row have ended with some lacking.
   lent: Map<(Size, Size), Size> = Map(),  // The bytes granted early, by segment and version.
+  pub readonly history: ProofOnly<History>,
 }
   claim @next <= @lesson.segments.size
   claim @lacking <= @unconfirmed
@@ -27,14 +28,66 @@ pub type Room {
     @lesson.has_version(key.0, key.1) and bytes <= @lesson.segments[key.0].versions[key.1].bytes
   }
 
+  // **The record.** `unconfirmed` and `lacking` agree with all that's been granted and confirmed.
+  claim @history.confirmed >= 0
+  claim @unconfirmed == size_of(@granted()) - @history.confirmed
+  claim @lacking == max(end_of_last_due(@granted()) - @history.confirmed, 0)
+
+  // **The order.** Every segment from the first that was asked for comes once, and in order.
+  claim @history.first_segment <= @next
+  claim @granted().filter(piece => piece.is_due).map(piece => Int(piece.segment))
+    == range_list(@history.first_segment, @next)
+
+// What the room has no need to store, but the claims are about.
+pub spec data History {
+  first_segment: Int,
+  taken: List<Piece>,  // Every piece that has been taken to be sent.
+  confirmed: Int,      // The total of its receipts.
+}
+
+// Every piece that the room has been granted, in the order that they're sent.
+pub spec fn Room.granted(self) -> [Piece] { @history.taken + @outbox }
+
+spec fn size_of(pieces: [Piece]) -> Int { pieces.sum(piece => line_size + piece.length) }
+
+// How many bytes of these pieces have to arrive, to complete the last one that's due.
+spec fn end_of_last_due(pieces: [Piece]) -> Int {
+  last = pieces.last() else return 0
+  if last.is_due { size_of(pieces) } else { end_of_last_due(pieces[..pieces.size - 1]) }
+}
+
+// Whether any segment that has been due isn't confirmed to its last byte.
+pub spec fn Room.is_late(self) -> Bool {
+  any at, piece in @granted() {
+    piece.is_due and size_of(@granted()[..at + 1]) > @history.confirmed
+  }
+}
+
+pub proof fn lacking_means_late(room: Room) {
+  claim (room.lacking > 0) == room.is_late()
+
+  last_due_ends_last(room.granted(), room.history.confirmed)
+}
+
+proof fn last_due_ends_last(pieces: [Piece], confirmed: Int) {
+  require confirmed >= 0
+
+  claim (end_of_last_due(pieces) > confirmed)
+    == any at, piece in pieces { piece.is_due and size_of(pieces[..at + 1]) > confirmed }
+
+  if pieces.size > 0 { last_due_ends_last(pieces[..pieces.size - 1], confirmed) }
+}
+
 pub fn Room.new(id: RoomId, take lesson: Frozen<Lesson>, first_segment: Size) -> Room {
   require first_segment < lesson.segments.size
 
   claim result.id == id and result.lesson == lesson and result.next == first_segment
   claim result.outbox.is_empty() and result.unconfirmed == 0 and result.times_late == 0
   claim result.lent.is_empty()
+  claim result.history.first_segment == first_segment and result.history.taken.is_empty()
 
-  Room { id, lesson, next: first_segment }
+  spec history = History { first_segment, taken: [], confirmed: 0 }
+  Room { id, lesson, next: first_segment, history: proof_only(history) }
 }
 
 pub fn Room.segments_left(self) -> Size { @lesson.segments.size - @next }
@@ -182,7 +235,9 @@ pub fn Room.grant_due(edit self, version: Size) {
   if @segments_left() == 0 { return }
   segment = @next
   offset = @head_start(segment, version)
-  @grant(Piece { is_due: true, segment, version, offset, length: @missing(segment, version) })
+  piece = Piece { is_due: true, segment, version, offset, length: @missing(segment, version) }
+  @outbox.push(piece)
+  @unconfirmed += piece.cost()
   @lacking = @unconfirmed
   @lent.retain((key, _) => key.0 != segment)
   @next += 1
@@ -209,29 +264,73 @@ pub fn Room.grant_ahead(edit self, ahead: Size, version: Size, length: Size) {
   }
 
   offset = @head_start(segment, version)
-  @grant(Piece { is_due: false, segment, version, offset, length })
-  @lent[(segment, version)] = offset + length
-}
-
-fn Room.grant(edit self, piece: Piece) {
-  proved require @unconfirmed <= max_budget and piece.length <= max_version_size
-
+  piece = Piece { is_due: false, segment, version, offset, length }
   @outbox.push(piece)
   @unconfirmed += piece.cost()
+  @lent[(segment, version)] = offset + length
 }
 
 // Records that more bytes have arrived. Returns false if that many can't have been sent.
 pub fn Room.confirm(edit self, bytes: Size) -> Bool {
+  claim result == (old self).may_confirm(bytes)
+  claim if result { @has_confirmed(old self, bytes) } else { identical(self, old self) }
+
   if bytes > @unconfirmed - @outbox.sum(piece => i128(piece.cost())) { return false }
   @unconfirmed -= bytes
   @lacking = max(@lacking - bytes, 0)
+  @history = proof_only(History { ..@history, confirmed: @history.confirmed + bytes })
   true
 }
 
+pub spec fn Room.may_confirm(self, bytes: Int) -> Bool {
+  @history.confirmed + bytes <= size_of(@history.taken)
+}
+
+// Whether this is the room `before`, with no change but that more bytes are confirmed.
+pub spec fn Room.has_confirmed(self, before: Room, bytes: Int) -> Bool {
+  @history == History { ..before.history, confirmed: before.history.confirmed + bytes }
+    and @is_same_class(before)
+    and @next == before.next
+    and @outbox == before.outbox
+    and @times_late == before.times_late
+    and identical(@lent, before.lent)
+}
+
 pub fn Room.end_interval(edit self) {
+  claim @has_ended_interval(old self)
+
   if @lacking > 0 { @times_late += 1 } else { @times_late = 0 }
 }
 
+// Whether this is the room `before`, with no change but to its count of late intervals.
+pub spec fn Room.has_ended_interval(self, before: Room) -> Bool {
+  @times_late == (if before.lacking > 0 { before.times_late + 1 } else { 0 })
+    and @is_same_class(before)
+    and @next == before.next
+    and @outbox == before.outbox
+    and @unconfirmed == before.unconfirmed
+    and @lacking == before.lacking
+    and identical(@lent, before.lent)
+    and @history == before.history
+}
+
 pub fn Room.take_piece(edit self) -> Piece? {
-  if @outbox.is_empty() { none } else { @outbox.remove(0) }
+  claim result == (old @outbox).first()
+  claim @has_given_piece(old self)
+
+  if @outbox.is_empty() { return none }
+  piece = @outbox.remove(0)
+  @history = proof_only(History { ..@history, taken: @history.taken + [piece] })
+  piece
+}
+
+// Whether this is the room `before`, with no change but that its first piece, if any, is taken.
+pub spec fn Room.has_given_piece(self, before: Room) -> Bool {
+  @history
+      == History { ..before.history, taken: before.history.taken + before.outbox.first_items(1) }
+    and @granted() == before.granted()
+    and @is_same_class(before)
+    and @next == before.next
+    and @times_late == before.times_late
+    and identical(@lent, before.lent)
 }
