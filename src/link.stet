@@ -168,37 +168,88 @@ pub fn Link.begin_interval(edit self) {
     room.unconfirmed > 0 or any later in @rooms { later.has_moved_on_from(room) }
   }
 
+  // `start` is the link after any rooms have been cut off, and before anything is granted.
+  claim any start: Link {
+    start.is_what_remains_of(old self) and @was_granted_fairly(start)
+  }
+
   @refusals = 0
   @cut_off_laggards()
   @grant_segments()
 }
 
-fn Link.grant_segments(edit self) {
-  proved require @has_space_for_basics()
-
-  // Every room that has a segment due is granted it.
-  claim @rooms.size == old @rooms.size
-  claim every i, room in old @rooms { @rooms[i].has_moved_on_from(room) }
-
-  // **Basics first.** While a room lacks a segment, no byte of an upgrade is granted to anyone.
-  claim if old @is_behind() {
-    every i, room in @rooms {
-      every at in old @rooms[i].outbox.size..room.outbox.size {
-        room.outbox[at].is_due and (room.outbox[at].version == 0 or room.outbox[at].length == 0)
-      }
-    }
-  }
-
-  if @is_behind() {
-    @grant_due(@versions_without_upgrades())
-  } else {
-    @grant_due(@fairest_versions())
-    @lend_spare()
+// Whether each room here is one from `before`, carried into a new interval.
+spec fn Link.is_what_remains_of(self, before: Link) -> Bool {
+  @budget == before.budget and every room in @rooms {
+    any earlier in before.rooms { room.has_ended_interval(earlier) }
   }
 }
 
+// The rules for what one interval grants.
+spec fn Link.was_granted_fairly(self, start: Link) -> Bool {
+  any versions: List<Size> {
+    @has_served(start, versions)
+      and if start.has_late_room() {
+        @has_no_upgrade_since(start)
+      } else {
+        start.has_best_worst_picture(versions) and start.withholds_nothing(versions)
+      }
+  }
+}
+
+spec fn Link.has_late_room(self) -> Bool {
+  any room in @rooms { room.is_late() }
+}
+
+// Every room that has a segment due is granted its entry in `versions`, ahead of any loans.
+spec fn Link.has_served(self, start: Link, versions: [Size]) -> Bool {
+  @rooms.size == start.rooms.size
+    and start.can_carry(versions)
+    and every i, room in @rooms { room.was_served(start.rooms[i], versions[i]) }
+}
+
+// **Basics first.** No byte of an upgrade, and no loan, has been granted to anyone.
+spec fn Link.has_no_upgrade_since(self, start: Link) -> Bool {
+  @rooms.size == start.rooms.size and every i, room in @rooms {
+    every at in start.rooms[i].outbox.size..room.outbox.size {
+      room.outbox[at].is_due and (room.outbox[at].version == 0 or room.outbox[at].length == 0)
+    }
+  }
+}
+
+// **The worst picture.** No other choice of versions that fits has a better lowest score.
+spec fn Link.has_best_worst_picture(self, versions: [Size]) -> Bool {
+  every rival: List<Size> {
+    every score: Score {
+      if @can_carry(rival) and @all_reach(rival, score) { @all_reach(versions, score) }
+    }
+  }
+}
+
+// **Only spare bytes are lent.** All that these versions leave couldn't improve any one of them.
+spec fn Link.withholds_nothing(self, versions: [Size]) -> Bool {
+  left =
+    @budget - refusal_bytes - @rooms.sum(room => room.unconfirmed) - costs(@rooms, versions).sum()
+  versions.size == @rooms.size
+    and every i, room in @rooms { room.cannot_improve(versions[i], left) }
+}
+
+fn Link.grant_segments(edit self) {
+  proved require @has_space_for_basics()
+
+  claim @rooms.size == old @rooms.size
+  claim every i, room in old @rooms { @rooms[i].has_moved_on_from(room) }
+  claim @was_granted_fairly(old self)
+
+  is_behind = @is_behind()
+  versions = if is_behind { @versions_without_upgrades() } else { @fairest_versions() }
+  @grant_due(versions)
+  if not is_behind { @lend_spare() }
+  prove @has_served(old self, versions)
+}
+
 fn Link.is_behind(self) -> Bool {
-  claim result == any room in @rooms { room.is_late() }
+  claim result == @has_late_room()
 
   prove every room in @rooms { (room.lacking > 0) == room.is_late() } by {
     lacking_means_late(room)
@@ -217,10 +268,15 @@ fn Link.cut_off_laggards(edit self) {
 
   // A room that has confirmed everything is never cut off, whatever the others do.
   claim every room in old @rooms { room.unconfirmed > 0 or is_seated(@rooms, room) }
+  claim @is_what_remains_of(old self)
 
   @end_interval()
   @rooms.retain(room => room.times_late < max_times_late)
-  while not @has_space_for_basics() { @cut_off_furthest() }
+  while not @has_space_for_basics() {
+    invariant @is_what_remains_of(old self)
+
+    @cut_off_furthest()
+  }
 }
 
 spec fn is_seated(rooms: [Room], prompt: Room) -> Bool {
@@ -242,6 +298,9 @@ fn Link.cut_off_furthest(edit self) {
   proved require not @has_space_for_basics()
 
   claim every room in old @rooms { room.unconfirmed > 0 or is_seated(@rooms, room) }
+  claim every room in @rooms {
+    any earlier in old @rooms { identical(room, earlier) }
+  }
 
   furthest = @rooms.find_max_by(room => room.unconfirmed) else panic("an empty link has space")
   prove @rooms[furthest].unconfirmed > 0
@@ -285,24 +344,22 @@ fn Link.versions_without_upgrades(self) -> List<Size> {
 fn Link.fairest_versions(self) -> List<Size> {
   proved require @has_space_for_basics()
 
-  claim @can_carry(result)
-
-  // **The worst picture.** No other choice of versions that fits has a better lowest score.
-  claim every rival: List<Size> {
-    every score: Score {
-      if @can_carry(rival) and @all_reach(rival, score) { @all_reach(result, score) }
-    }
-  }
+  claim @can_carry(result) and @has_best_worst_picture(result) and @withholds_nothing(result)
 
   var choices = @rooms.map(room => room.choice(0))
   proof sums_le(choices, @rooms, choice => choice.offer().cost, room => room.basic_cost(0))
-  _ = share.raise_lowest(edit choices, @spare())
+  _left = share.raise_lowest(edit choices, @spare())
   versions = choices.map(choice => choice.offer().version)
   prove every i, room in @rooms {
     room.is_offered(choices[i].offers, 0) and versions[i] == choices[i].offer().version
   }
 
   proof sums_le(costs(@rooms, versions), choices, cost => cost, choice => choice.offer().cost)
+  proof sums_le(choices, costs(@rooms, versions), choice => choice.offer().cost, cost => cost)
+  prove every i, room in @rooms { room.cannot_improve(versions[i], _left) } by {
+    step_is_cheapest_upgrade(room, choices[i], _left)
+  }
+
   prove every rival: List<Size> {
     every score: Score {
       if @can_carry(rival) and @all_reach(rival, score) { @all_reach(versions, score) }
@@ -364,6 +421,13 @@ fn Link.lend(edit self, loan: Loan) {
 }
 
 // ## Lemmas
+
+proof fn step_is_cheapest_upgrade(room: Room, choice: Choice, left: Int) {
+  require room.is_offered(choice.offers, 0)
+  require if choice.step_cost() is some(cost) { cost > left }
+
+  claim room.cannot_improve(choice.offer().version, left)
+}
 
 proof fn rung_reaches(room: Room, choice: Choice, rival: Size, score: Int) {
   require room.is_offered(choice.offers, 0) and room.reaches(rival, score)

@@ -120,6 +120,15 @@ pub spec fn Room.reaches(self, version: Int, score: Int) -> Bool {
       and @lesson.segments[@next].versions[version].score >= score)
 }
 
+// Whether every version of the due segment that's better than this one needs over `bytes` more.
+pub spec fn Room.cannot_improve(self, version: Int, bytes: Int) -> Bool {
+  if @segments_left() == 0 { return true }
+  versions = @lesson.segments[@next].versions
+  @lesson.has_version(@next, version) and every other, candidate in versions {
+    if candidate.score > versions[version].score { @cost(0, other) - @cost(0, version) > bytes }
+  }
+}
+
 // Whether the offers have true costs and scores, and match each version with one that's no worse.
 pub spec fn Room.is_offered(self, offers: [Offer], ahead: Size) -> Bool {
   if ahead >= @segments_left() {
@@ -209,6 +218,7 @@ pub spec fn Room.has_moved_on_from(self, before: Room) -> Bool {
 // Whether this is the room `before`, with a version of its due segment granted.
 pub spec fn Room.was_granted_due(self, before: Room, version: Int) -> Bool {
   @is_same_class(before)
+    and @history == before.history
     and @unconfirmed == before.unconfirmed + before.cost(0, version)
     and if before.segments_left() == 0 {
       @next == before.next and @outbox == before.outbox
@@ -218,12 +228,28 @@ pub spec fn Room.was_granted_due(self, before: Room, version: Int) -> Bool {
         and @outbox.size == before.outbox.size + 1
         and @outbox.starts_with(before.outbox)
         and @outbox.last() is some(piece)
-        and piece.is_due
-        and piece.segment == before.next
-        and piece.version == version
-        and piece.cost() == before.cost(0, version)
-        and piece.offset + piece.length == @lesson.segments[before.next].versions[version].bytes
+        and before.is_completed_by(piece, version)
     }
+}
+
+// Whether a piece is all that's missing of this version of the due segment.
+pub spec fn Room.is_completed_by(self, piece: Piece, version: Int) -> Bool {
+  piece.is_due
+    and piece.segment == @next
+    and piece.version == version
+    and piece.cost() == @cost(0, version)
+    and @lesson.has_version(@next, version)
+    and piece.offset + piece.length == @lesson.segments[@next].versions[version].bytes
+}
+
+// Whether this is the room `before`, with a version of its due segment granted, and then any loans.
+pub spec fn Room.was_served(self, before: Room, version: Int) -> Bool {
+  @has_moved_on_from(before)
+    and @history == before.history
+    and @outbox.starts_with(before.outbox)
+    and (before.segments_left() == 0
+      or (@outbox.get(before.outbox.size) is some(piece)
+        and before.is_completed_by(piece, version)))
 }
 
 // Grants the rest of a version of the segment that's due, if there is one, and moves on.
@@ -248,6 +274,7 @@ pub spec fn Room.was_only_lent(self, before: Room) -> Bool {
   @is_same_class(before)
     and @next == before.next
     and @lacking == before.lacking
+    and @history == before.history
     and @outbox.starts_with(before.outbox)
     and every i in before.outbox.size..@outbox.size { not @outbox[i].is_due }
 }
