@@ -64,6 +64,10 @@ pub fn Library.find(self, name: Str) -> Frozen<Lesson>? { @lessons.get(name) }
 
 // Returns a version's bytes. The file may have changed since it was loaded, so it's checked again.
 pub fn Library.read_checked(self, lesson_name: Str, version: Version) -> List<u8> {
+  claim if succeeds {
+    result.size == version.bytes and codec.hex(sha256.sha256(result)) == version.sha256
+  }
+
   folder: Path = "{@folder}/{lesson_name}"
   path = folder.inside(version.file) else fail Flaw.outside(version.file)
   contents = io.read(path, version.bytes)

@@ -19,6 +19,16 @@ data Options is cli.Cli {
   interval: Duration = 2s,  // how long a segment plays
 }
 
+// Pieces are sent only as the link hands them out.
+claim never uses talk.send_piece except [talk.send_pieces]
+claim never uses Line.take_piece except [talk.send_pieces]
+
+// Bytes only count as having arrived when their room says so.
+claim never uses Line.confirm except [talk.read_receipts]
+
+// Only the clock begins an interval.
+claim never uses Line.begin_interval except [pace.keep_time]
+
 // The exit code is 2 for a bad option, and 1 for any other failure.
 fn main() {
   Options { listen: address, lessons: folder, budget, interval } = cli.read<Options>("classrooms")

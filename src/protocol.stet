@@ -49,5 +49,7 @@ pub fn damaged_line(piece: Piece) -> Text { padded("DAMAGED {piece.segment}") }
 fn padded(text: Str) -> Text {
   require text.size < line_size
 
+  claim result.size == line_size
+
   text + " ".repeat(line_size - 1 - text.size) + "\n"
 }

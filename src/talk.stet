@@ -5,7 +5,7 @@ import server/listener
 import ./lesson { Lesson, max_version_size }
 import ./library { Library }
 import ./pace { Line, interval_began }
-import ./protocol { Piece, Refusal }
+import ./protocol { Piece, Refusal, line_size }
 import ./room { RoomId }
 
 const max_refusal_wait = 60s
@@ -26,6 +26,11 @@ fn vacate(id: RoomId, socket: net.ConnId) {
 }
 
 pub fn handle_connection(edit connection: listener.Connection, library: Library) {
+  // A room is sent nothing but pieces and refusals. A read only flushes what the connection's own
+  // `send` has left, and that's ruled out here.
+  claim never uses Net.write except [refuse, send_piece, listener.Connection.read_line]
+  claim never uses listener.Connection.send
+
   connection.mark_idle()
   line = connection.read_line(protocol.max_request_size)
   request = protocol.parse_request(line) else return refuse(connection.socket, :bad_request)
@@ -49,6 +54,10 @@ pub fn handle_connection(edit connection: listener.Connection, library: Library)
 
 // Returns when the room has all of its lesson, or sends anything but a true receipt.
 fn read_receipts(edit connection: listener.Connection, id: RoomId) {
+  claim before Line.confirm(room, bytes) {
+    room == id and last protocol.parse_receipt returned some(receipt) and receipt == bytes
+  }
+
   connection.idle_timeout = forever  // The link cuts off a room that goes silent.
   while not Line.is_complete(id) {
     connection.mark_idle()
@@ -58,21 +67,61 @@ fn read_receipts(edit connection: listener.Connection, id: RoomId) {
 }
 
 fn send_pieces(socket: net.Conn, library: Library, lesson: Lesson, id: RoomId) {
-  while interval_began.wait_for_item(() => Line.take_piece(id)) is :ok(piece) {
-    version = lesson.segments[piece.segment].versions[piece.version]
-    contents = library.read_checked(lesson.name, version) catch e {
-      Log.line("can't send the lesson {lesson.name}: {e}")
-
-      // Returning would reset the connection and lose this line. So wait for the room to hang up,
-      // or to be cut off.
-      if Net.write(socket, protocol.damaged_line(piece)) is :sent { _ = tasks.sleep(forever) }
-      return
-    }
-
-    line = protocol.piece_line(lesson, piece)
-    bytes = contents[piece.offset..][..piece.length]
-    if Net.write_pieces(socket, [line.bytes, bytes]) is not :sent { return }
+  // Each of this room's pieces is sent once, before the next is taken.
+  claim before send_piece(to, _, _, piece) {
+    to == socket and last next_piece(id) returned some(taken) and taken == piece
   }
+
+  claim before send_piece(_, _, _, _) { send_piece.calls.size + 1 == next_piece.calls.size }
+
+  // Nothing follows a piece that wasn't sent whole.
+  claim before send_piece(_, _, _, _) { send_piece never returned false }
+
+  while next_piece(id) is some(piece) {
+    if not send_piece(socket, library, lesson, piece) { return }
+  }
+}
+
+// Waits for the link to grant this room a piece. Returns none if the task is canceled.
+fn next_piece(id: RoomId) -> Piece? {
+  claim if result is not none { last Line.take_piece(id) returned taken and taken == result }
+
+  :ok(piece) = interval_began.wait_for_item(() => Line.take_piece(id)) else return none
+  piece
+}
+
+// Returns false if the class can't go on.
+fn send_piece(socket: net.Conn, library: Library, lesson: Lesson, piece: Piece) -> Bool {
+  // It writes once: either a line and the piece's part of a checked file, or else just a line.
+  claim never uses Net.write except [Net.write, Net.write_pieces]
+  claim Net.write.calls.size + Net.write_pieces.calls.size <= 1
+  claim before Net.write(_, bytes) { bytes.size == line_size and Library.read_checked failed }
+  claim before Net.write_pieces(_, parts) {
+    parts.size == 2
+      and parts[0].size == line_size
+      and parts[1].size == piece.length
+      and any Library.read_checked(_, _, version) returned contents {
+        version == lesson.segments[piece.segment].versions[piece.version]
+          and appears_at(contents, parts[1], piece.offset)
+      }
+  }
+
+  // A piece is never skipped, and a room is told of a file that fails its check.
+  claim result == Net.write_pieces returned :sent
+  claim after Library.read_checked(_, _, _) failed _ { Net.write called }
+
+  version = lesson.segments[piece.segment].versions[piece.version]
+  contents = library.read_checked(lesson.name, version) catch e {
+    Log.line("can't send the lesson {lesson.name}: {e}")
+
+    // Returning would reset the connection and lose this line. So wait for the room to hang up,
+    // or to be cut off.
+    if Net.write(socket, protocol.damaged_line(piece)) is :sent { _ = tasks.sleep(forever) }
+    return false
+  }
+
+  line = protocol.piece_line(lesson, piece)
+  Net.write_pieces(socket, [line.bytes, contents[piece.offset..][..piece.length]]) is :sent
 }
 
 fn wait_until_cut_off(lesson_name: Str, id: RoomId) {
@@ -83,6 +132,13 @@ fn wait_until_cut_off(lesson_name: Str, id: RoomId) {
 
 // Sends a refusal in the first interval that has space for it. In a flood, it gives up in silence.
 fn refuse(socket: net.Conn, refusal: Refusal) {
+  // A refusal is one line, and has been charged to the budget.
+  claim never uses Net.write except [Net.write]
+  claim Net.write.calls.size <= 1
+  claim before Net.write(_, bytes) {
+    bytes.size == line_size and last Line.charge_refusal returned true
+  }
+
   if interval_began.wait_until(max_refusal_wait, () => Line.charge_refusal()) {
     _ = Net.write(socket, protocol.refusal_line(refusal))
   }
@@ -90,6 +146,8 @@ fn refuse(socket: net.Conn, refusal: Refusal) {
 
 // The listener calls this whenever a connection ends, unless handle_connection returned normally.
 pub fn send_goodbye(socket: net.Conn, reason: listener.EndReason) {
+  claim never uses Net.write except [refuse]
+
   match reason {
     :full => refuse(socket, :busy)
     :too_long => refuse(socket, :bad_request)
