@@ -23,13 +23,28 @@ pub data Lesson { name: Text, segments: List<Segment> } where 1 <= segments.size
 pub fn Segment.new(supplied: [Version]) -> Segment {
   require 1 <= supplied.size <= max_versions
 
+  // The basic version is the smallest, and whatever is left out has a match that's no worse.
+  claim every kept in result.versions { supplied.has(kept) }
+  claim every version in supplied { result.versions[0].bytes <= version.bytes }
+  claim every version in supplied { is_matched(version, result.versions) }
+
   by_size = supplied.sorted_by(version => (version.bytes, -version.score))
   var versions: List<Version> = [by_size[0]]
-  for version in by_size[1..] {
+  for at in 1..by_size.size {
+    invariant every i in 0..at { is_matched(by_size[i], versions) }
+    invariant every kept in versions { kept.bytes <= by_size[at - 1].bytes }
+
+    version = by_size[at]
     if version.score > versions[versions.size - 1].score { versions.push(version) }
   }
 
   Segment { versions }
+}
+
+spec fn is_matched(version: Version, others: [Version]) -> Bool {
+  any other in others {
+    other.bytes <= version.bytes and other.score >= version.score
+  }
 }
 
 pub fn Lesson.has_version(self, segment: Int, version: Int) -> Bool {
