@@ -75,6 +75,21 @@ test "segments come one interval apart" {
   })
 }
 
+test "a long interval is kept too, and a room may be silent all through it" {
+  files = samples.files("slow", [slide, slide], segment_ms: 90_000)
+  scenarios.run(
+    main,
+    settings: "--listen 127.0.0.1:8090 --lessons lessons --budget 2048 --interval 90s".words()
+      .list(),
+    files: files.map(file => (file.0[..], file.1[..])),
+    () => {
+      expect write_bytes("a", "PLAY slow\n", 91s).bytes().starts_with("DUE 0 2 ")
+      expect write_bytes("a", "GOT 328\n", 89s).bytes().is_empty()
+      expect write_bytes("a", "", 2s).bytes().starts_with("DUE 1 2 ")
+    },
+  )
+}
+
 test "of the classes that ask at once, only those that fit are admitted" {
   with_server(() => {
     replies = simulate(only: [], () => tasks.map_index(4, i => ask("room-{i}", "PLAY vowels")))
@@ -193,10 +208,11 @@ fn watch(connection: Str, lesson_name: Str) -> Viewing {
     var rest = batch[..]
     while not rest.is_empty() {
       line = rest[..128].utf8_lossy()
-      [kind, segment, _, version, score, _, length, checksum] =
+      [kind, segment, _, version, score, offset, length, checksum] =
         line.words().list() else panic("not a piece: {line}")
       end = 128 + (length.to_int() else panic("not a length"))
       edit contents = held.get_or_insert((segment, version), [])
+      expect offset.to_int() == contents.size
       contents.extend(rest[128..end])
       if kind == "DUE" {
         expect codec.hex(sha256.sha256(contents)) == checksum

@@ -24,15 +24,15 @@ pub fn lesson(scenes: [Scene]) -> Frozen<Lesson> {
   Frozen.of(Lesson { name: "sample", segments })
 }
 
-// The files of a lesson whose segments last two seconds.
-pub fn files(name: Str, scenes: [Scene]) -> List<(Text, List<u8>)> {
+// The files of a lesson, by their paths.
+pub fn files(name: Str, scenes: [Scene], segment_ms: Int = 2000) -> List<(Text, List<u8>)> {
   var by_path = Map<Text, List<u8>>()
   segments = scenes.map(scene => scene.map(((bytes, score)) => version(bytes, score)))
   for each in segments.flat_map(versions => versions) {
     by_path["lessons/{name}/{each.file}"] = contents(each.bytes)
   }
 
-  manifest = json.object().put("segment_ms", 2000).put("segments", segments).finish()
+  manifest = json.object().put("segment_ms", segment_ms).put("segments", segments).finish()
   by_path["lessons/{name}/lesson.json"] = manifest.into_bytes()
   by_path.map((path, bytes) => (path, bytes))
 }

@@ -74,6 +74,29 @@ def a_room_that_stops_reading(port):
             raise AssertionError("what was queued for the stuck room was still sent")
 
 
+def how_a_connection_ends(port):
+    """After an ordinary close, the system would go on sending bytes that no budget counts."""
+
+    def ending(receipt):
+        with socket.create_connection(("127.0.0.1", port)) as room:
+            room.sendall(b"PLAY slides 4\n")
+            received = 0
+            while received < 8_128:
+                chunk = room.recv(8_128)
+                assert chunk, "the server hung up early"
+                received += len(chunk)
+            room.sendall(receipt)
+            try:
+                return "closed" if room.recv(1) == b"" else "sent more"
+            except ConnectionResetError:
+                return "reset"
+
+    receipts = [b"GOT 8128\n", b"GOT 8127\n", b"GOT 8129\n", b"x" * 600 + b"\n"]
+    with server(port, 100_000), concurrent.futures.ThreadPoolExecutor(len(receipts)) as pool:
+        endings = list(pool.map(ending, receipts))
+    assert endings == ["closed", "reset", "reset", "reset"], endings
+
+
 def a_server_that_is_held_up(port):
     with server(port, 100_000) as (process, _):
         times = []
@@ -91,7 +114,13 @@ write_lesson("lessons/slides", [SCENES["s"]] * 5)
 write_lesson("lessons/heavy", [[(1_000, 10), (16 << 20, 90)]] * 9)
 write_lesson("lessons/largest", [[(1_000, 90)]] * 2 + [[(1_000, 10), (64 << 20, 99)]])
 
-checks = [the_most_rooms, the_largest_version, a_room_that_stops_reading, a_server_that_is_held_up]
+checks = [
+    the_most_rooms,
+    the_largest_version,
+    a_room_that_stops_reading,
+    how_a_connection_ends,
+    a_server_that_is_held_up,
+]
 with concurrent.futures.ProcessPoolExecutor(len(checks), multiprocessing.get_context("fork")) as pool:
     runs = [pool.submit(check, int(os.environ["PORT"]) + i) for i, check in enumerate(checks)]
     for run in runs:
