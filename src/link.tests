@@ -176,6 +176,17 @@ test "while a room is late, nothing is lent, but a version that has all been len
     == [Piece { is_due: true, segment: 1, version: 1, offset: 1000, length: 0 }]
 }
 
+test "while a room is late, the best of the versions that have all been lent is shown" {
+  var link = link_with(9000)
+  prompt = link.start([slide, mouth])
+  _ = link.start([slide, slide])
+  _ = link.play([prompt])
+  link.rooms[0].grant_ahead(0, 1, 1000)
+  link.rooms[0].grant_ahead(0, 2, 2000)
+  _ = link.confirm_all(prompt)
+  expect link.play([prompt]) == [2]
+}
+
 // The pieces that are sent ahead in one interval, as their segments, for each of these rooms.
 fn Link.play_loans(edit self, ids: [RoomId]) -> List<List<Size>> {
   @begin_interval()

@@ -129,6 +129,8 @@ test "a request that can't be met is refused" {
     expect ask("b", "PLAY slides 3") == "REFUSED no_such_segment"
     expect ask("c", "STOP") == "REFUSED bad_request"
     expect ask("d", "PLAY {"x".repeat(600)}") == "REFUSED bad_request"
+    expect ask("e", "PLAY {"x".repeat(507)}") == "REFUSED no_such_lesson"
+    expect ask("f", "PLAY {"x".repeat(508)}") == "REFUSED bad_request"
   })
 }
 
@@ -192,6 +194,28 @@ test "a broken lesson is left out, and the server doesn't start with none" {
     result = run_command("--listen 127.0.0.1:8090 --lessons lessons --budget 2048")
     expect result.exit_code == 1
     expect result.stderr.contains(reason) and result.stderr.contains("no lesson to play")
+  })
+}
+
+test "a lesson with a space in its name, or any damaged version, doesn't keep the others out" {
+  scenarios.run(main, autostart: false, () => {
+    for name in ["a b", "damaged", "whole"] {
+      for (path, contents) in samples.files(name, [slide, mouth]) { write_file(path, contents) }
+    }
+
+    damage("lessons/damaged/{each(100, 2000)}.bin")
+    since = checkpoint()
+    scenarios.start(["--listen", "127.0.0.1:8090", "--lessons", "lessons", "--budget", "2048"])
+    expect since.log_lines().count(line => line.contains("left out the lesson")) == 2
+    expect ask("a", "PLAY damaged") == "REFUSED no_such_lesson"
+    expect ask("b", "PLAY whole").starts_with("DUE 0 2 ")
+  })
+}
+
+test "a budget or an interval that's too small is a bad option" {
+  scenarios.run(main, autostart: false, () => {
+    options = each("--budget 2047", "--budget 2048 --interval 0s")
+    expect run_command("--listen 127.0.0.1:8090 --lessons lessons {options}").exit_code == 2
   })
 }
 

@@ -28,6 +28,9 @@ pub type Room {
     @lesson.has_version(key.0, key.1) and bytes <= @lesson.segments[key.0].versions[key.1].bytes
   }
 
+  // A loan is forgotten once its segment has been due.
+  claim every key, _ in @lent { key.0 >= @next }
+
   // **The record.** `unconfirmed` and `lacking` agree with all that's been granted and confirmed.
   claim @history.confirmed >= 0
   claim @unconfirmed == size_of(@granted()) - @history.confirmed

@@ -1,4 +1,7 @@
 fn choice(offers: [(u32, Score)]) -> Choice {
+  require not offers.is_empty()
+  require offers.map(offer => offer.0).is_sorted() and offers.map(offer => offer.1).is_sorted()
+
   Choice(List.filled_by(offers.size, i => Offer {
     version: i,
     cost: offers[i].0,
