@@ -221,6 +221,19 @@ test "of the scenes in one interval, the one that would look worst is lent to fi
   expect link.play_for(2, ids) == [1, 1]
 }
 
+// This is the open question about rule 5 in NOTES.md.
+test "a loan that isn't confirmed in time counts against the next interval, like any other bytes" {
+  var link = link_with(1500)
+  borrower = link.start([costing(200), costing(200), mouth])
+  other = link.start([costing(200), [(100, 30), (1000, 60)]])
+  _ = link.play([other])
+  _ = link.take_piece(borrower)
+  loan = link.take_piece(borrower) else panic("nothing was lent")
+  is_in_time = each(true, false)
+  expect link.confirm(borrower, 200 + if is_in_time { 128 + loan.length } else { 0 })
+  expect link.play([other]) == if is_in_time { [1] } else { [0] }
+}
+
 test "when two scenes can both be provided for, the one that comes sooner is lent to first" {
   var link = link_with(1500)
   fair: Scene = [(100, 70), (2000, 90)]

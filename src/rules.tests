@@ -70,7 +70,10 @@ fn basic_load(scenes: [Scene], at: Int) -> Int {
 }
 
 fn City.start(edit self, script: Script, first_segment: u8) {
-  wanted = script.map(number => repertoire[number])
+  @start_scenes(script.map(number => repertoire[number]), first_segment)
+}
+
+fn City.start_scenes(edit self, wanted: [Scene], first_segment: u8) {
   first = first_segment % wanted.size
   fits = List
     .filled_by(14, at => {
@@ -212,17 +215,33 @@ test "the rules hold whoever comes, goes or falls behind" (
   city.play_to_the_end()
 }
 
+// Up to six versions. Other scenes often have the same scores, so there are many ties.
+fn random_scene(edit rng: random.Rng) -> Scene {
+  var scene: Scene = [(1 + rng.below(600), rng.below(4))]
+  for at in 0..rng.below(6) {
+    scene.push((scene[at].0 + 1 + rng.below(900), scene[at].1 + 1 + rng.below(3)))
+  }
+
+  scene
+}
+
 // Generated lists of events are short, and seldom get a room cut off.
 test "the rules hold through a long day, in which every rare thing happens" {
   var rng = random.new(each(1, 2, 3)), city = City { link: Link(budget) }
   shortfalls: List<Shortfall> = [:nothing, :its_loans, :one_due_byte, :bytes(500), :everything]
   for _ in 0..2000 {
-    script: List<SceneNumber> = List.filled_by(1 + rng.below(14), _ => rng.below(4))
-    city.play(match rng.below(8) {
-      0 | 1 => :start(script, u8(rng.below(14)))
-      2 => :catch_up(rng.below(4))
-      3 => :interval
-      4 => :interval_with_late_rooms([:its_loans; 4])
+    if rng.below(4) == 0 {
+      scenes = List.filled_by(1 + rng.below(14), _ => {
+        if rng.below(2) == 0 { random_scene(edit rng) } else { repertoire[rng.below(4)] }
+      })
+
+      city.start_scenes(scenes, u8(rng.below(14)))
+    }
+
+    city.play(match rng.below(6) {
+      0 => :catch_up(rng.below(4))
+      1 => :interval
+      2 => :interval_with_late_rooms([:its_loans; 4])
       else => :interval_with_late_rooms(arrays.map([0; 4], _ => shortfalls[rng.below(5)]))
     })
 
