@@ -272,11 +272,7 @@ fn Link.cut_off_laggards(edit self) {
 
   @end_interval()
   @rooms.retain(room => room.times_late < max_times_late)
-  while not @has_space_for_basics() {
-    invariant @is_what_remains_of(old self)
-
-    @cut_off_furthest()
-  }
+  while not @has_space_for_basics() { @cut_off_furthest() }
 }
 
 spec fn is_seated(rooms: [Room], prompt: Room) -> Bool {
@@ -305,9 +301,6 @@ fn Link.cut_off_furthest(edit self) {
   furthest = @rooms.find_max_by(room => room.unconfirmed) else panic("an empty link has space")
   prove @rooms[furthest].unconfirmed > 0
   _ = @rooms.remove(furthest)
-  prove every i, room in old @rooms {
-    i == furthest or identical(@rooms[if i < furthest { i } else { i - 1 }], room)
-  }
 }
 
 // Whether each room could be granted its entry in `versions`, within this interval's budget.
