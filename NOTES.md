@@ -3,6 +3,7 @@
 ## Open questions
 - **Who may start a class?** The spec names no accounts, so anyone who can reach the port may, and a room's receipts are believed for any bytes that have been taken to be sent.
 - **How long should one slow room hold the others back?** Rule 2 is taken at its word, so while one room is late, all get basic versions. That's right when the shared link is what's slow. But a room with a poor connection of its own can cost the others their upgrades again and again, as long as it catches up in time to stay on.
+- **Does rule 5 reach into the next interval?** A loan never takes from its own interval's segments. But if it isn't confirmed when that interval ends, rule 1 counts it against the next, whose segments may then look worse. On a full link, it can even get its room cut off. Lending only what the next interval could also spare would prevent that, but would stop most loans just before a difficult scene, so it isn't done.
 - **Should a room be paused instead of cut off?** Pausing would shift its lesson against the others, and their basic versions might then not fit. So it's cut off, and has to be admitted again.
 
 ## Rules that must always hold
@@ -19,7 +20,7 @@
 - A room is also cut off the fourth time in a row that it's late, and at once if it sends anything but a receipt, or confirms more than it can have been sent.
 - Admission counts whole basic versions and their lines. It ignores bytes that were lent or are late.
 - Between equal scores, the class that was admitted first is raised first. If the lowest score's next version doesn't fit, the next lowest gets its turn.
-- Bytes are lent only toward a version that its own interval couldn't carry. The scene that would look worst is provided for first.
+- Bytes are lent only toward a version that its own interval couldn't carry. The scene that would look worst is provided for first. Of those that are provided for, the soonest is sent first, and then the worst.
 - 1,024 bytes of each budget are kept for eight refusals. Further ones wait for a later interval, and the connection closes in silence after a minute, or after two seconds for `busy` or a line over 512 bytes.
 - Versions are numbered from 0 by size. One that's no better than a smaller one is ignored.
 - Lessons are read at startup. One that's broken, or has a space in its name, is logged and left out. If none is left, the server exits with 1.

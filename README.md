@@ -46,14 +46,23 @@ Each of the server's lines is padded with spaces to 128 bytes, including its new
 A class that's admitted gets its first `DUE` when the next interval begins. The server closes the connection once the last byte is confirmed. It resets the connection of a room that falls too far behind (NOTES.md), which can ask to `PLAY` again from where it was.
 
 ## What's proved
-These are about the bytes that the link grants, in src/link.stet.
-- What's granted and not yet confirmed, together with the interval's refusals, never exceeds the budget. Admitting a class, confirming and leaving grant nothing.
+**About what the link grants** (src/link.stet and src/room.stet):
+- What's granted and not yet confirmed, together with the interval's refusals, never exceeds the budget. Only an interval's start grants bytes, or renews the allowance for refusals.
 - Everyone's basic versions fit in every interval to come. A class is refused for a full link only if they wouldn't, or if 256 are playing.
-- A room that has confirmed all of its bytes is granted its next segment, whatever the others do.
-- If an interval begins with a room recorded as lacking a due segment, no byte of an upgrade is granted in it.
-- Otherwise, of all the choices of versions that fit, none has a better lowest score than the one that the link works out.
-- Lending only adds pieces after those that are due, and changes none of them.
+- A refused class changes nothing. Admitting a class, leaving, confirming and taking a piece leave every other room as it was.
+- A room that has confirmed all of its bytes is granted its next segment, whatever the others do. Each room is granted its segments once and in order, from the one that it was admitted at, and they're handed out in that order.
+- If an interval begins with a room still on the link whose receipts don't cover a segment that has been due, no byte of an upgrade or a loan is granted in it.
+- Otherwise, of all the choices of versions that fit, none has a better lowest score than the one that's granted. And all the bytes that are left for loans couldn't have improved any one of that interval's segments.
 
-Every file's size and checksum are checked at startup, and again each time that any of it is sent. Each loan is checked to be for bytes that its room is missing.
+**About what's written to a connection** (src/talk.stet):
+- The server's code writes only pieces and refusals, and only its clock begins an interval.
+- A refusal is one line, and is written only after it has been charged to the budget.
+- A piece is written once, and is no longer than what was granted. After its line comes just that part of the version's file, which has passed its check. If the check fails, one line is written in its place. Nothing follows a piece that wasn't sent whole.
 
-The rest is only tested: that the sockets carry just what was granted, in order and one interval apart; recording what a room lacks; that the choice of versions is the one granted; which scenes get loans; when a late room is cut off; and reading lessons and requests. The tests play random classes against rooms that keep their own accounts, run the whole server in simulation, and run the built one with 256 rooms, a 64 MiB version and a room that stops reading.
+**About lessons** (src/lesson.stet): the basic version is the smallest that was supplied, and a version is ignored only if another is no larger and no worse.
+
+**Where the proofs stop.** They know what has arrived only from a room's receipts. They don't cover time: a piece that was granted earlier may still be on its way while a room is late, and a refusal has no receipt, so one that's written as an interval ends may arrive in the next. A loan that isn't confirmed in time takes bytes from the next interval (NOTES.md). They rely on Stet's listener to send nothing of its own, and on its task library to lose no piece while a room waits.
+
+**Checked as it runs.** The size and checksum of each version that isn't ignored are checked at startup, and again each time that any of it is sent. Each loan is checked to be for bytes that its room is missing, and each line to fit in 128 bytes.
+
+**Only tested:** that intervals begin one interval apart, even after the server is held up; that a connection is admitted with the lesson and segment that it asked for, and is reset when it's cut off; what each line says; the record of what has been lent, which sets a version's price and makes its pieces join up; which scenes get loans; when a late room is cut off; and reading lessons and requests. The tests play random classes against rooms that keep their own accounts, run the whole server in simulation, and run the built one with 256 rooms, a 64 MiB version and a room that stops reading.
