@@ -1,6 +1,5 @@
 // Plays random classes on a link, and checks the rules in NOTES.md from what the rooms see. The
 // rooms here keep their own accounts, and use none of the link's arithmetic.
-import arrays
 import random
 import ./lesson { Score }
 import ./link { Link }
@@ -238,11 +237,14 @@ test "the rules hold through a long day, in which every rare thing happens" {
       city.start_scenes(scenes, u8(rng.below(14)))
     }
 
+    var mixed = [Shortfall.nothing; 4]
+    for edit shortfall in mixed { shortfall = shortfalls[rng.below(5)] }
+
     city.play(match rng.below(6) {
       0 => :catch_up(rng.below(4))
       1 => :interval
       2 => :interval_with_late_rooms([:its_loans; 4])
-      else => :interval_with_late_rooms(arrays.map([0; 4], _ => shortfalls[rng.below(5)]))
+      else => :interval_with_late_rooms(mixed)
     })
 
     // As on the wire, a class leaves when it has confirmed its last byte.
