@@ -221,6 +221,18 @@ test "of the scenes in one interval, the one that would look worst is lent to fi
   expect link.play_for(2, ids) == [1, 1]
 }
 
+test "a room whose loan is still on its way isn't cut off to make space for a new class" {
+  var link = link_with(1500)
+  playing = link.start([costing(200), costing(700), mouth])
+  link.begin_interval()
+  _ = link.take_piece(playing)
+  loan = link.take_piece(playing) else panic("nothing was lent")
+  expect link.confirm(playing, 200 + 128 + loan.length - 100)
+  _ = link.start([costing(800)])
+  link.begin_interval()
+  expect link.rooms.map(room => room.id) == [playing]
+}
+
 // This is the open question about rule 5 in NOTES.md.
 test "a loan that isn't confirmed in time counts against the next interval, like any other bytes" {
   var link = link_with(1500)

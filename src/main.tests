@@ -98,6 +98,17 @@ test "of the classes that ask at once, only those that fit are admitted" {
   })
 }
 
+test "a new class is refused if it could only start by cutting off one that's playing" {
+  with_server(() => {
+    // These 328 bytes stay unconfirmed, which leaves space for one of the two new classes.
+    expect ask("a", "PLAY slides").starts_with("DUE 0 3 1 ")
+    _ = write_bytes("b", "PLAY vowels\n", 100ms)
+    expect ask("c", "PLAY slides") == "REFUSED link_full"
+    expect write_bytes("b", "", 100ms).bytes().starts_with("DUE 0 3 0 ")
+    expect write_bytes("a", "", 100ms).bytes().starts_with("DUE 1 3 0 ")
+  })
+}
+
 test "refusals of every kind share an interval's allowance, and the rest wait for the next" {
   with_server(() => {
     _ = tasks.map(["a", "b"], name => ask(name, "PLAY vowels"))
