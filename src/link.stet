@@ -168,6 +168,13 @@ pub fn Link.begin_interval(edit self) {
     room.unconfirmed > 0 or any later in @rooms { later.has_moved_on_from(room) }
   }
 
+  // **Nobody goes without need,** and a class that's playing never goes for the sake of a new one.
+  claim every room in old @rooms {
+    if (old self).has_space_for(room) {
+      any later in @rooms { later.has_moved_on_from(room) }
+    }
+  }
+
   // `start` is the link after any rooms have been cut off, and before anything is granted.
   claim any start: Link {
     start.is_what_remains_of(old self) and @was_granted_fairly(start)
@@ -176,6 +183,19 @@ pub fn Link.begin_interval(edit self) {
   @refusals = 0
   @cut_off_laggards()
   @grant_segments()
+}
+
+// Whether a room has a right to the next interval. It does if it isn't late too often, and the
+// basic versions fit beside what's on its way. Once it has started, new classes don't count.
+spec fn Link.has_space_for(self, room: Room) -> Bool {
+  (room.lacking == 0 or room.times_late + 1 < max_times_late)
+    and if room.has_started() {
+      @rooms.sum(
+        other => other.unconfirmed + if other.has_started() { other.basic_cost(0) } else { 0 }
+      ) <= @budget - refusal_bytes
+    } else {
+      @rooms.sum(other => other.unconfirmed + other.basic_cost(0)) <= @budget - refusal_bytes
+    }
 }
 
 // Whether each room here is one from `before`, carried into a new interval.

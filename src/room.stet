@@ -10,6 +10,7 @@ pub type RoomId = distinct Int
 pub type Room {
   pub readonly id: RoomId,
   pub readonly lesson: Frozen<Lesson>,
+  pub readonly first_segment: Size,
   pub readonly next: Size,  // The segment that's due in the next interval.
   pub readonly outbox: List<Piece> = [],  // What's granted, and not yet taken to be sent.
   pub readonly unconfirmed: Size = 0,  // The bytes that are granted, and may not have arrived.
@@ -37,13 +38,12 @@ pub type Room {
   claim @lacking == max(end_of_last_due(@granted()) - @history.confirmed, 0)
 
   // **The order.** Every segment from the first that was asked for comes once, and in order.
-  claim @history.first_segment <= @next
+  claim @first_segment <= @next
   claim @granted().filter(piece => piece.is_due).map(piece => Int(piece.segment))
-    == range_list(@history.first_segment, @next)
+    == range_list(@first_segment, @next)
 
 // What the room has no need to store, but the claims are about.
 pub spec data History {
-  first_segment: Int,
   taken: List<Piece>,  // Every piece that has been taken to be sent.
   confirmed: Int,      // The total of its receipts.
 }
@@ -87,11 +87,14 @@ pub fn Room.new(id: RoomId, take lesson: Frozen<Lesson>, first_segment: Size) ->
   claim result.id == id and result.lesson == lesson and result.next == first_segment
   claim result.outbox.is_empty() and result.unconfirmed == 0 and result.times_late == 0
   claim result.lent.is_empty()
-  claim result.history.first_segment == first_segment and result.history.taken.is_empty()
+  claim result.first_segment == first_segment and result.history.taken.is_empty()
 
-  spec history = History { first_segment, taken: [], confirmed: 0 }
-  Room { id, lesson, next: first_segment, history: proof_only(history) }
+  spec history = History { taken: [], confirmed: 0 }
+  Room { id, lesson, first_segment, next: first_segment, history: proof_only(history) }
 }
+
+// A room starts when it's granted its first segment.
+pub fn Room.has_started(self) -> Bool { @next > @first_segment }
 
 pub fn Room.segments_left(self) -> Size { @lesson.segments.size - @next }
 
@@ -210,7 +213,7 @@ fn Room.missing(self, segment: Size, version: Size) -> Size {
 }
 
 pub spec fn Room.is_same_class(self, other: Room) -> Bool {
-  @id == other.id and @lesson == other.lesson
+  @id == other.id and @lesson == other.lesson and @first_segment == other.first_segment
 }
 
 // Whether this is the room `before`, once the segment that it had due has been granted.

@@ -144,7 +144,21 @@ fn City.cut_off(edit self) {
   }
 }
 
+// The classes that are playing go on, or are cut off, just as if no new one had asked to start.
+fn expect_no_harm_from_newcomers(link: Link) {
+  playing = link.rooms.filter(room => room.has_started()).map(room => room.id)
+  var crowded = copy link, alone = copy link
+  for room in link.rooms {
+    if not playing.has(room.id) { alone.leave(room.id) }
+  }
+
+  crowded.begin_interval()
+  alone.begin_interval()
+  expect playing.filter(id => crowded.is_playing(id)) == playing.filter(id => alone.is_playing(id))
+}
+
 fn City.play_interval(edit self, shortfall_at: fn(Int) -> Shortfall) {
+  expect_no_harm_from_newcomers(@link)
   @link.begin_interval()
   @cut_off()
   expect @link.rooms.map(room => room.id) == @viewers.map(viewer => viewer.id)
