@@ -16,9 +16,9 @@
 
 ## Other rules
 - Rule 2 is applied as each interval begins. Every room's due segment is provided for before any upgrade, and they're all sent side by side. A room is late if it hasn't confirmed an earlier interval's segment. Then nobody is upgraded or lent anything, though a better version that a room has already been lent in full is still shown.
-- Bytes that aren't confirmed when an interval ends count against the next budget too. If the basic versions then don't fit, the rooms with the most unconfirmed bytes are cut off until they do.
+- Bytes that aren't confirmed when an interval ends count against the next budget too. If the basic versions of the classes that have started then don't fit, the rooms with the most unconfirmed bytes are cut off until they do.
 - A room is also cut off the fourth time in a row that it's late, and at once if it sends anything but a receipt, or confirms more than it can have been sent.
-- Admission counts whole basic versions and their lines. It ignores bytes that were lent or are late.
+- Admission counts whole basic versions and their lines, with no credit for bytes that were lent. It's settled when the next interval begins: if unconfirmed bytes then leave too little for the new classes, they're refused, the newest first.
 - Between equal scores, the class that was admitted first is raised first. If the lowest score's next version doesn't fit, the next lowest gets its turn.
 - Bytes are lent only toward a version that its own interval couldn't carry. The scene that would look worst is provided for first. Of those that are provided for, the soonest is sent first, and then the worst.
 - 1,024 bytes of each budget are kept for eight refusals. Further ones wait for a later interval, and the connection closes in silence after a minute, or after two seconds for `busy` or a line over 512 bytes.

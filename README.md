@@ -43,14 +43,15 @@ Each of the server's lines is padded with spaces to 128 bytes, including its new
 | `REFUSED reason` | The class didn't start: `link_full`, `no_such_lesson`, `no_such_segment`, `bad_request` or `busy`. |
 | `DAMAGED segment` | The server's copy failed its check, so the class is over. Hang up. |
 
-A class that's admitted gets its first `DUE` when the next interval begins. The server closes the connection once the last byte is confirmed. It resets the connection of a room that falls too far behind (NOTES.md), which can ask to `PLAY` again from where it was.
+A new class gets its first `DUE` when the next interval begins, or `REFUSED link_full` if the other rooms are too far behind by then. The server closes the connection once the last byte is confirmed. It resets the connection of a room that falls too far behind (NOTES.md), which can ask to `PLAY` again from where it was.
 
 ## What's proved
 **About what the link grants** (src/link.stet and src/room.stet):
 - What's granted and not yet confirmed, together with the interval's refusals, never exceeds the budget. Only an interval's start grants bytes, or renews the allowance for refusals.
-- Everyone's basic versions fit in every interval to come. A class is refused for a full link only if they wouldn't, or if 256 are playing.
+- Everyone's basic versions fit in every interval to come. The link refuses a class only if they wouldn't, if 256 are playing, or if they don't fit beside the unconfirmed bytes when its first interval begins.
 - A refused class changes nothing. Admitting a class, leaving, confirming and taking a piece leave every other room as it was.
-- A room that has confirmed all of its bytes is granted its next segment, whatever the others do. Each room is granted its segments once and in order, from the one that it was admitted at, and they're handed out in that order.
+- Once a class has started, it's granted its next segment if it has confirmed all of its bytes, whatever the others do. Unless it's late a fourth time, it also goes on if the started classes' basic versions fit beside the unconfirmed bytes, whatever new classes are waiting.
+- Each room is granted its segments once and in order, from the one that it was admitted at, and they're handed out in that order.
 - If an interval begins with a room still on the link whose receipts don't cover a segment that has been due, no byte of an upgrade or a loan is granted in it.
 - Otherwise, of all the choices of versions that fit, none has a better lowest score than the one that's granted. And all the bytes that are left for loans couldn't have improved any one of that interval's segments.
 

@@ -60,7 +60,8 @@ fn Link.spare(self) -> Size { @capacity() - @rooms.sum(room => room.unconfirmed)
 
 // ## Classes
 
-// Admits a class, which starts in the next interval, or returns none if there's no space for it.
+// Admits a class, or returns none if there's no space for it. It starts in the next interval,
+// unless bytes that are still on their way to the others have taken its place by then.
 pub fn Link.admit(edit self, lesson: Frozen<Lesson>, first_segment: Size) -> RoomId? {
   require first_segment < lesson.segments.size
 
@@ -107,6 +108,10 @@ pub fn Link.leave(edit self, id: RoomId) {
 fn Link.position(self, id: RoomId) -> Size? { @rooms.find_where(room => room.id == id) }
 
 pub fn Link.is_playing(self, id: RoomId) -> Bool { @position(id) is not none }
+
+pub fn Link.is_waiting_to_start(self, id: RoomId) -> Bool {
+  @position(id) is some(at) and not @rooms[at].has_started()
+}
 
 pub fn Link.is_complete(self, id: RoomId) -> Bool {
   @position(id) is some(at) and @rooms[at].is_complete()
@@ -163,9 +168,9 @@ pub fn Link.charge_refusal(edit self) -> Bool {
 
 // Grants each room the segment that's due, and lends what's left.
 pub fn Link.begin_interval(edit self) {
-  // A room that keeps up is granted its next segment, whatever the others do.
+  // Once it has started, a room that keeps up is granted its next segment, whatever the others do.
   claim every room in old @rooms {
-    room.unconfirmed > 0 or any later in @rooms { later.has_moved_on_from(room) }
+    not room.keeps_up() or any later in @rooms { later.has_moved_on_from(room) }
   }
 
   // **Nobody goes without need,** and a class that's playing never goes for the sake of a new one.
@@ -181,7 +186,7 @@ pub fn Link.begin_interval(edit self) {
   }
 
   @refusals = 0
-  @cut_off_laggards()
+  @make_space()
   @grant_segments()
 }
 
@@ -189,13 +194,13 @@ pub fn Link.begin_interval(edit self) {
 // basic versions fit beside what's on its way. Once it has started, new classes don't count.
 spec fn Link.has_space_for(self, room: Room) -> Bool {
   (room.lacking == 0 or room.times_late + 1 < max_times_late)
-    and if room.has_started() {
-      @rooms.sum(
-        other => other.unconfirmed + if other.has_started() { other.basic_cost(0) } else { 0 }
-      ) <= @budget - refusal_bytes
-    } else {
-      @rooms.sum(other => other.unconfirmed + other.basic_cost(0)) <= @budget - refusal_bytes
-    }
+    and need(@rooms, counts_new: not room.has_started()) <= @budget - refusal_bytes
+}
+
+// What the next interval has to carry: all that's on its way, and the basic versions.
+spec fn need(rooms: [Room], counts_new: Bool) -> Int {
+  rooms.sum(room => room.unconfirmed)
+    + rooms.sum(room => if counts_new or room.has_started() { room.basic_cost(0) } else { 0 })
 }
 
 // Whether each room here is one from `before`, carried into a new interval.
@@ -280,47 +285,89 @@ fn Link.is_behind(self) -> Bool {
 
 fn Link.has_space_for_basics(self) -> Bool { @rooms.sum(room => room.basic_cost(0)) <= @spare() }
 
-// Bytes that are still on their way may arrive in the new interval, so they count against its
-// budget too. If that leaves too little for the basic versions, the rooms that are furthest behind
-// have to go.
-fn Link.cut_off_laggards(edit self) {
-  claim @has_space_for_basics()
+fn Link.has_space_for_started(self) -> Bool {
+  @rooms.sum(room => if room.has_started() { room.basic_cost(0) } else { 0 }) <= @spare()
+}
 
-  // A room that has confirmed everything is never cut off, whatever the others do.
-  claim every room in old @rooms { room.unconfirmed > 0 or is_seated(@rooms, room) }
+// Bytes that are still on their way may arrive in the new interval, so they count against its
+// budget too. If that leaves too little for the classes that have started, those that are furthest
+// behind have to go. New classes get only the space that's left.
+fn Link.make_space(edit self) {
+  claim @has_space_for_basics()
+  claim every room in old @rooms { not room.keeps_up() or is_seated(@rooms, room) }
+  claim every room in old @rooms {
+    not (old self).has_space_for(room) or is_seated(@rooms, room)
+  }
+
   claim @is_what_remains_of(old self)
 
   @end_interval()
-  @rooms.retain(room => room.times_late < max_times_late)
-  while not @has_space_for_basics() { @cut_off_furthest() }
+  @cut_off_too_late()
+  prove need(@rooms, counts_new: true) <= need(old @rooms, counts_new: true)
+  prove need(@rooms, counts_new: false) <= need(old @rooms, counts_new: false)
+  prove every room in old @rooms {
+    if room.keeps_up() or (old self).has_space_for(room) { is_seated(@rooms, room) }
+  }
+
+  @cut_off_furthest()
+  @turn_away_newest()
 }
 
-spec fn is_seated(rooms: [Room], prompt: Room) -> Bool {
+spec fn is_seated(rooms: [Room], earlier: Room) -> Bool {
   any room in rooms {
-    room.is_same_class(prompt) and room.next == prompt.next and room.unconfirmed == 0
+    room.is_same_class(earlier)
+      and room.next == earlier.next
+      and room.unconfirmed == earlier.unconfirmed
+  }
+}
+
+spec fn are_among(rooms: [Room], earlier: [Room]) -> Bool {
+  every room in rooms {
+    any other in earlier { identical(room, other) }
   }
 }
 
 fn Link.end_interval(edit self) {
   claim @rooms.size == old @rooms.size
   claim every i, room in @rooms { room.has_ended_interval(old @rooms[i]) }
+  claim every counts_new: Bool { need(@rooms, counts_new) <= need(old @rooms, counts_new) }
 
   for edit room in @rooms { room.end_interval() }
 
   proof sums_le(@rooms, old @rooms, room => room.unconfirmed, room => room.unconfirmed)
 }
 
+fn Link.cut_off_too_late(edit self) {
+  claim every counts_new: Bool { need(@rooms, counts_new) <= need(old @rooms, counts_new) }
+  claim every room in old @rooms { room.times_late >= max_times_late or is_seated(@rooms, room) }
+  claim are_among(@rooms, old @rooms)
+
+  @rooms.retain(room => room.times_late < max_times_late)
+}
+
 fn Link.cut_off_furthest(edit self) {
-  proved require not @has_space_for_basics()
-
+  claim @has_space_for_started() and are_among(@rooms, old @rooms)
   claim every room in old @rooms { room.unconfirmed > 0 or is_seated(@rooms, room) }
-  claim every room in @rooms {
-    any earlier in old @rooms { identical(room, earlier) }
-  }
+  claim if need(old @rooms, counts_new: false) <= @capacity() { identical(self, old self) }
 
-  furthest = @rooms.find_max_by(room => room.unconfirmed) else panic("an empty link has space")
-  prove @rooms[furthest].unconfirmed > 0
-  _ = @rooms.remove(furthest)
+  while not @has_space_for_started() {
+    furthest = @rooms.find_max_by(room => room.unconfirmed) else panic("an empty link has space")
+    prove @rooms[furthest].unconfirmed > 0
+    _ = @rooms.remove(furthest)
+  }
+}
+
+fn Link.turn_away_newest(edit self) {
+  proved require @has_space_for_started()
+
+  claim @has_space_for_basics() and are_among(@rooms, old @rooms)
+  claim every room in old @rooms { not room.has_started() or is_seated(@rooms, room) }
+  claim if need(old @rooms, counts_new: true) <= @capacity() { identical(self, old self) }
+
+  while not @has_space_for_basics() {
+    newest = @rooms.find_last_where(room => not room.has_started()) else panic("the others fit")
+    _ = @rooms.remove(newest)
+  }
 }
 
 // Whether each room could be granted its entry in `versions`, within this interval's budget.

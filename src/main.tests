@@ -45,6 +45,7 @@ test "a class ends once it has confirmed its last byte" {
 test "a class that hangs up, lies or goes silent gives its share back" {
   with_server(() => {
     _ = tasks.map(["a", "b"], name => ask(name, "PLAY vowels"))
+    _ = write_bytes("b", "GOT 428\n", 100ms)
     expect ask("c", "PLAY vowels") == "REFUSED link_full"
     match each(0..4) {
       0 => close("a")
@@ -53,7 +54,22 @@ test "a class that hangs up, lies or goes silent gives its share back" {
       else => expect write_bytes_until("a", "", 5s, _ => false).is_closed()
     }
 
+    // The other class keeps up, so it takes no more than its basic versions.
+    _ = write_bytes("b", "GOT {write_bytes("b", "", 100ms).bytes().size}\n", 100ms)
     expect ask("d", "PLAY vowels").starts_with("DUE 0 3 ")
+  })
+}
+
+test "a class that hangs up or lies before it starts gives its share back at once" {
+  with_server(() => {
+    _ = tasks.map(["a", "b"], name => write_bytes(name, "PLAY vowels\n", 100ms))
+    if each(true, false) {
+      close("a")
+    } else {
+      expect write_bytes("a", "GOT 1\n", 100ms).is_closed()
+    }
+
+    expect ask("c", "PLAY vowels").starts_with("DUE 0 3 ")
   })
 }
 

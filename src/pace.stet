@@ -6,6 +6,7 @@ pub shared port Line = Link {
   admit,
   leave,
   is_playing,
+  is_waiting_to_start,
   is_complete,
   confirm,
   take_piece,

@@ -96,6 +96,8 @@ pub fn Room.new(id: RoomId, take lesson: Frozen<Lesson>, first_segment: Size) ->
 // A room starts when it's granted its first segment.
 pub fn Room.has_started(self) -> Bool { @next > @first_segment }
 
+pub spec fn Room.keeps_up(self) -> Bool { @has_started() and @unconfirmed == 0 }
+
 pub fn Room.segments_left(self) -> Size { @lesson.segments.size - @next }
 
 pub fn Room.is_complete(self) -> Bool { @segments_left() == 0 and @unconfirmed == 0 }

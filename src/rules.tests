@@ -37,6 +37,7 @@ type Viewer {
   id: RoomId,
   scenes: List<Scene>,
   shown: Size = 0,
+  has_started: Bool = false,
   held: Map<(Size, Size), Size> = Map(),
   // The bytes that haven't arrived, and how many of those come after the last due piece.
   on_the_way: Int = 0,
@@ -44,7 +45,14 @@ type Viewer {
   times_late: Int = 0,
 }
 
-type Rarity = several_late | only_loans_late | late_too_often | crowded_out | loan_used | refused
+type Rarity =
+  | several_late
+  | only_loans_late
+  | late_too_often
+  | crowded_out
+  | turned_away
+  | loan_used
+  | refused
 
 type City { link: Link, viewers: List<Viewer> = [], seen: Set<Rarity> = Set() }
 
@@ -116,6 +124,7 @@ fn Viewer.watch(edit self, edit link: Link, may_upgrade: Bool) -> Score? {
     if piece.is_due {
       expect piece.segment == @shown and held == size
       @shown += 1
+      @has_started = true
       @trailing = 0
       score = quality
     } else {
@@ -128,7 +137,11 @@ fn Viewer.watch(edit self, edit link: Link, may_upgrade: Bool) -> Score? {
   score
 }
 
-// Removes the rooms that NOTES.md says are cut off when an interval ends.
+fn need(viewers: [Viewer]) -> Int {
+  viewers.sum(viewer => viewer.on_the_way + basic_load(viewer.scenes, viewer.shown))
+}
+
+// Removes the rooms that NOTES.md says are cut off or refused when an interval ends.
 fn City.cut_off(edit self) {
   for edit viewer in @viewers {
     viewer.times_late = if viewer.is_late() { viewer.times_late + 1 } else { 0 }
@@ -136,11 +149,15 @@ fn City.cut_off(edit self) {
   }
 
   @viewers.retain(viewer => viewer.times_late < 4)
-  while @viewers.sum(viewer => viewer.on_the_way + basic_load(viewer.scenes, viewer.shown))
-      > capacity {
+  while need(@viewers.filter(viewer => viewer.has_started)) > capacity {
     furthest = @viewers.find_max_by(viewer => viewer.on_the_way) else panic("nobody is playing")
     expect @viewers.remove(furthest).on_the_way > 0
     @seen.add(:crowded_out)
+  }
+
+  while need(@viewers) > capacity {
+    expect @viewers.pop() is some(newest) and not newest.has_started
+    @seen.add(:turned_away)
   }
 }
 

@@ -28,7 +28,12 @@ fn vacate(id: RoomId, socket: net.ConnId) {
 pub fn handle_connection(edit connection: listener.Connection, library: Library) {
   // A room is sent nothing but pieces and refusals. A read only flushes what the connection's own
   // `send` has left, and that's ruled out here.
-  claim never uses Net.write except [refuse, send_piece, listener.Connection.read_line]
+  claim never uses Net.write except [
+    refuse,
+    send_piece,
+    listener.Connection.read_line,
+    listener.Connection.read_line_or,
+  ]
   claim never uses listener.Connection.send
 
   connection.mark_idle()
@@ -42,9 +47,16 @@ pub fn handle_connection(edit connection: listener.Connection, library: Library)
   id = Line.admit(lesson, request.first_segment) else return refuse(connection.socket, :link_full)
   seat = Seat { id, socket: connection.socket }
 
+  // The link has the last word when the next interval begins, and knows what's still on its way.
+  if not read_receipts(edit connection, id, () => not Line.is_waiting_to_start(id)) { return }
+  if not Line.is_playing(id) {
+    seat.cancel_cleanup()  // It has no share to give back, and a reset would lose the refusal.
+    return refuse(connection.socket, :link_full)
+  }
+
   // Receipts are read while a write waits, so that the link knows what's still on its way.
-  tasks.cancel_when(
-    () => read_receipts(edit connection, id),
+  _ = tasks.cancel_when(
+    () => read_receipts(edit connection, id, () => Line.is_complete(id)),
     () => tasks.cancel_when(
       () => send_pieces(seat.socket, library, lesson.value, id),
       () => wait_until_cut_off(lesson.name, id),
@@ -52,18 +64,25 @@ pub fn handle_connection(edit connection: listener.Connection, library: Library)
   )
 }
 
-// Returns when the room has all of its lesson, or sends anything but a true receipt.
-fn read_receipts(edit connection: listener.Connection, id: RoomId) {
+// Reads until `is_done`. Returns false if the room sends anything but a true receipt before then.
+fn read_receipts(
+  edit connection: listener.Connection,
+  id: RoomId,
+  is_done: concurrent nonblocking fn() -> Bool,
+) -> Bool {
   claim before Line.confirm(room, bytes) {
     room == id and last protocol.parse_receipt returned some(receipt) and receipt == bytes
   }
 
   connection.idle_timeout = forever  // The link cuts off a room that goes silent.
-  while not Line.is_complete(id) {
+  while not is_done() {
     connection.mark_idle()
-    bytes = protocol.parse_receipt(connection.read_line(protocol.max_request_size)) else return
-    if not Line.confirm(id, bytes) { return }
+    line = connection.read_line_or(protocol.max_request_size, interval_began, is_done) else break
+    bytes = protocol.parse_receipt(line) else return false
+    if not Line.confirm(id, bytes) { return false }
   }
+
+  true
 }
 
 fn send_pieces(socket: net.Conn, library: Library, lesson: Lesson, id: RoomId) {
