@@ -109,6 +109,29 @@ def a_server_that_is_held_up(port):
     assert times[2] - times[1] > INTERVAL / 2, "it caught up in a burst"
 
 
+def receipts_that_arrive_while_it_is_held_up(port):
+    with server(port, 1_024 + 256 * 4_128) as (process, _), contextlib.ExitStack() as stack:
+        rooms = [stack.enter_context(socket.create_connection(("127.0.0.1", port))) for _ in range(256)]
+        for room in rooms:
+            room.sendall(b"PLAY slides 3\n")
+
+        def gets_a_segment(room):
+            with contextlib.suppress(ConnectionResetError), room.makefile("rb") as stream:
+                return len(stream.read(4_128)) == 4_128
+            return False
+
+        assert gets_a_segment(rooms[0])
+        next_start = time.monotonic() + INTERVAL
+        assert all(gets_a_segment(room) for room in rooms[1:])
+        process.send_signal(signal.SIGSTOP)
+        for room in rooms:
+            room.sendall(b"GOT 4128\n")
+        time.sleep(max(next_start + INTERVAL / 20 - time.monotonic(), 0))
+        process.send_signal(signal.SIGCONT)
+        cut_off = sum(not gets_a_segment(room) for room in rooms)
+    assert cut_off == 0, f"{cut_off} rooms were cut off, though their receipts came in time"
+
+
 write_lesson("lessons/vowels", [SCENES[kind] for kind in "sssmms"])
 write_lesson("lessons/slides", [SCENES["s"]] * 5)
 write_lesson("lessons/heavy", [[(1_000, 10), (16 << 20, 90)]] * 9)
@@ -120,6 +143,7 @@ checks = [
     a_room_that_stops_reading,
     how_a_connection_ends,
     a_server_that_is_held_up,
+    receipts_that_arrive_while_it_is_held_up,
 ]
 with concurrent.futures.ProcessPoolExecutor(len(checks), multiprocessing.get_context("fork")) as pool:
     runs = [pool.submit(check, int(os.environ["PORT"]) + i) for i, check in enumerate(checks)]
