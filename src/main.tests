@@ -91,6 +91,23 @@ test "segments come one interval apart" {
   })
 }
 
+test "however the server is held up, a receipt that reaches it in time counts" {
+  with_server(() => {
+    expect tasks
+      .map(["a", "b"], name => ask(name, "PLAY vowels"))
+      .all(line => line.starts_with("DUE 0 "))
+
+    // `ask` returned just over 100 ms into the interval. On this full link, a late room is cut off.
+    held_at = each(500ms, 1900ms, 1960ms)
+    resumed_at = each(1970ms, 1990ms, 2000ms, 2020ms, 2300ms, 2600ms, 9s)
+    scenarios.wait(held_at - 100ms)
+    scenarios.main_host().pause(resumed_at - held_at)
+    replies =
+      simulate(only: [], () => tasks.map(["a", "b"], name => write_bytes(name, "GOT 428\n", 10s)))
+    expect replies.all(reply => reply.bytes().starts_with("DUE 1 "))
+  })
+}
+
 test "a long interval is kept too, and a room may be silent all through it" {
   files = samples.files("slow", [slide, slide], segment_ms: 90_000)
   scenarios.run(
