@@ -1,6 +1,7 @@
 // These tests run the real main on a simulated network, disk and clock.
 import codec
 import sha256
+import sim
 import tasks
 import server/scenarios {
   checkpoint, close, run_command, send_sigterm, write_bytes, write_bytes_until, write_file,
@@ -101,9 +102,10 @@ test "however the server is held up, a receipt that reaches it in time counts" {
     held_at = each(500ms, 1900ms, 1960ms)
     resumed_at = each(1970ms, 1990ms, 2000ms, 2020ms, 2300ms, 2600ms, 9s)
     scenarios.wait(held_at - 100ms)
+    sim.set_max_delay(1ms)  // Any more could carry a receipt past the start.
     scenarios.main_host().pause(resumed_at - held_at)
     replies =
-      simulate(only: [], () => tasks.map(["a", "b"], name => write_bytes(name, "GOT 428\n", 10s)))
+      simulate(only: [], () => tasks.map(["a", "b"], name => write_bytes(name, "GOT 428\n", 12s)))
     expect replies.all(reply => reply.bytes().starts_with("DUE 1 "))
   })
 }

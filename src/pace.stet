@@ -19,11 +19,11 @@ pub const interval_began = tasks.Notify.new()
 // Begins an interval at a steady pace, until it's canceled.
 pub fn keep_time(interval: Duration) {
   var start = Clock.monotonic() + interval
-  while tasks.sleep(start - Clock.monotonic()) is :woke {
+  while wait_for_receipts(start, interval) {
     // If the server itself was held up, catching up would send several budgets at once. So the
     // rooms get a whole interval to take what's on its way, and the pace starts again from there.
     if Clock.monotonic() - start > interval / 4 {
-      if tasks.sleep(interval) is not :woke { return }
+      if not wait_for_receipts(Clock.monotonic() + interval, interval) { return }
       start = Clock.monotonic()
     }
 
@@ -31,4 +31,15 @@ pub fn keep_time(interval: Duration) {
     interval_began.wake_all()
     start += interval
   }
+}
+
+// Sleeps until `end`, or returns false if it's canceled. Receipts pile up while the server is held
+// up, and a room looks late until its own are read. So the sleep ends with time to read them, which
+// an earlier delay can't use up, and then a moment more, in case that time was held up too.
+fn wait_for_receipts(end: MonotonicTime, interval: Duration) -> Bool {
+  reading_time = interval / 40
+  moment = interval / 400
+  tasks.sleep(end - reading_time - moment - Clock.monotonic()) is :woke
+    and tasks.sleep(reading_time) is :woke
+    and tasks.sleep(moment) is :woke
 }
