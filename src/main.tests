@@ -110,6 +110,19 @@ test "however the server is held up, a receipt that reaches it in time counts" {
   })
 }
 
+test "after a late start, rooms still have a whole interval to take their segments" {
+  with_server(() => {
+    rooms = ["a", "b"]
+    _ = tasks.map(rooms, name => ask(name, "PLAY vowels"))
+    scenarios.main_host().pause(2200ms)
+    expect tasks.map(rooms, name => ask(name, "GOT 428")).all(line => line.starts_with("DUE 1 "))
+
+    // This link takes nine tenths of an interval to carry its budget.
+    scenarios.wait(1700ms)
+    expect tasks.map(rooms, name => ask(name, "GOT 428")).all(line => line.starts_with("DUE 2 "))
+  })
+}
+
 test "a long interval is kept too, and a room may be silent all through it" {
   files = samples.files("slow", [slide, slide], segment_ms: 90_000)
   scenarios.run(
