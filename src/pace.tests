@@ -9,24 +9,35 @@ StallingClock is Clock {
 
 fn StallingClock.lose(edit self, time: Duration) { @lost += time }
 
-// When each of the first four intervals begins, in tenths of a second, if the second is held up.
-fn starts(held_up: Duration) -> List<Int> {
+// When each interval begins, if the server is held up for this long in the middle of each.
+fn start_times(delays: [Duration]) -> List<Duration> {
   with Clock = StallingClock {}, Line = Link(2048) {
     began = Clock.monotonic()
     tasks.cancel_when(
-      () => List.filled_by(4, i => {
+      () => delays.map(delay => {
         _ = interval_began.wait(forever)
-        at = (Clock.monotonic() - began).ms() / 100
-        if i == 0 {
-          _ = tasks.sleep(1s)
-          Clock.lose(held_up)
-        }
-
+        at = Clock.monotonic() - began
+        _ = tasks.sleep(1s)
+        Clock.lose(delay)
         at
       }),
       () => keep_time(2s),
     )
   }
+}
+
+// When each of the first four intervals begins, in tenths of a second, if the second is held up.
+fn starts(held_up: Duration) -> List<Int> {
+  start_times([held_up, 0s, 0s, 0s]).map(at => at.ms() / 100)
+}
+
+type DelayMs = Int where 0 <= it <= 5000
+
+test "whatever the delays, a budget gets all but a fortieth of an interval to cross the link" (
+  delays: List<DelayMs>,
+) {
+  times = start_times(delays.map(ms => Duration.from_ms(ms)))
+  for at in 1..times.size { expect times[at] - times[at - 1] >= 1950ms }
 }
 
 test "a short delay doesn't shift the intervals after it" {
