@@ -25,5 +25,5 @@
 - Versions are numbered from 0 by size. One that's no better than a smaller one is ignored.
 - Lessons are read at startup. One that's broken, or has a space in its name, is logged and left out. If none is left, the server exits with 1.
 - After a delay of its own, the server takes up to about a fortieth of an interval more to read the receipts that are waiting, before it decides who is late.
-- If the server is held up more than a quarter of an interval past a start, it waits one more interval and goes on from there, and doesn't catch up.
+- A late start shortens the next interval by a fortieth at most, and the rest of the delay is never made up. If the server is held up more than a quarter of an interval past a start, it first waits one more interval.
 - Nothing is saved. Stopping the server ends every class.

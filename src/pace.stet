@@ -29,7 +29,9 @@ pub fn keep_time(interval: Duration) {
 
     Line.begin_interval()
     interval_began.wake_all()
-    start += interval
+
+    // A budget needs its whole interval to cross the link, so only a small delay is made up.
+    start = max(start, Clock.monotonic() - interval / 40) + interval
   }
 }
 

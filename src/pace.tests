@@ -40,9 +40,10 @@ test "whatever the delays, a budget gets all but a fortieth of an interval to cr
   for at in 1..times.size { expect times[at] - times[at - 1] >= 1950ms }
 }
 
-test "a short delay doesn't shift the intervals after it" {
+test "small delays don't add up, and a longer one shifts the intervals after it" {
   expect starts(0s) == [20, 40, 60, 80]
-  expect starts(400ms) == [20, 44, 60, 80]
+  expect start_times(List.filled(100, 50ms) + [0s, 0s]).last() == 204s
+  expect starts(400ms) == [20, 44, 63, 83]
 }
 
 test "after a delay of over a quarter of an interval, it waits one more, and never catches up" {
