@@ -158,6 +158,15 @@ test "the scene that would look worst gets the loan, even if another comes soone
   expect link.play_for(2, [id]) == [1]
 }
 
+test "a poor scene gets a loan that's enough once a good one's upgrade makes way for it" {
+  var link = link_with(2000)
+  poor = link.start([costing(1000), [(200, 30), (2000, 80)]])
+  good = link.start([costing(400), [(100, 90), (1300, 95)]])
+
+  // The poor scene is 356 bytes short, if it has all that the basic versions leave.
+  expect link.play_for(2, [poor, good]) == [1, 0]
+}
+
 test "a room's spare time is lent to another room" {
   var link = link_with(1500)
   ids = [link.start([slide, slide, slide]), link.start([costing(200), costing(200), mouth])]
