@@ -1,0 +1,82 @@
+// Plays random lessons side by side, and checks that loans make the worst picture as good as the
+// spare bytes could have. Sizes are in thousands of bytes, so that lines count for little.
+import random
+import ./link { Link }
+import ./samples { Scene }
+
+const capacity = 3_000_000
+const line = 128
+const allowance_for_lines = 20_000
+
+// The scene that each room has in one interval.
+type Lineup = List<Scene>
+
+fn random_scene(edit rng: random.Rng) -> Scene {
+  var scene: Scene = [(1000 + 1000 * rng.below(700), rng.below(40))]
+  for at in 0..rng.below(4) {
+    scene.push((scene[at].0 + 1000 + 1000 * rng.below(2000), scene[at].1 + 1 + rng.below(20)))
+  }
+
+  scene
+}
+
+// The versions that the rooms show in each interval.
+fn play(lineups: [Lineup]) -> List<List<Size>> {
+  var link = Link(capacity + 1024)
+  ids = List.filled_by(lineups[0].size, room => {
+    link.admit(samples.lesson(lineups.map(scenes => scenes[room])), 0) else panic("it was refused")
+  })
+
+  lineups.map(_ => {
+    link.begin_interval()
+    ids.map(id => {
+      due = link.take_piece(id) else panic("a segment is due")
+      expect link.confirm(id, due.cost())
+      while link.take_piece(id) is some(loan) { expect link.confirm(id, loan.cost()) }
+
+      due.version
+    })
+  })
+}
+
+// The smallest version that has this score, or else the best.
+fn version_for(scene: Scene, score: Int) -> Size {
+  scene.find_where(offer => offer.1 >= score) else scene.size - 1
+}
+
+// The bytes that an interval has left after these versions, or below zero if they need loans.
+fn left_after(scenes: Lineup, versions: [Size]) -> Int {
+  capacity - List.filled_by(scenes.size, room => line + scenes[room][versions[room]].0).sum()
+}
+
+// Whether every scene could have this score, or its best. An interval that needs no loans for that
+// can lend what it has left when it's played alone.
+fn is_within_reach(lineups: [Lineup], left_alone: [Int], score: Int) -> Bool {
+  var saved = 0
+  for at, scenes in lineups {
+    left = left_after(scenes, scenes.map(scene => version_for(scene, score)))
+    saved += if left < 0 { left } else { left_alone[at] }
+    if left < 0 and saved < allowance_for_lines { return false }
+  }
+
+  true
+}
+
+fn expect_best_loans(seed: Int) {
+  var rng = random.new(seed)
+  rooms = 1 + rng.below(4)
+  lineups =
+    List.filled_by(2 + rng.below(10), _ => List.filled_by(rooms, _ => random_scene(edit rng)))
+  left_alone = lineups.map(scenes => left_after(scenes, play([scenes])[0]))
+  shown = play(lineups)
+  for score in 0..100 {
+    if not is_within_reach(lineups, left_alone, score) { continue }
+    for at, scenes in lineups {
+      for room, scene in scenes { expect shown[at][room] >= version_for(scene, score) }
+    }
+  }
+}
+
+test "no scene is shown below a score that the spare bytes could have brought them all to" {
+  expect_best_loans(each(0..2000))
+}
