@@ -25,26 +25,39 @@ data Forecast {
 // A move up from one of a forecast's offers, which has this score.
 data Step { score: Score, forecast: Size, from: Size }
 
+// How an interval's bytes are expected to be spent.
+data Purse {
+  unspent: Size,  // What its own scenes haven't been given yet.
+  surplus: Size,  // What it can lend, since no upgrade of its own would use it.
+  spare: Size,    // The part of the surplus that isn't promised to a later scene.
+}
+
+fn Purse.new(unspent: Size, surplus: Size) -> Purse { Purse { unspent, surplus, spare: surplus } }
+
 // Returns the loans that would most help the worst pictures ahead, the most urgent first. They may
 // add up to more than `spare`, since they also count on what the coming intervals will have left.
 pub fn propose_loans(rooms: [Room], spare: Size, capacity: Size) -> List<Loan> {
   proved require every ahead: Size { rooms.sum(room => room.basic_cost(ahead)) <= capacity }
 
-  var forecasts = List<Forecast>(), spares: List<Size> = [spare]
+  var forecasts = List<Forecast>(), purses: List<Purse> = [Purse(unspent: spare, surplus: spare)]
   for ahead in 0..lookahead {
-    var choices = rooms.map(room => room.choice(ahead))
+    choices = rooms.map(room => room.choice(ahead))
     proof sums_le(choices, rooms, choice => choice.offer().cost, room => room.basic_cost(ahead))
-    spares.push(share.raise_lowest(edit choices, capacity))
+    var unaided = copy choices
+    surplus = share.raise_lowest(edit unaided, capacity)
+    purses.push(Purse(unspent: share.left_after(choices, capacity), surplus))
     for room, choice in choices {
-      forecasts.push(Forecast { room, ahead, unaided_score: choice.offer().score, choice })
+      forecasts.push(Forecast { room, ahead, unaided_score: unaided[room].offer().score, choice })
     }
   }
 
+  // Every scene starts from its cheapest offer, so a poor one has the first call on its own
+  // interval's bytes, just as it will when it's due.
   for step in steps_from_worst(forecasts) {
     edit forecast = forecasts.get(step.forecast) else panic("a step belongs to a forecast")
     if forecast.choice.at != step.from { continue }  // An earlier step didn't fit.
     cost = forecast.choice.step_cost() else panic("a step leads to another offer")
-    borrowed = draw(edit spares[..forecast.ahead + 2], cost) else continue
+    borrowed = pay(edit purses[..forecast.ahead + 2], cost) else continue
     forecast.borrowed = Size.of(forecast.borrowed + borrowed) else panic("a version is smaller")
     forecast.choice.step_up()
   }
@@ -63,7 +76,7 @@ fn steps_from_worst(forecasts: [Forecast]) -> List<Step> {
   var steps = List<Step>()
   for index, forecast in forecasts {
     offers = forecast.choice.offers
-    for from in forecast.choice.at..offers.size - 1 {
+    for from in 0..offers.size - 1 {
       steps.push(Step { score: offers[from].score, forecast: index, from })
     }
   }
@@ -72,24 +85,37 @@ fn steps_from_worst(forecasts: [Forecast]) -> List<Step> {
   steps
 }
 
-// Pays `cost` from the spare bytes of a run of intervals, the last of which is the segment's own.
-// Returns how much came from the earlier ones, or none if there isn't enough. It draws on the
-// latest first, which leaves the earliest for scenes that come sooner.
-fn draw(edit spares: [Size], cost: Size) -> Size? {
-  require not spares.is_empty()
+// Pays `cost` from a run of intervals, the last of which is the segment's own. Returns how much has
+// to be borrowed from the earlier ones, or none if there isn't enough.
+fn pay(edit purses: [Purse], cost: Size) -> Size? {
+  require not purses.is_empty()
 
-  own = spares.size - 1
-  if cost - spares[own] > spares[..own].sum(spare => i128(lendable(spare))) { return none }
-  from_own = min(cost, spares[own])
-  spares[own] -= from_own
-  var owed = cost - from_own
-  for at in reverse 0..own {
-    drawn = min(owed, lendable(spares[at]))
-    if drawn > 0 { spares[at] -= line_size + drawn }
+  own = purses.size - 1
+  if cost <= purses[own].unspent {
+    purses[own].unspent -= cost
+    return 0
+  }
+
+  // Its own interval will have nothing left to lend, so the earlier ones take over its promises.
+  borrowed = cost - purses[own].unspent
+  promised = purses[own].surplus - purses[own].spare
+  if not draw(edit purses[..own], borrowed + promised) { return none }
+  purses[own] = Purse(unspent: 0, surplus: 0)
+  borrowed
+}
+
+// Promises `bytes` from these intervals, or returns false if they can't spare that many. It draws
+// on the latest first, which leaves the earliest for scenes that come sooner.
+fn draw(edit purses: [Purse], bytes: Int) -> Bool {
+  if bytes > purses.sum(purse => i128(lendable(purse.spare))) { return false }
+  var owed = bytes
+  for at in reverse 0..purses.size {
+    drawn = min(owed, lendable(purses[at].spare))
+    if drawn > 0 { purses[at].spare -= line_size + drawn }
     owed -= drawn
   }
 
-  cost - from_own
+  true
 }
 
 // A piece that's sent ahead needs a line of its own.

@@ -48,6 +48,13 @@ pub spec fn price(choice: Choice, score: Int) -> Int {
   choice.offers[rung(choice.offers, score)].cost
 }
 
+// The bytes that are left once each room has the offer that it has reached.
+pub fn left_after(choices: [Choice], capacity: Size) -> Size {
+  proved require choices.sum(choice => choice.offer().cost) <= capacity
+
+  capacity - choices.sum(choice => choice.offer().cost)
+}
+
 // Keeps raising the lowest score that can still be raised, and returns the bytes that are left.
 pub fn raise_lowest(edit choices: [Choice], capacity: Size) -> Size {
   proved require choices.all(choice => choice.at == 0)
@@ -68,7 +75,7 @@ pub fn raise_lowest(edit choices: [Choice], capacity: Size) -> Size {
     }
   }
 
-  var spare: Size = capacity - choices.sum(choice => choice.offer().cost)
+  var spare = left_after(choices, capacity)
   loop {
     invariant choices.sum(choice => choice.offer().cost) + spare == capacity
     invariant every i, choice in choices { choice.offers == old choices[i].offers }
