@@ -1,5 +1,5 @@
 // The real main has thousands of slots for connections. These tests serve with one, to fill it.
-import server/scenarios { write_bytes }
+import server/scenarios { close, write_bytes }
 import ./library
 import ./link { Link }
 import ./pace
@@ -24,9 +24,13 @@ fn serve_one_connection() -> u8 {
   0
 }
 
-test "a full server's refusals are charged to the budget too, and wait two seconds for space" {
+fn with_one_slot(scenario: fn()) {
   files = samples.files("slides", [slide, slide, slide])
-  scenarios.run(serve_one_connection, files: files.map(file => (file.0[..], file.1[..])), () => {
+  scenarios.run(serve_one_connection, files: files.map(file => (file.0[..], file.1[..])), scenario)
+}
+
+test "a full server's refusals are charged to the budget too, and wait two seconds for space" {
+  with_one_slot(() => {
     expect write_bytes("first", "PLAY slides\n", 3s).bytes().starts_with("DUE 0 ")
 
     // An interval has just begun, so the next is almost two seconds away.
@@ -37,5 +41,23 @@ test "a full server's refusals are charged to the budget too, and wait two secon
     expect now.count(reply => reply.bytes() == busy.bytes) == 8
     expect later.count(reply => reply.bytes() == busy.bytes) == 8
     expect later.count(reply => reply.is_closed() and reply.bytes().is_empty()) == 4
+  })
+}
+
+// Takes all of this interval's refusals, so that the next one has to wait.
+fn use_up_refusals() {
+  for i in 0..8 {
+    expect write_bytes("refused-{i}", "STOP\n", 100ms).bytes().starts_with("REFUSED bad_request")
+    close("refused-{i}")
+  }
+}
+
+test "a room that gives up waiting for its refusal doesn't keep a class out" {
+  with_one_slot(() => {
+    use_up_refusals()
+    expect write_bytes("gone", "PLAY grammar\n", 100ms).bytes().is_empty()
+    close("gone")
+    scenarios.wait(50ms)
+    expect write_bytes("class", "PLAY slides\n", 3s).bytes().starts_with("DUE 0 ")
   })
 }
