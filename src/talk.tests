@@ -25,7 +25,7 @@ fn serve_one_connection() -> u8 {
 }
 
 fn with_one_slot(scenario: fn()) {
-  files = samples.files("slides", [slide, slide, slide])
+  files = samples.files("slides", [slide, slide, slide]) + samples.files("huge", [[(2000, 50)]])
   scenarios.run(serve_one_connection, files: files.map(file => (file.0[..], file.1[..])), scenario)
 }
 
@@ -56,6 +56,27 @@ test "a room that gives up waiting for its refusal doesn't keep a class out" {
   with_one_slot(() => {
     use_up_refusals()
     expect write_bytes("gone", "PLAY grammar\n", 100ms).bytes().is_empty()
+    close("gone")
+    scenarios.wait(50ms)
+    expect write_bytes("class", "PLAY slides\n", 3s).bytes().starts_with("DUE 0 ")
+  })
+}
+
+// A line that's too long isn't here. The listener ends that one itself, within two seconds.
+test "a room that hangs up gives its slot back at once, whatever it was waiting for" {
+  with_one_slot(() => {
+    if each(true, false) { use_up_refusals() }
+    message = each(
+      "",
+      "PLAY sli",
+      "STOP\n",
+      "PLAY grammar\n",
+      "PLAY slides 3\n",
+      "PLAY huge\n",
+      "PLAY slides\n",
+      "PLAY slides\nGOT",
+    )
+    _ = write_bytes("gone", message, each(100ms, 3s))
     close("gone")
     scenarios.wait(50ms)
     expect write_bytes("class", "PLAY slides\n", 3s).bytes().starts_with("DUE 0 ")
