@@ -153,13 +153,15 @@ spec fn Link.has_same_rooms_but(self, before: Link, id: RoomId) -> Bool {
   }
 }
 
+pub fn Link.has_space_for_refusal(self) -> Bool { @refusals < refusals_per_interval }
+
 // Charges one refusal to this interval, or returns false if it has to wait for another.
 pub fn Link.charge_refusal(edit self) -> Bool {
   claim result == (old @refusals < refusals_per_interval)
   claim @refusals == old @refusals + if result { 1 } else { 0 }
   claim identical(@rooms, old @rooms)
 
-  if @refusals >= refusals_per_interval { return false }
+  if not @has_space_for_refusal() { return false }
   @refusals += 1
   true
 }

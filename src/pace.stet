@@ -10,6 +10,7 @@ pub shared port Line = Link {
   is_complete,
   confirm,
   take_piece,
+  has_space_for_refusal,
   charge_refusal,
   begin_interval,
 }

@@ -26,32 +26,35 @@ fn vacate(id: RoomId, socket: net.ConnId) {
 }
 
 pub fn handle_connection(edit connection: listener.Connection, library: Library) {
-  // A room is sent nothing but pieces and refusals. A read only flushes what the connection's own
-  // `send` has left, and that's ruled out here.
+  // A room is sent nothing but pieces and refusals. A read or a wait only flushes what the
+  // connection's own `send` has left, and that's ruled out here.
   claim never uses Net.write except [
     refuse,
     send_piece,
     listener.Connection.read_line,
     listener.Connection.read_line_or,
+    listener.Connection.wait_for,
   ]
   claim never uses listener.Connection.send
 
   connection.mark_idle()
   line = connection.read_line(protocol.max_request_size)
-  request = protocol.parse_request(line) else return refuse(connection.socket, :bad_request)
-  lesson = library.find(request.lesson_name) else return refuse(connection.socket, :no_such_lesson)
+  request = protocol.parse_request(line) else return refuse_request(edit connection, :bad_request)
+  lesson =
+    library.find(request.lesson_name) else return refuse_request(edit connection, :no_such_lesson)
   if request.first_segment >= lesson.segments.size {
-    return refuse(connection.socket, :no_such_segment)
+    return refuse_request(edit connection, :no_such_segment)
   }
 
-  id = Line.admit(lesson, request.first_segment) else return refuse(connection.socket, :link_full)
+  id = Line.admit(lesson, request.first_segment)
+    else return refuse_request(edit connection, :link_full)
   seat = Seat { id, socket: connection.socket }
 
   // The link has the last word when the next interval begins, and knows what's still on its way.
   if not read_receipts(edit connection, id, () => not Line.is_waiting_to_start(id)) { return }
   if not Line.is_playing(id) {
     seat.cancel_cleanup()  // It has no share to give back, and a reset would lose the refusal.
-    return refuse(connection.socket, :link_full)
+    return refuse_request(edit connection, :link_full)
   }
 
   // Receipts are read while a write waits, so that the link knows what's still on its way.
@@ -149,7 +152,13 @@ fn wait_until_cut_off(lesson_name: Str, id: RoomId) {
   }
 }
 
-// Sends a refusal in the first interval that has space for it. In a flood, it gives up in silence.
+// In a flood, this gives up in silence. A room that hangs up stops waiting, and frees its slot.
+fn refuse_request(edit connection: listener.Connection, refusal: Refusal) {
+  _ = connection.wait_for(interval_began, max_refusal_wait, () => Line.has_space_for_refusal())
+  if Line.has_space_for_refusal() { refuse(connection.socket, refusal) }
+}
+
+// Sends a refusal in the first interval that has space for it.
 fn refuse(socket: net.Conn, refusal: Refusal) {
   // A refusal is one line, and has been charged to the budget.
   claim never uses Net.write except [Net.write]
@@ -158,7 +167,7 @@ fn refuse(socket: net.Conn, refusal: Refusal) {
     bytes.size == line_size and last Line.charge_refusal returned true
   }
 
-  if interval_began.wait_until(max_refusal_wait, () => Line.charge_refusal()) {
+  if interval_began.wait_until(options.on_end_timeout, () => Line.charge_refusal()) {
     _ = Net.write(socket, protocol.refusal_line(refusal))
   }
 }
