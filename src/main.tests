@@ -256,6 +256,19 @@ test "a broken lesson is left out, and the server doesn't start with none" {
   })
 }
 
+test "a manifest may spell a file's path in any of the usual ways" {
+  scenarios.run(main, autostart: false, () => {
+    for (path, contents) in samples.files("slides", [slide]) { write_file(path, contents) }
+
+    write_file("lessons/slides/low/100.bin", samples.contents(100))
+    manifest = scenarios.read_file("lessons/slides/lesson.json") else panic("it was just written")
+    spelling = each("./100.bin", "low/100.bin", "low//100.bin", "./low/./100.bin")
+    write_file("lessons/slides/lesson.json", manifest.replace("100.bin", spelling))
+    scenarios.start(["--listen", "127.0.0.1:8090", "--lessons", "lessons", "--budget", "2048"])
+    expect ask("a", "PLAY slides").starts_with("DUE 0 1 ")
+  })
+}
+
 test "a lesson with a space in its name, or any damaged version, doesn't keep the others out" {
   scenarios.run(main, autostart: false, () => {
     for name in ["a b", "damaged", "whole"] {
