@@ -26,4 +26,5 @@
 - Lessons are read at startup. One that's broken, or has a space in its name, is logged and left out. If none is left, the server exits with 1.
 - After a delay of its own, the server takes up to about a fortieth of an interval more to read the receipts that are waiting, before it decides who is late.
 - A late start shortens the next interval by a fortieth at most, and the rest of the delay is never made up. If the server is held up more than a quarter of an interval past a start, it first waits one more interval.
+- A version's file has to be inside its lesson's folder, by a path without `..`. A link may not lead out of that folder, nor a lesson's link out of `--lessons`.
 - Nothing is saved. Stopping the server ends every class.

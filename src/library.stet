@@ -69,7 +69,7 @@ pub fn Library.read_checked(self, lesson_name: Str, version: Version) -> List<u8
   }
 
   folder: Path = "{@folder}/{lesson_name}"
-  path = folder.inside(version.file) else fail Flaw.outside(version.file)
+  path = folder.resolve_inside(version.file) catch _ { fail Flaw.outside(version.file) }
   contents = io.read(path, version.bytes)
   if contents.size != version.bytes or codec.hex(sha256.sha256(contents)) != version.sha256 {
     fail Flaw.damaged(version.file)

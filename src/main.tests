@@ -244,6 +244,8 @@ test "a broken lesson is left out, and the server doesn't start with none" {
     (good, bad, reason) = each(
       (`"bytes":100`, `"bytes":101`, "size and checksum"),
       ("100.bin", "../100.bin", "isn't inside its folder"),
+      ("100.bin", "./a/../../100.bin", "isn't inside its folder"),
+      ("100.bin", "/100.bin", "isn't inside its folder"),
       ("100.bin", "gone.bin", "gone.bin"),
       ("2000", "4000", "isn't the interval"),
       (`"score":90`, `"score":-1`, "score"),
