@@ -1,5 +1,5 @@
 #!/usr/bin/env python3
-"""Checks that the built server plays a lesson that's as large as README.md allows."""
+"""Checks that the built server plays a lesson that's as large as README.md allows, and no larger."""
 import hashlib
 import os
 import socket
@@ -40,14 +40,20 @@ def first_line(lesson):
         return room.makefile("rb").read(128).decode()
 
 
-write_manifest("small", 1, 1, ".m4s", 0)
+write_manifest("compact", 20_000, 16, ".m4s", 0)
 write_manifest("indented", 20_000, 16, "-low.m4s", 4)
+write_manifest("widest", 20_000, 16, "x" * 253, 8)  # A file's name can't be longer.
+write_manifest("more_segments", 20_001, 1, ".m4s", 0)
+write_manifest("more_versions", 1, 17, ".m4s", 0)
 
 command = [os.environ["PROGRAM"], "--listen", f"127.0.0.1:{os.environ['PORT']}", "--lessons", "lessons"]
 with subprocess.Popen([*command, "--budget", "2048"], stdout=subprocess.PIPE) as server:
     try:
         assert server.stdout.readline().startswith(b"listening on")
-        line = first_line("indented")
-        assert line.startswith("DUE 19999 20000 15 1000000 0 16 "), line
+        for lesson in ["compact", "indented", "widest"]:
+            line = first_line(lesson)
+            assert line.startswith("DUE 19999 20000 15 1000000 0 16 "), (lesson, line)
+        for lesson in ["more_segments", "more_versions"]:
+            assert first_line(lesson).startswith("REFUSED no_such_lesson"), lesson
     finally:
         server.kill()
