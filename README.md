@@ -24,7 +24,7 @@ Each lesson is a folder, whose `lesson.json` lists every segment's versions:
        {"file": "0-high.m4s", "bytes": 180000, "score": 91, "sha256": "…"}]
     ]}
 
-`segment_ms` has to equal the interval, and a checksum is in lower-case hex. A score is a whole number up to 1,000,000, on one scale for all lessons, where higher is better. The smallest version is the basic one. A lesson may have 20,000 segments, each in up to 16 versions of up to 64 MiB.
+`segment_ms` has to equal the interval, and a checksum is in lower-case hex. A score is a whole number up to 1,000,000, on one scale for all lessons, where higher is better. The smallest version is the basic one. A lesson may have 20,000 segments, each in up to 16 versions of up to 64 MiB, and a manifest of 320 MB.
 
 ## The protocol
 A connection is one class. The room sends these lines:

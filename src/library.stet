@@ -5,7 +5,8 @@ import json { Json }
 import sha256
 import ./lesson { Lesson, Segment, Version, max_segments, max_versions }
 
-const max_manifest_size = 64 << 20
+// This leaves space for each version to be indented, and to have a long path.
+const max_manifest_size = max_segments * max_versions * 1000
 
 pub type Library { folder: Path, lessons: Map<Text, Frozen<Lesson>> }
 
