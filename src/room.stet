@@ -94,7 +94,11 @@ pub fn Room.new(id: RoomId, take lesson: Frozen<Lesson>, first_segment: Size) ->
 }
 
 // A room starts when it's granted its first segment.
-pub fn Room.has_started(self) -> Bool { @next > @first_segment }
+pub fn Room.has_started(self) -> Bool {
+  claim result == (@granted().filter(piece => piece.is_due).size > 0)
+
+  @next > @first_segment
+}
 
 pub spec fn Room.keeps_up(self) -> Bool { @has_started() and @unconfirmed == 0 }
 
