@@ -49,7 +49,7 @@ A new class gets its first `DUE` when the next interval begins, or `REFUSED link
 **About what the link grants** (src/link.stet and src/room.stet):
 - What's granted and not yet confirmed, together with the interval's refusals, never exceeds the budget. Only an interval's start grants bytes, or renews the allowance for refusals.
 - Everyone's basic versions fit in every interval to come. The link refuses a class only if they wouldn't, if 256 are playing, or if they don't fit beside the unconfirmed bytes when its first interval begins.
-- A refused class changes nothing. Admitting a class, leaving, confirming and taking a piece leave every other room as it was.
+- A class that's refused when it asks changes nothing. Admitting a class, leaving, confirming and taking a piece leave every other room as it was.
 - Once a class has started, it's granted its next segment if it has confirmed all of its bytes, whatever the others do. Unless it's late a fourth time, it also goes on if the started classes' basic versions fit beside the unconfirmed bytes, whatever new classes are waiting.
 - Each room is granted its segments once and in order, from the one that it was admitted at, and they're handed out in that order.
 - If an interval begins with a room still on the link whose receipts don't cover a segment that has been due, no byte of an upgrade or a loan is granted in it.
@@ -62,8 +62,8 @@ A new class gets its first `DUE` when the next interval begins, or `REFUSED link
 
 **About lessons** (src/lesson.stet): the basic version is the smallest that was supplied, and a version is ignored only if another is no larger and no worse.
 
-**Where the proofs stop.** They know what has arrived only from a room's receipts. They don't cover time: a piece that was granted earlier may still be on its way while a room is late, and a refusal has no receipt, so one that's written as an interval ends may arrive in the next. A loan that isn't confirmed in time takes bytes from the next interval (NOTES.md). They rely on Stet's listener to send nothing of its own, and on its task library to lose no piece while a room waits.
+**Where the proofs stop.** They know what has arrived only from a room's receipts, and don't count what's still in the network for a room that has left or been cut off. They don't cover time: a piece that was granted earlier may still be on its way while a room is late, and a refusal has no receipt, so one that's written as an interval ends may arrive in the next. A loan that isn't confirmed in time takes bytes from the next interval (NOTES.md). They rely on Stet's listener to send nothing of its own, and on its task library to lose no piece while a room waits.
 
 **Checked as it runs.** The size and checksum of each version that isn't ignored are checked at startup, and again each time that any of it is sent. Each loan is checked to be for bytes that its room is missing, and each line to fit in 128 bytes.
 
-**Only tested:** that intervals begin one interval apart, even after the server is held up; that a connection is admitted with the lesson and segment that it asked for, and is reset when it's cut off; what each line says; the record of what has been lent, which sets a version's price and makes its pieces join up; which scenes get loans; when a late room is cut off; and reading lessons and requests. The tests play random classes against rooms that keep their own accounts, run the whole server in simulation, and run the built one with 256 rooms, a 64 MiB version and a room that stops reading.
+**Only tested:** that intervals begin one interval apart, and that a delay in the server doesn't cut one short or make a receipt late; that a connection is admitted with the lesson and segment that it asked for, is told if it's refused, and is reset when it's cut off; what each line says; the record of what has been lent, which sets a version's price and makes its pieces join up; which scenes get loans; which rooms are cut off or refused when they don't all fit; and reading lessons and requests. The tests play random classes against rooms that keep their own accounts, run the whole server in simulation, and run the built one with 256 rooms, the largest lesson, a 64 MiB version and a room that stops reading.
