@@ -1,25 +1,28 @@
 // These tests run the real main on a simulated network, disk and clock.
-import codec
-import sha256
 import sim
 import tasks
 import server/scenarios {
   checkpoint, close, run_command, send_sigterm, write_bytes, write_bytes_until, write_file,
 }
-import ./samples { mouth, slide }
+import ./classroom { Habits, Visit, attend }
+import ./samples { Scene, mouth, slide }
 
 with scenarios
+
+fn with_lessons(budget: Int, files: [(Text, List<u8>)], scenario: fn()) {
+  scenarios.run(
+    main,
+    settings: ["--listen", "127.0.0.1:8090", "--lessons", "lessons", "--budget", "{budget}"],
+    files: files.map(file => (file.0[..], file.1[..])),
+    scenario,
+  )
+}
 
 fn with_server(scenario: fn()) {
   files = samples.files("slides", [slide, slide, slide])
     + samples.files("vowels", [mouth, mouth, mouth])
     + samples.files("dialogue", [slide, slide, slide, slide, slide, mouth])
-  scenarios.run(
-    main,
-    settings: ["--listen", "127.0.0.1:8090", "--lessons", "lessons", "--budget", "2048"],
-    files: files.map(file => (file.0[..], file.1[..])),
-    scenario,
-  )
+  with_lessons(2048, files, scenario)
 }
 
 // Sends a line, and returns the first line of the answer.
@@ -293,51 +296,57 @@ test "a budget or an interval that's too small is a bad option" {
   })
 }
 
-// What a room saw: the scores that it showed, and when each batch of bytes arrived.
-data Viewing { scores: List<Int> = [], arrivals: List<(Int, Size)> = [] }
-
-// Plays a lesson to its end as a real room would, and checks each segment against its checksum.
-fn watch(connection: Str, lesson_name: Str) -> Viewing {
-  var viewing = Viewing {}, held = Map<(Text, Text), List<u8>>(), message = "PLAY {lesson_name}\n"
-  loop {
-    reply = write_bytes(connection, message, 3s)
-    batch = reply.bytes()
-    viewing.arrivals.push((checkpoint().at, batch.size))
-    var rest = batch[..]
-    while not rest.is_empty() {
-      line = rest[..128].utf8_lossy()
-      [kind, segment, _, version, score, offset, length, checksum] =
-        line.words().list() else panic("not a piece: {line}")
-      end = 128 + (length.to_int() else panic("not a length"))
-      edit contents = held.get_or_insert((segment, version), [])
-      expect offset.to_int() == contents.size
-      contents.extend(rest[128..end])
-      if kind == "DUE" {
-        expect codec.hex(sha256.sha256(contents)) == checksum
-        viewing.scores.push(score.to_int() else panic("not a score"))
-      }
-
-      rest = rest[end..]
-    }
-
-    if reply.is_closed() { return viewing }
-    message = "GOT {batch.size}\n"
-  }
-}
-
 test "two rooms play at once within the budget, and the difficult scene gets a head start" {
   with_server(() => {
     start = checkpoint().at
-    viewings =
-      simulate(only: [], () => tasks.map(["slides", "dialogue"], name => watch(name, name)))
-    expect viewings[0].scores == [95, 95, 95]
-    expect viewings[1].scores == [95, 95, 95, 95, 95, 80]
+    visits = simulate(
+      only: [],
+      () => tasks.map(["slides", "dialogue"], name => attend(name, "PLAY {name}")),
+    )
+    expect visits[0].shown().map(piece => piece.score) == [95, 95, 95]
+    expect visits[1].shown().map(piece => piece.score) == [95, 95, 95, 95, 95, 80]
 
     var received = Map<Int, Int>()
-    for (at, bytes) in viewings.flat_map(viewing => viewing.arrivals) {
+    for (at, bytes) in visits.flat_map(visit => visit.batches) {
       received.get_or_insert((at - start + 1000) / 2000, 0) += bytes
     }
 
     expect received.all((_, bytes) => bytes <= 1024)
+  })
+}
+
+// ## Waiting for a late room
+
+// Two classes that play this lesson fill the link exactly.
+fn with_full_link(scenario: fn()) {
+  plain: Scene = [(1000, 50)]
+  with_lessons(3280, samples.files("flat", List.filled(40, plain)), scenario)
+}
+
+// Plays a room that confirms the last bytes of these segments so many milliseconds after they come,
+// and a prompt one.
+fn late_and_prompt(delays: [(Int, Int)]) -> (Visit, Visit) {
+  tasks.all(
+    () => attend("a", "PLAY flat", Habits { delays: Map.of_pairs(delays) }),
+    () => attend("b", "PLAY flat"),
+  )
+}
+
+// Whether a time is this many intervals after the room's first segment, to within a hundredth.
+fn Visit.is_at(self, time: Int, intervals: F64) -> Bool {
+  (F64(time - @pieces[0].at) / 2000.0 - intervals).abs() <= 0.01
+}
+
+fn Visit.shows_at(self, segment: Int, intervals: F64) -> Bool {
+  @shown().get(segment) is some(piece) and @is_at(piece.at, intervals)
+}
+
+test "on a full link, everyone waits for a late byte, and the wait isn't made up" {
+  with_full_link(() => {
+    (a, b) = late_and_prompt([(0, 2500)])
+    for visit in [a, b] {
+      expect visit.is_finished(40)
+      expect visit.shows_at(1, 1.25) and visit.shows_at(2, 2.25) and visit.shows_at(39, 39.25)
+    }
   })
 }

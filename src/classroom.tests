@@ -1,0 +1,88 @@
+// A room for the tests that run the whole server. It plays a lesson as a real one would, with
+// habits of its own, and records what it hears. Times are in milliseconds.
+import codec
+import sha256
+import server/scenarios { checkpoint, close, write_bytes }
+
+// A reply is over once nothing has arrived for this long.
+const quiet = 100
+
+pub data Habits {
+  // How long after a segment has come it confirms the last byte.
+  delays: Map<Int, Int> = Map(),
+}
+
+pub data Piece { at: Int, is_due: Bool, segment: Int, version: Int, score: Int }
+
+pub data Visit {
+  pieces: List<Piece> = [],
+  batches: List<(Int, Size)> = [],  // When bytes arrived, and how many.
+  last_words: Text = "",            // A line that wasn't a piece's.
+  unconfirmed: Int = 0,
+  ended_at: Int = 0,
+}
+
+pub fn Visit.shown(self) -> List<Piece> { @pieces.filter(piece => piece.is_due) }
+
+// Whether the server only closed the connection once it had all been confirmed.
+pub fn Visit.is_finished(self, segments: Int) -> Bool {
+  @shown().size == segments and @unconfirmed == 0 and @last_words.is_empty()
+}
+
+fn number(word: Str) -> Int { word.to_int() else panic("{word} isn't a number") }
+
+// Checks that each piece joins up with those before it, and each segment against its checksum.
+fn Visit.hear(edit self, edit held: Map<(Text, Text), List<u8>>, at: Int, batch: [u8]) {
+  @batches.push((at, batch.size))
+  @unconfirmed += batch.size
+  var rest = batch
+  while not rest.is_empty() {
+    line = rest[..128].utf8_lossy()
+    [kind, segment, _, version, score, offset, length, checksum] = line.words().list() else {
+      expect rest.size == 128
+      @last_words = line.trim()
+      return
+    }
+
+    end = 128 + number(length)
+    edit contents = held.get_or_insert((segment, version), [])
+    expect number(offset) == contents.size
+    contents.extend(rest[128..end])
+    if kind == "DUE" { expect codec.hex(sha256.sha256(contents)) == checksum }
+    @pieces.push(Piece {
+      at,
+      is_due: kind == "DUE",
+      segment: number(segment),
+      version: number(version),
+      score: number(score),
+    })
+
+    rest = rest[end..]
+  }
+}
+
+pub fn attend(connection: Str, request: Str, habits: Habits = Habits {}) -> Visit {
+  var visit = Visit {}, held = Map<(Text, Text), List<u8>>(), message = "{request}\n"
+  var late_until = 0
+  loop {
+    wait = if visit.unconfirmed > 0 { late_until - checkpoint().at } else { 30_000 }
+    reply = write_bytes(connection, message, Duration.from_ms(wait))
+    now = checkpoint().at
+    if not reply.bytes().is_empty() {
+      visit.hear(edit held, now - quiet, reply.bytes())
+      if visit.shown().last() is some(piece) and habits.delays.get(piece.segment) is some(delay) {
+        late_until = max(late_until, piece.at + delay)
+      }
+    }
+
+    if reply.is_closed() or visit.unconfirmed == 0 or not visit.last_words.is_empty() {
+      close(connection)
+      visit.ended_at = now
+      return visit
+    }
+
+    bytes = visit.unconfirmed - if now < late_until { 1 } else { 0 }
+    visit.unconfirmed -= bytes
+    message = "GOT {bytes}\n"
+  }
+}
