@@ -350,3 +350,27 @@ test "on a full link, everyone waits for a late byte, and the wait isn't made up
     }
   })
 }
+
+type SegmentNumber = Int where 0 <= it < 39
+type Quarters = Int where 0 <= it <= 13
+type Lapses = List<(SegmentNumber, Quarters)> where it.size <= 5
+
+test "a late room is waited for until two intervals in thirty are spent, and only then cut off" (
+  lapses: Lapses,
+) {
+  // The extra 70 ms keeps a receipt from coming just as the time is up.
+  delays = lapses.map(((segment, quarters)) => (Int(segment), 500 * quarters + 70))
+  with_full_link(() => {
+    (a, b) = late_and_prompt(delays)
+    var waits = List<Int>(), cut_off_at: Int? = none
+    for segment in 1..40 {
+      wanted = if cut_off_at is none { Map.of_pairs(delays).get(segment - 1) else 0 } else { 0 }
+      left = 4000 - waits.last_items(29).sum()
+      if wanted - 2000 > left { cut_off_at = segment }
+      waits.push((wanted - 2000).clamp(0, left))
+      expect b.shows_at(segment, F64(segment) + F64(waits.sum()) / 2000.0)
+    }
+
+    expect b.is_finished(40) and a.shown().size == (cut_off_at else 40)
+  })
+}
