@@ -43,7 +43,7 @@ Each of the server's lines is padded with spaces to 128 bytes, including its new
 | `REFUSED reason` | The class didn't start: `link_full`, `no_such_lesson`, `no_such_segment`, `bad_request` or `busy`. |
 | `DAMAGED segment` | The server's copy failed its check, so the class is over. Hang up. |
 
-A new class gets its first `DUE` when the next interval begins, or `REFUSED link_full` if the other rooms are too far behind by then. The server closes the connection once the last byte is confirmed. It resets the connection of a room that falls too far behind (NOTES.md), which can ask to `PLAY` again from where it was.
+A new class gets its first `DUE` when the next interval begins, or `REFUSED link_full` if the other rooms are too far behind by then. The server closes the connection once the last byte is confirmed. If a room is so far behind that the basic versions don't fit, every video stalls until it catches up, for two intervals in any thirty at most. After that, or if it's late four times in a row (NOTES.md), the server resets its connection, and it can ask to `PLAY` again from where it was.
 
 ## What's proved
 **About what the link grants** (src/link.stet and src/room.stet):
@@ -66,4 +66,4 @@ A new class gets its first `DUE` when the next interval begins, or `REFUSED link
 
 **Checked as it runs.** The size and checksum of each version that isn't ignored are checked at startup, and again each time that any of it is sent. Each loan is checked to be for bytes that its room is missing, and each line to fit in 128 bytes.
 
-**Only tested:** that intervals begin one interval apart, and that a delay in the server doesn't cut one short or make a receipt late; that a connection is admitted with the lesson and segment that it asked for, is told if it's refused, and is reset when it's cut off; what each line says; the record of what has been lent, which sets a version's price and makes its pieces join up; which scenes get loans; which rooms are cut off or refused when they don't all fit; and reading lessons and requests. The tests play random classes against rooms that keep their own accounts, run the whole server in simulation, and run the built one with 256 rooms, the largest lesson, a 64 MiB version and a room that stops reading.
+**Only tested:** that intervals begin one interval apart, when and how long they wait for a late room, and that a delay in the server doesn't cut one short or make a receipt late; that a connection is admitted with the lesson and segment that it asked for, is told if it's refused, and is reset when it's cut off; what each line says; the record of what has been lent, which sets a version's price and makes its pieces join up; which scenes get loans; which rooms are cut off or refused when they don't all fit; and reading lessons and requests. The tests play random classes against rooms that keep their own accounts, run the whole server in simulation, and run the built one with 256 rooms, the largest lesson, a 64 MiB version and a room that stops reading.

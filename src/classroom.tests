@@ -4,12 +4,15 @@ import codec
 import sha256
 import server/scenarios { checkpoint, close, write_bytes }
 
-// A reply is over once nothing has arrived for this long.
+// A write or a close takes this long to be sent, and a write returns this long after its reply.
+const lead = 50
 const quiet = 100
 
 pub data Habits {
   // How long after a segment has come it confirms the last byte.
   delays: Map<Int, Int> = Map(),
+  // How long it waits to confirm that byte before it hangs up instead.
+  patience: Int = 60_000,
 }
 
 pub data Piece { at: Int, is_due: Bool, segment: Int, version: Int, score: Int }
@@ -63,19 +66,22 @@ fn Visit.hear(edit self, edit held: Map<(Text, Text), List<u8>>, at: Int, batch:
 
 pub fn attend(connection: Str, request: Str, habits: Habits = Habits {}) -> Visit {
   var visit = Visit {}, held = Map<(Text, Text), List<u8>>(), message = "{request}\n"
-  var late_until = 0
+  var late_until = 0, will_hang_up = false
   loop {
-    wait = if visit.unconfirmed > 0 { late_until - checkpoint().at } else { 30_000 }
+    time_left = max(late_until - lead - checkpoint().at, 0)
+    wait = if visit.unconfirmed > 0 { time_left } else { 30_000 }
     reply = write_bytes(connection, message, Duration.from_ms(wait))
     now = checkpoint().at
     if not reply.bytes().is_empty() {
       visit.hear(edit held, now - quiet, reply.bytes())
       if visit.shown().last() is some(piece) and habits.delays.get(piece.segment) is some(delay) {
-        late_until = max(late_until, piece.at + delay)
+        late_until = max(late_until, piece.at + min(delay, habits.patience) - lead)
+        will_hang_up = delay > habits.patience
       }
     }
 
-    if reply.is_closed() or visit.unconfirmed == 0 or not visit.last_words.is_empty() {
+    is_over = reply.is_closed() or visit.unconfirmed == 0 or not visit.last_words.is_empty()
+    if is_over or (will_hang_up and now >= late_until) {
       close(connection)
       visit.ended_at = now
       return visit

@@ -287,7 +287,10 @@ fn Link.is_behind(self) -> Bool {
 
 fn Link.has_space_for_basics(self) -> Bool { @rooms.sum(room => room.basic_cost(0)) <= @spare() }
 
-fn Link.has_space_for_started(self) -> Bool {
+// Whether the next interval could begin without cutting off a room to make space.
+pub fn Link.has_space_for_started(self) -> Bool {
+  claim result == (need(@rooms, counts_new: false) <= @capacity())
+
   @rooms.sum(room => if room.has_started() { room.basic_cost(0) } else { 0 }) <= @spare()
 }
 

@@ -55,7 +55,8 @@ test "a class that hangs up, lies or goes silent gives its share back" {
       0 => close("a")
       1 => expect write_bytes("a", "GOT 429\n", 100ms).is_closed()
       2 => expect write_bytes("a", "PLAY slides\n", 100ms).is_closed()
-      else => expect write_bytes_until("a", "", 5s, _ => false).is_closed()
+      // It's waited for.
+      else => expect write_bytes_until("a", "", 5s + 4s, _ => false).is_closed()
     }
 
     // The other class keeps up, so it takes no more than its basic versions.
@@ -87,6 +88,16 @@ test "a shutdown doesn't wait for a class to finish" {
   })
 }
 
+test "a shutdown doesn't wait for a late room" {
+  with_server(() => {
+    _ = tasks.map(["a", "b"], name => ask(name, "PLAY vowels"))
+    scenarios.wait(2500ms)
+    since = checkpoint()
+    send_sigterm()
+    expect since.exit_codes() == [0] and checkpoint().at - since.at < 1000
+  })
+}
+
 test "segments come one interval apart" {
   with_server(() => {
     expect ask("a", "PLAY slides").starts_with("DUE 0 3 ")
@@ -95,8 +106,18 @@ test "segments come one interval apart" {
   })
 }
 
+// Leaves no time to wait for a late room, so that on a full link it's cut off at once.
+fn use_up_waiting() {
+  rooms = ["silent-1", "silent-2"]
+  _ = tasks.map(rooms, name => ask(name, "PLAY vowels"))
+  expect write_bytes("silent-1", "", 5500ms).bytes().is_empty()
+  scenarios.wait(1s)
+  for name in rooms { close(name) }
+}
+
 test "however the server is held up, a receipt that reaches it in time counts" {
   with_server(() => {
+    use_up_waiting()
     expect tasks
       .map(["a", "b"], name => ask(name, "PLAY vowels"))
       .all(line => line.starts_with("DUE 0 "))
@@ -113,8 +134,23 @@ test "however the server is held up, a receipt that reaches it in time counts" {
   })
 }
 
+test "however the server is held up in a wait, a receipt that reaches it in time counts" {
+  with_server(() => {
+    _ = tasks.map(["a", "b"], name => ask(name, "PLAY vowels"))
+    held_at = each(2500ms, 5900ms, 5960ms)
+    resumed_at = each(5970ms, 5990ms, 6000ms, 6020ms, 6600ms, 12s)
+    scenarios.wait(held_at - 100ms)
+    sim.set_max_delay(1ms)  // Any more could carry a receipt past the wait's end.
+    scenarios.main_host().pause(resumed_at - held_at)
+    replies =
+      simulate(only: [], () => tasks.map(["a", "b"], name => write_bytes(name, "GOT 428\n", 12s)))
+    expect replies.all(reply => reply.bytes().starts_with("DUE 1 "))
+  })
+}
+
 test "after a late start, rooms still have a whole interval to take their segments" {
   with_server(() => {
+    use_up_waiting()
     rooms = ["a", "b"]
     _ = tasks.map(rooms, name => ask(name, "PLAY vowels"))
     scenarios.main_host().pause(2200ms)
@@ -153,8 +189,10 @@ test "a new class is refused if it could only start by cutting off one that's pl
   with_server(() => {
     // These 328 bytes stay unconfirmed, which leaves space for one of the two new classes.
     expect ask("a", "PLAY slides").starts_with("DUE 0 3 1 ")
+    asked = checkpoint().at
     _ = write_bytes("b", "PLAY vowels\n", 100ms)
     expect ask("c", "PLAY slides") == "REFUSED link_full"
+    expect checkpoint().at - asked <= 2010  // Nobody waits for a new class's sake.
     expect write_bytes("b", "", 100ms).bytes().starts_with("DUE 0 3 0 ")
     expect write_bytes("a", "", 100ms).bytes().starts_with("DUE 1 3 0 ")
   })
@@ -163,6 +201,7 @@ test "a new class is refused if it could only start by cutting off one that's pl
 test "refusals of every kind share an interval's allowance, and the rest wait for the next" {
   with_server(() => {
     _ = tasks.map(["a", "b"], name => ask(name, "PLAY vowels"))
+    _ = tasks.map(["a", "b"], name => write_bytes(name, "GOT 428\n", 1ms))
     request = each("PLAY grammar", "PLAY slides 3", "PLAY vowels", "STOP", "x".repeat(600))
     replies = tasks.map_index(10, i => {
       write_bytes("room-{i}", if i % 2 == 0 { "PLAY grammar\n" } else { "{request}\n" }, 1s).bytes()
@@ -325,9 +364,9 @@ fn with_full_link(scenario: fn()) {
 
 // Plays a room that confirms the last bytes of these segments so many milliseconds after they come,
 // and a prompt one.
-fn late_and_prompt(delays: [(Int, Int)]) -> (Visit, Visit) {
+fn late_and_prompt(delays: [(Int, Int)], patience: Int = 60_000) -> (Visit, Visit) {
   tasks.all(
-    () => attend("a", "PLAY flat", Habits { delays: Map.of_pairs(delays) }),
+    () => attend("a", "PLAY flat", Habits { delays: Map.of_pairs(delays), patience }),
     () => attend("b", "PLAY flat"),
   )
 }
@@ -348,6 +387,52 @@ test "on a full link, everyone waits for a late byte, and the wait isn't made up
       expect visit.is_finished(40)
       expect visit.shows_at(1, 1.25) and visit.shows_at(2, 2.25) and visit.shows_at(39, 39.25)
     }
+  })
+}
+
+const never_confirmed = 1_000_000
+
+test "after two intervals of waiting, the late room is cut off and the others go on" {
+  with_full_link(() => {
+    (a, b) = late_and_prompt([(0, never_confirmed)])
+    expect a.shown().size == 1 and a.is_at(a.ended_at, 3.0)
+    expect b.shows_at(1, 3.0) and b.shows_at(2, 4.0) and b.is_finished(40)
+  })
+}
+
+test "a wait ends as soon as the late room hangs up" {
+  with_full_link(() => {
+    (_, b) = late_and_prompt([(0, never_confirmed)], patience: 3000)
+    expect b.shows_at(1, 1.5) and b.shows_at(2, 2.5) and b.is_finished(40)
+  })
+}
+
+test "a wait counts against the next 29 intervals, and no more" {
+  with_full_link(() => {
+    (segment, wait) = each((5, 0.5), (29, 0.5), (30, 2.0), (35, 2.0))
+    (a, b) = late_and_prompt([(0, 5000), (segment, never_confirmed)])
+    sent = F64(segment) + 1.5
+    expect b.shows_at(segment, sent) and b.shows_at(segment + 1, sent + 1.0 + wait)
+    expect a.shown().size == segment + 1 and a.is_at(a.ended_at, sent + 1.0 + wait)
+  })
+}
+
+test "a wait renews neither the budget nor the allowance for refusals" {
+  with_full_link(() => {
+    _ = tasks.map(["a", "b"], name => ask(name, "PLAY flat"))
+    replies = tasks.map_index(10, i => write_bytes("room-{i}", "PLAY grammar\n", 5500ms).bytes())
+    expect replies.count(reply => not reply.is_empty()) == 8
+    expect write_bytes("b", "", 100ms).bytes().is_empty()
+  })
+}
+
+test "a room that catches up during a wait isn't late, so upgrades go on" {
+  files = samples.files("steps", [[(896, 50)], slide])
+  with_lessons(2048, files, () => {
+    expect ask("a", "PLAY steps").starts_with("DUE 0 2 ")
+    expect write_bytes("a", "", 3s).bytes().is_empty()
+    (receipt, version) = each((1024, 1), (1023, 0))
+    expect ask("a", "GOT {receipt}").starts_with("DUE 1 2 {version} ")
   })
 }
 

@@ -1,3 +1,5 @@
+import ./samples
+
 // To a server that's held up while it sleeps, the clock seems to have jumped.
 shared type StallingClock { lost: Duration = 0s }
 
@@ -49,4 +51,40 @@ test "small delays don't add up, and a longer one shifts the intervals after it"
 test "after a delay of over a quarter of an interval, it waits one more, and never catches up" {
   expect starts(600ms) == [20, 66, 86, 106]
   expect starts(7s) == [20, 130, 150, 170]
+}
+
+// When each interval begins, if it has a new room that fills the link, and confirms nothing until
+// this long after.
+fn start_times_with_late_rooms(lapses: [Duration]) -> List<Duration> {
+  with Line = Link(2048) {
+    began = Clock.monotonic()
+    lesson = samples.lesson([[(896, 50)], [(896, 50)]])
+    tasks.cancel_when(
+      () => {
+        var times = List<Duration>()
+        for lapse in lapses {
+          id = Line.admit(lesson, 0) else panic("the link is empty")
+          _ = interval_began.wait_until(forever, () => not Line.is_waiting_to_start(id))
+          times.push(Clock.monotonic() - began)
+          if interval_began.wait(lapse) is :woke { times.push(Clock.monotonic() - began) }
+          Line.leave(id)
+          space_freed.wake_all()
+        }
+
+        times
+      },
+      () => keep_time(2s),
+    )
+  }
+}
+
+test "however rooms behave, the waits before thirty intervals in a row total two intervals at most" (
+  pattern: [DelayMs; 7],
+  scale: u8,
+) {
+  lapses = List.filled_by(80, at => 2s + Duration.from_ms(pattern[at % 7]) / (1 + Int(scale)))
+  times = start_times_with_late_rooms(lapses)
+  for at in 1..times.size { expect times[at] - times[at - 1] >= 2s }
+
+  for at in 30..times.size { expect times[at] - times[at - 30] <= 2s * 32 }
 }

@@ -4,7 +4,7 @@ import tasks
 import server/listener
 import ./lesson { Lesson, max_version_size }
 import ./library { Library }
-import ./pace { Line, interval_began }
+import ./pace { Line, interval_began, space_freed }
 import ./protocol { Piece, Refusal, line_size }
 import ./room { RoomId }
 
@@ -23,6 +23,7 @@ fn vacate(id: RoomId, socket: net.ConnId) {
   // After an ordinary close, the system would go on sending bytes that no budget counts any more.
   if not Line.is_complete(id) { net.reset(socket) }
   Line.leave(id)
+  space_freed.wake_all()
 }
 
 pub fn handle_connection(edit connection: listener.Connection, library: Library) {
@@ -83,6 +84,7 @@ fn read_receipts(
     line = connection.read_line_or(protocol.max_request_size, interval_began, is_done) else break
     bytes = protocol.parse_receipt(line) else return false
     if not Line.confirm(id, bytes) { return false }
+    space_freed.wake_all()
   }
 
   true

@@ -111,6 +111,16 @@ def a_server_that_is_held_up(port):
 
 def receipts_that_arrive_while_it_is_held_up(port):
     with server(port, 1_024 + 256 * 4_128) as (process, _), contextlib.ExitStack() as stack:
+        # A silent room uses up the time for waiting, so that a room that's late is cut off at once.
+        with socket.create_connection(("127.0.0.1", port)) as silent:
+            silent.sendall(b"PLAY full\n")
+            silent.recv(1)
+            began = time.monotonic()
+            with contextlib.suppress(ConnectionResetError):
+                while silent.recv(1 << 20):
+                    pass
+            assert time.monotonic() - began > 2.5 * INTERVAL, "it wasn't waited for"
+
         rooms = [stack.enter_context(socket.create_connection(("127.0.0.1", port))) for _ in range(256)]
         for room in rooms:
             room.sendall(b"PLAY slides 3\n")
@@ -134,6 +144,7 @@ def receipts_that_arrive_while_it_is_held_up(port):
 
 write_lesson("lessons/vowels", [SCENES[kind] for kind in "sssmms"])
 write_lesson("lessons/slides", [SCENES["s"]] * 5)
+write_lesson("lessons/full", [[(256 * 4_128 - 128, 50)]] * 2)
 write_lesson("lessons/heavy", [[(1_000, 10), (16 << 20, 90)]] * 9)
 write_lesson("lessons/largest", [[(1_000, 90)]] * 2 + [[(1_000, 10), (64 << 20, 99)]])
 
