@@ -13,6 +13,8 @@ pub data Habits {
   delays: Map<Int, Int> = Map(),
   // How long it waits to confirm that byte before it hangs up instead.
   patience: Int = 60_000,
+  // The most that it confirms in an interval.
+  speed: Int = 1 << 40,
 }
 
 pub data Piece { at: Int, is_due: Bool, segment: Int, version: Int, score: Int }
@@ -26,6 +28,8 @@ pub data Visit {
 }
 
 pub fn Visit.shown(self) -> List<Piece> { @pieces.filter(piece => piece.is_due) }
+
+pub fn Visit.versions(self) -> List<Int> { @shown().map(piece => piece.version) }
 
 // Whether the server only closed the connection once it had all been confirmed.
 pub fn Visit.is_finished(self, segments: Int) -> Bool {
@@ -88,7 +92,8 @@ pub fn attend(connection: Str, request: Str, habits: Habits = Habits {}) -> Visi
     }
 
     bytes = visit.unconfirmed - if now < late_until { 1 } else { 0 }
-    visit.unconfirmed -= bytes
-    message = "GOT {bytes}\n"
+    if bytes > habits.speed { late_until = now + 2000 }
+    visit.unconfirmed -= min(bytes, habits.speed)
+    message = "GOT {min(bytes, habits.speed)}\n"
   }
 }

@@ -459,3 +459,22 @@ test "a late room is waited for until two intervals in thirty are spent, and onl
     expect b.is_finished(40) and a.shown().size == (cut_off_at else 40)
   })
 }
+
+// ## Rooms with a limit
+
+const close_view: Scene = [(1000, 30), (4000, 60), (50_000, 90)]
+
+fn with_mouth(scenario: fn()) {
+  with_lessons(201_024, samples.files("mouth", List.filled(20, close_view)), scenario)
+}
+
+test "a weak room that gives its limit gets what it can carry, and doesn't hold its neighbor back" {
+  with_mouth(() => {
+    (a, b) = tasks.all(
+      () => attend("a", "PLAY mouth 0 4128", Habits { speed: 5000 }),
+      () => attend("b", "PLAY mouth"),
+    )
+    expect a.versions() == List.filled(20, 1) and a.is_finished(20)
+    expect b.versions() == List.filled(20, 2) and b.is_finished(20)
+  })
+}
