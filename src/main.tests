@@ -478,3 +478,33 @@ test "a weak room that gives its limit gets what it can carry, and doesn't hold 
     expect b.versions() == List.filled(20, 2) and b.is_finished(20)
   })
 }
+
+type SceneKind = Int where 0 <= it < 3
+type Script = List<SceneKind> where 1 <= it.size <= 8
+type Speed = Int where 200 <= it <= 2200
+
+test "a room that can carry its basic versions finishes, within its limit and at no cost to others" (
+  script: Script,
+  limit: Speed,
+) {
+  plain: Scene = [(500, 50)]
+  scenes = script.map(kind => [slide, mouth, plain][kind])
+  files = samples.files("drawn", scenes) + samples.files("vowels", List.filled(8, mouth))
+  with_lessons(10_000, files, () => {
+    (weak, neighbor) = tasks.all(
+      () => attend("weak", "PLAY drawn 0 {limit}", Habits { speed: limit }),
+      () => attend("neighbor", "PLAY vowels"),
+    )
+    expect neighbor.versions() == List.filled(8, 2)
+    expect weak.batches.all(((_, bytes)) => bytes <= limit)
+    if scenes.any(scene => 128 + scene[0].0 > limit) {
+      expect weak.last_words == "REFUSED too_slow"
+      return
+    }
+
+    expect weak.is_finished(scenes.size)
+    for at, piece in weak.shown() {
+      expect scenes[at].all(((bytes, score)) => 128 + bytes > limit or score <= piece.score)
+    }
+  })
+}
