@@ -3,7 +3,6 @@
 ## Open questions
 - **Should loans leave a margin?** A loan that isn't confirmed when its interval ends counts against the next, whose segments may then look worse. Lending only what the next interval could also spare would prevent that, but would stop most loans just before a difficult scene, so it isn't done.
 - **Does rule 2 hold within an interval?** It's applied as each interval begins, and the pieces are then sent side by side. So one room can have all of its upgrade while another's segment is still arriving, and a loan that was granted earlier is still sent while a room is late. To be stricter, every room would have to confirm its basic version before any upgrade was sent, and an upgraded segment would cross the link twice.
-- **What should a room with a poor connection of its own get?** It's sent upgrades and loans as if it had the whole link. So it can fall behind and be cut off, though it could have kept up with the basic versions, and while it's late all the others get basic versions too. The alternative is to measure each room's speed, or to hold it to basic versions once it has been late.
 - **Should a damaged upgrade end a class?** A file that goes bad while the server runs, or just can't be read at that moment, ends each class that's sent any of it. That can be ten segments early, and it happens again when the room asks again, although the basic version is whole. The alternative is to stop offering that version.
 - **Who may start a class?** The spec names no accounts, so anyone who can reach the port may, and can fill the link. A room's receipts are believed for any bytes that have been taken to be sent, so one that confirms without reading can later read several budgets at once.
 
@@ -11,16 +10,18 @@
 1. The rooms together never receive more than the link's budget for an interval, however long it waits.
 2. No room gets an upgrade while another lacks the basic version of a segment that is due.
 3. A new class is admitted only if everyone's basic versions still fit, to the end of every lesson.
-4. Unless rule 2 holds upgrades back, the worst picture in an interval is as good as that interval's bytes could have made it.
+4. Unless rule 2 holds upgrades back, the worst picture in an interval is as good as that interval's bytes and the rooms' limits allow.
 5. Sending ahead uses only spare bytes, which couldn't have improved any segment that is due in that interval.
 6. A room gets its segments in order, and never bytes from a file that fails its checksum.
 7. However a room behaves, the others wait for two intervals in thirty at most.
+8. No upgrade or loan takes a room's unconfirmed bytes past its limit.
 
 ## Other rules
 - Every room's due segment is provided for before any upgrade. A room is late if it hasn't confirmed an earlier interval's segment. Then nobody is upgraded or lent anything, though a better version that a room has already been lent in full is still shown.
 - Bytes that aren't confirmed when an interval ends count against the next budget too. If the basic versions of the classes that have started then don't fit, the next interval waits, for everyone, until receipts or a hang-up make them fit. Once the time for waiting is spent, it begins, and the rooms with the most unconfirmed bytes are cut off until they do.
 - A wait only lengthens the current interval. It renews no budget, not even for refusals, is never made up, and is never for a new class's sake. Lateness is judged when it ends. A delay of the server's own during a wait counts as waiting.
 - A room is also cut off the fourth time in a row that it's late, and at once if it sends anything but a receipt, or confirms more than it can have been sent.
+- A room's basic version is granted even when it's behind, and so may pass its limit. So may the line that shows a version which has all been lent, since that's the least that could be sent.
 - Admission counts whole basic versions and their lines, with no credit for bytes that were lent. It's settled when the next interval begins: if unconfirmed bytes then leave too little for the new classes, they're refused, the newest first.
 - Between equal scores, the class that was admitted first is raised first. If the lowest score's next version doesn't fit, the next lowest gets its turn.
 - Bytes are lent only toward a version that its own interval couldn't carry. The scene that would look worst is provided for first, even if it then takes the bytes that would have upgraded a better one in its own interval. Of those that are provided for, the soonest is sent first, and then the worst.

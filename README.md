@@ -31,7 +31,7 @@ A connection is one class. The room sends these lines:
 
 | Line | Meaning |
 |-|-|
-| `PLAY lesson [first_segment]` | Asks to start, once. Segments count from 0. |
+| `PLAY lesson [first_segment [limit]]` | Asks to start, once. Segments count from 0. `limit` is the bytes that the room's own connection carries in an interval, lines included, as a whole number above 0. |
 | `GOT bytes` | That many more bytes have arrived, lines included. Send it as you read. |
 
 Each of the server's lines is padded with spaces to 128 bytes, including its newline:
@@ -40,10 +40,12 @@ Each of the server's lines is padded with spaces to 128 bytes, including its new
 |-|-|
 | `DUE segment count version score offset length sha256` | The next `length` bytes, which may be none, complete this version. Check it and show it. `count` is the lesson's number of segments. |
 | `AHEAD segment count version score offset length sha256` | The next `length` bytes belong at `offset` in a version of one of the next ten segments. Keep them until that segment is due, which may be in another version. |
-| `REFUSED reason` | The class didn't start: `link_full`, `no_such_lesson`, `no_such_segment`, `bad_request` or `busy`. |
+| `REFUSED reason` | The class didn't start: `link_full`, `no_such_lesson`, `no_such_segment`, `too_slow`, `bad_request` or `busy`. |
 | `DAMAGED segment` | The server's copy failed its check, so the class is over. Hang up. |
 
 A new class gets its first `DUE` when the next interval begins, or `REFUSED link_full` if the other rooms are too far behind by then. The server closes the connection once the last byte is confirmed. If a room is so far behind that the basic versions don't fit, every video stalls until it catches up, for two intervals in any thirty at most. After that, or if it's late four times in a row (NOTES.md), the server resets its connection, and it can ask to `PLAY` again from where it was.
+
+A room that gives a limit is sent no upgrade or loan that would take its unconfirmed bytes above it. If a basic version from `first_segment` on is over the limit with its line, the answer is `REFUSED too_slow`, even if the link is full. **A room that gives no limit is taken to carry the whole link.** If it can't, its own upgrades and loans can make it late and get it cut off, and the others have only basic versions while it's late.
 
 ## What's proved
 **About what the link grants** (src/link.stet and src/room.stet):

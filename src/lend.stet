@@ -1,5 +1,5 @@
 // Decides which difficult scenes get a head start from the bytes that an interval has left over.
-// It only proposes loans. The link holds them to what's spare.
+// It only proposes loans. The link holds them to what's spare, and to each room's limit.
 must only panic explicitly
 
 import ./lesson { Score }
@@ -41,7 +41,7 @@ pub fn propose_loans(rooms: [Room], spare: Size, capacity: Size) -> List<Loan> {
 
   var forecasts = List<Forecast>(), purses: List<Purse> = [Purse(unspent: spare, surplus: spare)]
   for ahead in 0..lookahead {
-    choices = rooms.map(room => room.choice(ahead))
+    choices = rooms.map(room => room.choice(ahead, room.limit))
     proof sums_le(choices, rooms, choice => choice.offer().cost, room => room.basic_cost(ahead))
     var unaided = copy choices
     surplus = share.raise_lowest(edit unaided, capacity)

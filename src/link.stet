@@ -4,7 +4,7 @@ must only panic explicitly
 
 import ./lend { Loan }
 import ./lesson { Lesson, Score, max_segments }
-import ./protocol { Piece, line_size }
+import ./protocol { Piece, line_size, no_limit }
 import ./room { Room, RoomId, lacking_means_late }
 import ./share { Choice, max_budget, sums_le }
 
@@ -62,7 +62,12 @@ fn Link.spare(self) -> Size { @capacity() - @rooms.sum(room => room.unconfirmed)
 
 // Admits a class, or returns none if there's no space for it. It starts in the next interval,
 // unless bytes that are still on their way to the others have taken its place by then.
-pub fn Link.admit(edit self, lesson: Frozen<Lesson>, first_segment: Size) -> RoomId? {
+pub fn Link.admit(
+  edit self,
+  lesson: Frozen<Lesson>,
+  first_segment: Size,
+  limit: Size = no_limit,
+) -> RoomId? {
   require first_segment < lesson.segments.size
 
   // A class is refused only if it has to be, and asking never disturbs the others.
@@ -77,13 +82,13 @@ pub fn Link.admit(edit self, lesson: Frozen<Lesson>, first_segment: Size) -> Roo
   claim if result is none { identical(self, old self) }
   claim if result is some(id) {
     not (old self).is_playing(id)
-      and identical(@rooms, old @rooms + [Room(id, lesson, first_segment)])
+      and identical(@rooms, old @rooms + [Room(id, lesson, first_segment, limit)])
   }
 
   claim @spare() == old @spare()
 
   if @rooms.size >= max_rooms { return none }
-  newcomer = Room(RoomId(@next_id), lesson, first_segment)
+  newcomer = Room(RoomId(@next_id), lesson, first_segment, limit)
   for ahead in 0..newcomer.segments_left() {
     taken = @rooms.sum(room => room.basic_cost(ahead))
     if taken + newcomer.basic_cost(ahead) > @capacity() { return none }
@@ -375,10 +380,11 @@ fn Link.turn_away_newest(edit self) {
   }
 }
 
-// Whether each room could be granted its entry in `versions`, within this interval's budget.
+// Whether each room could be granted its entry in `versions`, within this interval's budget and
+// its own limit.
 spec fn Link.can_carry(self, versions: [Size]) -> Bool {
   versions.size == @rooms.size
-    and (every i, room in @rooms { room.may_show(0, versions[i]) })
+    and (every i, room in @rooms { room.may_take(versions[i]) })
     and @rooms.sum(room => room.unconfirmed) + costs(@rooms, versions).sum()
       <= @budget - refusal_bytes
 }
@@ -411,16 +417,19 @@ fn Link.fairest_versions(self) -> List<Size> {
 
   claim @can_carry(result) and @has_best_worst_picture(result) and @withholds_nothing(result)
 
-  var choices = @rooms.map(room => room.choice(0))
+  var choices = @rooms.map(room => room.choice(0, room.headroom()))
   proof sums_le(choices, @rooms, choice => choice.offer().cost, room => room.basic_cost(0))
   _left = share.raise_lowest(edit choices, @spare())
   versions = choices.map(choice => choice.offer().version)
   prove every i, room in @rooms {
-    room.is_offered(choices[i].offers, 0) and versions[i] == choices[i].offer().version
+    room.is_offered(choices[i].offers, 0, room.headroom())
+      and versions[i] == choices[i].offer().version
   }
 
+  prove every i, room in @rooms { room.may_take(versions[i]) }
   proof sums_le(costs(@rooms, versions), choices, cost => cost, choice => choice.offer().cost)
   proof sums_le(choices, costs(@rooms, versions), choice => choice.offer().cost, cost => cost)
+  prove @can_carry(versions)
   prove every i, room in @rooms { room.cannot_improve(versions[i], _left) } by {
     step_is_cheapest_upgrade(room, choices[i], _left)
   }
@@ -468,34 +477,32 @@ fn Link.lend_spare(edit self) {
   claim @rooms.size == old @rooms.size
   claim every i, room in @rooms { room.was_only_lent(old @rooms[i]) }
 
-  for loan in lend.propose_loans(@rooms, @spare(), @capacity()) {
-    length = min(loan.length, lend.lendable(@spare()))
-    if length == 0 { return }
-    @lend(Loan { ..loan, length })
-  }
+  for loan in lend.propose_loans(@rooms, @spare(), @capacity()) { @lend(loan) }
 }
 
+// Grants as much of a loan as the link and the room's limit have space for.
 fn Link.lend(edit self, loan: Loan) {
-  proved require line_size + loan.length <= @spare()
-
   claim @rooms.size == old @rooms.size
   claim every i, room in @rooms { room.was_only_lent(old @rooms[i]) }
 
+  spare = @spare()
   edit room = @rooms.get(loan.room) else panic("a loan is for a room that's playing")
-  room.grant_ahead(loan.ahead, loan.version, loan.length)
+  length = min(loan.length, lend.lendable(min(spare, room.headroom())))
+  if length > 0 { room.grant_ahead(loan.ahead, loan.version, length) }
 }
 
 // ## Lemmas
 
 proof fn step_is_cheapest_upgrade(room: Room, choice: Choice, left: Int) {
-  require room.is_offered(choice.offers, 0)
+  require room.is_offered(choice.offers, 0, room.headroom())
   require if choice.step_cost() is some(cost) { cost > left }
 
   claim room.cannot_improve(choice.offer().version, left)
 }
 
 proof fn rung_reaches(room: Room, choice: Choice, rival: Size, score: Int) {
-  require room.is_offered(choice.offers, 0) and room.reaches(rival, score)
+  require room.is_offered(choice.offers, 0, room.headroom()) and room.reaches(rival, score)
+  require room.may_take(rival)
 
   claim share.price(choice, score) <= room.cost(0, rival)
   claim if choice.at >= share.rung(choice.offers, score) {
@@ -506,7 +513,9 @@ proof fn rung_reaches(room: Room, choice: Choice, rival: Size, score: Int) {
 proof fn rival_sets_price(rooms: [Room], choices: [Choice], rival: [Size], score: Int) {
   require choices.size == rooms.size and rival.size == rooms.size
   require every i, room in rooms {
-    room.is_offered(choices[i].offers, 0) and room.reaches(rival[i], score)
+    room.is_offered(choices[i].offers, 0, room.headroom())
+      and room.reaches(rival[i], score)
+      and room.may_take(rival[i])
   }
 
   claim choices.sum(choice => share.price(choice, score)) <= costs(rooms, rival).sum()

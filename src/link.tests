@@ -3,8 +3,8 @@ import ./samples { Scene, lesson, mouth, slide }
 // A link on which lessons may use this many bytes, including the line before each piece.
 fn link_with(capacity: Size) -> Link { Link(capacity + 1024) }
 
-fn Link.start(edit self, scenes: [Scene]) -> RoomId {
-  @admit(lesson(scenes), 0) else panic("the class was refused")
+fn Link.start(edit self, scenes: [Scene], limit: Size = no_limit) -> RoomId {
+  @admit(lesson(scenes), 0, limit) else panic("the class was refused")
 }
 
 fn Link.confirm_all(edit self, id: RoomId) -> List<Piece> {
@@ -263,4 +263,29 @@ test "when two scenes can both be provided for, the one that comes sooner is len
   expect link.play_loans([id]) == [[1]]
   expect link.play([id]) == [1]
   expect link.play_for(2, [id]) == [1]
+}
+
+test "what a room can't take is there for the others" {
+  var link = link_with(2600)
+  ids = [link.start([mouth], limit: 1127), link.start([mouth])]
+  expect link.play(ids) == [0, 2]
+}
+
+test "a room that's behind is granted its basic version, even past its limit" {
+  var link = link_with(9000)
+  id = link.start([mouth, mouth, mouth], limit: 500)
+  for _ in 0..3 { link.begin_interval() }
+
+  expect link.confirm_all(id).map(piece => piece.length) == [300, 300, 300]
+}
+
+test "a loan that's still on its way counts against the limit, but what has all been lent is shown" {
+  var link = link_with(9000)
+  (limit, lent, version) = each((1256, 500, 1), (1255, 500, 0), (1128, 1000, 1))
+  id = link.start([costing(200), mouth], limit)
+  link.begin_interval()
+  _ = link.confirm_all(id)
+  link.rooms[0].grant_ahead(0, 1, lent)
+  link.begin_interval()
+  expect link.confirm_all(id).last()?.version == version
 }

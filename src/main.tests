@@ -508,3 +508,31 @@ test "a room that can carry its basic versions finishes, within its limit and at
     }
   })
 }
+
+test "a limit is kept to the byte, and one that's too low for a basic version is refused" {
+  with_mouth(() => {
+    short = attend("a", "PLAY mouth 0 4127")
+    expect short.versions()[0] == 0 and short.is_finished(20)
+    expect short.batches.all(((_, bytes)) => bytes <= 4127)
+
+    least = attend("b", "PLAY mouth 0 1128")
+    expect least.versions() == List.filled(20, 0) and least.pieces.size == 20
+    expect ask("c", "PLAY mouth 0 1127") == "REFUSED too_slow"
+    expect ask("d", "PLAY mouth 0 0") == "REFUSED bad_request"
+    expect ask("e", "PLAY mouth 0 x") == "REFUSED bad_request"
+  })
+}
+
+test "a room is too slow for any segment from its first on, even when the link is full" {
+  with_lessons(
+    2048,
+    samples.files("uneven", [[(800, 50)], [(700, 50)], [(600, 50)], slide]),
+    () => {
+      expect ask("a", "PLAY uneven 4 1") == "REFUSED no_such_segment"
+      _ = write_bytes("b", "PLAY uneven 1 828\n", 100ms)
+      expect ask("c", "PLAY uneven 1 827") == "REFUSED too_slow"
+      expect ask("d", "PLAY uneven 1 828") == "REFUSED link_full"
+      expect write_bytes("b", "", 3s).bytes().starts_with("DUE 1 4 ")
+    },
+  )
+}

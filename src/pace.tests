@@ -1,3 +1,4 @@
+import ./protocol { no_limit }
 import ./samples
 
 // To a server that's held up while it sleeps, the clock seems to have jumped.
@@ -63,7 +64,7 @@ fn start_times_with_late_rooms(lapses: [Duration]) -> List<Duration> {
       () => {
         var times = List<Duration>()
         for lapse in lapses {
-          id = Line.admit(lesson, 0) else panic("the link is empty")
+          id = Line.admit(lesson, 0, no_limit) else panic("the link is empty")
           _ = interval_began.wait_until(forever, () => not Line.is_waiting_to_start(id))
           times.push(Clock.monotonic() - began)
           if interval_began.wait(lapse) is :woke { times.push(Clock.monotonic() - began) }

@@ -6,9 +6,13 @@ pub const line_size = 128
 
 pub const max_request_size = 512
 
-pub data Request { lesson_name: Text, first_segment: Size }
+// This is far more than any link carries, so a larger limit means just the same.
+pub const no_limit: Size = 1 << 56
 
-pub type Refusal = bad_request | no_such_lesson | no_such_segment | link_full | busy
+// `limit` is the bytes that the room's connection carries in an interval, lines included.
+pub data Request { lesson_name: Text, first_segment: Size, limit: Size = no_limit }
+
+pub type Refusal = bad_request | no_such_lesson | no_such_segment | too_slow | link_full | busy
 
 // Some bytes of one version of a segment. A due piece completes the version that the room should
 // show, and may be empty. The others are sent ahead, for the room to keep.
@@ -22,6 +26,11 @@ pub fn parse_request(line: [u8]) -> Request? {
     ["PLAY", lesson_name] => Request { lesson_name, first_segment: 0 }
     ["PLAY", lesson_name, first] => {
       Request { lesson_name, first_segment: try Size.of(try first.parse_digits(10)) }
+    }
+    ["PLAY", lesson_name, first, bytes] => {
+      limit = try bytes.bytes.parse_size_clamped()
+      if limit == 0 { return none }
+      Request { lesson_name, first_segment: try Size.of(try first.parse_digits(10)), limit }
     }
     else => none
   }

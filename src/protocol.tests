@@ -3,11 +3,16 @@ import ./lesson { Segment, Version, max_segments, max_version_size, max_versions
 expect parse_request("PLAY vowels") == Request { lesson_name: "vowels", first_segment: 0 }
 expect parse_request("PLAY vowels 12") == Request { lesson_name: "vowels", first_segment: 12 }
 
+expect parse_request("PLAY a 2 1") == Request { lesson_name: "a", first_segment: 2, limit: 1 }
+expect parse_request("PLAY a 0 99999999999999999999") == parse_request("PLAY a")
+expect parse_request("PLAY a 0 {each("0", "00", "-1", "+1", "1.5", "x")}") is none
+expect parse_request("PLAY a x 1") is none
+
 expect parse_receipt("GOT 228") == 228
 expect parse_receipt(each("GOT", "GOT -1", "GOT 1 2", "PLAY 1")) is none
 
 test "anything else isn't a request" {
-  line = each("", "PLAY", "play a", "PLAY a -1", "PLAY a 1 2", "PLAY a 99999999999999999999")
+  line = each("", "PLAY", "play a", "PLAY a -1", "PLAY a 1 2 3", "PLAY a 99999999999999999999")
   expect parse_request(line) is none
 }
 

@@ -11,6 +11,7 @@ pub type Room {
   pub readonly id: RoomId,
   pub readonly lesson: Frozen<Lesson>,
   pub readonly first_segment: Size,
+  pub readonly limit: Size,  // The bytes that its own connection carries in an interval.
   pub readonly next: Size,  // The segment that's due in the next interval.
   pub readonly outbox: List<Piece> = [],  // What's granted, and not yet taken to be sent.
   pub readonly unconfirmed: Size = 0,  // The bytes that are granted, and may not have arrived.
@@ -24,6 +25,11 @@ pub type Room {
 
   // Nothing is sent without having been counted.
   claim @outbox.sum(piece => piece.cost()) <= @unconfirmed
+
+  // **The limit.** No upgrade or loan takes the unconfirmed bytes above it.
+  claim every at, piece in @outbox {
+    if is_extra(piece) { @unconfirmed - size_of(@outbox[at + 1..]) <= @limit }
+  }
 
   claim every key, bytes in @lent {
     @lesson.has_version(key.0, key.1) and bytes <= @lesson.segments[key.0].versions[key.1].bytes
@@ -50,6 +56,11 @@ pub spec data History {
 
 // Every piece that the room has been granted, in the order that they're sent.
 pub spec fn Room.granted(self) -> [Piece] { @history.taken + @outbox }
+
+// Whether a piece is a loan, or has any bytes of an upgrade.
+spec fn is_extra(piece: Piece) -> Bool {
+  not piece.is_due or (piece.version > 0 and piece.length > 0)
+}
 
 spec fn size_of(pieces: [Piece]) -> Int { pieces.sum(piece => line_size + piece.length) }
 
@@ -81,16 +92,16 @@ proof fn last_due_ends_last(pieces: [Piece], confirmed: Int) {
   if pieces.size > 0 { last_due_ends_last(pieces[..pieces.size - 1], confirmed) }
 }
 
-pub fn Room.new(id: RoomId, take lesson: Frozen<Lesson>, first_segment: Size) -> Room {
+pub fn Room.new(id: RoomId, take lesson: Frozen<Lesson>, first_segment: Size, limit: Size) -> Room {
   require first_segment < lesson.segments.size
 
   claim result.id == id and result.lesson == lesson and result.next == first_segment
   claim result.outbox.is_empty() and result.unconfirmed == 0 and result.times_late == 0
-  claim result.lent.is_empty()
+  claim result.lent.is_empty() and result.limit == limit
   claim result.first_segment == first_segment and result.history.taken.is_empty()
 
   spec history = History { taken: [], confirmed: 0 }
-  Room { id, lesson, first_segment, next: first_segment, history: proof_only(history) }
+  Room { id, lesson, first_segment, limit, next: first_segment, history: proof_only(history) }
 }
 
 // A room starts when it's granted its first segment.
@@ -105,6 +116,9 @@ pub spec fn Room.keeps_up(self) -> Bool { @has_started() and @unconfirmed == 0 }
 pub fn Room.segments_left(self) -> Size { @lesson.segments.size - @next }
 
 pub fn Room.is_complete(self) -> Bool { @segments_left() == 0 and @unconfirmed == 0 }
+
+// How many more bytes it can be granted within its limit.
+pub fn Room.headroom(self) -> Size { max(@limit - @unconfirmed, 0) }
 
 // The bytes that the basic version takes, `ahead` intervals after the next one.
 pub fn Room.basic_cost(self, ahead: Int) -> Size {
@@ -121,8 +135,17 @@ pub spec fn Room.cost(self, ahead: Int, version: Int) -> Int {
     - (@lent.get((segment, version)) else 0)
 }
 
-pub spec fn Room.may_show(self, ahead: Int, version: Int) -> Bool {
-  ahead >= @segments_left() or @lesson.has_version(@next + ahead, version)
+// Whether a version may be shown by a room that can take `most` bytes. The basic one always may,
+// and so may one that has all been lent, since no way to show the segment takes less.
+pub spec fn Room.may_show(self, ahead: Int, version: Int, most: Int) -> Bool {
+  ahead >= @segments_left()
+    or (@lesson.has_version(@next + ahead, version)
+      and (version == 0 or @cost(ahead, version) <= max(most, line_size)))
+}
+
+// Whether it may be granted this version of the due segment now.
+pub spec fn Room.may_take(self, version: Int) -> Bool {
+  @may_show(0, version, @limit - @unconfirmed)
 }
 
 // Whether a version of the due segment has at least this score, if a segment is due at all.
@@ -132,63 +155,70 @@ pub spec fn Room.reaches(self, version: Int, score: Int) -> Bool {
       and @lesson.segments[@next].versions[version].score >= score)
 }
 
-// Whether every version of the due segment that's better than this one needs over `bytes` more.
+// Whether every better version of the due segment that it may take needs over `bytes` more.
 pub spec fn Room.cannot_improve(self, version: Int, bytes: Int) -> Bool {
   if @segments_left() == 0 { return true }
   versions = @lesson.segments[@next].versions
   @lesson.has_version(@next, version) and every other, candidate in versions {
-    if candidate.score > versions[version].score { @cost(0, other) - @cost(0, version) > bytes }
+    if candidate.score > versions[version].score and @may_take(other) {
+      @cost(0, other) - @cost(0, version) > bytes
+    }
   }
 }
 
-// Whether the offers have true costs and scores, and match each version with one that's no worse.
-pub spec fn Room.is_offered(self, offers: [Offer], ahead: Size) -> Bool {
+// Whether the offers are true ones, and match each version that may be shown with one that's no
+// worse.
+pub spec fn Room.is_offered(self, offers: [Offer], ahead: Size, most: Size) -> Bool {
   if ahead >= @segments_left() {
     return every offer in offers { offer.cost == 0 }
   }
 
   versions = @lesson.segments[@next + ahead].versions
-  offers.size == versions.size and every version, offer in offers {
-    offer.version < versions.size
-      and offer.cost == @cost(ahead, offer.version)
-      and offer.score == versions[offer.version].score
-      and offer.cost <= @cost(ahead, version)
-      and offer.score >= versions[version].score
-  }
+  (every offer in offers { @is_true(offer, ahead, most) })
+    and every version, candidate in versions {
+      if @may_show(ahead, version, most) {
+        has_match(offers, @cost(ahead, version), candidate.score)
+      }
+    }
 }
 
-// The ways to show the segment that's due `ahead` intervals after the next one.
-pub fn Room.choice(self, ahead: Size) -> Choice {
+spec fn Room.is_true(self, offer: Offer, ahead: Size, most: Size) -> Bool {
+  @lesson.has_version(@next + ahead, offer.version)
+    and @may_show(ahead, offer.version, most)
+    and offer.cost == @cost(ahead, offer.version)
+    and offer.score == @lesson.segments[@next + ahead].versions[offer.version].score
+}
+
+spec fn has_match(offers: [Offer], cost: Int, score: Int) -> Bool {
+  any offer in offers { offer.cost <= cost and offer.score >= score }
+}
+
+// The ways to show the segment that's due `ahead` intervals after the next one, if the room can
+// take `most` bytes then.
+pub fn Room.choice(self, ahead: Size, most: Size) -> Choice {
   claim result.at == 0 and result.offer().cost <= @basic_cost(ahead)
-  claim @is_offered(result.offers, ahead)
+  claim @is_offered(result.offers, ahead, most)
 
   // Past the lesson's end, there's nothing to pay for or to improve.
   if ahead >= @segments_left() { return Choice([Offer { version: 0, cost: 0, score: 0 }]) }
   segment = @next + ahead
   versions = @lesson.segments[segment].versions
-  var offers = List.filled_by(versions.size, version => Offer {
-    version,
-    cost: u32(line_size + @missing(segment, version)),
-    score: versions[version].score,
-  })
-
-  // A head start can make a better version cheaper than a worse one, and it then takes its place.
-  for at in reverse 1..offers.size {
-    invariant every i, offer in offers {
-      i <= offer.version < versions.size
-        and offer.score == versions[offer.version].score
-        and offer.cost == @cost(ahead, offer.version)
-        and offer.cost <= @cost(ahead, i)
-        and (i >= at - 1 or offer.version == i)
-    }
-
-    invariant every j in at - 1..offers.size {
-      every i in at - 1..j {
-        offers[i].cost <= offers[j].cost and offers[i].version <= offers[j].version
+  var offers = List<Offer>()
+  for version in reverse 0..versions.size {
+    invariant share.is_rising(offers)
+    invariant every offer in offers { offer.version >= version and @is_true(offer, ahead, most) }
+    invariant every better in version..versions.size {
+      if @may_show(ahead, better, most) {
+        has_match(offers, @cost(ahead, better), versions[better].score)
       }
     }
 
-    if offers[at].cost <= offers[at - 1].cost { offers[at - 1] = offers[at] }
+    cost = u32(line_size + @missing(segment, version))
+    if version > 0 and cost > max(most, line_size) { continue }
+
+    // A head start can make a better version cheaper than a worse one, and it then takes its place.
+    if offers.first() is some(better) and better.cost <= cost { continue }
+    offers.insert(0, Offer { version, cost, score: versions[version].score })
   }
 
   Choice(offers)
@@ -197,7 +227,7 @@ pub fn Room.choice(self, ahead: Size) -> Choice {
 // The version of the due segment to show when there may be no upgrades. It's the basic one, unless
 // all of a better one has already been lent.
 pub fn Room.version_without_upgrade(self) -> Size {
-  claim @may_show(0, result) and @cost(0, result) <= @basic_cost(0)
+  claim @may_take(result) and @cost(0, result) <= @basic_cost(0)
   claim result == 0 or @cost(0, result) == line_size
 
   if @segments_left() == 0 { return 0 }
@@ -219,7 +249,10 @@ fn Room.missing(self, segment: Size, version: Size) -> Size {
 }
 
 pub spec fn Room.is_same_class(self, other: Room) -> Bool {
-  @id == other.id and @lesson == other.lesson and @first_segment == other.first_segment
+  @id == other.id
+    and @lesson == other.lesson
+    and @first_segment == other.first_segment
+    and @limit == other.limit
 }
 
 // Whether this is the room `before`, once the segment that it had due has been granted.
@@ -266,7 +299,7 @@ pub spec fn Room.was_served(self, before: Room, version: Int) -> Bool {
 
 // Grants the rest of a version of the segment that's due, if there is one, and moves on.
 pub fn Room.grant_due(edit self, version: Size) {
-  proved require @may_show(0, version) and @unconfirmed <= max_budget
+  proved require @may_take(version) and @unconfirmed <= max_budget
 
   claim @was_granted_due(old self, version)
 
@@ -293,7 +326,7 @@ pub spec fn Room.was_only_lent(self, before: Room) -> Bool {
 
 // Grants the next bytes of a version of a later segment.
 pub fn Room.grant_ahead(edit self, ahead: Size, version: Size, length: Size) {
-  proved require @unconfirmed <= max_budget
+  proved require @unconfirmed <= max_budget and line_size + length <= @headroom()
 
   claim @was_only_lent(old self) and @unconfirmed == old @unconfirmed + line_size + length
 

@@ -3,6 +3,7 @@
 import random
 import ./lesson { Score }
 import ./link { Link }
+import ./protocol { no_limit }
 import ./room { RoomId }
 import ./samples { Scene }
 
@@ -22,11 +23,14 @@ type SceneNumber = Int where 0 <= it < 4
 type Seat = Int where 0 <= it < 4
 type Script = List<SceneNumber> where 1 <= it.size <= 14
 
+// What a room's connection carries beyond its largest basic version, if it gives a limit.
+type Margin = Int where 0 <= it <= 2000
+
 // What a room still hasn't received when an interval ends.
 type Shortfall = nothing | its_loans | one_due_byte | bytes(u16) | everything
 
 type Event =
-  | start(Script, first_segment: u8)
+  | start(Script, first_segment: u8, margin: Margin?)
   | hang_up(Seat)
   | catch_up(Seat)
   | interval
@@ -36,6 +40,7 @@ type Event =
 type Viewer {
   id: RoomId,
   scenes: List<Scene>,
+  limit: Size,
   shown: Size = 0,
   has_started: Bool = false,
   held: Map<(Size, Size), Size> = Map(),
@@ -52,6 +57,8 @@ type Rarity =
   | crowded_out
   | turned_away
   | loan_used
+  | loan_used_within_limit
+  | past_limit
   | refused
 
 type City { link: Link, viewers: List<Viewer> = [], seen: Set<Rarity> = Set() }
@@ -76,22 +83,24 @@ fn basic_load(scenes: [Scene], at: Int) -> Int {
   if at < scenes.size { line + scenes[at][0].0 } else { 0 }
 }
 
-fn City.start(edit self, script: Script, first_segment: u8) {
-  @start_scenes(script.map(number => repertoire[number]), first_segment)
+fn City.start(edit self, script: Script, first_segment: u8, margin: Margin?) {
+  @start_scenes(script.map(number => repertoire[number]), first_segment, margin)
 }
 
-fn City.start_scenes(edit self, wanted: [Scene], first_segment: u8) {
+fn City.start_scenes(edit self, wanted: [Scene], first_segment: u8, margin: Margin?) {
   first = first_segment % wanted.size
+  largest = wanted[first..].map(scene => scene[0].0).max() else panic("it has a segment")
+  limit = margin.map(bytes => line + largest + bytes) else no_limit
   fits = List
     .filled_by(14, at => {
       basic_load(wanted, first + at)
         + @viewers.sum(viewer => basic_load(viewer.scenes, viewer.shown + at))
     })
     .all(load => load <= capacity)
-  id = @link.admit(samples.lesson(wanted), first)
+  id = @link.admit(samples.lesson(wanted), first, limit)
   expect (id is not none) == fits
   if id is some(admitted) {
-    @viewers.push(Viewer { id: admitted, scenes: wanted, shown: first })
+    @viewers.push(Viewer { id: admitted, scenes: wanted, limit, shown: first })
   } else {
     @seen.add(:refused)
   }
@@ -103,7 +112,8 @@ fn Viewer.price(self, score: Int) -> Int {
   var cheapest = budget
   for version, offer in @scenes[@shown] {
     missing = offer.0 - (@held.get((@shown, version)) else 0)
-    if offer.1 >= score { cheapest = min(cheapest, line + missing) }
+    is_allowed = version == 0 or missing == 0 or @on_the_way + line + missing <= @limit
+    if is_allowed and offer.1 >= score { cheapest = min(cheapest, line + missing) }
   }
 
   cheapest
@@ -121,6 +131,7 @@ fn Viewer.watch(edit self, edit link: Link, may_upgrade: Bool) -> Score? {
     held += piece.length
     (size, quality) = @scenes[piece.segment][piece.version]
     @on_the_way += line + piece.length
+    expect @on_the_way <= @limit or (piece.is_due and (piece.version == 0 or piece.length == 0))
     if piece.is_due {
       expect piece.segment == @shown and held == size
       @shown += 1
@@ -195,7 +206,11 @@ fn City.play_interval(edit self, shortfall_at: fn(Int) -> Shortfall) {
     expect_best_use(shown, capacity - before.sum(viewer => viewer.on_the_way))
   }
 
-  if shown.any(((viewer, score)) => viewer.has_head_start_on(score)) { @seen.add(:loan_used) }
+  if @viewers.any(viewer => viewer.on_the_way > viewer.limit) { @seen.add(:past_limit) }
+  for (viewer, score) in shown {
+    if not viewer.has_head_start_on(score) { continue }
+    @seen.add(if viewer.limit == no_limit { :loan_used } else { :loan_used_within_limit })
+  }
 
   for seat, edit viewer in @viewers { viewer.receive(edit @link, shortfall_at(seat)) }
 }
@@ -216,7 +231,7 @@ fn expect_best_use(shown: [(Viewer, Score)], available: Int) {
 
 fn City.play(edit self, event: Event) {
   match event {
-    :start(script, first_segment) => @start(script, first_segment)
+    :start(script, first_segment, margin) => @start(script, first_segment, margin)
     :hang_up(seat) => if seat < @viewers.size { @link.leave(@viewers.remove(seat).id) }
     :catch_up(seat) => if seat < @viewers.size { @viewers[seat].receive(edit @link, :nothing) }
     :interval => @play_interval(_ => :nothing)
@@ -234,11 +249,11 @@ fn City.play_to_the_end(edit self) {
 }
 
 test "the rules hold whoever comes, goes or falls behind" (
-  first: [(Script, u8); 2],
+  first: [(Script, u8, Margin?); 2],
   events: List<Event>,
 ) {
   var city = City { link: Link(budget) }
-  for (script, first_segment) in first { city.start(script, first_segment) }
+  for (script, first_segment, margin) in first { city.start(script, first_segment, margin) }
 
   for event in events { city.play(event) }
 
@@ -258,6 +273,7 @@ fn random_scene(edit rng: random.Rng) -> Scene {
 // Generated lists of events are short, and seldom get a room cut off.
 test "the rules hold through a long day, in which every rare thing happens" {
   var rng = random.new(each(1, 2, 3)), city = City { link: Link(budget) }
+  has_limits = each(false, true)
   shortfalls: List<Shortfall> = [:nothing, :its_loans, :one_due_byte, :bytes(500), :everything]
   for _ in 0..2000 {
     if rng.below(4) == 0 {
@@ -265,7 +281,8 @@ test "the rules hold through a long day, in which every rare thing happens" {
         if rng.below(2) == 0 { random_scene(edit rng) } else { repertoire[rng.below(4)] }
       })
 
-      city.start_scenes(scenes, u8(rng.below(14)))
+      margin: Margin? = if has_limits and rng.below(3) > 0 { rng.below(2001) } else { none }
+      city.start_scenes(scenes, u8(rng.below(14)), margin)
     }
 
     var mixed = [Shortfall.nothing; 4]
@@ -287,5 +304,6 @@ test "the rules hold through a long day, in which every rare thing happens" {
   }
 
   city.play_to_the_end()
-  expect city.seen == Set.of(Rarity.all)
+  unseen = Rarity.all.filter(rarity => not city.seen.has(rarity))
+  expect unseen == if has_limits { [] } else { [:loan_used_within_limit, :past_limit] }
 }

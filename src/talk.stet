@@ -38,6 +38,13 @@ pub fn handle_connection(edit connection: listener.Connection, library: Library)
   ]
   claim never uses listener.Connection.send
 
+  // A room that couldn't carry one of its basic versions is never admitted.
+  claim before Line.admit(wanted, first, limit) {
+    every at in first..wanted.segments.size {
+      line_size + wanted.segments[at].versions[0].bytes <= limit
+    }
+  }
+
   connection.mark_idle()
   line = connection.read_line(protocol.max_request_size)
   request = protocol.parse_request(line) else return refuse_request(edit connection, :bad_request)
@@ -47,7 +54,12 @@ pub fn handle_connection(edit connection: listener.Connection, library: Library)
     return refuse_request(edit connection, :no_such_segment)
   }
 
-  id = Line.admit(lesson, request.first_segment)
+  segments = lesson.segments[request.first_segment..]
+  if segments.any(segment => line_size + segment.versions[0].bytes > request.limit) {
+    return refuse_request(edit connection, :too_slow)
+  }
+
+  id = Line.admit(lesson, request.first_segment, request.limit)
     else return refuse_request(edit connection, :link_full)
   seat = Seat { id, socket: connection.socket }
 
