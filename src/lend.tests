@@ -2,6 +2,7 @@
 // spare bytes could have. Sizes are in thousands of bytes, so that lines count for little.
 import random
 import ./link { Link }
+import ./protocol { Piece }
 import ./samples { Scene }
 
 const capacity = 3_000_000
@@ -20,23 +21,31 @@ fn random_scene(edit rng: random.Rng) -> Scene {
   scene
 }
 
-// The versions that the rooms show in each interval.
-fn play(lineups: [Lineup]) -> List<List<Size>> {
-  var link = Link(capacity + 1024)
+// The pieces that each room is sent in each interval. Rooms after the last of `limits` give none.
+fn pieces_sent(lineups: [Lineup], link_capacity: Size, limits: [Size]) -> List<List<List<Piece>>> {
+  var link = Link(link_capacity + 1024)
   ids = List.filled_by(lineups[0].size, room => {
-    link.admit(samples.lesson(lineups.map(scenes => scenes[room])), 0) else panic("it was refused")
+    lesson = samples.lesson(lineups.map(scenes => scenes[room]))
+    link.admit(lesson, 0, limits.get(room) else no_limit) else panic("it was refused")
   })
 
   lineups.map(_ => {
     link.begin_interval()
     ids.map(id => {
-      due = link.take_piece(id) else panic("a segment is due")
-      expect link.confirm(id, due.cost())
-      while link.take_piece(id) is some(loan) { expect link.confirm(id, loan.cost()) }
+      var pieces = List<Piece>()
+      while link.take_piece(id) is some(piece) {
+        expect link.confirm(id, piece.cost())
+        pieces.push(piece)
+      }
 
-      due.version
+      pieces
     })
   })
+}
+
+// The versions that the rooms show in each interval.
+fn play(lineups: [Lineup], limits: [Size] = []) -> List<List<Size>> {
+  pieces_sent(lineups, capacity, limits).map(rooms => rooms.map(pieces => pieces[0].version))
 }
 
 // The smallest version that has this score, or else the best.
@@ -79,4 +88,17 @@ fn expect_best_loans(seed: Int) {
 
 test "no scene is shown below a score that the spare bytes could have brought them all to" {
   expect_best_loans(each(0..2000))
+}
+
+// ## Limits
+
+test "on a wide link, a room with a limit is sent just what it would be on a link of that size" {
+  var rng = random.new(each(0..300))
+  limits = List.filled_by(1 + rng.below(3), _ => Size(710_000 + 1000 * rng.below(2000)))
+  lineups = List.filled_by(2 + rng.below(14), _ => limits.map(_ => random_scene(edit rng)))
+  together = pieces_sent(lineups, 100 * capacity, limits)
+  for room, limit in limits {
+    alone = pieces_sent(lineups.map(scenes => [scenes[room]]), limit, [])
+    expect together.map(rooms => rooms[room]) == alone.map(rooms => rooms[0])
+  }
 }

@@ -4,6 +4,7 @@ must only panic explicitly
 
 import ./lend { Loan }
 import ./lesson { Lesson, Score, max_segments }
+import ./plan
 import ./protocol { Piece, line_size, no_limit }
 import ./room { Room, RoomId, lacking_means_late }
 import ./share { Choice, max_budget, sums_le }
@@ -487,7 +488,7 @@ fn Link.lend(edit self, loan: Loan) {
 
   spare = @spare()
   edit room = @rooms.get(loan.room) else panic("a loan is for a room that's playing")
-  length = min(loan.length, lend.lendable(min(spare, room.headroom())))
+  length = min(loan.length, plan.lendable(min(spare, room.headroom())))
   if length > 0 { room.grant_ahead(loan.ahead, loan.version, length) }
 }
 

@@ -289,3 +289,13 @@ test "a loan that's still on its way counts against the limit, but what has all 
   link.begin_interval()
   expect link.confirm_all(id).last()?.version == version
 }
+
+test "a sooner scene doesn't take the bytes that a room with a limit couldn't make up later" {
+  var link = link_with(3000)
+
+  // The weak room needs all that its limit allows in each interval. The other needs 1,700 bytes.
+  weak = link.start(List.filled(3, costing(200)) + [[(100, 20), (2888, 80)]], limit: 1000)
+  other = link.start([costing(200), costing(200), [(100, 30), (4372, 80)]])
+  expect link.play_for(3, [weak, other]) == [0, 1]
+  expect link.play_for(1, [weak]) == [1]
+}

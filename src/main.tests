@@ -536,3 +536,19 @@ test "a room is too slow for any segment from its first on, even when the link i
     },
   )
 }
+
+fn with_ramp(scenario: fn()) {
+  (quiet, steep): (Scene, Scene) = ([(1000, 90)], [(1000, 30), (12_000, 80)])
+  with_lessons(11_024, samples.files("ramp", List.filled(5, quiet) + [steep]), scenario)
+}
+
+test "a room is lent bytes within its limit, and only toward a version that it can complete" {
+  with_ramp(() => {
+    // Five loans and the due piece come to 12,000 bytes with a limit of just 3,068.
+    (limit, version) = each((4000, 1), (3068, 1), (3067, 0), (2000, 0))
+    visit = attend("a", "PLAY ramp 0 {limit}")
+    expect visit.versions() == [0, 0, 0, 0, 0, version] and visit.is_finished(6)
+    expect visit.pieces.any(piece => not piece.is_due) == (version == 1)
+    expect visit.batches.all(((_, bytes)) => bytes <= limit)
+  })
+}
