@@ -25,6 +25,7 @@
 - Admission counts whole basic versions and their lines, with no credit for bytes that were lent. It's settled when the next interval begins: if unconfirmed bytes then leave too little for the new classes, they're refused, the newest first.
 - Between equal scores, the class that was admitted first is raised first. If the lowest score's next version doesn't fit, the next lowest gets its turn.
 - Bytes are lent only toward a version that its own interval couldn't carry, on the link or within the room's limit, and that the intervals until then are expected to complete. The scene that would look worst is provided for first, even if it then takes the bytes that would have upgraded a better one in its own interval. Of those that are provided for, the soonest is sent first, and then the worst, but not with bytes that a room with a limit needs now.
+- A room with a limit may need every interval for its scene. Other scenes are then lent their bytes earlier, even those that their own interval could have carried. Loans follow a forecast, so where several such rooms compete, a scene can miss one that some other schedule would have found.
 - 1,024 bytes of each budget are kept for eight refusals. Further ones wait for a later interval. The connection closes in silence if the room closes its side, or else after a minute (two seconds for `busy` or a line over 512 bytes).
 - Versions are numbered from 0 by size. One that's no better than a smaller one is ignored.
 - Lessons are read at startup. One that's broken, or has a space in its name, is logged and left out. If none is left, the server exits with 1.

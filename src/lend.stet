@@ -21,6 +21,11 @@ data Forecast {
   borrowed: Size = 0,  // The bytes that have to come from earlier intervals.
 }
 
+// What its own interval pays for its steps.
+fn Forecast.paid(self) -> Size {
+  add(@choice.offer().cost, -@choice.offers[0].cost - @borrowed)
+}
+
 // A move up from one of a forecast's offers, which has this score.
 data Step { score: Score, forecast: Size, from: Size }
 
@@ -55,17 +60,9 @@ pub fn propose_loans(rooms: [Room], spare: Size, capacity: Size) -> List<Loan> {
 
   // Every scene starts from its cheapest offer, so a poor one has the first call on its own
   // interval's bytes, just as it will when it's due.
-  for step in steps_from_worst(forecasts) {
-    edit forecast = forecasts.get(step.forecast) else panic("a step belongs to a forecast")
-    if forecast.choice.at != step.from { continue }  // An earlier step didn't fit.
-    cost = forecast.choice.step_cost() else panic("a step leads to another offer")
-    var draft = copy accounts
-    borrowed = draft.pay(forecast.lane, forecast.own, cost) else continue
-    accounts = draft
-    forecast.borrowed = add(forecast.borrowed, borrowed)
-    forecast.choice.step_up()
-  }
+  for step in steps_from_worst(forecasts) { take_step(edit accounts, edit forecasts, step) }
 
+  accounts.add_margins()
   forecasts.retain(forecast => forecast.borrowed > 0)
   forecasts.sort_by(forecast => (forecast.own, forecast.unaided_score))
   forecasts.map(forecast => Loan {
@@ -87,4 +84,30 @@ fn steps_from_worst(forecasts: [Forecast]) -> List<Step> {
 
   steps.sort_by_int(step => step.score)
   steps
+}
+
+// Takes a step if it can be paid for, and otherwise changes nothing.
+fn take_step(edit accounts: Plan, edit forecasts: [Forecast], step: Step) {
+  forecast = forecasts.get(step.forecast) else panic("a step belongs to a forecast")
+  if forecast.choice.at != step.from { return }  // An earlier step didn't fit.
+  cost = forecast.choice.step_cost() else panic("a step leads to another offer")
+  var draft = copy accounts, loans = List<(Size, Size)>()
+
+  // A room with a limit may need its own interval too, so the other scenes in it make way.
+  if forecast.lane != open_lane {
+    for index, other in forecasts {
+      if other.own != forecast.own or index == step.forecast { continue }
+      short = draft.shortfall(forecast.lane, forecast.own, cost)
+      if short == 0 { break }
+      loans.push((index, draft.send_earlier(other.lane, other.own, min(short, other.paid()))))
+    }
+  }
+
+  loans.push((step.forecast, draft.pay(forecast.lane, forecast.own, cost) else return))
+  accounts = draft
+  forecasts[step.forecast].choice.step_up()
+  for (index, bytes) in loans {
+    edit borrower = forecasts.get(index) else panic("a loan belongs to a forecast")
+    borrower.borrowed = add(borrower.borrowed, bytes)
+  }
 }

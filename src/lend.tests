@@ -102,3 +102,59 @@ test "on a wide link, a room with a limit is sent just what it would be on a lin
     expect together.map(rooms => rooms[room]) == alone.map(rooms => rooms[0])
   }
 }
+
+// Whether the rooms could all have these versions of their last scenes, where those before have
+// only a basic one. In any set of intervals, the link has to carry all that the limits keep out of
+// the others. A basic version is never lent, so its bytes stay in its own interval.
+fn can_deliver(lineups: [Lineup], limits: [Size], versions: [Size]) -> Bool {
+  scenes = lineups[lineups.size - 1]
+  extras = List.filled_by(scenes.size, room => scenes[room][versions[room]].0 - scenes[room][0].0)
+  for set in 0..1 << lineups.size {
+    var carried = 0, needs = extras.map(bytes => bytes + allowance_for_lines)
+    for at, lineup in lineups {
+      basics = lineup.map(scene => line + scene[0].0)
+      if ((set >> at) & 1) == 1 {
+        carried += capacity - basics.sum()
+      } else {
+        for room, edit need in needs { need -= limits[room] - basics[room] }
+      }
+    }
+
+    if needs.sum(need => max(need, 0)) > carried { return false }
+  }
+
+  true
+}
+
+fn random_limit(edit rng: random.Rng) -> Size {
+  if rng.below(4) == 0 { no_limit } else { 710_000 + 1000 * rng.below(1500) }
+}
+
+fn difficult_scene(edit rng: random.Rng) -> Scene {
+  var scene = random_scene(edit rng)
+  for edit upgrade in scene[1..] { upgrade.0 *= 2 }
+
+  scene
+}
+
+fn expect_best_loans_within_limits(seed: Int) {
+  var rng = random.new(seed)
+  limits = List.filled_by(2 + rng.below(3), _ => random_limit(edit rng))
+  quiet = List.filled_by(1 + rng.below(5), _ => limits.map(_ => copy random_scene(edit rng)[..1]))
+  difficult = limits.map(_ => difficult_scene(edit rng))
+  lineups = quiet + [difficult]
+  shown = play(lineups, limits)[quiet.size]
+  for score in 0..100 {
+    versions = difficult.map(scene => version_for(scene, score))
+    if not can_deliver(lineups, limits, versions) { break }
+    for room, version in versions { expect shown[room] >= version }
+  }
+}
+
+test "scenes that come together reach any score that the link and the limits allow them all" {
+  expect_best_loans_within_limits(each(0..2000))
+}
+
+test "a room that's lent no more than it has to be isn't then dropped for the sake of a few lines" {
+  expect_best_loans_within_limits(17923)
+}

@@ -299,3 +299,11 @@ test "a sooner scene doesn't take the bytes that a room with a limit couldn't ma
   expect link.play_for(3, [weak, other]) == [0, 1]
   expect link.play_for(1, [weak]) == [1]
 }
+
+test "rooms with limits share the intervals, so that the first don't leave the last too few" {
+  var link = link_with(10_000)
+  ramp = List.filled(5, costing(1128)) + [[(1000, 30), (12_000, 80)]]
+  limits = each([4000, 4000, 4000], [no_limit, 3068, 3068], [3068, 9000, no_limit])
+  ids = limits.map(limit => link.start(ramp, limit))
+  expect link.play_for(6, ids) == [1, 1, 1]
+}

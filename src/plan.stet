@@ -7,6 +7,8 @@ import ./protocol { line_size, no_limit }
 // How many intervals ahead a room may be sent bytes, and so has to keep them.
 pub const lookahead = 10
 
+const margin = 16 * line_size
+
 pub type Interval = Int where 0 <= it <= lookahead
 
 pub data Purse {
@@ -57,14 +59,14 @@ pub fn Plan.pay(edit self, lane: Size, own: Interval, cost: Size) -> Size? {
   broken = min(@lane(lane)[own].promised, overdraft)
   @promise(lane, own, -broken)
 
-  // What it has promised to other lanes stands, so this scene borrows that much more.
+  // Any promise to another lane that can't be moved stands, so this scene borrows that much more.
+  @make_way(lane, own, 0)
   refund = @link[own].overdraft()
-  @lane(lane)[own].unspent = add(@lane(lane)[own].unspent, refund)
-  @link[own].unspent = add(@link[own].unspent, refund)
+  @refund(lane, own, refund)
   @link[own].surplus = add(@link[own].surplus, refund)
 
   borrowed = add(cost - paid, refund)
-  if @draw(lane, own, borrowed + broken) > 0 { none } else { borrowed }
+  if @borrow(lane, own, add(borrowed, broken)) { borrowed } else { none }
 }
 
 // What a scene takes beyond the version that it would have had anyway is no longer there to lend.
@@ -79,6 +81,11 @@ fn Plan.spend(edit self, lane: Size, own: Interval, bytes: Size) {
   shared_purse.surplus = min(max(shared_purse.surplus - beyond, 0), shared_purse.unspent)
 }
 
+fn Plan.refund(edit self, lane: Size, own: Interval, bytes: Size) {
+  @link[own].unspent = add(@link[own].unspent, bytes)
+  @lane(lane)[own].unspent = add(@lane(lane)[own].unspent, bytes)
+}
+
 fn Plan.spare(self, lane: Size, at: Interval) -> Size {
   min(@link[at].spare(), @lane(lane)[at].spare())
 }
@@ -88,18 +95,63 @@ fn Plan.promise(edit self, lane: Size, at: Interval, bytes: Int) {
   @lane(lane)[at].promise(bytes)
 }
 
-// Promises `bytes` from the intervals before `own`, and returns how many they couldn't spare. It
-// draws on the latest first, which leaves the earliest for scenes that come sooner.
-fn Plan.draw(edit self, lane: Size, own: Interval, bytes: Int) -> Int {
+// Promises up to `bytes` from one interval, and returns how many.
+fn Plan.draw(edit self, lane: Size, at: Interval, bytes: Size) -> Size {
+  drawn = min(bytes, lendable(@spare(lane, at)))
+  if drawn > 0 { @promise(lane, at, line_size + drawn) }
+  drawn
+}
+
+// Promises `bytes` from the intervals before `own`, or returns false if they can't spare that many.
+// It draws on the latest first, which leaves the earliest for scenes that come sooner.
+fn Plan.borrow(edit self, lane: Size, own: Interval, bytes: Size) -> Bool {
   var owed = bytes
   for at in reverse 0..own {
-    drawn = min(owed, lendable(@spare(lane, at)))
-    if drawn <= 0 { continue }
-    @promise(lane, at, line_size + drawn)
-    owed -= drawn
+    // A room with a limit can take only so much from each interval, so it may need them all.
+    if owed > 0 and lane != open_lane {
+      @make_way(lane, at, min(line_size + owed, @lane(lane)[at].spare()))
+    }
+
+    owed -= @draw(lane, at, owed)
   }
 
-  owed
+  owed == 0
+}
+
+// Moves the other lanes' promises to earlier intervals, as far as it can, until this one has
+// `bytes` to spare.
+fn Plan.make_way(edit self, lane: Size, at: Interval, bytes: Size) {
+  for earlier in reverse 0..at {
+    for other in 0..@lanes.size {
+      short = @link[at].promised + bytes - @link[at].surplus
+      if short <= 0 or lendable(@link[earlier].spare()) == 0 { break }
+      if other == lane { continue }
+      moved = @draw(other, earlier, min(short, @lane(other)[at].promised))
+      @promise(other, at, -moved)
+    }
+  }
+}
+
+// How many more of its own interval's bytes a step could use, if the link had them.
+pub fn Plan.shortfall(self, lane: Size, own: Interval, cost: Size) -> Size {
+  max(min(cost, @lane(lane)[own].unspent) - @link[own].unspent, 0)
+}
+
+// Has a scene borrow up to `bytes` that its own interval was to pay, and returns how many.
+pub fn Plan.send_earlier(edit self, lane: Size, own: Interval, bytes: Size) -> Size {
+  var left = bytes
+  for at in reverse 0..own { left -= @draw(lane, at, left) }
+
+  @refund(lane, own, bytes - left)
+  bytes - left
+}
+
+// The next plan may split a lane's loans differently, and so count more lines. A lane that was sent
+// only what it's promised now would then seem unable to finish, so it's promised a little more.
+pub fn Plan.add_margins(edit self) {
+  for lane in 0..@lanes.size {
+    if @lane(lane)[0].promised > 0 { @promise(lane, 0, min(@spare(lane, 0), margin)) }
+  }
 }
 
 // Returns how much of a loan to send now. It's all that fits, short of what this interval has

@@ -111,7 +111,7 @@ fn Viewer.price(self, score: Int) -> Int {
   if @shown == @scenes.size { return 0 }
   var cheapest = budget
   for version, offer in @scenes[@shown] {
-    missing = offer.0 - (@held.get((@shown, version)) else 0)
+    missing = @missing(@shown, version)
     is_allowed = version == 0 or missing == 0 or @on_the_way + line + missing <= @limit
     if is_allowed and offer.1 >= score { cheapest = min(cheapest, line + missing) }
   }
@@ -119,9 +119,24 @@ fn Viewer.price(self, score: Int) -> Int {
   cheapest
 }
 
+fn Viewer.missing(self, segment: Size, version: Size) -> Int {
+  @scenes[segment][version].0 - (@held.get((segment, version)) else 0)
+}
+
+// Whether its limit has space for the rest of a version, beside the segments that come before it.
+fn Viewer.can_complete(self, segment: Size, version: Size) -> Bool {
+  var space = @limit - line
+  for earlier in @shown..segment {
+    least = List.filled_by(@scenes[earlier].size, other => @missing(earlier, other)).min() else 0
+    space += max(@limit - 2 * line - least, 0)
+  }
+
+  @missing(segment, version) <= space
+}
+
 // Takes this interval's pieces, and returns the score of the segment that's shown.
 fn Viewer.watch(edit self, edit link: Link, may_upgrade: Bool) -> Score? {
-  var score: Score? = none
+  var score: Score? = none, loans = List<(Size, Size)>()
   is_owed = @shown < @scenes.size
   while link.take_piece(@id) is some(piece) {
     expect may_upgrade or (piece.is_due and (piece.version == 0 or piece.length == 0))
@@ -141,10 +156,12 @@ fn Viewer.watch(edit self, edit link: Link, may_upgrade: Bool) -> Score? {
     } else {
       expect @shown <= piece.segment < @shown + 10 and held <= size
       @trailing += line + piece.length
+      loans.push((piece.segment, piece.version))
     }
   }
 
   expect (score is not none) == is_owed
+  expect loans.all(((segment, version)) => @can_complete(segment, version))
   score
 }
 
