@@ -1,5 +1,7 @@
 #!/usr/bin/env python3
-"""room.py HOST:PORT LESSON [FIRST_SEGMENT]: plays a lesson, and prints a line for each segment."""
+"""room.py HOST:PORT LESSON [FIRST_SEGMENT [LIMIT]]: plays a lesson, and prints a line for each segment.
+
+LIMIT is the bytes that this room's connection carries in an interval."""
 import collections
 import hashlib
 import socket
@@ -14,11 +16,12 @@ class Stopped(Exception):
     """The class was refused, or couldn't go on."""
 
 
-def play(address, lesson, first_segment=0, on_receive=lambda size: None):
+def play(address, lesson, first_segment=0, limit=None, on_receive=lambda size: None):
     """Yields each segment when it's due and has passed its check."""
     with socket.create_connection(address) as connection:
         connection.setsockopt(socket.IPPROTO_TCP, socket.TCP_NODELAY, 1)
-        connection.sendall(f"PLAY {lesson} {first_segment}\n".encode())
+        request = f"PLAY {lesson} {first_segment}" + ("" if limit is None else f" {limit}")
+        connection.sendall(f"{request}\n".encode())
 
         def receive(size):
             received = bytearray()
@@ -49,7 +52,7 @@ def play(address, lesson, first_segment=0, on_receive=lambda size: None):
 
 
 if __name__ == "__main__":
-    if len(sys.argv) not in (3, 4):
+    if len(sys.argv) not in (3, 4, 5):
         sys.exit(__doc__)
     host, _, port = sys.argv[1].rpartition(":")
     lesson = sys.argv[2]

@@ -27,10 +27,10 @@ def server(port, budget):
     process = subprocess.Popen([*command, "--budget", str(budget)], stdout=subprocess.PIPE)
     arrivals = []
 
-    def watch(lesson):
+    def watch(lesson, limit=None):
         record = lambda size: arrivals.append((time.monotonic(), size))
         try:
-            return [shown.score for shown in play(("127.0.0.1", port), lesson, 0, record)]
+            return [shown.score for shown in play(("127.0.0.1", port), lesson, 0, limit, record)]
         except Stopped as reason:
             return str(reason)
 
@@ -59,6 +59,15 @@ def the_most_rooms(port):
 def the_largest_version(port):
     with server(port, 40 << 20) as (_, watch):
         assert watch("largest") == [90, 90, 99]
+
+
+def the_most_rooms_with_limits(port):
+    """The two difficult scenes need loans for their second version, and can't have their third."""
+    with server(port, 256 * 40_000) as (_, watch):
+        assert watch("vowels", 30_127) == "REFUSED too_slow"
+        with concurrent.futures.ThreadPoolExecutor(256) as pool:
+            results = list(pool.map(watch, ["vowels"] * 256, range(35_000, 35_256)))
+    assert results == [[96, 96, 96, 55, 55, 96]] * 256, results
 
 
 def a_room_that_stops_reading(port):
@@ -150,6 +159,7 @@ write_lesson("lessons/largest", [[(1_000, 90)]] * 2 + [[(1_000, 10), (64 << 20, 
 
 checks = [
     the_most_rooms,
+    the_most_rooms_with_limits,
     the_largest_version,
     a_room_that_stops_reading,
     how_a_connection_ends,
