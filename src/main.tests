@@ -465,7 +465,7 @@ test "a late room is waited for until two intervals in thirty are spent, and onl
 const close_view: Scene = [(1000, 30), (4000, 60), (50_000, 90)]
 
 fn with_mouth(scenario: fn()) {
-  with_lessons(201_024, samples.files("mouth", List.filled(20, close_view)), scenario)
+  with_lessons(201_024, samples.files("mouth", List.filled(20, close_view), apart: true), scenario)
 }
 
 test "a weak room that gives its limit gets what it can carry, and doesn't hold its neighbor back" {
@@ -539,7 +539,11 @@ test "a room is too slow for any segment from its first on, even when the link i
 
 fn with_ramp(scenario: fn()) {
   (quiet, steep): (Scene, Scene) = ([(1000, 90)], [(1000, 30), (12_000, 80)])
-  with_lessons(11_024, samples.files("ramp", List.filled(5, quiet) + [steep]), scenario)
+  with_lessons(
+    11_024,
+    samples.files("ramp", List.filled(5, quiet) + [steep], apart: true),
+    scenario,
+  )
 }
 
 test "a room is lent bytes within its limit, and only toward a version that it can complete" {
@@ -550,5 +554,36 @@ test "a room is lent bytes within its limit, and only toward a version that it c
     expect visit.versions() == [0, 0, 0, 0, 0, version] and visit.is_finished(6)
     expect visit.pieces.any(piece => not piece.is_due) == (version == 1)
     expect visit.batches.all(((_, bytes)) => bytes <= limit)
+  })
+}
+
+// ## Damaged upgrades
+
+test "a damaged upgrade is replaced by the basic version, and the next class gets the next best" {
+  with_mouth(() => {
+    write_file("lessons/mouth/3-50000.bin", "overwritten")
+    since = checkpoint()
+    for replacement in [0, 1] {
+      visit = attend("a", "PLAY mouth")
+      expect visit.versions() == List.filled_by(20, at => if at == 3 { replacement } else { 2 })
+      expect visit.shows_at(3, 3.0) and visit.is_finished(20)
+    }
+
+    expect since.log_lines().count(line => line.contains("3-50000.bin")) == 1
+  })
+}
+
+test "a loan from a damaged upgrade is dropped, and only a bad basic version ends the class" {
+  with_ramp(() => {
+    write_file("lessons/ramp/5-12000.bin", "overwritten")
+    is_basic_bad = each(false, true)
+    if is_basic_bad { write_file("lessons/ramp/5-1000.bin", "overwritten") }
+    visit = attend("a", "PLAY ramp")
+    expect visit.pieces.all(piece => piece.is_due and piece.version == 0)
+    if is_basic_bad {
+      expect visit.pieces.size == 5 and visit.last_words == "DAMAGED 5"
+    } else {
+      expect visit.is_finished(6)
+    }
   })
 }
