@@ -587,3 +587,34 @@ test "a loan from a damaged upgrade is dropped, and only a bad basic version end
     }
   })
 }
+
+type Hits = List<(u8, u8)> where it.size <= 6
+
+// The damage comes before any loan, so no due piece is smaller than its basic version.
+test "whichever upgrades go bad, classes that play at once all finish within the budget" (
+  script: Script,
+  hits: Hits,
+) {
+  steep: Scene = [(20, 30), (900, 60), (4000, 80)]
+  scenes = script.map(kind => [slide, mouth, steep][kind])
+  with_lessons(4024, samples.files("drawn", scenes, apart: true), () => {
+    for (segment, upgrade) in hits {
+      at = segment % scenes.size
+      (bytes, _) = scenes[at][1 + upgrade % (scenes[at].size - 1)]
+      write_file("lessons/drawn/{at}-{bytes}.bin", samples.contents(bytes).reversed())
+    }
+
+    visits = tasks.map(["a", "b"], name => attend(name, "PLAY drawn"))
+    var received = Map<Int, Int>()
+    for visit in visits {
+      expect visit.is_finished(scenes.size)
+      for at in 0..scenes.size { expect visit.shows_at(at, F64(at)) }
+
+      for (at, bytes) in visit.batches {
+        received.get_or_insert((at - visit.pieces[0].at + 1000) / 2000, 0) += bytes
+      }
+    }
+
+    expect received.all((_, bytes) => bytes <= 3000)
+  })
+}
