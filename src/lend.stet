@@ -2,7 +2,7 @@
 // It only proposes loans. The link holds them to what's spare, and to each room's limit.
 must only panic explicitly
 
-import ./lesson { Score }
+import ./lesson { Damage, Score }
 import ./plan { Interval, Plan, Purse, add, lookahead, open_lane }
 import ./protocol { no_limit }
 import ./room { Room }
@@ -30,7 +30,7 @@ fn Forecast.paid(self) -> Size {
 data Step { score: Score, forecast: Size, from: Size }
 
 // Returns the loans that would most help the worst pictures ahead, the most urgent first.
-pub fn propose_loans(rooms: [Room], spare: Size, capacity: Size) -> List<Loan> {
+pub fn propose_loans(rooms: [Room], spare: Size, capacity: Size, damage: Damage) -> List<Loan> {
   proved require every ahead: Size { rooms.sum(room => room.basic_cost(ahead)) <= capacity }
 
   var accounts = Plan(spare, capacity), forecasts = List<Forecast>()
@@ -40,10 +40,10 @@ pub fn propose_loans(rooms: [Room], spare: Size, capacity: Size) -> List<Loan> {
 
   for ahead in 0..lookahead {
     own = ahead + 1
-    choices = rooms.map(room => room.choice(ahead, no_limit))
+    choices = rooms.map(room => room.choice(ahead, no_limit, damage))
     proof sums_le(choices, rooms, choice => choice.offer().cost, room => room.basic_cost(ahead))
     unspent = share.left_after(choices, capacity)
-    var unaided = rooms.map(room => room.choice(ahead, room.limit))
+    var unaided = rooms.map(room => room.choice(ahead, room.limit, damage))
     proof sums_le(unaided, rooms, choice => choice.offer().cost, room => room.basic_cost(ahead))
     accounts.link[own] = Purse { unspent, surplus: share.raise_lowest(edit unaided, capacity) }
     for room, choice in choices {

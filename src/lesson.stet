@@ -50,3 +50,16 @@ spec fn is_matched(version: Version, others: [Version]) -> Bool {
 pub fn Lesson.has_version(self, segment: Int, version: Int) -> Bool {
   0 <= segment < @segments.size and 0 <= version < @segments[segment].versions.size
 }
+
+// The upgrades whose files have gone bad since startup, by lesson, segment and version.
+pub type Damage { upgrades: Set<(Text, Int, Int)> = Set() }
+
+pub fn Damage.new() -> Damage { Damage {} }
+
+pub fn Damage.has(self, lesson: Lesson, segment: Int, version: Int) -> Bool {
+  not @upgrades.is_empty() and @upgrades.has((lesson.name, segment, version))
+}
+
+pub fn Damage.add(edit self, lesson: Lesson, segment: Int, version: Int) {
+  @upgrades.add((lesson.name, segment, version))
+}

@@ -3,7 +3,7 @@
 must only panic explicitly
 
 import ./lend { Loan }
-import ./lesson { Lesson, Score, max_segments }
+import ./lesson { Damage, Lesson, Score, max_segments }
 import ./plan
 import ./protocol { Piece, line_size, no_limit }
 import ./room { Room, RoomId, lacking_means_late }
@@ -25,6 +25,7 @@ pub type Link {
   pub readonly rooms: List<Room> = [],  // In the order that they were admitted.
   refusals: Size = 0,                   // How many have been sent in this interval.
   next_id: Int = 0,
+  damage: Damage = Damage(),
 }
   // **The budget.** Only an interval's start grants bytes, and a room can only receive those that
   // it has been granted and hasn't confirmed. So this bounds all that arrives in one interval.
@@ -42,6 +43,9 @@ pub type Link {
   }
 
   claim every pub method { @budget == old @budget and @next_id >= old @next_id }
+
+  // Damage is never forgotten.
+  claim every pub method except [mark_damaged] { identical(@damage, old @damage) }
 
   // Only an interval's start grants bytes, or renews the allowance for refusals.
   claim every pub method except [begin_interval] {
@@ -138,6 +142,9 @@ pub fn Link.confirm(edit self, id: RoomId, bytes: Size) -> Bool {
   @rooms[@position(id) else return false].confirm(bytes)
 }
 
+// The piece that `take_piece` would return. No receipt can cover it until it's taken.
+pub fn Link.next_piece(self, id: RoomId) -> Piece? { @rooms[try @position(id)].outbox.first() }
+
 pub fn Link.take_piece(edit self, id: RoomId) -> Piece? {
   claim @spare() == old @spare()
   claim @has_same_rooms_but(old self, id)
@@ -170,6 +177,45 @@ pub fn Link.charge_refusal(edit self) -> Bool {
   if not @has_space_for_refusal() { return false }
   @refusals += 1
   true
+}
+
+// ## Damaged upgrades
+
+// Whether a piece is part of an upgrade whose file has gone bad.
+pub fn Link.is_damaged(self, lesson: Lesson, piece: Piece) -> Bool {
+  @damage.has(lesson, piece.segment, piece.version)
+}
+
+// Stops granting the upgrade that a piece is part of. A basic version has no substitute, so it
+// stays.
+pub fn Link.mark_damaged(edit self, lesson: Lesson, piece: Piece) {
+  claim identical(@rooms, old @rooms)
+  claim every other: Lesson {
+    every part: Piece {
+      @is_damaged(other, part)
+        == ((old self).is_damaged(other, part)
+          or (piece.version > 0
+            and other.name == lesson.name
+            and part.segment == piece.segment
+            and part.version == piece.version))
+    }
+  }
+
+  if piece.version > 0 { @damage.add(lesson, piece.segment, piece.version) }
+}
+
+// Drops or replaces a room's next piece, whose file is bad. Returns false if it can't do without
+// it.
+pub fn Link.fall_back(edit self, id: RoomId) -> Bool {
+  claim @has_same_rooms_but(old self, id)
+  claim if not result { identical(self, old self) }
+  claim match (old self).position(id) {
+    some(at) => result == (old @rooms[at]).can_fall_back()
+      and (not result or @rooms[at].has_fallen_back(old @rooms[at]))
+    none => not result
+  }
+
+  @rooms[@position(id) else return false].fall_back()
 }
 
 // ## Intervals
@@ -213,7 +259,7 @@ spec fn need(rooms: [Room], counts_new: Bool) -> Int {
 
 // Whether each room here is one from `before`, carried into a new interval.
 spec fn Link.is_what_remains_of(self, before: Link) -> Bool {
-  @budget == before.budget and every room in @rooms {
+  @budget == before.budget and identical(@damage, before.damage) and every room in @rooms {
     any earlier in before.rooms { room.has_ended_interval(earlier) }
   }
 }
@@ -264,7 +310,7 @@ spec fn Link.withholds_nothing(self, versions: [Size]) -> Bool {
   left =
     @budget - refusal_bytes - @rooms.sum(room => room.unconfirmed) - costs(@rooms, versions).sum()
   versions.size == @rooms.size
-    and every i, room in @rooms { room.cannot_improve(versions[i], left) }
+    and every i, room in @rooms { room.cannot_improve(versions[i], left, @damage) }
 }
 
 fn Link.grant_segments(edit self) {
@@ -385,7 +431,7 @@ fn Link.turn_away_newest(edit self) {
 // its own limit.
 spec fn Link.can_carry(self, versions: [Size]) -> Bool {
   versions.size == @rooms.size
-    and (every i, room in @rooms { room.may_take(versions[i]) })
+    and (every i, room in @rooms { room.may_take(versions[i], @damage) })
     and @rooms.sum(room => room.unconfirmed) + costs(@rooms, versions).sum()
       <= @budget - refusal_bytes
 }
@@ -408,7 +454,7 @@ fn Link.versions_without_upgrades(self) -> List<Size> {
   claim @can_carry(result)
   claim every i, room in @rooms { result[i] == 0 or room.cost(0, result[i]) == line_size }
 
-  versions = @rooms.map(room => room.version_without_upgrade())
+  versions = @rooms.map(room => room.version_without_upgrade(@damage))
   proof sums_le(costs(@rooms, versions), @rooms, cost => cost, room => room.basic_cost(0))
   versions
 }
@@ -418,21 +464,21 @@ fn Link.fairest_versions(self) -> List<Size> {
 
   claim @can_carry(result) and @has_best_worst_picture(result) and @withholds_nothing(result)
 
-  var choices = @rooms.map(room => room.choice(0, room.headroom()))
+  var choices = @rooms.map(room => room.choice(0, room.headroom(), @damage))
   proof sums_le(choices, @rooms, choice => choice.offer().cost, room => room.basic_cost(0))
   _left = share.raise_lowest(edit choices, @spare())
   versions = choices.map(choice => choice.offer().version)
   prove every i, room in @rooms {
-    room.is_offered(choices[i].offers, 0, room.headroom())
+    room.is_offered(choices[i].offers, 0, room.headroom(), @damage)
       and versions[i] == choices[i].offer().version
   }
 
-  prove every i, room in @rooms { room.may_take(versions[i]) }
+  prove every i, room in @rooms { room.may_take(versions[i], @damage) }
   proof sums_le(costs(@rooms, versions), choices, cost => cost, choice => choice.offer().cost)
   proof sums_le(choices, costs(@rooms, versions), choice => choice.offer().cost, cost => cost)
   prove @can_carry(versions)
-  prove every i, room in @rooms { room.cannot_improve(versions[i], _left) } by {
-    step_is_cheapest_upgrade(room, choices[i], _left)
+  prove every i, room in @rooms { room.cannot_improve(versions[i], _left, @damage) } by {
+    step_is_cheapest_upgrade(room, choices[i], _left, @damage)
   }
 
   prove every rival: List<Size> {
@@ -440,10 +486,10 @@ fn Link.fairest_versions(self) -> List<Size> {
       if @can_carry(rival) and @all_reach(rival, score) { @all_reach(versions, score) }
     }
   } by {
-    rival_sets_price(@rooms, choices, rival, score)
+    rival_sets_price(@rooms, choices, rival, score, @damage)
     prove every choice in choices { choice.at >= share.rung(choice.offers, score) }
     prove every i, room in @rooms { room.reaches(versions[i], score) } by {
-      rung_reaches(room, choices[i], rival[i], score)
+      rung_reaches(room, choices[i], rival[i], score, @damage)
     }
   }
 
@@ -478,7 +524,7 @@ fn Link.lend_spare(edit self) {
   claim @rooms.size == old @rooms.size
   claim every i, room in @rooms { room.was_only_lent(old @rooms[i]) }
 
-  for loan in lend.propose_loans(@rooms, @spare(), @capacity()) { @lend(loan) }
+  for loan in lend.propose_loans(@rooms, @spare(), @capacity(), @damage) { @lend(loan) }
 }
 
 // Grants as much of a loan as the link and the room's limit have space for.
@@ -494,16 +540,16 @@ fn Link.lend(edit self, loan: Loan) {
 
 // ## Lemmas
 
-proof fn step_is_cheapest_upgrade(room: Room, choice: Choice, left: Int) {
-  require room.is_offered(choice.offers, 0, room.headroom())
+proof fn step_is_cheapest_upgrade(room: Room, choice: Choice, left: Int, damage: Damage) {
+  require room.is_offered(choice.offers, 0, room.headroom(), damage)
   require if choice.step_cost() is some(cost) { cost > left }
 
-  claim room.cannot_improve(choice.offer().version, left)
+  claim room.cannot_improve(choice.offer().version, left, damage)
 }
 
-proof fn rung_reaches(room: Room, choice: Choice, rival: Size, score: Int) {
-  require room.is_offered(choice.offers, 0, room.headroom()) and room.reaches(rival, score)
-  require room.may_take(rival)
+proof fn rung_reaches(room: Room, choice: Choice, rival: Size, score: Int, damage: Damage) {
+  require room.is_offered(choice.offers, 0, room.headroom(), damage) and room.reaches(rival, score)
+  require room.may_take(rival, damage)
 
   claim share.price(choice, score) <= room.cost(0, rival)
   claim if choice.at >= share.rung(choice.offers, score) {
@@ -511,12 +557,18 @@ proof fn rung_reaches(room: Room, choice: Choice, rival: Size, score: Int) {
   }
 }
 
-proof fn rival_sets_price(rooms: [Room], choices: [Choice], rival: [Size], score: Int) {
+proof fn rival_sets_price(
+  rooms: [Room],
+  choices: [Choice],
+  rival: [Size],
+  score: Int,
+  damage: Damage,
+) {
   require choices.size == rooms.size and rival.size == rooms.size
   require every i, room in rooms {
-    room.is_offered(choices[i].offers, 0, room.headroom())
+    room.is_offered(choices[i].offers, 0, room.headroom(), damage)
       and room.reaches(rival[i], score)
-      and room.may_take(rival[i])
+      and room.may_take(rival[i], damage)
   }
 
   claim choices.sum(choice => share.price(choice, score)) <= costs(rooms, rival).sum()

@@ -307,3 +307,36 @@ test "rooms with limits share the intervals, so that the first don't leave the l
   ids = limits.map(limit => link.start(ramp, limit))
   expect link.play_for(6, ids) == [1, 1, 1]
 }
+
+// Finds that the file of the room's next piece is bad, and returns whether the class can go on.
+fn Link.find_damage(edit self, id: RoomId) -> Bool {
+  room = @rooms.first_where(each => each.id == id) else panic("it isn't playing")
+  @mark_damaged(copy room.lesson, @next_piece(id) else panic("it has no piece"))
+  @fall_back(id)
+}
+
+test "a due piece gives way to the basic version only if that's no larger" {
+  var link = link_with(9000)
+  id = link.start([costing(200), [(300, 30), (1000, 60)]])
+  _ = link.play([id])
+  lent = each(700, 701, 1000)
+  link.rooms[0].grant_ahead(0, 1, lent)
+  _ = link.confirm_all(id)
+  link.begin_interval()
+  expect link.find_damage(id) == (lent == 700)
+  if lent > 700 { return }
+  expect not link.find_damage(id)
+  expect link.confirm_all(id)
+    == [Piece { is_due: true, segment: 1, version: 0, offset: 0, length: 300 }]
+  expect link.is_complete(id)
+}
+
+test "damage rules out one version of one segment, in its own lesson" {
+  var link = link_with(90_000)
+  first = link.start([mouth, mouth])
+  link.begin_interval()
+  expect link.find_damage(first)
+  _ = link.confirm_all(first)
+  other = link.admit(lesson([mouth], "other"), 0) else panic("the class was refused")
+  expect link.play([first, link.start([mouth, mouth]), other]) == [2, 1, 2]
+}

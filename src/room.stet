@@ -1,7 +1,7 @@
 // One class that's playing: where it is in its lesson, and what it has been granted.
 must only panic explicitly
 
-import ./lesson { Lesson, max_version_size }
+import ./lesson { Damage, Lesson, max_version_size }
 import ./protocol { Piece, line_size }
 import ./share { Choice, Offer, max_budget }
 
@@ -24,7 +24,7 @@ pub type Room {
   claim @lacking <= @unconfirmed
 
   // Nothing is sent without having been counted.
-  claim @outbox.sum(piece => piece.cost()) <= @unconfirmed
+  claim size_of(@outbox) <= @unconfirmed
 
   // **The limit.** No upgrade or loan takes the unconfirmed bytes above it.
   claim every at, piece in @outbox {
@@ -66,6 +66,8 @@ spec fn size_of(pieces: [Piece]) -> Int { pieces.sum(piece => line_size + piece.
 
 // How many bytes of these pieces have to arrive, to complete the last one that's due.
 spec fn end_of_last_due(pieces: [Piece]) -> Int {
+  claim 0 <= result <= size_of(pieces)
+
   last = pieces.last() else return 0
   if last.is_due { size_of(pieces) } else { end_of_last_due(pieces[..pieces.size - 1]) }
 }
@@ -90,6 +92,43 @@ proof fn last_due_ends_last(pieces: [Piece], confirmed: Int) {
     == any at, piece in pieces { piece.is_due and size_of(pieces[..at + 1]) > confirmed }
 
   if pieces.size > 0 { last_due_ends_last(pieces[..pieces.size - 1], confirmed) }
+}
+
+proof fn last_due_of_joined(earlier: [Piece], later: [Piece]) {
+  claim end_of_last_due(earlier + later)
+    == if later.any(piece => piece.is_due) {
+      size_of(earlier) + end_of_last_due(later)
+    } else {
+      end_of_last_due(earlier)
+    }
+
+  if later.size > 0 { last_due_of_joined(earlier, later[..later.size - 1]) }
+}
+
+// What the first piece that's waiting adds to the bytes that have to arrive.
+proof fn end_with_first(taken: [Piece], waiting: [Piece]) {
+  require waiting.size > 0
+
+  spec rest = waiting[1..]
+
+  claim size_of(taken + waiting) == size_of(taken + rest) + line_size + waiting[0].length
+  claim if rest.any(piece => piece.is_due) {
+    end_of_last_due(taken + rest) >= size_of(taken)
+      and end_of_last_due(taken + waiting)
+        == end_of_last_due(taken + rest) + line_size + waiting[0].length
+  } else {
+    end_of_last_due(taken + rest) <= size_of(taken)
+      and end_of_last_due(taken + waiting)
+        == if waiting[0].is_due {
+          size_of(taken) + line_size + waiting[0].length
+        } else {
+          end_of_last_due(taken + rest)
+        }
+  }
+
+  prove taken + waiting == taken + [waiting[0]] + rest
+  last_due_of_joined(taken + [waiting[0]], rest)
+  last_due_of_joined(taken, rest)
 }
 
 pub fn Room.new(id: RoomId, take lesson: Frozen<Lesson>, first_segment: Size, limit: Size) -> Room {
@@ -136,16 +175,18 @@ pub spec fn Room.cost(self, ahead: Int, version: Int) -> Int {
 }
 
 // Whether a version may be shown by a room that can take `most` bytes. The basic one always may,
-// and so may one that has all been lent, since no way to show the segment takes less.
-pub spec fn Room.may_show(self, ahead: Int, version: Int, most: Int) -> Bool {
+// and a damaged one never. One that has all been lent fits any limit, since nothing takes less.
+pub spec fn Room.may_show(self, ahead: Int, version: Int, most: Int, damage: Damage) -> Bool {
   ahead >= @segments_left()
     or (@lesson.has_version(@next + ahead, version)
-      and (version == 0 or @cost(ahead, version) <= max(most, line_size)))
+      and (version == 0
+        or (@cost(ahead, version) <= max(most, line_size)
+          and not damage.has(@lesson, @next + ahead, version))))
 }
 
 // Whether it may be granted this version of the due segment now.
-pub spec fn Room.may_take(self, version: Int) -> Bool {
-  @may_show(0, version, @limit - @unconfirmed)
+pub spec fn Room.may_take(self, version: Int, damage: Damage) -> Bool {
+  @may_show(0, version, @limit - @unconfirmed, damage)
 }
 
 // Whether a version of the due segment has at least this score, if a segment is due at all.
@@ -156,11 +197,11 @@ pub spec fn Room.reaches(self, version: Int, score: Int) -> Bool {
 }
 
 // Whether every better version of the due segment that it may take needs over `bytes` more.
-pub spec fn Room.cannot_improve(self, version: Int, bytes: Int) -> Bool {
+pub spec fn Room.cannot_improve(self, version: Int, bytes: Int, damage: Damage) -> Bool {
   if @segments_left() == 0 { return true }
   versions = @lesson.segments[@next].versions
   @lesson.has_version(@next, version) and every other, candidate in versions {
-    if candidate.score > versions[version].score and @may_take(other) {
+    if candidate.score > versions[version].score and @may_take(other, damage) {
       @cost(0, other) - @cost(0, version) > bytes
     }
   }
@@ -168,23 +209,29 @@ pub spec fn Room.cannot_improve(self, version: Int, bytes: Int) -> Bool {
 
 // Whether the offers are true ones, and match each version that may be shown with one that's no
 // worse.
-pub spec fn Room.is_offered(self, offers: [Offer], ahead: Size, most: Size) -> Bool {
+pub spec fn Room.is_offered(
+  self,
+  offers: [Offer],
+  ahead: Size,
+  most: Size,
+  damage: Damage,
+) -> Bool {
   if ahead >= @segments_left() {
     return every offer in offers { offer.cost == 0 }
   }
 
   versions = @lesson.segments[@next + ahead].versions
-  (every offer in offers { @is_true(offer, ahead, most) })
+  (every offer in offers { @is_true(offer, ahead, most, damage) })
     and every version, candidate in versions {
-      if @may_show(ahead, version, most) {
+      if @may_show(ahead, version, most, damage) {
         has_match(offers, @cost(ahead, version), candidate.score)
       }
     }
 }
 
-spec fn Room.is_true(self, offer: Offer, ahead: Size, most: Size) -> Bool {
+spec fn Room.is_true(self, offer: Offer, ahead: Size, most: Size, damage: Damage) -> Bool {
   @lesson.has_version(@next + ahead, offer.version)
-    and @may_show(ahead, offer.version, most)
+    and @may_show(ahead, offer.version, most, damage)
     and offer.cost == @cost(ahead, offer.version)
     and offer.score == @lesson.segments[@next + ahead].versions[offer.version].score
 }
@@ -195,9 +242,9 @@ spec fn has_match(offers: [Offer], cost: Int, score: Int) -> Bool {
 
 // The ways to show the segment that's due `ahead` intervals after the next one, if the room can
 // take `most` bytes then.
-pub fn Room.choice(self, ahead: Size, most: Size) -> Choice {
+pub fn Room.choice(self, ahead: Size, most: Size, damage: Damage) -> Choice {
   claim result.at == 0 and result.offer().cost <= @basic_cost(ahead)
-  claim @is_offered(result.offers, ahead, most)
+  claim @is_offered(result.offers, ahead, most, damage)
 
   // Past the lesson's end, there's nothing to pay for or to improve.
   if ahead >= @segments_left() { return Choice([Offer { version: 0, cost: 0, score: 0 }]) }
@@ -206,15 +253,19 @@ pub fn Room.choice(self, ahead: Size, most: Size) -> Choice {
   var offers = List<Offer>()
   for version in reverse 0..versions.size {
     invariant share.is_rising(offers)
-    invariant every offer in offers { offer.version >= version and @is_true(offer, ahead, most) }
+    invariant every offer in offers {
+      offer.version >= version and @is_true(offer, ahead, most, damage)
+    }
+
     invariant every better in version..versions.size {
-      if @may_show(ahead, better, most) {
+      if @may_show(ahead, better, most, damage) {
         has_match(offers, @cost(ahead, better), versions[better].score)
       }
     }
 
     cost = u32(line_size + @missing(segment, version))
-    if version > 0 and cost > max(most, line_size) { continue }
+    is_ruled_out = cost > max(most, line_size) or damage.has(@lesson, segment, version)
+    if version > 0 and is_ruled_out { continue }
 
     // A head start can make a better version cheaper than a worse one, and it then takes its place.
     if offers.first() is some(better) and better.cost <= cost { continue }
@@ -226,13 +277,13 @@ pub fn Room.choice(self, ahead: Size, most: Size) -> Choice {
 
 // The version of the due segment to show when there may be no upgrades. It's the basic one, unless
 // all of a better one has already been lent.
-pub fn Room.version_without_upgrade(self) -> Size {
-  claim @may_take(result) and @cost(0, result) <= @basic_cost(0)
+pub fn Room.version_without_upgrade(self, damage: Damage) -> Size {
+  claim @may_take(result, damage) and @cost(0, result) <= @basic_cost(0)
   claim result == 0 or @cost(0, result) == line_size
 
   if @segments_left() == 0 { return 0 }
   for version in reverse 1..@lesson.segments[@next].versions.size {
-    if @missing(@next, version) == 0 { return version }
+    if @missing(@next, version) == 0 and not damage.has(@lesson, @next, version) { return version }
   }
 
   0
@@ -299,7 +350,7 @@ pub spec fn Room.was_served(self, before: Room, version: Int) -> Bool {
 
 // Grants the rest of a version of the segment that's due, if there is one, and moves on.
 pub fn Room.grant_due(edit self, version: Size) {
-  proved require @may_take(version) and @unconfirmed <= max_budget
+  proved require @may_take(version, Damage()) and @unconfirmed <= max_budget
 
   claim @was_granted_due(old self, version)
 
@@ -405,4 +456,79 @@ pub spec fn Room.has_given_piece(self, before: Room) -> Bool {
     and @next == before.next
     and @times_late == before.times_late
     and identical(@lent, before.lent)
+}
+
+// Gives up the first piece, since its file is bad. A loan is dropped, and a due upgrade is replaced
+// by the whole basic version. Returns false if that's what it is already, or would take more bytes.
+pub fn Room.fall_back(edit self) -> Bool {
+  claim result == (old self).can_fall_back()
+  claim if result { @has_fallen_back(old self) } else { identical(self, old self) }
+
+  if @outbox.is_empty() or @outbox[0].version == 0 { return false }
+  if not @outbox[0].is_due {
+    @drop_loan()
+    return true
+  }
+
+  segment = @lesson.segments.get(@outbox[0].segment) else panic("a piece is part of its lesson")
+  basic = Piece { ..@outbox[0], version: 0, offset: 0, length: segment.versions[0].bytes }
+  if basic.length > @outbox[0].length { return false }
+  @replace_due(basic)
+  true
+}
+
+fn Room.drop_loan(edit self) {
+  proved require not @outbox.is_empty() and not @outbox[0].is_due
+
+  proof end_with_first(@history.taken, @outbox)
+  loan = @outbox.remove(0)
+  if @outbox.any(piece => piece.is_due) { @lacking -= loan.cost() }
+  @unconfirmed -= loan.cost()
+}
+
+fn Room.replace_due(edit self, basic: Piece) {
+  proved require not @outbox.is_empty() and @outbox[0].is_due and basic.length <= @outbox[0].length
+  proved require basic.is_due and basic.segment == @outbox[0].segment and basic.version == 0
+
+  proof end_with_first(@history.taken, @outbox)
+  upgrade = @outbox.remove(0)
+  spec rest = @outbox
+  @outbox.insert(0, basic)
+  prove old @outbox == [upgrade] + rest and @outbox == [basic] + rest and @outbox[1..] == rest
+  proof end_with_first(@history.taken, @outbox)
+  @lacking -= upgrade.length - basic.length
+  @unconfirmed -= upgrade.length - basic.length
+}
+
+pub spec fn Room.can_fall_back(self) -> Bool {
+  @outbox.first() is some(piece)
+    and piece.version > 0
+    and (not piece.is_due or @is_no_smaller_than_basic(piece))
+}
+
+spec fn Room.is_no_smaller_than_basic(self, piece: Piece) -> Bool {
+  @lesson.segments.get(piece.segment) is some(segment) and piece.length >= segment.versions[0].bytes
+}
+
+// Whether this is the room `before`, with no change but that its first piece is gone if it was a
+// loan, and is otherwise the whole basic version of the same segment.
+pub spec fn Room.has_fallen_back(self, before: Room) -> Bool {
+  @is_same_class(before)
+    and @next == before.next
+    and @times_late == before.times_late
+    and @history == before.history
+    and @unconfirmed <= before.unconfirmed
+    and before.outbox.first() is some(piece)
+    and if piece.is_due {
+      @outbox.first() is some(basic)
+        and @outbox[1..] == before.outbox[1..]
+        and basic.is_due
+        and basic.segment == piece.segment
+        and basic.version == 0
+        and basic.offset == 0
+        and @lesson.segments.get(piece.segment) is some(segment)
+        and basic.length == segment.versions[0].bytes
+    } else {
+      @outbox == before.outbox[1..]
+    }
 }

@@ -1,9 +1,9 @@
 // Plays random classes on a link, and checks the rules in NOTES.md from what the rooms see. The
 // rooms here keep their own accounts, and use none of the link's arithmetic.
 import random
-import ./lesson { Score }
+import ./lesson { Lesson, Score }
 import ./link { Link }
-import ./protocol { no_limit }
+import ./protocol { Piece, no_limit }
 import ./room { RoomId }
 import ./samples { Scene }
 
@@ -33,17 +33,22 @@ type Event =
   | start(Script, first_segment: u8, margin: Margin?)
   | hang_up(Seat)
   | catch_up(Seat)
+  | spoil(Seat, ahead: SceneNumber, upgrade: u8)
   | interval
   | interval_with_late_room(Seat, bytes_short: u16)
   | interval_with_late_rooms([Shortfall; 4])
 
 type Viewer {
   id: RoomId,
+  lesson: Frozen<Lesson>,
   scenes: List<Scene>,
   limit: Size,
   shown: Size = 0,
   has_started: Bool = false,
   held: Map<(Size, Size), Size> = Map(),
+  // The versions whose files are bad, and those of them that the link has been told of.
+  spoiled: Set<(Size, Size)> = Set(),
+  found: Set<(Size, Size)> = Set(),
   // The bytes that haven't arrived, and how many of those come after the last due piece.
   on_the_way: Int = 0,
   trailing: Int = 0,
@@ -59,9 +64,10 @@ type Rarity =
   | loan_used
   | loan_used_within_limit
   | past_limit
+  | damage_found
   | refused
 
-type City { link: Link, viewers: List<Viewer> = [], seen: Set<Rarity> = Set() }
+type City { link: Link, classes: Int = 0, viewers: List<Viewer> = [], seen: Set<Rarity> = Set() }
 
 fn Viewer.is_late(self) -> Bool { @on_the_way > @trailing }
 
@@ -97,10 +103,12 @@ fn City.start_scenes(edit self, wanted: [Scene], first_segment: u8, margin: Marg
         + @viewers.sum(viewer => basic_load(viewer.scenes, viewer.shown + at))
     })
     .all(load => load <= capacity)
-  id = @link.admit(samples.lesson(wanted), first, limit)
+  @classes += 1
+  lesson = samples.lesson(wanted, "{@classes}")
+  id = @link.admit(lesson, first, limit)
   expect (id is not none) == fits
   if id is some(admitted) {
-    @viewers.push(Viewer { id: admitted, scenes: wanted, limit, shown: first })
+    @viewers.push(Viewer { id: admitted, lesson, scenes: wanted, limit, shown: first })
   } else {
     @seen.add(:refused)
   }
@@ -113,6 +121,7 @@ fn Viewer.price(self, score: Int) -> Int {
   for version, offer in @scenes[@shown] {
     missing = @missing(@shown, version)
     is_allowed = version == 0 or missing == 0 or @on_the_way + line + missing <= @limit
+    if @found.has((@shown, version)) { continue }
     if is_allowed and offer.1 >= score { cheapest = min(cheapest, line + missing) }
   }
 
@@ -134,17 +143,38 @@ fn Viewer.can_complete(self, segment: Size, version: Size) -> Bool {
   @missing(segment, version) <= space
 }
 
-// Takes this interval's pieces, and returns the score of the segment that's shown.
+// Takes the next piece, as it was granted and as it's sent. A damaged one that's too small to be
+// replaced would end the class, but here it plays on.
+fn Viewer.next_piece(edit self, edit link: Link) -> (Piece, Piece)? {
+  while link.next_piece(@id) is some(granted) {
+    upgrade = (granted.segment, granted.version)
+    expect not @found.has(upgrade)
+    if not @spoiled.has(upgrade) { return (granted, try link.take_piece(@id)) }
+
+    @found.add(upgrade)
+    link.mark_damaged(@lesson, granted)
+    can_go_on = not granted.is_due or granted.length >= @scenes[granted.segment][0].0
+    expect link.fall_back(@id) == can_go_on
+    if not granted.is_due { continue }
+    sent = try link.take_piece(@id)
+    expect sent.is_due and sent.version == if can_go_on { 0 } else { granted.version }
+    return (granted, sent)
+  }
+
+  none
+}
+
+// Takes this interval's pieces, and returns the score of the segment that was granted.
 fn Viewer.watch(edit self, edit link: Link, may_upgrade: Bool) -> Score? {
   var score: Score? = none, loans = List<(Size, Size)>()
   is_owed = @shown < @scenes.size
-  while link.take_piece(@id) is some(piece) {
+  while @next_piece(edit link) is some((granted, piece)) {
     expect may_upgrade or (piece.is_due and (piece.version == 0 or piece.length == 0))
     expect piece.is_due == (score is none)
     edit held = @held.get_or_insert((piece.segment, piece.version), 0)
     expect piece.offset == held
     held += piece.length
-    (size, quality) = @scenes[piece.segment][piece.version]
+    (size, _) = @scenes[piece.segment][piece.version]
     @on_the_way += line + piece.length
     expect @on_the_way <= @limit or (piece.is_due and (piece.version == 0 or piece.length == 0))
     if piece.is_due {
@@ -152,7 +182,7 @@ fn Viewer.watch(edit self, edit link: Link, may_upgrade: Bool) -> Score? {
       @shown += 1
       @has_started = true
       @trailing = 0
-      score = quality
+      score = @scenes[granted.segment][granted.version].1
     } else {
       expect @shown <= piece.segment < @shown + 10 and held <= size
       @trailing += line + piece.length
@@ -223,6 +253,7 @@ fn City.play_interval(edit self, shortfall_at: fn(Int) -> Shortfall) {
     expect_best_use(shown, capacity - before.sum(viewer => viewer.on_the_way))
   }
 
+  if @viewers.any(viewer => not viewer.found.is_empty()) { @seen.add(:damage_found) }
   if @viewers.any(viewer => viewer.on_the_way > viewer.limit) { @seen.add(:past_limit) }
   for (viewer, score) in shown {
     if not viewer.has_head_start_on(score) { continue }
@@ -251,6 +282,10 @@ fn City.play(edit self, event: Event) {
     :start(script, first_segment, margin) => @start(script, first_segment, margin)
     :hang_up(seat) => if seat < @viewers.size { @link.leave(@viewers.remove(seat).id) }
     :catch_up(seat) => if seat < @viewers.size { @viewers[seat].receive(edit @link, :nothing) }
+    :spoil(seat, ahead, upgrade) => if seat < @viewers.size {
+      edit viewer = @viewers[seat]
+      viewer.spoiled.add((viewer.shown + ahead, 1 + upgrade % 3))
+    }
     :interval => @play_interval(_ => :nothing)
     :interval_with_late_room(late, bytes_short) => {
       @play_interval(seat => if seat == late { :bytes(bytes_short) } else { :nothing })
@@ -290,7 +325,7 @@ fn random_scene(edit rng: random.Rng) -> Scene {
 // Generated lists of events are short, and seldom get a room cut off.
 test "the rules hold through a long day, in which every rare thing happens" {
   var rng = random.new(each(1, 2, 3)), city = City { link: Link(budget) }
-  has_limits = each(false, true)
+  has_troubles = each(false, true)  // Limits, and damaged upgrades.
   shortfalls: List<Shortfall> = [:nothing, :its_loans, :one_due_byte, :bytes(500), :everything]
   for _ in 0..2000 {
     if rng.below(4) == 0 {
@@ -298,8 +333,12 @@ test "the rules hold through a long day, in which every rare thing happens" {
         if rng.below(2) == 0 { random_scene(edit rng) } else { repertoire[rng.below(4)] }
       })
 
-      margin: Margin? = if has_limits and rng.below(3) > 0 { rng.below(2001) } else { none }
+      margin: Margin? = if has_troubles and rng.below(3) > 0 { rng.below(2001) } else { none }
       city.start_scenes(scenes, u8(rng.below(14)), margin)
+    }
+
+    if has_troubles and rng.below(2) == 0 {
+      city.play(:spoil(rng.below(4), rng.below(4), u8(rng.below(3))))
     }
 
     var mixed = [Shortfall.nothing; 4]
@@ -322,5 +361,6 @@ test "the rules hold through a long day, in which every rare thing happens" {
 
   city.play_to_the_end()
   unseen = Rarity.all.filter(rarity => not city.seen.has(rarity))
-  expect unseen == if has_limits { [] } else { [:loan_used_within_limit, :past_limit] }
+  expect unseen
+    == if has_troubles { [] } else { [:loan_used_within_limit, :past_limit, :damage_found] }
 }

@@ -16,12 +16,12 @@ fn version(file: Str, bytes: VersionSize, score: Score) -> Version {
   Version { file, bytes, score, sha256: codec.hex(sha256.sha256(contents(bytes))) }
 }
 
-pub fn lesson(scenes: [Scene]) -> Frozen<Lesson> {
+pub fn lesson(scenes: [Scene], name: Str = "sample") -> Frozen<Lesson> {
   segments = scenes.map(scene => Segment(scene.map(((bytes, score)) => {
     Version { file: "", bytes, score, sha256: "0".repeat(64) }
   })))
 
-  Frozen.of(Lesson { name: "sample", segments })
+  Frozen.of(Lesson { name, segments })
 }
 
 // The files of a lesson, by their paths. They're named as in 200.bin, or as in 3-200.bin if each
