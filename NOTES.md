@@ -3,14 +3,13 @@
 ## Open questions
 - **Should loans leave a margin?** A loan that isn't confirmed when its interval ends counts against the next, whose segments may then look worse. Lending only what the next interval could also spare would prevent that, but would stop most loans just before a difficult scene, so it isn't done.
 - **Does rule 2 hold within an interval?** It's applied as each interval begins, and the pieces are then sent side by side. So one room can have all of its upgrade while another's segment is still arriving, and a loan that was granted earlier is still sent while a room is late. To be stricter, every room would have to confirm its basic version before any upgrade was sent, and an upgraded segment would cross the link twice.
-- **Should a damaged upgrade end a class?** A file that goes bad while the server runs, or just can't be read at that moment, ends each class that's sent any of it. That can be ten segments early, and it happens again when the room asks again, although the basic version is whole. The alternative is to stop offering that version.
 - **Who may start a class?** The spec names no accounts, so anyone who can reach the port may, and can fill the link. A room's receipts are believed for any bytes that have been taken to be sent, so one that confirms without reading can later read several budgets at once.
 
 ## Rules that must always hold
-1. The rooms together never receive more than the link's budget for an interval, however long it waits.
+1. The rooms together never receive more than the link's budget for an interval, however long it waits and whatever is replaced in it.
 2. No room gets an upgrade while another lacks the basic version of a segment that is due.
 3. A new class is admitted only if everyone's basic versions still fit, to the end of every lesson.
-4. Unless rule 2 holds upgrades back, the worst picture in an interval is as good as that interval's bytes and the rooms' limits allow.
+4. Unless rule 2 holds upgrades back, the worst picture in an interval is as good as that interval's bytes and the rooms' limits allow. An upgrade that turns out to be damaged is the exception, in the interval when that's found.
 5. Sending ahead uses only spare bytes, which couldn't have improved any segment that is due in that interval.
 6. A room gets its segments in order, and never bytes from a file that fails its checksum.
 7. However a room behaves, the others wait for two intervals in thirty at most.
@@ -27,6 +26,8 @@
 - Bytes are lent only toward a version that its own interval couldn't carry, on the link or within the room's limit, and that the intervals until then are expected to complete. The scene that would look worst is provided for first, even if it then takes the bytes that would have upgraded a better one in its own interval. Of those that are provided for, the soonest is sent first, and then the worst, but not with bytes that a room with a limit needs now.
 - A room with a limit may need every interval for its scene. Other scenes are then lent their bytes earlier, even those that their own interval could have carried. Loans follow a forecast, so where several such rooms compete, a scene can miss one that some other schedule would have found.
 - 1,024 bytes of each budget are kept for eight refusals. Further ones wait for a later interval. The connection closes in silence if the room closes its side, or else after a minute (two seconds for `busy` or a line over 512 bytes).
+- An upgrade is withdrawn by its lesson, segment and number, so segments that share a file each find it damaged in turn. The bytes that a dropped or replaced piece leaves aren't granted again in that interval. A basic version is never withdrawn, so it plays again once its file is mended.
+- A room that's told `DAMAGED` and doesn't hang up is treated as a late one, until it's cut off.
 - Versions are numbered from 0 by size. One that's no better than a smaller one is ignored.
 - Lessons are read at startup. One that's broken, or has a space in its name, is logged and left out. If none is left, the server exits with 1.
 - After a delay of its own, the server takes up to about a fortieth of an interval more to read the receipts that are waiting, before it decides who is late.

@@ -41,11 +41,13 @@ Each of the server's lines is padded with spaces to 128 bytes, including its new
 | `DUE segment count version score offset length sha256` | The next `length` bytes, which may be none, complete this version. Check it and show it. `count` is the lesson's number of segments. |
 | `AHEAD segment count version score offset length sha256` | The next `length` bytes belong at `offset` in a version of one of the next ten segments. Keep them until that segment is due, which may be in another version. |
 | `REFUSED reason` | The class didn't start: `link_full`, `no_such_lesson`, `no_such_segment`, `too_slow`, `bad_request` or `busy`. |
-| `DAMAGED segment` | The server's copy failed its check, so the class is over. Hang up. |
+| `DAMAGED segment` | The segment can't be sent (see below), so the class is over. Hang up. |
 
 A new class gets its first `DUE` when the next interval begins, or `REFUSED link_full` if the other rooms are too far behind by then. The server closes the connection once the last byte is confirmed. If a room is so far behind that the basic versions don't fit, every video stalls until it catches up, for two intervals in any thirty at most. After that, or if it's late four times in a row (NOTES.md), the server resets its connection, and it can ask to `PLAY` again from where it was.
 
 A room that gives a limit is sent no upgrade or loan that would take its unconfirmed bytes above it. If a basic version from `first_segment` on is over the limit with its line, the answer is `REFUSED too_slow`, even if the link is full. **A room that gives no limit is taken to carry the whole link.** If it can't, its own upgrades and loans can make it late and get it cut off, and the others have only basic versions while it's late.
+
+An upgrade that fails its check or can't be read while the server runs is logged, and is granted to nobody again until a restart. Versions keep their numbers. A loan from it is dropped, and a due piece of it is replaced by the whole basic version, in the same interval. The class ends with `DAMAGED` only if the basic version is bad, or is larger than the piece that it would replace, since that would pass the budget. Loans are planned to leave a due piece at least as large as the basic version.
 
 ## What's proved
 **About what the link grants** (src/link.stet and src/room.stet):

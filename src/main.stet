@@ -21,7 +21,11 @@ data Options is cli.Cli {
 
 // Pieces are sent only as the link hands them out.
 claim never uses talk.send_piece except [talk.send_pieces]
-claim never uses Line.take_piece except [talk.send_pieces]
+claim never uses Line.take_piece except [talk.send_piece]
+
+// An upgrade is given up only on the way to sending it.
+claim never uses Line.mark_damaged except [talk.read_version]
+claim never uses Line.fall_back except [talk.send_piece]
 
 // Bytes only count as having arrived when their room says so.
 claim never uses Line.confirm except [talk.read_receipts]

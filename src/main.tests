@@ -253,7 +253,11 @@ fn padded(line: Str) -> Text { line.pad_end(127) + "\n" }
 test "a file that has changed since the server started isn't sent" {
   with_server(() => {
     damage("lessons/slides/200.bin")
-    expect ask("a", "PLAY slides") == "DAMAGED 0"
+    reply = write_bytes("a", "PLAY slides\n", 3s).bytes()
+    expect reply.starts_with("DUE 0 3 0 90 0 100 ") and reply[128..] == samples.contents(100)
+
+    // The bytes that were never sent can't be confirmed.
+    expect write_bytes("a", "GOT 229\n", 1s).is_closed()
   })
 }
 
@@ -261,20 +265,34 @@ test "a file is checked again each time that it's sent" {
   with_server(() => {
     expect ask("a", "PLAY slides").starts_with("DUE 0 3 1 ")
     damage("lessons/slides/200.bin")
-    expect write_bytes("a", "GOT 328\n", 3s).bytes() == padded("DAMAGED 1").bytes
+    expect ask("a", "GOT 328").starts_with("DUE 1 3 0 ")
   })
 }
 
-test "a damaged file ends the class even if it's only being sent ahead" {
+test "a damaged file isn't sent ahead either" {
   with_server(() => {
     damage("lessons/dialogue/1000.bin")
     reply = write_bytes("a", "PLAY dialogue 3\n", 3s).bytes()
-    expect reply.starts_with("DUE 3 6 1 95 0 200 ")
-    expect reply[328..] == padded("DAMAGED 5").bytes
+    expect reply.starts_with("DUE 3 6 1 95 0 200 ") and reply.size == 328
+    expect ask("a", "GOT 328").starts_with("DUE 4 6 1 ")
+  })
+}
+
+test "a damaged basic version ends the class, but is tried again for the next" {
+  with_server(() => {
+    damage("lessons/slides/100.bin")
+    scenarios.remove_file("lessons/slides/200.bin")
+    expect write_bytes("a", "PLAY slides\n", 3s).bytes() == padded("DAMAGED 0").bytes
 
     // Nothing follows, and a room that doesn't hang up is cut off.
-    rest = write_bytes_until("a", "GOT 456\n", 12s, _ => false)
+    rest = write_bytes_until("a", "GOT 128\n", 12s, _ => false)
     expect rest.bytes().is_empty() and rest.is_closed()
+
+    for size in [100, 200] {
+      write_file("lessons/slides/{size}.bin", samples.contents(size))
+    }
+
+    expect ask("b", "PLAY slides").starts_with("DUE 0 3 0 ")
   })
 }
 
@@ -590,7 +608,6 @@ test "a loan from a damaged upgrade is dropped, and only a bad basic version end
 
 type Hits = List<(u8, u8)> where it.size <= 6
 
-// The damage comes before any loan, so no due piece is smaller than its basic version.
 test "whichever upgrades go bad, classes that play at once all finish within the budget" (
   script: Script,
   hits: Hits,
@@ -616,5 +633,19 @@ test "whichever upgrades go bad, classes that play at once all finish within the
     }
 
     expect received.all((_, bytes) => bytes <= 3000)
+  })
+}
+
+test "an upgrade that goes bad after some of it was lent is replaced by the whole basic version" {
+  with_ramp(() => {
+    (visit, _) = tasks.all(
+      () => attend("a", "PLAY ramp 0 4000"),
+      () => {
+        scenarios.wait(each(3s, 11s))
+        write_file("lessons/ramp/5-12000.bin", "overwritten")
+      },
+    )
+    expect not visit.pieces[1].is_due
+    expect visit.versions() == List.filled(6, 0) and visit.is_finished(6)
   })
 }

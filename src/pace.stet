@@ -9,7 +9,11 @@ pub shared port Line = Link {
   is_waiting_to_start,
   is_complete,
   confirm,
+  next_piece,
   take_piece,
+  is_damaged,
+  mark_damaged,
+  fall_back,
   has_space_for_refusal,
   charge_refusal,
   has_space_for_started,

@@ -143,21 +143,22 @@ fn Viewer.can_complete(self, segment: Size, version: Size) -> Bool {
   @missing(segment, version) <= space
 }
 
-// Takes the next piece, as it was granted and as it's sent. A damaged one that's too small to be
-// replaced would end the class, but here it plays on.
+// Takes the next piece, as it was granted and as it's sent.
 fn Viewer.next_piece(edit self, edit link: Link) -> (Piece, Piece)? {
   while link.next_piece(@id) is some(granted) {
     upgrade = (granted.segment, granted.version)
     expect not @found.has(upgrade)
+
+    // However much has been lent, the basic version could take a due piece's place.
+    expect not granted.is_due or granted.length >= @scenes[granted.segment][0].0
     if not @spoiled.has(upgrade) { return (granted, try link.take_piece(@id)) }
 
     @found.add(upgrade)
     link.mark_damaged(@lesson, granted)
-    can_go_on = not granted.is_due or granted.length >= @scenes[granted.segment][0].0
-    expect link.fall_back(@id) == can_go_on
+    expect link.fall_back(@id)
     if not granted.is_due { continue }
     sent = try link.take_piece(@id)
-    expect sent.is_due and sent.version == if can_go_on { 0 } else { granted.version }
+    expect sent.is_due and sent.version == 0
     return (granted, sent)
   }
 

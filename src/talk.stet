@@ -103,53 +103,81 @@ fn read_receipts(
 }
 
 fn send_pieces(socket: net.Conn, library: Library, lesson: Lesson, id: RoomId) {
-  // Each of this room's pieces is sent once, before the next is taken.
-  claim before send_piece(to, _, _, piece) {
-    to == socket and last next_piece(id) returned some(taken) and taken == piece
+  // Each of this room's pieces is dealt with once, before the next.
+  claim before send_piece(to, _, _, room, piece) {
+    to == socket and room == id and last next_piece(id) returned some(next) and next == piece
   }
 
-  claim before send_piece(_, _, _, _) { send_piece.calls.size + 1 == next_piece.calls.size }
+  claim before send_piece(_, _, _, _, _) { send_piece.calls.size + 1 == next_piece.calls.size }
 
-  // Nothing follows a piece that wasn't sent whole.
-  claim before send_piece(_, _, _, _) { send_piece never returned false }
+  // Nothing follows a piece that wasn't sent whole, unless it was dropped or replaced.
+  claim before send_piece(_, _, _, _, _) { send_piece never returned false }
 
   while next_piece(id) is some(piece) {
-    if not send_piece(socket, library, lesson, piece) { return }
+    if not send_piece(socket, library, lesson, id, piece) { return }
   }
 }
 
 // Waits for the link to grant this room a piece. Returns none if the task is canceled.
 fn next_piece(id: RoomId) -> Piece? {
-  claim if result is not none { last Line.take_piece(id) returned taken and taken == result }
+  claim if result is not none { last Line.next_piece(id) returned next and next == result }
 
-  :ok(piece) = interval_began.wait_for_item(() => Line.take_piece(id)) else return none
+  :ok(piece) = interval_began.wait_for_item(() => Line.next_piece(id)) else return none
   piece
 }
 
-// Returns false if the class can't go on.
-fn send_piece(socket: net.Conn, library: Library, lesson: Lesson, piece: Piece) -> Bool {
-  // It writes once: either a line and the piece's part of a checked file, or else just a line.
+// Sends the room's next piece, or has the link drop or replace it. Returns false if the class can't
+// go on.
+fn send_piece(
+  socket: net.Conn,
+  library: Library,
+  lesson: Lesson,
+  id: RoomId,
+  piece: Piece,
+) -> Bool {
+  // It writes once, and only when it has taken the piece: either a line and the piece's part of a
+  // checked file, or else just a line.
   claim never uses Net.write except [Net.write, Net.write_pieces]
   claim Net.write.calls.size + Net.write_pieces.calls.size <= 1
-  claim before Net.write(_, bytes) { bytes.size == line_size and Library.read_checked failed }
+  claim before Net.write(_, bytes) {
+    bytes.size == line_size
+      and read_version returned none
+      and Line.fall_back(id) returned false
+      and last Line.take_piece(id) returned some(taken)
+      and taken == piece
+  }
+
   claim before Net.write_pieces(_, parts) {
     parts.size == 2
       and parts[0].size == line_size
       and parts[1].size == piece.length
+      and (last Line.take_piece(id) returned some(taken) and taken == piece)
       and any Library.read_checked(_, _, version) returned contents {
         version == lesson.segments[piece.segment].versions[piece.version]
           and appears_at(contents, parts[1], piece.offset)
       }
   }
 
-  // A piece is never skipped, and a room is told of a file that fails its check.
-  claim result == Net.write_pieces returned :sent
-  claim after Library.read_checked(_, _, _) failed _ { Net.write called }
+  // A piece is given up only if its file is bad, and otherwise is never skipped.
+  claim before Line.fall_back(_) { read_version returned none }
+  claim result == (Net.write_pieces returned :sent or Line.fall_back(id) returned true)
+  claim Line.take_piece.calls.size <= 1
+  claim if Line.fall_back returned true { Line.take_piece never called }
 
-  version = lesson.segments[piece.segment].versions[piece.version]
-  contents = library.read_checked(lesson.name, version) catch e {
-    Log.line("can't send the lesson {lesson.name}: {e}")
+  // A room is told if its class can't go on.
+  claim after Line.take_piece(_) returned taken {
+    taken != piece or Net.write called or Net.write_pieces called
+  }
 
+  found = read_version(library, lesson, piece)
+  if tasks.is_canceled() { return false }
+  if found is none and Line.fall_back(id) {
+    space_freed.wake_all()
+    return true
+  }
+
+  if Line.take_piece(id) != piece { return false }  // It was cut off while the file was read.
+  contents = found else {
     // Returning would reset the connection and lose this line. So wait for the room to hang up,
     // or to be cut off.
     if Net.write(socket, protocol.damaged_line(piece)) is :sent { _ = tasks.sleep(forever) }
@@ -158,6 +186,26 @@ fn send_piece(socket: net.Conn, library: Library, lesson: Lesson, piece: Piece) 
 
   line = protocol.piece_line(lesson, piece)
   Net.write_pieces(socket, [line.bytes, contents[piece.offset..][..piece.length]]) is :sent
+}
+
+// Returns the whole version that a piece is part of, or none if it's bad or the task is canceled.
+fn read_version(library: Library, lesson: Lesson, piece: Piece) -> List<u8>? {
+  claim (result is not none) == Library.read_checked returned _
+
+  // A version that's known to be damaged isn't read again. Even if it has recovered, the room may
+  // lack a loan of it that was dropped.
+  claim before Library.read_checked(_, _, _) { Line.is_damaged returned false }
+
+  claim before Line.mark_damaged(_, _) { Library.read_checked failed }
+
+  if Line.is_damaged(lesson, piece) { return none }
+  version = lesson.segments[piece.segment].versions[piece.version]
+  library.read_checked(lesson.name, version) catch e {
+    if tasks.is_canceled() { return none }  // That says nothing about the file.
+    Log.line("can't send version {piece.version} of segment {piece.segment} in {lesson.name}: {e}")
+    Line.mark_damaged(lesson, piece)
+    return none
+  }
 }
 
 fn wait_until_cut_off(lesson_name: Str, id: RoomId) {

@@ -82,3 +82,31 @@ test "a room that hangs up gives its slot back at once, whatever it was waiting 
     expect write_bytes("class", "PLAY slides\n", 3s).bytes().starts_with("DUE 0 ")
   })
 }
+
+// Reads an upgrade in a task that has been canceled, and exits with 1 if that marks it as damaged.
+fn read_while_canceled() -> u8 {
+  lessons = library.load("lessons", 2s) catch e { panic("can't load the lessons: {e}") }
+  lesson = lessons.find("slides") else panic("it was loaded")
+  piece = Piece { is_due: true, segment: 0, version: 1, offset: 0, length: 200 }
+  with Line = Link(2048) {
+    found = tasks.cancel_when(
+      () => {
+        _ = tasks.sleep(forever)
+        read_version(lessons, lesson.value, piece)
+      },
+      () => {},
+    )
+    expect found is none
+    if Line.is_damaged(lesson.value, piece) { 1 } else { 0 }
+  }
+}
+
+test "a room that hangs up while its upgrade is being read doesn't get it withdrawn" {
+  scenarios.run(read_while_canceled, autostart: false, () => {
+    for (path, contents) in samples.files("slides", [slide]) {
+      scenarios.write_file(path, contents)
+    }
+
+    expect scenarios.run_command("").exit_code == 0
+  })
+}
