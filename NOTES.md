@@ -10,7 +10,7 @@
 2. No room gets an upgrade while another lacks the basic version of a segment that is due.
 3. A new class is admitted only if everyone's basic versions still fit, to the end of every lesson.
 4. Unless rule 2 holds upgrades back, the worst picture in an interval is as good as that interval's bytes and the rooms' limits allow. An upgrade that turns out to be damaged is the exception, in the interval when that's found.
-5. Sending ahead uses only spare bytes, which couldn't have improved any segment that is due in that interval.
+5. Sending ahead uses only spare bytes, which couldn't have improved any segment that is due in that interval. Loans that are confirmed in time never worsen a later interval's worst picture.
 6. A room gets its segments in order, and never bytes from a file that fails its checksum.
 7. However a room behaves, the others wait for two intervals in thirty at most.
 8. No upgrade or loan takes a room's unconfirmed bytes past its limit.

@@ -158,3 +158,20 @@ test "scenes that come together reach any score that the link and the limits all
 test "a room that's lent no more than it has to be isn't then dropped for the sake of a few lines" {
   expect_best_loans_within_limits(17923)
 }
+
+fn worst_score(scenes: Lineup, versions: [Size]) -> Int {
+  scores = List.filled_by(scenes.size, room => scenes[room][versions[room]].1)
+  scores.min() else panic("there is a room")
+}
+
+test "loans that are confirmed in time never leave an interval's worst picture worse than alone" {
+  var rng = random.new(each(0..1000))
+  rooms = 1 + rng.below(4)
+  limits = List.filled_by(rng.below(rooms + 1), _ => random_limit(edit rng))
+  lineups =
+    List.filled_by(2 + rng.below(14), _ => List.filled_by(rooms, _ => random_scene(edit rng)))
+  for at, versions in play(lineups, limits) {
+    alone = play([lineups[at]], limits)[0]
+    expect worst_score(lineups[at], versions) >= worst_score(lineups[at], alone)
+  }
+}

@@ -271,7 +271,9 @@ spec fn Link.was_granted_fairly(self, start: Link) -> Bool {
       and if start.has_late_room() {
         @has_no_upgrade_since(start)
       } else {
-        start.has_best_worst_picture(versions) and start.withholds_nothing(versions)
+        start.has_best_worst_picture(versions)
+          and start.withholds_nothing(versions)
+          and start.is_unharmed_by_loans(versions)
       }
   }
 }
@@ -313,6 +315,33 @@ spec fn Link.withholds_nothing(self, versions: [Size]) -> Bool {
     and every i, room in @rooms { room.cannot_improve(versions[i], left, @damage) }
 }
 
+// **Loans that are confirmed in time do no harm.** With nothing on its way, the lowest score is at
+// least what this interval could have reached if no byte had ever been lent.
+spec fn Link.is_unharmed_by_loans(self, versions: [Size]) -> Bool {
+  (any room in @rooms { room.unconfirmed > 0 }) or every rival: List<Size> {
+    every score: Score {
+      if @can_carry_whole(rival) and @all_reach(rival, score) { @all_reach(versions, score) }
+    }
+  }
+}
+
+// Whether all of each room's entry in `versions` is sound, and fits its limit and the budget.
+spec fn Link.can_carry_whole(self, versions: [Size]) -> Bool {
+  versions.size == @rooms.size
+    and whole_costs(@rooms, versions).sum() <= @budget - refusal_bytes
+    and every i, room in @rooms {
+      room.whole_cost(versions[i]) <= room.limit
+        and not @damage.has(room.lesson, room.next, versions[i])
+    }
+}
+
+spec fn whole_costs(rooms: [Room], versions: [Size]) -> [Int] {
+  claim result.size == rooms.size
+  claim every i, room in rooms { result[i] == room.whole_cost(versions.get(i) else 0) }
+
+  range_list(0, rooms.size).map(i => rooms[i].whole_cost(versions.get(i) else 0))
+}
+
 fn Link.grant_segments(edit self) {
   proved require @has_space_for_basics()
 
@@ -322,6 +351,7 @@ fn Link.grant_segments(edit self) {
 
   is_behind = @is_behind()
   versions = if is_behind { @versions_without_upgrades() } else { @fairest_versions() }
+  prove is_behind or @is_unharmed_by_loans(versions) by { loans_do_no_harm(self, versions) }
   @grant_due(versions)
   if not is_behind { @lend_spare() }
   prove @has_served(old self, versions)
@@ -574,4 +604,20 @@ proof fn rival_sets_price(
   claim choices.sum(choice => share.price(choice, score)) <= costs(rooms, rival).sum()
 
   prove every i, room in rooms { share.price(choices[i], score) <= room.cost(0, rival[i]) }
+}
+
+proof fn loans_do_no_harm(link: Link, versions: [Size]) {
+  claim if link.has_best_worst_picture(versions) { link.is_unharmed_by_loans(versions) }
+
+  prove every rival: List<Size> {
+    every score: Score {
+      if (every room in link.rooms { room.unconfirmed == 0 })
+          and link.can_carry_whole(rival)
+          and link.all_reach(rival, score) {
+        link.can_carry(rival)
+      }
+    }
+  } by {
+    sums_le(costs(link.rooms, rival), whole_costs(link.rooms, rival), cost => cost, cost => cost)
+  }
 }

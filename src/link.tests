@@ -242,7 +242,6 @@ test "a room whose loan is still on its way isn't cut off to make space for a ne
   expect link.rooms.map(room => room.id) == [playing]
 }
 
-// This is the open question about rule 5 in NOTES.md.
 test "a loan that isn't confirmed in time counts against the next interval, like any other bytes" {
   var link = link_with(1500)
   borrower = link.start([costing(200), costing(200), mouth])

@@ -174,6 +174,12 @@ pub spec fn Room.cost(self, ahead: Int, version: Int) -> Int {
     - (@lent.get((segment, version)) else 0)
 }
 
+// The bytes that a version of the due segment would take if nothing had ever been lent.
+pub spec fn Room.whole_cost(self, version: Int) -> Int {
+  if not @lesson.has_version(@next, version) { return 0 }
+  line_size + @lesson.segments[@next].versions[version].bytes
+}
+
 // Whether a version may be shown by a room that can take `most` bytes. The basic one always may,
 // and a damaged one never. One that has all been lent fits any limit, since nothing takes less.
 pub spec fn Room.may_show(self, ahead: Int, version: Int, most: Int, damage: Damage) -> Bool {
