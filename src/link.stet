@@ -617,7 +617,5 @@ proof fn loans_do_no_harm(link: Link, versions: [Size]) {
         link.can_carry(rival)
       }
     }
-  } by {
-    sums_le(costs(link.rooms, rival), whole_costs(link.rooms, rival), cost => cost, cost => cost)
   }
 }

@@ -126,9 +126,7 @@ proof fn end_with_first(taken: [Piece], waiting: [Piece]) {
         }
   }
 
-  prove taken + waiting == taken + [waiting[0]] + rest
   last_due_of_joined(taken + [waiting[0]], rest)
-  last_due_of_joined(taken, rest)
 }
 
 pub fn Room.new(id: RoomId, take lesson: Frozen<Lesson>, first_segment: Size, limit: Size) -> Room {
