@@ -1,22 +1,25 @@
 # Notes
 
 ## Open questions
-- **Should loans leave a margin?** A loan that isn't confirmed when its interval ends counts against the next, whose segments may then look worse. Lending only what the next interval could also spare would prevent that, but would stop most loans just before a difficult scene, so it isn't done.
-- **Does rule 2 hold within an interval?** It's applied as each interval begins, and the pieces are then sent side by side. So one room can have all of its upgrade while another's segment is still arriving, and a loan that was granted earlier is still sent while a room is late. To be stricter, every room would have to confirm its basic version before any upgrade was sent, and an upgraded segment would cross the link twice.
-- **Who may start a class?** The spec names no accounts, so anyone who can reach the port may, and can fill the link. A room's receipts are believed for any bytes that have been taken to be sent, so one that confirms without reading can later read several budgets at once.
+None.
 
 ## Rules that must always hold
 1. The rooms together never receive more than the link's budget for an interval, however long it waits and whatever is replaced in it.
-2. No room gets an upgrade while another lacks the basic version of a segment that is due.
+2. No room gets an upgrade while another lacks the basic version of a segment that is due. This is applied as each interval begins.
 3. A new class is admitted only if everyone's basic versions still fit, to the end of every lesson.
-4. Unless rule 2 holds upgrades back, the worst picture in an interval is as good as that interval's bytes and the rooms' limits allow. An upgrade that turns out to be damaged is the exception, in the interval when that's found.
+4. Unless rule 2 holds upgrades back, the worst picture in an interval is as good as that interval's bytes and the rooms' limits allow.
 5. Sending ahead uses only spare bytes, which couldn't have improved any segment that is due in that interval. Loans that are confirmed in time never worsen a later interval's worst picture.
 6. A room gets its segments in order, and never bytes from a file that fails its checksum.
 7. However a room behaves, the others wait for two intervals in thirty at most.
 8. No upgrade or loan takes a room's unconfirmed bytes past its limit.
 
+Rules 4 and 5 are about what's granted. If an upgrade then turns out to be damaged, its room shows the basic version.
+
 ## Other rules
 - Every room's due segment is provided for before any upgrade. A room is late if it hasn't confirmed an earlier interval's segment. Then nobody is upgraded or lent anything, though a better version that a room has already been lent in full is still shown.
+- An interval's pieces are sent side by side. So one room can have all of its upgrade while another's segment is still arriving, and a loan that was granted earlier is still sent while a room is late.
+- Loans leave no margin in the next interval, so one that's confirmed late may worsen it.
+- There's no sign-in, so anyone who can reach the port may start a class, and can fill the link. Receipts are believed for any bytes that have been taken to be sent, so a room that confirms without reading can later read several budgets at once.
 - Bytes that aren't confirmed when an interval ends count against the next budget too. If the basic versions of the classes that have started then don't fit, the next interval waits, for everyone, until receipts or a hang-up make them fit. Once the time for waiting is spent, it begins, and the rooms with the most unconfirmed bytes are cut off until they do.
 - A wait only lengthens the current interval. It renews no budget, not even for refusals, is never made up, and is never for a new class's sake. Lateness is judged when it ends. A delay of the server's own during a wait counts as waiting.
 - A room is also cut off the fourth time in a row that it's late, and at once if it sends anything but a receipt, or confirms more than it can have been sent.

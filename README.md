@@ -14,7 +14,7 @@ Then, in another terminal:
 
 Each room prints a line for each segment, such as `vowels 3: score 91, 180000 bytes, 70000 of them early`. A room with a weak connection gives its first segment and its limit too, as in `python3 demo/room.py 127.0.0.1:7000 vowels 0 50000`.
 
-`--budget` is the bytes that the link may carry in one interval, and `--interval` is how long that is (2s by default). The budget counts every byte that the server sends, but not TCP's own headers, so set it somewhat below what the link can really carry. There's no sign-in, so listen only where the classrooms can reach.
+`--budget` is the bytes that the link may carry in one interval, and `--interval` is how long that is (2s by default). The budget counts every byte that the server sends, but not TCP's own headers, so set it somewhat below what the link can really carry. There's no sign-in, and a room's receipts are believed, so listen only where the classrooms can reach.
 
 ## Lessons
 Each lesson is a folder, whose `lesson.json` lists every segment's versions:
@@ -53,16 +53,21 @@ An upgrade that fails its check or can't be read while the server runs is logged
 **About what the link grants** (src/link.stet and src/room.stet):
 - What's granted and not yet confirmed, together with the interval's refusals, never exceeds the budget. Only an interval's start grants bytes, or renews the allowance for refusals.
 - Everyone's basic versions fit in every interval to come. The link refuses a class only if they wouldn't, if 256 are playing, or if they don't fit beside the unconfirmed bytes when its first interval begins.
-- A class that's refused when it asks changes nothing. Admitting a class, leaving, confirming and taking a piece leave every other room as it was.
+- A class that's refused when it asks changes nothing. Admitting a class, leaving, confirming, and taking, dropping or replacing a piece leave every other room as it was.
 - Once a class has started, it's granted its next segment if it has confirmed all of its bytes, whatever the others do. Unless it's late a fourth time, it also goes on if the started classes' basic versions fit beside the unconfirmed bytes, whatever new classes are waiting.
 - Each room is granted its segments once and in order, from the one that it was admitted at, and they're handed out in that order.
 - If an interval begins with a room still on the link whose receipts don't cover a segment that has been due, no byte of an upgrade or a loan is granted in it.
-- Otherwise, of all the choices of versions that fit, none has a better lowest score than the one that's granted. And all the bytes that are left for loans couldn't have improved any one of that interval's segments.
+- Otherwise, of all the choices of versions that fit the budget and the limits, and aren't known to be damaged, none has a better lowest score than the one that's granted. And all the bytes that are left for loans couldn't have improved any one of that interval's segments.
+- If every byte has been confirmed when an interval begins, its lowest score is at least what it could have been had nothing ever been lent.
+- No loan, and no piece with bytes of an upgrade, takes a room's unconfirmed bytes above its limit.
+- A piece whose file is bad can be given up just when it's a loan of an upgrade, or a due upgrade that's no smaller than the basic version. The whole basic version then takes a due piece's place, and the bytes that were never sent stop counting. An upgrade that's marked as damaged stays so, and no other version is marked with it.
 
 **About what's written to a connection** (src/talk.stet):
 - The server's code writes only pieces and refusals, and only its clock begins an interval.
+- A room is never admitted with a limit that one of its basic versions is over.
 - A refusal is one line, and is written only after it has been charged to the budget.
-- A piece is written once, and is no longer than what was granted. After its line comes just that part of the version's file, which has passed its check. If the check fails, one line is written in its place. Nothing follows a piece that wasn't sent whole.
+- A piece is written once, and is no longer than what was granted. After its line comes just that part of the version's file, which has passed its check. A version that's known to be damaged isn't read for it.
+- A piece is dropped or replaced only if its file is bad or the class is ending. If it can't be, one line is written in its place. Nothing follows a piece that was taken and not sent whole.
 
 **About lessons** (src/lesson.stet): the basic version is the smallest that was supplied, and a version is ignored only if another is no larger and no worse.
 
@@ -70,4 +75,4 @@ An upgrade that fails its check or can't be read while the server runs is logged
 
 **Checked as it runs.** The size and checksum of each version that isn't ignored are checked at startup, and again each time that any of it is sent. Each loan is checked to be for bytes that its room is missing, and each line to fit in 128 bytes.
 
-**Only tested:** that intervals begin one interval apart, when and how long they wait for a late room, and that a delay in the server doesn't cut one short or make a receipt late; that a connection is admitted with the lesson and segment that it asked for, is told if it's refused, and is reset when it's cut off; what each line says; the record of what has been lent, which sets a version's price and makes its pieces join up; which scenes get loans; which rooms are cut off or refused when they don't all fit; and reading lessons and requests. The tests play random classes against rooms that keep their own accounts, run the whole server in simulation, and run the built one with 256 rooms, the largest lesson, a 64 MiB version and a room that stops reading.
+**Only tested:** that intervals begin one interval apart, when and how long they wait for a late room, and that a delay in the server doesn't cut one short or make a receipt late; that a connection is admitted with the lesson, segment and limit that it asked for, is told if it's refused, is refused as `too_slow` only if it is, and is reset when it's cut off; what each line says; the record of what has been lent, which sets a version's price and makes its pieces join up; which scenes get loans, and that a room's limit lets it complete them; that a bad upgrade gets logged and marked, and is then neither lent nor shown; which rooms are cut off or refused when they don't all fit; and reading lessons and requests. The tests play random classes against rooms that keep their own accounts, run the whole server in simulation, and run the built one with 256 rooms (with limits and without), the largest lesson, a 64 MiB version and a room that stops reading.
