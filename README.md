@@ -67,7 +67,7 @@ An upgrade that fails its check or can't be read while the server runs is logged
 - A room is never admitted with a limit that one of its basic versions is over.
 - A refusal is one line, and is written only after it has been charged to the budget.
 - A piece is written once, and is no longer than what was granted. After its line comes just that part of the version's file, which has passed its check. A version that's known to be damaged isn't read for it.
-- A piece is dropped or replaced only if its file is bad or the class is ending. If it can't be, one line is written in its place. Nothing follows a piece that was taken and not sent whole.
+- A piece is dropped or replaced only if reading its file has failed, or its version is marked as damaged. If it can't be, one line is written in its place. Nothing follows a piece that was taken and not sent whole.
 
 **About lessons** (src/lesson.stet): the basic version is the smallest that was supplied, and a version is ignored only if another is no larger and no worse.
 

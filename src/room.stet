@@ -354,6 +354,7 @@ pub spec fn Room.was_served(self, before: Room, version: Int) -> Bool {
 
 // Grants the rest of a version of the segment that's due, if there is one, and moves on.
 pub fn Room.grant_due(edit self, version: Size) {
+  // The version has to be within its limit. Damage is the link's concern.
   proved require @may_take(version, Damage()) and @unconfirmed <= max_budget
 
   claim @was_granted_due(old self, version)

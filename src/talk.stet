@@ -191,6 +191,7 @@ fn send_piece(
 // Returns the whole version that a piece is part of, or none if it's bad or the task is canceled.
 fn read_version(library: Library, lesson: Lesson, piece: Piece) -> List<u8>? {
   claim (result is not none) == Library.read_checked returned _
+  claim if result is none { Line.is_damaged returned true or Library.read_checked failed }
 
   // A version that's known to be damaged isn't read again. Even if it has recovered, the room may
   // lack a loan of it that was dropped.
