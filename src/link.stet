@@ -86,7 +86,7 @@ pub fn Link.admit(
 
   claim if result is none { identical(self, old self) }
   claim if result is some(id) {
-    not (old self).is_playing(id)
+    not (old self).has_class(id)
       and identical(@rooms, old @rooms + [Room(id, lesson, first_segment, limit)])
   }
 
@@ -106,7 +106,7 @@ pub fn Link.admit(
 }
 
 pub fn Link.leave(edit self, id: RoomId) {
-  claim not @is_playing(id)
+  claim not @has_class(id)
   claim match (old self).position(id) {
     some(at) => identical(@rooms, (old @rooms).without(at))
     none => identical(@rooms, old @rooms)
@@ -117,7 +117,7 @@ pub fn Link.leave(edit self, id: RoomId) {
 
 fn Link.position(self, id: RoomId) -> Size? { @rooms.find_where(room => room.id == id) }
 
-pub fn Link.is_playing(self, id: RoomId) -> Bool { @position(id) is not none }
+pub fn Link.has_class(self, id: RoomId) -> Bool { @position(id) is not none }
 
 pub fn Link.is_waiting_to_start(self, id: RoomId) -> Bool {
   @position(id) is some(at) and not @rooms[at].has_started()

@@ -80,9 +80,9 @@ test "a room is cut off the fourth time in a row that it's late, and catching up
   expect link.confirm_all(id).size == 4
   for _ in 0..4 { link.begin_interval() }
 
-  expect link.is_playing(id)
+  expect link.has_class(id)
   link.begin_interval()
-  expect not link.is_playing(id)
+  expect not link.has_class(id)
 }
 
 test "late bytes count against the next budget, and only the room furthest behind pays for that" {

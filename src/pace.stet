@@ -5,7 +5,7 @@ import ./link { Link }
 pub shared port Line = Link {
   admit,
   leave,
-  is_playing,
+  has_class,
   is_waiting_to_start,
   is_complete,
   confirm,

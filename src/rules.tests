@@ -230,7 +230,7 @@ fn expect_no_harm_from_newcomers(link: Link) {
 
   crowded.begin_interval()
   alone.begin_interval()
-  expect playing.filter(id => crowded.is_playing(id)) == playing.filter(id => alone.is_playing(id))
+  expect playing.filter(id => crowded.has_class(id)) == playing.filter(id => alone.has_class(id))
 }
 
 fn City.play_interval(edit self, shortfall_at: fn(Int) -> Shortfall) {

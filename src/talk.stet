@@ -65,7 +65,7 @@ pub fn handle_connection(edit connection: listener.Connection, library: Library)
 
   // The link has the last word when the next interval begins, and knows what's still on its way.
   if not read_receipts(edit connection, id, () => not Line.is_waiting_to_start(id)) { return }
-  if not Line.is_playing(id) {
+  if not Line.has_class(id) {
     seat.cancel_cleanup()  // It has no share to give back, and a reset would lose the refusal.
     return refuse_request(edit connection, :link_full)
   }
@@ -210,7 +210,7 @@ fn read_version(library: Library, lesson: Lesson, piece: Piece) -> List<u8>? {
 }
 
 fn wait_until_cut_off(lesson_name: Str, id: RoomId) {
-  if interval_began.wait_until(forever, () => not Line.is_playing(id)) {
+  if interval_began.wait_until(forever, () => not Line.has_class(id)) {
     Log.line("cut off a class that fell behind in the lesson {lesson_name}")
   }
 }
