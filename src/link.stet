@@ -25,6 +25,7 @@ pub type Link {
   pub readonly rooms: List<Room> = [],  // In the order that they were admitted.
   refusals: Size = 0,                   // How many have been sent in this interval.
   next_id: Int = 0,
+  next_turn: Int = 0,  // For the next class that begins to wait.
   damage: Damage = Damage(),
 }
   // **The budget.** Only an interval's start grants bytes, and a room can only receive those that
@@ -176,6 +177,60 @@ pub fn Link.charge_refusal(edit self) -> Bool {
 
   if not @has_space_for_refusal() { return false }
   @refusals += 1
+  true
+}
+
+// ## Pausing and going on
+
+// Stops a class at once. Returns false if it hasn't started.
+pub fn Link.pause(edit self, id: RoomId) -> Bool {
+  at = @position(id) else return false
+  if not @rooms[at].has_started() { return false }
+  @rooms[at].pause()
+  true
+}
+
+// Has a paused class wait for its turn to go on. Returns false if it hasn't started.
+pub fn Link.resume(edit self, id: RoomId) -> Bool {
+  at = @position(id) else return false
+  if not @rooms[at].has_started() { return false }
+  @rooms[at].resume(@next_turn)
+  @next_turn += 1
+  true
+}
+
+// Lets each waiting class go on if it fits, in the order that they began to wait.
+fn Link.let_waiting_go_on(edit self) {
+  longest =
+    @rooms.filter(room => room.is_waiting()).map(room => room.segments_left()).max() else return
+
+  // Adding up the basic versions takes long, so it's done once for all the classes that wait.
+  var loads: List<Size> =
+    List.filled_by(longest, ahead => @rooms.sum(room => room.basic_cost(ahead)))
+  for at in @queue() {
+    if not @can_go_on(@rooms[at], loads) { continue }
+    @rooms[at].go_on()
+    for ahead, edit load in loads { load += @rooms[at].basic_cost(ahead) }
+  }
+}
+
+// The positions of the classes that are waiting, by their turns.
+fn Link.queue(self) -> List<Size> {
+  var turns = List<(Int, Size)>()
+  for at, room in @rooms {
+    if room.turn() is some(turn) { turns.push((turn, at)) }
+  }
+
+  turns.sorted().map(((_, at)) => at)
+}
+
+// `loads` is what the basic versions take in each interval to come.
+fn Link.can_go_on(self, room: Room, loads: [Size]) -> Bool {
+  if @started_load() + room.basic_cost_if_playing(0) > @spare() { return false }
+  for ahead, load in loads {
+    if load + room.basic_cost_if_playing(ahead) > @capacity() { return false }
+  }
+
   true
 }
 
@@ -373,12 +428,17 @@ fn Link.has_space_for_basics(self) -> Bool { @rooms.sum(room => room.basic_cost(
 pub fn Link.has_space_for_started(self) -> Bool {
   claim result == (need(@rooms, counts_new: false) <= @capacity())
 
-  @rooms.sum(room => if room.has_started() { room.basic_cost(0) } else { 0 }) <= @spare()
+  @started_load() <= @spare()
+}
+
+// What the basic versions of the classes that have started take in the next interval.
+fn Link.started_load(self) -> Size {
+  @rooms.sum(room => if room.has_started() { room.basic_cost(0) } else { 0 })
 }
 
 // Bytes that are still on their way may arrive in the new interval, so they count against its
 // budget too. If that leaves too little for the classes that have started, those that are furthest
-// behind have to go. New classes get only the space that's left.
+// behind have to go. The space that's left is for the waiting classes, and then for new ones.
 fn Link.make_space(edit self) {
   claim @has_space_for_basics()
   claim every room in old @rooms { not room.keeps_up() or is_seated(@rooms, room) }
@@ -397,6 +457,7 @@ fn Link.make_space(edit self) {
   }
 
   @cut_off_furthest()
+  @let_waiting_go_on()
   @turn_away_newest()
 }
 

@@ -339,3 +339,69 @@ test "damage rules out one version of one segment, in its own lesson" {
   other = link.admit(lesson([mouth], "other"), 0) else panic("the class was refused")
   expect link.play([first, link.start([mouth, mouth]), other]) == [2, 1, 2]
 }
+
+// ## Pausing and going on
+
+// Plays one interval in which these rooms keep up, and returns the segment that each one shows.
+fn Link.play_segments(edit self, ids: [RoomId]) -> List<Size?> {
+  @begin_interval()
+  ids.map(id => @confirm_all(id).first()?.segment)
+}
+
+test "a class can't pause or resume before it has started" {
+  var link = link_with(2000)
+  id = link.start([slide, slide])
+  expect not link.pause(id) and not link.resume(id)
+  expect link.play_segments([id]) == [0]
+}
+
+test "a paused class is lent nothing, but is still sent what it was granted" {
+  var link = link_with(1100)
+  id = link.start([slide, slide, mouth])
+  link.begin_interval()
+  expect link.pause(id)
+  link.begin_interval()
+  expect link.confirm_all(id).map(piece => piece.segment) == [0, 2]
+  expect link.play_segments([id]) == [none]
+}
+
+test "waiting classes are tried in turn, and one that doesn't fit doesn't hold up the next" {
+  var link = link_with(2000)
+  ids = [(1500, 1), (1500, 2), (500, 3)].map(((peak, at)) => {
+    link.start(List.filled_by(at + 1, i => costing(if i == at { peak } else { 200 })))
+  })
+
+  // Each one pauses just before its peak.
+  for at, id in ids {
+    _ = link.play_segments(ids)
+    expect link.pause(id) and link.rooms[at].segments_left() == 1
+  }
+
+  expect link.resume(ids[1]) and link.resume(ids[0]) and link.resume(ids[2])
+  has_lost_turn = each(false, true)
+  expect (not has_lost_turn or link.pause(ids[1])) and link.resume(ids[1])
+  expect link.play_segments(ids) == if has_lost_turn { [1, none, 3] } else { [none, 2, 3] }
+}
+
+test "a waiting class comes before a new one for the bytes that a late room leaves" {
+  var link = link_with(1500)
+  scenes = List.filled(3, costing(500))
+  (late, waiting) = (link.start(scenes), link.start(scenes))
+  _ = link.play([waiting])
+  expect link.pause(waiting) and link.resume(waiting)
+  newcomer = link.start(scenes)
+  expect link.play_segments([late, waiting]) == [0, 1]
+  expect not link.has_class(newcomer)
+}
+
+test "a class waits to go on until its peak misses another's" {
+  var link = link_with(2000)
+  first = link.start([costing(200), costing(200), costing(1500)])
+  _ = link.play([first])
+  newcomer = link.start([costing(200), costing(200), costing(1500)])
+  expect link.pause(first)
+  expect link.play_segments([first, newcomer]) == [none, 0]
+  expect link.resume(first)
+  expect link.play_segments([first, newcomer]) == [none, 1]
+  expect link.play_segments([first, newcomer]) == [1, 2]
+}

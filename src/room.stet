@@ -1,4 +1,4 @@
-// One class that's playing: where it is in its lesson, and what it has been granted.
+// One class: where it is in its lesson, and what it has been granted.
 must only panic explicitly
 
 import ./lesson { Damage, Lesson, max_version_size }
@@ -7,12 +7,16 @@ import ./share { Choice, Offer, max_budget }
 
 pub type RoomId = distinct Int
 
+// A class is stopped while it's paused, or waiting for its turn to go on. Lower turns come first.
+pub type Stage = admitted | playing | paused | waiting(turn: Int)
+
 pub type Room {
   pub readonly id: RoomId,
   pub readonly lesson: Frozen<Lesson>,
   pub readonly first_segment: Size,
   pub readonly limit: Size,  // The bytes that its own connection carries in an interval.
-  pub readonly next: Size,  // The segment that's due in the next interval.
+  pub readonly next: Size,   // The segment that's due in the next interval that it plays in.
+  pub readonly stage: Stage = :admitted,
   pub readonly outbox: List<Piece> = [],  // What's granted, and not yet taken to be sent.
   pub readonly unconfirmed: Size = 0,  // The bytes that are granted, and may not have arrived.
   pub readonly lacking: Size = 0,  // How many of those it needs to have all that's been due.
@@ -44,7 +48,7 @@ pub type Room {
   claim @lacking == max(end_of_last_due(@granted()) - @history.confirmed, 0)
 
   // **The order.** Every segment from the first that was asked for comes once, and in order.
-  claim @first_segment <= @next
+  claim @first_segment <= @next and (@stage is :admitted) == (@next == @first_segment)
   claim @granted().filter(piece => piece.is_due).map(piece => Int(piece.segment))
     == range_list(@first_segment, @next)
 
@@ -134,7 +138,7 @@ pub fn Room.new(id: RoomId, take lesson: Frozen<Lesson>, first_segment: Size, li
 
   claim result.id == id and result.lesson == lesson and result.next == first_segment
   claim result.outbox.is_empty() and result.unconfirmed == 0 and result.times_late == 0
-  claim result.lent.is_empty() and result.limit == limit
+  claim result.lent.is_empty() and result.limit == limit and result.stage is :admitted
   claim result.first_segment == first_segment and result.history.taken.is_empty()
 
   spec history = History { taken: [], confirmed: 0 }
@@ -145,20 +149,41 @@ pub fn Room.new(id: RoomId, take lesson: Frozen<Lesson>, first_segment: Size, li
 pub fn Room.has_started(self) -> Bool {
   claim result == (@granted().filter(piece => piece.is_due).size > 0)
 
-  @next > @first_segment
+  @stage is not :admitted
 }
+
+pub fn Room.is_paused(self) -> Bool { @stage is :paused }
+
+pub fn Room.turn(self) -> Int? {
+  if @stage is :waiting(turn) { turn } else { none }
+}
+
+pub fn Room.is_waiting(self) -> Bool { @stage is :waiting(_) }
+
+pub fn Room.is_stopped(self) -> Bool { @is_paused() or @is_waiting() }
 
 pub spec fn Room.keeps_up(self) -> Bool { @has_started() and @unconfirmed == 0 }
 
 pub fn Room.segments_left(self) -> Size { @lesson.segments.size - @next }
 
-pub fn Room.is_complete(self) -> Bool { @segments_left() == 0 and @unconfirmed == 0 }
+// The segments that it's to be granted, one in each interval from the next on.
+pub fn Room.segments_coming(self) -> Size {
+  if @is_stopped() { 0 } else { @segments_left() }
+}
+
+pub fn Room.is_complete(self) -> Bool {
+  not @is_paused() and @segments_left() == 0 and @unconfirmed == 0
+}
 
 // How many more bytes it can be granted within its limit.
 pub fn Room.headroom(self) -> Size { max(@limit - @unconfirmed, 0) }
 
 // The bytes that the basic version takes, `ahead` intervals after the next one.
 pub fn Room.basic_cost(self, ahead: Int) -> Size {
+  if @is_stopped() { 0 } else { @basic_cost_if_playing(ahead) }
+}
+
+pub fn Room.basic_cost_if_playing(self, ahead: Int) -> Size {
   if not (0 <= ahead < @segments_left()) { return 0 }
   line_size + @lesson.segments[@next + ahead].versions[0].bytes
 }
@@ -166,7 +191,7 @@ pub fn Room.basic_cost(self, ahead: Int) -> Size {
 // The bytes that it would take to complete a version, `ahead` intervals after the next one.
 pub spec fn Room.cost(self, ahead: Int, version: Int) -> Int {
   segment = @next + ahead
-  if not @lesson.has_version(segment, version) { return 0 }
+  if @is_stopped() or not @lesson.has_version(segment, version) { return 0 }
   line_size
     + @lesson.segments[segment].versions[version].bytes
     - (@lent.get((segment, version)) else 0)
@@ -174,14 +199,14 @@ pub spec fn Room.cost(self, ahead: Int, version: Int) -> Int {
 
 // The bytes that a version of the due segment would take if nothing had ever been lent.
 pub spec fn Room.whole_cost(self, version: Int) -> Int {
-  if not @lesson.has_version(@next, version) { return 0 }
+  if @is_stopped() or not @lesson.has_version(@next, version) { return 0 }
   line_size + @lesson.segments[@next].versions[version].bytes
 }
 
 // Whether a version may be shown by a room that can take `most` bytes. The basic one always may,
 // and a damaged one never. One that has all been lent fits any limit, since nothing takes less.
 pub spec fn Room.may_show(self, ahead: Int, version: Int, most: Int, damage: Damage) -> Bool {
-  ahead >= @segments_left()
+  ahead >= @segments_coming()
     or (@lesson.has_version(@next + ahead, version)
       and (version == 0
         or (@cost(ahead, version) <= max(most, line_size)
@@ -195,14 +220,14 @@ pub spec fn Room.may_take(self, version: Int, damage: Damage) -> Bool {
 
 // Whether a version of the due segment has at least this score, if a segment is due at all.
 pub spec fn Room.reaches(self, version: Int, score: Int) -> Bool {
-  @segments_left() == 0
+  @segments_coming() == 0
     or (@lesson.has_version(@next, version)
       and @lesson.segments[@next].versions[version].score >= score)
 }
 
 // Whether every better version of the due segment that it may take needs over `bytes` more.
 pub spec fn Room.cannot_improve(self, version: Int, bytes: Int, damage: Damage) -> Bool {
-  if @segments_left() == 0 { return true }
+  if @segments_coming() == 0 { return true }
   versions = @lesson.segments[@next].versions
   @lesson.has_version(@next, version) and every other, candidate in versions {
     if candidate.score > versions[version].score and @may_take(other, damage) {
@@ -220,7 +245,7 @@ pub spec fn Room.is_offered(
   most: Size,
   damage: Damage,
 ) -> Bool {
-  if ahead >= @segments_left() {
+  if ahead >= @segments_coming() {
     return every offer in offers { offer.cost == 0 }
   }
 
@@ -250,8 +275,8 @@ pub fn Room.choice(self, ahead: Size, most: Size, damage: Damage) -> Choice {
   claim result.at == 0 and result.offer().cost <= @basic_cost(ahead)
   claim @is_offered(result.offers, ahead, most, damage)
 
-  // Past the lesson's end, there's nothing to pay for or to improve.
-  if ahead >= @segments_left() { return Choice([Offer { version: 0, cost: 0, score: 0 }]) }
+  // While it's stopped, or past the lesson's end, there's nothing to pay for or to improve.
+  if ahead >= @segments_coming() { return Choice([Offer { version: 0, cost: 0, score: 0 }]) }
   segment = @next + ahead
   versions = @lesson.segments[segment].versions
   var offers = List<Offer>()
@@ -285,7 +310,7 @@ pub fn Room.version_without_upgrade(self, damage: Damage) -> Size {
   claim @may_take(result, damage) and @cost(0, result) <= @basic_cost(0)
   claim result == 0 or @cost(0, result) == line_size
 
-  if @segments_left() == 0 { return 0 }
+  if @segments_coming() == 0 { return 0 }
   for version in reverse 1..@lesson.segments[@next].versions.size {
     if @missing(@next, version) == 0 and not damage.has(@lesson, @next, version) { return version }
   }
@@ -312,19 +337,20 @@ pub spec fn Room.is_same_class(self, other: Room) -> Bool {
 
 // Whether this is the room `before`, once the segment that it had due has been granted.
 pub spec fn Room.has_moved_on_from(self, before: Room) -> Bool {
-  @is_same_class(before) and @next == min(before.next + 1, before.lesson.segments.size)
+  @is_same_class(before)
+    and @stage == (if before.is_stopped() { before.stage } else { :playing })
+    and @next == before.next + min(before.segments_coming(), 1)
 }
 
 // Whether this is the room `before`, with a version of its due segment granted.
 pub spec fn Room.was_granted_due(self, before: Room, version: Int) -> Bool {
-  @is_same_class(before)
+  @has_moved_on_from(before)
     and @history == before.history
     and @unconfirmed == before.unconfirmed + before.cost(0, version)
-    and if before.segments_left() == 0 {
-      @next == before.next and @outbox == before.outbox
+    and if before.segments_coming() == 0 {
+      @outbox == before.outbox
     } else {
-      @next == before.next + 1
-        and @lacking == @unconfirmed
+      @lacking == @unconfirmed
         and @outbox.size == before.outbox.size + 1
         and @outbox.starts_with(before.outbox)
         and @outbox.last() is some(piece)
@@ -343,11 +369,13 @@ pub spec fn Room.is_completed_by(self, piece: Piece, version: Int) -> Bool {
 }
 
 // Whether this is the room `before`, with a version of its due segment granted, and then any loans.
+// One that's stopped is granted nothing.
 pub spec fn Room.was_served(self, before: Room, version: Int) -> Bool {
   @has_moved_on_from(before)
     and @history == before.history
     and @outbox.starts_with(before.outbox)
-    and (before.segments_left() == 0
+    and (not before.is_stopped() or @outbox == before.outbox)
+    and (before.segments_coming() == 0
       or (@outbox.get(before.outbox.size) is some(piece)
         and before.is_completed_by(piece, version)))
 }
@@ -359,7 +387,7 @@ pub fn Room.grant_due(edit self, version: Size) {
 
   claim @was_granted_due(old self, version)
 
-  if @segments_left() == 0 { return }
+  if @segments_coming() == 0 { return }
   segment = @next
   offset = @head_start(segment, version)
   piece = Piece { is_due: true, segment, version, offset, length: @missing(segment, version) }
@@ -368,15 +396,18 @@ pub fn Room.grant_due(edit self, version: Size) {
   @lacking = @unconfirmed
   @lent.retain((key, _) => key.0 != segment)
   @next += 1
+  @stage = :playing
 }
 
 // Whether this is the room `before`, with nothing added but pieces that are sent ahead.
 pub spec fn Room.was_only_lent(self, before: Room) -> Bool {
   @is_same_class(before)
     and @next == before.next
+    and @stage == before.stage
     and @lacking == before.lacking
     and @history == before.history
     and @outbox.starts_with(before.outbox)
+    and (not before.is_stopped() or @outbox == before.outbox)
     and every i in before.outbox.size..@outbox.size { not @outbox[i].is_due }
 }
 
@@ -386,6 +417,7 @@ pub fn Room.grant_ahead(edit self, ahead: Size, version: Size, length: Size) {
 
   claim @was_only_lent(old self) and @unconfirmed == old @unconfirmed + line_size + length
 
+  if @is_stopped() { panic("nothing is lent to a class that's stopped") }
   segment = @next + ahead
   if not @lesson.has_version(segment, version) or length > @missing(segment, version) {
     panic("a loan is for bytes that the room is missing")
@@ -419,9 +451,46 @@ pub spec fn Room.has_confirmed(self, before: Room, bytes: Int) -> Bool {
   @history == History { ..before.history, confirmed: before.history.confirmed + bytes }
     and @is_same_class(before)
     and @next == before.next
+    and @stage == before.stage
     and @outbox == before.outbox
     and @times_late == before.times_late
     and identical(@lent, before.lent)
+}
+
+pub fn Room.pause(edit self) {
+  proved require @has_started()
+
+  claim @is_paused() and @stands_as(old self)
+
+  @stage = :paused
+}
+
+// Asks to go on from where it stands, if it's paused.
+pub fn Room.resume(edit self, turn: Int) {
+  claim @stage == (if (old self).is_paused() { :waiting(turn) } else { old @stage })
+  claim @stands_as(old self)
+
+  if @is_paused() { @stage = :waiting(turn) }
+}
+
+pub fn Room.go_on(edit self) {
+  proved require @is_waiting()
+
+  claim @stage is :playing and @stands_as(old self)
+
+  @stage = :playing
+}
+
+// Whether this is the room `before`, with no change but to its stage.
+pub spec fn Room.stands_as(self, before: Room) -> Bool {
+  @is_same_class(before)
+    and @next == before.next
+    and @outbox == before.outbox
+    and @unconfirmed == before.unconfirmed
+    and @lacking == before.lacking
+    and @times_late == before.times_late
+    and identical(@lent, before.lent)
+    and @history == before.history
 }
 
 pub fn Room.end_interval(edit self) {
@@ -435,6 +504,7 @@ pub spec fn Room.has_ended_interval(self, before: Room) -> Bool {
   @times_late == (if before.lacking > 0 { before.times_late + 1 } else { 0 })
     and @is_same_class(before)
     and @next == before.next
+    and @stage == before.stage
     and @outbox == before.outbox
     and @unconfirmed == before.unconfirmed
     and @lacking == before.lacking
@@ -459,6 +529,7 @@ pub spec fn Room.has_given_piece(self, before: Room) -> Bool {
     and @granted() == before.granted()
     and @is_same_class(before)
     and @next == before.next
+    and @stage == before.stage
     and @times_late == before.times_late
     and identical(@lent, before.lent)
 }
@@ -520,6 +591,7 @@ spec fn Room.is_no_smaller_than_basic(self, piece: Piece) -> Bool {
 pub spec fn Room.has_fallen_back(self, before: Room) -> Bool {
   @is_same_class(before)
     and @next == before.next
+    and @stage == before.stage
     and @times_late == before.times_late
     and @history == before.history
     and @unconfirmed <= before.unconfirmed
