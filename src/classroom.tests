@@ -15,6 +15,8 @@ pub data Habits {
   patience: Int = 60_000,
   // The most that it confirms in an interval.
   speed: Int = 1 << 40,
+  // The lines that its teacher sends, in order, each so many intervals after the first segment.
+  cues: List<(F64, Text)> = [],
 }
 
 pub data Piece { at: Int, is_due: Bool, segment: Int, version: Int, score: Int }
@@ -68,12 +70,21 @@ fn Visit.hear(edit self, edit held: Map<(Text, Text), List<u8>>, at: Int, batch:
   }
 }
 
+fn Visit.next_cue_at(self, cues: [(F64, Text)]) -> Int? {
+  (intervals, _) = try cues.first()
+  (try @pieces.first()).at + try (intervals * 2000.0).to_int()
+}
+
 pub fn attend(connection: Str, request: Str, habits: Habits = Habits {}) -> Visit {
   var visit = Visit {}, held = Map<(Text, Text), List<u8>>(), message = "{request}\n"
-  var late_until = 0, will_hang_up = false
+  var late_until = 0, will_hang_up = false, cues = copy habits.cues
   loop {
     time_left = max(late_until - lead - checkpoint().at, 0)
-    wait = if visit.unconfirmed > 0 { time_left } else { 30_000 }
+    var wait = if visit.unconfirmed > 0 { time_left } else { 30_000 }
+    if visit.next_cue_at(cues) is some(at) {
+      wait = min(wait, max(at - 2 * lead - checkpoint().at, 0))
+    }
+
     reply = write_bytes(connection, message, Duration.from_ms(wait))
     now = checkpoint().at
     if not reply.bytes().is_empty() {
@@ -84,7 +95,8 @@ pub fn attend(connection: Str, request: Str, habits: Habits = Habits {}) -> Visi
       }
     }
 
-    is_over = reply.is_closed() or visit.unconfirmed == 0 or not visit.last_words.is_empty()
+    is_idle = visit.unconfirmed == 0 and visit.next_cue_at(cues) is none
+    is_over = reply.is_closed() or is_idle or not visit.last_words.is_empty()
     if is_over or (will_hang_up and now >= late_until) {
       close(connection)
       visit.ended_at = now
@@ -95,5 +107,9 @@ pub fn attend(connection: Str, request: Str, habits: Habits = Habits {}) -> Visi
     if bytes > habits.speed { late_until = now + 2000 }
     visit.unconfirmed -= min(bytes, habits.speed)
     message = "GOT {min(bytes, habits.speed)}\n"
+    while visit.next_cue_at(cues) is some(at) and now >= at - lead {
+      (_, line) = cues.remove(0)
+      message += "{line}\n"
+    }
   }
 }

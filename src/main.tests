@@ -649,3 +649,129 @@ test "an upgrade that goes bad after some of it was lent is replaced by the whol
     expect visit.versions() == List.filled(6, 0) and visit.is_finished(6)
   })
 }
+
+// ## Pausing and going on
+
+fn teach(connection: Str, request: Str, cues: [(F64, Text)]) -> Visit {
+  attend(connection, request, Habits { cues })
+}
+
+// Runs a room this many intervals after the first segment of those that ask at once.
+fn later<R: Owned>(intervals: F64, room: fn() -> R) -> R {
+  scenarios.wait(Duration.from_ms(((1.0 + intervals) * 2000.0).to_int_clamped(0, 1 << 40) - 50))
+  room()
+}
+
+// Each segment that it showed, and the interval in which it did, counting from its first.
+fn Visit.timeline(self) -> List<(Int, Int)> {
+  @shown().map(piece => {
+    interval = (piece.at - @pieces[0].at + 1000) / 2000
+    expect @is_at(piece.at, F64(interval))
+    (piece.segment, interval)
+  })
+}
+
+// The timeline of segments `first..=last`, if they play without a break from the interval `at`.
+fn stretch(first: Int, last: Int, at: Int) -> List<(Int, Int)> {
+  List.filled_by(last - first + 1, i => (first + i, at + i))
+}
+
+test "a paused class is sent nothing, and its bytes go to the other's picture" {
+  with_lessons(55_280, samples.files("mouth", List.filled(20, close_view)), () => {
+    (a, b) = tasks.all(
+      () => teach("a", "PLAY mouth", [(2.5, "PAUSE"), (5.5, "RESUME")]),
+      () => later(-0.5, () => attend("b", "PLAY mouth")),
+    )
+    expect a.timeline() == stretch(0, 2, at: 0) + stretch(3, 19, at: 6) and a.is_finished(20)
+    expect not a.batches.any(((at, _)) => 5000 <= at - a.pieces[0].at <= 11_000)
+    expect a.versions()[..4] == [2, 2, 2, 2] and b.versions()[..7] == [1, 1, 1, 2, 2, 2, 1]
+    expect b.timeline() == stretch(0, 19, at: 0)
+  })
+}
+
+fn with_peak(scenario: fn()) {
+  (plain, heavy): (Scene, Scene) = ([(1000, 50)], [(3000, 50)])
+  peak = List.filled_by(10, at => if at == 4 { heavy } else { plain })
+  with_lessons(
+    5280,
+    samples.files("peak", peak) + samples.files("flat", List.filled(40, plain)),
+    scenario,
+  )
+}
+
+test "a class waits to go on while its peak would meet another's" {
+  with_peak(() => {
+    (a, b) = tasks.all(
+      () => teach("a", "PLAY peak", [(1.5, "PAUSE"), (2.5, "RESUME")]),
+      () => later(0.5, () => attend("b", "PLAY peak")),
+    )
+    expect a.timeline() == stretch(0, 1, at: 0) + stretch(2, 9, at: 4)
+    expect b.timeline() == stretch(0, 9, at: 0) and a.is_at(b.pieces[0].at, 1.0)
+  })
+}
+
+test "the class that began to wait first goes on first" {
+  with_peak(() => {
+    // B's times count from its own first segment, which is an interval after A's.
+    (a, b) = tasks.all(
+      () => teach("a", "PLAY peak", [(1.5, "PAUSE"), (3.5, "RESUME")]),
+      () => later(0.5, () => teach("b", "PLAY peak", [(1.5, "PAUSE"), (2.25, "RESUME")])),
+    )
+    expect a.timeline() == stretch(0, 1, at: 0) + stretch(2, 9, at: 5)
+    expect b.timeline() == stretch(0, 1, at: 0) + stretch(2, 9, at: 3)
+  })
+}
+
+test "a class that resumes keeps what it was lent" {
+  with_ramp(() => {
+    visit = teach("a", "PLAY ramp", [(0.5, "PAUSE"), (3.5, "RESUME")])
+    expect visit.timeline() == stretch(0, 0, at: 0) + stretch(1, 5, at: 4)
+    expect not visit.pieces[1].is_due and visit.is_at(visit.pieces[1].at, 0.0)
+    expect visit.versions()[5] == 1 and visit.is_finished(6)
+    expect visit.batches.sum(((_, bytes)) => bytes) == 128 * visit.pieces.size + 5000 + 12_000
+  })
+}
+
+test "no interval waits for a late room so that another class can go on" {
+  with_full_link(() => {
+    (a, b) = tasks.all(
+      () => teach("a", "PLAY flat", [(2.5, "PAUSE"), (4.5, "RESUME")]),
+      () => attend("b", "PLAY flat", Habits { delays: Map.of_pairs([(4, 3000)]) }),
+    )
+    expect a.timeline() == stretch(0, 2, at: 0) + stretch(3, 39, at: 6)
+    expect b.timeline() == stretch(0, 39, at: 0)
+  })
+}
+
+test "a paused class that never confirms its last segment is cut off like any other" {
+  with_full_link(() => {
+    habits = Habits { delays: Map.of_pairs([(2, never_confirmed)]), cues: [(2.5, "PAUSE")] }
+    (a, b) = tasks.all(() => attend("a", "PLAY flat", habits), () => attend("b", "PLAY flat"))
+    expect a.shown().size == 3 and a.is_at(a.ended_at, 6.0)
+    expect b.timeline() == stretch(0, 39, at: 0)
+  })
+}
+
+test "a pause ends a wait for a late room, if the others then fit" {
+  with_full_link(() => {
+    habits = Habits { delays: Map.of_pairs([(0, never_confirmed)]), cues: [(1.5, "PAUSE")] }
+    (_, b) = tasks.all(() => attend("a", "PLAY flat", habits), () => attend("b", "PLAY flat"))
+    expect b.shows_at(1, 1.5) and b.shows_at(39, 39.5)
+  })
+}
+
+test "a control before the class has started ends the connection, with no answer" {
+  with_server(() => {
+    reply = write_bytes("a", "{each("", "PLAY slides\n")}{each("PAUSE", "RESUME")}\n", 1s)
+    expect reply.is_closed() and reply.bytes().is_empty()
+  })
+}
+
+test "a class that's paused at its lesson's end stays, and closes when it resumes" {
+  with_full_link(() => {
+    expect ask("a", "PLAY flat 39").starts_with("DUE 39 ")
+    expect not write_bytes("a", "PAUSE\nGOT 1128\n", 5s).is_closed()
+    reply = write_bytes("a", "RESUME\n", 100ms)
+    expect reply.is_closed() and reply.bytes().is_empty()
+  })
+}

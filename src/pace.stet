@@ -9,6 +9,8 @@ pub shared port Line = Link {
   is_waiting_to_start,
   is_complete,
   confirm,
+  pause,
+  resume,
   next_piece,
   take_piece,
   is_damaged,
@@ -66,7 +68,7 @@ fn wait_for_receipts(end: MonotonicTime, interval: Duration) -> Bool {
     and tasks.sleep(moment) is :woke
 }
 
-// Waits until the classes that have started can all go on, but no more than `longest`. Returns how
+// Waits until the classes that are playing all fit, but no more than `longest`. Returns how
 // long it waited.
 fn wait_for_space(longest: Duration, interval: Duration) -> Duration {
   if longest <= 0s or Line.has_space_for_started() { return 0s }

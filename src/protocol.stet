@@ -12,6 +12,9 @@ pub const no_limit: Size = 1 << 56
 // `limit` is the bytes that the room's connection carries in an interval, lines included.
 pub data Request { lesson_name: Text, first_segment: Size, limit: Size = no_limit }
 
+// What a teacher may ask for, once the class has started.
+pub type Control = pause | resume
+
 pub type Refusal = bad_request | no_such_lesson | no_such_segment | too_slow | link_full | busy
 
 // Some bytes of one version of a segment. A due piece completes the version that the room should
@@ -40,6 +43,14 @@ pub fn parse_request(line: [u8]) -> Request? {
 pub fn parse_receipt(line: [u8]) -> Size? {
   ["GOT", count] = (try line.utf8()).words().list() else return none
   Size.of(try count.parse_digits(10))
+}
+
+pub fn parse_control(line: [u8]) -> Control? {
+  match (try line.utf8()).words().list() {
+    ["PAUSE"] => :pause
+    ["RESUME"] => :resume
+    else => none
+  }
 }
 
 // The line that comes before a piece's bytes.

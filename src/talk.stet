@@ -5,7 +5,7 @@ import server/listener
 import ./lesson { Lesson, max_version_size }
 import ./library { Library }
 import ./pace { Line, interval_began, space_freed }
-import ./protocol { Piece, Refusal, line_size }
+import ./protocol { Control, Piece, Refusal, line_size }
 import ./room { RoomId }
 
 const max_refusal_wait = 60s
@@ -47,6 +47,7 @@ pub fn handle_connection(edit connection: listener.Connection, library: Library)
 
   connection.mark_idle()
   line = connection.read_line(protocol.max_request_size)
+  if protocol.parse_control(line) is not none { return net.reset(connection.socket) }
   request = protocol.parse_request(line) else return refuse_request(edit connection, :bad_request)
   lesson =
     library.find(request.lesson_name) else return refuse_request(edit connection, :no_such_lesson)
@@ -64,7 +65,7 @@ pub fn handle_connection(edit connection: listener.Connection, library: Library)
   seat = Seat { id, socket: connection.socket }
 
   // The link has the last word when the next interval begins, and knows what's still on its way.
-  if not read_receipts(edit connection, id, () => not Line.is_waiting_to_start(id)) { return }
+  if not read_lines(edit connection, id, () => not Line.is_waiting_to_start(id)) { return }
   if not Line.has_class(id) {
     seat.cancel_cleanup()  // It has no share to give back, and a reset would lose the refusal.
     return refuse_request(edit connection, :link_full)
@@ -72,7 +73,7 @@ pub fn handle_connection(edit connection: listener.Connection, library: Library)
 
   // Receipts are read while a write waits, so that the link knows what's still on its way.
   _ = tasks.cancel_when(
-    () => read_receipts(edit connection, id, () => Line.is_complete(id)),
+    () => read_lines(edit connection, id, () => Line.is_complete(id)),
     () => tasks.cancel_when(
       () => send_pieces(seat.socket, library, lesson.value, id),
       () => wait_until_cut_off(lesson.name, id),
@@ -80,8 +81,9 @@ pub fn handle_connection(edit connection: listener.Connection, library: Library)
   )
 }
 
-// Reads until `is_done`. Returns false if the room sends anything but a true receipt before then.
-fn read_receipts(
+// Reads until `is_done`. Returns false if the room sends anything before then but a true receipt,
+// or a control that it may give.
+fn read_lines(
   edit connection: listener.Connection,
   id: RoomId,
   is_done: concurrent nonblocking fn() -> Bool,
@@ -94,12 +96,23 @@ fn read_receipts(
   while not is_done() {
     connection.mark_idle()
     line = connection.read_line_or(protocol.max_request_size, interval_began, is_done) else break
-    bytes = protocol.parse_receipt(line) else return false
-    if not Line.confirm(id, bytes) { return false }
+    is_accepted = match protocol.parse_receipt(line) {
+      some(bytes) => Line.confirm(id, bytes)
+      none => obey(id, protocol.parse_control(line) else return false)
+    }
+
+    if not is_accepted { return false }
     space_freed.wake_all()
   }
 
   true
+}
+
+fn obey(id: RoomId, control: Control) -> Bool {
+  match control {
+    :pause => Line.pause(id)
+    :resume => Line.resume(id)
+  }
 }
 
 fn send_pieces(socket: net.Conn, library: Library, lesson: Lesson, id: RoomId) {
