@@ -56,6 +56,8 @@ pub type Link {
 // What the basic versions take, `ahead` intervals after the next one.
 spec fn promised(rooms: [Room], ahead: Size) -> Int { rooms.sum(room => room.basic_cost(ahead)) }
 
+spec fn held(rooms: [Room]) -> Int { rooms.sum(room => room.held_place()) }
+
 pub fn Link.new(budget: Budget) -> Link { Link { budget } }
 
 // The part of the budget that's for lessons.
@@ -66,8 +68,9 @@ fn Link.spare(self) -> Size { @capacity() - @rooms.sum(room => room.unconfirmed)
 
 // ## Classes
 
-// Admits a class, or returns none if there's no space for it. It starts in the next interval,
-// unless bytes that are still on their way to the others have taken its place by then.
+// Admits a class, or returns none if there's no space for it beside the others and the places that
+// are held. It starts in the next interval, unless bytes that are still on their way leave too
+// little by then.
 pub fn Link.admit(
   edit self,
   lesson: Frozen<Lesson>,
@@ -80,6 +83,7 @@ pub fn Link.admit(
   claim (result is not none)
     == (old @rooms.size < max_rooms and every segment in first_segment..lesson.segments.size {
       promised(old @rooms, segment - first_segment)
+          + held(old @rooms)
           + line_size
           + lesson.segments[segment].versions[0].bytes
         <= @capacity()
@@ -88,15 +92,16 @@ pub fn Link.admit(
   claim if result is none { identical(self, old self) }
   claim if result is some(id) {
     not (old self).has_class(id)
-      and identical(@rooms, old @rooms + [Room(id, lesson, first_segment, limit)])
+      and identical(@rooms, old @rooms + [Room(id, lesson, first_segment, limit, @capacity())])
   }
 
   claim @spare() == old @spare()
 
   if @rooms.size >= max_rooms { return none }
-  newcomer = Room(RoomId(@next_id), lesson, first_segment, limit)
+  newcomer = Room(RoomId(@next_id), lesson, first_segment, limit, @capacity())
+  places = @rooms.sum(room => room.held_place())
   for ahead in 0..newcomer.segments_left() {
-    taken = @rooms.sum(room => room.basic_cost(ahead))
+    taken = places + @rooms.sum(room => room.basic_cost(ahead))
     if taken + newcomer.basic_cost(ahead) > @capacity() { return none }
   }
 

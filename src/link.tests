@@ -405,3 +405,54 @@ test "a class waits to go on until its peak misses another's" {
   expect link.play_segments([first, newcomer]) == [none, 1]
   expect link.play_segments([first, newcomer]) == [1, 2]
 }
+
+test "a stopped class holds its largest basic version, to the byte, however little it has left" {
+  var link = link_with(2000)
+  id = link.start([costing(1200), costing(200)])
+  _ = link.play([id])
+  expect link.pause(id) and (each(true, false) or link.resume(id))
+  expect link.admit(lesson([slide, slide, slide, costing(801)]), 0) is none
+  expect link.admit(lesson([slide, slide, slide, costing(800)]), 0) is not none
+}
+
+test "a place leaves out the segments before one that an empty link couldn't carry" {
+  var link = link_with(2000)
+  id = link.admit(lesson([costing(1900), costing(2001), costing(700), slide]), 3)
+    else panic("the class was refused")
+  _ = link.play([id])
+  expect link.pause(id)
+  expect link.admit(lesson([costing(1301)]), 0) is none
+  expect link.admit(lesson([costing(1300)]), 0) is not none
+}
+
+test "places may add up to more than the link, and don't keep their classes from going on" {
+  var link = link_with(2000)
+  ids = [link.start([costing(1500), slide, slide]), link.start([slide, costing(1500), slide])]
+  _ = link.play_for(2, ids)
+  expect link.pause(ids[0]) and link.pause(ids[1])
+  expect link.admit(lesson([slide]), 0) is none
+  expect link.resume(ids[0])
+  expect link.play_segments(ids) == [2, none]
+}
+
+test "a class that's admitted before another pauses still starts, and the other waits for it" {
+  var link = link_with(2000)
+  first = link.start([slide, costing(1500), slide])
+  _ = link.play([first])
+  newcomer = link.start([slide, costing(1500), costing(1500)])
+  expect link.pause(first)
+  expect link.play_segments([first, newcomer]) == [none, 0]
+  expect link.resume(first)
+  for segment in 1..=2 {
+    expect link.play_segments([first, newcomer]) == [none, segment]
+  }
+
+  expect link.play_segments([first]) == [1]
+}
+
+test "a paused class counts among the 256" {
+  var link = link_with(1 << 30)
+  ids = List.filled_by(256, _ => link.start([slide]))
+  _ = link.play(ids)
+  expect link.pause(ids[0]) and link.admit(lesson([slide]), 0) is none
+}

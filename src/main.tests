@@ -775,3 +775,35 @@ test "a class that's paused at its lesson's end stays, and closes when it resume
     expect reply.is_closed() and reply.bytes().is_empty()
   })
 }
+
+// ## Held places
+
+test "a new class can't take a paused one's place" {
+  with_full_link(() => {
+    (a, b, c) = tasks.all(
+      () => teach("a", "PLAY flat", [(2.5, "PAUSE"), (6.5, "RESUME")]),
+      () => attend("b", "PLAY flat"),
+      () => later(3.5, () => attend("c", "PLAY flat")),
+    )
+    expect c.last_words == "REFUSED link_full"
+    expect a.timeline() == stretch(0, 2, at: 0) + stretch(3, 39, at: 7) and a.is_finished(40)
+    expect b.timeline() == stretch(0, 39, at: 0)
+  })
+}
+
+test "a paused class that hangs up frees its place at once" {
+  with_full_link(() => {
+    (_, b, c) = tasks.all(
+      () => {
+        expect ask("a", "PLAY flat").starts_with("DUE 0 ")
+        for segment in 1..=2 { expect ask("a", "GOT 1128").starts_with("DUE {segment} ") }
+
+        expect not write_bytes("a", "GOT 1128\nPAUSE\n", 2300ms).is_closed()
+        close("a")
+      },
+      () => attend("b", "PLAY flat"),
+      () => later(3.5, () => attend("c", "PLAY flat")),
+    )
+    expect b.is_at(c.pieces[0].at, 4.0) and c.is_finished(40)
+  })
+}

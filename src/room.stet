@@ -3,6 +3,7 @@ must only panic explicitly
 
 import ./lesson { Damage, Lesson, max_version_size }
 import ./protocol { Piece, line_size }
+import ./reach { Reach }
 import ./share { Choice, Offer, max_budget }
 
 pub type RoomId = distinct Int
@@ -15,7 +16,8 @@ pub type Room {
   pub readonly lesson: Frozen<Lesson>,
   pub readonly first_segment: Size,
   pub readonly limit: Size,  // The bytes that its own connection carries in an interval.
-  pub readonly next: Size,   // The segment that's due in the next interval that it plays in.
+  pub readonly reach: Reach,
+  pub readonly next: Size,  // The segment that's due in the next interval that it plays in.
   pub readonly stage: Stage = :admitted,
   pub readonly outbox: List<Piece> = [],  // What's granted, and not yet taken to be sent.
   pub readonly unconfirmed: Size = 0,  // The bytes that are granted, and may not have arrived.
@@ -133,7 +135,13 @@ proof fn end_with_first(taken: [Piece], waiting: [Piece]) {
   last_due_of_joined(taken + [waiting[0]], rest)
 }
 
-pub fn Room.new(id: RoomId, take lesson: Frozen<Lesson>, first_segment: Size, limit: Size) -> Room {
+pub fn Room.new(
+  id: RoomId,
+  take lesson: Frozen<Lesson>,
+  first_segment: Size,
+  limit: Size,
+  capacity: Size,
+) -> Room {
   require first_segment < lesson.segments.size
 
   claim result.id == id and result.lesson == lesson and result.next == first_segment
@@ -142,7 +150,16 @@ pub fn Room.new(id: RoomId, take lesson: Frozen<Lesson>, first_segment: Size, li
   claim result.first_segment == first_segment and result.history.taken.is_empty()
 
   spec history = History { taken: [], confirmed: 0 }
-  Room { id, lesson, first_segment, limit, next: first_segment, history: proof_only(history) }
+  reach = Reach(lesson, first_segment, min(limit, capacity))
+  Room {
+    id,
+    lesson,
+    first_segment,
+    limit,
+    reach,
+    next: first_segment,
+    history: proof_only(history),
+  }
 }
 
 // A room starts when it's granted its first segment.
@@ -186,6 +203,11 @@ pub fn Room.basic_cost(self, ahead: Int) -> Size {
 pub fn Room.basic_cost_if_playing(self, ahead: Int) -> Size {
   if not (0 <= ahead < @segments_left()) { return 0 }
   line_size + @lesson.segments[@next + ahead].versions[0].bytes
+}
+
+// The bytes of every interval that are kept from new classes, so that it can go on.
+pub fn Room.held_place(self) -> Size {
+  if @is_stopped() { @reach.place } else { 0 }
 }
 
 // The bytes that it would take to complete a version, `ahead` intervals after the next one.
@@ -333,6 +355,7 @@ pub spec fn Room.is_same_class(self, other: Room) -> Bool {
     and @lesson == other.lesson
     and @first_segment == other.first_segment
     and @limit == other.limit
+    and @reach == other.reach
 }
 
 // Whether this is the room `before`, once the segment that it had due has been granted.
