@@ -110,6 +110,7 @@ pub fn attend(connection: Str, request: Str, habits: Habits = Habits {}) -> Visi
     while visit.next_cue_at(cues) is some(at) and now >= at - lead {
       (_, line) = cues.remove(0)
       message += "{line}\n"
+      if line.starts_with("RESUME ") { held.clear() }
     }
   }
 }

@@ -204,6 +204,16 @@ pub fn Link.resume(edit self, id: RoomId) -> Bool {
   true
 }
 
+// Moves a class to a segment, where it waits for its turn to go on. Returns false if it hasn't
+// started, or there's no such segment.
+pub fn Link.jump(edit self, id: RoomId, segment: Size) -> Bool {
+  at = @position(id) else return false
+  if not @rooms[at].has_started() or segment >= @rooms[at].lesson.segments.size { return false }
+  @rooms[at].jump(segment, @next_turn)
+  @next_turn += 1
+  true
+}
+
 // Lets each waiting class go on if it fits, in the order that they began to wait.
 fn Link.let_waiting_go_on(edit self) {
   longest =

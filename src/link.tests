@@ -348,10 +348,10 @@ fn Link.play_segments(edit self, ids: [RoomId]) -> List<Size?> {
   ids.map(id => @confirm_all(id).first()?.segment)
 }
 
-test "a class can't pause or resume before it has started" {
+test "a class can't pause, resume or jump before it has started" {
   var link = link_with(2000)
   id = link.start([slide, slide])
-  expect not link.pause(id) and not link.resume(id)
+  expect not link.pause(id) and not link.resume(id) and not link.jump(id, 1)
   expect link.play_segments([id]) == [0]
 }
 
@@ -379,7 +379,8 @@ test "waiting classes are tried in turn, and one that doesn't fit doesn't hold u
 
   expect link.resume(ids[1]) and link.resume(ids[0]) and link.resume(ids[2])
   has_lost_turn = each(false, true)
-  expect (not has_lost_turn or link.pause(ids[1])) and link.resume(ids[1])
+  expect not has_lost_turn or link.pause(ids[1])
+  expect if each(false, true) { link.jump(ids[1], 2) } else { link.resume(ids[1]) }
   expect link.play_segments(ids) == if has_lost_turn { [1, none, 3] } else { [none, 2, 3] }
 }
 
@@ -455,4 +456,24 @@ test "a paused class counts among the 256" {
   ids = List.filled_by(256, _ => link.start([slide]))
   _ = link.play(ids)
   expect link.pause(ids[0]) and link.admit(lesson([slide]), 0) is none
+}
+
+test "after a jump, what was granted earlier still comes first, and loans start again from 0" {
+  var link = link_with(1100)
+  id = link.start([costing(200), costing(200), mouth])
+  link.begin_interval()
+  expect link.jump(id, 1) and link.jump(id, 0)
+  earlier = link.confirm_all(id)
+  expect earlier.map(piece => (piece.segment, piece.offset)) == [(0, 0), (2, 0)]
+  link.begin_interval()
+  expect link.confirm_all(id) == earlier
+}
+
+test "a jump doesn't forgive a late room" {
+  var link = link_with(9000)
+  ids = [link.start(List.filled(9, mouth)), link.start(List.filled(9, mouth))]
+  expect link.play(ids[..1]) == [2]
+  for _ in 0..3 { expect link.jump(ids[1], 0) and link.play(ids[..1]) == [0] }
+
+  expect link.jump(ids[1], 0) and link.play(ids[..1]) == [2] and not link.has_class(ids[1])
 }

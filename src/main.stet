@@ -30,9 +30,10 @@ claim never uses Line.fall_back except [talk.send_piece]
 // Bytes only count as having arrived when their room says so.
 claim never uses Line.confirm except [talk.read_lines]
 
-// Only its own room stops a class, or asks for it to go on.
+// Only its own room stops a class, moves it, or asks for it to go on.
 claim never uses Line.pause except [talk.obey]
 claim never uses Line.resume except [talk.obey]
+claim never uses Line.jump except [talk.obey]
 
 // Only the clock begins an interval.
 claim never uses Line.begin_interval except [pace.keep_time]

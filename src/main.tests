@@ -762,7 +762,8 @@ test "a pause ends a wait for a late room, if the others then fit" {
 
 test "a control before the class has started ends the connection, with no answer" {
   with_server(() => {
-    reply = write_bytes("a", "{each("", "PLAY slides\n")}{each("PAUSE", "RESUME")}\n", 1s)
+    reply =
+      write_bytes("a", "{each("", "PLAY slides\n")}{each("PAUSE", "RESUME", "RESUME 1")}\n", 1s)
     expect reply.is_closed() and reply.bytes().is_empty()
   })
 }
@@ -805,5 +806,61 @@ test "a paused class that hangs up frees its place at once" {
       () => later(3.5, () => attend("c", "PLAY flat")),
     )
     expect b.is_at(c.pieces[0].at, 4.0) and c.is_finished(40)
+  })
+}
+
+// ## Going back and skipping ahead
+
+test "a class goes back and skips ahead on a full link, and a bad line ends it" {
+  with_full_link(() => {
+    last_line = each("RESUME 38", "RESUME 40", "RESUME x", "PAUSE 1")
+    (a, b) = tasks.all(
+      () => teach("a", "PLAY flat", [(1.5, "RESUME"), (5.5, "RESUME 2"), (7.5, last_line)]),
+      () => attend("b", "PLAY flat"),
+    )
+    drill = stretch(0, 5, at: 0) + stretch(2, 3, at: 6)
+    if last_line == "RESUME 38" {
+      expect a.timeline() == drill + stretch(38, 39, at: 8) and a.is_finished(10)
+    } else {
+      expect a.timeline() == drill and a.is_at(a.ended_at, 7.5) and a.last_words.is_empty()
+    }
+
+    expect b.timeline() == stretch(0, 39, at: 0)
+  })
+}
+
+test "a class holds a place for all of its reach, and goes back no further" {
+  with_peak(() => {
+    (request, admitted, first) = each(("PLAY peak 5", 1, 4), ("PLAY peak 5 2000", 2, 5))
+    (a, others) = tasks.all(
+      () => teach("a", request, [(0.5, "PAUSE"), (2.5, "RESUME 4")]),
+      () => tasks.map_index(
+        3,
+        i => later(1.5 + F64(i) / 10.0, () => attend("room-{i}", "PLAY flat")),
+      ),
+    )
+    expect a.timeline() == stretch(5, 5, at: 0) + stretch(first, 9, at: 3)
+    expect others[..admitted].all(visit => visit.is_finished(40))
+    expect others[admitted..].all(visit => visit.last_words == "REFUSED link_full")
+  })
+}
+
+test "a class that jumps forgets what it was lent" {
+  with_ramp(() => {
+    visit = teach("a", "PLAY ramp", [(0.5, "PAUSE"), (3.5, "RESUME 5")])
+    expect visit.timeline() == [(0, 0), (5, 4)] and visit.versions() == [0, 0]
+    expect visit.is_finished(2)
+  })
+}
+
+test "a class that's paused at its lesson's end can still go back" {
+  with_full_link(() => {
+    habits = Habits {
+      delays: Map.of_pairs([(39, 1500)]),
+      cues: [(0.5, "PAUSE"), (2.5, "RESUME 38")],
+    }
+
+    visit = attend("a", "PLAY flat 39", habits)
+    expect visit.timeline() == [(39, 0), (38, 3), (39, 4)] and visit.is_finished(3)
   })
 }

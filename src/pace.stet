@@ -11,6 +11,7 @@ pub shared port Line = Link {
   confirm,
   pause,
   resume,
+  jump,
   next_piece,
   take_piece,
   is_damaged,

@@ -13,7 +13,7 @@ pub const no_limit: Size = 1 << 56
 pub data Request { lesson_name: Text, first_segment: Size, limit: Size = no_limit }
 
 // What a teacher may ask for, once the class has started.
-pub type Control = pause | resume
+pub type Control = pause | resume | jump(segment: Size)
 
 pub type Refusal = bad_request | no_such_lesson | no_such_segment | too_slow | link_full | busy
 
@@ -49,6 +49,7 @@ pub fn parse_control(line: [u8]) -> Control? {
   match (try line.utf8()).words().list() {
     ["PAUSE"] => :pause
     ["RESUME"] => :resume
+    ["RESUME", segment] => :jump(try Size.of(try segment.parse_digits(10)))
     else => none
   }
 }

@@ -12,7 +12,9 @@ expect parse_receipt("GOT 228") == 228
 expect parse_receipt(each("GOT", "GOT -1", "GOT 1 2", "PLAY 1")) is none
 
 expect parse_control("PAUSE") == :pause and parse_control("RESUME") == :resume
+expect parse_control("RESUME 12") == :jump(12)
 expect parse_control(each("", "pause", "PAUSE 1", "RESUME x", "GOT 1")) is none
+expect parse_control("RESUME {each("-1", "+1", "1.5", "1 2", "99999999999999999999")}") is none
 
 test "anything else isn't a request" {
   line = each("", "PLAY", "play a", "PLAY a -1", "PLAY a 1 2 3", "PLAY a 99999999999999999999")

@@ -14,7 +14,6 @@ pub type Stage = admitted | playing | paused | waiting(turn: Int)
 pub type Room {
   pub readonly id: RoomId,
   pub readonly lesson: Frozen<Lesson>,
-  pub readonly first_segment: Size,
   pub readonly limit: Size,  // The bytes that its own connection carries in an interval.
   pub readonly reach: Reach,
   pub readonly next: Size,  // The segment that's due in the next interval that it plays in.
@@ -49,19 +48,25 @@ pub type Room {
   claim @unconfirmed == size_of(@granted()) - @history.confirmed
   claim @lacking == max(end_of_last_due(@granted()) - @history.confirmed, 0)
 
-  // **The order.** Every segment from the first that was asked for comes once, and in order.
-  claim @first_segment <= @next and (@stage is :admitted) == (@next == @first_segment)
-  claim @granted().filter(piece => piece.is_due).map(piece => Int(piece.segment))
-    == range_list(@first_segment, @next)
+  // **The order.** Every segment from the last that was asked for comes once, and in order.
+  claim @history.asked_for <= @next
+  claim due_segments(@granted()) == @history.earlier + range_list(@history.asked_for, @next)
+  claim (@stage is :admitted) == (@history.earlier.is_empty() and @next == @history.asked_for)
 
 // What the room has no need to store, but the claims are about.
 pub spec data History {
   taken: List<Piece>,  // Every piece that has been taken to be sent.
   confirmed: Int,      // The total of its receipts.
+  asked_for: Int,      // The segment that it began at, or last jumped to.
+  earlier: List<Int>,  // The segments that it was granted before then.
 }
 
 // Every piece that the room has been granted, in the order that they're sent.
 pub spec fn Room.granted(self) -> [Piece] { @history.taken + @outbox }
+
+spec fn due_segments(pieces: [Piece]) -> [Int] {
+  pieces.filter(piece => piece.is_due).map(piece => Int(piece.segment))
+}
 
 // Whether a piece is a loan, or has any bytes of an upgrade.
 spec fn is_extra(piece: Piece) -> Bool {
@@ -147,19 +152,11 @@ pub fn Room.new(
   claim result.id == id and result.lesson == lesson and result.next == first_segment
   claim result.outbox.is_empty() and result.unconfirmed == 0 and result.times_late == 0
   claim result.lent.is_empty() and result.limit == limit and result.stage is :admitted
-  claim result.first_segment == first_segment and result.history.taken.is_empty()
+  claim result.history.asked_for == first_segment and result.history.taken.is_empty()
 
-  spec history = History { taken: [], confirmed: 0 }
+  spec history = History { taken: [], confirmed: 0, asked_for: first_segment, earlier: [] }
   reach = Reach(lesson, first_segment, min(limit, capacity))
-  Room {
-    id,
-    lesson,
-    first_segment,
-    limit,
-    reach,
-    next: first_segment,
-    history: proof_only(history),
-  }
+  Room { id, lesson, limit, reach, next: first_segment, history: proof_only(history) }
 }
 
 // A room starts when it's granted its first segment.
@@ -351,11 +348,7 @@ fn Room.missing(self, segment: Size, version: Size) -> Size {
 }
 
 pub spec fn Room.is_same_class(self, other: Room) -> Bool {
-  @id == other.id
-    and @lesson == other.lesson
-    and @first_segment == other.first_segment
-    and @limit == other.limit
-    and @reach == other.reach
+  @id == other.id and @lesson == other.lesson and @limit == other.limit and @reach == other.reach
 }
 
 // Whether this is the room `before`, once the segment that it had due has been granted.
@@ -494,6 +487,16 @@ pub fn Room.resume(edit self, turn: Int) {
   claim @stands_as(old self)
 
   if @is_paused() { @stage = :waiting(turn) }
+}
+
+// Moves to a segment, or to the first in reach, and asks to go on from there.
+pub fn Room.jump(edit self, segment: Size, turn: Int) {
+  proved require @has_started() and segment < @lesson.segments.size
+
+  @next = max(segment, @reach.first)
+  @lent.clear()
+  if not @is_waiting() { @stage = :waiting(turn) }
+  @history = proof_only(History { ..@history, asked_for: @next, earlier: due_segments(@granted()) })
 }
 
 pub fn Room.go_on(edit self) {

@@ -112,6 +112,7 @@ fn obey(id: RoomId, control: Control) -> Bool {
   match control {
     :pause => Line.pause(id)
     :resume => Line.resume(id)
+    :jump(segment) => Line.jump(id, segment)
   }
 }
 
