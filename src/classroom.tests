@@ -8,6 +8,9 @@ import server/scenarios { checkpoint, close, write_bytes }
 const lead = 50
 const quiet = 100
 
+// It gives up if nothing comes for this long, which is longer than a pause may last.
+const longest_silence = 700_000
+
 pub data Habits {
   // How long after a segment has come it confirms the last byte.
   delays: Map<Int, Int> = Map(),
@@ -80,7 +83,7 @@ pub fn attend(connection: Str, request: Str, habits: Habits = Habits {}) -> Visi
   var late_until = 0, will_hang_up = false, cues = copy habits.cues
   loop {
     time_left = max(late_until - lead - checkpoint().at, 0)
-    var wait = if visit.unconfirmed > 0 { time_left } else { 30_000 }
+    var wait = if visit.unconfirmed > 0 { time_left } else { longest_silence }
     if visit.next_cue_at(cues) is some(at) {
       wait = min(wait, max(at - 2 * lead - checkpoint().at, 0))
     }

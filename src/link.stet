@@ -129,6 +129,10 @@ pub fn Link.is_waiting_to_start(self, id: RoomId) -> Bool {
   @position(id) is some(at) and not @rooms[at].has_started()
 }
 
+pub fn Link.is_pause_spent(self, id: RoomId) -> Bool {
+  @position(id) is some(at) and @rooms[at].is_pause_spent()
+}
+
 pub fn Link.is_complete(self, id: RoomId) -> Bool {
   @position(id) is some(at) and @rooms[at].is_complete()
 }
@@ -463,6 +467,7 @@ fn Link.make_space(edit self) {
 
   claim @is_what_remains_of(old self)
 
+  @end_spent_pauses()
   @end_interval()
   @cut_off_too_late()
   prove need(@rooms, counts_new: true) <= need(old @rooms, counts_new: true)
@@ -489,6 +494,8 @@ spec fn are_among(rooms: [Room], earlier: [Room]) -> Bool {
     any other in earlier { identical(room, other) }
   }
 }
+
+fn Link.end_spent_pauses(edit self) { @rooms.retain(room => not room.is_pause_spent()) }
 
 fn Link.end_interval(edit self) {
   claim @rooms.size == old @rooms.size

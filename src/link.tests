@@ -477,3 +477,16 @@ test "a jump doesn't forgive a late room" {
 
   expect link.jump(ids[1], 0) and link.play(ids[..1]) == [2] and not link.has_class(ids[1])
 }
+
+test "a class may wait to go on for longer than it may pause" {
+  var link = link_with(2000)
+  waiting = link.start([slide, costing(1500)])
+  _ = link.play([waiting])
+  other = link.start([slide] + List.filled(400, costing(1500)))
+  expect link.pause(waiting)
+  _ = link.play([other])
+  expect link.resume(waiting)
+  for _ in 0..400 { expect link.play_segments([waiting, other])[0] is none }
+
+  expect link.play_segments([waiting]) == [1]
+}

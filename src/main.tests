@@ -745,9 +745,11 @@ test "no interval waits for a late room so that another class can go on" {
 
 test "a paused class that never confirms its last segment is cut off like any other" {
   with_full_link(() => {
+    since = checkpoint()
     habits = Habits { delays: Map.of_pairs([(2, never_confirmed)]), cues: [(2.5, "PAUSE")] }
     (a, b) = tasks.all(() => attend("a", "PLAY flat", habits), () => attend("b", "PLAY flat"))
     expect a.shown().size == 3 and a.is_at(a.ended_at, 6.0)
+    expect since.log_lines().count(line => line.contains("fell behind")) == 1
     expect b.timeline() == stretch(0, 39, at: 0)
   })
 }
@@ -862,5 +864,26 @@ test "a class that's paused at its lesson's end can still go back" {
 
     visit = attend("a", "PLAY flat 39", habits)
     expect visit.timeline() == [(39, 0), (38, 3), (39, 4)] and visit.is_finished(3)
+  })
+}
+
+// ## The longest pause
+
+test "a class is cut off once it has sat out 300 intervals since its last PAUSE" {
+  with_full_link(() => {
+    since = checkpoint()
+    is_repeated = each(false, true)
+    cues: List<(F64, Text)> = [(0.5, "PAUSE"), (200.5, "PAUSE")]
+    visit = teach("a", "PLAY flat", cues[..if is_repeated { 2 } else { 1 }])
+    expect visit.pieces.size == 1
+      and visit.is_at(visit.ended_at, if is_repeated { 501.0 } else { 301.0 })
+    expect since.log_lines().count(line => line.contains("stayed paused")) == 1
+  })
+}
+
+test "a class may resume in the last interval of its pause" {
+  with_full_link(() => {
+    visit = teach("a", "PLAY flat", [(0.5, "PAUSE"), (300.5, "RESUME")])
+    expect visit.timeline() == stretch(0, 0, at: 0) + stretch(1, 39, at: 301)
   })
 }

@@ -7,6 +7,7 @@ pub shared port Line = Link {
   leave,
   has_class,
   is_waiting_to_start,
+  is_pause_spent,
   is_complete,
   confirm,
   pause,

@@ -8,8 +8,15 @@ import ./share { Choice, Offer, max_budget }
 
 pub type RoomId = distinct Int
 
-// A class is stopped while it's paused, or waiting for its turn to go on. Lower turns come first.
-pub type Stage = admitted | playing | paused | waiting(turn: Int)
+// How many intervals a class may sit out after its last pause.
+const max_pause = 300
+
+// A class is stopped while it's paused or waiting.
+pub type Stage =
+  | admitted
+  | playing
+  | paused(sat_out: Size)  // How many intervals have begun since it last asked to pause.
+  | waiting(turn: Int)     // It has asked to go on. Lower turns are tried first.
 
 pub type Room {
   pub readonly id: RoomId,
@@ -166,7 +173,10 @@ pub fn Room.has_started(self) -> Bool {
   @stage is not :admitted
 }
 
-pub fn Room.is_paused(self) -> Bool { @stage is :paused }
+pub fn Room.is_paused(self) -> Bool { @stage is :paused(_) }
+
+// Whether it's paused, and may not sit out another interval.
+pub fn Room.is_pause_spent(self) -> Bool { @stage is :paused(sat_out) and sat_out >= max_pause }
 
 pub fn Room.turn(self) -> Int? {
   if @stage is :waiting(turn) { turn } else { none }
@@ -476,9 +486,9 @@ pub spec fn Room.has_confirmed(self, before: Room, bytes: Int) -> Bool {
 pub fn Room.pause(edit self) {
   proved require @has_started()
 
-  claim @is_paused() and @stands_as(old self)
+  claim @stage == :paused(0) and @stands_as(old self)
 
-  @stage = :paused
+  @stage = :paused(0)
 }
 
 // Asks to go on from where it stands, if it's paused.
@@ -523,14 +533,18 @@ pub fn Room.end_interval(edit self) {
   claim @has_ended_interval(old self)
 
   if @lacking > 0 { @times_late += 1 } else { @times_late = 0 }
+  if @stage is :paused(sat_out) { @stage = :paused(sat_out + 1) }
 }
 
-// Whether this is the room `before`, with no change but to its count of late intervals.
+// Whether this is the room `before`, with no change but to its counts of late and paused intervals.
 pub spec fn Room.has_ended_interval(self, before: Room) -> Bool {
   @times_late == (if before.lacking > 0 { before.times_late + 1 } else { 0 })
+    and match before.stage {
+      :paused(earlier) => @stage is :paused(sat_out) and sat_out == earlier + 1
+      else => @stage == before.stage
+    }
     and @is_same_class(before)
     and @next == before.next
-    and @stage == before.stage
     and @outbox == before.outbox
     and @unconfirmed == before.unconfirmed
     and @lacking == before.lacking

@@ -224,7 +224,15 @@ fn read_version(library: Library, lesson: Lesson, piece: Piece) -> List<u8>? {
 }
 
 fn wait_until_cut_off(lesson_name: Str, id: RoomId) {
-  if interval_began.wait_until(forever, () => not Line.has_class(id)) {
+  var was_pause_spent = false
+  while Line.has_class(id) {
+    was_pause_spent = Line.is_pause_spent(id)
+    if interval_began.wait(forever) is not :woke { return }
+  }
+
+  if was_pause_spent {
+    Log.line("cut off a class that stayed paused in the lesson {lesson_name}")
+  } else {
     Log.line("cut off a class that fell behind in the lesson {lesson_name}")
   }
 }
