@@ -33,6 +33,9 @@ type Event =
   | start(Script, first_segment: u8, margin: Margin?)
   | hang_up(Seat)
   | catch_up(Seat)
+  | pause(Seat)
+  | resume(Seat)
+  | jump(Seat, segment: u8)
   | spoil(Seat, ahead: SceneNumber, upgrade: u8)
   | interval
   | interval_with_late_room(Seat, bytes_short: u16)
@@ -45,6 +48,8 @@ type Viewer {
   limit: Size,
   shown: Size = 0,
   has_started: Bool = false,
+  is_stopped: Bool = false,  // It's paused, unless it's in the city's queue.
+  sat_out: Int = 0,
   held: Map<(Size, Size), Size> = Map(),
   // The versions whose files are bad, and those of them that the link has been told of.
   spoiled: Set<(Size, Size)> = Set(),
@@ -66,8 +71,20 @@ type Rarity =
   | past_limit
   | damage_found
   | refused
+  | kept_from_a_place
+  | waited_for_a_peak
+  | waited_for_late_bytes
+  | overtook
+  | out_of_reach
+  | stopped_and_cut_off
 
-type City { link: Link, classes: Int = 0, viewers: List<Viewer> = [], seen: Set<Rarity> = Set() }
+type City {
+  link: Link,
+  classes: Int = 0,
+  viewers: List<Viewer> = [],
+  queue: List<RoomId> = [],
+  seen: Set<Rarity> = Set(),
+}
 
 fn Viewer.is_late(self) -> Bool { @on_the_way > @trailing }
 
@@ -89,6 +106,36 @@ fn basic_load(scenes: [Scene], at: Int) -> Int {
   if at < scenes.size { line + scenes[at][0].0 } else { 0 }
 }
 
+fn Viewer.load(self, ahead: Int) -> Int {
+  if @is_stopped { 0 } else { basic_load(@scenes, @shown + ahead) }
+}
+
+// The segments that it may go back to, from the last to the first.
+fn Viewer.reach(self) -> List<Size> {
+  var segments = List<Size>()
+  for at in reverse 0..@scenes.size {
+    if basic_load(@scenes, at) > @limit or basic_load(@scenes, at) > capacity { break }
+    segments.push(at)
+  }
+
+  segments
+}
+
+fn Viewer.place(self) -> Int {
+  if not @is_stopped { return 0 }
+  @reach().map(at => basic_load(@scenes, at)).max() else panic("its last segment is in reach")
+}
+
+// The most that the basic versions would take in any interval of one more class.
+fn City.peak_with(self, scenes: [Scene], first: Size) -> Int {
+  List
+      .filled_by(scenes.size - first, at => {
+        basic_load(scenes, first + at) + @viewers.sum(viewer => viewer.load(at))
+      })
+      .max()
+    else 0
+}
+
 fn City.start(edit self, script: Script, first_segment: u8, margin: Margin?) {
   @start_scenes(script.map(number => repertoire[number]), first_segment, margin)
 }
@@ -97,12 +144,9 @@ fn City.start_scenes(edit self, wanted: [Scene], first_segment: u8, margin: Marg
   first = first_segment % wanted.size
   largest = wanted[first..].map(scene => scene[0].0).max() else panic("it has a segment")
   limit = margin.map(bytes => line + largest + bytes) else no_limit
-  fits = List
-    .filled_by(14, at => {
-      basic_load(wanted, first + at)
-        + @viewers.sum(viewer => basic_load(viewer.scenes, viewer.shown + at))
-    })
-    .all(load => load <= capacity)
+  peak = @peak_with(wanted, first)
+  fits = peak + @viewers.sum(viewer => viewer.place()) <= capacity
+  if peak <= capacity and not fits { @seen.add(:kept_from_a_place) }
   @classes += 1
   lesson = samples.lesson(wanted, "{@classes}")
   id = @link.admit(lesson, first, limit)
@@ -168,8 +212,9 @@ fn Viewer.next_piece(edit self, edit link: Link) -> (Piece, Piece)? {
 // Takes this interval's pieces, and returns the score of the segment that was granted.
 fn Viewer.watch(edit self, edit link: Link, may_upgrade: Bool) -> Score? {
   var score: Score? = none, loans = List<(Size, Size)>()
-  is_owed = @shown < @scenes.size
+  is_owed = @shown < @scenes.size and not @is_stopped
   while @next_piece(edit link) is some((granted, piece)) {
+    expect not @is_stopped
     expect may_upgrade or (piece.is_due and (piece.version == 0 or piece.length == 0))
     expect piece.is_due == (score is none)
     edit held = @held.get_or_insert((piece.segment, piece.version), 0)
@@ -196,28 +241,62 @@ fn Viewer.watch(edit self, edit link: Link, may_upgrade: Bool) -> Score? {
   score
 }
 
-fn need(viewers: [Viewer]) -> Int {
-  viewers.sum(viewer => viewer.on_the_way + basic_load(viewer.scenes, viewer.shown))
-}
+fn need(viewers: [Viewer]) -> Int { viewers.sum(viewer => viewer.on_the_way + viewer.load(0)) }
 
 // Removes the rooms that NOTES.md says are cut off or refused when an interval ends.
 fn City.cut_off(edit self) {
   for edit viewer in @viewers {
     viewer.times_late = if viewer.is_late() { viewer.times_late + 1 } else { 0 }
     if viewer.times_late == 4 { @seen.add(:late_too_often) }
+    if viewer.times_late == 4 and viewer.is_stopped { @seen.add(:stopped_and_cut_off) }
+    if viewer.is_stopped and not @queue.has(viewer.id) { viewer.sat_out += 1 }
   }
 
-  @viewers.retain(viewer => viewer.times_late < 4)
+  @viewers.retain(viewer => viewer.times_late < 4 and viewer.sat_out <= 300)
   while need(@viewers.filter(viewer => viewer.has_started)) > capacity {
     furthest = @viewers.find_max_by(viewer => viewer.on_the_way) else panic("nobody is playing")
     expect @viewers.remove(furthest).on_the_way > 0
     @seen.add(:crowded_out)
   }
 
+  @go_on()
   while need(@viewers) > capacity {
     expect @viewers.pop() is some(newest) and not newest.has_started
     @seen.add(:turned_away)
   }
+}
+
+fn City.go_on(edit self) {
+  var still_waiting = List<RoomId>()
+  for id in copy @queue {
+    seat = @viewers.find_where(viewer => viewer.id == id) else continue
+    (scenes, first) = (copy @viewers[seat].scenes, @viewers[seat].shown)
+    fits_ahead = @peak_with(scenes, first) <= capacity
+    fits_now =
+      need(@viewers.filter(viewer => viewer.has_started)) + basic_load(scenes, first) <= capacity
+    if fits_ahead and fits_now {
+      @viewers[seat].is_stopped = false
+      if not still_waiting.is_empty() { @seen.add(:overtook) }
+    } else {
+      still_waiting.push(id)
+      @seen.add(if fits_ahead { :waited_for_late_bytes } else { :waited_for_a_peak })
+    }
+  }
+
+  @queue = still_waiting
+}
+
+// A class that has started stays, or is cut off, and the interval waits or doesn't, just as if no
+// other had asked to go on.
+fn City.expect_no_harm_from_waiting(self) {
+  started = @viewers.filter(viewer => viewer.has_started).map(viewer => viewer.id)
+  var crowded = copy @link, alone = copy @link
+  for id in @queue { _ = alone.pause(id) }
+
+  expect crowded.has_space_for_started() == alone.has_space_for_started()
+  crowded.begin_interval()
+  alone.begin_interval()
+  expect started.filter(id => crowded.has_class(id)) == started.filter(id => alone.has_class(id))
 }
 
 // The classes that are playing go on, or are cut off, just as if no new one had asked to start.
@@ -235,9 +314,13 @@ fn expect_no_harm_from_newcomers(link: Link) {
 
 fn City.play_interval(edit self, shortfall_at: fn(Int) -> Shortfall) {
   expect_no_harm_from_newcomers(@link)
+  @expect_no_harm_from_waiting()
   @link.begin_interval()
   @cut_off()
   expect @link.rooms.map(room => room.id) == @viewers.map(viewer => viewer.id)
+  for ahead in 0..14 {
+    expect @viewers.sum(viewer => viewer.load(ahead)) <= capacity
+  }
 
   late = @viewers.count(viewer => viewer.is_late())
   if late > 1 { @seen.add(:several_late) }
@@ -278,11 +361,44 @@ fn expect_best_use(shown: [(Viewer, Score)], available: Int) {
   for (viewer, score) in shown { expect viewer.price(score + 1) - viewer.price(score) > left }
 }
 
+fn City.pause(edit self, seat: Size) {
+  edit viewer = @viewers[seat]
+  expect @link.pause(viewer.id) == viewer.has_started
+  if not viewer.has_started { return }
+  viewer.is_stopped = true
+  viewer.sat_out = 0
+  @queue.retain(id => id != viewer.id)
+}
+
+fn City.resume(edit self, seat: Size) {
+  viewer = @viewers[seat]
+  expect @link.resume(viewer.id) == viewer.has_started
+  if viewer.is_stopped { @queue.push_unique(viewer.id) }
+}
+
+fn City.jump(edit self, seat: Size, segment: Size) {
+  edit viewer = @viewers[seat]
+  is_valid = viewer.has_started and segment < viewer.scenes.size
+  expect @link.jump(viewer.id, segment) == is_valid
+  if not is_valid { return }
+  reach = viewer.reach()
+  viewer.shown = if reach.has(segment) { segment } else { reach[reach.size - 1] }
+  if viewer.shown != segment { @seen.add(:out_of_reach) }
+  viewer.held.clear()
+  viewer.is_stopped = true
+  @queue.push_unique(viewer.id)
+}
+
 fn City.play(edit self, event: Event) {
   match event {
     :start(script, first_segment, margin) => @start(script, first_segment, margin)
     :hang_up(seat) => if seat < @viewers.size { @link.leave(@viewers.remove(seat).id) }
     :catch_up(seat) => if seat < @viewers.size { @viewers[seat].receive(edit @link, :nothing) }
+    :pause(seat) => if seat < @viewers.size { @pause(seat) }
+    :resume(seat) => if seat < @viewers.size { @resume(seat) }
+    :jump(seat, segment) => if seat < @viewers.size {
+      @jump(seat, segment % (@viewers[seat].scenes.size + 1))
+    }
     :spoil(seat, ahead, upgrade) => if seat < @viewers.size {
       edit viewer = @viewers[seat]
       viewer.spoiled.add((viewer.shown + ahead, 1 + upgrade % 3))
@@ -296,12 +412,15 @@ fn City.play(edit self, event: Event) {
 }
 
 fn City.play_to_the_end(edit self) {
-  for _ in 0..14 { @play(:interval) }
+  for seat in 0..@viewers.size { @resume(seat) }
+
+  // At worst, the waiting classes play one after another.
+  for _ in 0..14 * (1 + @queue.size) { @play(:interval) }
 
   expect @viewers.all(viewer => @link.is_complete(viewer.id))
 }
 
-test "the rules hold whoever comes, goes or falls behind" (
+test "the rules hold whoever comes, goes, pauses, jumps or falls behind" (
   first: [(Script, u8, Margin?); 2],
   events: List<Event>,
 ) {
@@ -327,6 +446,7 @@ fn random_scene(edit rng: random.Rng) -> Scene {
 test "the rules hold through a long day, in which every rare thing happens" {
   var rng = random.new(each(1, 2, 3)), city = City { link: Link(budget) }
   has_troubles = each(false, true)  // Limits, and damaged upgrades.
+  has_teachers = each(false, true)
   shortfalls: List<Shortfall> = [:nothing, :its_loans, :one_due_byte, :bytes(500), :everything]
   for _ in 0..2000 {
     if rng.below(4) == 0 {
@@ -340,6 +460,15 @@ test "the rules hold through a long day, in which every rare thing happens" {
 
     if has_troubles and rng.below(2) == 0 {
       city.play(:spoil(rng.below(4), rng.below(4), u8(rng.below(3))))
+    }
+
+    // Teachers act in bursts, so that the link fills up in between, and then several classes wait.
+    for _ in 0..if has_teachers and rng.below(4) == 0 { 8 } else { 0 } {
+      city.play(match rng.below(4) {
+        0 => :pause(rng.below(4))
+        1 => :resume(rng.below(4))
+        else => :jump(rng.below(4), u8(rng.below(256)))
+      })
     }
 
     var mixed = [Shortfall.nothing; 4]
@@ -356,12 +485,23 @@ test "the rules hold through a long day, in which every rare thing happens" {
     while city.viewers.find_where(viewer => city.link.is_complete(viewer.id)) is some(seat) {
       viewer = city.viewers.remove(seat)
       expect viewer.shown == viewer.scenes.size and viewer.on_the_way == 0
+      expect not viewer.is_stopped or city.queue.has(viewer.id)
       city.link.leave(viewer.id)
     }
   }
 
   city.play_to_the_end()
   unseen = Rarity.all.filter(rarity => not city.seen.has(rarity))
-  expect unseen
-    == if has_troubles { [] } else { [:loan_used_within_limit, :past_limit, :damage_found] }
+  of_troubles: List<Rarity> = [:loan_used_within_limit, :past_limit, :damage_found, :out_of_reach]
+  of_teachers: List<Rarity> = [
+    :kept_from_a_place,
+    :waited_for_a_peak,
+    :waited_for_late_bytes,
+    :overtook,
+    :out_of_reach,
+    :stopped_and_cut_off,
+  ]
+  expect unseen == Rarity.all.filter(rarity => {
+    (of_troubles.has(rarity) and not has_troubles) or (of_teachers.has(rarity) and not has_teachers)
+  })
 }
