@@ -14,6 +14,12 @@ Then, in another terminal:
 
 Each room prints a line for each segment, such as `vowels 3: score 91, 180000 bytes, 70000 of them early`. A room with a weak connection gives its first segment and its limit too, as in `python3 demo/room.py 127.0.0.1:7000 vowels 0 50000`.
 
+To drill a phrase, run one room by itself, as in `python3 demo/room.py 127.0.0.1:7000 vowels`, and type these while it plays, each followed by Enter:
+
+    PAUSE       stops the video, and keeps the class's place
+    RESUME      goes on from there
+    RESUME 2    goes back, or skips ahead, to segment 2
+
 `--budget` is the bytes that the link may carry in one interval, and `--interval` is how long that is (2s by default). The budget counts every byte that the server sends, but not TCP's own headers, so set it somewhat below what the link can really carry. There's no sign-in, and a room's receipts are believed, so listen only where the classrooms can reach.
 
 ## Lessons

@@ -13,6 +13,7 @@ import time
 sys.dont_write_bytecode = True
 sys.path.insert(0, os.path.join(os.path.dirname(os.path.abspath(__file__)), "..", "demo"))
 from make_lessons import SCENES, write_lesson
+import room as demo_room
 from room import Stopped, play
 
 INTERVAL = 2
@@ -106,6 +107,28 @@ def how_a_connection_ends(port):
     assert endings == ["closed", "reset", "reset", "reset"], endings
 
 
+def a_teacher_at_the_keyboard(port):
+    """The first jump leaves the room with a loan that the server has forgotten."""
+    command = [sys.executable, demo_room.__file__, f"127.0.0.1:{port}", "ramp"]
+    pipes = dict(stdin=subprocess.PIPE, stdout=subprocess.PIPE, stderr=subprocess.PIPE)
+    with server(port, 11_024), subprocess.Popen(command, text=True, bufsize=1, **pipes) as room:
+
+        def answer(typed):
+            room.stdin.write(typed)
+            return room.stdout.readline()
+
+        assert answer("RESUME 0\n").startswith("ramp 0: ")  # This is typed before the class starts.
+        assert answer("").startswith("ramp 0: ")
+        room.stdin.write("paws\nRESUME 3\npause\n")
+        paused_at = time.monotonic()
+        time.sleep(1.5 * INTERVAL)
+        assert answer("RESUME\n").startswith("ramp 1: ")
+        assert time.monotonic() - paused_at > 1.5 * INTERVAL
+        assert answer("").startswith("ramp 2: score 80, 12000 bytes")
+        assert room.wait(10) == 0
+        assert room.stderr.read().count("from 0 to 2") == 2
+
+
 def a_server_that_is_held_up(port):
     with server(port, 100_000) as (process, _):
         times = []
@@ -153,6 +176,7 @@ def receipts_that_arrive_while_it_is_held_up(port):
 
 write_lesson("lessons/vowels", [SCENES[kind] for kind in "sssmms"])
 write_lesson("lessons/slides", [SCENES["s"]] * 5)
+write_lesson("lessons/ramp", [[(1_000, 90)]] * 2 + [[(1_000, 30), (12_000, 80)]])
 write_lesson("lessons/full", [[(256 * 4_128 - 128, 50)]] * 2)
 write_lesson("lessons/heavy", [[(1_000, 10), (16 << 20, 90)]] * 9)
 write_lesson("lessons/largest", [[(1_000, 90)]] * 2 + [[(1_000, 10), (64 << 20, 99)]])
@@ -163,6 +187,7 @@ checks = [
     the_largest_version,
     a_room_that_stops_reading,
     how_a_connection_ends,
+    a_teacher_at_the_keyboard,
     a_server_that_is_held_up,
     receipts_that_arrive_while_it_is_held_up,
 ]
