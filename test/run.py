@@ -4,6 +4,7 @@ import concurrent.futures
 import contextlib
 import multiprocessing
 import os
+import selectors
 import signal
 import socket
 import subprocess
@@ -71,6 +72,41 @@ def the_most_rooms_with_limits(port):
     assert results == [[96, 96, 96, 55, 55, 96]] * 256, results
 
 
+def the_most_rooms_waiting_in_the_longest_lesson(port):
+    """Only one last segment fits in an interval, so the rooms that go back together go on one by one."""
+    with server(port, 1_024 + 256 * 129 + 50_000), contextlib.ExitStack() as stack:
+        rooms = [stack.enter_context(socket.create_connection(("127.0.0.1", port))) for _ in range(256)]
+        ready = stack.enter_context(selectors.DefaultSelector())
+        shown = [[] for _ in rooms]  # each segment, and when it came
+
+        def play_until(is_done):
+            while not is_done():
+                events = ready.select(60)
+                assert events, "the server went silent"
+                for key, _ in events:
+                    piece = key.fileobj.recv(129, socket.MSG_WAITALL)
+                    shown[key.data].append((int(piece.split()[1]), time.monotonic()))
+                    key.fileobj.sendall(b"GOT 129\n")
+
+        # Their last segments are far enough apart, whichever interval each starts in.
+        for seat, room in enumerate(rooms):
+            ready.register(room, selectors.EVENT_READ, seat)
+            room.sendall(f"PLAY longest {10 * (256 - seat)}\n".encode())
+        play_until(lambda: all(shown))
+        for room in rooms[128:]:
+            room.sendall(b"RESUME 0\n")
+
+        def went_on():
+            return sorted(at for room in shown[128:] for segment, at in room if segment == 0)
+
+        play_until(lambda: len(went_on()) >= 4)
+    gaps = [later - earlier for earlier, later in zip(went_on(), went_on()[1:])]
+    assert all(INTERVAL / 2 < gap < 1.5 * INTERVAL for gap in gaps), gaps
+    for seat, room in enumerate(shown[:128]):
+        first = 10 * (256 - seat)
+        assert len(room) >= 4 and [segment for segment, _ in room] == list(range(first, first + len(room)))
+
+
 def a_room_that_stops_reading(port):
     with server(port, 20 << 20) as (_, watch), socket.create_connection(("127.0.0.1", port)) as stuck:
         stuck.sendall(b"PLAY heavy\n")
@@ -102,9 +138,10 @@ def how_a_connection_ends(port):
                 return "reset"
 
     receipts = [b"GOT 8128\n", b"GOT 8127\n", b"GOT 8129\n", b"x" * 600 + b"\n"]
+    receipts += [b"PAUSE\nGOT 8128\n" + line for line in [b"RESUME\n", b"RESUME 5\n", b"PAUSE 1\n"]]
     with server(port, 100_000), concurrent.futures.ThreadPoolExecutor(len(receipts)) as pool:
         endings = list(pool.map(ending, receipts))
-    assert endings == ["closed", "reset", "reset", "reset"], endings
+    assert endings == ["closed", "reset", "reset", "reset"] + ["closed", "reset", "reset"], endings
 
 
 def a_teacher_at_the_keyboard(port):
@@ -177,6 +214,7 @@ def receipts_that_arrive_while_it_is_held_up(port):
 write_lesson("lessons/vowels", [SCENES[kind] for kind in "sssmms"])
 write_lesson("lessons/slides", [SCENES["s"]] * 5)
 write_lesson("lessons/ramp", [[(1_000, 90)]] * 2 + [[(1_000, 30), (12_000, 80)]])
+write_lesson("lessons/longest", [[(1, 50)]] * 19_999 + [[(50_000, 50)]])
 write_lesson("lessons/full", [[(256 * 4_128 - 128, 50)]] * 2)
 write_lesson("lessons/heavy", [[(1_000, 10), (16 << 20, 90)]] * 9)
 write_lesson("lessons/largest", [[(1_000, 90)]] * 2 + [[(1_000, 10), (64 << 20, 99)]])
@@ -185,6 +223,7 @@ checks = [
     the_most_rooms,
     the_most_rooms_with_limits,
     the_largest_version,
+    the_most_rooms_waiting_in_the_longest_lesson,
     a_room_that_stops_reading,
     how_a_connection_ends,
     a_teacher_at_the_keyboard,
