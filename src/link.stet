@@ -37,6 +37,11 @@ pub type Link {
   // **The promise.** Everyone's basic versions fit in every interval to come.
   claim every ahead: Size { promised(@rooms, ahead) <= @budget - refusal_bytes }
 
+  // A class that begins to wait gets a later turn than any that's waiting.
+  claim every room in @rooms {
+    if room.turn() is some(turn) { turn < @next_turn }
+  }
+
   // An id names one room, and is never used again.
   claim every room in @rooms { Int(room.id) < @next_id }
   claim every j, later in @rooms {
@@ -96,6 +101,12 @@ pub fn Link.admit(
   }
 
   claim @spare() == old @spare()
+
+  // **A held place is never taken.** For as long as the new class plays, all the stopped ones could
+  // be sent any basic version that they have left, or could go back to.
+  claim result is none or every ahead in 0..lesson.segments.size - first_segment {
+    promised(@rooms, ahead) + held(@rooms) <= @capacity()
+  }
 
   if @rooms.size >= max_rooms { return none }
   newcomer = Room(RoomId(@next_id), lesson, first_segment, limit, @capacity())
@@ -193,6 +204,14 @@ pub fn Link.charge_refusal(edit self) -> Bool {
 
 // Stops a class at once. Returns false if it hasn't started.
 pub fn Link.pause(edit self, id: RoomId) -> Bool {
+  claim @has_same_rooms_but(old self, id)
+  claim if not result { identical(self, old self) }
+  claim match (old self).position(id) {
+    some(at) => result == (old @rooms[at]).has_started()
+      and (not result or (@rooms[at].stage == :paused(0) and @rooms[at].stands_as(old @rooms[at])))
+    none => not result
+  }
+
   at = @position(id) else return false
   if not @rooms[at].has_started() { return false }
   @rooms[at].pause()
@@ -201,6 +220,13 @@ pub fn Link.pause(edit self, id: RoomId) -> Bool {
 
 // Has a paused class wait for its turn to go on. Returns false if it hasn't started.
 pub fn Link.resume(edit self, id: RoomId) -> Bool {
+  claim @has_same_rooms_but(old self, id)
+  claim match (old self).position(id) {
+    some(at) => result == (old @rooms[at]).has_started()
+      and @rooms[at].has_resumed(old @rooms[at], old @next_turn)
+    none => not result
+  }
+
   at = @position(id) else return false
   if not @rooms[at].has_started() { return false }
   @rooms[at].resume(@next_turn)
@@ -211,6 +237,15 @@ pub fn Link.resume(edit self, id: RoomId) -> Bool {
 // Moves a class to a segment, where it waits for its turn to go on. Returns false if it hasn't
 // started, or there's no such segment.
 pub fn Link.jump(edit self, id: RoomId, segment: Size) -> Bool {
+  claim @has_same_rooms_but(old self, id)
+  claim if not result { identical(self, old self) }
+  claim match (old self).position(id) {
+    some(at) => result
+        == ((old @rooms[at]).has_started() and segment < @rooms[at].lesson.segments.size)
+      and (not result or @rooms[at].has_jumped(old @rooms[at], segment, old @next_turn))
+    none => not result
+  }
+
   at = @position(id) else return false
   if not @rooms[at].has_started() or segment >= @rooms[at].lesson.segments.size { return false }
   @rooms[at].jump(segment, @next_turn)
@@ -220,37 +255,93 @@ pub fn Link.jump(edit self, id: RoomId, segment: Size) -> Bool {
 
 // Lets each waiting class go on if it fits, in the order that they began to wait.
 fn Link.let_waiting_go_on(edit self) {
-  longest =
-    @rooms.filter(room => room.is_waiting()).map(room => room.segments_left()).max() else return
+  proved require @has_space_for_started()
+
+  claim @has_space_for_started() and @has_only_let_go_on(old self) and @keeps_none_waiting()
+
+  var longest: Size = 0
+  for room in @rooms {
+    if room.is_waiting() { longest = max(longest, room.segments_left()) }
+  }
 
   // Adding up the basic versions takes long, so it's done once for all the classes that wait.
   var loads: List<Size> =
     List.filled_by(longest, ahead => @rooms.sum(room => room.basic_cost(ahead)))
-  for at in @queue() {
-    if not @can_go_on(@rooms[at], loads) { continue }
-    @rooms[at].go_on()
-    for ahead, edit load in loads { load += @rooms[at].basic_cost(ahead) }
+  queue = @by_turn()
+  for tried, at in queue {
+    invariant @has_space_for_started() and @has_only_let_go_on(old self) and @has_loads(loads)
+    invariant every earlier in queue[..tried] { not @could_go_on(@rooms[earlier]) }
+
+    if @can_go_on(@rooms[at], loads) { @go_on(at, edit loads) }
   }
 }
 
-// The positions of the classes that are waiting, by their turns.
-fn Link.queue(self) -> List<Size> {
-  var turns = List<(Int, Size)>()
-  for at, room in @rooms {
-    if room.turn() is some(turn) { turns.push((turn, at)) }
-  }
+// The rooms' positions, with those that are waiting in the order of their turns.
+fn Link.by_turn(self) -> List<Size> {
+  claim every at in result { at < @rooms.size }
+  claim every at in 0..@rooms.size { result.has(at) }
 
-  turns.sorted().map(((_, at)) => at)
+  positions: List<Size> = List.filled_by(@rooms.size, at => at)
+  positions.sorted_by(at => @rooms[at].turn() else 0)
 }
 
-// `loads` is what the basic versions take in each interval to come.
+// Whether a class is waiting, though its basic versions fit to its end beside those of the classes
+// that are playing or admitted, and its first one fits beside all that has to be carried now.
+spec fn Link.could_go_on(self, room: Room) -> Bool {
+  room.is_waiting()
+    and need(@rooms, counts_asking: false) + room.basic_cost_if_playing(0)
+      <= @budget - refusal_bytes
+    and every ahead in 0..room.segments_left() {
+      promised(@rooms, ahead) + room.basic_cost_if_playing(ahead) <= @budget - refusal_bytes
+    }
+}
+
+spec fn Link.keeps_none_waiting(self) -> Bool {
+  every room in @rooms { not @could_go_on(room) }
+}
+
+// Whether `loads` is what the basic versions take in each interval that a waiting class would need.
+spec fn Link.has_loads(self, loads: [Size]) -> Bool {
+  (every ahead, load in loads { load == promised(@rooms, ahead) })
+    and every room in @rooms { not room.is_waiting() or room.segments_left() <= loads.size }
+}
+
+// Whether nothing has changed since `before`, but that some waiting classes are playing.
+spec fn Link.has_only_let_go_on(self, before: Link) -> Bool {
+  @rooms.size == before.rooms.size
+    and need(@rooms, counts_asking: true) == need(before.rooms, counts_asking: true)
+    and every i, room in @rooms {
+      room.stands_as(before.rooms[i])
+        and (room.stage == before.rooms[i].stage
+          or (before.rooms[i].is_waiting() and room.stage is :playing))
+    }
+}
+
 fn Link.can_go_on(self, room: Room, loads: [Size]) -> Bool {
+  proved require @has_loads(loads) and (not room.is_waiting() or room.segments_left() <= loads.size)
+
+  claim result == @could_go_on(room)
+
+  if not room.is_waiting() { return false }
   if @started_load() + room.basic_cost_if_playing(0) > @spare() { return false }
-  for ahead, load in loads {
-    if load + room.basic_cost_if_playing(ahead) > @capacity() { return false }
+  for ahead in 0..room.segments_left() {
+    if loads[ahead] + room.basic_cost_if_playing(ahead) > @capacity() { return false }
   }
 
   true
+}
+
+fn Link.go_on(edit self, at: Size, edit loads: [Size]) {
+  proved require at < @rooms.size and @could_go_on(@rooms[at]) and @has_loads(loads)
+
+  claim @has_space_for_started() and @has_only_let_go_on(old self) and @has_loads(loads)
+  claim not @rooms[at].is_waiting()
+  claim every i, room in @rooms {
+    not @could_go_on(room) or (old self).could_go_on(old @rooms[i])
+  }
+
+  @rooms[at].go_on()
+  for ahead, edit load in loads { load += @rooms[at].basic_cost(ahead) }
 }
 
 // ## Damaged upgrades
@@ -301,16 +392,19 @@ pub fn Link.begin_interval(edit self) {
     not room.keeps_up() or any later in @rooms { later.has_moved_on_from(room) }
   }
 
-  // **Nobody goes without need,** and a class that's playing never goes for the sake of a new one.
+  // **Nobody goes without need,** and a class that has started never goes for the sake of a new
+  // one, or of one that's waiting to go on.
   claim every room in old @rooms {
     if (old self).has_space_for(room) {
-      any later in @rooms { later.has_moved_on_from(room) }
+      any later in @rooms { later.follows(room) }
     }
   }
 
   // `start` is the link after any rooms have been cut off, and before anything is granted.
   claim any start: Link {
-    start.is_what_remains_of(old self) and @was_granted_fairly(start)
+    start.is_what_remains_of(old self)
+      and start.has_let_go_on(old self)
+      and @was_granted_fairly(start)
   }
 
   @refusals = 0
@@ -318,23 +412,44 @@ pub fn Link.begin_interval(edit self) {
   @grant_segments()
 }
 
-// Whether a room has a right to the next interval. It does if it isn't late too often, and the
-// basic versions fit beside what's on its way. Once it has started, new classes don't count.
+// Whether a room has a right to the next interval. It does if it isn't late too often or paused too
+// long, and the basic versions fit beside what's on its way. Once it has started, new classes don't
+// count, and nor do waiting ones.
 spec fn Link.has_space_for(self, room: Room) -> Bool {
   (room.lacking == 0 or room.times_late + 1 < max_times_late)
-    and need(@rooms, counts_new: not room.has_started()) <= @budget - refusal_bytes
+    and not room.is_pause_spent()
+    and need(@rooms, counts_asking: not room.has_started()) <= @budget - refusal_bytes
 }
 
-// What the next interval has to carry: all that's on its way, and the basic versions.
-spec fn need(rooms: [Room], counts_new: Bool) -> Int {
-  rooms.sum(room => room.unconfirmed)
-    + rooms.sum(room => if counts_new or room.has_started() { room.basic_cost(0) } else { 0 })
+// What the next interval has to carry: all that's on its way, and the basic versions of the classes
+// that are playing. With `counts_asking`, so do those that have asked to start or to go on.
+spec fn need(rooms: [Room], counts_asking: Bool) -> Int {
+  rooms.sum(room => room.unconfirmed) + rooms.sum(room => first_cost(room, counts_asking))
+}
+
+spec fn first_cost(room: Room, counts_asking: Bool) -> Int {
+  is_counted = room.stage is :playing or (counts_asking and not room.is_paused())
+  if is_counted { room.basic_cost_if_playing(0) } else { 0 }
 }
 
 // Whether each room here is one from `before`, carried into a new interval.
 spec fn Link.is_what_remains_of(self, before: Link) -> Bool {
   @budget == before.budget and identical(@damage, before.damage) and every room in @rooms {
-    any earlier in before.rooms { room.has_ended_interval(earlier) }
+    any earlier in before.rooms {
+      room.is_carried_over_from(earlier) and not earlier.is_pause_spent()
+    }
+  }
+}
+
+// **Nobody waits without need.** No class that's still waiting would fit, unless it was tried
+// beside a new class that has since been refused.
+spec fn Link.has_let_go_on(self, before: Link) -> Bool {
+  @keeps_none_waiting() or @has_turned_away(before)
+}
+
+spec fn Link.has_turned_away(self, before: Link) -> Bool {
+  any earlier in before.rooms {
+    not earlier.has_started() and every room in @rooms { room.id != earlier.id }
   }
 }
 
@@ -445,7 +560,7 @@ fn Link.has_space_for_basics(self) -> Bool { @rooms.sum(room => room.basic_cost(
 
 // Whether the next interval could begin without cutting off a room to make space.
 pub fn Link.has_space_for_started(self) -> Bool {
-  claim result == (need(@rooms, counts_new: false) <= @capacity())
+  claim result == (need(@rooms, counts_asking: false) <= @capacity())
 
   @started_load() <= @spare()
 }
@@ -465,20 +580,39 @@ fn Link.make_space(edit self) {
     not (old self).has_space_for(room) or is_seated(@rooms, room)
   }
 
-  claim @is_what_remains_of(old self)
+  claim @is_what_remains_of(old self) and @has_let_go_on(old self)
+
+  @cut_off()
+  spec after_cut_offs = self
+  @let_waiting_go_on()
+  prove every room in old @rooms {
+    if is_seated(after_cut_offs.rooms, room) { is_seated(@rooms, room) }
+  }
+
+  prove @is_what_remains_of(old self)
+  @turn_away_newest()
+}
+
+// Ends the interval, and cuts off the classes that can't stay for the next.
+fn Link.cut_off(edit self) {
+  claim @has_space_for_started() and @is_what_remains_of(old self)
+  claim need(@rooms, counts_asking: true) <= need(old @rooms, counts_asking: true)
+  claim every room in old @rooms { not room.keeps_up() or is_seated(@rooms, room) }
+  claim every room in old @rooms {
+    not (old self).has_space_for(room) or is_seated(@rooms, room)
+  }
 
   @end_spent_pauses()
   @end_interval()
   @cut_off_too_late()
-  prove need(@rooms, counts_new: true) <= need(old @rooms, counts_new: true)
-  prove need(@rooms, counts_new: false) <= need(old @rooms, counts_new: false)
+  prove need(@rooms, counts_asking: true) <= need(old @rooms, counts_asking: true)
+  prove need(@rooms, counts_asking: false) <= need(old @rooms, counts_asking: false)
+  prove need(old @rooms, counts_asking: false) <= need(old @rooms, counts_asking: true)
   prove every room in old @rooms {
     if room.keeps_up() or (old self).has_space_for(room) { is_seated(@rooms, room) }
   }
 
   @cut_off_furthest()
-  @let_waiting_go_on()
-  @turn_away_newest()
 }
 
 spec fn is_seated(rooms: [Room], earlier: Room) -> Bool {
@@ -486,6 +620,9 @@ spec fn is_seated(rooms: [Room], earlier: Room) -> Bool {
     room.is_same_class(earlier)
       and room.next == earlier.next
       and room.unconfirmed == earlier.unconfirmed
+      and room.has_started() == earlier.has_started()
+      and room.is_paused() == earlier.is_paused()
+      and (earlier.is_waiting() or not room.is_waiting())
   }
 }
 
@@ -495,12 +632,24 @@ spec fn are_among(rooms: [Room], earlier: [Room]) -> Bool {
   }
 }
 
-fn Link.end_spent_pauses(edit self) { @rooms.retain(room => not room.is_pause_spent()) }
+fn Link.end_spent_pauses(edit self) {
+  claim every counts_asking: Bool {
+    need(@rooms, counts_asking) <= need(old @rooms, counts_asking)
+  }
+
+  claim identical(@rooms, (old @rooms).filter(room => not room.is_pause_spent()))
+
+  @rooms.retain(room => not room.is_pause_spent())
+}
 
 fn Link.end_interval(edit self) {
+  proved require every room in @rooms { not room.is_pause_spent() }
+
   claim @rooms.size == old @rooms.size
   claim every i, room in @rooms { room.has_ended_interval(old @rooms[i]) }
-  claim every counts_new: Bool { need(@rooms, counts_new) <= need(old @rooms, counts_new) }
+  claim every counts_asking: Bool {
+    need(@rooms, counts_asking) <= need(old @rooms, counts_asking)
+  }
 
   for edit room in @rooms { room.end_interval() }
 
@@ -508,7 +657,10 @@ fn Link.end_interval(edit self) {
 }
 
 fn Link.cut_off_too_late(edit self) {
-  claim every counts_new: Bool { need(@rooms, counts_new) <= need(old @rooms, counts_new) }
+  claim every counts_asking: Bool {
+    need(@rooms, counts_asking) <= need(old @rooms, counts_asking)
+  }
+
   claim every room in old @rooms { room.times_late >= max_times_late or is_seated(@rooms, room) }
   claim are_among(@rooms, old @rooms)
 
@@ -517,8 +669,9 @@ fn Link.cut_off_too_late(edit self) {
 
 fn Link.cut_off_furthest(edit self) {
   claim @has_space_for_started() and are_among(@rooms, old @rooms)
+  claim need(@rooms, counts_asking: true) <= need(old @rooms, counts_asking: true)
   claim every room in old @rooms { room.unconfirmed > 0 or is_seated(@rooms, room) }
-  claim if need(old @rooms, counts_new: false) <= @capacity() { identical(self, old self) }
+  claim if need(old @rooms, counts_asking: false) <= @capacity() { identical(self, old self) }
 
   while not @has_space_for_started() {
     furthest = @rooms.find_max_by(room => room.unconfirmed) else panic("an empty link has space")
@@ -532,7 +685,8 @@ fn Link.turn_away_newest(edit self) {
 
   claim @has_space_for_basics() and are_among(@rooms, old @rooms)
   claim every room in old @rooms { not room.has_started() or is_seated(@rooms, room) }
-  claim if need(old @rooms, counts_new: true) <= @capacity() { identical(self, old self) }
+  claim identical(self, old self) or @has_turned_away(old self)
+  claim if need(old @rooms, counts_asking: true) <= @capacity() { identical(self, old self) }
 
   while not @has_space_for_basics() {
     newest = @rooms.find_last_where(room => not room.has_started()) else panic("the others fit")

@@ -6,7 +6,7 @@ import ./protocol { line_size }
 
 pub data Reach {
   first: Size,  // It runs from this segment to the lesson's end.
-  place: Size,  // The largest basic version in it, with its line.
+  place: u32,   // The largest basic version in it, with its line.
 }
 
 // The reach of a class that can be sent `most` bytes in an interval. The segments from `began_at`
@@ -14,15 +14,38 @@ pub data Reach {
 pub fn Reach.new(lesson: Lesson, began_at: Size, most: Size) -> Reach {
   require began_at < lesson.segments.size
 
+  // It goes back as far as the basic versions fit, and no further.
+  claim result.first <= began_at
+  claim every at in result.first..began_at { basic_load(lesson, at) <= most }
+  claim result.first == 0 or basic_load(lesson, result.first - 1) > most
+  claim result.is_held_in(lesson)
+
   var first = began_at
   while first > 0 and line_size + lesson.segments[first - 1].versions[0].bytes <= most {
     first -= 1
   }
 
-  var place: Size = 0
-  for segment in lesson.segments[first..] {
-    place = max(place, line_size + segment.versions[0].bytes)
+  var place: u32 = 0
+  for at in first..lesson.segments.size {
+    invariant every earlier in first..at { basic_load(lesson, earlier) <= place }
+    invariant if at == first {
+      place == 0
+    } else {
+      any earlier in first..at { basic_load(lesson, earlier) == place }
+    }
+
+    place = max(place, u32(line_size + lesson.segments[at].versions[0].bytes))
   }
 
   Reach { first, place }
+}
+
+// Whether the place is the largest basic version in reach.
+pub spec fn Reach.is_held_in(self, lesson: Lesson) -> Bool {
+  (every at in @first..lesson.segments.size { basic_load(lesson, at) <= @place })
+    and any at in @first..lesson.segments.size { basic_load(lesson, at) == @place }
+}
+
+spec fn basic_load(lesson: Lesson, at: Int) -> Int {
+  if lesson.has_version(at, 0) { line_size + lesson.segments[at].versions[0].bytes } else { 0 }
 }

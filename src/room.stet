@@ -35,6 +35,9 @@ pub type Room {
   claim @next <= @lesson.segments.size
   claim @lacking <= @unconfirmed
 
+  // **The place** is enough for whichever segment it goes on from.
+  claim @reach.first <= @next and @reach.is_held_in(@lesson)
+
   // Nothing is sent without having been counted.
   claim size_of(@outbox) <= @unconfirmed
 
@@ -56,7 +59,7 @@ pub type Room {
   claim @lacking == max(end_of_last_due(@granted()) - @history.confirmed, 0)
 
   // **The order.** Every segment from the last that was asked for comes once, and in order.
-  claim @history.asked_for <= @next
+  claim @history.asked_for <= @next and @history.asked_for < @lesson.segments.size
   claim due_segments(@granted()) == @history.earlier + range_list(@history.asked_for, @next)
   claim (@stage is :admitted) == (@history.earlier.is_empty() and @next == @history.asked_for)
 
@@ -158,6 +161,7 @@ pub fn Room.new(
 
   claim result.id == id and result.lesson == lesson and result.next == first_segment
   claim result.outbox.is_empty() and result.unconfirmed == 0 and result.times_late == 0
+  claim result.reach == Reach(lesson, first_segment, min(limit, capacity))
   claim result.lent.is_empty() and result.limit == limit and result.stage is :admitted
   claim result.history.asked_for == first_segment and result.history.taken.is_empty()
 
@@ -186,7 +190,7 @@ pub fn Room.is_waiting(self) -> Bool { @stage is :waiting(_) }
 
 pub fn Room.is_stopped(self) -> Bool { @is_paused() or @is_waiting() }
 
-pub spec fn Room.keeps_up(self) -> Bool { @has_started() and @unconfirmed == 0 }
+pub spec fn Room.keeps_up(self) -> Bool { @stage is :playing and @unconfirmed == 0 }
 
 pub fn Room.segments_left(self) -> Size { @lesson.segments.size - @next }
 
@@ -368,6 +372,15 @@ pub spec fn Room.has_moved_on_from(self, before: Room) -> Bool {
     and @next == before.next + min(before.segments_coming(), 1)
 }
 
+// Whether this is the room `before`, an interval later. Only a class that was waiting has a choice:
+// it has either been granted its next segment, or stands where it stood, as a paused one does.
+pub spec fn Room.follows(self, before: Room) -> Bool {
+  @is_same_class(before)
+    and @is_paused() == before.is_paused()
+    and (before.is_waiting() or not @is_waiting())
+    and @next == before.next + if @is_stopped() { 0 } else { min(before.segments_left(), 1) }
+}
+
 // Whether this is the room `before`, with a version of its due segment granted.
 pub spec fn Room.was_granted_due(self, before: Room, version: Int) -> Bool {
   @has_moved_on_from(before)
@@ -493,20 +506,40 @@ pub fn Room.pause(edit self) {
 
 // Asks to go on from where it stands, if it's paused.
 pub fn Room.resume(edit self, turn: Int) {
-  claim @stage == (if (old self).is_paused() { :waiting(turn) } else { old @stage })
-  claim @stands_as(old self)
+  claim @has_resumed(old self, turn)
 
   if @is_paused() { @stage = :waiting(turn) }
+}
+
+pub spec fn Room.has_resumed(self, before: Room, turn: Int) -> Bool {
+  @stands_as(before) and if before.is_paused() { @turn() == turn } else { @stage == before.stage }
 }
 
 // Moves to a segment, or to the first in reach, and asks to go on from there.
 pub fn Room.jump(edit self, segment: Size, turn: Int) {
   proved require @has_started() and segment < @lesson.segments.size
 
+  claim @has_jumped(old self, segment, turn)
+
+  spec earlier = due_segments(@granted())
+  if not @is_waiting() { @stage = :waiting(turn) }
   @next = max(segment, @reach.first)
   @lent.clear()
-  if not @is_waiting() { @stage = :waiting(turn) }
-  @history = proof_only(History { ..@history, asked_for: @next, earlier: due_segments(@granted()) })
+  @history = proof_only(History { ..@history, asked_for: @next, earlier })
+}
+
+// Whether this is the room `before`, waiting to go on from another segment with nothing lent. What
+// it was granted is as it was.
+pub spec fn Room.has_jumped(self, before: Room, segment: Int, turn: Int) -> Bool {
+  @is_same_class(before)
+    and @next == max(segment, @reach.first)
+    and @stage is :waiting(its_turn)
+    and its_turn == (before.turn() else turn)
+    and @lent.is_empty()
+    and @outbox == before.outbox
+    and @times_late == before.times_late
+    and @history
+      == History { ..before.history, asked_for: @next, earlier: due_segments(before.granted()) }
 }
 
 pub fn Room.go_on(edit self) {
@@ -530,6 +563,8 @@ pub spec fn Room.stands_as(self, before: Room) -> Bool {
 }
 
 pub fn Room.end_interval(edit self) {
+  proved require not @is_pause_spent()
+
   claim @has_ended_interval(old self)
 
   if @lacking > 0 { @times_late += 1 } else { @times_late = 0 }
@@ -538,9 +573,15 @@ pub fn Room.end_interval(edit self) {
 
 // Whether this is the room `before`, with no change but to its counts of late and paused intervals.
 pub spec fn Room.has_ended_interval(self, before: Room) -> Bool {
+  @is_carried_over_from(before) and @turn() == before.turn()
+}
+
+// The same, but that a class which was waiting may have gone on.
+pub spec fn Room.is_carried_over_from(self, before: Room) -> Bool {
   @times_late == (if before.lacking > 0 { before.times_late + 1 } else { 0 })
     and match before.stage {
       :paused(earlier) => @stage is :paused(sat_out) and sat_out == earlier + 1
+      :waiting(_) => @stage == before.stage or @stage is :playing
       else => @stage == before.stage
     }
     and @is_same_class(before)
