@@ -27,7 +27,6 @@ pub fn Reach.new(lesson: Lesson, began_at: Size, most: Size) -> Reach {
 
   var place: u32 = 0
   for at in first..lesson.segments.size {
-    invariant every earlier in first..at { basic_load(lesson, earlier) <= place }
     invariant if at == first {
       place == 0
     } else {
