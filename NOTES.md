@@ -1,7 +1,7 @@
 # Notes
 
 ## Open questions
-None.
+- Should a stopped room be cut off for a loan that it never confirms? Only a due segment makes a room late, and a stopped one gets no more of those. So for now the loan's bytes count against every interval for as long as the room repeats `PAUSE` or waits. That can keep new and waiting classes out, and the room is cut off only if the playing classes need the space.
 
 ## Rules that must always hold
 1. The rooms together never receive more than the link's budget for an interval, however long it waits and whatever is replaced in it.
@@ -26,7 +26,7 @@ Rules 4 and 5 are about what's granted. If an upgrade then turns out to be damag
 - A room is also cut off the fourth time in a row that it's late, and at once if it sends anything but a receipt, `PAUSE` or `RESUME`, or confirms more than it can have been sent.
 - A room's basic version is granted even when it's behind, and so may pass its limit. So may the line that shows a version which has all been lent, since that's the least that could be sent.
 - Admission counts whole basic versions and their lines, with no credit for bytes that were lent. It's settled when the next interval begins: if unconfirmed bytes then leave too little for the new classes, they're refused, the newest first.
-- A class that's paused or waiting to go on is granted nothing, and has no segment due. What it was granted earlier still counts, and can make it late or get it cut off. An unconfirmed loan alone doesn't make a room late, so it takes its bytes from every interval of a pause.
+- A class that's paused or waiting to go on is granted nothing, and has no segment due. What it was granted earlier still counts, and can make it late or get it cut off.
 - A held place keeps out only the classes that ask while it's held. Pausing is never refused, so the places may add up to more than the link, and a class can wait to go on for as long as others play.
 - Waiting classes are tried after any cut-offs and before new classes are settled, in the order that they began to wait. One that doesn't fit doesn't hold up the next. A further `RESUME`, with a segment or without, keeps its turn, and a `PAUSE` loses it. A new class counts as admitted then, even if it's refused as that same interval begins.
 - A class that resumes with nothing left is closed as soon as everything is confirmed, without waiting for an interval.
