@@ -1,7 +1,8 @@
 # Notes
 
 ## Open questions
-- Should a stopped room be cut off for a loan that it never confirms? Only a due segment makes a room late, and a stopped one gets no more of those. So for now the loan's bytes count against every interval for as long as the room repeats `PAUSE` or waits. That can keep new and waiting classes out, and the room is cut off only if the playing classes need the space.
+- Is six lines an interval fast enough for lists? The ticket doesn't say whose bytes a list takes. Rule 1 counts them, no receipt covers them, and a full link has to answer too, so they share the 1,024 bytes that are kept for refusals. With 2 s intervals, one list of 60 lessons then takes about 20 s, even on an idle link, and ten such lists take over three minutes. Going faster would take a larger share of every budget, or receipts.
+- Should a list give up, as a refusal does after a minute? The ticket gives no limit, so for now it waits for as long as it takes. A room that has hung up looks like one that has only closed its sending side, so it keeps its connection until its turn comes. Thousands of those could get new classes `REFUSED busy`.
 
 ## Rules that must always hold
 1. The rooms together never receive more than the link's budget for an interval, however long it waits and whatever is replaced in it.
@@ -13,6 +14,8 @@
 7. However a room behaves, the classes that are playing wait for two intervals in thirty at most.
 8. No upgrade or loan takes a room's unconfirmed bytes past its limit.
 9. However classes pause or jump, every playing class's basic versions still fit to its end. No started class is cut off, and no interval waits, to let another go on.
+10. A list that ends in `END` has every lesson that it should, once and in order.
+11. A lesson that's asked for with its listed limit is never refused as `too_slow`.
 
 Rules 4 and 5 are about what's granted. If an upgrade then turns out to be damaged, its room shows the basic version.
 
@@ -22,11 +25,12 @@ Rules 4 and 5 are about what's granted. If an upgrade then turns out to be damag
 - Loans leave no margin in the next interval, so one that's confirmed late may worsen it.
 - There's no sign-in, so anyone who can reach the port may start a class, and can fill the link. Receipts are believed for any bytes that have been taken to be sent, so a room that confirms without reading can later read several budgets at once.
 - Bytes that aren't confirmed when an interval ends count against the next budget too. If the basic versions of the classes that are playing then don't fit, the next interval waits, for everyone, until receipts or a hang-up make them fit. Once the time for waiting is spent, it begins, and the rooms with the most unconfirmed bytes are cut off until they do.
-- A wait only lengthens the current interval. It renews no budget, not even for refusals, is never made up, and is never for the sake of a class that's new or waiting to go on. Lateness is judged when it ends. A delay of the server's own during a wait counts as waiting.
+- A wait only lengthens the current interval. It renews no budget, not even for refusals and lists, is never made up, and is never for the sake of a class that's new or waiting to go on. Lateness is judged when it ends. A delay of the server's own during a wait counts as waiting.
 - A room is also cut off the fourth time in a row that it's late, and at once if it sends anything but a receipt, `PAUSE` or `RESUME`, or confirms more than it can have been sent.
 - A room's basic version is granted even when it's behind, and so may pass its limit. So may the line that shows a version which has all been lent, since that's the least that could be sent.
 - Admission counts whole basic versions and their lines, with no credit for bytes that were lent. It's settled when the next interval begins: if unconfirmed bytes then leave too little for the new classes, they're refused, the newest first.
 - A class that's paused or waiting to go on is granted nothing, and has no segment due. What it was granted earlier still counts, and can make it late or get it cut off.
+- A class is reset once four intervals in a row have ended with it paused or waiting and with any of its bytes unconfirmed, even if it could have gone on just then. Only an interval that ends with it playing, or with everything confirmed, restarts that count. An unconfirmed loan doesn't make a room late.
 - A held place keeps out only the classes that ask while it's held. Pausing is never refused, so the places may add up to more than the link, and a class can wait to go on for as long as others play.
 - Waiting classes are tried after any cut-offs and before new classes are settled, in the order that they began to wait. One that doesn't fit doesn't hold up the next. A further `RESUME`, with a segment or without, keeps its turn, and a `PAUSE` loses it. A new class counts as admitted then, even if it's refused as that same interval begins.
 - A class that resumes with nothing left is closed as soon as everything is confirmed, without waiting for an interval.
@@ -34,7 +38,9 @@ Rules 4 and 5 are about what's granted. If an upgrade then turns out to be damag
 - Between equal scores, the class that was admitted first is raised first, however it has paused or jumped. If the lowest score's next version doesn't fit, the next lowest gets its turn.
 - Bytes are lent only toward a version that its own interval couldn't carry, on the link or within the room's limit, and that the intervals until then are expected to complete. The scene that would look worst is provided for first, even if it then takes the bytes that would have upgraded a better one in its own interval. Of those that are provided for, the soonest is sent first, and then the worst, but not with bytes that a room with a limit needs now.
 - A room with a limit may need every interval for its scene. Other scenes are then lent their bytes earlier, even those that their own interval could have carried. Loans follow a forecast, so where several such rooms compete, a scene can miss one that some other schedule would have found.
-- 1,024 bytes of each budget are kept for eight refusals. Further ones wait for a later interval. The connection closes in silence if the room closes its side, or else after a minute (two seconds for `busy` or a line over 512 bytes).
+- 1,024 bytes of each budget are kept for eight lines of refusals and lists. Further refusals wait for a later interval. The connection closes in silence if the room closes its side, or else after a minute (two seconds for `busy` or a line over 512 bytes).
+- Lists never take the last two of those eight lines. If refusals then take those too, lists sit out the next interval, so that the refusals that are waiting can go.
+- A list is the same until a restart, whatever is damaged meanwhile. Any lines that a room sends after `LIST` are ignored. If the server stops, the list ends without `END`.
 - An upgrade is withdrawn by its lesson, segment and number, so segments that share a file each find it damaged in turn. The bytes that a dropped or replaced piece leaves aren't granted again in that interval. A basic version is never withdrawn, so it plays again once its file is mended.
 - A room that's told `DAMAGED` and doesn't hang up is treated as a late one, until it's cut off.
 - Versions are numbered from 0 by size. One that's no better than a smaller one is ignored.
