@@ -14,6 +14,9 @@ pub const max_rooms = 256
 // A room is cut off when this many intervals in a row end before its due segment has arrived.
 const max_times_late = 4
 
+// A stopped one has nothing due, so it's also cut off when this many end with any byte unconfirmed.
+const max_times_owing = 4
+
 // Refusals cross the link too, so a small part of each budget is kept for them.
 pub const refusals_per_interval = 8
 const refusal_bytes = refusals_per_interval * line_size
@@ -412,11 +415,12 @@ pub fn Link.begin_interval(edit self) {
   @grant_segments()
 }
 
-// Whether a room has a right to the next interval. It does if it isn't late too often or paused too
-// long, and the basic versions fit beside what's on its way. Once it has started, new classes don't
-// count, and nor do waiting ones.
+// Whether a room has a right to the next interval. It does if it isn't late or owing too often or
+// paused too long, and the basic versions fit beside what's on its way. Once it has started, new
+// classes don't count, and nor do waiting ones.
 spec fn Link.has_space_for(self, room: Room) -> Bool {
   (room.lacking == 0 or room.times_late + 1 < max_times_late)
+    and (not room.is_owing() or room.times_owing + 1 < max_times_owing)
     and not room.is_pause_spent()
     and need(@rooms, counts_asking: not room.has_started()) <= @budget - refusal_bytes
 }
@@ -436,7 +440,9 @@ spec fn first_cost(room: Room, counts_asking: Bool) -> Int {
 spec fn Link.is_what_remains_of(self, before: Link) -> Bool {
   @budget == before.budget and identical(@damage, before.damage) and every room in @rooms {
     any earlier in before.rooms {
-      room.is_carried_over_from(earlier) and not earlier.is_pause_spent()
+      room.is_carried_over_from(earlier)
+        and not earlier.is_pause_spent()
+        and room.times_owing < max_times_owing
     }
   }
 }
@@ -661,10 +667,16 @@ fn Link.cut_off_too_late(edit self) {
     need(@rooms, counts_asking) <= need(old @rooms, counts_asking)
   }
 
-  claim every room in old @rooms { room.times_late >= max_times_late or is_seated(@rooms, room) }
+  claim every room in old @rooms {
+    room.times_late >= max_times_late
+      or room.times_owing >= max_times_owing
+      or is_seated(@rooms, room)
+  }
+
+  claim every room in @rooms { room.times_owing < max_times_owing }
   claim are_among(@rooms, old @rooms)
 
-  @rooms.retain(room => room.times_late < max_times_late)
+  @rooms.retain(room => room.times_late < max_times_late and room.times_owing < max_times_owing)
 }
 
 fn Link.cut_off_furthest(edit self) {

@@ -490,3 +490,59 @@ test "a class may wait to go on for longer than it may pause" {
 
   expect link.play_segments([waiting]) == [1]
 }
+
+// ## A loan that a stopped class doesn't confirm
+
+// Starts a class that confirms its first segment, and all but the last byte of a loan.
+fn Link.start_with_loan(edit self, upgrade: Int = 2500) -> RoomId {
+  id = @start([costing(200), [(100, 30), (upgrade, 80)]] + List.filled(9, costing(200)))
+  @begin_interval()
+  expect @take_piece(id) is some(due) and @confirm(id, 128 + due.length)
+  expect @take_piece(id) is some(loan) and not loan.is_due and @confirm(id, 127 + loan.length)
+  id
+}
+
+test "a stopped class is cut off after four intervals with a byte unconfirmed, whatever it asks" {
+  var link = link_with(2000)
+
+  // Beside this class, the unconfirmed byte keeps the other from going on.
+  other = link.start([costing(200)] + List.filled(9, costing(1772)))
+  id = link.start_with_loan(upgrade: 1000)
+  _ = link.confirm_all(other)
+  expect link.pause(id)
+  for _ in 0..4 {
+    expect match each(0..4) {
+      0 => link.has_class(id)
+      1 => link.pause(id)
+      2 => link.resume(id)
+      else => link.jump(id, 1)
+    }
+
+    expect link.play_segments([other])[0] is not none and link.next_piece(id) is none
+  }
+
+  expect not link.has_class(id)
+}
+
+test "an interval that ends with the class playing restarts that count" {
+  var link = link_with(2000)
+  id = link.start_with_loan()
+  expect link.pause(id)
+  for _ in 0..2 { link.begin_interval() }
+
+  // It goes on as the third ends. From then on it's always a byte behind, and so is late too.
+  expect link.resume(id) and link.play_segments([id]) == [1]
+  has_played = each(false, true)
+  if has_played { expect link.play_segments([id]) == [2] }
+  expect link.pause(id)
+  link.begin_interval()
+  expect link.has_class(id) == has_played
+}
+
+test "a stopped class that owes a loan isn't late, so the others are still upgraded" {
+  var link = link_with(2000)
+  id = link.start_with_loan()
+  other = link.start(List.filled(9, slide))
+  expect link.pause(id)
+  for _ in 0..3 { expect link.play([other]) == [1] and link.has_class(id) }
+}

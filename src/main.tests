@@ -555,14 +555,12 @@ test "a room is too slow for any segment from its first on, even when the link i
   )
 }
 
-fn with_ramp(scenario: fn()) {
+fn ramp_files() -> List<(Text, List<u8>)> {
   (quiet, steep): (Scene, Scene) = ([(1000, 90)], [(1000, 30), (12_000, 80)])
-  with_lessons(
-    11_024,
-    samples.files("ramp", List.filled(5, quiet) + [steep], apart: true),
-    scenario,
-  )
+  samples.files("ramp", List.filled(5, quiet) + [steep], apart: true)
 }
+
+fn with_ramp(scenario: fn()) { with_lessons(11_024, ramp_files(), scenario) }
 
 test "a room is lent bytes within its limit, and only toward a version that it can complete" {
   with_ramp(() => {
@@ -885,5 +883,41 @@ test "a class may resume in the last interval of its pause" {
   with_full_link(() => {
     visit = teach("a", "PLAY flat", [(0.5, "PAUSE"), (300.5, "RESUME")])
     expect visit.timeline() == stretch(0, 0, at: 0) + stretch(1, 39, at: 301)
+  })
+}
+
+// ## A loan that a stopped class doesn't confirm
+
+test "a paused class is reset after four intervals, unless it has confirmed its loan by then" {
+  with_lessons(11_024, ramp_files() + samples.files("mouth", List.filled(20, close_view)), () => {
+    is_confirmed = each(false, true)
+    (began, b) = tasks.all(
+      () => {
+        first = write_bytes("a", "PLAY ramp\n", 3s).bytes()
+        start = checkpoint().at - 100
+        expect first.starts_with("DUE 0 ") and first[1128..].starts_with("AHEAD 5 ")
+
+        // These are at 0.5 and 2.5, and the silence lasts until 3.5.
+        for (message, silence) in [("GOT 1128\n", 850ms), ("PAUSE\n", 4s), ("PAUSE\n", 2s)] {
+          reply = write_bytes("a", message, silence)
+          expect reply.bytes().is_empty() and not reply.is_closed()
+        }
+
+        if is_confirmed {
+          expect not write_bytes("a", "GOT {first.size - 1128}\n", 4s).is_closed()
+          expect ask("a", "RESUME").starts_with("DUE 1 ")
+          expect (checkpoint().at - 100 - start - 12_000).abs() <= 20
+          close("a")
+        } else {
+          reply = write_bytes("a", "", 4s)
+          expect reply.is_closed() and reply.bytes().is_empty()
+          expect (checkpoint().at - start - 8000).abs() <= 20
+        }
+
+        start
+      },
+      () => later(1.5, () => attend("b", "PLAY mouth")),
+    )
+    expect b.is_at(began, -2.0) and b.versions()[0] == 1 and b.is_finished(20)
   })
 }

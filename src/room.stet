@@ -29,6 +29,7 @@ pub type Room {
   pub readonly unconfirmed: Size = 0,  // The bytes that are granted, and may not have arrived.
   pub readonly lacking: Size = 0,  // How many of those it needs to have all that's been due.
   pub readonly times_late: Size = 0,  // How many intervals in a row have ended with some lacking.
+  pub readonly times_owing: Size = 0,  // How many in a row have ended while `is_owing`.
   lent: Map<(Size, Size), Size> = Map(),  // The bytes granted early, by segment and version.
   pub readonly history: ProofOnly<History>,
 }
@@ -161,6 +162,7 @@ pub fn Room.new(
 
   claim result.id == id and result.lesson == lesson and result.next == first_segment
   claim result.outbox.is_empty() and result.unconfirmed == 0 and result.times_late == 0
+  claim result.times_owing == 0
   claim result.reach == Reach(lesson, first_segment, min(limit, capacity))
   claim result.lent.is_empty() and result.limit == limit and result.stage is :admitted
   claim result.history.asked_for == first_segment and result.history.taken.is_empty()
@@ -189,6 +191,9 @@ pub fn Room.turn(self) -> Int? {
 pub fn Room.is_waiting(self) -> Bool { @stage is :waiting(_) }
 
 pub fn Room.is_stopped(self) -> Bool { @is_paused() or @is_waiting() }
+
+// Whether it's stopped, and still takes bytes from each interval by not confirming them.
+pub fn Room.is_owing(self) -> Bool { @is_stopped() and @unconfirmed > 0 }
 
 pub spec fn Room.keeps_up(self) -> Bool { @stage is :playing and @unconfirmed == 0 }
 
@@ -384,6 +389,7 @@ pub spec fn Room.follows(self, before: Room) -> Bool {
 // Whether this is the room `before`, with a version of its due segment granted.
 pub spec fn Room.was_granted_due(self, before: Room, version: Int) -> Bool {
   @has_moved_on_from(before)
+    and @times_owing == before.times_owing
     and @history == before.history
     and @unconfirmed == before.unconfirmed + before.cost(0, version)
     and if before.segments_coming() == 0 {
@@ -411,6 +417,7 @@ pub spec fn Room.is_completed_by(self, piece: Piece, version: Int) -> Bool {
 // One that's stopped is granted nothing.
 pub spec fn Room.was_served(self, before: Room, version: Int) -> Bool {
   @has_moved_on_from(before)
+    and @times_owing == before.times_owing
     and @history == before.history
     and @outbox.starts_with(before.outbox)
     and (not before.is_stopped() or @outbox == before.outbox)
@@ -444,6 +451,7 @@ pub spec fn Room.was_only_lent(self, before: Room) -> Bool {
     and @next == before.next
     and @stage == before.stage
     and @lacking == before.lacking
+    and @times_owing == before.times_owing
     and @history == before.history
     and @outbox.starts_with(before.outbox)
     and (not before.is_stopped() or @outbox == before.outbox)
@@ -493,6 +501,7 @@ pub spec fn Room.has_confirmed(self, before: Room, bytes: Int) -> Bool {
     and @stage == before.stage
     and @outbox == before.outbox
     and @times_late == before.times_late
+    and @times_owing == before.times_owing
     and identical(@lent, before.lent)
 }
 
@@ -538,6 +547,7 @@ pub spec fn Room.has_jumped(self, before: Room, segment: Int, turn: Int) -> Bool
     and @lent.is_empty()
     and @outbox == before.outbox
     and @times_late == before.times_late
+    and @times_owing == before.times_owing
     and @history
       == History { ..before.history, asked_for: @next, earlier: due_segments(before.granted()) }
 }
@@ -558,6 +568,7 @@ pub spec fn Room.stands_as(self, before: Room) -> Bool {
     and @unconfirmed == before.unconfirmed
     and @lacking == before.lacking
     and @times_late == before.times_late
+    and @times_owing == before.times_owing
     and identical(@lent, before.lent)
     and @history == before.history
 }
@@ -568,10 +579,11 @@ pub fn Room.end_interval(edit self) {
   claim @has_ended_interval(old self)
 
   if @lacking > 0 { @times_late += 1 } else { @times_late = 0 }
+  if @is_owing() { @times_owing += 1 } else { @times_owing = 0 }
   if @stage is :paused(sat_out) { @stage = :paused(sat_out + 1) }
 }
 
-// Whether this is the room `before`, with no change but to its counts of late and paused intervals.
+// Whether this is the room `before`, with no change but to its counts of intervals.
 pub spec fn Room.has_ended_interval(self, before: Room) -> Bool {
   @is_carried_over_from(before) and @turn() == before.turn()
 }
@@ -579,6 +591,8 @@ pub spec fn Room.has_ended_interval(self, before: Room) -> Bool {
 // The same, but that a class which was waiting may have gone on.
 pub spec fn Room.is_carried_over_from(self, before: Room) -> Bool {
   @times_late == (if before.lacking > 0 { before.times_late + 1 } else { 0 })
+    and @times_owing
+      == (if before.is_stopped() and before.unconfirmed > 0 { before.times_owing + 1 } else { 0 })
     and match before.stage {
       :paused(earlier) => @stage is :paused(sat_out) and sat_out == earlier + 1
       :waiting(_) => @stage == before.stage or @stage is :playing
@@ -612,6 +626,7 @@ pub spec fn Room.has_given_piece(self, before: Room) -> Bool {
     and @next == before.next
     and @stage == before.stage
     and @times_late == before.times_late
+    and @times_owing == before.times_owing
     and identical(@lent, before.lent)
 }
 
@@ -674,6 +689,7 @@ pub spec fn Room.has_fallen_back(self, before: Room) -> Bool {
     and @next == before.next
     and @stage == before.stage
     and @times_late == before.times_late
+    and @times_owing == before.times_owing
     and @history == before.history
     and @unconfirmed <= before.unconfirmed
     and before.outbox.first() is some(piece)

@@ -58,6 +58,7 @@ type Viewer {
   on_the_way: Int = 0,
   trailing: Int = 0,
   times_late: Int = 0,
+  times_owing: Int = 0,
 }
 
 type Rarity =
@@ -77,6 +78,7 @@ type Rarity =
   | overtook
   | out_of_reach
   | stopped_and_cut_off
+  | cut_off_for_a_loan
 
 type City {
   link: Link,
@@ -249,10 +251,15 @@ fn City.cut_off(edit self) {
     viewer.times_late = if viewer.is_late() { viewer.times_late + 1 } else { 0 }
     if viewer.times_late == 4 { @seen.add(:late_too_often) }
     if viewer.times_late == 4 and viewer.is_stopped { @seen.add(:stopped_and_cut_off) }
+    is_owing = viewer.is_stopped and viewer.on_the_way > 0
+    viewer.times_owing = if is_owing { viewer.times_owing + 1 } else { 0 }
+    if viewer.times_owing == 4 and viewer.times_late < 4 { @seen.add(:cut_off_for_a_loan) }
     if viewer.is_stopped and not @queue.has(viewer.id) { viewer.sat_out += 1 }
   }
 
-  @viewers.retain(viewer => viewer.times_late < 4 and viewer.sat_out <= 300)
+  @viewers.retain(
+    viewer => viewer.times_late < 4 and viewer.times_owing < 4 and viewer.sat_out <= 300
+  )
   while need(@viewers.filter(viewer => viewer.has_started)) > capacity {
     furthest = @viewers.find_max_by(viewer => viewer.on_the_way) else panic("nobody is playing")
     expect @viewers.remove(furthest).on_the_way > 0
@@ -500,6 +507,7 @@ test "the rules hold through a long day, in which every rare thing happens" {
     :overtook,
     :out_of_reach,
     :stopped_and_cut_off,
+    :cut_off_for_a_loan,
   ]
   expect unseen == Rarity.all.filter(rarity => {
     (of_troubles.has(rarity) and not has_troubles) or (of_teachers.has(rarity) and not has_teachers)
