@@ -6,11 +6,17 @@ pub const line_size = 128
 
 pub const max_request_size = 512
 
+// A lesson with a longer name isn't listed, since its line might not fit.
+pub const max_listed_name = 100
+
 // This is far more than any link carries, so a larger limit means just the same.
 pub const no_limit: Size = 1 << 56
 
 // `limit` is the bytes that the room's connection carries in an interval, lines included.
 pub data Request { lesson_name: Text, first_segment: Size, limit: Size = no_limit }
+
+// A lesson in the list. `least_limit` is the smallest limit with which all of it can be played.
+pub data Listing { name: Text, segments: Size, least_limit: Size }
 
 // What a teacher may ask for, once the class has started.
 pub type Control = pause | resume | jump(segment: Size)
@@ -63,6 +69,13 @@ pub fn piece_line(lesson: Lesson, piece: Piece) -> Text {
 }
 
 pub fn refusal_line(refusal: Refusal) -> Text { padded("REFUSED {refusal.name}") }
+
+pub fn lesson_line(listing: Listing) -> Text {
+  padded("LESSON {listing.name} {listing.segments} {listing.least_limit}")
+}
+
+// Follows the last lesson's line.
+pub fn end_line() -> Text { padded("END") }
 
 // Takes the place of a piece whose file can't be read, or fails its check.
 pub fn damaged_line(piece: Piece) -> Text { padded("DAMAGED {piece.segment}") }

@@ -42,3 +42,9 @@ test "the longest line fits" {
 
   expect piece_line(Lesson { name: "", segments }, piece).size == line_size
 }
+
+test "the longest line of a list fits" {
+  name = "a".repeat(max_listed_name)
+  longest = Listing { name, segments: max_segments, least_limit: line_size + max_version_size }
+  expect lesson_line(longest) == "LESSON {name} 20000 67108992".pad_end(127) + "\n"
+}
