@@ -3,12 +3,19 @@ import codec
 import io
 import json { Json }
 import sha256
+import ./catalog
 import ./lesson { Lesson, Segment, Version, max_segments, max_versions }
+import ./protocol { Listing }
 
 // This leaves space for each version to be indented, and to have a long path.
 const max_manifest_size = max_segments * max_versions * 1000
 
-pub type Library { folder: Path, lessons: Map<Text, Frozen<Lesson>> }
+pub type Library {
+  folder: Path,
+  lessons: Map<Text, Frozen<Lesson>> = Map(),
+  pub readonly listings: List<Listing> = [],  // Worked out once, since that visits every segment.
+}
+  claim catalog.is_list_of(@listings, @lessons)
 
 type Supplied = List<Version> where 1 <= it.size <= max_versions
 
@@ -31,17 +38,19 @@ Flaw is Shown {
 // Reads and checks every lesson. One that's broken is logged and left out, so that it doesn't keep
 // the other classes from starting.
 pub fn load(folder: Path, interval: Duration) -> Library {
-  var library = Library { folder, lessons: Map() }
+  empty = Library { folder }
+  var lessons = Map<Text, Frozen<Lesson>>()
   for name in io.list_names(folder) {
-    lesson = library.load_lesson(name, interval) catch e {
+    lesson = empty.load_lesson(name, interval) catch e {
       Log.line("left out the lesson {name}: {e}")
       continue
     }
 
-    library.lessons[name] = Frozen.of(lesson)
+    lessons[name] = Frozen.of(lesson)
   }
 
-  library
+  listings = catalog.listings(lessons)
+  Library { folder, lessons, listings }
 }
 
 fn Library.load_lesson(self, name: Str, interval: Duration) -> Lesson {

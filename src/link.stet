@@ -17,9 +17,11 @@ const max_times_late = 4
 // A stopped one has nothing due, so it's also cut off when this many end with any byte unconfirmed.
 const max_times_owing = 4
 
-// Refusals cross the link too, so a small part of each budget is kept for them.
+// Refusals cross the link too, so a small part of each budget is kept for them. Lists share it, but
+// never take its last lines.
 pub const refusals_per_interval = 8
 const refusal_bytes = refusals_per_interval * line_size
+const only_for_refusals = 2
 
 pub type Budget = Int where 2048 <= it <= max_budget
 
@@ -27,15 +29,19 @@ pub type Link {
   pub readonly budget: Budget,
   pub readonly rooms: List<Room> = [],  // In the order that they were admitted.
   refusals: Size = 0,                   // How many have been sent in this interval.
+  list_lines: Size = 0,                 // The same, for the lines of lists.
   next_id: Int = 0,
   next_turn: Int = 0,  // For the next class that begins to wait.
   damage: Damage = Damage(),
 }
   // **The budget.** Only an interval's start grants bytes, and a room can only receive those that
   // it has been granted and hasn't confirmed. So this bounds all that arrives in one interval.
-  claim @rooms.sum(room => room.unconfirmed) + @refusals * line_size <= @budget
+  claim @rooms.sum(room => room.unconfirmed) + (@refusals + @list_lines) * line_size <= @budget
   claim @rooms.sum(room => room.unconfirmed) <= @budget - refusal_bytes
-  claim @refusals <= refusals_per_interval and @rooms.size <= max_rooms
+  claim @refusals + @list_lines <= refusals_per_interval and @rooms.size <= max_rooms
+
+  // However many rooms ask for the list, others can still be told that they're refused.
+  claim @list_lines <= refusals_per_interval - only_for_refusals
 
   // **The promise.** Everyone's basic versions fit in every interval to come.
   claim every ahead: Size { promised(@rooms, ahead) <= @budget - refusal_bytes }
@@ -56,9 +62,9 @@ pub type Link {
   // Damage is never forgotten.
   claim every pub method except [mark_damaged] { identical(@damage, old @damage) }
 
-  // Only an interval's start grants bytes, or renews the allowance for refusals.
+  // Only an interval's start grants bytes, or renews the allowance for refusals and lists.
   claim every pub method except [begin_interval] {
-    @spare() >= old @spare() and @refusals >= old @refusals
+    @spare() >= old @spare() and @refusals >= old @refusals and @list_lines >= old @list_lines
   }
 
 // What the basic versions take, `ahead` intervals after the next one.
@@ -190,16 +196,35 @@ spec fn Link.has_same_rooms_but(self, before: Link, id: RoomId) -> Bool {
   }
 }
 
-pub fn Link.has_space_for_refusal(self) -> Bool { @refusals < refusals_per_interval }
+// ## Refusals and lists
+
+pub fn Link.has_space_for_refusal(self) -> Bool { @refusals + @list_lines < refusals_per_interval }
 
 // Charges one refusal to this interval, or returns false if it has to wait for another.
 pub fn Link.charge_refusal(edit self) -> Bool {
-  claim result == (old @refusals < refusals_per_interval)
+  claim result == (old @refusals + old @list_lines < refusals_per_interval)
   claim @refusals == old @refusals + if result { 1 } else { 0 }
   claim identical(@rooms, old @rooms)
 
   if not @has_space_for_refusal() { return false }
   @refusals += 1
+  true
+}
+
+pub fn Link.has_space_for_list_line(self) -> Bool {
+  @refusals + @list_lines < refusals_per_interval - only_for_refusals
+}
+
+// Charges one line of a list to this interval, or returns false if it has to wait for another.
+pub fn Link.charge_list_line(edit self) -> Bool {
+  claim result == (old self).has_space_for_list_line()
+  claim identical(self, Link {
+    ..old self,
+    list_lines: old @list_lines + if result { 1 } else { 0 },
+  })
+
+  if not @has_space_for_list_line() { return false }
+  @list_lines += 1
   true
 }
 
@@ -411,6 +436,7 @@ pub fn Link.begin_interval(edit self) {
   }
 
   @refusals = 0
+  @list_lines = 0
   @make_space()
   @grant_segments()
 }

@@ -23,6 +23,9 @@ data Options is cli.Cli {
 claim never uses talk.send_piece except [talk.send_pieces]
 claim never uses Line.take_piece except [talk.send_piece]
 
+// A list's lines are sent only as part of the whole list.
+claim never uses talk.send_list_line except [talk.send_list]
+
 // An upgrade is given up only on the way to sending it.
 claim never uses Line.mark_damaged except [talk.read_version]
 claim never uses Line.fall_back except [talk.send_piece]

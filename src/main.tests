@@ -248,7 +248,7 @@ fn damage(path: Str) {
   }
 }
 
-fn padded(line: Str) -> Text { line.pad_end(127) + "\n" }
+fn padded(line: Str) -> Text { line + " ".repeat(127 - line.size) + "\n" }
 
 test "a file that has changed since the server started isn't sent" {
   with_server(() => {
@@ -374,11 +374,13 @@ test "two rooms play at once within the budget, and the difficult scene gets a h
 
 // ## Waiting for a late room
 
-// Two classes that play this lesson fill the link exactly.
-fn with_full_link(scenario: fn()) {
+fn flat_files(name: Str = "flat") -> List<(Text, List<u8>)> {
   plain: Scene = [(1000, 50)]
-  with_lessons(3280, samples.files("flat", List.filled(40, plain)), scenario)
+  samples.files(name, List.filled(40, plain))
 }
+
+// Two classes that play this lesson fill the link exactly.
+fn with_full_link(scenario: fn()) { with_lessons(3280, flat_files(), scenario) }
 
 // Plays a room that confirms the last bytes of these segments so many milliseconds after they come,
 // and a prompt one.
@@ -687,15 +689,12 @@ test "a paused class is sent nothing, and its bytes go to the other's picture" {
   })
 }
 
-fn with_peak(scenario: fn()) {
+fn peak_files() -> List<(Text, List<u8>)> {
   (plain, heavy): (Scene, Scene) = ([(1000, 50)], [(3000, 50)])
-  peak = List.filled_by(10, at => if at == 4 { heavy } else { plain })
-  with_lessons(
-    5280,
-    samples.files("peak", peak) + samples.files("flat", List.filled(40, plain)),
-    scenario,
-  )
+  samples.files("peak", List.filled_by(10, at => if at == 4 { heavy } else { plain }))
 }
+
+fn with_peak(scenario: fn()) { with_lessons(5280, peak_files() + flat_files(), scenario) }
 
 test "a class waits to go on while its peak would meet another's" {
   with_peak(() => {
@@ -919,5 +918,140 @@ test "a paused class is reset after four intervals, unless it has confirmed its 
       () => later(1.5, () => attend("b", "PLAY mouth")),
     )
     expect b.is_at(began, -2.0) and b.versions()[0] == 1 and b.is_finished(20)
+  })
+}
+
+// ## Asking which lessons there are
+
+fn with_four_lessons(budget: Int, scenario: fn()) {
+  mouth_files = samples.files("mouth", List.filled(20, close_view))
+  with_lessons(budget, ramp_files() + peak_files() + mouth_files + flat_files(), scenario)
+}
+
+const four_lessons: List<Text> = [
+  "LESSON flat 40 1128",
+  "LESSON mouth 20 1128",
+  "LESSON peak 10 3128",
+  "LESSON ramp 6 1128",
+]
+
+fn whole_list(lines: [Text]) -> Text { lines.map(line => padded(line)).join("") + padded("END") }
+
+// Returns all that comes before the server closes the connection.
+fn ask_for_list(connection: Str, message: Str = "LIST\n") -> Text {
+  reply = write_bytes_until(connection, message, 600s, _ => false)
+  expect reply.is_closed()
+  reply.bytes().utf8_lossy()
+}
+
+test "a room is told each lesson's length and least limit at once, and may then play with that" {
+  with_four_lessons(55_280, () => {
+    asked = checkpoint().at
+    list = ask_for_list("a", each("LIST\n", "LIST\r\n", "LIST\nGOT 128\nPLAY flat\n"))
+    expect list == whole_list(four_lessons) and list.size == 640 and checkpoint().at - asked < 500
+    expect ask("b", "PLAY peak 0 3128").starts_with("DUE 0 10 ")
+    expect ask("c", "PLAY peak 0 3127") == "REFUSED too_slow"
+  })
+}
+
+test "a lesson is listed though the link has no space for it" {
+  with_four_lessons(3280, () => {
+    expect ask("a", "PLAY peak") == "REFUSED link_full"
+    expect ask_for_list("b") == whole_list(four_lessons)
+  })
+}
+
+test "the list is in the order of the names' bytes" {
+  files = ["apple", "été", "unit2", "unit10", "Zoo"].flat_map(name => flat_files(name))
+  with_lessons(55_280, files, () => {
+    list = ask_for_list("a")
+    names = ["Zoo", "apple", "unit10", "unit2", "été"]
+    expect list == whole_list(names.map(name => "LESSON {name} 40 1128")) and list.size == 6 * 128
+  })
+}
+
+test "a broken lesson isn't listed, and nor is one with a long name, which can still be played" {
+  (longest, too_long) = ("a".repeat(100), "b".repeat(101))
+  var files = flat_files() + flat_files(longest) + flat_files(too_long)
+  files.push(("lessons/broken/lesson.json", []))
+  with_lessons(55_280, files, () => {
+    expect ask_for_list("a") == whole_list(["LESSON {longest} 40 1128", "LESSON flat 40 1128"])
+    expect ask("b", "PLAY {too_long}").starts_with("DUE 0 40 ")
+  })
+}
+
+test "LIST has to stand alone, and in place of PLAY" {
+  with_four_lessons(55_280, () => {
+    expect ask("a", each("LIST flat", "list")) == "REFUSED bad_request"
+    visit = teach("b", "PLAY flat", [(1.5, "LIST")])
+    expect visit.shown().size == 2 and visit.is_at(visit.ended_at, 1.5)
+    expect visit.last_words.is_empty()
+  })
+}
+
+// There are twenty copies of `flat`, so a list takes several intervals. Two classes fill the link.
+fn with_long_list(scenario: fn(Text)) {
+  names = List.filled_by(20, i => "unit{10 + i}")
+  list = whole_list(names.map(name => "LESSON {name} 40 1128"))
+  with_lessons(3280, names.flat_map(name => flat_files(name)), () => scenario(list))
+}
+
+test "rooms that ask at once on a full link all get the whole list, within the budget" {
+  with_long_list(list => {
+    start = checkpoint().at
+    var received = Map<Int, Int>()
+    (classes, askers) = simulate(
+      only: [],
+      () => tasks.all(
+        () => tasks.map(["a", "b"], name => attend(name, "PLAY unit10")),
+        // The last of these waits for over a minute.
+        () => tasks.map_index(10, i => {
+          var heard = List<u8>(), batches = List<(Int, Size)>(), message = "LIST\n"
+          loop {
+            reply = write_bytes("asker-{i}", replace(edit message, ""), 100s)
+            heard.extend(reply.bytes())
+            batches.push((checkpoint().at - 100, reply.bytes().size))
+            if reply.is_closed() or reply.bytes().is_empty() { break }
+          }
+
+          expect heard == list.bytes
+          batches
+        }),
+      ),
+    )
+    expect classes.all(visit => visit.timeline() == stretch(0, 39, at: 0))
+    for (at, bytes) in classes.flat_map(visit => visit.batches) + askers.flat_map(each => each) {
+      received.get_or_insert((at - start + 1000) / 2000, 0) += bytes
+    }
+
+    expect received.values().max() == 2 * 1128 + 6 * 128
+  })
+}
+
+test "a list leaves space for two refusals, and takes no class's place" {
+  with_long_list(list => {
+    first = write_bytes("asker", "LIST\n", 1s).bytes()
+    expect first.size == 6 * 128
+    replies = tasks.map_index(3, i => write_bytes("room-{i}", "STOP\n", 500ms).bytes())
+    expect replies.count(reply => not reply.is_empty()) == 2
+    expect tasks
+      .map(["a", "b"], name => ask(name, "PLAY unit10"))
+      .all(line => line.starts_with("DUE 0 "))
+    expect first.utf8_lossy() + ask_for_list("asker", "") == list
+  })
+}
+
+test "a shutdown waits a few seconds for lists, and one that it cuts short has no END" {
+  with_long_list(list => {
+    (replies, _) = tasks.all(
+      () => tasks.map(["a", "b"], name => ask_for_list(name)),
+      () => {
+        scenarios.wait(1s)
+        since = checkpoint()
+        send_sigterm()
+        expect since.exit_codes() == [0] and checkpoint().at - since.at < 6000
+      },
+    )
+    expect replies.all(reply => list.starts_with(reply)) and replies.any(reply => reply != list)
   })
 }

@@ -20,6 +20,8 @@ pub shared port Line = Link {
   fall_back,
   has_space_for_refusal,
   charge_refusal,
+  has_space_for_list_line,
+  charge_list_line,
   has_space_for_started,
   begin_interval,
 }

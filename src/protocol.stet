@@ -45,6 +45,10 @@ pub fn parse_request(line: [u8]) -> Request? {
   }
 }
 
+pub fn is_list_request(line: [u8]) -> Bool {
+  line.utf8() is some(text) and text.words().list() is ["LIST"]
+}
+
 // Returns how many more bytes a room says that it has received.
 pub fn parse_receipt(line: [u8]) -> Size? {
   ["GOT", count] = (try line.utf8()).words().list() else return none

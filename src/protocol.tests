@@ -8,6 +8,9 @@ expect parse_request("PLAY a 0 99999999999999999999") == parse_request("PLAY a")
 expect parse_request("PLAY a 0 {each("0", "00", "-1", "+1", "1.5", "x")}") is none
 expect parse_request("PLAY a x 1") is none
 
+expect is_list_request("LIST")
+expect not is_list_request(each("", "list", "LIST flat", "LISTS", "PLAY LIST"))
+
 expect parse_receipt("GOT 228") == 228
 expect parse_receipt(each("GOT", "GOT -1", "GOT 1 2", "PLAY 1")) is none
 

@@ -1,4 +1,4 @@
-// Handles one connection, which is one class.
+// Handles one connection, which is one class or one request for the list.
 import net
 import tasks
 import server/listener
@@ -27,11 +27,12 @@ fn vacate(id: RoomId, socket: net.ConnId) {
 }
 
 pub fn handle_connection(edit connection: listener.Connection, library: Library) {
-  // A room is sent nothing but pieces and refusals. A read or a wait only flushes what the
-  // connection's own `send` has left, and that's ruled out here.
+  // A room is sent nothing but pieces, refusals and the list. A read or a wait only flushes what
+  // the connection's own `send` has left, and that's ruled out here.
   claim never uses Net.write except [
     refuse,
     send_piece,
+    send_list_line,
     listener.Connection.read_line,
     listener.Connection.read_line_or,
     listener.Connection.wait_for,
@@ -48,6 +49,7 @@ pub fn handle_connection(edit connection: listener.Connection, library: Library)
   connection.mark_idle()
   line = connection.read_line(protocol.max_request_size)
   if protocol.parse_control(line) is not none { return net.reset(connection.socket) }
+  if protocol.is_list_request(line) { return send_list(edit connection, library) }
   request = protocol.parse_request(line) else return refuse_request(edit connection, :bad_request)
   lesson =
     library.find(request.lesson_name) else return refuse_request(edit connection, :no_such_lesson)
@@ -235,6 +237,50 @@ fn wait_until_cut_off(lesson_name: Str, id: RoomId) {
   } else {
     Log.line("cut off a class that fell behind in the lesson {lesson_name}")
   }
+}
+
+fn send_list(edit connection: listener.Connection, library: Library) {
+  // The lessons' lines go in order, each once, and END follows only if they've all been sent.
+  claim before send_list_line(_, line) {
+    send_list_line never returned false
+      and send_list_line.calls.size <= library.listings.size
+      and line == match library.listings.get(send_list_line.calls.size) {
+        some(listing) => protocol.lesson_line(listing)
+        none => protocol.end_line()
+      }
+  }
+
+  claim if succeeds {
+    send_list_line returned false or send_list_line.calls.size == library.listings.size + 1
+  }
+
+  for listing in library.listings {
+    if not send_list_line(edit connection, protocol.lesson_line(listing)) { return }
+  }
+
+  _ = send_list_line(edit connection, protocol.end_line())
+}
+
+// Sends a line in the first interval that has space for it. Returns false if it wasn't sent.
+fn send_list_line(edit connection: listener.Connection, line: Str) -> Bool {
+  proved require line.size == line_size
+
+  // The line is written once, and has been charged to the budget.
+  claim never uses Net.write except [Net.write, listener.Connection.wait_for]
+  claim Net.write.calls.size <= 1
+  claim before Net.write(_, bytes) {
+    bytes == line.bytes and last Line.charge_list_line returned true
+  }
+
+  claim if succeeds { result == Net.write returned :sent }
+
+  // A room that closes its sending side may still be reading, so that doesn't end the wait.
+  while not Line.charge_list_line() {
+    ended = connection.wait_for(interval_began, forever, () => Line.has_space_for_list_line())
+    if ended is :timed_out { return false }  // It was canceled.
+  }
+
+  Net.write(connection.socket, line) is :sent
 }
 
 // In a flood, this gives up in silence. A room that hangs up stops waiting, and frees its slot.
