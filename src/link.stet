@@ -28,8 +28,9 @@ pub type Budget = Int where 2048 <= it <= max_budget
 pub type Link {
   pub readonly budget: Budget,
   pub readonly rooms: List<Room> = [],  // In the order that they were admitted.
-  refusals: Size = 0,                   // How many have been sent in this interval.
-  list_lines: Size = 0,                 // The same, for the lines of lists.
+  refusals: Size = 0,  // How many have been sent in this interval.
+  list_lines: Size = 0,  // The same, for the lines of lists.
+  do_lists_sit_out: Bool = false,  // They may have kept a refusal waiting in the last interval.
   next_id: Int = 0,
   next_turn: Int = 0,  // For the next class that begins to wait.
   damage: Damage = Damage(),
@@ -212,7 +213,7 @@ pub fn Link.charge_refusal(edit self) -> Bool {
 }
 
 pub fn Link.has_space_for_list_line(self) -> Bool {
-  @refusals + @list_lines < refusals_per_interval - only_for_refusals
+  not @do_lists_sit_out and @refusals + @list_lines < refusals_per_interval - only_for_refusals
 }
 
 // Charges one line of a list to this interval, or returns false if it has to wait for another.
@@ -435,6 +436,7 @@ pub fn Link.begin_interval(edit self) {
       and @was_granted_fairly(start)
   }
 
+  @do_lists_sit_out = @list_lines > 0 and not @has_space_for_refusal()
   @refusals = 0
   @list_lines = 0
   @make_space()

@@ -546,3 +546,31 @@ test "a stopped class that owes a loan isn't late, so the others are still upgra
   expect link.pause(id)
   for _ in 0..3 { expect link.play([other]) == [1] and link.has_class(id) }
 }
+
+// ## Refusals and lists
+
+// Charges as many as are wanted and fit, with the lists first, and returns how many that was.
+fn Link.charge(edit self, list_lines: Size, refusals: Size) -> (Int, Int) {
+  listed = List.filled_by(list_lines, _ => @charge_list_line()).count(is_charged => is_charged)
+  (listed, List.filled_by(refusals, _ => @charge_refusal()).count(is_charged => is_charged))
+}
+
+test "lists sit out one interval after they may have kept a refusal waiting, and only then" {
+  var link = link_with(2000)
+  for (wanted, charged) in [
+    ((9, 1), (6, 1)),
+    ((9, 9), (6, 2)),
+    ((9, 9), (0, 8)),
+    ((5, 3), (5, 3)),
+    ((9, 0), (0, 0)),
+    ((9, 0), (6, 0)),
+  ] {
+    expect link.charge(wanted.0, wanted.1) == charged
+    link.begin_interval()
+  }
+}
+
+test "refusals that come first leave fewer lines for lists" {
+  var link = link_with(2000)
+  expect link.charge(0, 4) == (0, 4) and link.charge(9, 9) == (2, 2)
+}

@@ -1041,6 +1041,34 @@ test "a list leaves space for two refusals, and takes no class's place" {
   })
 }
 
+test "the refusals that a list keeps waiting go in the next interval, ahead of it" {
+  with_long_list(list => {
+    first = write_bytes("asker", "LIST\n", 1s).bytes()
+    request = each("STOP", "x".repeat(600))
+    expect tasks
+      .map_index(10, i => write_bytes("room-{i}", "{request}\n", 2s).bytes())
+      .all(reply => reply == padded("REFUSED bad_request").bytes)
+    expect first.utf8_lossy() + ask_for_list("asker", "") == list
+  })
+}
+
+test "a list gets through while rooms that are refused keep asking again" {
+  with_long_list(list => {
+    _ = tasks.all(
+      () => tasks.map_index(12, i => {
+        for attempt in 0..20 {
+          expect write_bytes("room-{i}-{attempt}", "STOP\n", 60s).bytes().starts_with("REFUSED")
+        }
+      }),
+      () => {
+        scenarios.wait(3s)
+        asked = checkpoint().at
+        expect ask_for_list("asker") == list and checkpoint().at - asked < 30_000
+      },
+    )
+  })
+}
+
 test "a shutdown waits a few seconds for lists, and one that it cuts short has no END" {
   with_long_list(list => {
     (replies, _) = tasks.all(

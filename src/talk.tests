@@ -83,6 +83,16 @@ test "a room that hangs up gives its slot back at once, whatever it was waiting 
   })
 }
 
+test "a room that hangs up while it waits for the list gives its slot back when its turn comes" {
+  with_one_slot(() => {
+    use_up_refusals()
+    expect write_bytes("gone", "LIST\n", 100ms).bytes().is_empty()
+    close("gone")
+    scenarios.wait(2s)
+    expect write_bytes("class", "PLAY slides\n", 3s).bytes().starts_with("DUE 0 ")
+  })
+}
+
 // Reads an upgrade in a task that has been canceled, and exits with 1 if that marks it as damaged.
 fn read_while_canceled() -> u8 {
   lessons = library.load("lessons", 2s) catch e { panic("can't load the lessons: {e}") }
