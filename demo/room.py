@@ -1,6 +1,7 @@
 #!/usr/bin/env python3
-"""room.py HOST:PORT LESSON [FIRST_SEGMENT [LIMIT]]: plays a lesson, and prints a line for each segment.
+"""room.py HOST:PORT [LESSON [FIRST_SEGMENT [LIMIT]]]: plays a lesson, and prints a line for each segment.
 
+With no lesson, it prints the lessons that there are.
 LIMIT is the bytes that this room's connection carries in an interval.
 While it plays, type PAUSE, RESUME or RESUME SEGMENT, and press Enter."""
 import collections
@@ -19,7 +20,29 @@ Shown = collections.namedtuple("Shown", "segment version score contents head_sta
 
 
 class Stopped(Exception):
-    """The class was refused, or couldn't go on."""
+    """The class was refused, or couldn't go on, or the list was cut short."""
+
+
+def list_lessons(address):
+    """Yields each lesson's name, its number of segments and its least limit."""
+    with socket.create_connection(address) as connection, connection.makefile("rb") as stream:
+        connection.sendall(b"LIST\n")
+        while len(line := stream.read(LINE_SIZE)) == LINE_SIZE:
+            kind, *fields = (word.decode() for word in line.split())  # A name may have a wide space.
+            if kind == "END":
+                return
+            if kind != "LESSON":
+                raise Stopped(" ".join([kind, *fields]))
+            yield fields[0], int(fields[1]), int(fields[2])
+        raise Stopped("the server hung up")
+
+
+def print_lessons(address):
+    try:
+        for name, segments, least_limit in list_lessons(address):
+            print(f"{name}: {segments} segments, least limit {least_limit}", flush=True)
+    except (Stopped, OSError) as reason:
+        sys.exit(f"can't list the lessons: {reason}")
 
 
 def relay(typed, count, send):
@@ -92,9 +115,12 @@ def play(address, lesson, first_segment=0, limit=None, on_receive=lambda size: N
 
 
 if __name__ == "__main__":
-    if len(sys.argv) not in (3, 4, 5):
+    if len(sys.argv) not in (2, 3, 4, 5):
         sys.exit(__doc__)
     host, _, port = sys.argv[1].rpartition(":")
+    if len(sys.argv) == 2:
+        print_lessons((host, int(port)))
+        sys.exit()
     lesson = sys.argv[2]
     if hasattr(signal, "SIGTTIN"):
         signal.signal(signal.SIGTTIN, signal.SIG_IGN)  # Or reading would stop a room in the background.

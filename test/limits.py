@@ -1,5 +1,5 @@
 #!/usr/bin/env python3
-"""Checks that the built server plays a lesson that's as large as README.md allows, and no larger."""
+"""Checks that the built server lists and plays a lesson that's as large as README.md allows, and no larger."""
 import hashlib
 import os
 import socket
@@ -40,6 +40,12 @@ def first_line(lesson):
         return room.makefile("rb").read(128).decode()
 
 
+def listed():
+    with socket.create_connection(("127.0.0.1", int(os.environ["PORT"])), timeout=60) as room:
+        room.sendall(b"LIST\n")
+        return [line.decode().strip() for line in room.makefile("rb")]
+
+
 write_manifest("compact", 20_000, 16, ".m4s", 0)
 write_manifest("indented", 20_000, 16, "-low.m4s", 4)
 write_manifest("widest", 20_000, 16, "x" * 253, 8)  # A file's name can't be longer.
@@ -50,7 +56,9 @@ command = [os.environ["PROGRAM"], "--listen", f"127.0.0.1:{os.environ['PORT']}",
 with subprocess.Popen([*command, "--budget", "2048"], stdout=subprocess.PIPE) as server:
     try:
         assert server.stdout.readline().startswith(b"listening on")
-        for lesson in ["compact", "indented", "widest"]:
+        largest = ["compact", "indented", "widest"]
+        assert listed() == [f"LESSON {lesson} 20000 129" for lesson in largest] + ["END"]
+        for lesson in largest:
             line = first_line(lesson)
             assert line.startswith("DUE 19999 20000 15 1000000 0 16 "), (lesson, line)
         for lesson in ["more_segments", "more_versions"]:

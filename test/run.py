@@ -166,6 +166,48 @@ def a_teacher_at_the_keyboard(port):
         assert room.stderr.read().count("from 0 to 2") == 2
 
 
+LISTED = [
+    ("full", 2, 256 * 4_128),
+    ("heavy", 9, 1_128),
+    ("largest", 3, 1_128),
+    ("longest", 20_000, 50_128),
+    ("ramp", 3, 1_128),
+    ("slides", 5, 4_128),
+    ("vowels", 6, 30_128),
+]
+
+
+def rooms_that_ask_for_the_list(port):
+    """Each has to wait for its last lines. A reset in place of a normal close would raise an error."""
+
+    def answer(after):
+        with socket.create_connection(("127.0.0.1", port)) as room, room.makefile("rb") as stream:
+            room.sendall(b"LIST\n")
+            after(room)
+            return stream.read().decode()
+
+    habits = [lambda _: None, lambda room: room.shutdown(socket.SHUT_WR), lambda room: room.sendall(b"GOT 1\n")]
+    with server(port, 2_048), concurrent.futures.ThreadPoolExecutor(len(habits)) as pool:
+        answers = list(pool.map(answer, habits))
+    lines = [f"LESSON {name} {segments} {limit}" for name, segments, limit in LISTED] + ["END"]
+    assert answers == ["".join(f"{line:127}\n" for line in lines)] * len(habits), answers
+
+
+def a_teacher_who_names_no_lesson(port):
+    """A list that the server doesn't finish mustn't pass for a whole one."""
+    command = [sys.executable, demo_room.__file__, f"127.0.0.1:{port}"]
+    with server(port, 2_048):
+        printed = subprocess.check_output(command, text=True).splitlines()
+    assert printed == [f"{name}: {count} segments, least limit {limit}" for name, count, limit in LISTED]
+
+    with socket.create_server(("127.0.0.1", port)) as stand_in:
+        with subprocess.Popen(command, stdout=subprocess.PIPE, stderr=subprocess.PIPE) as room:
+            with stand_in.accept()[0] as connection:
+                connection.recv(5, socket.MSG_WAITALL)
+                connection.sendall(b"LESSON ramp 3 1128".ljust(127) + b"\n")
+            assert room.wait(10) == 1 and b"hung up" in room.stderr.read()
+
+
 def a_server_that_is_held_up(port):
     with server(port, 100_000) as (process, _):
         times = []
@@ -227,6 +269,8 @@ checks = [
     a_room_that_stops_reading,
     how_a_connection_ends,
     a_teacher_at_the_keyboard,
+    rooms_that_ask_for_the_list,
+    a_teacher_who_names_no_lesson,
     a_server_that_is_held_up,
     receipts_that_arrive_while_it_is_held_up,
 ]
