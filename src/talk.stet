@@ -46,6 +46,14 @@ pub fn handle_connection(edit connection: listener.Connection, library: Library)
     }
   }
 
+  // A lesson that's asked for with its listed limit, or more, is never refused as too slow.
+  claim before refuse(_, refusal) {
+    refusal != :too_slow
+      or (last protocol.parse_request returned some(asked) and every listing in library.listings {
+        listing.name != asked.lesson_name or asked.limit < listing.least_limit
+      })
+  }
+
   connection.mark_idle()
   line = connection.read_line(protocol.max_request_size)
   if protocol.parse_control(line) is not none { return net.reset(connection.socket) }
@@ -266,13 +274,10 @@ fn send_list_line(edit connection: listener.Connection, line: Str) -> Bool {
   proved require line.size == line_size
 
   // The line is written once, and has been charged to the budget.
-  claim never uses Net.write except [Net.write, listener.Connection.wait_for]
-  claim Net.write.calls.size <= 1
-  claim before Net.write(_, bytes) {
-    bytes == line.bytes and last Line.charge_list_line returned true
-  }
-
-  claim if succeeds { result == Net.write returned :sent }
+  claim never uses Net.write except [write_line, listener.Connection.wait_for]
+  claim write_line.calls.size <= 1
+  claim before write_line(_, text) { text == line and last Line.charge_list_line returned true }
+  claim if succeeds { result == write_line returned true }
 
   // A room that closes its sending side may still be reading, so that doesn't end the wait.
   while not Line.charge_list_line() {
@@ -280,7 +285,15 @@ fn send_list_line(edit connection: listener.Connection, line: Str) -> Bool {
     if ended is :timed_out { return false }  // It was canceled.
   }
 
-  Net.write(connection.socket, line) is :sent
+  write_line(connection.socket, line)
+}
+
+// This is apart from the wait, which could also write as far as a proof can tell.
+fn write_line(socket: net.Conn, line: Str) -> Bool {
+  claim Net.write.calls.size == 1 and result == Net.write returned :sent
+  claim before Net.write(_, bytes) { bytes == line.bytes }
+
+  Net.write(socket, line) is :sent
 }
 
 // In a flood, this gives up in silence. A room that hangs up stops waiting, and frees its slot.
