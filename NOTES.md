@@ -41,6 +41,7 @@ Rules 4 and 5 are about what's granted. If an upgrade then turns out to be damag
 - 1,024 bytes of each budget are kept for eight lines of refusals and lists. Further refusals wait for a later interval. The connection closes in silence if the room closes its side, or else after a minute (two seconds for `busy` or a line over 512 bytes).
 - Lists never take the last two of those eight lines. If refusals then take those too, lists sit out the next interval, so that the refusals that are waiting can go.
 - A list is the same until a restart, whatever is damaged meanwhile. Any lines that a room sends after `LIST` are ignored. When the server is stopped, a list has about five seconds to finish, and then ends without `END`.
+- If a folder's name isn't UTF-8, each stray byte is listed, ordered and counted as the four-byte character that `PLAY` takes for it.
 - An upgrade is withdrawn by its lesson, segment and number, so segments that share a file each find it damaged in turn. The bytes that a dropped or replaced piece leaves aren't granted again in that interval. A basic version is never withdrawn, so it plays again once its file is mended.
 - A room that's told `DAMAGED` and doesn't hang up is treated as a late one, until it's cut off.
 - Versions are numbered from 0 by size. One that's no better than a smaller one is ignored.

@@ -8,7 +8,11 @@ A TCP server that paces several lesson videos through one fixed link. In each in
     python3 demo/make_lessons.py tmp/lessons
     tmp/main --listen 127.0.0.1:7000 --lessons tmp/lessons --budget 150000
 
-Then, in another terminal:
+Then, in another terminal, ask which lessons there are:
+
+    python3 demo/room.py 127.0.0.1:7000
+
+That prints a line for each, such as `vowels: 8 segments, least limit 30128`. To play all three at once:
 
     for lesson in vowels grammar dialogue; do python3 demo/room.py 127.0.0.1:7000 $lesson & done; wait
 
@@ -30,14 +34,15 @@ Each lesson is a folder, whose `lesson.json` lists every segment's versions:
        {"file": "0-high.m4s", "bytes": 180000, "score": 91, "sha256": "…"}]
     ]}
 
-`segment_ms` has to equal the interval, and a checksum is in lower-case hex. A score is a whole number up to 1,000,000, on one scale for all lessons, where higher is better. The smallest version is the basic one. A lesson may have 20,000 segments, each in up to 16 versions of up to 64 MiB, and a manifest of 320 MB.
+`segment_ms` has to equal the interval, and a checksum is in lower-case hex. A score is a whole number up to 1,000,000, on one scale for all lessons, where higher is better. The smallest version is the basic one. A lesson may have 20,000 segments, each in up to 16 versions of up to 64 MiB, and a manifest of 320 MB. One whose name is over 100 bytes can be played, but isn't listed.
 
 ## The protocol
-A connection is one class. The room sends these lines:
+A connection is one class, or one request for the list. The room sends these lines:
 
 | Line | Meaning |
 |-|-|
 | `PLAY lesson [first_segment [limit]]` | Asks to start, once. Segments count from 0. `limit` is the bytes that the room's own connection carries in an interval, lines included, as a whole number above 0. |
+| `LIST` | Asks which lessons there are, in place of `PLAY`. |
 | `GOT bytes` | That many more bytes have arrived, lines included. Send it as you read. |
 | `PAUSE` | Stops the class at once. It's granted nothing more, not even loans. |
 | `RESUME` | Asks a paused class to go on from where it stands, with what it was lent. Otherwise it changes nothing. |
@@ -51,6 +56,8 @@ Each of the server's lines is padded with spaces to 128 bytes, including its new
 | `AHEAD segment count version score offset length sha256` | The next `length` bytes belong at `offset` in a version of one of the next ten segments. Keep them until that segment is due, which may be in another version. |
 | `REFUSED reason` | The class didn't start: `link_full`, `no_such_lesson`, `no_such_segment`, `too_slow`, `bad_request` or `busy`. |
 | `DAMAGED segment` | The segment can't be sent (see below), so the class is over. Hang up. |
+| `LESSON name segments least_limit` | A lesson in the list. `least_limit` is the smallest limit with which it can be played from segment 0: its largest basic version, with its line. |
+| `END` | The list is whole, and the connection closes. |
 
 A new class gets its first `DUE` when the next interval begins, or `REFUSED link_full` if the other rooms are too far behind by then. The server closes the connection once the last byte is confirmed, unless the class is paused. If a room is so far behind that the basic versions don't fit, every video stalls until it catches up, for two intervals in any thirty at most. After that, or if it's late four times in a row (NOTES.md), the server resets its connection, and it can ask to `PLAY` again from where it was.
 
@@ -58,23 +65,29 @@ A room that gives a limit is sent no upgrade or loan that would take its unconfi
 
 An upgrade that fails its check or can't be read while the server runs is logged, and is granted to nobody again until a restart. Versions keep their numbers. A loan from it is dropped, and a due piece of it is replaced by the whole basic version, in the same interval. The class ends with `DAMAGED` only if the basic version is bad, or is larger than the piece that it would replace, since that would pass the budget. Loans are planned to leave a due piece at least as large as the basic version.
 
+### Asking which lessons there are
+`LIST` gets every lesson that was loaded and whose name is at most 100 bytes, in the order of the names' bytes, whether or not the link has space for it. Asking isn't a class, and takes no place. The room sends no receipts, and may close its sending side. `LIST` with anything after it on its line gets `REFUSED bad_request`, and after `PLAY` it resets the connection.
+
+Lists count against the budget, in the part that's kept for refusals. **All of them together get six lines in an interval at most,** so a long list, or one that's behind others, takes several intervals. Read on until `END`.
+
 ### Pausing, going back and skipping ahead
 `PAUSE` and `RESUME` go between receipts, after the first `DUE`, and get no answer. A segment past the lesson's last, a malformed line, or one of these before the class has started resets the connection. What was granted earlier is still sent, has to be confirmed, and can make the room late. So a room should keep its loans after a jump, and write each piece at its `offset`.
 
 - **How far back.** A class's *reach* is the run of segments, back from its lesson's end, whose basic versions with their lines each fit its limit and an empty link. It may go back before the segment that it began at. Asking for one that's out of reach moves it to the first in reach.
 - **Its place.** A class that's paused or waiting holds the largest basic version in its reach, with its line, and counts among the 256. A new class has to fit beside all the held places, in every interval of its lesson. Hanging up frees a place at once.
 - **Going on.** A class waits for an interval, usually the next, in which its basic versions fit to the end beside those of the classes that are playing or admitted, and its first fits beside the unconfirmed bytes and the playing classes' basic versions. It may wait for any length of time. NOTES.md has the order.
-- **Ending.** A paused class is reset once it has sat out 300 intervals since its last `PAUSE`, so a room may repeat that to stay longer. To go back from the lesson's end, pause before the last receipt. A class that resumes with nothing left closes normally.
+- **Ending.** A paused class is reset once it has sat out 300 intervals since its last `PAUSE`, so a room may repeat that to stay longer. One that's paused or waiting is also reset once four intervals in a row have ended with it so and with any of its bytes unconfirmed, even a loan's, and another `PAUSE` or `RESUME` doesn't restart that count. To go back from the lesson's end, pause before the last receipt. A class that resumes with nothing left closes normally.
 
 ## What's proved
 **About what the link grants** (src/link.stet and src/room.stet):
-- What's granted and not yet confirmed, together with the interval's refusals, never exceeds the budget. Only an interval's start grants bytes, or renews the allowance for refusals.
+- What's granted and not yet confirmed, together with the interval's refusals and lines of lists, never exceeds the budget. Only an interval's start grants bytes, or renews the allowance for those lines. Lists never take more than six of its eight.
 - However classes pause or jump, the basic versions of those that are playing or admitted fit in every interval to come. A new class is admitted only if it also fits beside all the held places. The link refuses it only if it doesn't, if there are 256, or if the basic versions, with those of the waiting classes, don't fit beside the unconfirmed bytes when its first interval begins.
 - A class that's refused when it asks changes nothing. Admitting a class, leaving, confirming, pausing, resuming, jumping, and taking, dropping or replacing a piece leave every other room as it was.
-- A class that's playing is granted its next segment if it has confirmed all of its bytes, whatever the others do. Unless it's late a fourth time or its pause is spent, a class that has started also stays if the playing classes' basic versions fit beside the unconfirmed bytes, whatever classes are waiting to start or to go on.
+- A class that's playing is granted its next segment if it has confirmed all of its bytes, whatever the others do. Unless it's late a fourth time, ends a fourth interval stopped with bytes unconfirmed, or has spent its pause, a class that has started also stays if the playing classes' basic versions fit beside the unconfirmed bytes, whatever classes are waiting to start or to go on.
 - Each room is granted its segments once and in order, from the one that it was admitted at or last jumped to, and they're handed out in that order.
 - A class that has started can always pause, resume, or jump to any segment of its lesson. A jump lands on that segment or the first in reach, forgets the loans, and leaves what was granted. A reach goes back just as far as the basic versions fit, and the place is the largest of them.
 - A class that's paused or waiting is granted no segment, and a paused one doesn't go on until it asks. No class is left waiting when an interval begins in which it fits, unless a new class is refused then.
+- No class stays once four intervals in a row have ended with it paused or waiting and with bytes unconfirmed, whatever it has asked for in between.
 - If an interval begins with a room still on the link whose receipts don't cover a segment that has been due, no byte of an upgrade or a loan is granted in it.
 - Otherwise, of all the choices of versions that fit the budget and the limits, and aren't known to be damaged, none has a better lowest score than the one that's granted. And all the bytes that are left for loans couldn't have improved any one of that interval's segments.
 - If every byte has been confirmed when an interval begins, its lowest score is at least what it could have been had nothing ever been lent.
@@ -82,16 +95,20 @@ An upgrade that fails its check or can't be read while the server runs is logged
 - A piece whose file is bad can be given up just when it's a loan of an upgrade, or a due upgrade that's no smaller than the basic version. The whole basic version then takes a due piece's place, and the bytes that were never sent stop counting. An upgrade that's marked as damaged stays so, and no other version is marked with it.
 
 **About what's written to a connection** (src/talk.stet):
-- The server's code writes only pieces and refusals, and only its clock begins an interval.
+- The server's code writes only pieces, refusals and lists, and only its clock begins an interval.
 - A room is never admitted with a limit that one of its basic versions is over.
-- A refusal is one line, and is written only after it has been charged to the budget.
+- A lesson that's asked for with its listed limit, or more, is never refused as `too_slow`.
+- A refusal is one line, and is written only after it has been charged to the budget. So is each line of a list.
+- A list's lines are written once each and in order, and `END` only after all the others have been sent.
 - A piece is written once, and is no longer than what was granted. After its line comes just that part of the version's file, which has passed its check. A version that's known to be damaged isn't read for it.
 - A piece is dropped or replaced only if reading its file has failed, or its version is marked as damaged. If it can't be, one line is written in its place. Nothing follows a piece that was taken and not sent whole.
 
 **About lessons** (src/lesson.stet): the basic version is the smallest that was supplied, and a version is ignored only if another is no larger and no worse.
 
-**Where the proofs stop.** They know what has arrived only from a room's receipts, and don't count what's still in the network for a room that has left or been cut off. They don't cover time: a piece that was granted earlier may still be on its way while a room is late, and a refusal has no receipt, so one that's written as an interval ends may arrive in the next. A loan that isn't confirmed in time takes bytes from the next interval (NOTES.md). They rely on Stet's listener to send nothing of its own, and on its task library to lose no piece while a room waits.
+**About the list** (src/catalog.stet): it has just the loaded lessons whose names are at most 100 bytes, once each and in order, each with its number of segments and the smallest limit that all its basic versions fit.
+
+**Where the proofs stop.** They know what has arrived only from a room's receipts, and don't count what's still in the network for a room that has left or been cut off. They don't cover time: a piece that was granted earlier may still be on its way while a room is late, and a refusal or a list's line has no receipt, so one that's written as an interval ends may arrive in the next, or later still if its room isn't reading. A loan that isn't confirmed in time takes bytes from the next interval (NOTES.md). They rely on Stet's listener to send nothing of its own, and on its task library to lose no piece while a room waits.
 
 **Checked as it runs.** The size and checksum of each version that isn't ignored are checked at startup, and again each time that any of it is sent. Each loan is checked to be for bytes that its room is missing and for a class that isn't paused or waiting, and each line to fit in 128 bytes.
 
-**Only tested:** that intervals begin one interval apart, when and how long they wait for a late room, and that a delay in the server doesn't cut one short or make a receipt late; that a connection is admitted with the lesson, segment and limit that it asked for, is told if it's refused, is refused as `too_slow` only if it is, and is reset when it's cut off; that `PAUSE` and `RESUME` reach the link as they were sent, the order in which waiting classes are tried, that no interval waits for one, that a pause lasts 300 intervals, and when a class's connection closes; what each line says; the record of what has been lent, which sets a version's price and makes its pieces join up; which scenes get loans, and that a room's limit lets it complete them; that a bad upgrade gets logged and marked, and is then neither lent nor shown; which rooms are cut off or refused when they don't all fit; and reading lessons and requests. The tests play random classes against rooms that keep their own accounts, run the whole server in simulation, and run the built one with 256 rooms (with limits and without), the largest lesson, 128 classes waiting in the longest, the demo's typed lines, a 64 MiB version and a room that stops reading.
+**Only tested:** that intervals begin one interval apart, when and how long they wait for a late room, and that a delay in the server doesn't cut one short or make a receipt late; that a connection is admitted with the lesson, segment and limit that it asked for, is told if it's refused, is refused as `too_slow` only if it is, and is reset when it's cut off; that `PAUSE` and `RESUME` reach the link as they were sent, the order in which waiting classes are tried, that no interval waits for one, that a pause lasts 300 intervals, and when a class's connection closes; that `LIST` is answered, how soon, and that lists and refusals take turns; what each line says; the record of what has been lent, which sets a version's price and makes its pieces join up; which scenes get loans, and that a room's limit lets it complete them; that a bad upgrade gets logged and marked, and is then neither lent nor shown; which rooms are cut off or refused when they don't all fit; and reading lessons and requests. The tests play random classes against rooms that keep their own accounts, run the whole server in simulation, and run the built one with 256 rooms (with limits and without), the largest lesson, 128 classes waiting in the longest, the demo's typed lines and its list, a room that closes its sending side, a 64 MiB version and a room that stops reading.
