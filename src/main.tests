@@ -1028,6 +1028,23 @@ test "rooms that ask at once on a full link all get the whole list, within the b
   })
 }
 
+test "lists and refusals that race share eight lines, and each arrives whole in the end" {
+  with_lessons(2048, samples.files("slides", [slide]), () => {
+    list = whole_list(["LESSON slides 1 228"])
+    first = simulate(only: [], () => tasks.map_index(12, i => {
+      write_bytes("room-{i}", if i % 3 == 0 { "LIST\n" } else { "STOP\n" }, 1s)
+    }))
+
+    // Eight are refused, which is enough to take whatever the lists leave.
+    expect first.sum(reply => reply.bytes().size) == 1024
+    for i, reply in first {
+      rest = if reply.is_closed() { "" } else { ask_for_list("room-{i}", "") }
+      expect reply.bytes().utf8_lossy() + rest
+        == if i % 3 == 0 { list } else { padded("REFUSED bad_request") }
+    }
+  })
+}
+
 test "a list leaves space for two refusals, and takes no class's place" {
   with_long_list(list => {
     first = write_bytes("asker", "LIST\n", 1s).bytes()
