@@ -79,20 +79,25 @@ Lists count against the budget, in the part that's kept for refusals. **All of t
 - **Ending.** A paused class is reset once it has sat out 300 intervals since its last `PAUSE`, so a room may repeat that to stay longer. One that's paused or waiting is also reset once four intervals in a row have ended with it so and with any of its bytes unconfirmed, even a loan's, and another `PAUSE` or `RESUME` doesn't restart that count. To go back from the lesson's end, pause before the last receipt. A class that resumes with nothing left closes normally.
 
 ## What's proved
+A *piece* is a `DUE` or `AHEAD` line with its bytes, and a *loan* is an `AHEAD` piece. A piece is *granted* when the server sets bytes aside for it, and is sent after that. An *upgrade* is any version but the basic one. A room is *late* if an interval ends before it has confirmed a segment that was due.
+
 **About what the link grants** (src/link.stet and src/room.stet):
-- What's granted and not yet confirmed, together with the interval's refusals and lines of lists, never exceeds the budget. Only an interval's start grants bytes, or renews the allowance for those lines. Lists never take more than six of its eight.
-- However classes pause or jump, the basic versions of those that are playing or admitted fit in every interval to come. A new class is admitted only if it also fits beside all the held places. The link refuses it only if it doesn't, if there are 256, or if the basic versions, with those of the waiting classes, don't fit beside the unconfirmed bytes when its first interval begins.
+- What's granted and not yet confirmed, together with the interval's refusals and lines of lists, never exceeds the budget. Only an interval's start grants bytes, or renews the allowance of eight such lines. Lists never take more than six of them.
+- However classes pause or jump, the basic versions of those that are playing or admitted fit in every interval to come.
+- A new class is admitted only if it also fits beside the places that are counted as held. That every paused or waiting class's place is counted is only tested.
+- The link refuses a new class for just three reasons. It doesn't fit in that way, or there are already 256 classes, or unconfirmed bytes leave too little when its first interval begins for the basic versions of the playing, waiting and new classes.
 - A class that's refused when it asks changes nothing. Admitting a class, leaving, confirming, pausing, resuming, jumping, and taking, dropping or replacing a piece leave every other room as it was.
-- A class that's playing is granted its next segment if it has confirmed all of its bytes, whatever the others do. Unless it's late a fourth time, ends a fourth interval stopped with bytes unconfirmed, or has spent its pause, a class that has started also stays if the playing classes' basic versions fit beside the unconfirmed bytes, whatever classes are waiting to start or to go on.
+- A class that's playing is granted its next segment if it has confirmed all of its bytes, whatever the others do.
+- A class that has started is cut off for just four reasons. It's late a fourth time in a row, or it ends a fourth interval in a row paused or waiting with bytes unconfirmed, or its pause has run out, or the playing classes' basic versions don't fit beside the unconfirmed bytes. It's never cut off so that another can start or go on.
 - Each room is granted its segments once and in order, from the one that it was admitted at or last jumped to, and they're handed out in that order.
 - A class that has started can always pause, resume, or jump to any segment of its lesson. A jump lands on that segment or the first in reach, forgets the loans, and leaves what was granted. A reach goes back just as far as the basic versions fit, and the place is the largest of them.
 - A class that's paused or waiting is granted no segment, and a paused one doesn't go on until it asks. No class is left waiting when an interval begins in which it fits, unless a new class is refused then.
 - No class stays once four intervals in a row have ended with it paused or waiting and with bytes unconfirmed, whatever it has asked for in between.
-- If an interval begins with a room still on the link whose receipts don't cover a segment that has been due, no byte of an upgrade or a loan is granted in it.
-- Otherwise, of all the choices of versions that fit the budget and the limits, and aren't known to be damaged, none has a better lowest score than the one that's granted. And all the bytes that are left for loans couldn't have improved any one of that interval's segments.
+- If an interval begins with a late room still on the link, no byte of an upgrade or a loan is granted in it.
+- Otherwise, the interval's lowest score is the best that the budget and the limits allow, leaving out versions that are known to be damaged. The bytes that are left for loans are too few to improve any segment that's due.
 - If every byte has been confirmed when an interval begins, its lowest score is at least what it could have been had nothing ever been lent.
 - No loan, and no piece with bytes of an upgrade, takes a room's unconfirmed bytes above its limit.
-- A piece whose file is bad can be given up just when it's a loan of an upgrade, or a due upgrade that's no smaller than the basic version. The whole basic version then takes a due piece's place, and the bytes that were never sent stop counting. An upgrade that's marked as damaged stays so, and no other version is marked with it.
+- If an upgrade's file is bad, a loan of it can be dropped, and a due piece of it can be replaced by the whole basic version unless that's larger. No other piece can be given up. The bytes that were never sent stop counting. An upgrade that's marked as damaged stays so, and no other version is marked with it.
 
 **About what's written to a connection** (src/talk.stet):
 - The server's code writes only pieces, refusals and lists, and only its clock begins an interval.
@@ -111,4 +116,13 @@ Lists count against the budget, in the part that's kept for refusals. **All of t
 
 **Checked as it runs.** The size and checksum of each version that isn't ignored are checked at startup, and again each time that any of it is sent. Each loan is checked to be for bytes that its room is missing and for a class that isn't paused or waiting, and each line to fit in 128 bytes.
 
-**Only tested:** that intervals begin one interval apart, when and how long they wait for a late room, and that a delay in the server doesn't cut one short or make a receipt late; that a connection is admitted with the lesson, segment and limit that it asked for, is told if it's refused, is refused as `too_slow` only if it is, and is reset when it's cut off; that `PAUSE` and `RESUME` reach the link as they were sent, the order in which waiting classes are tried, that no interval waits for one, that a pause lasts 300 intervals, and when a class's connection closes; that `LIST` is answered, how soon, and that lists and refusals take turns; what each line says; the record of what has been lent, which sets a version's price and makes its pieces join up; which scenes get loans, and that a room's limit lets it complete them; that a bad upgrade gets logged and marked, and is then neither lent nor shown; which rooms are cut off or refused when they don't all fit; and reading lessons and requests. The tests play random classes against rooms that keep their own accounts, run the whole server in simulation, and run the built one with 256 rooms (with limits and without), the largest lesson, 128 classes waiting in the longest, the demo's typed lines and its list, a room that closes its sending side, a 64 MiB version and a room that stops reading.
+**Only tested:**
+- **Timing:** that intervals begin one interval apart, when and how long they wait for a late room, and that a delay in the server doesn't cut one short or make a receipt late. A flood of requests for a very long lesson can stall every class for longer (REVIEWS.md).
+- **Connections:** that a room is admitted with the lesson, segment and limit that it asked for, is told if it's refused, is refused as `too_slow` only if it is, and is reset when it's cut off. Also when a class's connection closes.
+- **Pausing:** that `PAUSE` and `RESUME` reach the link as they were sent, the order in which waiting classes are tried, that no interval waits for one, and that a pause lasts 300 intervals.
+- **Lists:** that `LIST` is answered, how soon, and that lists and refusals take turns.
+- **Loans:** the record of what has been lent, which sets a version's price and makes its pieces join up. Also which scenes get loans, and that a room's limit lets it complete them.
+- **Damage:** that a bad upgrade gets logged and marked, and is then neither lent nor shown.
+- **The rest:** which rooms are cut off or refused when they don't all fit, what each line says, and reading lessons and requests.
+
+The tests play random classes against rooms that keep their own accounts, run the whole server in simulation, and run the built one with 256 rooms (with limits and without), the largest lesson, 128 classes waiting in the longest, the demo's typed lines and its list, a room that closes its sending side, a 64 MiB version and a room that stops reading.
