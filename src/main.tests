@@ -1100,3 +1100,79 @@ test "a shutdown waits a few seconds for lists, and one that it cuts short has n
     expect replies.all(reply => list.starts_with(reply)) and replies.any(reply => reply != list)
   })
 }
+
+// ## Lists and the bytes that are left for loans
+
+// There are sixty lessons, so a list has 61 lines. It passes the time at which interval 0 begins.
+fn with_sixty_lessons(budget: Int, scenario: fn(Int)) {
+  units = List.filled_by(58, i => "unit{i.zero_pad(2)}").flat_map(name => flat_files(name))
+  files = units + samples.files("mouth", List.filled(20, close_view)) + ramp_files()
+  with_lessons(budget, files, () => scenario(checkpoint().at + 2000))
+}
+
+fn sixty_lessons() -> Text {
+  units = List.filled_by(58, i => "LESSON unit{i.zero_pad(2)} 40 1128")
+  whole_list(["LESSON mouth 20 1128", "LESSON ramp 6 1128"] + units)
+}
+
+// What a room heard after it sent LIST. `lines` counts those of each interval, from 0.
+data Answer { text: Text = "", lines: List<Int> = [], asked_at: Int, ended_at: Int = 0 }
+
+fn read_list(connection: Str, start: Int) -> Answer {
+  var answer = Answer { asked_at: checkpoint().at }, message = "LIST\n"
+  loop {
+    reply = write_bytes(connection, replace(edit message, ""), 600s)
+    answer.ended_at = checkpoint().at
+    if not reply.bytes().is_empty() {
+      interval = (answer.ended_at - start + 50) / 2000
+      answer.text += reply.bytes().utf8_lossy()
+      answer.lines.grow_to(interval + 1, 0)
+      answer.lines[interval] += reply.bytes().size / 128
+    }
+
+    if reply.is_closed() { return answer }
+  }
+}
+
+test "on an idle link, ten rooms all have their lists in the next interval" {
+  with_sixty_lessons(1_000_000, start => {
+    for answer in later(0.5, () => tasks.map_index(10, i => read_list("room-{i}", start))) {
+      expect answer.text == sixty_lessons() and answer.lines.size == 2
+    }
+  })
+}
+
+test "a list takes nothing from an upgrade, and then has six lines an interval" {
+  with_sixty_lessons(51_152, start => {
+    (a, b) =
+      tasks.all(() => attend("a", "PLAY mouth"), () => later(0.5, () => read_list("b", start)))
+    expect a.versions() == List.filled(20, 2)
+    expect b.text == sixty_lessons() and b.lines == List.filled(10, 6) + [1]
+  })
+}
+
+test "lists leave enough for a difficult scene's loan" {
+  with_sixty_lessons(11_024, start => {
+    (a, answers) = tasks.all(
+      () => attend("a", "PLAY ramp"),
+      () => later(-0.25, () => tasks.map_index(10, i => read_list("room-{i}", start - 2000))),
+    )
+    expect a.versions() == [0, 0, 0, 0, 0, 1]
+    expect answers.all(answer => answer.text == sixty_lessons())
+
+    // Half of the 8,872 bytes that a quiet segment leaves is 34 lines.
+    expect answers.sum(answer => answer.lines.get(1) else 0) == 6 + 34
+  })
+}
+
+test "a list has half of what's left, but not in an interval that begins with a late room" {
+  with_sixty_lessons(4712, start => {
+    (delay, lines): (Int, List<Int>) = each((0, [6, 16, 16, 16, 7]), (3000, [6, 6, 16, 16, 16, 1]))
+    (a, b) = tasks.all(
+      () => attend("a", "PLAY unit00", Habits { delays: Map.of_pairs([(0, delay)]) }),
+      () => later(0.5, () => read_list("b", start)),
+    )
+    expect a.timeline() == stretch(0, 39, at: 0)
+    expect b.text == sixty_lessons() and b.lines == lines
+  })
+}
