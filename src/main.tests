@@ -1176,3 +1176,47 @@ test "a list has half of what's left, but not in an interval that begins with a 
     expect b.text == sixty_lessons() and b.lines == lines
   })
 }
+
+type SpareBytes = Int where 0 <= it <= 6000
+type LessonCount = Int where 1 <= it <= 14
+type AskingInterval = Int where 0 <= it <= 3
+type Askers = List<AskingInterval> where 1 <= it.size <= 5
+
+// How many lines each list gets in each interval, by README.md. They're in the order of asking.
+fn expected_lines(askers: [AskingInterval], length: Int, spare: Int) -> List<List<Int>> {
+  var lines = List.filled(askers.size, List<Int>())
+  for interval in 0..20 {
+    var kept = 6, extra = spare / 2 / 128
+    for at, asked_in in askers {
+      left = length - lines[at].sum()
+      if left == 0 { continue }
+      of_kept = if asked_in <= interval { min(left, kept) } else { 0 }
+      of_extra = if asked_in < interval { min(left - of_kept, extra) } else { 0 }
+      kept -= of_kept
+      extra -= of_extra
+      lines[at].push(of_kept + of_extra)
+    }
+  }
+
+  lines
+}
+
+test "whatever a class leaves, lists have half of it and six lines, and older ones go first" (
+  spare: SpareBytes,
+  lessons: LessonCount,
+  drawn: Askers,
+) {
+  askers = drawn.sorted()
+  files = List.filled_by(lessons, i => "unit{i}").flat_map(name => flat_files(name))
+  with_lessons(1024 + 1128 + spare, files, () => {
+    start = checkpoint().at + 2000
+    (class, answers) = tasks.all(
+      () => attend("a", "PLAY unit0"),
+      () => tasks.map_index(askers.size, i => {
+        later(F64(askers[i]) + 0.25 + F64(i) / 10.0, () => read_list("room-{i}", start))
+      }),
+    )
+    expect class.timeline() == stretch(0, 39, at: 0)
+    expect answers.map(answer => answer.lines) == expected_lines(askers, lessons + 1, spare)
+  })
+}
