@@ -1,11 +1,10 @@
 # Notes
 
 ## Open questions
-- Is six lines an interval fast enough for lists? The ticket doesn't say whose bytes a list takes. Rule 1 counts them, no receipt covers them, and a full link has to answer too, so they share the 1,024 bytes that are kept for refusals. With 2 s intervals, one list of 60 lessons then takes about 20 s, even on an idle link, and ten such lists take over three minutes. Going faster would take a larger share of every budget, or receipts.
 - Should a list give up, as a refusal does after a minute? The ticket gives no limit, so for now it waits for as long as it takes. A room that has hung up looks like one that has only closed its sending side, so it keeps its connection until its turn comes. Thousands of those could get new classes `REFUSED busy`.
 
 ## Rules that must always hold
-1. The rooms together never receive more than the link's budget for an interval, however long it waits and whatever is replaced in it.
+1. The rooms together never receive more than the link's budget for an interval, lists included, however long it waits and whatever is replaced in it.
 2. No room gets an upgrade while another lacks the basic version of a segment that is due. This is applied as each interval begins.
 3. A new class is admitted only if everyone's basic versions still fit, to the end of every lesson. It never takes a place that's held.
 4. Unless rule 2 holds upgrades back, the worst picture in an interval is as good as that interval's bytes and the rooms' limits allow.
@@ -16,6 +15,7 @@
 9. However classes pause or jump, every playing class's basic versions still fit to its end. No started class is cut off, and no interval waits, to let another go on.
 10. A list that ends in `END` has every lesson that it should, once and in order.
 11. A lesson that's asked for with its listed limit is never refused as `too_slow`.
+12. A list never takes a byte that could have improved a segment that's due in that interval.
 
 Rules 4 and 5 are about what's granted. If an upgrade then turns out to be damaged, its room shows the basic version.
 
@@ -39,7 +39,9 @@ Rules 4 and 5 are about what's granted. If an upgrade then turns out to be damag
 - Bytes are lent only toward a version that its own interval couldn't carry, on the link or within the room's limit, and that the intervals until then are expected to complete. The scene that would look worst is provided for first, even if it then takes the bytes that would have upgraded a better one in its own interval. Of those that are provided for, the soonest is sent first, and then the worst, but not with bytes that a room with a limit needs now.
 - A room with a limit may need every interval for its scene. Other scenes are then lent their bytes earlier, even those that their own interval could have carried. Loans follow a forecast, so where several such rooms compete, a scene can miss one that some other schedule would have found.
 - 1,024 bytes of each budget are kept for eight lines of refusals and lists. Further refusals wait for a later interval. The connection closes in silence if the room closes its side, or else after a minute (two seconds for `busy` or a line over 512 bytes).
-- Lists never take the last two of those eight lines. If refusals then take those too, lists sit out the next interval, so that the refusals that are waiting can go.
+- Lists never take the last two of those eight lines. If refusals then take those too, lists sit out the next interval, so that the refusals that are waiting can go. They still have their share of the bytes that are left for loans.
+- That share is set aside as an interval begins, for the lines that the six won't cover. What a list then leaves, by ending early, goes to the next that was open, and not to loans. Loans are planned as if no list would be open in later intervals.
+- Older lists go first, for the six lines too. One whose room has stopped reading is passed over from the next interval on, until it reads again.
 - A list is the same until a restart, whatever is damaged meanwhile. Any lines that a room sends after `LIST` are ignored. When the server is stopped, a list has about five seconds to finish, and then ends without `END`.
 - If a folder's name isn't UTF-8, each stray byte is listed, ordered and counted as the four-byte character that `PLAY` takes for it.
 - An upgrade is withdrawn by its lesson, segment and number, so segments that share a file each find it damaged in turn. The bytes that a dropped or replaced piece leaves aren't granted again in that interval. A basic version is never withdrawn, so it plays again once its file is mended.

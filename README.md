@@ -68,7 +68,7 @@ An upgrade that fails its check or can't be read while the server runs is logged
 ### Asking which lessons there are
 `LIST` gets every lesson that was loaded and whose name is at most 100 bytes, in the order of the names' bytes, whether or not the link has space for it. Asking isn't a class, and takes no place. The room sends no receipts, and may close its sending side. `LIST` with anything after it on its line gets `REFUSED bad_request`, and after `PLAY` it resets the connection.
 
-Lists count against the budget, in the part that's kept for refusals. **All of them together get six lines in an interval at most,** so a long list, or one that's behind others, takes several intervals. Read on until `END`.
+Lists count against the budget, and older ones go first. Together they get six lines in an interval from the part that's kept for refusals. As an interval begins with no room late, those that are open also get up to half of the bytes that the due segments leave, in whole lines, before any loans. So on an idle link a list is usually whole by the next interval, but **on a full one it can take many.** Read on until `END`.
 
 ### Pausing, going back and skipping ahead
 `PAUSE` and `RESUME` go between receipts, after the first `DUE`, and get no answer. A segment past the lesson's last, a malformed line, or one of these before the class has started resets the connection. What was granted earlier is still sent, has to be confirmed, and can make the room late. So a room should keep its loans after a jump, and write each piece at its `offset`.

@@ -4,6 +4,7 @@ must only panic explicitly
 
 import ./lend { Loan }
 import ./lesson { Damage, Lesson, Score, max_segments }
+import ./lists { ListId, Lists }
 import ./plan
 import ./protocol { Piece, line_size, no_limit }
 import ./room { Room, RoomId, lacking_means_late }
@@ -22,6 +23,7 @@ const max_times_owing = 4
 pub const refusals_per_interval = 8
 const refusal_bytes = refusals_per_interval * line_size
 const only_for_refusals = 2
+const kept_list_lines = refusals_per_interval - only_for_refusals
 
 pub type Budget = Int where 2048 <= it <= max_budget
 
@@ -31,18 +33,24 @@ pub type Link {
   refusals: Size = 0,  // How many have been sent in this interval.
   list_lines: Size = 0,  // The same, for the lines of lists.
   do_lists_sit_out: Bool = false,  // They may have kept a refusal waiting in the last interval.
+  lists: Lists = Lists(),
+  extra_lines: Size = 0,  // How many more lines this interval has set aside for lists.
+  extra_lines_sent: Size = 0,
   next_id: Int = 0,
   next_turn: Int = 0,  // For the next class that begins to wait.
   damage: Damage = Damage(),
 }
   // **The budget.** Only an interval's start grants bytes, and a room can only receive those that
   // it has been granted and hasn't confirmed. So this bounds all that arrives in one interval.
-  claim @rooms.sum(room => room.unconfirmed) + (@refusals + @list_lines) * line_size <= @budget
-  claim @rooms.sum(room => room.unconfirmed) <= @budget - refusal_bytes
+  claim @rooms.sum(room => room.unconfirmed)
+      + (@refusals + @list_lines + @extra_lines_sent) * line_size
+    <= @budget
+  claim @rooms.sum(room => room.unconfirmed) + @extra_lines * line_size <= @budget - refusal_bytes
+  claim @extra_lines_sent <= @extra_lines
   claim @refusals + @list_lines <= refusals_per_interval and @rooms.size <= max_rooms
 
   // However many rooms ask for the list, others can still be told that they're refused.
-  claim @list_lines <= refusals_per_interval - only_for_refusals
+  claim @list_lines <= kept_list_lines
 
   // **The promise.** Everyone's basic versions fit in every interval to come.
   claim every ahead: Size { promised(@rooms, ahead) <= @budget - refusal_bytes }
@@ -66,6 +74,10 @@ pub type Link {
   // Only an interval's start grants bytes, or renews the allowance for refusals and lists.
   claim every pub method except [begin_interval] {
     @spare() >= old @spare() and @refusals >= old @refusals and @list_lines >= old @list_lines
+  }
+
+  claim every pub method except [begin_interval] {
+    @extra_lines == old @extra_lines and @extra_lines_sent >= old @extra_lines_sent
   }
 
 // What the basic versions take, `ahead` intervals after the next one.
@@ -212,21 +224,53 @@ pub fn Link.charge_refusal(edit self) -> Bool {
   true
 }
 
-pub fn Link.has_space_for_list_line(self) -> Bool {
-  not @do_lists_sit_out and @refusals + @list_lines < refusals_per_interval - only_for_refusals
+// Puts a list with this many lines behind those that are open.
+pub fn Link.open_list(edit self, lines: Size) -> ListId {
+  claim identical(self, Link { ..old self, lists: @lists })
+
+  @lists.add(lines)
 }
 
-// Charges one line of a list to this interval, or returns false if it has to wait for another.
-pub fn Link.charge_list_line(edit self) -> Bool {
-  claim result == (old self).has_space_for_list_line()
+pub fn Link.close_list(edit self, id: ListId) {
+  claim identical(self, Link { ..old self, lists: @lists })
+
+  @lists.remove(id)
+}
+
+fn Link.has_kept_list_line(self) -> Bool {
+  not @do_lists_sit_out and @refusals + @list_lines < kept_list_lines
+}
+
+// The extra lines are only for the lists that were open when they were set aside.
+pub fn Link.has_space_for_list_line(self, id: ListId) -> Bool {
+  list = @lists.if_next(id) else return false
+  @has_kept_list_line() or (not list.is_new and @extra_lines_sent < @extra_lines)
+}
+
+// Charges one line of a list to this interval, or returns false if it has to wait.
+pub fn Link.charge_list_line(edit self, id: ListId) -> Bool {
+  claim result == (old self).has_space_for_list_line(id)
+  claim if not result { identical(self, old self) }
+  claim @list_lines + @extra_lines_sent
+    == old @list_lines + old @extra_lines_sent + if result { 1 } else { 0 }
   claim identical(self, Link {
     ..old self,
-    list_lines: old @list_lines + if result { 1 } else { 0 },
+    lists: @lists,
+    list_lines: @list_lines,
+    extra_lines_sent: @extra_lines_sent,
   })
 
-  if not @has_space_for_list_line() { return false }
-  @list_lines += 1
+  if not @has_space_for_list_line(id) { return false }
+  if @has_kept_list_line() { @list_lines += 1 } else { @extra_lines_sent += 1 }
+  @lists.begin_line()
   true
+}
+
+// Records that the line which was last charged for a list has been written.
+pub fn Link.end_list_line(edit self, id: ListId) {
+  claim identical(self, Link { ..old self, lists: @lists })
+
+  @lists.end_line(id)
 }
 
 // ## Pausing and going on
@@ -414,7 +458,7 @@ pub fn Link.fall_back(edit self, id: RoomId) -> Bool {
 
 // ## Intervals
 
-// Grants each room the segment that's due, and lends what's left.
+// Grants each room the segment that's due, and divides what's left between lists and loans.
 pub fn Link.begin_interval(edit self) {
   // Once it has started, a room that keeps up is granted its next segment, whatever the others do.
   claim every room in old @rooms {
@@ -439,6 +483,9 @@ pub fn Link.begin_interval(edit self) {
   @do_lists_sit_out = @list_lines > 0 and not @has_space_for_refusal()
   @refusals = 0
   @list_lines = 0
+  @extra_lines_sent = 0
+  @extra_lines = 0
+  @lists.begin_interval()
   @make_space()
   @grant_segments()
 }
@@ -492,11 +539,12 @@ spec fn Link.was_granted_fairly(self, start: Link) -> Bool {
   any versions: List<Size> {
     @has_served(start, versions)
       and if start.has_late_room() {
-        @has_no_upgrade_since(start)
+        @has_no_upgrade_since(start) and @extra_lines == 0
       } else {
         start.has_best_worst_picture(versions)
           and start.withholds_nothing(versions)
           and start.is_unharmed_by_loans(versions)
+          and @has_given_lists_their_share(start.left_by(versions))
       }
   }
 }
@@ -530,12 +578,25 @@ spec fn Link.has_best_worst_picture(self, versions: [Size]) -> Bool {
   }
 }
 
-// **Only spare bytes are lent.** All that these versions leave couldn't improve any one of them.
+// The bytes that these versions leave for lists and loans.
+spec fn Link.left_by(self, versions: [Size]) -> Int {
+  @budget - refusal_bytes - @rooms.sum(room => room.unconfirmed) - costs(@rooms, versions).sum()
+}
+
+// **Only spare bytes go to lists and loans.** All that these versions leave couldn't improve any
+// one of them.
 spec fn Link.withholds_nothing(self, versions: [Size]) -> Bool {
-  left =
-    @budget - refusal_bytes - @rooms.sum(room => room.unconfirmed) - costs(@rooms, versions).sum()
+  left = @left_by(versions)
   versions.size == @rooms.size
     and every i, room in @rooms { room.cannot_improve(versions[i], left, @damage) }
+}
+
+// **The lists' share** is half of what's left at most, and is less only if they need no more.
+spec fn Link.has_given_lists_their_share(self, left: Int) -> Bool {
+  needed = max(@lists.lines_left() - if @do_lists_sit_out { 0 } else { 6 }, 0)
+  2 * @extra_lines * line_size <= left
+    and @extra_lines <= needed
+    and (@extra_lines == needed or 2 * (@extra_lines + 1) * line_size > left)
 }
 
 // **Loans that are confirmed in time do no harm.** With nothing on its way, the lowest score is at
@@ -566,7 +627,7 @@ spec fn whole_costs(rooms: [Room], versions: [Size]) -> [Int] {
 }
 
 fn Link.grant_segments(edit self) {
-  proved require @has_space_for_basics()
+  proved require @has_space_for_basics() and @extra_lines == 0
 
   claim @rooms.size == old @rooms.size
   claim every i, room in old @rooms { @rooms[i].has_moved_on_from(room) }
@@ -576,7 +637,11 @@ fn Link.grant_segments(edit self) {
   versions = if is_behind { @versions_without_upgrades() } else { @fairest_versions() }
   prove is_behind or @is_unharmed_by_loans(versions) by { loans_do_no_harm(self, versions) }
   @grant_due(versions)
-  if not is_behind { @lend_spare() }
+  if not is_behind {
+    @set_aside_for_lists()
+    @lend_spare()
+  }
+
   prove @has_served(old self, versions)
 }
 
@@ -804,9 +869,9 @@ fn Link.fairest_versions(self) -> List<Size> {
 }
 
 fn Link.grant_due(edit self, versions: [Size]) {
-  proved require @can_carry(versions)
+  proved require @can_carry(versions) and @extra_lines == 0
 
-  claim @rooms.size == old @rooms.size
+  claim @rooms.size == old @rooms.size and @spare() == (old self).left_by(versions)
   claim every i, room in @rooms { room.was_granted_due(old @rooms[i], versions[i]) }
 
   for index in 0..@rooms.size {
@@ -826,12 +891,23 @@ fn Link.grant_due(edit self, versions: [Size]) {
   }
 }
 
+fn Link.set_aside_for_lists(edit self) {
+  proved require @extra_lines == 0
+
+  claim @has_given_lists_their_share(@spare())
+
+  kept = if @do_lists_sit_out { 0 } else { kept_list_lines }
+  @extra_lines = Int(min(max(@lists.lines_left() - kept, 0), @spare() / 2 / line_size))
+}
+
+fn Link.left_for_loans(self) -> Size { @spare() - @extra_lines * line_size }
+
 fn Link.lend_spare(edit self) {
   // **Loans.** They come after what's due, and leave it as it was.
   claim @rooms.size == old @rooms.size
   claim every i, room in @rooms { room.was_only_lent(old @rooms[i]) }
 
-  for loan in lend.propose_loans(@rooms, @spare(), @capacity(), @damage) { @lend(loan) }
+  for loan in lend.propose_loans(@rooms, @left_for_loans(), @capacity(), @damage) { @lend(loan) }
 }
 
 // Grants as much of a loan as the link and the room's limit have space for.
@@ -839,7 +915,7 @@ fn Link.lend(edit self, loan: Loan) {
   claim @rooms.size == old @rooms.size
   claim every i, room in @rooms { room.was_only_lent(old @rooms[i]) }
 
-  spare = @spare()
+  spare = @left_for_loans()
   edit room = @rooms.get(loan.room) else panic("a loan is for a room that's playing")
   length = min(loan.length, plan.lendable(min(spare, room.headroom())))
   if length > 0 { room.grant_ahead(loan.ahead, loan.version, length) }

@@ -549,9 +549,22 @@ test "a stopped class that owes a loan isn't late, so the others are still upgra
 
 // ## Refusals and lists
 
+// Sends all the lines that a list may have now, and returns how many that was.
+fn Link.send_lines(edit self, id: ListId) -> Int {
+  var lines = 0
+  while @charge_list_line(id) {
+    @end_list_line(id)
+    lines += 1
+  }
+
+  lines
+}
+
 // Charges as many as are wanted and fit, with the lists first, and returns how many that was.
 fn Link.charge(edit self, list_lines: Size, refusals: Size) -> (Int, Int) {
-  listed = List.filled_by(list_lines, _ => @charge_list_line()).count(is_charged => is_charged)
+  id = @open_list(list_lines)
+  listed = @send_lines(id)
+  @close_list(id)
   (listed, List.filled_by(refusals, _ => @charge_refusal()).count(is_charged => is_charged))
 }
 
@@ -573,4 +586,47 @@ test "lists sit out one interval after they may have kept a refusal waiting, and
 test "refusals that come first leave fewer lines for lists" {
   var link = link_with(2000)
   expect link.charge(0, 4) == (0, 4) and link.charge(9, 9) == (2, 2)
+}
+
+test "lists come before loans, which get the rest, with whatever the lists don't need" {
+  var link = link_with(2760)
+  borrower = link.start(List.filled(9, costing(200)) + [[(100, 30), (12_000, 80)]])
+
+  // The first segment leaves 2,560 bytes, and half of that is ten lines.
+  (length, extra) = each((6, 0), (7, 1), (16, 10), (99, 10))
+  list = link.open_list(length)
+  link.begin_interval()
+  expect link.confirm_all(borrower).map(piece => piece.cost()) == [200, 2560 - 128 * extra]
+  expect link.send_lines(list) == 6 + extra
+}
+
+test "the extra lines are only for the lists that were open, and only for their own interval" {
+  var link = link_with(2560)
+  early = link.open_list(99)
+  link.begin_interval()
+  late = link.open_list(99)
+  expect link.send_lines(late) == 0
+  link.close_list(early)
+  expect link.send_lines(late) == 6
+  link.begin_interval()
+  expect link.send_lines(late) == 16
+}
+
+test "the extra lines take none from refusals, and lists have them while they sit out" {
+  var link = link_with(9000)
+  list = link.open_list(12)
+  expect link.send_lines(list) == 6 and link.charge(0, 9) == (0, 2)
+  link.begin_interval()
+  expect link.send_lines(list) == 6 and link.charge(0, 9) == (0, 8)
+}
+
+test "a list whose line is still being written when an interval begins is passed over" {
+  var link = link_with(2560)
+  (older, newer) = (link.open_list(99), link.open_list(99))
+  expect link.charge_list_line(older) and link.send_lines(newer) == 0
+  link.begin_interval()
+  expect link.charge_list_line(newer)
+  link.end_list_line(newer)
+  link.end_list_line(older)
+  expect link.send_lines(newer) == 0 and link.send_lines(older) == 15
 }

@@ -1089,7 +1089,7 @@ test "a list gets through while rooms that are refused keep asking again" {
 test "a shutdown waits a few seconds for lists, and one that it cuts short has no END" {
   with_long_list(list => {
     (replies, _) = tasks.all(
-      () => tasks.map(["a", "b"], name => ask_for_list(name)),
+      () => tasks.map(["a", "b", "c"], name => ask_for_list(name)),
       () => {
         scenarios.wait(1s)
         since = checkpoint()

@@ -20,8 +20,11 @@ pub shared port Line = Link {
   fall_back,
   has_space_for_refusal,
   charge_refusal,
+  open_list,
+  close_list,
   has_space_for_list_line,
   charge_list_line,
+  end_list_line,
   has_space_for_started,
   begin_interval,
 }
@@ -30,6 +33,9 @@ pub const interval_began = tasks.Notify.new()
 
 // Woken whenever some bytes stop counting against the link.
 pub const space_freed = tasks.Notify.new()
+
+// Woken whenever a list that's waiting may be able to go on.
+pub const lists_moved = tasks.Notify.new()
 
 // The waits before any `wait_window` intervals in a row total `max_waiting` intervals at most.
 const wait_window = 30
@@ -52,6 +58,7 @@ pub fn keep_time(interval: Duration) {
     if recent_waits.size == wait_window { _ = recent_waits.remove(0) }
 
     Line.begin_interval()
+    lists_moved.wake_all()  // First, or a stream of refusals could take every line that's kept.
     interval_began.wake_all()
 
     // A budget needs its whole interval to cross the link, so only a small delay is made up.

@@ -4,7 +4,8 @@ import tasks
 import server/listener
 import ./lesson { Lesson, max_version_size }
 import ./library { Library }
-import ./pace { Line, interval_began, space_freed }
+import ./lists { ListId }
+import ./pace { Line, interval_began, lists_moved, space_freed }
 import ./protocol { Control, Piece, Refusal, line_size }
 import ./room { RoomId }
 
@@ -24,6 +25,14 @@ fn vacate(id: RoomId, socket: net.ConnId) {
   if not Line.is_complete(id) { net.reset(socket) }
   Line.leave(id)
   space_freed.wake_all()
+}
+
+// However a list ends, the next one gets its turn.
+unique type Turn { id: ListId } cleanup end_turn(id)
+
+fn end_turn(id: ListId) {
+  Line.close_list(id)
+  lists_moved.wake_all()
 }
 
 pub fn handle_connection(edit connection: listener.Connection, library: Library) {
@@ -249,7 +258,7 @@ fn wait_until_cut_off(lesson_name: Str, id: RoomId) {
 
 fn send_list(edit connection: listener.Connection, library: Library) {
   // The lessons' lines go in order, each once, and END follows only if they've all been sent.
-  claim before send_list_line(_, line) {
+  claim before send_list_line(_, _, line) {
     send_list_line never returned false
       and send_list_line.calls.size <= library.listings.size
       and line == match library.listings.get(send_list_line.calls.size) {
@@ -262,15 +271,17 @@ fn send_list(edit connection: listener.Connection, library: Library) {
     send_list_line returned false or send_list_line.calls.size == library.listings.size + 1
   }
 
+  turn = Turn { id: Line.open_list(library.listings.size + 1) }
   for listing in library.listings {
-    if not send_list_line(edit connection, protocol.lesson_line(listing)) { return }
+    if not send_list_line(edit connection, turn.id, protocol.lesson_line(listing)) { return }
   }
 
-  _ = send_list_line(edit connection, protocol.end_line())
+  _ = send_list_line(edit connection, turn.id, protocol.end_line())
 }
 
-// Sends a line in the first interval that has space for it. Returns false if it wasn't sent.
-fn send_list_line(edit connection: listener.Connection, line: Str) -> Bool {
+// Sends a line once the older lists have had theirs, and an interval has space for it. Returns
+// false if it wasn't sent.
+fn send_list_line(edit connection: listener.Connection, id: ListId, line: Str) -> Bool {
   proved require line.size == line_size
 
   // The line is written once, and has been charged to the budget.
@@ -280,12 +291,14 @@ fn send_list_line(edit connection: listener.Connection, line: Str) -> Bool {
   claim if succeeds { result == write_line returned true }
 
   // A room that closes its sending side may still be reading, so that doesn't end the wait.
-  while not Line.charge_list_line() {
-    ended = connection.wait_for(interval_began, forever, () => Line.has_space_for_list_line())
+  while not Line.charge_list_line(id) {
+    ended = connection.wait_for(lists_moved, forever, () => Line.has_space_for_list_line(id))
     if ended is :timed_out { return false }  // It was canceled.
   }
 
-  write_line(connection.socket, line)
+  is_sent = write_line(connection.socket, line)
+  Line.end_list_line(id)
+  is_sent
 }
 
 // This is apart from the wait, which could also write as far as a proof can tell.
