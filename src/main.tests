@@ -1220,3 +1220,18 @@ test "whatever a class leaves, lists have half of it and six lines, and older on
     expect answers.map(answer => answer.lines) == expected_lines(askers, lessons + 1, spare)
   })
 }
+
+// ## Too many lists, and lists that get nowhere
+
+test "the 129th list is refused, and one that gets no line is closed after a minute" {
+  with_sixty_lessons(2048, start => {
+    answers = tasks.map_index(129, i => {
+      later(0.25 + F64(i) / 256.0, () => read_list("room-{i}", start))
+    })
+
+    expect answers[128].text == padded("REFUSED busy")
+    expect answers[0].text == sixty_lessons() and answers[0].lines == [6, 10, 10, 10, 10, 10, 5]
+    expect answers[127].text.is_empty()
+    expect (answers[127].ended_at - answers[127].asked_at - 60_000).abs() <= 20
+  })
+}

@@ -4,6 +4,7 @@ import concurrent.futures
 import contextlib
 import multiprocessing
 import os
+import resource
 import selectors
 import signal
 import socket
@@ -22,11 +23,12 @@ socket.setdefaulttimeout(60)
 
 
 @contextlib.contextmanager
-def server(port, budget):
+def server(port, budget, lessons="lessons", open_files=None):
     """Yields the process and a way to watch a lesson. Checks the budget when the block ends."""
     began = time.monotonic()
-    command = [os.environ["PROGRAM"], "--listen", f"127.0.0.1:{port}", "--lessons", "lessons"]
-    process = subprocess.Popen([*command, "--budget", str(budget)], stdout=subprocess.PIPE)
+    command = [os.environ["PROGRAM"], "--listen", f"127.0.0.1:{port}", "--lessons", lessons]
+    limit = open_files and (lambda: resource.setrlimit(resource.RLIMIT_NOFILE, (open_files, open_files)))
+    process = subprocess.Popen([*command, "--budget", str(budget)], stdout=subprocess.PIPE, preexec_fn=limit)
     arrivals = []
 
     def watch(lesson, limit=None):
@@ -193,6 +195,22 @@ def rooms_that_ask_for_the_list(port):
     assert answers == ["".join(f"{line:127}\n" for line in lines)] * len(habits), answers
 
 
+def rooms_that_give_up_on_the_list(port):
+    address = ("127.0.0.1", port)
+    with server(port, 1_000_000, "sixty", open_files=1_024):
+        for _ in range(600):
+            with socket.create_connection(address) as room:
+                room.sendall(b"LIST\n")
+        last = time.monotonic()
+        time.sleep(INTERVAL / 2)
+        assert next(play(address, "unit00")).segment == 0
+
+        time.sleep(max(last + 3 * INTERVAL - time.monotonic(), 0))
+        asked = time.monotonic()
+        assert len(list(demo_room.list_lessons(address))) == 60
+        assert time.monotonic() - asked < 1.5 * INTERVAL
+
+
 def a_teacher_who_names_no_lesson(port):
     """A list that the server doesn't finish mustn't pass for a whole one."""
     command = [sys.executable, demo_room.__file__, f"127.0.0.1:{port}"]
@@ -260,6 +278,8 @@ write_lesson("lessons/longest", [[(1, 50)]] * 19_999 + [[(50_000, 50)]])
 write_lesson("lessons/full", [[(256 * 4_128 - 128, 50)]] * 2)
 write_lesson("lessons/heavy", [[(1_000, 10), (16 << 20, 90)]] * 9)
 write_lesson("lessons/largest", [[(1_000, 90)]] * 2 + [[(1_000, 10), (64 << 20, 99)]])
+for unit in range(60):
+    write_lesson(f"sixty/unit{unit:02}", [[(1_000, 50)]] * 40)
 
 checks = [
     the_most_rooms,
@@ -270,6 +290,7 @@ checks = [
     how_a_connection_ends,
     a_teacher_at_the_keyboard,
     rooms_that_ask_for_the_list,
+    rooms_that_give_up_on_the_list,
     a_teacher_who_names_no_lesson,
     a_server_that_is_held_up,
     receipts_that_arrive_while_it_is_held_up,
