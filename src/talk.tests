@@ -1,4 +1,4 @@
-// The real main has thousands of slots for connections. These tests serve with one, to fill it.
+// The real main has thousands of slots for connections. These tests serve with few, to fill them.
 import server/scenarios { close, write_bytes }
 import ./library
 import ./link { Link }
@@ -7,13 +7,13 @@ import ./samples { slide }
 
 with scenarios
 
-fn serve_one_connection() -> u8 {
+fn serve_with_slots(slots: Int) -> u8 {
   lessons = library.load("lessons", 2s) catch e { panic("can't load the lessons: {e}") }
   with Line = Link(2048) {
     _ = listener.serve(
       "127.0.0.1",
       8090,
-      listener.Options { ..options, max_connections: 1, evict_when_full: :never },
+      listener.Options { ..options, max_connections: slots, evict_when_full: :never },
       _ => {},
       connection => handle_connection(edit connection, lessons),
       send_goodbye,
@@ -24,9 +24,17 @@ fn serve_one_connection() -> u8 {
   0
 }
 
+fn with_slots(slots: Int, files: [(Text, List<u8>)], scenario: fn()) {
+  scenarios.run(
+    () => serve_with_slots(slots),
+    files: files.map(file => (file.0[..], file.1[..])),
+    scenario,
+  )
+}
+
 fn with_one_slot(scenario: fn()) {
   files = samples.files("slides", [slide, slide, slide]) + samples.files("huge", [[(2000, 50)]])
-  scenarios.run(serve_one_connection, files: files.map(file => (file.0[..], file.1[..])), scenario)
+  with_slots(1, files, scenario)
 }
 
 test "a full server's refusals are charged to the budget too, and wait two seconds for space" {
@@ -90,6 +98,32 @@ test "a room that hangs up while it waits for the list gives its slot back when 
     close("gone")
     scenarios.wait(2s)
     expect write_bytes("class", "PLAY slides\n", 3s).bytes().starts_with("DUE 0 ")
+  })
+}
+
+type Fifties = Int where 1 <= it <= 5
+type Seconds = Int where 0 <= it <= 40
+type Crowds = List<(Fifties, Seconds)> where 1 <= it.size <= 3
+
+test "however many rooms give up on the list, a class gets in, and after a minute so does a list" (
+  crowds: Crowds,
+) {
+  files = List.filled_by(20, i => "unit{i}").flat_map(name => samples.files(name, [slide]))
+  with_slots(160, files, () => {
+    for crowd, (fifties, seconds) in crowds {
+      tasks.each_index(50 * fifties, i => {
+        scenarios.wait(10ms * i)
+        _ = write_bytes("gone-{crowd}-{i}", "LIST\n", 0s)
+        close("gone-{crowd}-{i}")
+      })
+
+      expect write_bytes("class-{crowd}", "PLAY unit0\n", 3s).bytes().starts_with("DUE 0 ")
+      close("class-{crowd}")
+      scenarios.wait(1s * seconds)
+    }
+
+    scenarios.wait(60s)
+    expect write_bytes("asker", "LIST\n", 100ms).bytes().starts_with("LESSON unit0 ")
   })
 }
 
