@@ -1,7 +1,7 @@
 # Notes
 
 ## Open questions
-- Should a list give up, as a refusal does after a minute? The ticket gives no limit, so for now it waits for as long as it takes. A room that has hung up looks like one that has only closed its sending side, so it keeps its connection until its turn comes. Thousands of those could get new classes `REFUSED busy`.
+- Should a list's minute grow with the interval? It's a minute by the clock, so with intervals of a minute or more, a list that isn't whole at once may be closed before the next one begins.
 
 ## Rules that must always hold
 1. The rooms together never receive more than the link's budget for an interval, lists included, however long it waits and whatever is replaced in it.
@@ -38,10 +38,11 @@ Rules 4 and 5 are about what's granted. If an upgrade then turns out to be damag
 - Between equal scores, the class that was admitted first is raised first, however it has paused or jumped. If the lowest score's next version doesn't fit, the next lowest gets its turn.
 - Bytes are lent only toward a version that its own interval couldn't carry, on the link or within the room's limit, and that the intervals until then are expected to complete. The scene that would look worst is provided for first, even if it then takes the bytes that would have upgraded a better one in its own interval. Of those that are provided for, the soonest is sent first, and then the worst, but not with bytes that a room with a limit needs now.
 - A room with a limit may need every interval for its scene. Other scenes are then lent their bytes earlier, even those that their own interval could have carried. Loans follow a forecast, so where several such rooms compete, a scene can miss one that some other schedule would have found.
-- 1,024 bytes of each budget are kept for eight lines of refusals and lists. Further refusals wait for a later interval. The connection closes in silence if the room closes its side, or else after a minute (two seconds for `busy` or a line over 512 bytes).
+- 1,024 bytes of each budget are kept for eight lines of refusals and lists. Further refusals wait for a later interval. The connection closes in silence if the room closes its side, or else after a minute (two seconds for a line over 512 bytes, or for `busy` when the server has no connection to spare).
 - Lists never take the last two of those eight lines. If refusals then take those too, lists sit out the next interval, so that the refusals that are waiting can go. They still have their share of the bytes that are left for loans.
 - That share is set aside as an interval begins, for the lines that the six won't cover. What a list then leaves, by ending early, goes to the next that was open, and not to loans. Loans are planned as if no list would be open in later intervals.
-- Older lists go first, for the six lines too. One whose room has stopped reading is passed over from the next interval on, until it reads again.
+- Older lists go first, for the six lines too. One whose room has stopped reading is passed over from the next interval on, until it reads again, and is closed once a line has waited half a minute to be taken.
+- A room that hangs up on its list looks like one that has only closed its sending side, so it counts among the 128 until its turn comes or its minute is over.
 - A list is the same until a restart, whatever is damaged meanwhile. Any lines that a room sends after `LIST` are ignored. When the server is stopped, a list has about five seconds to finish, and then ends without `END`.
 - If a folder's name isn't UTF-8, each stray byte is listed, ordered and counted as the four-byte character that `PLAY` takes for it.
 - An upgrade is withdrawn by its lesson, segment and number, so segments that share a file each find it damaged in turn. The bytes that a dropped or replaced piece leaves aren't granted again in that interval. A basic version is never withdrawn, so it plays again once its file is mended.

@@ -70,6 +70,8 @@ An upgrade that fails its check or can't be read while the server runs is logged
 
 Lists count against the budget, and older ones go first. Together they get six lines in an interval from the part that's kept for refusals. As an interval begins with no room late, those that are open also get up to half of the bytes that the due segments leave, in whole lines, before any loans. So on an idle link a list is usually whole by the next interval, but **on a full one it can take many.** Read on until `END`.
 
+**At most 128 lists are open at once,** and one more gets `REFUSED busy`. **A list that has gone a minute without a line,** counted from its request or its last line, is closed without `END`. Either way, the room can ask again.
+
 ### Pausing, going back and skipping ahead
 `PAUSE` and `RESUME` go between receipts, after the first `DUE`, and get no answer. A segment past the lesson's last, a malformed line, or one of these before the class has started resets the connection. What was granted earlier is still sent, has to be confirmed, and can make the room late. So a room should keep its loans after a jump, and write each piece at its `offset`.
 

@@ -224,8 +224,9 @@ pub fn Link.charge_refusal(edit self) -> Bool {
   true
 }
 
-// Puts a list with this many lines behind those that are open.
-pub fn Link.open_list(edit self, lines: Size) -> ListId {
+// Puts a list with this many lines behind those that are open, or returns none if too many are.
+pub fn Link.open_list(edit self, lines: Size) -> ListId? {
+  claim (result is none) == (old @lists).is_full()
   claim identical(self, Link { ..old self, lists: @lists })
 
   @lists.add(lines)

@@ -549,6 +549,10 @@ test "a stopped class that owes a loan isn't late, so the others are still upgra
 
 // ## Refusals and lists
 
+fn Link.ask_for_list(edit self, lines: Size) -> ListId {
+  @open_list(lines) else panic("too many lists are open")
+}
+
 // Sends all the lines that a list may have now, and returns how many that was.
 fn Link.send_lines(edit self, id: ListId) -> Int {
   var lines = 0
@@ -562,7 +566,7 @@ fn Link.send_lines(edit self, id: ListId) -> Int {
 
 // Charges as many as are wanted and fit, with the lists first, and returns how many that was.
 fn Link.charge(edit self, list_lines: Size, refusals: Size) -> (Int, Int) {
-  id = @open_list(list_lines)
+  id = @ask_for_list(list_lines)
   listed = @send_lines(id)
   @close_list(id)
   (listed, List.filled_by(refusals, _ => @charge_refusal()).count(is_charged => is_charged))
@@ -594,7 +598,7 @@ test "lists come before loans, which get the rest, with whatever the lists don't
 
   // The first segment leaves 2,560 bytes, and half of that is ten lines.
   (length, extra) = each((6, 0), (7, 1), (16, 10), (99, 10))
-  list = link.open_list(length)
+  list = link.ask_for_list(length)
   link.begin_interval()
   expect link.confirm_all(borrower).map(piece => piece.cost()) == [200, 2560 - 128 * extra]
   expect link.send_lines(list) == 6 + extra
@@ -602,9 +606,9 @@ test "lists come before loans, which get the rest, with whatever the lists don't
 
 test "the extra lines are only for the lists that were open, and only for their own interval" {
   var link = link_with(2560)
-  early = link.open_list(99)
+  early = link.ask_for_list(99)
   link.begin_interval()
-  late = link.open_list(99)
+  late = link.ask_for_list(99)
   expect link.send_lines(late) == 0
   link.close_list(early)
   expect link.send_lines(late) == 6
@@ -614,7 +618,7 @@ test "the extra lines are only for the lists that were open, and only for their 
 
 test "the extra lines take none from refusals, and lists have them while they sit out" {
   var link = link_with(9000)
-  list = link.open_list(12)
+  list = link.ask_for_list(12)
   expect link.send_lines(list) == 6 and link.charge(0, 9) == (0, 2)
   link.begin_interval()
   expect link.send_lines(list) == 6 and link.charge(0, 9) == (0, 8)
@@ -622,11 +626,19 @@ test "the extra lines take none from refusals, and lists have them while they si
 
 test "a list whose line is still being written when an interval begins is passed over" {
   var link = link_with(2560)
-  (older, newer) = (link.open_list(99), link.open_list(99))
+  (older, newer) = (link.ask_for_list(99), link.ask_for_list(99))
   expect link.charge_list_line(older) and link.send_lines(newer) == 0
   link.begin_interval()
   expect link.charge_list_line(newer)
   link.end_list_line(newer)
   link.end_list_line(older)
   expect link.send_lines(newer) == 0 and link.send_lines(older) == 15
+}
+
+test "there's a limit on open lists, and one that closes makes space" {
+  var link = link_with(2000)
+  ids = List.filled_by(128, _ => link.ask_for_list(9))
+  expect link.open_list(9) is none
+  link.close_list(ids[50])
+  expect link.open_list(9) is not none and link.open_list(9) is none
 }

@@ -1,6 +1,8 @@
 // The lists that are open, and which of them gets the next line.
 must only panic explicitly
 
+const max_open = 128
+
 pub type ListId = distinct Int
 
 // A list is stuck if an interval has begun while one of its lines was still being written.
@@ -17,10 +19,21 @@ pub type Lists {
   open: List<OpenList> = [],  // From the oldest to the newest.
   next_id: Int = 0,
 }
+  // Each holds a connection, so there mustn't be enough to keep classes out.
+  claim @open.size <= 128
 
 pub fn Lists.new() -> Lists { Lists {} }
 
-pub fn Lists.add(edit self, lines: Size) -> ListId {
+pub fn Lists.is_full(self) -> Bool {
+  claim result == (@open.size == 128)
+
+  @open.size >= max_open
+}
+
+pub fn Lists.add(edit self, lines: Size) -> ListId? {
+  claim (result is none) == (old self).is_full()
+
+  if @is_full() { return none }
   id = ListId(@next_id)
   @next_id += 1
   @open.push(OpenList { id, lines_left: lines })

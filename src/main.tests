@@ -996,7 +996,7 @@ fn with_long_list(scenario: fn(Text)) {
   with_lessons(3280, names.flat_map(name => flat_files(name)), () => scenario(list))
 }
 
-test "rooms that ask at once on a full link all get the whole list, within the budget" {
+test "rooms that ask at once on a full link get whole lists for a minute, within the budget" {
   with_long_list(list => {
     start = checkpoint().at
     var received = Map<Int, Int>()
@@ -1004,7 +1004,7 @@ test "rooms that ask at once on a full link all get the whole list, within the b
       only: [],
       () => tasks.all(
         () => tasks.map(["a", "b"], name => attend(name, "PLAY unit10")),
-        // The last of these waits for over a minute.
+        // The last of these would wait for over a minute.
         () => tasks.map_index(10, i => {
           var heard = List<u8>(), batches = List<(Int, Size)>(), message = "LIST\n"
           loop {
@@ -1014,13 +1014,14 @@ test "rooms that ask at once on a full link all get the whole list, within the b
             if reply.is_closed() or reply.bytes().is_empty() { break }
           }
 
-          expect heard == list.bytes
-          batches
+          (heard, batches)
         }),
       ),
     )
     expect classes.all(visit => visit.timeline() == stretch(0, 39, at: 0))
-    for (at, bytes) in classes.flat_map(visit => visit.batches) + askers.flat_map(each => each) {
+    expect askers.map(asker => asker.0.utf8_lossy()).sorted() == [""] + List.filled(9, list)
+    for (at, bytes) in classes.flat_map(visit => visit.batches)
+        + askers.flat_map(asker => asker.1) {
       received.get_or_insert((at - start + 1000) / 2000, 0) += bytes
     }
 
@@ -1232,6 +1233,25 @@ test "the 129th list is refused, and one that gets no line is closed after a min
     expect answers[128].text == padded("REFUSED busy")
     expect answers[0].text == sixty_lessons() and answers[0].lines == [6, 10, 10, 10, 10, 10, 5]
     expect answers[127].text.is_empty()
-    expect (answers[127].ended_at - answers[127].asked_at - 60_000).abs() <= 20
+
+    // A request takes 50 ms to be sent.
+    expect (answers[127].ended_at - answers[127].asked_at - 60_050).abs() <= 20
+  })
+}
+
+test "a room that stops reading its list holds up no other, and is closed in the end" {
+  // This is more than the connection holds.
+  names = List.filled_by(600, i => "unit{100 + i}")
+  list = whole_list(names.map(name => "LESSON {name} 1 228"))
+  with_lessons(1_000_000, names.flat_map(name => samples.files(name, [slide])), () => {
+    first = write_bytes("stuck", "LIST\n", 500ms).bytes().utf8_lossy()
+    asked = checkpoint().at
+    expect ask_for_list("reader") == list and checkpoint().at - asked < 6000
+
+    // Stet gives up on a write that its peer hasn't taken in half a minute.
+    (silence, is_whole) = each((28_000, true), (35_000, false))
+    scenarios.wait(Duration.from_ms(asked + silence - checkpoint().at))
+    heard = first + ask_for_list("stuck", "")
+    expect list.starts_with(heard) and (heard == list) == is_whole
   })
 }

@@ -11,6 +11,10 @@ import ./room { RoomId }
 
 const max_refusal_wait = 60s
 
+// A room that has hung up looks like one that has only closed its sending side, so a list that gets
+// no line for this long is given up.
+const max_list_wait = 60s
+
 pub const options: listener.Options = listener.Options {
   on_end_timeout: 2s,  // How long a refusal from send_goodbye may wait for an interval with space.
   shutdown_timeout: 6s,  // The listener cuts on_end_timeout down to a third of this.
@@ -268,10 +272,13 @@ fn send_list(edit connection: listener.Connection, library: Library) {
   }
 
   claim if succeeds {
-    send_list_line returned false or send_list_line.calls.size == library.listings.size + 1
+    Line.open_list returned none
+      or send_list_line returned false
+      or send_list_line.calls.size == library.listings.size + 1
   }
 
-  turn = Turn { id: Line.open_list(library.listings.size + 1) }
+  id = Line.open_list(library.listings.size + 1) else return refuse_request(edit connection, :busy)
+  turn = Turn { id }
   for listing in library.listings {
     if not send_list_line(edit connection, turn.id, protocol.lesson_line(listing)) { return }
   }
@@ -290,15 +297,17 @@ fn send_list_line(edit connection: listener.Connection, id: ListId, line: Str) -
   claim before write_line(_, text) { text == line and last Line.charge_list_line returned true }
   claim if succeeds { result == write_line returned true }
 
-  // A room that closes its sending side may still be reading, so that doesn't end the wait.
-  while not Line.charge_list_line(id) {
-    ended = connection.wait_for(lists_moved, forever, () => Line.has_space_for_list_line(id))
-    if ended is :timed_out { return false }  // It was canceled.
-  }
+  tasks.limit_waits(max_list_wait, () => {
+    // A room that closes its sending side may still be reading, so that doesn't end the wait.
+    while not Line.charge_list_line(id) {
+      ended = connection.wait_for(lists_moved, forever, () => Line.has_space_for_list_line(id))
+      if ended is :timed_out { return false }
+    }
 
-  is_sent = write_line(connection.socket, line)
-  Line.end_list_line(id)
-  is_sent
+    is_sent = write_line(connection.socket, line)
+    Line.end_list_line(id)
+    is_sent
+  })
 }
 
 // This is apart from the wait, which could also write as far as a proof can tell.
