@@ -1,0 +1,145 @@
+"""Many rooms that confirm every byte as it arrives, for the scripts that put the built server under load."""
+import contextlib
+import multiprocessing
+import os
+import selectors
+import socket
+import subprocess
+import sys
+import time
+
+sys.path.insert(0, os.path.join(os.path.dirname(os.path.abspath(__file__)), "..", "demo"))
+from make_lessons import write_lesson
+
+INTERVAL = 2
+ADDRESS = ("127.0.0.1", int(os.environ["PORT"]))
+socket.setdefaulttimeout(60)
+
+
+@contextlib.contextmanager
+def server(lessons, budget):
+    command = [os.environ["PROGRAM"], "--listen", "%s:%d" % ADDRESS, "--lessons", lessons]
+    with subprocess.Popen([*command, "--budget", str(budget)], stdout=subprocess.PIPE) as process:
+        try:
+            assert process.stdout.readline().startswith(b"listening on")
+            yield process
+        finally:
+            process.kill()
+
+
+class Room:
+    def __init__(self, request):
+        self.socket = socket.create_connection(ADDRESS)
+        self.socket.setsockopt(socket.IPPROTO_TCP, socket.TCP_NODELAY, 1)
+        self.socket.sendall(f"{request}\n".encode())
+        self.line, self.bytes_left = b"", 0
+        self.versions, self.times = [], []  # of each DUE line
+        self.ending = None
+
+    def hear(self, buffer):
+        try:
+            size = self.socket.recv_into(buffer)
+            if size == 0:
+                self.ending = "closed"
+                return
+            self.socket.sendall(b"GOT %d\n" % size)
+        except ConnectionError:
+            self.ending = "reset"
+            return
+        rest = buffer[:size]
+        while rest := self.skip_contents(rest):
+            wanted = 128 - len(self.line)
+            self.line, rest = self.line + rest[:wanted], rest[wanted:]
+            if len(self.line) == 128:
+                kind, *fields = self.line.split()
+                assert kind in (b"DUE", b"AHEAD"), self.line
+                self.line, self.bytes_left = b"", int(fields[5])
+                if kind == b"DUE":
+                    self.versions.append(int(fields[2]))
+                    self.times.append(time.monotonic())
+
+    def skip_contents(self, chunk):
+        skipped = min(self.bytes_left, len(chunk))
+        self.bytes_left -= skipped
+        return chunk[skipped:]
+
+
+def play_until(rooms, is_done):
+    """Returns early if every room has ended."""
+    buffer = memoryview(bytearray(1 << 20))
+    with selectors.DefaultSelector() as ready:
+        for room in rooms:
+            ready.register(room.socket, selectors.EVENT_READ, room)
+        while ready.get_map() and not is_done():
+            events = ready.select(60)
+            assert events, "the server went silent"
+            for key, _ in events:
+                key.data.hear(buffer)
+                if key.data.ending:
+                    ready.unregister(key.fileobj)
+                    key.fileobj.close()
+
+
+@contextlib.contextmanager
+def the_longest_lesson():
+    """Yields the server and 255 classes that are playing. There's space for one more."""
+    write_lesson("flooded/long", [[(1_000, 50)]] * 20_000)
+    with server("flooded", 289_792) as process:
+        rooms = [Room("PLAY long") for _ in range(255)]
+        play_until(rooms, lambda: all(room.times for room in rooms))
+        yield process, rooms
+
+
+def ask_and_hang_up(request):
+    with contextlib.suppress(OSError), socket.create_connection(ADDRESS) as room:
+        room.sendall(f"{request}\n".encode())
+
+
+def bursts_of_play(until):
+    while time.monotonic() < until:
+        for _ in range(2_000):
+            ask_and_hang_up("PLAY long")
+        time.sleep(1)
+
+
+def processor_time(process):
+    with open(f"/proc/{process.pid}/stat") as stat:
+        return sum(map(int, stat.read().split()[13:15])) / os.sysconf("SC_CLK_TCK")
+
+
+def a_burst_is_little_work(request):
+    """The server may have to deal with a whole burst before its clock gets a turn."""
+    with the_longest_lesson() as (process, rooms):
+        burst = multiprocessing.get_context("fork").Process(target=ask_one_by_one, args=(request,))
+        before = processor_time(process)
+        burst.start()
+        play_until(rooms, lambda: not burst.is_alive())
+        spent = processor_time(process) - before
+    print(f"2,000 of {request}: {spent:.2f} s of work", flush=True)
+    assert burst.exitcode == 0 and spent <= INTERVAL / 4  # Any longer costs the classes an interval.
+
+
+def ask_one_by_one(request):
+    for _ in range(2_000):
+        with contextlib.suppress(ConnectionError), socket.create_connection(ADDRESS) as room:
+            room.sendall(f"{request}\n".encode())
+            room.shutdown(socket.SHUT_WR)
+            room.recv(128)
+
+
+def classes_keep_their_pace(floods, intervals):
+    """Each flood runs in a process of its own."""
+    with the_longest_lesson() as (_, rooms), contextlib.ExitStack() as stack:
+        for flood in floods:
+            until = time.monotonic() + intervals * INTERVAL
+            process = multiprocessing.get_context("fork").Process(target=flood, args=(until,))
+            process.start()
+            stack.callback(process.kill)
+        play_until(rooms, lambda: all(len(room.times) > intervals or room.ending for room in rooms))
+
+    assert not any(room.ending for room in rooms), "a class was cut off"
+    gaps = min(intervals, 30)
+    longest = max(end - start for room in rooms for start, end in zip(room.times, room.times[gaps:]))
+    stall = longest - gaps * INTERVAL
+    print(f"{' and '.join(flood.__name__ for flood in floods)}: stalled for {stall:.2f} s", flush=True)
+    assert stall <= 2 * INTERVAL

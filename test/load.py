@@ -1,0 +1,8 @@
+#!/usr/bin/env python3
+"""Checks that no room's requests hold up the classes that are playing. slow/load.py has the longer checks."""
+import sys
+
+sys.dont_write_bytecode = True
+import crowd
+
+crowd.a_burst_is_little_work("PLAY long")
