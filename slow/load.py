@@ -10,3 +10,5 @@ sys.path.insert(0, os.path.join(os.path.dirname(os.path.abspath(__file__)), ".."
 import crowd
 
 crowd.classes_keep_their_pace([crowd.bursts_of_play], intervals=30)
+crowd.classes_keep_their_pace([crowd.streams_of_requests, crowd.streams_of_controls], intervals=30)
+crowd.classes_keep_their_pace([crowd.volleys_of_requests], intervals=30)

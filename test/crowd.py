@@ -2,6 +2,7 @@
 import contextlib
 import multiprocessing
 import os
+import resource
 import selectors
 import socket
 import subprocess
@@ -84,6 +85,8 @@ def play_until(rooms, is_done):
 def the_longest_lesson():
     """Yields the server and 255 classes that are playing. There's space for one more."""
     write_lesson("flooded/long", [[(1_000, 50)]] * 20_000)
+    versions = [[(basic + at, 50 + at) for at in range(16)] for basic in (1_000, 2_000)]
+    write_lesson("flooded/rich", [versions[at == 19_000] for at in range(20_000)])
     with server("flooded", 289_792) as process:
         rooms = [Room("PLAY long") for _ in range(255)]
         play_until(rooms, lambda: all(room.times for room in rooms))
@@ -102,21 +105,59 @@ def bursts_of_play(until):
         time.sleep(1)
 
 
+def streams_of_requests(until):
+    while time.monotonic() < until:
+        for request in [*REQUESTS, "LIST"]:
+            ask_and_hang_up(request)
+
+
+def volleys_of_requests(until):
+    """The listener paces new connections, so these all connect first, and then ask together."""
+    resource.setrlimit(resource.RLIMIT_NOFILE, (resource.getrlimit(resource.RLIMIT_NOFILE)[1],) * 2)
+    while time.monotonic() < until:
+        with contextlib.suppress(OSError), contextlib.ExitStack() as stack:
+            rooms = [stack.enter_context(socket.create_connection(ADDRESS)) for _ in range(8_000)]
+            for at, room in enumerate(rooms):
+                room.sendall(f"{REQUESTS[at % len(REQUESTS)]}\n".encode())
+                room.close()
+
+
+def streams_of_controls(until):
+    while time.monotonic() < until:
+        with contextlib.suppress(OSError), socket.create_connection(ADDRESS) as room:
+            room.sendall(b"PLAY long\n")
+            room.recv(1)
+            while time.monotonic() < until:
+                room.sendall(b"PAUSE\nGOT 0\nRESUME\nRESUME 0\n" * 1_000)
+
+
 def processor_time(process):
     with open(f"/proc/{process.pid}/stat") as stat:
         return sum(map(int, stat.read().split()[13:15])) / os.sysconf("SC_CLK_TCK")
 
 
-def a_burst_is_little_work(request):
-    """The server may have to deal with a whole burst before its clock gets a turn."""
+# Each of these is settled at a different point, and as late in its lesson as it can be.
+REQUESTS = ["PLAY long", "PLAY long 19999", "PLAY rich", "PLAY rich 0 1128", "PLAY rich 19999", "PLAY rich 19999 1128"]
+
+
+def every_request_is_little_work():
+    """The server may deal with a whole burst before its clock gets a turn. So whatever a room asks for, that
+    mustn't take much more than the connection itself, as when there's no such lesson."""
     with the_longest_lesson() as (process, rooms):
-        burst = multiprocessing.get_context("fork").Process(target=ask_one_by_one, args=(request,))
-        before = processor_time(process)
-        burst.start()
-        play_until(rooms, lambda: not burst.is_alive())
-        spent = processor_time(process) - before
-    print(f"2,000 of {request}: {spent:.2f} s of work", flush=True)
-    assert burst.exitcode == 0 and spent <= INTERVAL / 4  # Any longer costs the classes an interval.
+
+        def work(request):
+            burst = multiprocessing.get_context("fork").Process(target=ask_one_by_one, args=(request,))
+            before = processor_time(process)
+            burst.start()
+            play_until(rooms, lambda: not burst.is_alive())
+            assert burst.exitcode == 0
+            spent = processor_time(process) - before
+            print(f"2,000 of {request}: {spent:.2f} s of work", flush=True)
+            return spent
+
+        least = work("PLAY nope")
+        too_slow = [request for request in REQUESTS if work(request) > max(5 * least, INTERVAL / 4)]
+    assert not too_slow, too_slow
 
 
 def ask_one_by_one(request):

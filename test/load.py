@@ -5,4 +5,4 @@ import sys
 sys.dont_write_bytecode = True
 import crowd
 
-crowd.a_burst_is_little_work("PLAY long")
+crowd.every_request_is_little_work()
