@@ -119,7 +119,7 @@ A *piece* is a `DUE` or `AHEAD` line with its bytes, and a *loan* is an `AHEAD` 
 **Checked as it runs.** The size and checksum of each version that isn't ignored are checked at startup, and again each time that any of it is sent. Each loan is checked to be for bytes that its room is missing and for a class that isn't paused or waiting, and each line to fit in 128 bytes.
 
 **Only tested:**
-- **Timing:** that intervals begin one interval apart, when and how long they wait for a late room, and that a delay in the server doesn't cut one short or make a receipt late. A flood of requests for a very long lesson can stall every class for longer (REVIEWS.md).
+- **Timing:** that intervals begin one interval apart, when and how long they wait for a late room, and that a delay in the server doesn't cut one short or make a receipt late. Also that a flood of requests doesn't stall the classes that are playing.
 - **Connections:** that a room is admitted with the lesson, segment and limit that it asked for, is told if it's refused, is refused as `too_slow` only if it is, and is reset when it's cut off. Also when a class's connection closes.
 - **Pausing:** that `PAUSE` and `RESUME` reach the link as they were sent, the order in which waiting classes are tried, that no interval waits for one, and that a pause lasts 300 intervals.
 - **Lists:** that `LIST` is answered, how soon, and that lists and refusals take turns.

@@ -17,7 +17,22 @@ pub data Segment { versions: List<Version> }
     every i in 0..j { versions[i].score < versions[j].score }
   }
 
-pub data Lesson { name: Text, segments: List<Segment> } where 1 <= segments.size <= max_segments
+pub type Lesson {
+  pub readonly name: Text,
+  pub readonly segments: List<Segment>,
+
+  // Any request may go through all of these, which is far quicker when they're side by side.
+  pub readonly basic_sizes: List<u32>,
+} where 1 <= segments.size <= max_segments
+  claim @basic_sizes.size == @segments.size
+    and every at, size in @basic_sizes { size == @segments[at].versions[0].bytes }
+
+pub fn Lesson.new(name: Str, take segments: List<Segment>) -> Lesson {
+  require 1 <= segments.size <= max_segments
+
+  basic_sizes = segments.map(segment => u32(segment.versions[0].bytes))
+  Lesson { name, segments, basic_sizes }
+}
 
 // Orders the supplied versions by size, and leaves out any that costs more and looks no better.
 pub fn Segment.new(supplied: [Version]) -> Segment {

@@ -65,7 +65,7 @@ fn Library.load_lesson(self, name: Str, interval: Duration) -> Lesson {
     for version in segment.versions { _ = @read_checked(name, version) }
   }
 
-  Lesson { name, segments }
+  Lesson(name, segments)
 }
 
 pub fn Library.is_empty(self) -> Bool { @lessons.is_empty() }

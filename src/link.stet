@@ -30,6 +30,7 @@ pub type Budget = Int where 2048 <= it <= max_budget
 pub type Link {
   pub readonly budget: Budget,
   pub readonly rooms: List<Room> = [],  // In the order that they were admitted.
+  loads: List<Size> = [],  // What's promised in the coming intervals, as far as it's worked out.
   refusals: Size = 0,  // How many have been sent in this interval.
   list_lines: Size = 0,  // The same, for the lines of lists.
   do_lists_sit_out: Bool = false,  // They may have kept a refusal waiting in the last interval.
@@ -54,6 +55,8 @@ pub type Link {
 
   // **The promise.** Everyone's basic versions fit in every interval to come.
   claim every ahead: Size { promised(@rooms, ahead) <= @budget - refusal_bytes }
+
+  claim every ahead, load in @loads { load == promised(@rooms, ahead) }
 
   // A class that begins to wait gets a later turn than any that's waiting.
   claim every room in @rooms {
@@ -93,6 +96,47 @@ pub fn Link.capacity(self) -> Size { @budget - refusal_bytes }
 // The part of the capacity that isn't on its way to a room.
 fn Link.spare(self) -> Size { @capacity() - @rooms.sum(room => room.unconfirmed) }
 
+// Adding up every class's basic versions takes long. So it's done at most once between one
+// interval's start and the next, and the totals are adjusted as classes come, stop and go.
+fn Link.work_out_loads(edit self, intervals: Size) {
+  claim @loads.size >= intervals and identical(self, Link { ..old self, loads: @loads })
+
+  for ahead in @loads.size..intervals { @loads.push(@rooms.sum(room => room.basic_cost(ahead))) }
+}
+
+// Whether a class's basic versions fit to its end, in this many bytes beside the loads.
+fn Link.fits(self, room: Room, bytes: Int) -> Bool {
+  proved require room.segments_left() <= @loads.size
+
+  claim result == every ahead in 0..room.segments_left() {
+    promised(@rooms, ahead) + room.basic_cost_if_playing(ahead) <= bytes
+  }
+
+  for ahead, size in room.basic_sizes() {
+    if @loads[ahead] + line_size + size > bytes { return false }
+  }
+
+  true
+}
+
+fn add_load(edit loads: [Size], room: Room) {
+  proved require every load in loads { load <= max_budget }
+
+  claim every ahead, load in loads { load == old loads[ahead] + room.basic_cost(ahead) }
+
+  if room.is_stopped() { return }
+  for ahead, size in room.basic_sizes().first_items(loads.size) { loads[ahead] += line_size + size }
+}
+
+fn remove_load(edit loads: [Size], room: Room) {
+  proved require every ahead, load in loads { load >= room.basic_cost(ahead) }
+
+  claim every ahead, load in loads { load == old loads[ahead] - room.basic_cost(ahead) }
+
+  if room.is_stopped() { return }
+  for ahead, size in room.basic_sizes().first_items(loads.size) { loads[ahead] -= line_size + size }
+}
+
 // ## Classes
 
 // Admits a class, or returns none if there's no space for it beside the others and the places that
@@ -116,7 +160,7 @@ pub fn Link.admit(
         <= @capacity()
     })
 
-  claim if result is none { identical(self, old self) }
+  claim if result is none { identical(self, Link { ..old self, loads: @loads }) }
   claim if result is some(id) {
     not (old self).has_class(id)
       and identical(@rooms, old @rooms + [Room(id, lesson, first_segment, limit, @capacity())])
@@ -132,14 +176,12 @@ pub fn Link.admit(
 
   if @rooms.size >= max_rooms { return none }
   newcomer = Room(RoomId(@next_id), lesson, first_segment, limit, @capacity())
-  places = @rooms.sum(room => room.held_place())
-  for ahead in 0..newcomer.segments_left() {
-    taken = places + @rooms.sum(room => room.basic_cost(ahead))
-    if taken + newcomer.basic_cost(ahead) > @capacity() { return none }
-  }
+  @work_out_loads(newcomer.segments_left())
+  if not @fits(newcomer, @capacity() - @rooms.sum(room => room.held_place())) { return none }
 
   id = newcomer.id
   @next_id += 1
+  add_load(edit @loads, newcomer)
   @rooms.push(newcomer)
   id
 }
@@ -151,7 +193,7 @@ pub fn Link.leave(edit self, id: RoomId) {
     none => identical(@rooms, old @rooms)
   }
 
-  if @position(id) is some(at) { _ = @rooms.remove(at) }
+  if @position(id) is some(at) { remove_load(edit @loads, @rooms.remove(at)) }
 }
 
 fn Link.position(self, id: RoomId) -> Size? { @rooms.find_where(room => room.id == id) }
@@ -288,6 +330,7 @@ pub fn Link.pause(edit self, id: RoomId) -> Bool {
 
   at = @position(id) else return false
   if not @rooms[at].has_started() { return false }
+  remove_load(edit @loads, @rooms[at])
   @rooms[at].pause()
   true
 }
@@ -322,6 +365,7 @@ pub fn Link.jump(edit self, id: RoomId, segment: Size) -> Bool {
 
   at = @position(id) else return false
   if not @rooms[at].has_started() or segment >= @rooms[at].lesson.segments.size { return false }
+  remove_load(edit @loads, @rooms[at])
   @rooms[at].jump(segment, @next_turn)
   @next_turn += 1
   true
@@ -338,15 +382,13 @@ fn Link.let_waiting_go_on(edit self) {
     if room.is_waiting() { longest = max(longest, room.segments_left()) }
   }
 
-  // Adding up the basic versions takes long, so it's done once for all the classes that wait.
-  var loads: List<Size> =
-    List.filled_by(longest, ahead => @rooms.sum(room => room.basic_cost(ahead)))
+  @work_out_loads(longest)
   queue = @by_turn()
   for tried, at in queue {
-    invariant @has_space_for_started() and @has_only_let_go_on(old self) and @has_loads(loads)
+    invariant @has_space_for_started() and @has_only_let_go_on(old self) and @has_loads()
     invariant every earlier in queue[..tried] { not @could_go_on(@rooms[earlier]) }
 
-    if @can_go_on(@rooms[at], loads) { @go_on(at, edit loads) }
+    if @can_go_on(@rooms[at]) { @go_on(at) }
   }
 }
 
@@ -374,10 +416,9 @@ spec fn Link.keeps_none_waiting(self) -> Bool {
   every room in @rooms { not @could_go_on(room) }
 }
 
-// Whether `loads` is what the basic versions take in each interval that a waiting class would need.
-spec fn Link.has_loads(self, loads: [Size]) -> Bool {
-  (every ahead, load in loads { load == promised(@rooms, ahead) })
-    and every room in @rooms { not room.is_waiting() or room.segments_left() <= loads.size }
+// Whether the loads are worked out for each interval that a waiting class would need.
+spec fn Link.has_loads(self) -> Bool {
+  every room in @rooms { not room.is_waiting() or room.segments_left() <= @loads.size }
 }
 
 // Whether nothing has changed since `before`, but that some waiting classes are playing.
@@ -391,31 +432,27 @@ spec fn Link.has_only_let_go_on(self, before: Link) -> Bool {
     }
 }
 
-fn Link.can_go_on(self, room: Room, loads: [Size]) -> Bool {
-  proved require @has_loads(loads) and (not room.is_waiting() or room.segments_left() <= loads.size)
+fn Link.can_go_on(self, room: Room) -> Bool {
+  proved require not room.is_waiting() or room.segments_left() <= @loads.size
 
   claim result == @could_go_on(room)
 
   if not room.is_waiting() { return false }
   if @started_load() + room.basic_cost_if_playing(0) > @spare() { return false }
-  for ahead in 0..room.segments_left() {
-    if loads[ahead] + room.basic_cost_if_playing(ahead) > @capacity() { return false }
-  }
-
-  true
+  @fits(room, @capacity())
 }
 
-fn Link.go_on(edit self, at: Size, edit loads: [Size]) {
-  proved require at < @rooms.size and @could_go_on(@rooms[at]) and @has_loads(loads)
+fn Link.go_on(edit self, at: Size) {
+  proved require at < @rooms.size and @could_go_on(@rooms[at]) and @has_loads()
 
-  claim @has_space_for_started() and @has_only_let_go_on(old self) and @has_loads(loads)
+  claim @has_space_for_started() and @has_only_let_go_on(old self) and @has_loads()
   claim not @rooms[at].is_waiting()
   claim every i, room in @rooms {
     not @could_go_on(room) or (old self).could_go_on(old @rooms[i])
   }
 
   @rooms[at].go_on()
-  for ahead, edit load in loads { load += @rooms[at].basic_cost(ahead) }
+  add_load(edit @loads, @rooms[at])
 }
 
 // ## Damaged upgrades
@@ -487,6 +524,7 @@ pub fn Link.begin_interval(edit self) {
   @extra_lines_sent = 0
   @extra_lines = 0
   @lists.begin_interval()
+  @loads.clear()
   @make_space()
   @grant_segments()
 }
@@ -628,7 +666,7 @@ spec fn whole_costs(rooms: [Room], versions: [Size]) -> [Int] {
 }
 
 fn Link.grant_segments(edit self) {
-  proved require @has_space_for_basics() and @extra_lines == 0
+  proved require @has_space_for_basics() and @extra_lines == 0 and @loads.is_empty()
 
   claim @rooms.size == old @rooms.size
   claim every i, room in old @rooms { @rooms[i].has_moved_on_from(room) }
@@ -674,7 +712,9 @@ fn Link.started_load(self) -> Size {
 // budget too. If that leaves too little for the classes that have started, those that are furthest
 // behind have to go. The space that's left is for the waiting classes, and then for new ones.
 fn Link.make_space(edit self) {
-  claim @has_space_for_basics()
+  proved require @loads.is_empty()
+
+  claim @has_space_for_basics() and @loads.is_empty()
   claim every room in old @rooms { not room.keeps_up() or is_seated(@rooms, room) }
   claim every room in old @rooms {
     not (old self).has_space_for(room) or is_seated(@rooms, room)
@@ -690,11 +730,14 @@ fn Link.make_space(edit self) {
   }
 
   prove @is_what_remains_of(old self)
+  @loads.clear()
   @turn_away_newest()
 }
 
 // Ends the interval, and cuts off the classes that can't stay for the next.
 fn Link.cut_off(edit self) {
+  proved require @loads.is_empty()
+
   claim @has_space_for_started() and @is_what_remains_of(old self)
   claim need(@rooms, counts_asking: true) <= need(old @rooms, counts_asking: true)
   claim every room in old @rooms { not room.keeps_up() or is_seated(@rooms, room) }
@@ -733,6 +776,8 @@ spec fn are_among(rooms: [Room], earlier: [Room]) -> Bool {
 }
 
 fn Link.end_spent_pauses(edit self) {
+  proved require @loads.is_empty()
+
   claim every counts_asking: Bool {
     need(@rooms, counts_asking) <= need(old @rooms, counts_asking)
   }
@@ -757,6 +802,8 @@ fn Link.end_interval(edit self) {
 }
 
 fn Link.cut_off_too_late(edit self) {
+  proved require @loads.is_empty()
+
   claim every counts_asking: Bool {
     need(@rooms, counts_asking) <= need(old @rooms, counts_asking)
   }
@@ -774,6 +821,8 @@ fn Link.cut_off_too_late(edit self) {
 }
 
 fn Link.cut_off_furthest(edit self) {
+  proved require @loads.is_empty()
+
   claim @has_space_for_started() and are_among(@rooms, old @rooms)
   claim need(@rooms, counts_asking: true) <= need(old @rooms, counts_asking: true)
   claim every room in old @rooms { room.unconfirmed > 0 or is_seated(@rooms, room) }
@@ -787,7 +836,7 @@ fn Link.cut_off_furthest(edit self) {
 }
 
 fn Link.turn_away_newest(edit self) {
-  proved require @has_space_for_started()
+  proved require @has_space_for_started() and @loads.is_empty()
 
   claim @has_space_for_basics() and are_among(@rooms, old @rooms)
   claim every room in old @rooms { not room.has_started() or is_seated(@rooms, room) }
@@ -870,7 +919,7 @@ fn Link.fairest_versions(self) -> List<Size> {
 }
 
 fn Link.grant_due(edit self, versions: [Size]) {
-  proved require @can_carry(versions) and @extra_lines == 0
+  proved require @can_carry(versions) and @extra_lines == 0 and @loads.is_empty()
 
   claim @rooms.size == old @rooms.size and @spare() == (old self).left_by(versions)
   claim every i, room in @rooms { room.was_granted_due(old @rooms[i], versions[i]) }

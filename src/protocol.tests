@@ -43,7 +43,7 @@ test "the longest line fits" {
     length: size / 2,
   }
 
-  expect piece_line(Lesson { name: "", segments }, piece).size == line_size
+  expect piece_line(Lesson("", segments), piece).size == line_size
 }
 
 test "the longest line of a list fits" {

@@ -21,9 +21,7 @@ pub fn Reach.new(lesson: Lesson, began_at: Size, most: Size) -> Reach {
   claim result.is_held_in(lesson)
 
   var first = began_at
-  while first > 0 and line_size + lesson.segments[first - 1].versions[0].bytes <= most {
-    first -= 1
-  }
+  while first > 0 and line_size + Int(lesson.basic_sizes[first - 1]) <= most { first -= 1 }
 
   var place: u32 = 0
   for at in first..lesson.segments.size {
@@ -33,7 +31,7 @@ pub fn Reach.new(lesson: Lesson, began_at: Size, most: Size) -> Reach {
       any earlier in first..at { basic_load(lesson, earlier) == place }
     }
 
-    place = max(place, u32(line_size + lesson.segments[at].versions[0].bytes))
+    place = max(place, line_size + lesson.basic_sizes[at])
   }
 
   Reach { first, place }

@@ -221,6 +221,14 @@ pub fn Room.basic_cost_if_playing(self, ahead: Int) -> Size {
   line_size + @lesson.segments[@next + ahead].versions[0].bytes
 }
 
+// The sizes of the basic versions from where it stands to its lesson's end.
+pub fn Room.basic_sizes(self) -> [u32] {
+  claim result.size == @segments_left()
+  claim every ahead, size in result { line_size + size == @basic_cost_if_playing(ahead) }
+
+  @lesson.basic_sizes[@next..]
+}
+
 // The bytes of every interval that are kept from new classes, so that it can go on.
 pub fn Room.held_place(self) -> Size {
   if @is_stopped() { @reach.place } else { 0 }

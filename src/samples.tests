@@ -21,7 +21,7 @@ pub fn lesson(scenes: [Scene], name: Str = "sample") -> Frozen<Lesson> {
     Version { file: "", bytes, score, sha256: "0".repeat(64) }
   })))
 
-  Frozen.of(Lesson { name, segments })
+  Frozen.of(Lesson(name, segments))
 }
 
 // The files of a lesson, by their paths. They're named as in 200.bin, or as in 3-200.bin if each

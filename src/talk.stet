@@ -78,8 +78,9 @@ pub fn handle_connection(edit connection: listener.Connection, library: Library)
     return refuse_request(edit connection, :no_such_segment)
   }
 
-  segments = lesson.segments[request.first_segment..]
-  if segments.any(segment => line_size + segment.versions[0].bytes > request.limit) {
+  if lesson.basic_sizes[request.first_segment..].any(
+    size => line_size + Int(size) > request.limit
+  ) {
     return refuse_request(edit connection, :too_slow)
   }
 
