@@ -12,3 +12,6 @@ import crowd
 crowd.classes_keep_their_pace([crowd.bursts_of_play], intervals=30)
 crowd.classes_keep_their_pace([crowd.streams_of_requests, crowd.streams_of_controls], intervals=30)
 crowd.classes_keep_their_pace([crowd.volleys_of_requests], intervals=30)
+crowd.a_very_large_scene(36, 250_000_000, longest_wait=3)
+crowd.a_very_large_scene(160, 1_200_000_000)
+crowd.a_very_large_scene(160, 1_200_000_000, "PLAY big 0 7000000")

@@ -184,3 +184,18 @@ def classes_keep_their_pace(floods, intervals):
     stall = longest - gaps * INTERVAL
     print(f"{' and '.join(flood.__name__ for flood in floods)}: stalled for {stall:.2f} s", flush=True)
     assert stall <= 2 * INTERVAL
+
+
+PLAIN = [(20_000, 90)]
+
+
+def a_very_large_scene(count, budget, request="PLAY big", longest_wait=None):
+    write_lesson("large/big", [PLAIN] * 10 + [[(20_000, 30), (64 << 20, 90)]] + [PLAIN] * 3)
+    with server("large", budget):
+        rooms = [Room(request) for _ in range(count)]
+        play_until(rooms, lambda: False)
+
+    finished = sum(room.ending == "closed" and room.versions == [0] * 10 + [1] + [0] * 3 for room in rooms)
+    wait = max(end - start for room in rooms for start, end in zip(room.times, room.times[1:]))
+    print(f"{count} of {request}: {finished} finished with the upgrade, waiting {wait:.2f} s at most", flush=True)
+    assert finished == count and (longest_wait is None or wait <= longest_wait)
