@@ -18,8 +18,8 @@ socket.setdefaulttimeout(60)
 
 
 @contextlib.contextmanager
-def server(lessons, budget):
-    command = [os.environ["PROGRAM"], "--listen", "%s:%d" % ADDRESS, "--lessons", lessons]
+def server(lessons, budget, *options):
+    command = [os.environ["PROGRAM"], "--listen", "%s:%d" % ADDRESS, "--lessons", lessons, *options]
     with subprocess.Popen([*command, "--budget", str(budget)], stdout=subprocess.PIPE) as process:
         try:
             assert process.stdout.readline().startswith(b"listening on")
@@ -35,7 +35,7 @@ class Room:
         self.socket.sendall(f"{request}\n".encode())
         self.line, self.bytes_left = b"", 0
         self.versions, self.times = [], []  # of each DUE line
-        self.ending = None
+        self.received, self.ending = 0, None
 
     def hear(self, buffer):
         try:
@@ -47,6 +47,7 @@ class Room:
         except ConnectionError:
             self.ending = "reset"
             return
+        self.received += size
         rest = buffer[:size]
         while rest := self.skip_contents(rest):
             wanted = 128 - len(self.line)
@@ -199,3 +200,28 @@ def a_very_large_scene(count, budget, request="PLAY big", longest_wait=None):
     wait = max(end - start for room in rooms for start, end in zip(room.times, room.times[1:]))
     print(f"{count} of {request}: {finished} finished with the upgrade, waiting {wait:.2f} s at most", flush=True)
     assert finished == count and (longest_wait is None or wait <= longest_wait)
+
+
+def bytes_read(process):
+    with open(f"/proc/{process.pid}/io") as counts:
+        return int(counts.readline().split()[1])
+
+
+def reading_keeps_in_step_with_sending(lessons, limit, is_touched=False):
+    """The budget bounds the server's work only if it reads little more than it sends. Here, twelve rooms
+    are lent a scene in pieces. A file that's touched may be read once more."""
+    size = 8 << 20
+    for lesson in range(lessons):
+        write_lesson(f"lent/{lesson}", [PLAIN] * 3 + [[(20_000, 30), (size, 90)]], segment_ms=1_000)
+    with server("lent", 12 * size // 3, "--interval", "1s") as process:
+        before = bytes_read(process)
+        for lesson in range(lessons if is_touched else 0):
+            os.utime(f"lent/{lesson}/{size}.bin")
+        rooms = [Room(f"PLAY {seat % lessons} 0 {limit}") for seat in range(12)]
+        play_until(rooms, lambda: False)
+        read = bytes_read(process) - before - is_touched * lessons * size
+
+    sent = sum(room.received for room in rooms)
+    print(f"{lessons} lessons, limit {limit}: read {read / sent:.2f} times what was sent", flush=True)
+    assert all(room.ending == "closed" for room in rooms) and sent > 3 * size
+    return read <= 1.25 * sent

@@ -1,8 +1,12 @@
 #!/usr/bin/env python3
-"""Checks that no room's requests hold up the classes that are playing. slow/load.py has the longer checks."""
+"""Checks that no request or scene is enough work to hold up the classes. slow/load.py has the longer checks."""
 import sys
 
 sys.dont_write_bytecode = True
 import crowd
 
 crowd.every_request_is_little_work()
+
+mixes = [(1, 1 << 40), (12, 1 << 40), (1, 3_000_000, True), (12, 3_000_000)]
+wasteful = [mix for mix in mixes if not crowd.reading_keeps_in_step_with_sending(*mix)]
+assert not wasteful, wasteful
