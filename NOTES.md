@@ -9,7 +9,7 @@
 3. A new class is admitted only if everyone's basic versions still fit, to the end of every lesson. It never takes a place that's held.
 4. Unless rule 2 holds upgrades back, the worst picture in an interval is as good as that interval's bytes and the rooms' limits allow.
 5. Sending ahead uses only spare bytes, which couldn't have improved any segment that is due in that interval. Loans that are confirmed in time never worsen a later interval's worst picture.
-6. A room gets its segments in order from where it last asked, with none skipped or repeated, and never bytes from a file that fails its checksum.
+6. A room gets its segments in order from where it last asked, with none skipped or repeated, and never bad bytes from a file that goes bad.
 7. However a room behaves, the classes that are playing wait for two intervals in thirty at most.
 8. No upgrade or loan takes a room's unconfirmed bytes past its limit.
 9. However classes pause or jump, every playing class's basic versions still fit to its end. No started class is cut off, and no interval waits, to let another go on.
@@ -45,6 +45,7 @@ Rules 4 and 5 are about what's granted. If an upgrade then turns out to be damag
 - A room that hangs up on its list looks like one that has only closed its sending side, so it counts among the 128 until its turn comes or its minute is over.
 - A list is the same until a restart, whatever is damaged meanwhile. Any lines that a room sends after `LIST` are ignored. When the server is stopped, a list has about five seconds to finish, and then ends without `END`.
 - If a folder's name isn't UTF-8, each stray byte is listed, ordered and counted as the four-byte character that `PLAY` takes for it.
+- Damage anywhere in a file is found when any of it is next sent. The exception is damage to a file of over 256 KiB that leaves its size and times as they were, as a failing disk's might. That's found when the bad block is read, and the sound blocks are sent until then.
 - An upgrade is withdrawn by its lesson, segment and number, so segments that share a file each find it damaged in turn. The bytes that a dropped or replaced piece leaves aren't granted again in that interval. A basic version is never withdrawn, so it plays again once its file is mended.
 - A room that's told `DAMAGED` and doesn't hang up is treated as a late one, until it's cut off.
 - Versions are numbered from 0 by size. One that's no better than a smaller one is ignored.

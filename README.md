@@ -116,7 +116,7 @@ A *piece* is a `DUE` or `AHEAD` line with its bytes, and a *loan* is an `AHEAD` 
 
 **Where the proofs stop.** They know what has arrived only from a room's receipts, and don't count what's still in the network for a room that has left or been cut off. They don't cover time: a piece that was granted earlier may still be on its way while a room is late, and a refusal or a list's line has no receipt, so one that's written as an interval ends may arrive in the next, or later still if its room isn't reading. A loan that isn't confirmed in time takes bytes from the next interval (NOTES.md). They rely on Stet's listener to send nothing of its own, and on its task library to lose no piece while a room waits.
 
-**Checked as it runs.** The size and checksum of each version that isn't ignored are checked at startup, and again each time that any of it is sent. Each loan is checked to be for bytes that its room is missing and for a class that isn't paused or waiting, and each line to fit in 128 bytes.
+**Checked as it runs.** The size and checksum of each version that isn't ignored are checked at startup. A file of up to 256 KiB is checked again each time that any of it is sent. A larger one is checked whole again if the system says that it has changed, and otherwise just the 256 KiB blocks that are sent are checked, against digests from when it last passed. Each loan is checked to be for bytes that its room is missing and for a class that isn't paused or waiting, and each line to fit in 128 bytes.
 
 **Only tested:**
 - **Timing:** that intervals begin one interval apart, when and how long they wait for a late room, and that a delay in the server doesn't cut one short or make a receipt late. Also that a flood of requests doesn't stall the classes that are playing.

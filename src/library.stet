@@ -1,8 +1,9 @@
 // The lessons on disk. Each is a folder with a manifest, lesson.json, and the files that it names.
 import codec
+import file_details
 import io
 import json { Json }
-import sha256
+import ./blocks { Block, Checked, Part, Seal, Stamp, block_size }
 import ./catalog
 import ./lesson { Lesson, Segment, Version, max_segments, max_versions }
 import ./protocol { Listing }
@@ -62,7 +63,8 @@ fn Library.load_lesson(self, name: Str, interval: Duration) -> Lesson {
 
   segments = manifest.segments.map(supplied => Segment(supplied))
   for segment in segments {
-    for version in segment.versions { _ = @read_checked(name, version) }
+    // A file that's new is checked whole, however little is read from it.
+    for version in segment.versions { _ = @read_checked(name, version, 0, 0) }
   }
 
   Lesson(name, segments)
@@ -72,18 +74,77 @@ pub fn Library.is_empty(self) -> Bool { @lessons.is_empty() }
 
 pub fn Library.find(self, name: Str) -> Frozen<Lesson>? { @lessons.get(name) }
 
-// Returns a version's bytes. The file may have changed since it was loaded, so it's checked again.
-pub fn Library.read_checked(self, lesson_name: Str, version: Version) -> List<u8> {
-  claim if succeeds {
-    result.size == version.bytes and codec.hex(sha256.sha256(result)) == version.sha256
-  }
+// Returns `length` bytes of a version, from `offset` on. The file may have changed since it was
+// loaded, so they're checked again.
+pub fn Library.read_checked(
+  self,
+  lesson_name: Str,
+  version: Version,
+  offset: Size,
+  length: Size,
+) -> List<Part> {
+  require offset + length <= version.bytes
 
   folder: Path = "{@folder}/{lesson_name}"
   path = folder.resolve_inside(version.file) catch _ { fail Flaw.outside(version.file) }
-  contents = io.read(path, version.bytes)
-  if contents.size != version.bytes or codec.hex(sha256.sha256(contents)) != version.sha256 {
+  end = offset + length
+  if version.bytes <= block_size {
+    whole = check_whole(io.read(path, version.bytes), version)
+    return [Part { block: Frozen.of(whole), from: offset, to: end }]
+  }
+
+  file = io.open(path)
+  seal = current_seal(file, version)
+  var parts = List<Part>()
+  for at in offset / block_size..end.ceil_div(block_size) {
+    start = at * block_size
+    size = min(version.bytes - start, block_size)
+    block = Checked.find_block(seal.digests[at])
+      else Frozen.of(Block(file.read_exact(start, size) else fail Flaw.damaged(version.file)))
+    if block.digest != seal.digests[at] or block.bytes.size != size {
+      fail Flaw.damaged(version.file)
+    }
+
+    Checked.keep_block(block)
+    parts.push(Part { block, from: max(offset - start, 0), to: min(end - start, size) })
+  }
+
+  parts
+}
+
+// Checks all of a file if it's new or has changed, so that damage anywhere in it is found at once.
+fn current_seal(file: io.File, version: Version) -> Frozen<Seal> {
+  found = file_details.metadata_of(file)
+  stamp = Stamp {
+    device: found.device,
+    inode: found.inode,
+    modified: found.modified,
+    changed: found.changed,
+  }
+
+  if found.size != version.bytes { fail Flaw.damaged(version.file) }
+  if Checked.find_seal(file.name) is some(seal)
+      and seal.stamp == stamp
+      and seal.checksum == version.sha256 {
+    return seal
+  }
+
+  // This read lets no other task run, or each room that needs the file would check it too.
+  contents = file.read_exact(0, version.bytes) else fail Flaw.damaged(version.file)
+  renewed = Frozen.of(Seal(stamp, version, check_whole(contents, version)))
+  Checked.keep_seal(file.name, renewed)
+  renewed
+}
+
+fn check_whole(take contents: List<u8>, version: Version) -> Block {
+  claim if succeeds {
+    result.bytes.size == version.bytes and codec.hex(result.digest) == version.sha256
+  }
+
+  whole = Block(contents)
+  if whole.bytes.size != version.bytes or codec.hex(whole.digest) != version.sha256 {
     fail Flaw.damaged(version.file)
   }
 
-  contents
+  whole
 }

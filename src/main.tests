@@ -1255,3 +1255,57 @@ test "a room that stops reading its list holds up no other, and is closed in the
     expect list.starts_with(heard) and (heard == list) == is_whole
   })
 }
+
+// ## Files that are checked in blocks
+
+// Just over two blocks. With this limit, a room is lent 100,000 bytes of it in each interval.
+const large_size = 530_000
+const large_path = "lessons/large/530000.bin"
+const large_request = "PLAY large 0 101256"
+
+fn with_large_scene(scenario: fn()) {
+  (quiet, steep): (Scene, Scene) = ([(1000, 90)], [(1000, 30), (large_size, 80)])
+  with_lessons(2_000_000, samples.files("large", List.filled(5, quiet) + [steep]), scenario)
+}
+
+test "a large file's pieces join up, wherever they begin and end" {
+  with_large_scene(() => {
+    // A loan that ends just before a block does, with it, or just after, and one piece for it all.
+    limits = [263_399, 263_400, 263_401, 101_256, 1_000_000]
+    for visit in tasks.map(limits, limit => attend("room-{limit}", "PLAY large 0 {limit}")) {
+      expect visit.versions() == [0, 0, 0, 0, 0, 1] and visit.is_finished(6)
+    }
+  })
+}
+
+test "damage anywhere in a large file withdraws it at once, and a good copy doesn't" {
+  with_large_scene(() => {
+    var contents = samples.contents(large_size)
+    bad_byte: Int? = each(0, large_size - 1, none)
+    if bad_byte is some(at) { contents[at] ^= 1 }
+    (visit, _) = tasks.all(
+      () => attend("a", large_request),
+      () => later(1.5, () => write_file(large_path, contents)),
+    )
+    expect visit.is_finished(6)
+    expect (visit.pieces.count(piece => not piece.is_due), visit.versions()[5])
+      == if bad_byte is none { (5, 1) } else { (2, 0) }
+  })
+}
+
+test "damage that leaves no trace on a large file is found before it's sent" {
+  with_large_scene(() => {
+    (bad_byte, loans) = each((299_999, 2), (large_size - 1, 5))
+    since = checkpoint()
+    (visit, _) = tasks.all(
+      () => attend("a", large_request),
+      () => later(1.5, () => scenarios.main_host().edit_disk(disk => {
+        edit contents = disk.files.get(large_path) else panic("it's in the lesson")
+        contents[bad_byte] ^= 1
+      })),
+    )
+    expect visit.pieces.count(piece => not piece.is_due) == loans
+    expect visit.versions() == List.filled(6, 0) and visit.is_finished(6)
+    expect since.log_lines().count(line => line.contains("530000.bin")) == 1
+  })
+}

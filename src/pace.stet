@@ -1,5 +1,6 @@
 // The link as the connections share it, and the clock that begins each of its intervals.
 import tasks
+import ./blocks { Checked }
 import ./link { Link }
 
 pub shared port Line = Link {
@@ -57,6 +58,7 @@ pub fn keep_time(interval: Duration) {
     recent_waits.push(waited)
     if recent_waits.size == wait_window { _ = recent_waits.remove(0) }
 
+    Checked.forget_blocks()
     Line.begin_interval()
     lists_moved.wake_all()  // First, or a stream of refusals could take every line that's kept.
     interval_began.wake_all()

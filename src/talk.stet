@@ -2,6 +2,7 @@
 import net
 import tasks
 import server/listener
+import ./blocks { Part }
 import ./lesson { Lesson, max_version_size }
 import ./library { Library }
 import ./lists { ListId }
@@ -186,13 +187,15 @@ fn send_piece(
   }
 
   claim before Net.write_pieces(_, parts) {
-    parts.size == 2
+    parts.size > 0
       and parts[0].size == line_size
-      and parts[1].size == piece.length
+      and parts[1..].sum(part => part.size) == piece.length
       and (last Line.take_piece(id) returned some(taken) and taken == piece)
-      and any Library.read_checked(_, _, version) returned contents {
+      and any Library.read_checked(_, _, version, offset, length) returned checked {
         version == lesson.segments[piece.segment].versions[piece.version]
-          and appears_at(contents, parts[1], piece.offset)
+          and offset == piece.offset
+          and length == piece.length
+          and parts[1..] == checked.map(part => part.bytes())
       }
   }
 
@@ -223,23 +226,26 @@ fn send_piece(
   }
 
   line = protocol.piece_line(lesson, piece)
-  Net.write_pieces(socket, [line.bytes, contents[piece.offset..][..piece.length]]) is :sent
+  var parts: List<[u8]> = [line.bytes]
+  for part in contents { parts.push(part.bytes()) }
+
+  Net.write_pieces(socket, parts) is :sent
 }
 
-// Returns the whole version that a piece is part of, or none if it's bad or the task is canceled.
-fn read_version(library: Library, lesson: Lesson, piece: Piece) -> List<u8>? {
+// Returns a piece's bytes of its version, or none if that's bad or the task is canceled.
+fn read_version(library: Library, lesson: Lesson, piece: Piece) -> List<Part>? {
   claim (result is not none) == Library.read_checked returned _
   claim if result is none { Line.is_damaged returned true or Library.read_checked failed }
 
   // A version that's known to be damaged isn't read again. Even if it has recovered, the room may
   // lack a loan of it that was dropped.
-  claim before Library.read_checked(_, _, _) { Line.is_damaged returned false }
+  claim before Library.read_checked(_, _, _, _, _) { Line.is_damaged returned false }
 
   claim before Line.mark_damaged(_, _) { Library.read_checked failed }
 
   if Line.is_damaged(lesson, piece) { return none }
   version = lesson.segments[piece.segment].versions[piece.version]
-  library.read_checked(lesson.name, version) catch e {
+  library.read_checked(lesson.name, version, piece.offset, piece.length) catch e {
     if tasks.is_canceled() { return none }  // That says nothing about the file.
     Log.line("can't send version {piece.version} of segment {piece.segment} in {lesson.name}: {e}")
     Line.mark_damaged(lesson, piece)

@@ -209,7 +209,8 @@ def bytes_read(process):
 
 def reading_keeps_in_step_with_sending(lessons, limit, is_touched=False):
     """The budget bounds the server's work only if it reads little more than it sends. Here, twelve rooms
-    are lent a scene in pieces. A file that's touched may be read once more."""
+    are lent a scene in pieces, over four intervals. Those in one lesson should share what's read. A file
+    that's touched may be read once more."""
     size = 8 << 20
     for lesson in range(lessons):
         write_lesson(f"lent/{lesson}", [PLAIN] * 3 + [[(20_000, 30), (size, 90)]], segment_ms=1_000)
@@ -224,4 +225,4 @@ def reading_keeps_in_step_with_sending(lessons, limit, is_touched=False):
     sent = sum(room.received for room in rooms)
     print(f"{lessons} lessons, limit {limit}: read {read / sent:.2f} times what was sent", flush=True)
     assert all(room.ending == "closed" for room in rooms) and sent > 3 * size
-    return read <= 1.25 * sent
+    return read <= 1.25 * min(sent, 4 * lessons * size)
