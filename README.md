@@ -16,7 +16,7 @@ That prints a line for each, such as `vowels: 8 segments, least limit 30128`. To
 
     for lesson in vowels grammar dialogue; do python3 demo/room.py 127.0.0.1:7000 $lesson & done; wait
 
-Each room prints a line for each segment, such as `vowels 3: score 91, 180000 bytes, 70000 of them early`. A room with a weak connection gives its first segment and its limit too, as in `python3 demo/room.py 127.0.0.1:7000 vowels 0 50000`.
+Each room prints a line for each segment, such as `vowels 3: score 91, 180000 bytes, 70000 of them early`. A room with a weak connection gives its first segment and its limit too, which should be nine tenths at most of what it carries in an interval, as in `python3 demo/room.py 127.0.0.1:7000 vowels 0 50000`.
 
 To drill a phrase, run one room by itself, as in `python3 demo/room.py 127.0.0.1:7000 vowels`, and type these while it plays, each followed by Enter:
 
@@ -41,7 +41,7 @@ A connection is one class, or one request for the list. The room sends these lin
 
 | Line | Meaning |
 |-|-|
-| `PLAY lesson [first_segment [limit]]` | Asks to start, once. Segments count from 0. `limit` is the bytes that the room's own connection carries in an interval, lines included, as a whole number above 0. |
+| `PLAY lesson [first_segment [limit]]` | Asks to start, once. Segments count from 0. `limit` is the bytes that the room may be sent in an interval, lines included, as a whole number above 0. Give nine tenths at most of what its own connection carries (see below). |
 | `LIST` | Asks which lessons there are, in place of `PLAY`. |
 | `GOT bytes` | That many more bytes have arrived, lines included. Send it as you read. |
 | `PAUSE` | Stops the class at once. It's granted nothing more, not even loans. |
@@ -56,12 +56,14 @@ Each of the server's lines is padded with spaces to 128 bytes, including its new
 | `AHEAD segment count version score offset length sha256` | The next `length` bytes belong at `offset` in a version of one of the next ten segments. Keep them until that segment is due, which may be in another version. |
 | `REFUSED reason` | The class didn't start: `link_full`, `no_such_lesson`, `no_such_segment`, `too_slow`, `bad_request` or `busy`. |
 | `DAMAGED segment` | The segment can't be sent (see below), so the class is over. Hang up. |
-| `LESSON name segments least_limit` | A lesson in the list. `least_limit` is the smallest limit with which it can be played from segment 0: its largest basic version, with its line. |
+| `LESSON name segments least_limit` | A lesson in the list. `least_limit` is the smallest limit with which it can be played from segment 0: its largest basic version, with its line. Nine tenths of what the room's connection carries has to reach it. |
 | `END` | The list is whole, and the connection closes. |
 
 A new class gets its first `DUE` when the next interval begins, or `REFUSED link_full` if the other rooms are too far behind by then. The server closes the connection once the last byte is confirmed, unless the class is paused. If a room is so far behind that the basic versions don't fit, every video stalls until it catches up, for two intervals in any thirty at most. After that, or if it's late four times in a row (NOTES.md), the server resets its connection, and it can ask to `PLAY` again from where it was.
 
 A room that gives a limit is sent no upgrade or loan that would take its unconfirmed bytes above it. If a basic version from `first_segment` on is over the limit with its line, the answer is `REFUSED too_slow`, even if the link is full. **A room that gives no limit is taken to carry the whole link.** If it can't, its own upgrades and loans can make it late and get it cut off, and the others have only basic versions while it's late.
+
+**Give nine tenths at most of what the connection carries in an interval as the limit.** The server may fill a limit to the byte, and a room is late unless its last receipt is back before the interval ends. A connection that needs the whole interval for the bytes leaves no time for that receipt. The room is then late again and again, which costs the others their upgrades and can get it reset. It's this figure, the nine tenths, that has to reach a lesson's listed limit. So a lesson that's listed at 30,128 needs a connection that carries 33,476 bytes an interval or more.
 
 An upgrade that fails its check or can't be read while the server runs is logged, and is granted to nobody again until a restart. Versions keep their numbers. A loan from it is dropped, and a due piece of it is replaced by the whole basic version, in the same interval. The class ends with `DAMAGED` only if the basic version is bad, or is larger than the piece that it would replace, since that would pass the budget. Loans are planned to leave a due piece at least as large as the basic version.
 

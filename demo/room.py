@@ -2,7 +2,7 @@
 """room.py HOST:PORT [LESSON [FIRST_SEGMENT [LIMIT]]]: plays a lesson, and prints a line for each segment.
 
 With no lesson, it prints the lessons that there are.
-LIMIT is the bytes that this room's connection carries in an interval.
+LIMIT should be nine tenths at most of the bytes that this room's connection carries in an interval.
 While it plays, type PAUSE, RESUME or RESUME SEGMENT, and press Enter."""
 import collections
 import contextlib
