@@ -1,5 +1,6 @@
 // A large file is checked in blocks, so that a piece costs about its own size to read, and not its
 // file's.
+import codec
 import parallel
 import sha256
 import system { FileTime }
@@ -18,27 +19,48 @@ pub fn Block.new(take bytes: List<u8>) -> Block {
 }
 
 // What the system changes whenever a file is written or replaced.
-pub data Stamp { device: Int, inode: Int, modified: FileTime, changed: FileTime }
+pub data Stamp { device: Int, inode: Int, size: Int, modified: FileTime, changed: FileTime }
 
 // The digest of each block of a file, from when all of it passed its check.
 pub type Seal {
   pub readonly stamp: Stamp,
   pub readonly checksum: Checksum,
   pub readonly digests: List<Digest>,
+  pub readonly contents: ProofOnly<List<u8>>,
 }
+  claim @contents.size == @stamp.size and codec.hex(sha256.sha256(@contents)) == @checksum
+  claim @digests.size == @stamp.size.ceil_div(block_size) and every at, digest in @digests {
+    digest == sha256.sha256(@contents[at * block_size..min((at + 1) * block_size, @stamp.size)])
+  }
 
 pub fn Seal.new(stamp: Stamp, version: Version, whole: Block) -> Seal {
-  digests = parallel.filled_by(whole.bytes.size.ceil_div(block_size), at => {
-    sha256.sha256(whole.bytes[at * block_size..].first_items(block_size))
+  proved require whole.bytes.size == stamp.size and codec.hex(whole.digest) == version.sha256
+
+  digests = parallel.filled_by(stamp.size.ceil_div(block_size), at => {
+    sha256.sha256(whole.bytes[at * block_size..min((at + 1) * block_size, stamp.size)])
   })
 
-  Seal { stamp, checksum: version.sha256, digests }
+  Seal { stamp, checksum: version.sha256, digests, contents: proof_only(whole.bytes) }
 }
 
 // The part of a block that's in a piece.
 pub data Part { block: Frozen<Block>, from: Size, to: Size } where from <= to <= block.bytes.size
 
 pub fn Part.bytes(self) -> [u8] { @block.bytes[@from..@to] }
+
+pub spec fn size_of(parts: [Part]) -> Int { parts.sum(part => part.to - part.from) }
+
+// Whether the parts join up to be bytes of `whole` from `offset` on, as far as SHA-256 can tell.
+pub spec fn are_from(parts: [Part], whole: List<u8>, offset: Int) -> Bool {
+  every at, part in parts {
+    is_from(part.block, whole, offset + size_of(parts[..at]) - part.from)
+  }
+}
+
+spec fn is_from(block: Block, whole: List<u8>, start: Int) -> Bool {
+  0 <= start <= whole.size - block.bytes.size
+    and sha256.sha256(block.bytes) == sha256.sha256(whole[start..start + block.bytes.size])
+}
 
 pub shared port Checked = Shelf { find_seal, keep_seal, find_block, keep_block, forget_blocks }
 

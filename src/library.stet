@@ -3,7 +3,8 @@ import codec
 import file_details
 import io
 import json { Json }
-import ./blocks { Block, Checked, Part, Seal, Stamp, block_size }
+import sha256
+import ./blocks { Block, Checked, Part, Seal, Stamp, are_from, block_size, size_of }
 import ./catalog
 import ./lesson { Lesson, Segment, Version, max_segments, max_versions }
 import ./protocol { Listing }
@@ -85,6 +86,12 @@ pub fn Library.read_checked(
 ) -> List<Part> {
   require offset + length <= version.bytes
 
+  claim if succeeds {
+    size_of(result) == length and any whole: List<u8> {
+      codec.hex(sha256.sha256(whole)) == version.sha256 and are_from(result, whole, offset)
+    }
+  }
+
   folder: Path = "{@folder}/{lesson_name}"
   path = folder.resolve_inside(version.file) catch _ { fail Flaw.outside(version.file) }
   end = offset + length
@@ -97,6 +104,9 @@ pub fn Library.read_checked(
   seal = current_seal(file, version)
   var parts = List<Part>()
   for at in offset / block_size..end.ceil_div(block_size) {
+    invariant offset + size_of(parts) == (at * block_size).clamp(offset, end)
+    invariant are_from(parts, seal.contents, offset)
+
     start = at * block_size
     size = min(version.bytes - start, block_size)
     block = Checked.find_block(seal.digests[at])
@@ -114,10 +124,15 @@ pub fn Library.read_checked(
 
 // Checks all of a file if it's new or has changed, so that damage anywhere in it is found at once.
 fn current_seal(file: io.File, version: Version) -> Frozen<Seal> {
+  claim if succeeds {
+    result.stamp.size == version.bytes and result.checksum == version.sha256
+  }
+
   found = file_details.metadata_of(file)
   stamp = Stamp {
     device: found.device,
     inode: found.inode,
+    size: found.size,
     modified: found.modified,
     changed: found.changed,
   }

@@ -378,7 +378,11 @@ fn Link.let_waiting_go_on(edit self) {
   claim @has_space_for_started() and @has_only_let_go_on(old self) and @keeps_none_waiting()
 
   var longest: Size = 0
-  for room in @rooms {
+  for seen, room in @rooms {
+    invariant every other in @rooms[..seen] {
+      not other.is_waiting() or other.segments_left() <= longest
+    }
+
     if room.is_waiting() { longest = max(longest, room.segments_left()) }
   }
 

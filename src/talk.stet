@@ -226,9 +226,8 @@ fn send_piece(
   }
 
   line = protocol.piece_line(lesson, piece)
-  var parts: List<[u8]> = [line.bytes]
-  for part in contents { parts.push(part.bytes()) }
-
+  var parts = contents.map(part => part.bytes())
+  parts.insert(0, line.bytes)
   Net.write_pieces(socket, parts) is :sent
 }
 
