@@ -86,19 +86,21 @@ Lists count against the budget, and older ones go first. Together they get six l
 A *piece* is a `DUE` or `AHEAD` line with its bytes, and a *loan* is an `AHEAD` piece. A piece is *granted* when the server sets bytes aside for it, and is sent after that. An *upgrade* is any version but the basic one. A room is *late* if an interval ends before it has confirmed a segment that was due.
 
 **About what the link grants** (src/link.stet and src/room.stet):
-- What's granted and not yet confirmed, together with the interval's refusals and lines of lists, never exceeds the budget. Only an interval's start grants bytes, or renews the allowance of eight such lines. Lists never take more than six of them.
+- What's granted and not yet confirmed, together with the interval's refusals and lines of lists, never exceeds the budget. Only an interval's start grants bytes, sets more lines aside for lists, or renews the allowance of eight such lines. Lists never take more than six of those eight.
 - However classes pause or jump, the basic versions of those that are playing or admitted fit in every interval to come.
 - A new class is admitted only if it also fits beside the places that are counted as held. That every paused or waiting class's place is counted is only tested.
 - The link refuses a new class for just three reasons. It doesn't fit in that way, or there are already 256 classes, or unconfirmed bytes leave too little when its first interval begins for the basic versions of the playing, waiting and new classes.
-- A class that's refused when it asks changes nothing. Admitting a class, leaving, confirming, pausing, resuming, jumping, and taking, dropping or replacing a piece leave every other room as it was.
+- A class that's refused when it asks changes nothing but some cached totals, which always agree with the classes. Admitting a class, leaving, confirming, pausing, resuming, jumping, and taking, dropping or replacing a piece leave every other room as it was.
 - A class that's playing is granted its next segment if it has confirmed all of its bytes, whatever the others do.
 - A class that has started is cut off for just four reasons. It's late a fourth time in a row, or it ends a fourth interval in a row paused or waiting with bytes unconfirmed, or its pause has run out, or the playing classes' basic versions don't fit beside the unconfirmed bytes. It's never cut off so that another can start or go on.
 - Each room is granted its segments once and in order, from the one that it was admitted at or last jumped to, and they're handed out in that order.
 - A class that has started can always pause, resume, or jump to any segment of its lesson. A jump lands on that segment or the first in reach, forgets the loans, and leaves what was granted. A reach goes back just as far as the basic versions fit, and the place is the largest of them.
 - A class that's paused or waiting is granted no segment, and a paused one doesn't go on until it asks. No class is left waiting when an interval begins in which it fits, unless a new class is refused then.
 - No class stays once four intervals in a row have ended with it paused or waiting and with bytes unconfirmed, whatever it has asked for in between.
-- If an interval begins with a late room still on the link, no byte of an upgrade or a loan is granted in it.
-- Otherwise, the interval's lowest score is the best that the budget and the limits allow, leaving out versions that are known to be damaged. The bytes that are left for loans are too few to improve any segment that's due.
+- If an interval begins with a late room still on the link, no byte of an upgrade or a loan is granted in it, and no lines are set aside for lists.
+- Otherwise, the interval's lowest score is the best that the budget and the limits allow, leaving out versions that are known to be damaged. The bytes that are left for lists and loans are too few to improve any segment that's due.
+- Half of those bytes are set aside for lists, in whole lines, or fewer if that's all they're counted as needing beyond the six. Counting the lines that each has left is only tested.
+- At most 128 lists are open, and the link refuses one only when that many are.
 - If every byte has been confirmed when an interval begins, its lowest score is at least what it could have been had nothing ever been lent.
 - No loan, and no piece with bytes of an upgrade, takes a room's unconfirmed bytes above its limit.
 - If an upgrade's file is bad, a loan of it can be dropped, and a due piece of it can be replaced by the whole basic version unless that's larger. No other piece can be given up. The bytes that were never sent stop counting. An upgrade that's marked as damaged stays so, and no other version is marked with it.
@@ -109,7 +111,7 @@ A *piece* is a `DUE` or `AHEAD` line with its bytes, and a *loan* is an `AHEAD` 
 - A lesson that's asked for with its listed limit, or more, is never refused as `too_slow`.
 - A refusal is one line, and is written only after it has been charged to the budget. So is each line of a list.
 - A list's lines are written once each and in order, and `END` only after all the others have been sent.
-- A piece is written once, and is no longer than what was granted. After its line comes just that part of the version's file, which has passed its check. A version that's known to be damaged isn't read for it.
+- A piece is written once, and is no longer than what was granted. After its line comes just that part of the version, from blocks that have the same SHA-256 as those places in a file with the version's checksum. A version that's known to be damaged isn't read for it.
 - A piece is dropped or replaced only if reading its file has failed, or its version is marked as damaged. If it can't be, one line is written in its place. Nothing follows a piece that was taken and not sent whole.
 
 **About lessons** (src/lesson.stet): the basic version is the smallest that was supplied, and a version is ignored only if another is no larger and no worse.
@@ -121,12 +123,12 @@ A *piece* is a `DUE` or `AHEAD` line with its bytes, and a *loan* is an `AHEAD` 
 **Checked as it runs.** The size and checksum of each version that isn't ignored are checked at startup. A file of up to 256 KiB is checked again each time that any of it is sent. A larger one is checked whole again if the system says that it has changed, and otherwise just the 256 KiB blocks that are sent are checked, against digests from when it last passed. Each loan is checked to be for bytes that its room is missing and for a class that isn't paused or waiting, and each line to fit in 128 bytes.
 
 **Only tested:**
-- **Timing:** that intervals begin one interval apart, when and how long they wait for a late room, and that a delay in the server doesn't cut one short or make a receipt late. Also that a flood of requests doesn't stall the classes that are playing.
+- **Timing:** that intervals begin one interval apart, when and how long they wait for a late room, and that a delay in the server doesn't cut one short or make a receipt late. Also that neither a flood of requests nor a very large scene stalls the classes that are playing.
 - **Connections:** that a room is admitted with the lesson, segment and limit that it asked for, is told if it's refused, is refused as `too_slow` only if it is, and is reset when it's cut off. Also when a class's connection closes.
 - **Pausing:** that `PAUSE` and `RESUME` reach the link as they were sent, the order in which waiting classes are tried, that no interval waits for one, and that a pause lasts 300 intervals.
-- **Lists:** that `LIST` is answered, how soon, and that lists and refusals take turns.
+- **Lists:** that `LIST` is answered, how soon, that older lists go first, that one is closed after a minute without a line, and that lists and refusals take turns. Also that loans get what the lists leave.
 - **Loans:** the record of what has been lent, which sets a version's price and makes its pieces join up. Also which scenes get loans, and that a room's limit lets it complete them.
-- **Damage:** that a bad upgrade gets logged and marked, and is then neither lent nor shown.
+- **Damage:** that a sound file passes its checks, that a change anywhere in a large one is noticed, and that a bad upgrade gets logged and marked, and is then neither lent nor shown.
 - **The rest:** which rooms are cut off or refused when they don't all fit, what each line says, and reading lessons and requests.
 
-The tests play random classes against rooms that keep their own accounts, run the whole server in simulation, and run the built one with 256 rooms (with limits and without), the largest lesson, 128 classes waiting in the longest, the demo's typed lines and its list, a room that closes its sending side, a 64 MiB version and a room that stops reading.
+The tests play random classes against rooms that keep their own accounts, run the whole server in simulation, and run the built one with 256 rooms (with limits and without), the largest lesson, 128 classes waiting in the longest, the demo's typed lines and its list, a room that closes its sending side, 600 rooms that give up on the list, a 64 MiB version and a room that stops reading. They also measure the work of each kind of request, and the bytes that are read for a large scene. slow/load.py, which the gate doesn't run, floods 255 classes for minutes, and plays a 64 MiB scene to 160 rooms.

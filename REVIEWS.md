@@ -1,4 +1,5 @@
 # Reviews
+Each describes the commit that it names. Both bugs, and gaps 1, 2 and 11, have been dealt with since. The owner has left the other gaps as they are.
 
 ## 2027-01-09, at 01e51bf
 One bug was found. It takes a hostile client and nearly the largest sizes. Intervals are 2 s unless a line says otherwise.
