@@ -5,32 +5,15 @@ import os
 import resource
 import selectors
 import socket
-import subprocess
-import sys
 import time
 
-sys.path.insert(0, os.path.join(os.path.dirname(os.path.abspath(__file__)), "..", "demo"))
+from built import INTERVAL, connect, server
 from make_lessons import write_lesson
-
-INTERVAL = 2
-ADDRESS = ("127.0.0.1", int(os.environ["PORT"]))
-socket.setdefaulttimeout(60)
-
-
-@contextlib.contextmanager
-def server(lessons, budget, *options):
-    command = [os.environ["PROGRAM"], "--listen", "%s:%d" % ADDRESS, "--lessons", lessons, *options]
-    with subprocess.Popen([*command, "--budget", str(budget)], stdout=subprocess.PIPE) as process:
-        try:
-            assert process.stdout.readline().startswith(b"listening on")
-            yield process
-        finally:
-            process.kill()
 
 
 class Room:
     def __init__(self, request):
-        self.socket = socket.create_connection(ADDRESS)
+        self.socket = connect()
         self.socket.setsockopt(socket.IPPROTO_TCP, socket.TCP_NODELAY, 1)
         self.socket.sendall(f"{request}\n".encode())
         self.line, self.bytes_left = b"", 0
@@ -95,7 +78,7 @@ def the_longest_lesson():
 
 
 def ask_and_hang_up(request):
-    with contextlib.suppress(OSError), socket.create_connection(ADDRESS) as room:
+    with contextlib.suppress(OSError), connect() as room:
         room.sendall(f"{request}\n".encode())
 
 
@@ -117,7 +100,7 @@ def volleys_of_requests(until):
     resource.setrlimit(resource.RLIMIT_NOFILE, (resource.getrlimit(resource.RLIMIT_NOFILE)[1],) * 2)
     while time.monotonic() < until:
         with contextlib.suppress(OSError), contextlib.ExitStack() as stack:
-            rooms = [stack.enter_context(socket.create_connection(ADDRESS)) for _ in range(8_000)]
+            rooms = [stack.enter_context(connect()) for _ in range(8_000)]
             for at, room in enumerate(rooms):
                 room.sendall(f"{REQUESTS[at % len(REQUESTS)]}\n".encode())
                 room.close()
@@ -125,7 +108,7 @@ def volleys_of_requests(until):
 
 def streams_of_controls(until):
     while time.monotonic() < until:
-        with contextlib.suppress(OSError), socket.create_connection(ADDRESS) as room:
+        with contextlib.suppress(OSError), connect() as room:
             room.sendall(b"PLAY long\n")
             room.recv(1)
             while time.monotonic() < until:
@@ -163,7 +146,7 @@ def every_request_is_little_work():
 
 def ask_one_by_one(request):
     for _ in range(2_000):
-        with contextlib.suppress(ConnectionError), socket.create_connection(ADDRESS) as room:
+        with contextlib.suppress(ConnectionError), connect() as room:
             room.sendall(f"{request}\n".encode())
             room.shutdown(socket.SHUT_WR)
             room.recv(128)
@@ -214,7 +197,7 @@ def reading_keeps_in_step_with_sending(lessons, limit, is_touched=False):
     size = 8 << 20
     for lesson in range(lessons):
         write_lesson(f"lent/{lesson}", [PLAIN] * 3 + [[(20_000, 30), (size, 90)]], segment_ms=1_000)
-    with server("lent", 12 * size // 3, "--interval", "1s") as process:
+    with server("lent", 12 * size // 3, interval="1s") as process:
         before = bytes_read(process)
         for lesson in range(lessons if is_touched else 0):
             os.utime(f"lent/{lesson}/{size}.bin")

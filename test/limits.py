@@ -2,8 +2,10 @@
 """Checks that the built server lists and plays a lesson that's as large as README.md allows, and no larger."""
 import hashlib
 import os
-import socket
-import subprocess
+import sys
+
+sys.dont_write_bytecode = True
+from built import first_line, listed, server
 
 
 def write_manifest(name, segments, versions, file_name, indent):
@@ -34,34 +36,17 @@ def write_manifest(name, segments, versions, file_name, indent):
         stream.write(block("{}", fields, 0))
 
 
-def first_line(lesson):
-    with socket.create_connection(("127.0.0.1", int(os.environ["PORT"])), timeout=60) as room:
-        room.sendall(f"PLAY {lesson} 19999\n".encode())
-        return room.makefile("rb").read(128).decode()
-
-
-def listed():
-    with socket.create_connection(("127.0.0.1", int(os.environ["PORT"])), timeout=60) as room:
-        room.sendall(b"LIST\n")
-        return [line.decode().strip() for line in room.makefile("rb")]
-
-
 write_manifest("compact", 20_000, 16, ".m4s", 0)
 write_manifest("indented", 20_000, 16, "-low.m4s", 4)
 write_manifest("widest", 20_000, 16, "x" * 253, 8)  # A file's name can't be longer.
 write_manifest("more_segments", 20_001, 1, ".m4s", 0)
 write_manifest("more_versions", 1, 17, ".m4s", 0)
 
-command = [os.environ["PROGRAM"], "--listen", f"127.0.0.1:{os.environ['PORT']}", "--lessons", "lessons"]
-with subprocess.Popen([*command, "--budget", "2048"], stdout=subprocess.PIPE) as server:
-    try:
-        assert server.stdout.readline().startswith(b"listening on")
-        largest = ["compact", "indented", "widest"]
-        assert listed() == [f"LESSON {lesson} 20000 129" for lesson in largest] + ["END"]
-        for lesson in largest:
-            line = first_line(lesson)
-            assert line.startswith("DUE 19999 20000 15 1000000 0 16 "), (lesson, line)
-        for lesson in ["more_segments", "more_versions"]:
-            assert first_line(lesson).startswith("REFUSED no_such_lesson"), lesson
-    finally:
-        server.kill()
+with server("lessons", 2_048):
+    largest = [b"compact", b"indented", b"widest"]
+    assert listed() == [b"LESSON %s 20000 129" % lesson for lesson in largest] + [b"END"]
+    for lesson in largest:
+        line = first_line(b"PLAY %s 19999" % lesson)
+        assert line.startswith(b"DUE 19999 20000 15 1000000 0 16 "), (lesson, line)
+    for lesson in [b"more_segments", b"more_versions"]:
+        assert first_line(b"PLAY %s 19999" % lesson) == b"REFUSED no_such_lesson", lesson

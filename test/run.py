@@ -3,8 +3,6 @@
 import concurrent.futures
 import contextlib
 import multiprocessing
-import os
-import resource
 import selectors
 import signal
 import socket
@@ -13,22 +11,17 @@ import sys
 import time
 
 sys.dont_write_bytecode = True
-sys.path.insert(0, os.path.join(os.path.dirname(os.path.abspath(__file__)), "..", "demo"))
+import built
+from built import INTERVAL, connect
 from make_lessons import SCENES, write_lesson
 import room as demo_room
 from room import Stopped, play
 
-INTERVAL = 2
-socket.setdefaulttimeout(60)
-
 
 @contextlib.contextmanager
-def server(port, budget, lessons="lessons", open_files=None):
+def watched_server(port, budget, lessons="lessons", open_files=None):
     """Yields the process and a way to watch a lesson. Checks the budget when the block ends."""
     began = time.monotonic()
-    command = [os.environ["PROGRAM"], "--listen", f"127.0.0.1:{port}", "--lessons", lessons]
-    limit = open_files and (lambda: resource.setrlimit(resource.RLIMIT_NOFILE, (open_files, open_files)))
-    process = subprocess.Popen([*command, "--budget", str(budget)], stdout=subprocess.PIPE, preexec_fn=limit)
     arrivals = []
 
     def watch(lesson, limit=None):
@@ -38,13 +31,8 @@ def server(port, budget, lessons="lessons", open_files=None):
         except Stopped as reason:
             return str(reason)
 
-    try:
-        assert process.stdout.readline().startswith(b"listening on")
+    with built.server(lessons, budget, port=port, open_files=open_files) as process:
         yield process, watch
-        process.terminate()
-        assert process.wait(10) == 0
-    finally:
-        process.kill()
 
     total = 0
     for at, size in sorted(arrivals):
@@ -53,7 +41,7 @@ def server(port, budget, lessons="lessons", open_files=None):
 
 
 def the_most_rooms(port):
-    with server(port, 256 * 40_000) as (_, watch):
+    with watched_server(port, 256 * 40_000) as (_, watch):
         with concurrent.futures.ThreadPoolExecutor(260) as pool:
             results = list(pool.map(watch, ["vowels"] * 260))
     assert results.count("REFUSED link_full") == 4, results
@@ -61,13 +49,13 @@ def the_most_rooms(port):
 
 
 def the_largest_version(port):
-    with server(port, 40 << 20) as (_, watch):
+    with watched_server(port, 40 << 20) as (_, watch):
         assert watch("largest") == [90, 90, 99]
 
 
 def the_most_rooms_with_limits(port):
     """The two difficult scenes need loans for their second version, and can't have their third."""
-    with server(port, 256 * 40_000) as (_, watch):
+    with watched_server(port, 256 * 40_000) as (_, watch):
         assert watch("vowels", 30_127) == "REFUSED too_slow"
         with concurrent.futures.ThreadPoolExecutor(256) as pool:
             results = list(pool.map(watch, ["vowels"] * 256, range(35_000, 35_256)))
@@ -76,8 +64,8 @@ def the_most_rooms_with_limits(port):
 
 def the_most_rooms_waiting_in_the_longest_lesson(port):
     """Only one last segment fits in an interval, so the rooms that go back together go on one by one."""
-    with server(port, 1_024 + 256 * 129 + 50_000), contextlib.ExitStack() as stack:
-        rooms = [stack.enter_context(socket.create_connection(("127.0.0.1", port))) for _ in range(256)]
+    with watched_server(port, 1_024 + 256 * 129 + 50_000), contextlib.ExitStack() as stack:
+        rooms = [stack.enter_context(connect(port)) for _ in range(256)]
         ready = stack.enter_context(selectors.DefaultSelector())
         shown = [[] for _ in rooms]  # each segment, and when it came
 
@@ -110,7 +98,7 @@ def the_most_rooms_waiting_in_the_longest_lesson(port):
 
 
 def a_room_that_stops_reading(port):
-    with server(port, 20 << 20) as (_, watch), socket.create_connection(("127.0.0.1", port)) as stuck:
+    with watched_server(port, 20 << 20) as (_, watch), connect(port) as stuck:
         stuck.sendall(b"PLAY heavy\n")
         stuck.recv(1)
 
@@ -126,7 +114,7 @@ def how_a_connection_ends(port):
     """After an ordinary close, the system would go on sending bytes that no budget counts."""
 
     def ending(receipt):
-        with socket.create_connection(("127.0.0.1", port)) as room:
+        with connect(port) as room:
             room.sendall(b"PLAY slides 4\n")
             received = 0
             while received < 8_128:
@@ -141,7 +129,7 @@ def how_a_connection_ends(port):
 
     receipts = [b"GOT 8128\n", b"GOT 8127\n", b"GOT 8129\n", b"x" * 600 + b"\n"]
     receipts += [b"PAUSE\nGOT 8128\n" + line for line in [b"RESUME\n", b"RESUME 5\n", b"PAUSE 1\n"]]
-    with server(port, 100_000), concurrent.futures.ThreadPoolExecutor(len(receipts)) as pool:
+    with watched_server(port, 100_000), concurrent.futures.ThreadPoolExecutor(len(receipts)) as pool:
         endings = list(pool.map(ending, receipts))
     assert endings == ["closed", "reset", "reset", "reset"] + ["closed", "reset", "reset"], endings
 
@@ -150,7 +138,7 @@ def a_teacher_at_the_keyboard(port):
     """The first jump leaves the room with a loan that the server has forgotten."""
     command = [sys.executable, demo_room.__file__, f"127.0.0.1:{port}", "ramp"]
     pipes = dict(stdin=subprocess.PIPE, stdout=subprocess.PIPE, stderr=subprocess.PIPE)
-    with server(port, 11_024), subprocess.Popen(command, text=True, bufsize=1, **pipes) as room:
+    with watched_server(port, 11_024), subprocess.Popen(command, text=True, bufsize=1, **pipes) as room:
 
         def answer(typed):
             room.stdin.write(typed)
@@ -183,13 +171,13 @@ def rooms_that_ask_for_the_list(port):
     """Each has to wait for its last lines. A reset in place of a normal close would raise an error."""
 
     def answer(after):
-        with socket.create_connection(("127.0.0.1", port)) as room, room.makefile("rb") as stream:
+        with connect(port) as room, room.makefile("rb") as stream:
             room.sendall(b"LIST\n")
             after(room)
             return stream.read().decode()
 
     habits = [lambda _: None, lambda room: room.shutdown(socket.SHUT_WR), lambda room: room.sendall(b"GOT 1\n")]
-    with server(port, 2_048), concurrent.futures.ThreadPoolExecutor(len(habits)) as pool:
+    with watched_server(port, 2_048), concurrent.futures.ThreadPoolExecutor(len(habits)) as pool:
         answers = list(pool.map(answer, habits))
     lines = [f"LESSON {name} {segments} {limit}" for name, segments, limit in LISTED] + ["END"]
     assert answers == ["".join(f"{line:127}\n" for line in lines)] * len(habits), answers
@@ -197,9 +185,9 @@ def rooms_that_ask_for_the_list(port):
 
 def rooms_that_give_up_on_the_list(port):
     address = ("127.0.0.1", port)
-    with server(port, 1_000_000, "sixty", open_files=1_024):
+    with watched_server(port, 1_000_000, "sixty", open_files=1_024):
         for _ in range(600):
-            with socket.create_connection(address) as room:
+            with connect(port) as room:
                 room.sendall(b"LIST\n")
         last = time.monotonic()
         time.sleep(INTERVAL / 2)
@@ -214,7 +202,7 @@ def rooms_that_give_up_on_the_list(port):
 def a_teacher_who_names_no_lesson(port):
     """A list that the server doesn't finish mustn't pass for a whole one."""
     command = [sys.executable, demo_room.__file__, f"127.0.0.1:{port}"]
-    with server(port, 2_048):
+    with watched_server(port, 2_048):
         printed = subprocess.check_output(command, text=True).splitlines()
     assert printed == [f"{name}: {count} segments, least limit {limit}" for name, count, limit in LISTED]
 
@@ -227,7 +215,7 @@ def a_teacher_who_names_no_lesson(port):
 
 
 def a_server_that_is_held_up(port):
-    with server(port, 100_000) as (process, _):
+    with watched_server(port, 100_000) as (process, _):
         times = []
         for shown in play(("127.0.0.1", port), "slides", 2):
             times.append(time.monotonic())
@@ -239,9 +227,9 @@ def a_server_that_is_held_up(port):
 
 
 def receipts_that_arrive_while_it_is_held_up(port):
-    with server(port, 1_024 + 256 * 4_128) as (process, _), contextlib.ExitStack() as stack:
+    with watched_server(port, 1_024 + 256 * 4_128) as (process, _), contextlib.ExitStack() as stack:
         # A silent room uses up the time for waiting, so that a room that's late is cut off at once.
-        with socket.create_connection(("127.0.0.1", port)) as silent:
+        with connect(port) as silent:
             silent.sendall(b"PLAY full\n")
             silent.recv(1)
             began = time.monotonic()
@@ -250,7 +238,7 @@ def receipts_that_arrive_while_it_is_held_up(port):
                     pass
             assert time.monotonic() - began > 2.5 * INTERVAL, "it wasn't waited for"
 
-        rooms = [stack.enter_context(socket.create_connection(("127.0.0.1", port))) for _ in range(256)]
+        rooms = [stack.enter_context(connect(port)) for _ in range(256)]
         for room in rooms:
             room.sendall(b"PLAY slides 3\n")
 
@@ -296,6 +284,6 @@ checks = [
     receipts_that_arrive_while_it_is_held_up,
 ]
 with concurrent.futures.ProcessPoolExecutor(len(checks), multiprocessing.get_context("fork")) as pool:
-    runs = [pool.submit(check, int(os.environ["PORT"]) + i) for i, check in enumerate(checks)]
+    runs = [pool.submit(check, built.PORT + i) for i, check in enumerate(checks)]
     for run in runs:
         run.result()
