@@ -1,5 +1,8 @@
 #!/usr/bin/env python3
-"""Checks that no request or scene is enough work to hold up the classes. slow/load.py has the longer checks."""
+"""Checks that no request or scene is enough work to hold up the classes. slow/load.py has the longer checks.
+
+The limits are for the optimized build, which `stet test --thorough --scripts` makes. A development build takes
+about three times as long over a request, and can miss them."""
 import contextlib
 import multiprocessing
 import os
