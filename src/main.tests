@@ -5,7 +5,7 @@ import server/scenarios {
   checkpoint, close, run_command, send_sigterm, write_bytes, write_bytes_until, write_file,
 }
 import ./classroom { Habits, Visit, attend }
-import ./samples { Scene, mouth, slide }
+import ./samples { Scene, close_view_files, flat_files, mouth, peak_files, ramp_files, slide }
 
 with scenarios
 
@@ -374,11 +374,6 @@ test "two rooms play at once within the budget, and the difficult scene gets a h
 
 // ## Waiting for a late room
 
-fn flat_files(name: Str = "flat") -> List<(Text, List<u8>)> {
-  plain: Scene = [(1000, 50)]
-  samples.files(name, List.filled(40, plain))
-}
-
 // Two classes that play this lesson fill the link exactly.
 fn with_full_link(scenario: fn()) { with_lessons(3280, flat_files(), scenario) }
 
@@ -482,17 +477,15 @@ test "a late room is waited for until two intervals in thirty are spent, and onl
 
 // ## Rooms with a limit
 
-const close_view: Scene = [(1000, 30), (4000, 60), (50_000, 90)]
-
-fn with_mouth(scenario: fn()) {
-  with_lessons(201_024, samples.files("mouth", List.filled(20, close_view), apart: true), scenario)
+fn with_close_view(scenario: fn()) {
+  with_lessons(201_024, close_view_files(apart: true), scenario)
 }
 
 test "a weak room that gives its limit gets what it can carry, and doesn't hold its neighbor back" {
-  with_mouth(() => {
+  with_close_view(() => {
     (a, b) = tasks.all(
-      () => attend("a", "PLAY mouth 0 4128", Habits { speed: 5000 }),
-      () => attend("b", "PLAY mouth"),
+      () => attend("a", "PLAY close_view 0 4128", Habits { speed: 5000 }),
+      () => attend("b", "PLAY close_view"),
     )
     expect a.versions() == List.filled(20, 1) and a.is_finished(20)
     expect b.versions() == List.filled(20, 2) and b.is_finished(20)
@@ -530,16 +523,16 @@ test "a room that can carry its basic versions finishes, within its limit and at
 }
 
 test "a limit is kept to the byte, and one that's too low for a basic version is refused" {
-  with_mouth(() => {
-    short = attend("a", "PLAY mouth 0 4127")
+  with_close_view(() => {
+    short = attend("a", "PLAY close_view 0 4127")
     expect short.versions()[0] == 0 and short.is_finished(20)
     expect short.batches.all(((_, bytes)) => bytes <= 4127)
 
-    least = attend("b", "PLAY mouth 0 1128")
+    least = attend("b", "PLAY close_view 0 1128")
     expect least.versions() == List.filled(20, 0) and least.pieces.size == 20
-    expect ask("c", "PLAY mouth 0 1127") == "REFUSED too_slow"
-    expect ask("d", "PLAY mouth 0 0") == "REFUSED bad_request"
-    expect ask("e", "PLAY mouth 0 x") == "REFUSED bad_request"
+    expect ask("c", "PLAY close_view 0 1127") == "REFUSED too_slow"
+    expect ask("d", "PLAY close_view 0 0") == "REFUSED bad_request"
+    expect ask("e", "PLAY close_view 0 x") == "REFUSED bad_request"
   })
 }
 
@@ -555,11 +548,6 @@ test "a room is too slow for any segment from its first on, even when the link i
       expect write_bytes("b", "", 3s).bytes().starts_with("DUE 1 4 ")
     },
   )
-}
-
-fn ramp_files() -> List<(Text, List<u8>)> {
-  (quiet, steep): (Scene, Scene) = ([(1000, 90)], [(1000, 30), (12_000, 80)])
-  samples.files("ramp", List.filled(5, quiet) + [steep], apart: true)
 }
 
 fn with_ramp(scenario: fn()) { with_lessons(11_024, ramp_files(), scenario) }
@@ -578,11 +566,11 @@ test "a room is lent bytes within its limit, and only toward a version that it c
 // ## Damaged upgrades
 
 test "a damaged upgrade is replaced by the basic version, and the next class gets the next best" {
-  with_mouth(() => {
-    write_file("lessons/mouth/3-50000.bin", "overwritten")
+  with_close_view(() => {
+    write_file("lessons/close_view/3-50000.bin", "overwritten")
     since = checkpoint()
     for replacement in [0, 1] {
-      visit = attend("a", "PLAY mouth")
+      visit = attend("a", "PLAY close_view")
       expect visit.versions() == List.filled_by(20, at => if at == 3 { replacement } else { 2 })
       expect visit.shows_at(3, 3.0) and visit.is_finished(20)
     }
@@ -677,21 +665,16 @@ fn stretch(first: Int, last: Int, at: Int) -> List<(Int, Int)> {
 }
 
 test "a paused class is sent nothing, and its bytes go to the other's picture" {
-  with_lessons(55_280, samples.files("mouth", List.filled(20, close_view)), () => {
+  with_lessons(55_280, close_view_files(), () => {
     (a, b) = tasks.all(
-      () => teach("a", "PLAY mouth", [(2.5, "PAUSE"), (5.5, "RESUME")]),
-      () => later(-0.5, () => attend("b", "PLAY mouth")),
+      () => teach("a", "PLAY close_view", [(2.5, "PAUSE"), (5.5, "RESUME")]),
+      () => later(-0.5, () => attend("b", "PLAY close_view")),
     )
     expect a.timeline() == stretch(0, 2, at: 0) + stretch(3, 19, at: 6) and a.is_finished(20)
     expect not a.batches.any(((at, _)) => 5000 <= at - a.pieces[0].at <= 11_000)
     expect a.versions()[..4] == [2, 2, 2, 2] and b.versions()[..7] == [1, 1, 1, 2, 2, 2, 1]
     expect b.timeline() == stretch(0, 19, at: 0)
   })
-}
-
-fn peak_files() -> List<(Text, List<u8>)> {
-  (plain, heavy): (Scene, Scene) = ([(1000, 50)], [(3000, 50)])
-  samples.files("peak", List.filled_by(10, at => if at == 4 { heavy } else { plain }))
 }
 
 fn with_peak(scenario: fn()) { with_lessons(5280, peak_files() + flat_files(), scenario) }
@@ -888,7 +871,7 @@ test "a class may resume in the last interval of its pause" {
 // ## A loan that a stopped class doesn't confirm
 
 test "a paused class is reset after four intervals, unless it has confirmed its loan by then" {
-  with_lessons(11_024, ramp_files() + samples.files("mouth", List.filled(20, close_view)), () => {
+  with_lessons(11_024, ramp_files() + close_view_files(), () => {
     is_confirmed = each(false, true)
     (began, b) = tasks.all(
       () => {
@@ -915,7 +898,7 @@ test "a paused class is reset after four intervals, unless it has confirmed its 
 
         start
       },
-      () => later(1.5, () => attend("b", "PLAY mouth")),
+      () => later(1.5, () => attend("b", "PLAY close_view")),
     )
     expect b.is_at(began, -2.0) and b.versions()[0] == 1 and b.is_finished(20)
   })
@@ -924,13 +907,12 @@ test "a paused class is reset after four intervals, unless it has confirmed its 
 // ## Asking which lessons there are
 
 fn with_four_lessons(budget: Int, scenario: fn()) {
-  mouth_files = samples.files("mouth", List.filled(20, close_view))
-  with_lessons(budget, ramp_files() + peak_files() + mouth_files + flat_files(), scenario)
+  with_lessons(budget, ramp_files() + peak_files() + close_view_files() + flat_files(), scenario)
 }
 
 const four_lessons: List<Text> = [
+  "LESSON close_view 20 1128",
   "LESSON flat 40 1128",
-  "LESSON mouth 20 1128",
   "LESSON peak 10 3128",
   "LESSON ramp 6 1128",
 ]
@@ -1107,13 +1089,13 @@ test "a shutdown waits a few seconds for lists, and one that it cuts short has n
 // There are sixty lessons, so a list has 61 lines. It passes the time at which interval 0 begins.
 fn with_sixty_lessons(budget: Int, scenario: fn(Int)) {
   units = List.filled_by(58, i => "unit{i.zero_pad(2)}").flat_map(name => flat_files(name))
-  files = units + samples.files("mouth", List.filled(20, close_view)) + ramp_files()
+  files = units + close_view_files() + ramp_files()
   with_lessons(budget, files, () => scenario(checkpoint().at + 2000))
 }
 
 fn sixty_lessons() -> Text {
   units = List.filled_by(58, i => "LESSON unit{i.zero_pad(2)} 40 1128")
-  whole_list(["LESSON mouth 20 1128", "LESSON ramp 6 1128"] + units)
+  whole_list(["LESSON close_view 20 1128", "LESSON ramp 6 1128"] + units)
 }
 
 // What a room heard after it sent LIST. `lines` counts those of each interval, from 0.
@@ -1146,7 +1128,7 @@ test "on an idle link, ten rooms all have their lists in the next interval" {
 test "a list takes nothing from an upgrade, and then has six lines an interval" {
   with_sixty_lessons(51_152, start => {
     (a, b) =
-      tasks.all(() => attend("a", "PLAY mouth"), () => later(0.5, () => read_list("b", start)))
+      tasks.all(() => attend("a", "PLAY close_view"), () => later(0.5, () => read_list("b", start)))
     expect a.versions() == List.filled(20, 2)
     expect b.text == sixty_lessons() and b.lines == List.filled(10, 6) + [1]
   })
