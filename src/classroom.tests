@@ -1,5 +1,5 @@
-// A room for the tests that run the whole server. It plays a lesson as a real one would, with
-// habits of its own, and records what it hears. Times are in milliseconds.
+// A room for the tests that run the whole server. It plays a lesson or reads the list as a real one
+// would, with habits of its own, and records what it hears. Times are in milliseconds.
 import codec
 import sha256
 import server/scenarios { checkpoint, close, write_bytes }
@@ -10,6 +10,35 @@ const quiet = 100
 
 // It gives up if nothing comes for this long, which is longer than a pause may last.
 const longest_silence = 700_000
+
+// Sends a line, and returns the first line of the answer.
+pub fn ask(connection: Str, line: Str) -> Text {
+  write_bytes(connection, "{line}\n", 3s).bytes().first_items(128).utf8_lossy().trim()
+}
+
+pub fn padded(line: Str) -> Text { line + " ".repeat(127 - line.size) + "\n" }
+
+// When some bytes arrived, and how many.
+pub type Batch = (Int, Size)
+
+// The bytes that arrived in each interval, from the one that begins at `start` to the last with
+// any.
+pub fn bytes_by_interval(batches: [Batch], start: Int) -> List<Int> {
+  var received = List<Int>()
+  for (at, bytes) in batches {
+    // A batch that ends with a close, and the start itself, may be timed this much out.
+    interval = (at - start + lead + quiet).floor_div(2000)
+    received.grow_to(interval + 1, 0)
+    received[interval] += bytes
+  }
+
+  received
+}
+
+// ## Playing a lesson
+
+// A delay that outlasts any test.
+pub const never_confirmed = 1_000_000
 
 pub data Habits {
   // How long after a segment has come it confirms the last byte.
@@ -26,8 +55,8 @@ pub data Piece { at: Int, is_due: Bool, segment: Int, version: Int, score: Int }
 
 pub data Visit {
   pieces: List<Piece> = [],
-  batches: List<(Int, Size)> = [],  // When bytes arrived, and how many.
-  last_words: Text = "",            // A line that wasn't a piece's.
+  batches: List<Batch> = [],
+  last_words: Text = "",  // A line that wasn't a piece's.
   unconfirmed: Int = 0,
   ended_at: Int = 0,
 }
@@ -39,6 +68,29 @@ pub fn Visit.versions(self) -> List<Int> { @shown().map(piece => piece.version) 
 // Whether the server only closed the connection once it had all been confirmed.
 pub fn Visit.is_finished(self, segments: Int) -> Bool {
   @shown().size == segments and @unconfirmed == 0 and @last_words.is_empty()
+}
+
+// Whether a time is this many intervals after the room's first segment, to within a hundredth.
+pub fn Visit.is_at(self, time: Int, intervals: F64) -> Bool {
+  (F64(time - @pieces[0].at) / 2000.0 - intervals).abs() <= 0.01
+}
+
+pub fn Visit.shows_at(self, segment: Int, intervals: F64) -> Bool {
+  @shown().get(segment) is some(piece) and @is_at(piece.at, intervals)
+}
+
+// Each segment that it showed, and the interval in which it did, counting from its first.
+pub fn Visit.timeline(self) -> List<(Int, Int)> {
+  @shown().map(piece => {
+    interval = (piece.at - @pieces[0].at + 1000) / 2000
+    expect @is_at(piece.at, F64(interval))
+    (piece.segment, interval)
+  })
+}
+
+// The timeline of segments `first..=last`, if they play without a break from the interval `at`.
+pub fn stretch(first: Int, last: Int, at: Int) -> List<(Int, Int)> {
+  List.filled_by(last - first + 1, i => (first + i, at + i))
 }
 
 fn number(word: Str) -> Int { word.to_int() else panic("{word} isn't a number") }
@@ -115,5 +167,45 @@ pub fn attend(connection: Str, request: Str, habits: Habits = Habits {}) -> Visi
       message += "{line}\n"
       if line.starts_with("RESUME ") { held.clear() }
     }
+  }
+}
+
+pub fn teach(connection: Str, request: Str, cues: [(F64, Text)]) -> Visit {
+  attend(connection, request, Habits { cues })
+}
+
+// Runs a room this many intervals after the first segment of those that ask at once.
+pub fn later<R: Owned>(intervals: F64, room: fn() -> R) -> R {
+  scenarios.wait(Duration.from_ms(((1.0 + intervals) * 2000.0).to_int_clamped(0, 1 << 40) - 50))
+  room()
+}
+
+// ## Asking for the list
+
+pub fn whole_list(lines: [Text]) -> Text {
+  lines.map(line => padded(line)).join("") + padded("END")
+}
+
+// What a room heard after it sent LIST.
+pub data Answer { text: Text = "", batches: List<Batch> = [], asked_at: Int, ended_at: Int = 0 }
+
+pub fn Answer.lines_by_interval(self, start: Int) -> List<Int> {
+  bytes_by_interval(@batches, start).map(bytes => bytes / 128)
+}
+
+// Reads until the server closes the connection. To go on with an earlier list, send no request.
+pub fn read_list(connection: Str, request: Str = "LIST\n") -> Answer {
+  var answer = Answer { asked_at: checkpoint().at }, message: Text = request
+  loop {
+    reply = write_bytes(connection, replace(edit message, ""), 100s)
+    answer.ended_at = checkpoint().at
+    expect answer.ended_at - answer.asked_at < 600_000
+    if not reply.bytes().is_empty() {
+      answer.text += reply.bytes().utf8_lossy()
+      answer.batches.push((answer.ended_at - quiet, reply.bytes().size))
+    }
+
+    if reply.is_closed() { return answer }
+    expect not reply.bytes().is_empty()
   }
 }

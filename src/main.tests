@@ -4,7 +4,10 @@ import tasks
 import server/scenarios {
   checkpoint, close, run_command, send_sigterm, write_bytes, write_bytes_until, write_file,
 }
-import ./classroom { Habits, Visit, attend }
+import ./classroom {
+  Habits, Visit, ask, attend, bytes_by_interval, later, never_confirmed, padded, read_list, stretch,
+  teach, whole_list,
+}
 import ./samples { Scene, close_view_files, flat_files, mouth, peak_files, ramp_files, slide }
 
 with scenarios
@@ -23,11 +26,6 @@ fn with_server(scenario: fn()) {
     + samples.files("vowels", [mouth, mouth, mouth])
     + samples.files("dialogue", [slide, slide, slide, slide, slide, mouth])
   with_lessons(2048, files, scenario)
-}
-
-// Sends a line, and returns the first line of the answer.
-fn ask(connection: Str, line: Str) -> Text {
-  write_bytes(connection, "{line}\n", 3s).bytes().first_items(128).utf8_lossy().trim()
 }
 
 test "a class gets its segments, from the one that it asks for" {
@@ -248,8 +246,6 @@ fn damage(path: Str) {
   }
 }
 
-fn padded(line: Str) -> Text { line + " ".repeat(127 - line.size) + "\n" }
-
 test "a file that has changed since the server started isn't sent" {
   with_server(() => {
     damage("lessons/slides/200.bin")
@@ -363,12 +359,8 @@ test "two rooms play at once within the budget, and the difficult scene gets a h
     expect visits[0].shown().map(piece => piece.score) == [95, 95, 95]
     expect visits[1].shown().map(piece => piece.score) == [95, 95, 95, 95, 95, 80]
 
-    var received = Map<Int, Int>()
-    for (at, bytes) in visits.flat_map(visit => visit.batches) {
-      received.get_or_insert((at - start + 1000) / 2000, 0) += bytes
-    }
-
-    expect received.all((_, bytes) => bytes <= 1024)
+    received = bytes_by_interval(visits.flat_map(visit => visit.batches), start)
+    expect received.all(bytes => bytes <= 1024)
   })
 }
 
@@ -386,15 +378,6 @@ fn late_and_prompt(delays: [(Int, Int)], patience: Int = 60_000) -> (Visit, Visi
   )
 }
 
-// Whether a time is this many intervals after the room's first segment, to within a hundredth.
-fn Visit.is_at(self, time: Int, intervals: F64) -> Bool {
-  (F64(time - @pieces[0].at) / 2000.0 - intervals).abs() <= 0.01
-}
-
-fn Visit.shows_at(self, segment: Int, intervals: F64) -> Bool {
-  @shown().get(segment) is some(piece) and @is_at(piece.at, intervals)
-}
-
 test "on a full link, everyone waits for a late byte, and the wait isn't made up" {
   with_full_link(() => {
     (a, b) = late_and_prompt([(0, 2500)])
@@ -404,8 +387,6 @@ test "on a full link, everyone waits for a late byte, and the wait isn't made up
     }
   })
 }
-
-const never_confirmed = 1_000_000
 
 test "after two intervals of waiting, the late room is cut off and the others go on" {
   with_full_link(() => {
@@ -610,17 +591,13 @@ test "whichever upgrades go bad, classes that play at once all finish within the
     }
 
     visits = tasks.map(["a", "b"], name => attend(name, "PLAY drawn"))
-    var received = Map<Int, Int>()
     for visit in visits {
       expect visit.is_finished(scenes.size)
       for at in 0..scenes.size { expect visit.shows_at(at, F64(at)) }
-
-      for (at, bytes) in visit.batches {
-        received.get_or_insert((at - visit.pieces[0].at + 1000) / 2000, 0) += bytes
-      }
     }
 
-    expect received.all((_, bytes) => bytes <= 3000)
+    received = bytes_by_interval(visits.flat_map(visit => visit.batches), visits[0].pieces[0].at)
+    expect received.all(bytes => bytes <= 3000)
   })
 }
 
@@ -639,30 +616,6 @@ test "an upgrade that goes bad after some of it was lent is replaced by the whol
 }
 
 // ## Pausing and going on
-
-fn teach(connection: Str, request: Str, cues: [(F64, Text)]) -> Visit {
-  attend(connection, request, Habits { cues })
-}
-
-// Runs a room this many intervals after the first segment of those that ask at once.
-fn later<R: Owned>(intervals: F64, room: fn() -> R) -> R {
-  scenarios.wait(Duration.from_ms(((1.0 + intervals) * 2000.0).to_int_clamped(0, 1 << 40) - 50))
-  room()
-}
-
-// Each segment that it showed, and the interval in which it did, counting from its first.
-fn Visit.timeline(self) -> List<(Int, Int)> {
-  @shown().map(piece => {
-    interval = (piece.at - @pieces[0].at + 1000) / 2000
-    expect @is_at(piece.at, F64(interval))
-    (piece.segment, interval)
-  })
-}
-
-// The timeline of segments `first..=last`, if they play without a break from the interval `at`.
-fn stretch(first: Int, last: Int, at: Int) -> List<(Int, Int)> {
-  List.filled_by(last - first + 1, i => (first + i, at + i))
-}
 
 test "a paused class is sent nothing, and its bytes go to the other's picture" {
   with_lessons(55_280, close_view_files(), () => {
@@ -917,19 +870,10 @@ const four_lessons: List<Text> = [
   "LESSON ramp 6 1128",
 ]
 
-fn whole_list(lines: [Text]) -> Text { lines.map(line => padded(line)).join("") + padded("END") }
-
-// Returns all that comes before the server closes the connection.
-fn ask_for_list(connection: Str, message: Str = "LIST\n") -> Text {
-  reply = write_bytes_until(connection, message, 600s, _ => false)
-  expect reply.is_closed()
-  reply.bytes().utf8_lossy()
-}
-
 test "a room is told each lesson's length and least limit at once, and may then play with that" {
   with_four_lessons(55_280, () => {
     asked = checkpoint().at
-    list = ask_for_list("a", each("LIST\n", "LIST\r\n", "LIST\nGOT 128\nPLAY flat\n"))
+    list = read_list("a", each("LIST\n", "LIST\r\n", "LIST\nGOT 128\nPLAY flat\n")).text
     expect list == whole_list(four_lessons) and list.size == 640 and checkpoint().at - asked < 500
     expect ask("b", "PLAY peak 0 3128").starts_with("DUE 0 10 ")
     expect ask("c", "PLAY peak 0 3127") == "REFUSED too_slow"
@@ -939,14 +883,14 @@ test "a room is told each lesson's length and least limit at once, and may then 
 test "a lesson is listed though the link has no space for it" {
   with_four_lessons(3280, () => {
     expect ask("a", "PLAY peak") == "REFUSED link_full"
-    expect ask_for_list("b") == whole_list(four_lessons)
+    expect read_list("b").text == whole_list(four_lessons)
   })
 }
 
 test "the list is in the order of the names' bytes" {
   files = ["apple", "été", "unit2", "unit10", "Zoo"].flat_map(name => flat_files(name))
   with_lessons(55_280, files, () => {
-    list = ask_for_list("a")
+    list = read_list("a").text
     names = ["Zoo", "apple", "unit10", "unit2", "été"]
     expect list == whole_list(names.map(name => "LESSON {name} 40 1128")) and list.size == 6 * 128
   })
@@ -957,7 +901,7 @@ test "a broken lesson isn't listed, and nor is one with a long name, which can s
   var files = flat_files() + flat_files(longest) + flat_files(too_long)
   files.push(("lessons/broken/lesson.json", []))
   with_lessons(55_280, files, () => {
-    expect ask_for_list("a") == whole_list(["LESSON {longest} 40 1128", "LESSON flat 40 1128"])
+    expect read_list("a").text == whole_list(["LESSON {longest} 40 1128", "LESSON flat 40 1128"])
     expect ask("b", "PLAY {too_long}").starts_with("DUE 0 40 ")
   })
 }
@@ -981,33 +925,18 @@ fn with_long_list(scenario: fn(Text)) {
 test "rooms that ask at once on a full link get whole lists for a minute, within the budget" {
   with_long_list(list => {
     start = checkpoint().at
-    var received = Map<Int, Int>()
     (classes, askers) = simulate(
       only: [],
       () => tasks.all(
         () => tasks.map(["a", "b"], name => attend(name, "PLAY unit10")),
         // The last of these would wait for over a minute.
-        () => tasks.map_index(10, i => {
-          var heard = List<u8>(), batches = List<(Int, Size)>(), message = "LIST\n"
-          loop {
-            reply = write_bytes("asker-{i}", replace(edit message, ""), 100s)
-            heard.extend(reply.bytes())
-            batches.push((checkpoint().at - 100, reply.bytes().size))
-            if reply.is_closed() or reply.bytes().is_empty() { break }
-          }
-
-          (heard, batches)
-        }),
+        () => tasks.map_index(10, i => read_list("asker-{i}")),
       ),
     )
     expect classes.all(visit => visit.timeline() == stretch(0, 39, at: 0))
-    expect askers.map(asker => asker.0.utf8_lossy()).sorted() == [""] + List.filled(9, list)
-    for (at, bytes) in classes.flat_map(visit => visit.batches)
-        + askers.flat_map(asker => asker.1) {
-      received.get_or_insert((at - start + 1000) / 2000, 0) += bytes
-    }
-
-    expect received.values().max() == 2 * 1128 + 6 * 128
+    expect askers.map(asker => asker.text).sorted() == [""] + List.filled(9, list)
+    batches = classes.flat_map(visit => visit.batches) + askers.flat_map(asker => asker.batches)
+    expect bytes_by_interval(batches, start).max() == 2 * 1128 + 6 * 128
   })
 }
 
@@ -1021,7 +950,7 @@ test "lists and refusals that race share eight lines, and each arrives whole in 
     // Eight are refused, which is enough to take whatever the lists leave.
     expect first.sum(reply => reply.bytes().size) == 1024
     for i, reply in first {
-      rest = if reply.is_closed() { "" } else { ask_for_list("room-{i}", "") }
+      rest = if reply.is_closed() { "" } else { read_list("room-{i}", "").text }
       expect reply.bytes().utf8_lossy() + rest
         == if i % 3 == 0 { list } else { padded("REFUSED bad_request") }
     }
@@ -1037,7 +966,7 @@ test "a list leaves space for two refusals, and takes no class's place" {
     expect tasks
       .map(["a", "b"], name => ask(name, "PLAY unit10"))
       .all(line => line.starts_with("DUE 0 "))
-    expect first.utf8_lossy() + ask_for_list("asker", "") == list
+    expect first.utf8_lossy() + read_list("asker", "").text == list
   })
 }
 
@@ -1048,7 +977,7 @@ test "the refusals that a list keeps waiting go in the next interval, ahead of i
     expect tasks
       .map_index(10, i => write_bytes("room-{i}", "{request}\n", 2s).bytes())
       .all(reply => reply == padded("REFUSED bad_request").bytes)
-    expect first.utf8_lossy() + ask_for_list("asker", "") == list
+    expect first.utf8_lossy() + read_list("asker", "").text == list
   })
 }
 
@@ -1063,7 +992,7 @@ test "a list gets through while rooms that are refused keep asking again" {
       () => {
         scenarios.wait(3s)
         asked = checkpoint().at
-        expect ask_for_list("asker") == list and checkpoint().at - asked < 30_000
+        expect read_list("asker").text == list and checkpoint().at - asked < 30_000
       },
     )
   })
@@ -1072,7 +1001,7 @@ test "a list gets through while rooms that are refused keep asking again" {
 test "a shutdown waits a few seconds for lists, and one that it cuts short has no END" {
   with_long_list(list => {
     (replies, _) = tasks.all(
-      () => tasks.map(["a", "b", "c"], name => ask_for_list(name)),
+      () => tasks.map(["a", "b", "c"], name => read_list(name).text),
       () => {
         scenarios.wait(1s)
         since = checkpoint()
@@ -1098,39 +1027,19 @@ fn sixty_lessons() -> Text {
   whole_list(["LESSON close_view 20 1128", "LESSON ramp 6 1128"] + units)
 }
 
-// What a room heard after it sent LIST. `lines` counts those of each interval, from 0.
-data Answer { text: Text = "", lines: List<Int> = [], asked_at: Int, ended_at: Int = 0 }
-
-fn read_list(connection: Str, start: Int) -> Answer {
-  var answer = Answer { asked_at: checkpoint().at }, message = "LIST\n"
-  loop {
-    reply = write_bytes(connection, replace(edit message, ""), 600s)
-    answer.ended_at = checkpoint().at
-    if not reply.bytes().is_empty() {
-      interval = (answer.ended_at - start + 50) / 2000
-      answer.text += reply.bytes().utf8_lossy()
-      answer.lines.grow_to(interval + 1, 0)
-      answer.lines[interval] += reply.bytes().size / 128
-    }
-
-    if reply.is_closed() { return answer }
-  }
-}
-
 test "on an idle link, ten rooms all have their lists in the next interval" {
   with_sixty_lessons(1_000_000, start => {
-    for answer in later(0.5, () => tasks.map_index(10, i => read_list("room-{i}", start))) {
-      expect answer.text == sixty_lessons() and answer.lines.size == 2
+    for answer in later(0.5, () => tasks.map_index(10, i => read_list("room-{i}"))) {
+      expect answer.text == sixty_lessons() and answer.lines_by_interval(start).size == 2
     }
   })
 }
 
 test "a list takes nothing from an upgrade, and then has six lines an interval" {
   with_sixty_lessons(51_152, start => {
-    (a, b) =
-      tasks.all(() => attend("a", "PLAY close_view"), () => later(0.5, () => read_list("b", start)))
+    (a, b) = tasks.all(() => attend("a", "PLAY close_view"), () => later(0.5, () => read_list("b")))
     expect a.versions() == List.filled(20, 2)
-    expect b.text == sixty_lessons() and b.lines == List.filled(10, 6) + [1]
+    expect b.text == sixty_lessons() and b.lines_by_interval(start) == List.filled(10, 6) + [1]
   })
 }
 
@@ -1138,13 +1047,13 @@ test "lists leave enough for a difficult scene's loan" {
   with_sixty_lessons(11_024, start => {
     (a, answers) = tasks.all(
       () => attend("a", "PLAY ramp"),
-      () => later(-0.25, () => tasks.map_index(10, i => read_list("room-{i}", start - 2000))),
+      () => later(-0.25, () => tasks.map_index(10, i => read_list("room-{i}"))),
     )
     expect a.versions() == [0, 0, 0, 0, 0, 1]
     expect answers.all(answer => answer.text == sixty_lessons())
 
     // Half of the 8,872 bytes that a quiet segment leaves is 34 lines.
-    expect answers.sum(answer => answer.lines.get(1) else 0) == 6 + 34
+    expect answers.sum(answer => answer.lines_by_interval(start - 2000).get(1) else 0) == 6 + 34
   })
 }
 
@@ -1153,10 +1062,10 @@ test "a list has half of what's left, but not in an interval that begins with a 
     (delay, lines): (Int, List<Int>) = each((0, [6, 16, 16, 16, 7]), (3000, [6, 6, 16, 16, 16, 1]))
     (a, b) = tasks.all(
       () => attend("a", "PLAY unit00", Habits { delays: Map.of_pairs([(0, delay)]) }),
-      () => later(0.5, () => read_list("b", start)),
+      () => later(0.5, () => read_list("b")),
     )
     expect a.timeline() == stretch(0, 39, at: 0)
-    expect b.text == sixty_lessons() and b.lines == lines
+    expect b.text == sixty_lessons() and b.lines_by_interval(start) == lines
   })
 }
 
@@ -1196,11 +1105,12 @@ test "whatever a class leaves, lists have half of it and six lines, and older on
     (class, answers) = tasks.all(
       () => attend("a", "PLAY unit0"),
       () => tasks.map_index(askers.size, i => {
-        later(F64(askers[i]) + 0.25 + F64(i) / 10.0, () => read_list("room-{i}", start))
+        later(F64(askers[i]) + 0.25 + F64(i) / 10.0, () => read_list("room-{i}"))
       }),
     )
     expect class.timeline() == stretch(0, 39, at: 0)
-    expect answers.map(answer => answer.lines) == expected_lines(askers, lessons + 1, spare)
+    expect answers.map(answer => answer.lines_by_interval(start))
+      == expected_lines(askers, lessons + 1, spare)
   })
 }
 
@@ -1208,12 +1118,12 @@ test "whatever a class leaves, lists have half of it and six lines, and older on
 
 test "the 129th list is refused, and one that gets no line is closed after a minute" {
   with_sixty_lessons(2048, start => {
-    answers = tasks.map_index(129, i => {
-      later(0.25 + F64(i) / 256.0, () => read_list("room-{i}", start))
-    })
+    answers =
+      tasks.map_index(129, i => { later(0.25 + F64(i) / 256.0, () => read_list("room-{i}")) })
 
     expect answers[128].text == padded("REFUSED busy")
-    expect answers[0].text == sixty_lessons() and answers[0].lines == [6, 10, 10, 10, 10, 10, 5]
+    expect answers[0].text == sixty_lessons()
+      and answers[0].lines_by_interval(start) == [6, 10, 10, 10, 10, 10, 5]
     expect answers[127].text.is_empty()
 
     // A request takes 50 ms to be sent.
@@ -1228,12 +1138,12 @@ test "a room that stops reading its list holds up no other, and is closed in the
   with_lessons(1_000_000, names.flat_map(name => samples.files(name, [slide])), () => {
     first = write_bytes("stuck", "LIST\n", 500ms).bytes().utf8_lossy()
     asked = checkpoint().at
-    expect ask_for_list("reader") == list and checkpoint().at - asked < 6000
+    expect read_list("reader").text == list and checkpoint().at - asked < 6000
 
     // Stet gives up on a write that its peer hasn't taken in half a minute.
     (silence, is_whole) = each((28_000, true), (35_000, false))
     scenarios.wait(Duration.from_ms(asked + silence - checkpoint().at))
-    heard = first + ask_for_list("stuck", "")
+    heard = first + read_list("stuck", "").text
     expect list.starts_with(heard) and (heard == list) == is_whole
   })
 }
