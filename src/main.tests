@@ -8,25 +8,44 @@ import ./classroom {
   Habits, Visit, ask, attend, bytes_by_interval, later, never_confirmed, padded, read_list, stretch,
   teach, whole_list,
 }
-import ./samples { Scene, close_view_files, flat_files, mouth, peak_files, ramp_files, slide }
+import ./samples {
+  Scene, Script, close_view_files, flat_files, mouth, peak_files, ramp_files, slide,
+}
 
 with scenarios
 
-fn with_lessons(budget: Int, files: [(Text, List<u8>)], scenario: fn()) {
+// Without an `interval`, the server uses its default.
+pub fn with_lessons(
+  budget: Int,
+  files: [(Text, List<u8>)],
+  interval: Duration? = none,
+  scenario: fn(),
+) {
+  var options = "--listen 127.0.0.1:8090 --lessons lessons --budget {budget}"
+  if interval is some(given) { options += " --interval {given.ms()}ms" }
   scenarios.run(
     main,
-    settings: ["--listen", "127.0.0.1:8090", "--lessons", "lessons", "--budget", "{budget}"],
+    settings: options.words().list(),
     files: files.map(file => (file.0[..], file.1[..])),
     scenario,
   )
 }
 
-fn with_server(scenario: fn()) {
+pub fn with_server(scenario: fn()) {
   files = samples.files("slides", [slide, slide, slide])
     + samples.files("vowels", [mouth, mouth, mouth])
     + samples.files("dialogue", [slide, slide, slide, slide, slide, mouth])
   with_lessons(2048, files, scenario)
 }
+
+// Two classes that play this lesson fill the link exactly.
+pub fn with_full_link(scenario: fn()) { with_lessons(3280, flat_files(), scenario) }
+
+pub fn with_close_view(scenario: fn()) {
+  with_lessons(201_024, close_view_files(apart: true), scenario)
+}
+
+pub fn with_ramp(scenario: fn()) { with_lessons(11_024, ramp_files(), scenario) }
 
 test "a class gets its segments, from the one that it asks for" {
   with_server(() => {
@@ -162,17 +181,11 @@ test "after a late start, rooms still have a whole interval to take their segmen
 
 test "a long interval is kept too, and a room may be silent all through it" {
   files = samples.files("slow", [slide, slide], segment_ms: 90_000)
-  scenarios.run(
-    main,
-    settings: "--listen 127.0.0.1:8090 --lessons lessons --budget 2048 --interval 90s".words()
-      .list(),
-    files: files.map(file => (file.0[..], file.1[..])),
-    () => {
-      expect write_bytes("a", "PLAY slow\n", 91s).bytes().starts_with("DUE 0 2 ")
-      expect write_bytes("a", "GOT 328\n", 89s).bytes().is_empty()
-      expect write_bytes("a", "", 2s).bytes().starts_with("DUE 1 2 ")
-    },
-  )
+  with_lessons(2048, files, interval: 90s, () => {
+    expect write_bytes("a", "PLAY slow\n", 91s).bytes().starts_with("DUE 0 2 ")
+    expect write_bytes("a", "GOT 328\n", 89s).bytes().is_empty()
+    expect write_bytes("a", "", 2s).bytes().starts_with("DUE 1 2 ")
+  })
 }
 
 test "of the classes that ask at once, only those that fit are admitted" {
@@ -366,9 +379,6 @@ test "two rooms play at once within the budget, and the difficult scene gets a h
 
 // ## Waiting for a late room
 
-// Two classes that play this lesson fill the link exactly.
-fn with_full_link(scenario: fn()) { with_lessons(3280, flat_files(), scenario) }
-
 // Plays a room that confirms the last bytes of these segments so many milliseconds after they come,
 // and a prompt one.
 fn late_and_prompt(delays: [(Int, Int)], patience: Int = 60_000) -> (Visit, Visit) {
@@ -458,10 +468,6 @@ test "a late room is waited for until two intervals in thirty are spent, and onl
 
 // ## Rooms with a limit
 
-fn with_close_view(scenario: fn()) {
-  with_lessons(201_024, close_view_files(apart: true), scenario)
-}
-
 test "a weak room that gives its limit gets what it can carry, and doesn't hold its neighbor back" {
   with_close_view(() => {
     (a, b) = tasks.all(
@@ -473,8 +479,6 @@ test "a weak room that gives its limit gets what it can carry, and doesn't hold 
   })
 }
 
-type SceneKind = Int where 0 <= it < 3
-type Script = List<SceneKind> where 1 <= it.size <= 8
 type Speed = Int where 200 <= it <= 2200
 
 test "a room that can carry its basic versions finishes, within its limit and at no cost to others" (
@@ -530,8 +534,6 @@ test "a room is too slow for any segment from its first on, even when the link i
     },
   )
 }
-
-fn with_ramp(scenario: fn()) { with_lessons(11_024, ramp_files(), scenario) }
 
 test "a room is lent bytes within its limit, and only toward a version that it can complete" {
   with_ramp(() => {

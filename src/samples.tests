@@ -10,6 +10,10 @@ pub const slide: Scene = [(100, 90), (200, 95)]
 pub const mouth: Scene = [(300, 30), (1000, 60), (2000, 80)]
 const close_view: Scene = [(1000, 30), (4000, 60), (50_000, 90)]
 
+// A drawn lesson, as each segment's choice among three scenes.
+pub type SceneKind = Int where 0 <= it < 3
+pub type Script = List<SceneKind> where 1 <= it.size <= 8
+
 // Each file's path and contents.
 pub type Files = List<(Text, List<u8>)>
 
