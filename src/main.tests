@@ -1,26 +1,14 @@
-// These tests run the real main on a simulated network, disk and clock.
-import sim
+// These tests run the real main on a simulated network, disk and clock. This file has the servers
+// that tests share, and the tests of starting and stopping. The rest are in scenarios/, by subject.
 import tasks
-import server/scenarios {
-  checkpoint, close, run_command, send_sigterm, write_bytes, write_bytes_until, write_file,
-}
-import ./classroom {
-  Habits, Visit, ask, attend, bytes_by_interval, later, never_confirmed, padded, read_list, stretch,
-  teach, whole_list,
-}
-import ./samples {
-  Scene, Script, close_view_files, flat_files, mouth, peak_files, ramp_files, slide,
-}
+import server/scenarios { checkpoint, run_command, send_sigterm, write_file }
+import ./classroom { ask }
+import ./samples { Files, close_view_files, flat_files, mouth, ramp_files, slide }
 
 with scenarios
 
 // Without an `interval`, the server uses its default.
-pub fn with_lessons(
-  budget: Int,
-  files: [(Text, List<u8>)],
-  interval: Duration? = none,
-  scenario: fn(),
-) {
+pub fn with_lessons(budget: Int, files: Files, interval: Duration? = none, scenario: fn()) {
   var options = "--listen 127.0.0.1:8090 --lessons lessons --budget {budget}"
   if interval is some(given) { options += " --interval {given.ms()}ms" }
   scenarios.run(
@@ -34,6 +22,7 @@ pub fn with_lessons(
 // The scenario writes the lessons and starts the server itself.
 pub fn before_startup(scenario: fn()) { scenarios.run(main, autostart: false, scenario) }
 
+// Two classes that play `vowels` leave no space for a third class of any kind.
 pub fn with_server(scenario: fn()) {
   files = samples.files("slides", [slide, slide, slide])
     + samples.files("vowels", [mouth, mouth, mouth])
@@ -49,6 +38,8 @@ pub fn with_close_view(scenario: fn()) {
 }
 
 pub fn with_ramp(scenario: fn()) { with_lessons(11_024, ramp_files(), scenario) }
+
+// ## Starting and stopping
 
 test "a shutdown doesn't wait for a class to finish" {
   with_server(() => {

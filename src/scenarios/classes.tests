@@ -1,17 +1,9 @@
 // Classes that start, play and end, and requests that are refused.
-import sim
 import tasks
-import server/scenarios {
-  checkpoint, close, run_command, send_sigterm, write_bytes, write_bytes_until, write_file,
-}
-import ../classroom {
-  Habits, Visit, ask, attend, bytes_by_interval, later, never_confirmed, padded, read_list, stretch,
-  teach, whole_list,
-}
-import ../main { with_close_view, with_full_link, with_lessons, with_ramp, with_server }
-import ../samples {
-  Scene, Script, close_view_files, flat_files, mouth, peak_files, ramp_files, slide,
-}
+import server/scenarios { checkpoint, close, write_bytes, write_bytes_until }
+import ../classroom { ask, attend, bytes_by_interval }
+import ../main { with_server }
+import ../samples
 
 with scenarios
 

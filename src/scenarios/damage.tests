@@ -1,19 +1,9 @@
 // Files that go bad, before the server starts or while it runs.
-import sim
 import tasks
-import server/scenarios {
-  checkpoint, close, run_command, send_sigterm, write_bytes, write_bytes_until, write_file,
-}
-import ../classroom {
-  Habits, Visit, ask, attend, bytes_by_interval, later, never_confirmed, padded, read_list, stretch,
-  teach, whole_list,
-}
-import ../main {
-  before_startup, with_close_view, with_full_link, with_lessons, with_ramp, with_server,
-}
-import ../samples {
-  Scene, Script, close_view_files, flat_files, mouth, peak_files, ramp_files, slide,
-}
+import server/scenarios { checkpoint, write_bytes, write_bytes_until, write_file }
+import ../classroom { ask, attend, bytes_by_interval, later, padded }
+import ../main { before_startup, with_close_view, with_lessons, with_ramp, with_server }
+import ../samples { Scene, Script, mouth, slide }
 
 with scenarios
 

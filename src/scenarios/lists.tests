@@ -1,17 +1,11 @@
 // Asking which lessons there are.
-import sim
 import tasks
-import server/scenarios {
-  checkpoint, close, run_command, send_sigterm, write_bytes, write_bytes_until, write_file,
-}
+import server/scenarios { checkpoint, send_sigterm, write_bytes }
 import ../classroom {
-  Habits, Visit, ask, attend, bytes_by_interval, later, never_confirmed, padded, read_list, stretch,
-  teach, whole_list,
+  Habits, ask, attend, bytes_by_interval, later, padded, read_list, stretch, teach, whole_list,
 }
-import ../main { with_close_view, with_full_link, with_lessons, with_ramp, with_server }
-import ../samples {
-  Scene, Script, close_view_files, flat_files, mouth, peak_files, ramp_files, slide,
-}
+import ../main { with_lessons }
+import ../samples { close_view_files, flat_files, peak_files, ramp_files, slide }
 
 with scenarios
 

@@ -1,17 +1,9 @@
 // Pausing, going back and skipping ahead.
-import sim
 import tasks
-import server/scenarios {
-  checkpoint, close, run_command, send_sigterm, write_bytes, write_bytes_until, write_file,
-}
-import ../classroom {
-  Habits, Visit, ask, attend, bytes_by_interval, later, never_confirmed, padded, read_list, stretch,
-  teach, whole_list,
-}
-import ../main { with_close_view, with_full_link, with_lessons, with_ramp, with_server }
-import ../samples {
-  Scene, Script, close_view_files, flat_files, mouth, peak_files, ramp_files, slide,
-}
+import server/scenarios { checkpoint, close, write_bytes }
+import ../classroom { Habits, ask, attend, later, never_confirmed, stretch, teach }
+import ../main { with_full_link, with_lessons, with_ramp, with_server }
+import ../samples { close_view_files, flat_files, peak_files, ramp_files }
 
 with scenarios
 

@@ -1,17 +1,10 @@
 // When intervals begin, however the server is held up or a room is late.
 import sim
 import tasks
-import server/scenarios {
-  checkpoint, close, run_command, send_sigterm, write_bytes, write_bytes_until, write_file,
-}
-import ../classroom {
-  Habits, Visit, ask, attend, bytes_by_interval, later, never_confirmed, padded, read_list, stretch,
-  teach, whole_list,
-}
-import ../main { with_close_view, with_full_link, with_lessons, with_ramp, with_server }
-import ../samples {
-  Scene, Script, close_view_files, flat_files, mouth, peak_files, ramp_files, slide,
-}
+import server/scenarios { close, write_bytes }
+import ../classroom { Habits, Visit, ask, attend, never_confirmed }
+import ../main { with_full_link, with_lessons, with_server }
+import ../samples { slide }
 
 with scenarios
 
