@@ -51,7 +51,15 @@ pub data Habits {
   cues: List<(F64, Text)> = [],
 }
 
-pub data Piece { at: Int, is_due: Bool, segment: Int, version: Int, score: Int }
+pub data Piece {
+  at: Int,
+  is_due: Bool,
+  segment: Int,
+  version: Int,
+  score: Int,
+  offset: Int,
+  length: Int,
+}
 
 pub data Visit {
   pieces: List<Piece> = [],
@@ -119,6 +127,8 @@ fn Visit.hear(edit self, edit held: Map<(Text, Text), List<u8>>, at: Int, batch:
       segment: number(segment),
       version: number(version),
       score: number(score),
+      offset: number(offset),
+      length: number(length),
     })
 
     rest = rest[end..]

@@ -99,6 +99,21 @@ test "a damaged upgrade is replaced by the basic version, and the next class get
   })
 }
 
+test "segments that share a missing file each lose their upgrade, and only those that found it so" {
+  scene: Scene = [(1000, 30), (4000, 60)]
+  with_lessons(1_000_000, samples.files("twice", List.filled(3, scene)), () => {
+    scenarios.remove_file("lessons/twice/4000.bin")
+    since = checkpoint()
+    expect attend("a", "PLAY twice 1").shown().map(piece => (piece.segment, piece.version))
+      == [(1, 0), (2, 0)]
+
+    write_file("lessons/twice/4000.bin", samples.contents(4000))
+    expect attend("b", "PLAY twice").versions() == [1, 0, 0]
+    logged = since.log_lines().filter(line => line.contains("4000.bin"))
+    expect logged.size == 2 and logged[0].contains("segment 1") and logged[1].contains("segment 2")
+  })
+}
+
 test "a loan from a damaged upgrade is dropped, and only a bad basic version ends the class" {
   with_ramp(() => {
     write_file("lessons/ramp/5-12000.bin", "overwritten")
@@ -173,6 +188,26 @@ test "a large file's pieces join up, wherever they begin and end" {
     for visit in tasks.map(limits, limit => attend("room-{limit}", "PLAY large 0 {limit}")) {
       expect visit.versions() == [0, 0, 0, 0, 0, 1] and visit.is_finished(6)
     }
+  })
+}
+
+test "a file of just one block is lent in the same pieces as one that's a byte larger" {
+  (size, second_loan) = each((262_144, 61_016), (262_145, 61_017))
+  (quiet, steep): (Scene, Scene) = ([(1000, 90)], [(1000, 30), (size, 80)])
+  with_lessons(1_000_000, samples.files("edge", List.filled(3, quiet) + [steep]), () => {
+    visit = attend("a", "PLAY edge 0 101256")
+    expect visit.is_finished(4)
+    expect visit.pieces.map(piece => {
+      (piece.is_due, piece.segment, piece.version, piece.score, piece.offset, piece.length)
+    })
+      == [
+        (true, 0, 0, 90, 0, 1000),
+        (false, 3, 1, 80, 0, 100_000),
+        (true, 1, 0, 90, 0, 1000),
+        (false, 3, 1, 80, 100_000, second_loan),
+        (true, 2, 0, 90, 0, 1000),
+        (true, 3, 1, 80, 100_000 + second_loan, 101_128),
+      ]
   })
 }
 

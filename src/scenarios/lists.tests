@@ -281,6 +281,18 @@ test "the 129th list is refused, and one that gets no line is closed after a min
   })
 }
 
+test "a list's minute is by the clock, even if no interval begins in that time" {
+  names = List.filled_by(10, i => "unit{i}")
+  files = names.flat_map(name => flat_files(name, segment_ms: 90_000))
+  with_lessons(1_000_000, files, interval: 90s, () => {
+    scenarios.wait(1s)
+    answer = read_list("a")
+    expect answer.text == names[..6].map(name => padded("LESSON {name} 40 1128")).join("")
+    expect answer.batches.all(((at, _)) => at - answer.asked_at < 100)
+    expect (answer.ended_at - answer.asked_at - 60_050).abs() <= 20
+  })
+}
+
 test "a room that stops reading its list holds up no other, and is closed in the end" {
   // This is more than the connection holds.
   names = List.filled_by(600, i => "unit{100 + i}")
