@@ -18,21 +18,22 @@ const max_times_late = 4
 // A stopped one has nothing due, so it's also cut off when this many end with any byte unconfirmed.
 const max_times_owing = 4
 
-// Refusals cross the link too, so a small part of each budget is kept for them. Lists share it, but
-// never take its last lines.
-pub const refusals_per_interval = 8
-const refusal_bytes = refusals_per_interval * line_size
+// Refusals and lists cross the link too, so a few lines of each budget are reserved for them. Lists
+// never take the last of those.
+pub const reserved_lines = 8
+const reserved_bytes = reserved_lines * line_size
 const only_for_refusals = 2
-const kept_list_lines = refusals_per_interval - only_for_refusals
+const max_reserved_for_lists = reserved_lines - only_for_refusals
 
 pub type Budget = Int where 2048 <= it <= max_budget
 
 pub type Link {
   pub readonly budget: Budget,
   pub readonly rooms: List<Room> = [],  // In the order that they were admitted.
-  loads: List<Size> = [],  // What's promised in the coming intervals, as far as it's worked out.
-  refusals: Size = 0,  // How many have been sent in this interval.
-  list_lines: Size = 0,  // The same, for the lines of lists.
+  // Each coming interval's `basic_total`, as far as it's worked out.
+  basic_totals: List<Size> = [],
+  refusals: Size = 0,              // How many have been sent in this interval.
+  reserved_list_lines: Size = 0,   // How many of its reserved lines have gone to lists.
   do_lists_sit_out: Bool = false,  // They may have kept a refusal waiting in the last interval.
   lists: Lists = Lists(),
   extra_lines: Size = 0,  // How many more lines this interval has set aside for lists.
@@ -44,19 +45,19 @@ pub type Link {
   // **The budget.** Only an interval's start grants bytes, and a room can only receive those that
   // it has been granted and hasn't confirmed. So this bounds all that arrives in one interval.
   claim @rooms.sum(room => room.unconfirmed)
-      + (@refusals + @list_lines + @extra_lines_sent) * line_size
+      + (@refusals + @reserved_list_lines + @extra_lines_sent) * line_size
     <= @budget
-  claim @rooms.sum(room => room.unconfirmed) + @extra_lines * line_size <= @budget - refusal_bytes
+  claim @rooms.sum(room => room.unconfirmed) + @extra_lines * line_size <= @budget - reserved_bytes
   claim @extra_lines_sent <= @extra_lines
-  claim @refusals + @list_lines <= refusals_per_interval and @rooms.size <= max_rooms
+  claim @refusals + @reserved_list_lines <= reserved_lines and @rooms.size <= max_rooms
 
   // However many rooms ask for the list, others can still be told that they're refused.
-  claim @list_lines <= kept_list_lines
+  claim @reserved_list_lines <= max_reserved_for_lists
 
-  // **The promise.** Everyone's basic versions fit in every interval to come.
-  claim every ahead: Size { promised(@rooms, ahead) <= @budget - refusal_bytes }
+  // **Basic versions.** Everyone's basic versions fit in every interval to come.
+  claim every ahead: Size { basic_total(@rooms, ahead) <= @budget - reserved_bytes }
 
-  claim every ahead, load in @loads { load == promised(@rooms, ahead) }
+  claim every ahead, total in @basic_totals { total == basic_total(@rooms, ahead) }
 
   // A class that begins to wait gets a later turn than any that's waiting.
   claim every room in @rooms {
@@ -76,65 +77,78 @@ pub type Link {
 
   // Only an interval's start grants bytes, or renews the allowance for refusals and lists.
   claim every pub method except [begin_interval] {
-    @spare() >= old @spare() and @refusals >= old @refusals and @list_lines >= old @list_lines
+    @spare() >= old @spare()
+      and @refusals >= old @refusals
+      and @reserved_list_lines >= old @reserved_list_lines
   }
 
   claim every pub method except [begin_interval] {
     @extra_lines == old @extra_lines and @extra_lines_sent >= old @extra_lines_sent
   }
 
-// What the basic versions take, `ahead` intervals after the next one.
-spec fn promised(rooms: [Room], ahead: Size) -> Int { rooms.sum(room => room.basic_cost(ahead)) }
+// What all the basic versions take with their lines, `ahead` intervals after the next one.
+spec fn basic_total(rooms: [Room], ahead: Size) -> Int { rooms.sum(room => room.basic_cost(ahead)) }
 
 spec fn held(rooms: [Room]) -> Int { rooms.sum(room => room.held_place()) }
 
 pub fn Link.new(budget: Budget) -> Link { Link { budget } }
 
 // The part of the budget that's for lessons.
-pub fn Link.capacity(self) -> Size { @budget - refusal_bytes }
+pub fn Link.capacity(self) -> Size { @budget - reserved_bytes }
 
 // The part of the capacity that isn't on its way to a room.
 fn Link.spare(self) -> Size { @capacity() - @rooms.sum(room => room.unconfirmed) }
 
 // Adding up every class's basic versions takes long. So it's done at most once between one
 // interval's start and the next, and the totals are adjusted as classes come, stop and go.
-fn Link.work_out_loads(edit self, intervals: Size) {
-  claim @loads.size >= intervals and identical(self, Link { ..old self, loads: @loads })
+fn Link.work_out_totals(edit self, intervals: Size) {
+  claim @basic_totals.size >= intervals
+    and identical(self, Link { ..old self, basic_totals: @basic_totals })
 
-  for ahead in @loads.size..intervals { @loads.push(@rooms.sum(room => room.basic_cost(ahead))) }
+  for ahead in @basic_totals.size..intervals {
+    @basic_totals.push(@rooms.sum(room => room.basic_cost(ahead)))
+  }
 }
 
-// Whether a class's basic versions fit to its end, in this many bytes beside the loads.
+// Whether a class's basic versions fit to its end, in this many bytes beside the totals.
 fn Link.fits(self, room: Room, bytes: Int) -> Bool {
-  proved require room.segments_left() <= @loads.size
+  proved require room.segments_left() <= @basic_totals.size
 
   claim result == every ahead in 0..room.segments_left() {
-    promised(@rooms, ahead) + room.basic_cost_if_playing(ahead) <= bytes
+    basic_total(@rooms, ahead) + room.basic_cost_if_playing(ahead) <= bytes
   }
 
   for ahead, size in room.basic_sizes() {
-    if @loads[ahead] + line_size + size > bytes { return false }
+    if @basic_totals[ahead] + line_size + size > bytes { return false }
   }
 
   true
 }
 
-fn add_load(edit loads: [Size], room: Room) {
-  proved require every load in loads { load <= max_budget }
+fn add_to_totals(edit basic_totals: [Size], room: Room) {
+  proved require every total in basic_totals { total <= max_budget }
 
-  claim every ahead, load in loads { load == old loads[ahead] + room.basic_cost(ahead) }
+  claim every ahead, total in basic_totals {
+    total == old basic_totals[ahead] + room.basic_cost(ahead)
+  }
 
   if room.is_stopped() { return }
-  for ahead, size in room.basic_sizes().first_items(loads.size) { loads[ahead] += line_size + size }
+  for ahead, size in room.basic_sizes().first_items(basic_totals.size) {
+    basic_totals[ahead] += line_size + size
+  }
 }
 
-fn remove_load(edit loads: [Size], room: Room) {
-  proved require every ahead, load in loads { load >= room.basic_cost(ahead) }
+fn remove_from_totals(edit basic_totals: [Size], room: Room) {
+  proved require every ahead, total in basic_totals { total >= room.basic_cost(ahead) }
 
-  claim every ahead, load in loads { load == old loads[ahead] - room.basic_cost(ahead) }
+  claim every ahead, total in basic_totals {
+    total == old basic_totals[ahead] - room.basic_cost(ahead)
+  }
 
   if room.is_stopped() { return }
-  for ahead, size in room.basic_sizes().first_items(loads.size) { loads[ahead] -= line_size + size }
+  for ahead, size in room.basic_sizes().first_items(basic_totals.size) {
+    basic_totals[ahead] -= line_size + size
+  }
 }
 
 // ## Classes
@@ -153,14 +167,17 @@ pub fn Link.admit(
   // A class is refused only if it has to be, and asking never disturbs the others.
   claim (result is not none)
     == (old @rooms.size < max_rooms and every segment in first_segment..lesson.segments.size {
-      promised(old @rooms, segment - first_segment)
+      basic_total(old @rooms, segment - first_segment)
           + held(old @rooms)
           + line_size
           + lesson.segments[segment].versions[0].bytes
         <= @capacity()
     })
 
-  claim if result is none { identical(self, Link { ..old self, loads: @loads }) }
+  claim if result is none {
+    identical(self, Link { ..old self, basic_totals: @basic_totals })
+  }
+
   claim if result is some(id) {
     not (old self).has_class(id)
       and identical(@rooms, old @rooms + [Room(id, lesson, first_segment, limit, @capacity())])
@@ -171,17 +188,17 @@ pub fn Link.admit(
   // **A held place is never taken.** For as long as the new class plays, all the stopped ones could
   // be sent any basic version that they have left, or could go back to.
   claim result is none or every ahead in 0..lesson.segments.size - first_segment {
-    promised(@rooms, ahead) + held(@rooms) <= @capacity()
+    basic_total(@rooms, ahead) + held(@rooms) <= @capacity()
   }
 
   if @rooms.size >= max_rooms { return none }
   newcomer = Room(RoomId(@next_id), lesson, first_segment, limit, @capacity())
-  @work_out_loads(newcomer.segments_left())
+  @work_out_totals(newcomer.segments_left())
   if not @fits(newcomer, @capacity() - @rooms.sum(room => room.held_place())) { return none }
 
   id = newcomer.id
   @next_id += 1
-  add_load(edit @loads, newcomer)
+  add_to_totals(edit @basic_totals, newcomer)
   @rooms.push(newcomer)
   id
 }
@@ -193,7 +210,7 @@ pub fn Link.leave(edit self, id: RoomId) {
     none => identical(@rooms, old @rooms)
   }
 
-  if @position(id) is some(at) { remove_load(edit @loads, @rooms.remove(at)) }
+  if @position(id) is some(at) { remove_from_totals(edit @basic_totals, @rooms.remove(at)) }
 }
 
 fn Link.position(self, id: RoomId) -> Size? { @rooms.find_where(room => room.id == id) }
@@ -253,11 +270,13 @@ spec fn Link.has_same_rooms_but(self, before: Link, id: RoomId) -> Bool {
 
 // ## Refusals and lists
 
-pub fn Link.has_space_for_refusal(self) -> Bool { @refusals + @list_lines < refusals_per_interval }
+pub fn Link.has_space_for_refusal(self) -> Bool {
+  @refusals + @reserved_list_lines < reserved_lines
+}
 
 // Charges one refusal to this interval, or returns false if it has to wait for another.
 pub fn Link.charge_refusal(edit self) -> Bool {
-  claim result == (old @refusals + old @list_lines < refusals_per_interval)
+  claim result == (old @refusals + old @reserved_list_lines < reserved_lines)
   claim @refusals == old @refusals + if result { 1 } else { 0 }
   claim identical(@rooms, old @rooms)
 
@@ -280,31 +299,31 @@ pub fn Link.close_list(edit self, id: ListId) {
   @lists.remove(id)
 }
 
-fn Link.has_kept_list_line(self) -> Bool {
-  not @do_lists_sit_out and @refusals + @list_lines < kept_list_lines
+fn Link.has_reserved_list_line(self) -> Bool {
+  not @do_lists_sit_out and @refusals + @reserved_list_lines < max_reserved_for_lists
 }
 
 // The extra lines are only for the lists that were open when they were set aside.
 pub fn Link.has_space_for_list_line(self, id: ListId) -> Bool {
   list = @lists.if_next(id) else return false
-  @has_kept_list_line() or (not list.is_new and @extra_lines_sent < @extra_lines)
+  @has_reserved_list_line() or (not list.is_new and @extra_lines_sent < @extra_lines)
 }
 
 // Charges one line of a list to this interval, or returns false if it has to wait.
 pub fn Link.charge_list_line(edit self, id: ListId) -> Bool {
   claim result == (old self).has_space_for_list_line(id)
   claim if not result { identical(self, old self) }
-  claim @list_lines + @extra_lines_sent
-    == old @list_lines + old @extra_lines_sent + if result { 1 } else { 0 }
+  claim @reserved_list_lines + @extra_lines_sent
+    == old @reserved_list_lines + old @extra_lines_sent + if result { 1 } else { 0 }
   claim identical(self, Link {
     ..old self,
     lists: @lists,
-    list_lines: @list_lines,
+    reserved_list_lines: @reserved_list_lines,
     extra_lines_sent: @extra_lines_sent,
   })
 
   if not @has_space_for_list_line(id) { return false }
-  if @has_kept_list_line() { @list_lines += 1 } else { @extra_lines_sent += 1 }
+  if @has_reserved_list_line() { @reserved_list_lines += 1 } else { @extra_lines_sent += 1 }
   @lists.begin_line()
   true
 }
@@ -330,7 +349,7 @@ pub fn Link.pause(edit self, id: RoomId) -> Bool {
 
   at = @position(id) else return false
   if not @rooms[at].has_started() { return false }
-  remove_load(edit @loads, @rooms[at])
+  remove_from_totals(edit @basic_totals, @rooms[at])
   @rooms[at].pause()
   true
 }
@@ -365,7 +384,7 @@ pub fn Link.jump(edit self, id: RoomId, segment: Size) -> Bool {
 
   at = @position(id) else return false
   if not @rooms[at].has_started() or segment >= @rooms[at].lesson.segments.size { return false }
-  remove_load(edit @loads, @rooms[at])
+  remove_from_totals(edit @basic_totals, @rooms[at])
   @rooms[at].jump(segment, @next_turn)
   @next_turn += 1
   true
@@ -386,10 +405,10 @@ fn Link.let_waiting_go_on(edit self) {
     if room.is_waiting() { longest = max(longest, room.segments_left()) }
   }
 
-  @work_out_loads(longest)
+  @work_out_totals(longest)
   queue = @by_turn()
   for tried, at in queue {
-    invariant @has_space_for_started() and @has_only_let_go_on(old self) and @has_loads()
+    invariant @has_space_for_started() and @has_only_let_go_on(old self) and @has_totals()
     invariant every earlier in queue[..tried] { not @could_go_on(@rooms[earlier]) }
 
     if @can_go_on(@rooms[at]) { @go_on(at) }
@@ -410,9 +429,9 @@ fn Link.by_turn(self) -> List<Size> {
 spec fn Link.could_go_on(self, room: Room) -> Bool {
   room.is_waiting()
     and need(@rooms, counts_asking: false) + room.basic_cost_if_playing(0)
-      <= @budget - refusal_bytes
+      <= @budget - reserved_bytes
     and every ahead in 0..room.segments_left() {
-      promised(@rooms, ahead) + room.basic_cost_if_playing(ahead) <= @budget - refusal_bytes
+      basic_total(@rooms, ahead) + room.basic_cost_if_playing(ahead) <= @budget - reserved_bytes
     }
 }
 
@@ -420,9 +439,11 @@ spec fn Link.keeps_none_waiting(self) -> Bool {
   every room in @rooms { not @could_go_on(room) }
 }
 
-// Whether the loads are worked out for each interval that a waiting class would need.
-spec fn Link.has_loads(self) -> Bool {
-  every room in @rooms { not room.is_waiting() or room.segments_left() <= @loads.size }
+// Whether the totals are worked out for each interval that a waiting class would need.
+spec fn Link.has_totals(self) -> Bool {
+  every room in @rooms {
+    not room.is_waiting() or room.segments_left() <= @basic_totals.size
+  }
 }
 
 // Whether nothing has changed since `before`, but that some waiting classes are playing.
@@ -437,26 +458,26 @@ spec fn Link.has_only_let_go_on(self, before: Link) -> Bool {
 }
 
 fn Link.can_go_on(self, room: Room) -> Bool {
-  proved require not room.is_waiting() or room.segments_left() <= @loads.size
+  proved require not room.is_waiting() or room.segments_left() <= @basic_totals.size
 
   claim result == @could_go_on(room)
 
   if not room.is_waiting() { return false }
-  if @started_load() + room.basic_cost_if_playing(0) > @spare() { return false }
+  if @started_total() + room.basic_cost_if_playing(0) > @spare() { return false }
   @fits(room, @capacity())
 }
 
 fn Link.go_on(edit self, at: Size) {
-  proved require at < @rooms.size and @could_go_on(@rooms[at]) and @has_loads()
+  proved require at < @rooms.size and @could_go_on(@rooms[at]) and @has_totals()
 
-  claim @has_space_for_started() and @has_only_let_go_on(old self) and @has_loads()
+  claim @has_space_for_started() and @has_only_let_go_on(old self) and @has_totals()
   claim not @rooms[at].is_waiting()
   claim every i, room in @rooms {
     not @could_go_on(room) or (old self).could_go_on(old @rooms[i])
   }
 
   @rooms[at].go_on()
-  add_load(edit @loads, @rooms[at])
+  add_to_totals(edit @basic_totals, @rooms[at])
 }
 
 // ## Damaged upgrades
@@ -522,13 +543,13 @@ pub fn Link.begin_interval(edit self) {
       and @was_granted_fairly(start)
   }
 
-  @do_lists_sit_out = @list_lines > 0 and not @has_space_for_refusal()
+  @do_lists_sit_out = @reserved_list_lines > 0 and not @has_space_for_refusal()
   @refusals = 0
-  @list_lines = 0
+  @reserved_list_lines = 0
   @extra_lines_sent = 0
   @extra_lines = 0
   @lists.begin_interval()
-  @loads.clear()
+  @basic_totals.clear()
   @make_space()
   @grant_segments()
 }
@@ -540,7 +561,7 @@ spec fn Link.has_space_for(self, room: Room) -> Bool {
   (room.lacking == 0 or room.times_late + 1 < max_times_late)
     and (not room.is_owing() or room.times_owing + 1 < max_times_owing)
     and not room.is_pause_spent()
-    and need(@rooms, counts_asking: not room.has_started()) <= @budget - refusal_bytes
+    and need(@rooms, counts_asking: not room.has_started()) <= @budget - reserved_bytes
 }
 
 // What the next interval has to carry: all that's on its way, and the basic versions of the classes
@@ -623,7 +644,7 @@ spec fn Link.has_best_worst_picture(self, versions: [Size]) -> Bool {
 
 // The bytes that these versions leave for lists and loans.
 spec fn Link.left_by(self, versions: [Size]) -> Int {
-  @budget - refusal_bytes - @rooms.sum(room => room.unconfirmed) - costs(@rooms, versions).sum()
+  @budget - reserved_bytes - @rooms.sum(room => room.unconfirmed) - costs(@rooms, versions).sum()
 }
 
 // **Only spare bytes go to lists and loans.** All that these versions leave couldn't improve any
@@ -655,7 +676,7 @@ spec fn Link.is_unharmed_by_loans(self, versions: [Size]) -> Bool {
 // Whether all of each room's entry in `versions` is sound, and fits its limit and the budget.
 spec fn Link.can_carry_whole(self, versions: [Size]) -> Bool {
   versions.size == @rooms.size
-    and whole_costs(@rooms, versions).sum() <= @budget - refusal_bytes
+    and whole_costs(@rooms, versions).sum() <= @budget - reserved_bytes
     and every i, room in @rooms {
       room.whole_cost(versions[i]) <= room.limit
         and not @damage.has(room.lesson, room.next, versions[i])
@@ -670,7 +691,7 @@ spec fn whole_costs(rooms: [Room], versions: [Size]) -> [Int] {
 }
 
 fn Link.grant_segments(edit self) {
-  proved require @has_space_for_basics() and @extra_lines == 0 and @loads.is_empty()
+  proved require @has_space_for_basics() and @extra_lines == 0 and @basic_totals.is_empty()
 
   claim @rooms.size == old @rooms.size
   claim every i, room in old @rooms { @rooms[i].has_moved_on_from(room) }
@@ -704,11 +725,11 @@ fn Link.has_space_for_basics(self) -> Bool { @rooms.sum(room => room.basic_cost(
 pub fn Link.has_space_for_started(self) -> Bool {
   claim result == (need(@rooms, counts_asking: false) <= @capacity())
 
-  @started_load() <= @spare()
+  @started_total() <= @spare()
 }
 
 // What the basic versions of the classes that have started take in the next interval.
-fn Link.started_load(self) -> Size {
+fn Link.started_total(self) -> Size {
   @rooms.sum(room => if room.has_started() { room.basic_cost(0) } else { 0 })
 }
 
@@ -716,9 +737,9 @@ fn Link.started_load(self) -> Size {
 // budget too. If that leaves too little for the classes that have started, those that are furthest
 // behind have to go. The space that's left is for the waiting classes, and then for new ones.
 fn Link.make_space(edit self) {
-  proved require @loads.is_empty()
+  proved require @basic_totals.is_empty()
 
-  claim @has_space_for_basics() and @loads.is_empty()
+  claim @has_space_for_basics() and @basic_totals.is_empty()
   claim every room in old @rooms { not room.keeps_up() or is_seated(@rooms, room) }
   claim every room in old @rooms {
     not (old self).has_space_for(room) or is_seated(@rooms, room)
@@ -734,13 +755,13 @@ fn Link.make_space(edit self) {
   }
 
   prove @is_what_remains_of(old self)
-  @loads.clear()
+  @basic_totals.clear()
   @turn_away_newest()
 }
 
 // Ends the interval, and cuts off the classes that can't stay for the next.
 fn Link.cut_off(edit self) {
-  proved require @loads.is_empty()
+  proved require @basic_totals.is_empty()
 
   claim @has_space_for_started() and @is_what_remains_of(old self)
   claim need(@rooms, counts_asking: true) <= need(old @rooms, counts_asking: true)
@@ -751,7 +772,7 @@ fn Link.cut_off(edit self) {
 
   @end_spent_pauses()
   @end_interval()
-  @cut_off_too_late()
+  @cut_off_late_or_owing()
   prove need(@rooms, counts_asking: true) <= need(old @rooms, counts_asking: true)
   prove need(@rooms, counts_asking: false) <= need(old @rooms, counts_asking: false)
   prove need(old @rooms, counts_asking: false) <= need(old @rooms, counts_asking: true)
@@ -780,7 +801,7 @@ spec fn are_among(rooms: [Room], earlier: [Room]) -> Bool {
 }
 
 fn Link.end_spent_pauses(edit self) {
-  proved require @loads.is_empty()
+  proved require @basic_totals.is_empty()
 
   claim every counts_asking: Bool {
     need(@rooms, counts_asking) <= need(old @rooms, counts_asking)
@@ -805,8 +826,8 @@ fn Link.end_interval(edit self) {
   proof sums_le(@rooms, old @rooms, room => room.unconfirmed, room => room.unconfirmed)
 }
 
-fn Link.cut_off_too_late(edit self) {
-  proved require @loads.is_empty()
+fn Link.cut_off_late_or_owing(edit self) {
+  proved require @basic_totals.is_empty()
 
   claim every counts_asking: Bool {
     need(@rooms, counts_asking) <= need(old @rooms, counts_asking)
@@ -825,7 +846,7 @@ fn Link.cut_off_too_late(edit self) {
 }
 
 fn Link.cut_off_furthest(edit self) {
-  proved require @loads.is_empty()
+  proved require @basic_totals.is_empty()
 
   claim @has_space_for_started() and are_among(@rooms, old @rooms)
   claim need(@rooms, counts_asking: true) <= need(old @rooms, counts_asking: true)
@@ -840,7 +861,7 @@ fn Link.cut_off_furthest(edit self) {
 }
 
 fn Link.turn_away_newest(edit self) {
-  proved require @has_space_for_started() and @loads.is_empty()
+  proved require @has_space_for_started() and @basic_totals.is_empty()
 
   claim @has_space_for_basics() and are_among(@rooms, old @rooms)
   claim every room in old @rooms { not room.has_started() or is_seated(@rooms, room) }
@@ -859,7 +880,7 @@ spec fn Link.can_carry(self, versions: [Size]) -> Bool {
   versions.size == @rooms.size
     and (every i, room in @rooms { room.may_take(versions[i], @damage) })
     and @rooms.sum(room => room.unconfirmed) + costs(@rooms, versions).sum()
-      <= @budget - refusal_bytes
+      <= @budget - reserved_bytes
 }
 
 // What each room's entry in `versions` would cost.
@@ -923,7 +944,7 @@ fn Link.fairest_versions(self) -> List<Size> {
 }
 
 fn Link.grant_due(edit self, versions: [Size]) {
-  proved require @can_carry(versions) and @extra_lines == 0 and @loads.is_empty()
+  proved require @can_carry(versions) and @extra_lines == 0 and @basic_totals.is_empty()
 
   claim @rooms.size == old @rooms.size and @spare() == (old self).left_by(versions)
   claim every i, room in @rooms { room.was_granted_due(old @rooms[i], versions[i]) }
@@ -938,10 +959,10 @@ fn Link.grant_due(edit self, versions: [Size]) {
     @rooms[index].grant_due(versions[index])
   }
 
-  prove every ahead: Size { promised(@rooms, ahead) <= @capacity() } by {
+  prove every ahead: Size { basic_total(@rooms, ahead) <= @capacity() } by {
     spec later: Size = min(ahead, max_segments) + 1
     sums_le(@rooms, old @rooms, room => room.basic_cost(ahead), room => room.basic_cost(later))
-    prove promised(old @rooms, later) <= @capacity()
+    prove basic_total(old @rooms, later) <= @capacity()
   }
 }
 
@@ -950,7 +971,7 @@ fn Link.set_aside_for_lists(edit self) {
 
   claim @has_given_lists_their_share(@spare())
 
-  kept = if @do_lists_sit_out { 0 } else { kept_list_lines }
+  kept = if @do_lists_sit_out { 0 } else { max_reserved_for_lists }
   @extra_lines = Int(min(max(@lists.lines_left() - kept, 0), @spare() / 2 / line_size))
 }
 

@@ -9,7 +9,7 @@ import server/config
 import server/listener
 import ./library
 import ./link { Budget, Link }
-import ./pace { Line }
+import ./pace { SharedLink }
 import ./talk
 
 data Options is cli.Cli {
@@ -21,25 +21,25 @@ data Options is cli.Cli {
 
 // Pieces are sent only as the link hands them out.
 claim never uses talk.send_piece except [talk.send_pieces]
-claim never uses Line.take_piece except [talk.send_piece]
+claim never uses SharedLink.take_piece except [talk.send_piece]
 
 // A list's lines are sent only as part of the whole list.
 claim never uses talk.send_list_line except [talk.send_list]
 
 // An upgrade is given up only on the way to sending it.
-claim never uses Line.mark_damaged except [talk.read_version]
-claim never uses Line.fall_back except [talk.send_piece]
+claim never uses SharedLink.mark_damaged except [talk.read_version]
+claim never uses SharedLink.fall_back except [talk.send_piece]
 
 // Bytes only count as having arrived when their room says so.
-claim never uses Line.confirm except [talk.read_lines]
+claim never uses SharedLink.confirm except [talk.read_lines]
 
 // Only its own room stops a class, moves it, or asks for it to go on.
-claim never uses Line.pause except [talk.obey]
-claim never uses Line.resume except [talk.obey]
-claim never uses Line.jump except [talk.obey]
+claim never uses SharedLink.pause except [talk.obey]
+claim never uses SharedLink.resume except [talk.obey]
+claim never uses SharedLink.jump except [talk.obey]
 
 // Only the clock begins an interval.
-claim never uses Line.begin_interval except [pace.keep_time]
+claim never uses SharedLink.begin_interval except [pace.keep_time]
 
 // The exit code is 2 for a bad option, and 1 for any other failure.
 fn main() {
@@ -51,7 +51,7 @@ fn main() {
   lessons = library.load(folder.path(), interval)
   if lessons.is_empty() { fail config.exit_error(1, "there is no lesson to play") }
 
-  with Line = Link(budget) {
+  with SharedLink = Link(budget) {
     has_listened = listener.serve(
       address.host,
       address.port,

@@ -3,7 +3,7 @@ import tasks
 import ./blocks { Checked }
 import ./link { Link }
 
-pub shared port Line = Link {
+pub shared port SharedLink = Link {
   admit,
   leave,
   has_class,
@@ -59,7 +59,7 @@ pub fn keep_time(interval: Duration) {
     if recent_waits.size == wait_window { _ = recent_waits.remove(0) }
 
     Checked.forget_blocks()
-    Line.begin_interval()
+    SharedLink.begin_interval()
     lists_moved.wake_all()  // First, or a stream of refusals could take every line that's kept.
     interval_began.wake_all()
 
@@ -84,13 +84,13 @@ fn wait_for_receipts(end: MonotonicTime, interval: Duration) -> Bool {
 // Waits until the classes that are playing all fit, but no more than `longest`. Returns how
 // long it waited.
 fn wait_for_space(longest: Duration, interval: Duration) -> Duration {
-  if longest <= 0s or Line.has_space_for_started() { return 0s }
+  if longest <= 0s or SharedLink.has_space_for_started() { return 0s }
   began = Clock.monotonic()
   (reading_time, moment) = last_stages(interval)
   var left = longest
   for later in [reading_time + moment, moment, 0s] {
     stage = max(left - later, 0s)
-    if space_freed.wait_until(stage, () => Line.has_space_for_started()) { break }
+    if space_freed.wait_until(stage, () => SharedLink.has_space_for_started()) { break }
     left -= stage
   }
 

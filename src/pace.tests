@@ -14,7 +14,7 @@ fn StallingClock.lose(edit self, time: Duration) { @lost += time }
 
 // When each interval begins, if the server is held up for this long in the middle of each.
 fn start_times(delays: [Duration]) -> List<Duration> {
-  with Clock = StallingClock {}, Line = Link(2048) {
+  with Clock = StallingClock {}, SharedLink = Link(2048) {
     began = Clock.monotonic()
     tasks.cancel_when(
       () => delays.map(delay => {
@@ -57,18 +57,18 @@ test "after a delay of over a quarter of an interval, it waits one more, and nev
 // When each interval begins, if it has a new room that fills the link, and confirms nothing until
 // this long after.
 fn start_times_with_late_rooms(lapses: [Duration]) -> List<Duration> {
-  with Line = Link(2048) {
+  with SharedLink = Link(2048) {
     began = Clock.monotonic()
     lesson = samples.lesson([[(896, 50)], [(896, 50)]])
     tasks.cancel_when(
       () => {
         var times = List<Duration>()
         for lapse in lapses {
-          id = Line.admit(lesson, 0, no_limit) else panic("the link is empty")
-          _ = interval_began.wait_until(forever, () => not Line.is_waiting_to_start(id))
+          id = SharedLink.admit(lesson, 0, no_limit) else panic("the link is empty")
+          _ = interval_began.wait_until(forever, () => not SharedLink.is_waiting_to_start(id))
           times.push(Clock.monotonic() - began)
           if interval_began.wait(lapse) is :woke { times.push(Clock.monotonic() - began) }
-          Line.leave(id)
+          SharedLink.leave(id)
           space_freed.wake_all()
         }
 

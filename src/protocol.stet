@@ -12,7 +12,8 @@ pub const max_listed_name = 100
 // This is far more than any link carries, so a larger limit means just the same.
 pub const no_limit: Size = 1 << 56
 
-// `limit` is the bytes that the room's connection carries in an interval, lines included.
+// `limit` is the bytes that the room asks to be sent at most in an interval, lines included. That
+// should be less than its connection carries, to leave time for its receipts.
 pub data Request { lesson_name: Text, first_segment: Size, limit: Size = no_limit }
 
 // A lesson in the list. `least_limit` is the smallest limit with which all of it can be played.

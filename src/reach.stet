@@ -16,8 +16,8 @@ pub fn Reach.new(lesson: Lesson, began_at: Size, most: Size) -> Reach {
 
   // It goes back as far as the basic versions fit, and no further.
   claim result.first <= began_at
-  claim every at in result.first..began_at { basic_load(lesson, at) <= most }
-  claim result.first == 0 or basic_load(lesson, result.first - 1) > most
+  claim every at in result.first..began_at { basic_cost(lesson, at) <= most }
+  claim result.first == 0 or basic_cost(lesson, result.first - 1) > most
   claim result.is_held_in(lesson)
 
   var first = began_at
@@ -28,7 +28,7 @@ pub fn Reach.new(lesson: Lesson, began_at: Size, most: Size) -> Reach {
     invariant if at == first {
       place == 0
     } else {
-      any earlier in first..at { basic_load(lesson, earlier) == place }
+      any earlier in first..at { basic_cost(lesson, earlier) == place }
     }
 
     place = max(place, line_size + lesson.basic_sizes[at])
@@ -39,10 +39,11 @@ pub fn Reach.new(lesson: Lesson, began_at: Size, most: Size) -> Reach {
 
 // Whether the place is the largest basic version in reach.
 pub spec fn Reach.is_held_in(self, lesson: Lesson) -> Bool {
-  (every at in @first..lesson.segments.size { basic_load(lesson, at) <= @place })
-    and any at in @first..lesson.segments.size { basic_load(lesson, at) == @place }
+  (every at in @first..lesson.segments.size { basic_cost(lesson, at) <= @place })
+    and any at in @first..lesson.segments.size { basic_cost(lesson, at) == @place }
 }
 
-spec fn basic_load(lesson: Lesson, at: Int) -> Int {
+// The bytes that a segment's basic version takes, with its line.
+spec fn basic_cost(lesson: Lesson, at: Int) -> Int {
   if lesson.has_version(at, 0) { line_size + lesson.segments[at].versions[0].bytes } else { 0 }
 }

@@ -21,7 +21,7 @@ pub type Stage =
 pub type Room {
   pub readonly id: RoomId,
   pub readonly lesson: Frozen<Lesson>,
-  pub readonly limit: Size,  // The bytes that its own connection carries in an interval.
+  pub readonly limit: Size,  // No upgrade or loan may take `unconfirmed` above this.
   pub readonly reach: Reach,
   pub readonly next: Size,  // The segment that's due in the next interval that it plays in.
   pub readonly stage: Stage = :admitted,
@@ -211,7 +211,7 @@ pub fn Room.is_complete(self) -> Bool {
 // How many more bytes it can be granted within its limit.
 pub fn Room.headroom(self) -> Size { max(@limit - @unconfirmed, 0) }
 
-// The bytes that the basic version takes, `ahead` intervals after the next one.
+// The bytes that the basic version takes with its line, `ahead` intervals after the next one.
 pub fn Room.basic_cost(self, ahead: Int) -> Size {
   if @is_stopped() { 0 } else { @basic_cost_if_playing(ahead) }
 }

@@ -23,7 +23,7 @@ type SceneNumber = Int where 0 <= it < 4
 type Seat = Int where 0 <= it < 4
 type Script = List<SceneNumber> where 1 <= it.size <= 14
 
-// What a room's connection carries beyond its largest basic version, if it gives a limit.
+// How far a room's limit is above its largest basic version, if it gives one.
 type Margin = Int where 0 <= it <= 2000
 
 // What a room still hasn't received when an interval ends.
@@ -104,19 +104,19 @@ fn Viewer.receive(edit self, edit link: Link, shortfall: Shortfall) {
   @on_the_way = left
 }
 
-fn basic_load(scenes: [Scene], at: Int) -> Int {
+fn basic_cost(scenes: [Scene], at: Int) -> Int {
   if at < scenes.size { line + scenes[at][0].0 } else { 0 }
 }
 
-fn Viewer.load(self, ahead: Int) -> Int {
-  if @is_stopped { 0 } else { basic_load(@scenes, @shown + ahead) }
+fn Viewer.basic_cost(self, ahead: Int) -> Int {
+  if @is_stopped { 0 } else { basic_cost(@scenes, @shown + ahead) }
 }
 
 // The segments that it may go back to, from the last to the first.
 fn Viewer.reach(self) -> List<Size> {
   var segments = List<Size>()
   for at in reverse 0..@scenes.size {
-    if basic_load(@scenes, at) > @limit or basic_load(@scenes, at) > capacity { break }
+    if basic_cost(@scenes, at) > @limit or basic_cost(@scenes, at) > capacity { break }
     segments.push(at)
   }
 
@@ -125,14 +125,14 @@ fn Viewer.reach(self) -> List<Size> {
 
 fn Viewer.place(self) -> Int {
   if not @is_stopped { return 0 }
-  @reach().map(at => basic_load(@scenes, at)).max() else panic("its last segment is in reach")
+  @reach().map(at => basic_cost(@scenes, at)).max() else panic("its last segment is in reach")
 }
 
 // The most that the basic versions would take in any interval of one more class.
 fn City.peak_with(self, scenes: [Scene], first: Size) -> Int {
   List
       .filled_by(scenes.size - first, at => {
-        basic_load(scenes, first + at) + @viewers.sum(viewer => viewer.load(at))
+        basic_cost(scenes, first + at) + @viewers.sum(viewer => viewer.basic_cost(at))
       })
       .max()
     else 0
@@ -243,7 +243,9 @@ fn Viewer.watch(edit self, edit link: Link, may_upgrade: Bool) -> Score? {
   score
 }
 
-fn need(viewers: [Viewer]) -> Int { viewers.sum(viewer => viewer.on_the_way + viewer.load(0)) }
+fn need(viewers: [Viewer]) -> Int {
+  viewers.sum(viewer => viewer.on_the_way + viewer.basic_cost(0))
+}
 
 // Removes the rooms that NOTES.md says are cut off or refused when an interval ends.
 fn City.cut_off(edit self) {
@@ -280,7 +282,7 @@ fn City.go_on(edit self) {
     (scenes, first) = (copy @viewers[seat].scenes, @viewers[seat].shown)
     fits_ahead = @peak_with(scenes, first) <= capacity
     fits_now =
-      need(@viewers.filter(viewer => viewer.has_started)) + basic_load(scenes, first) <= capacity
+      need(@viewers.filter(viewer => viewer.has_started)) + basic_cost(scenes, first) <= capacity
     if fits_ahead and fits_now {
       @viewers[seat].is_stopped = false
       if not still_waiting.is_empty() { @seen.add(:overtook) }
@@ -326,7 +328,7 @@ fn City.play_interval(edit self, shortfall_at: fn(Int) -> Shortfall) {
   @cut_off()
   expect @link.rooms.map(room => room.id) == @viewers.map(viewer => viewer.id)
   for ahead in 0..14 {
-    expect @viewers.sum(viewer => viewer.load(ahead)) <= capacity
+    expect @viewers.sum(viewer => viewer.basic_cost(ahead)) <= capacity
   }
 
   late = @viewers.count(viewer => viewer.is_late())

@@ -6,7 +6,7 @@ import ./blocks { Part }
 import ./lesson { Lesson, max_version_size }
 import ./library { Library }
 import ./lists { ListId }
-import ./pace { Line, interval_began, lists_moved, space_freed }
+import ./pace { SharedLink, interval_began, lists_moved, space_freed }
 import ./protocol { Control, Piece, Refusal, line_size }
 import ./room { RoomId }
 
@@ -27,16 +27,16 @@ unique type Seat { id: RoomId, socket: net.ConnId } cleanup vacate(id, socket)
 
 fn vacate(id: RoomId, socket: net.ConnId) {
   // After an ordinary close, the system would go on sending bytes that no budget counts any more.
-  if not Line.is_complete(id) { net.reset(socket) }
-  Line.leave(id)
+  if not SharedLink.is_complete(id) { net.reset(socket) }
+  SharedLink.leave(id)
   space_freed.wake_all()
 }
 
-// However a list ends, the next one gets its turn.
-unique type Turn { id: ListId } cleanup end_turn(id)
+// However a list ends, it's closed, so that the next one can go on.
+unique type ListHandle { id: ListId } cleanup close_list(id)
 
-fn end_turn(id: ListId) {
-  Line.close_list(id)
+fn close_list(id: ListId) {
+  SharedLink.close_list(id)
   lists_moved.wake_all()
 }
 
@@ -53,8 +53,8 @@ pub fn handle_connection(edit connection: listener.Connection, library: Library)
   ]
   claim never uses listener.Connection.send
 
-  // A room that couldn't carry one of its basic versions is never admitted.
-  claim before Line.admit(wanted, first, limit) {
+  // A room is never admitted with a limit that one of its basic versions is over.
+  claim before SharedLink.admit(wanted, first, limit) {
     every at in first..wanted.segments.size {
       line_size + wanted.segments[at].versions[0].bytes <= limit
     }
@@ -85,20 +85,20 @@ pub fn handle_connection(edit connection: listener.Connection, library: Library)
     return refuse_request(edit connection, :too_slow)
   }
 
-  id = Line.admit(lesson, request.first_segment, request.limit)
+  id = SharedLink.admit(lesson, request.first_segment, request.limit)
     else return refuse_request(edit connection, :link_full)
   seat = Seat { id, socket: connection.socket }
 
   // The link has the last word when the next interval begins, and knows what's still on its way.
-  if not read_lines(edit connection, id, () => not Line.is_waiting_to_start(id)) { return }
-  if not Line.has_class(id) {
+  if not read_lines(edit connection, id, () => not SharedLink.is_waiting_to_start(id)) { return }
+  if not SharedLink.has_class(id) {
     seat.cancel_cleanup()  // It has no share to give back, and a reset would lose the refusal.
     return refuse_request(edit connection, :link_full)
   }
 
   // Receipts are read while a write waits, so that the link knows what's still on its way.
   _ = tasks.cancel_when(
-    () => read_lines(edit connection, id, () => Line.is_complete(id)),
+    () => read_lines(edit connection, id, () => SharedLink.is_complete(id)),
     () => tasks.cancel_when(
       () => send_pieces(seat.socket, library, lesson.value, id),
       () => wait_until_cut_off(lesson.name, id),
@@ -113,7 +113,7 @@ fn read_lines(
   id: RoomId,
   is_done: concurrent nonblocking fn() -> Bool,
 ) -> Bool {
-  claim before Line.confirm(room, bytes) {
+  claim before SharedLink.confirm(room, bytes) {
     room == id and last protocol.parse_receipt returned some(receipt) and receipt == bytes
   }
 
@@ -122,7 +122,7 @@ fn read_lines(
     connection.mark_idle()
     line = connection.read_line_or(protocol.max_request_size, interval_began, is_done) else break
     is_accepted = match protocol.parse_receipt(line) {
-      some(bytes) => Line.confirm(id, bytes)
+      some(bytes) => SharedLink.confirm(id, bytes)
       none => obey(id, protocol.parse_control(line) else return false)
     }
 
@@ -135,9 +135,9 @@ fn read_lines(
 
 fn obey(id: RoomId, control: Control) -> Bool {
   match control {
-    :pause => Line.pause(id)
-    :resume => Line.resume(id)
-    :jump(segment) => Line.jump(id, segment)
+    :pause => SharedLink.pause(id)
+    :resume => SharedLink.resume(id)
+    :jump(segment) => SharedLink.jump(id, segment)
   }
 }
 
@@ -159,9 +159,11 @@ fn send_pieces(socket: net.Conn, library: Library, lesson: Lesson, id: RoomId) {
 
 // Waits for the link to grant this room a piece. Returns none if the task is canceled.
 fn next_piece(id: RoomId) -> Piece? {
-  claim if result is not none { last Line.next_piece(id) returned next and next == result }
+  claim if result is not none {
+    last SharedLink.next_piece(id) returned next and next == result
+  }
 
-  :ok(piece) = interval_began.wait_for_item(() => Line.next_piece(id)) else return none
+  :ok(piece) = interval_began.wait_for_item(() => SharedLink.next_piece(id)) else return none
   piece
 }
 
@@ -181,8 +183,8 @@ fn send_piece(
   claim before Net.write(_, bytes) {
     bytes.size == line_size
       and read_version returned none
-      and Line.fall_back(id) returned false
-      and last Line.take_piece(id) returned some(taken)
+      and SharedLink.fall_back(id) returned false
+      and last SharedLink.take_piece(id) returned some(taken)
       and taken == piece
   }
 
@@ -190,7 +192,7 @@ fn send_piece(
     parts.size > 0
       and parts[0].size == line_size
       and parts[1..].sum(part => part.size) == piece.length
-      and (last Line.take_piece(id) returned some(taken) and taken == piece)
+      and (last SharedLink.take_piece(id) returned some(taken) and taken == piece)
       and any Library.read_checked(_, _, version, offset, length) returned checked {
         version == lesson.segments[piece.segment].versions[piece.version]
           and offset == piece.offset
@@ -200,24 +202,24 @@ fn send_piece(
   }
 
   // A piece is given up only if its file is bad, and otherwise is never skipped.
-  claim before Line.fall_back(_) { read_version returned none }
-  claim result == (Net.write_pieces returned :sent or Line.fall_back(id) returned true)
-  claim Line.take_piece.calls.size <= 1
-  claim if Line.fall_back returned true { Line.take_piece never called }
+  claim before SharedLink.fall_back(_) { read_version returned none }
+  claim result == (Net.write_pieces returned :sent or SharedLink.fall_back(id) returned true)
+  claim SharedLink.take_piece.calls.size <= 1
+  claim if SharedLink.fall_back returned true { SharedLink.take_piece never called }
 
   // A room is told if its class can't go on.
-  claim after Line.take_piece(_) returned taken {
+  claim after SharedLink.take_piece(_) returned taken {
     taken != piece or Net.write called or Net.write_pieces called
   }
 
   found = read_version(library, lesson, piece)
   if tasks.is_canceled() { return false }
-  if found is none and Line.fall_back(id) {
+  if found is none and SharedLink.fall_back(id) {
     space_freed.wake_all()
     return true
   }
 
-  if Line.take_piece(id) != piece { return false }  // It was cut off while the file was read.
+  if SharedLink.take_piece(id) != piece { return false }  // It was cut off while the file was read.
   contents = found else {
     // Returning would reset the connection and lose this line. So wait for the room to hang up,
     // or to be cut off.
@@ -234,28 +236,30 @@ fn send_piece(
 // Returns a piece's bytes of its version, or none if that's bad or the task is canceled.
 fn read_version(library: Library, lesson: Lesson, piece: Piece) -> List<Part>? {
   claim (result is not none) == Library.read_checked returned _
-  claim if result is none { Line.is_damaged returned true or Library.read_checked failed }
+  claim if result is none {
+    SharedLink.is_damaged returned true or Library.read_checked failed
+  }
 
   // A version that's known to be damaged isn't read again. Even if it has recovered, the room may
   // lack a loan of it that was dropped.
-  claim before Library.read_checked(_, _, _, _, _) { Line.is_damaged returned false }
+  claim before Library.read_checked(_, _, _, _, _) { SharedLink.is_damaged returned false }
 
-  claim before Line.mark_damaged(_, _) { Library.read_checked failed }
+  claim before SharedLink.mark_damaged(_, _) { Library.read_checked failed }
 
-  if Line.is_damaged(lesson, piece) { return none }
+  if SharedLink.is_damaged(lesson, piece) { return none }
   version = lesson.segments[piece.segment].versions[piece.version]
   library.read_checked(lesson.name, version, piece.offset, piece.length) catch e {
     if tasks.is_canceled() { return none }  // That says nothing about the file.
     Log.line("can't send version {piece.version} of segment {piece.segment} in {lesson.name}: {e}")
-    Line.mark_damaged(lesson, piece)
+    SharedLink.mark_damaged(lesson, piece)
     return none
   }
 }
 
 fn wait_until_cut_off(lesson_name: Str, id: RoomId) {
   var was_pause_spent = false
-  while Line.has_class(id) {
-    was_pause_spent = Line.is_pause_spent(id)
+  while SharedLink.has_class(id) {
+    was_pause_spent = SharedLink.is_pause_spent(id)
     if interval_began.wait(forever) is not :woke { return }
   }
 
@@ -278,18 +282,19 @@ fn send_list(edit connection: listener.Connection, library: Library) {
   }
 
   claim if succeeds {
-    Line.open_list returned none
+    SharedLink.open_list returned none
       or send_list_line returned false
       or send_list_line.calls.size == library.listings.size + 1
   }
 
-  id = Line.open_list(library.listings.size + 1) else return refuse_request(edit connection, :busy)
-  turn = Turn { id }
+  id = SharedLink.open_list(library.listings.size + 1)
+    else return refuse_request(edit connection, :busy)
+  list = ListHandle { id }
   for listing in library.listings {
-    if not send_list_line(edit connection, turn.id, protocol.lesson_line(listing)) { return }
+    if not send_list_line(edit connection, list.id, protocol.lesson_line(listing)) { return }
   }
 
-  _ = send_list_line(edit connection, turn.id, protocol.end_line())
+  _ = send_list_line(edit connection, list.id, protocol.end_line())
 }
 
 // Sends a line once the older lists have had theirs, and an interval has space for it. Returns
@@ -300,18 +305,22 @@ fn send_list_line(edit connection: listener.Connection, id: ListId, line: Str) -
   // The line is written once, and has been charged to the budget.
   claim never uses Net.write except [write_line, listener.Connection.wait_for]
   claim write_line.calls.size <= 1
-  claim before write_line(_, text) { text == line and last Line.charge_list_line returned true }
+  claim before write_line(_, text) {
+    text == line and last SharedLink.charge_list_line returned true
+  }
+
   claim if succeeds { result == write_line returned true }
 
   tasks.limit_waits(max_list_wait, () => {
     // A room that closes its sending side may still be reading, so that doesn't end the wait.
-    while not Line.charge_list_line(id) {
-      ended = connection.wait_for(lists_moved, forever, () => Line.has_space_for_list_line(id))
+    while not SharedLink.charge_list_line(id) {
+      ended =
+        connection.wait_for(lists_moved, forever, () => SharedLink.has_space_for_list_line(id))
       if ended is :timed_out { return false }
     }
 
     is_sent = write_line(connection.socket, line)
-    Line.end_list_line(id)
+    SharedLink.end_list_line(id)
     is_sent
   })
 }
@@ -326,8 +335,12 @@ fn write_line(socket: net.Conn, line: Str) -> Bool {
 
 // In a flood, this gives up in silence. A room that hangs up stops waiting, and frees its slot.
 fn refuse_request(edit connection: listener.Connection, refusal: Refusal) {
-  _ = connection.wait_for(interval_began, max_refusal_wait, () => Line.has_space_for_refusal())
-  if Line.has_space_for_refusal() { refuse(connection.socket, refusal) }
+  _ = connection.wait_for(
+    interval_began,
+    max_refusal_wait,
+    () => SharedLink.has_space_for_refusal(),
+  )
+  if SharedLink.has_space_for_refusal() { refuse(connection.socket, refusal) }
 }
 
 // Sends a refusal in the first interval that has space for it.
@@ -336,10 +349,10 @@ fn refuse(socket: net.Conn, refusal: Refusal) {
   claim never uses Net.write except [Net.write]
   claim Net.write.calls.size <= 1
   claim before Net.write(_, bytes) {
-    bytes.size == line_size and last Line.charge_refusal returned true
+    bytes.size == line_size and last SharedLink.charge_refusal returned true
   }
 
-  if interval_began.wait_until(options.on_end_timeout, () => Line.charge_refusal()) {
+  if interval_began.wait_until(options.on_end_timeout, () => SharedLink.charge_refusal()) {
     _ = Net.write(socket, protocol.refusal_line(refusal))
   }
 }

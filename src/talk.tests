@@ -9,7 +9,7 @@ with scenarios
 
 fn serve_with_slots(slots: Int) -> u8 {
   lessons = library.load("lessons", 2s) catch e { panic("can't load the lessons: {e}") }
-  with Line = Link(2048) {
+  with SharedLink = Link(2048) {
     _ = listener.serve(
       "127.0.0.1",
       8090,
@@ -91,7 +91,7 @@ test "a room that hangs up gives its slot back at once, whatever it was waiting 
   })
 }
 
-test "a room that hangs up while it waits for the list gives its slot back when its turn comes" {
+test "a room that hangs up while it waits for the list gives its slot back when it's next in line" {
   with_one_slot(() => {
     use_up_refusals()
     expect write_bytes("gone", "LIST\n", 100ms).bytes().is_empty()
@@ -132,7 +132,7 @@ fn read_while_canceled() -> u8 {
   lessons = library.load("lessons", 2s) catch e { panic("can't load the lessons: {e}") }
   lesson = lessons.find("slides") else panic("it was loaded")
   piece = Piece { is_due: true, segment: 0, version: 1, offset: 0, length: 200 }
-  with Line = Link(2048) {
+  with SharedLink = Link(2048) {
     found = tasks.cancel_when(
       () => {
         _ = tasks.sleep(forever)
@@ -141,7 +141,7 @@ fn read_while_canceled() -> u8 {
       () => {},
     )
     expect found is none
-    if Line.is_damaged(lesson.value, piece) { 1 } else { 0 }
+    if SharedLink.is_damaged(lesson.value, piece) { 1 } else { 0 }
   }
 }
 
