@@ -343,7 +343,8 @@ pub fn Link.pause(edit self, id: RoomId) -> Bool {
   claim if not result { identical(self, old self) }
   claim match (old self).position(id) {
     some(at) => result == (old @rooms[at]).has_started()
-      and (not result or (@rooms[at].stage == :paused(0) and @rooms[at].stands_as(old @rooms[at])))
+      and (not result
+        or (@rooms[at].stage == :paused(0) and @rooms[at].has_only_changed_stage(old @rooms[at])))
     none => not result
   }
 
@@ -451,7 +452,7 @@ spec fn Link.has_only_let_go_on(self, before: Link) -> Bool {
   @rooms.size == before.rooms.size
     and need(@rooms, counts_asking: true) == need(before.rooms, counts_asking: true)
     and every i, room in @rooms {
-      room.stands_as(before.rooms[i])
+      room.has_only_changed_stage(before.rooms[i])
         and (room.stage == before.rooms[i].stage
           or (before.rooms[i].is_waiting() and room.stage is :playing))
     }

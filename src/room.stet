@@ -1,4 +1,7 @@
 // One class: where it is in its lesson, and what it has been granted.
+//
+// To say that nothing else has changed, a spec function compares the room with
+// `Room { ..before, … }`. The fields that it names there may change, and all the others may not.
 must only panic explicitly
 
 import ./lesson { Damage, Lesson, max_version_size }
@@ -394,11 +397,23 @@ pub spec fn Room.follows(self, before: Room) -> Bool {
     and @next == before.next + if @is_stopped() { 0 } else { min(before.segments_left(), 1) }
 }
 
+// Whether nothing has changed since `before` but what granting a segment or a loan may change.
+spec fn Room.has_only_been_granted_since(self, before: Room) -> Bool {
+  identical(self, Room {
+    ..before,
+    next: @next,
+    stage: @stage,
+    outbox: @outbox,
+    unconfirmed: @unconfirmed,
+    lacking: @lacking,
+    lent: @lent,
+  })
+}
+
 // Whether this is the room `before`, with a version of its due segment granted.
 pub spec fn Room.was_granted_due(self, before: Room, version: Int) -> Bool {
-  @has_moved_on_from(before)
-    and @times_owing == before.times_owing
-    and @history == before.history
+  @has_only_been_granted_since(before)
+    and @has_moved_on_from(before)
     and @unconfirmed == before.unconfirmed + before.cost(0, version)
     and if before.segments_coming() == 0 {
       @outbox == before.outbox
@@ -424,9 +439,8 @@ pub spec fn Room.is_completed_by(self, piece: Piece, version: Int) -> Bool {
 // Whether this is the room `before`, with a version of its due segment granted, and then any loans.
 // One that's stopped is granted nothing.
 pub spec fn Room.was_served(self, before: Room, version: Int) -> Bool {
-  @has_moved_on_from(before)
-    and @times_owing == before.times_owing
-    and @history == before.history
+  @has_only_been_granted_since(before)
+    and @has_moved_on_from(before)
     and @outbox.starts_with(before.outbox)
     and (not before.is_stopped() or @outbox == before.outbox)
     and (before.segments_coming() == 0
@@ -455,12 +469,7 @@ pub fn Room.grant_due(edit self, version: Size) {
 
 // Whether this is the room `before`, with nothing added but pieces that are sent ahead.
 pub spec fn Room.was_only_lent(self, before: Room) -> Bool {
-  @is_same_class(before)
-    and @next == before.next
-    and @stage == before.stage
-    and @lacking == before.lacking
-    and @times_owing == before.times_owing
-    and @history == before.history
+  identical(self, Room { ..before, outbox: @outbox, unconfirmed: @unconfirmed, lent: @lent })
     and @outbox.starts_with(before.outbox)
     and (not before.is_stopped() or @outbox == before.outbox)
     and every i in before.outbox.size..@outbox.size { not @outbox[i].is_due }
@@ -503,20 +512,18 @@ pub spec fn Room.may_confirm(self, bytes: Int) -> Bool {
 
 // Whether this is the room `before`, with no change but that more bytes are confirmed.
 pub spec fn Room.has_confirmed(self, before: Room, bytes: Int) -> Bool {
-  @history == History { ..before.history, confirmed: before.history.confirmed + bytes }
-    and @is_same_class(before)
-    and @next == before.next
-    and @stage == before.stage
-    and @outbox == before.outbox
-    and @times_late == before.times_late
-    and @times_owing == before.times_owing
-    and identical(@lent, before.lent)
+  identical(self, Room {
+    ..before,
+    unconfirmed: @unconfirmed,
+    lacking: @lacking,
+    history: @history,
+  }) and @history == History { ..before.history, confirmed: before.history.confirmed + bytes }
 }
 
 pub fn Room.pause(edit self) {
   proved require @has_started()
 
-  claim @stage == :paused(0) and @stands_as(old self)
+  claim @stage == :paused(0) and @has_only_changed_stage(old self)
 
   @stage = :paused(0)
 }
@@ -529,7 +536,8 @@ pub fn Room.resume(edit self, turn: Int) {
 }
 
 pub spec fn Room.has_resumed(self, before: Room, turn: Int) -> Bool {
-  @stands_as(before) and if before.is_paused() { @turn() == turn } else { @stage == before.stage }
+  @has_only_changed_stage(before)
+    and if before.is_paused() { @turn() == turn } else { @stage == before.stage }
 }
 
 // Moves to a segment, or to the first in reach, and asks to go on from there.
@@ -548,14 +556,11 @@ pub fn Room.jump(edit self, segment: Size, turn: Int) {
 // Whether this is the room `before`, waiting to go on from another segment with nothing lent. What
 // it was granted is as it was.
 pub spec fn Room.has_jumped(self, before: Room, segment: Int, turn: Int) -> Bool {
-  @is_same_class(before)
+  identical(self, Room { ..before, next: @next, stage: @stage, lent: @lent, history: @history })
     and @next == max(segment, @reach.first)
     and @stage is :waiting(its_turn)
     and its_turn == (before.turn() else turn)
     and @lent.is_empty()
-    and @outbox == before.outbox
-    and @times_late == before.times_late
-    and @times_owing == before.times_owing
     and @history
       == History { ..before.history, asked_for: @next, earlier: due_segments(before.granted()) }
 }
@@ -563,22 +568,14 @@ pub spec fn Room.has_jumped(self, before: Room, segment: Int, turn: Int) -> Bool
 pub fn Room.go_on(edit self) {
   proved require @is_waiting()
 
-  claim @stage is :playing and @stands_as(old self)
+  claim @stage is :playing and @has_only_changed_stage(old self)
 
   @stage = :playing
 }
 
 // Whether this is the room `before`, with no change but to its stage.
-pub spec fn Room.stands_as(self, before: Room) -> Bool {
-  @is_same_class(before)
-    and @next == before.next
-    and @outbox == before.outbox
-    and @unconfirmed == before.unconfirmed
-    and @lacking == before.lacking
-    and @times_late == before.times_late
-    and @times_owing == before.times_owing
-    and identical(@lent, before.lent)
-    and @history == before.history
+pub spec fn Room.has_only_changed_stage(self, before: Room) -> Bool {
+  identical(self, Room { ..before, stage: @stage })
 }
 
 pub fn Room.end_interval(edit self) {
@@ -598,7 +595,13 @@ pub spec fn Room.has_ended_interval(self, before: Room) -> Bool {
 
 // The same, but that a class which was waiting may have gone on.
 pub spec fn Room.is_carried_over_from(self, before: Room) -> Bool {
-  @times_late == (if before.lacking > 0 { before.times_late + 1 } else { 0 })
+  identical(self, Room {
+    ..before,
+    stage: @stage,
+    times_late: @times_late,
+    times_owing: @times_owing,
+  })
+    and @times_late == (if before.lacking > 0 { before.times_late + 1 } else { 0 })
     and @times_owing
       == (if before.is_stopped() and before.unconfirmed > 0 { before.times_owing + 1 } else { 0 })
     and match before.stage {
@@ -606,13 +609,6 @@ pub spec fn Room.is_carried_over_from(self, before: Room) -> Bool {
       :waiting(_) => @stage == before.stage or @stage is :playing
       else => @stage == before.stage
     }
-    and @is_same_class(before)
-    and @next == before.next
-    and @outbox == before.outbox
-    and @unconfirmed == before.unconfirmed
-    and @lacking == before.lacking
-    and identical(@lent, before.lent)
-    and @history == before.history
 }
 
 pub fn Room.take_piece(edit self) -> Piece? {
@@ -627,15 +623,10 @@ pub fn Room.take_piece(edit self) -> Piece? {
 
 // Whether this is the room `before`, with no change but that its first piece, if any, is taken.
 pub spec fn Room.has_given_piece(self, before: Room) -> Bool {
-  @history
+  identical(self, Room { ..before, outbox: @outbox, history: @history })
+    and @history
       == History { ..before.history, taken: before.history.taken + before.outbox.first_items(1) }
     and @granted() == before.granted()
-    and @is_same_class(before)
-    and @next == before.next
-    and @stage == before.stage
-    and @times_late == before.times_late
-    and @times_owing == before.times_owing
-    and identical(@lent, before.lent)
 }
 
 // Gives up the first piece, since its file is bad. A loan is dropped, and a due upgrade is replaced
@@ -693,12 +684,7 @@ spec fn Room.is_no_smaller_than_basic(self, piece: Piece) -> Bool {
 // Whether this is the room `before`, with no change but that its first piece is gone if it was a
 // loan, and is otherwise the whole basic version of the same segment.
 pub spec fn Room.has_fallen_back(self, before: Room) -> Bool {
-  @is_same_class(before)
-    and @next == before.next
-    and @stage == before.stage
-    and @times_late == before.times_late
-    and @times_owing == before.times_owing
-    and @history == before.history
+  identical(self, Room { ..before, outbox: @outbox, unconfirmed: @unconfirmed, lacking: @lacking })
     and @unconfirmed <= before.unconfirmed
     and before.outbox.first() is some(piece)
     and if piece.is_due {
