@@ -1,19 +1,21 @@
-// A large file is checked in blocks, so that a piece costs about its own size to read, and not its
-// file's.
+// Reads versions' files, and checks them against their manifests. A large file is checked in
+// blocks, so that a piece costs about its own size to read, and not its file's.
 import codec
+import file_details
+import io
 import parallel
 import sha256
 import system { FileTime }
 import ./lesson { Checksum, Version }
 
-pub const block_size = 256 << 10
+const block_size = 256 << 10
 
 pub type Digest = [u8; 32]
 
 pub type Block { pub readonly bytes: List<u8>, pub readonly digest: Digest }
   claim @digest == sha256.sha256(@bytes)
 
-pub fn Block.new(take bytes: List<u8>) -> Block {
+fn Block.new(take bytes: List<u8>) -> Block {
   digest = sha256.sha256(bytes)
   Block { bytes, digest }
 }
@@ -33,14 +35,18 @@ pub type Seal {
     digest == sha256.sha256(@contents[at * block_size..min((at + 1) * block_size, @stamp.size)])
   }
 
-pub fn Seal.new(stamp: Stamp, version: Version, whole: Block) -> Seal {
-  proved require whole.bytes.size == stamp.size and codec.hex(whole.digest) == version.sha256
+// Fails unless the contents are the version's.
+fn Seal.new(stamp: Stamp, version: Version, contents: List<u8>) -> Seal {
+  proved require stamp.size == version.bytes
 
+  claim if succeeds { result.stamp == stamp and result.checksum == version.sha256 }
+
+  check_match(version, contents.size, sha256.sha256(contents))
   digests = parallel.filled_by(stamp.size.ceil_div(block_size), at => {
-    sha256.sha256(whole.bytes[at * block_size..min((at + 1) * block_size, stamp.size)])
+    sha256.sha256(contents[at * block_size..min((at + 1) * block_size, stamp.size)])
   })
 
-  Seal { stamp, checksum: version.sha256, digests, contents: proof_only(whole.bytes) }
+  Seal { stamp, checksum: version.sha256, digests, contents: proof_only(contents) }
 }
 
 // The part of a block that's in a piece.
@@ -48,10 +54,17 @@ pub data Part { block: Frozen<Block>, from: Size, to: Size } where from <= to <=
 
 pub fn Part.bytes(self) -> [u8] { @block.bytes[@from..@to] }
 
-pub spec fn size_of(parts: [Part]) -> Int { parts.sum(part => part.to - part.from) }
+spec fn size_of(parts: [Part]) -> Int { parts.sum(part => part.to - part.from) }
+
+// Whether the parts are `length` bytes, from `offset` on, of a file with the version's checksum.
+pub spec fn are_checked(parts: [Part], version: Version, offset: Int, length: Int) -> Bool {
+  size_of(parts) == length and any whole: List<u8> {
+    codec.hex(sha256.sha256(whole)) == version.sha256 and are_from(parts, whole, offset)
+  }
+}
 
 // Whether the parts join up to be bytes of `whole` from `offset` on, as far as SHA-256 can tell.
-pub spec fn are_from(parts: [Part], whole: List<u8>, offset: Int) -> Bool {
+spec fn are_from(parts: [Part], whole: List<u8>, offset: Int) -> Bool {
   every at, part in parts {
     is_from(part.block, whole, offset + size_of(parts[..at]) - part.from)
   }
@@ -61,6 +74,116 @@ spec fn is_from(block: Block, whole: List<u8>, start: Int) -> Bool {
   0 <= start <= whole.size - block.bytes.size
     and sha256.sha256(block.bytes) == sha256.sha256(whole[start..start + block.bytes.size])
 }
+
+// ## Checking and reading
+
+pub type Mismatch { file: Text }
+
+pub Mismatch is Shown {
+  fn text(self) -> LogLine { "{@file} doesn't have the size and checksum in the manifest" }
+}
+
+// Fails unless a whole file with this size and digest is the version's.
+fn check_match(version: Version, size: Size, digest: Digest) {
+  claim succeeds == (size == version.bytes and codec.hex(digest) == version.sha256)
+
+  if size != version.bytes or codec.hex(digest) != version.sha256 {
+    fail Mismatch { file: version.file }
+  }
+}
+
+fn is_one_block(version: Version) -> Bool { version.bytes <= block_size }
+
+// Fails unless all of a file is sound. A large one is sealed, ready to be read in blocks.
+pub fn check_file(path: Path, version: Version) {
+  if is_one_block(version) {
+    _ = read_small_file(path, version)
+  } else {
+    _ = current_seal(io.open(path), version)
+  }
+}
+
+// Returns `length` bytes of a version's file, from `offset` on, or fails if it isn't sound.
+pub fn read_checked(path: Path, version: Version, offset: Size, length: Size) -> List<Part> {
+  proved require offset + length <= version.bytes
+
+  claim if succeeds { are_checked(result, version, offset, length) }
+
+  end = offset + length
+  if is_one_block(version) {
+    [Part { block: Frozen.of(read_small_file(path, version)), from: offset, to: end }]
+  } else {
+    read_blocks(io.open(path), version, offset, end)
+  }
+}
+
+// A small file needs no seal, since the version's checksum is its one block's digest.
+fn read_small_file(path: Path, version: Version) -> Block {
+  claim if succeeds {
+    result.bytes.size == version.bytes and codec.hex(result.digest) == version.sha256
+  }
+
+  block = Block(io.read(path, version.bytes))
+  check_match(version, block.bytes.size, block.digest)
+  block
+}
+
+fn read_blocks(file: io.File, version: Version, offset: Size, end: Size) -> List<Part> {
+  proved require offset <= end <= version.bytes
+
+  claim if succeeds { are_checked(result, version, offset, end - offset) }
+
+  seal = current_seal(file, version)
+  var parts = List<Part>()
+  for at in offset / block_size..end.ceil_div(block_size) {
+    invariant offset + size_of(parts) == (at * block_size).clamp(offset, end)
+    invariant are_from(parts, seal.contents, offset)
+
+    start = at * block_size
+    size = min(version.bytes - start, block_size)
+    block = Checked.find_block(seal.digests[at])
+      else Frozen.of(Block(file.read_exact(start, size) else fail Mismatch { file: version.file }))
+    if block.digest != seal.digests[at] or block.bytes.size != size {
+      fail Mismatch { file: version.file }
+    }
+
+    Checked.keep_block(block)
+    parts.push(Part { block, from: max(offset - start, 0), to: min(end - start, size) })
+  }
+
+  parts
+}
+
+// Checks all of a file if it's new or has changed, so that damage anywhere in it is found at once.
+fn current_seal(file: io.File, version: Version) -> Frozen<Seal> {
+  claim if succeeds {
+    result.stamp.size == version.bytes and result.checksum == version.sha256
+  }
+
+  found = file_details.metadata_of(file)
+  stamp = Stamp {
+    device: found.device,
+    inode: found.inode,
+    size: found.size,
+    modified: found.modified,
+    changed: found.changed,
+  }
+
+  if found.size != version.bytes { fail Mismatch { file: version.file } }
+  if Checked.find_seal(file.name) is some(seal)
+      and seal.stamp == stamp
+      and seal.checksum == version.sha256 {
+    return seal
+  }
+
+  // This read lets no other task run, or each room that needs the file would check it too.
+  contents = file.read_exact(0, version.bytes) else fail Mismatch { file: version.file }
+  renewed = Frozen.of(Seal(stamp, version, contents))
+  Checked.keep_seal(file.name, renewed)
+  renewed
+}
+
+// ## What the rooms share
 
 pub shared port Checked = Shelf { find_seal, keep_seal, find_block, keep_block, forget_blocks }
 

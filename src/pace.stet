@@ -58,6 +58,8 @@ pub fn keep_time(interval: Duration) {
     recent_waits.push(waited)
     if recent_waits.size == wait_window { _ = recent_waits.remove(0) }
 
+    // Rooms share the blocks that one interval reads. Keeping them longer would fill the memory
+    // with every large file that has been played.
     Checked.forget_blocks()
     SharedLink.begin_interval()
     lists_moved.wake_all()  // First, or a stream of refusals could take every line that's kept.
