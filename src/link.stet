@@ -4,9 +4,9 @@ must only panic explicitly
 
 import ./lend { Loan }
 import ./lesson { Damage, Lesson, Score, max_segments }
-import ./lists { ListId, Lists }
 import ./plan
 import ./protocol { Piece, line_size, no_limit }
+import ./replies { ListId, Replies, reserved_bytes }
 import ./room { Room, RoomId, lacking_means_late }
 import ./share { Choice, max_budget, sums_le }
 
@@ -18,13 +18,6 @@ const max_times_late = 4
 // A stopped one has nothing due, so it's also cut off when this many end with any byte unconfirmed.
 const max_times_owing = 4
 
-// Refusals and lists cross the link too, so a few lines of each budget are reserved for them. Lists
-// never take the last of those.
-pub const reserved_lines = 8
-const reserved_bytes = reserved_lines * line_size
-const only_for_refusals = 2
-const max_reserved_for_lists = reserved_lines - only_for_refusals
-
 pub type Budget = Int where 2048 <= it <= max_budget
 
 pub type Link {
@@ -32,12 +25,7 @@ pub type Link {
   pub readonly rooms: List<Room> = [],  // In the order that they were admitted.
   // Each coming interval's `basic_total`, as far as it's worked out.
   basic_totals: List<Size> = [],
-  refusals: Size = 0,              // How many have been sent in this interval.
-  reserved_list_lines: Size = 0,   // How many of its reserved lines have gone to lists.
-  do_lists_sit_out: Bool = false,  // They may have kept a refusal waiting in the last interval.
-  lists: Lists = Lists(),
-  extra_lines: Size = 0,  // How many more lines this interval has set aside for lists.
-  extra_lines_sent: Size = 0,
+  replies: Replies = Replies(),
   next_id: Int = 0,
   next_turn: Int = 0,  // For the next class that begins to wait.
   damage: Damage = Damage(),
@@ -45,14 +33,11 @@ pub type Link {
   // **The budget.** Only an interval's start grants bytes, and a room can only receive those that
   // it has been granted and hasn't confirmed. So this bounds all that arrives in one interval.
   claim @rooms.sum(room => room.unconfirmed)
-      + (@refusals + @reserved_list_lines + @extra_lines_sent) * line_size
+      + (@replies.refusals + @replies.list_lines()) * line_size
     <= @budget
-  claim @rooms.sum(room => room.unconfirmed) + @extra_lines * line_size <= @budget - reserved_bytes
-  claim @extra_lines_sent <= @extra_lines
-  claim @refusals + @reserved_list_lines <= reserved_lines and @rooms.size <= max_rooms
-
-  // However many rooms ask for the list, others can still be told that they're refused.
-  claim @reserved_list_lines <= max_reserved_for_lists
+  claim @rooms.sum(room => room.unconfirmed) + @replies.extra_allowed * line_size
+    <= @budget - reserved_bytes
+  claim @rooms.size <= max_rooms
 
   // **Basic versions.** Everyone's basic versions fit in every interval to come.
   claim every ahead: Size { basic_total(@rooms, ahead) <= @budget - reserved_bytes }
@@ -77,13 +62,7 @@ pub type Link {
 
   // Only an interval's start grants bytes, or renews the allowance for refusals and lists.
   claim every pub method except [begin_interval] {
-    @spare() >= old @spare()
-      and @refusals >= old @refusals
-      and @reserved_list_lines >= old @reserved_list_lines
-  }
-
-  claim every pub method except [begin_interval] {
-    @extra_lines == old @extra_lines and @extra_lines_sent >= old @extra_lines_sent
+    @spare() >= old @spare() and @replies.is_unrenewed_since(old @replies)
   }
 
 // What all the basic versions take with their lines, `ahead` intervals after the next one.
@@ -270,69 +249,51 @@ spec fn Link.has_same_rooms_but(self, before: Link, id: RoomId) -> Bool {
 
 // ## Refusals and lists
 
-pub fn Link.has_space_for_refusal(self) -> Bool {
-  @refusals + @reserved_list_lines < reserved_lines
-}
+// These only pass on what a connection asks of `Replies`.
 
-// Charges one refusal to this interval, or returns false if it has to wait for another.
+pub fn Link.has_space_for_refusal(self) -> Bool { @replies.has_space_for_refusal() }
+
 pub fn Link.charge_refusal(edit self) -> Bool {
-  claim result == (old @refusals + old @reserved_list_lines < reserved_lines)
-  claim @refusals == old @refusals + if result { 1 } else { 0 }
-  claim identical(@rooms, old @rooms)
+  claim @has_only_replied(old self)
+  claim result == (old @replies).has_space_for_refusal()
+  claim @replies.refusals == old @replies.refusals + if result { 1 } else { 0 }
 
-  if not @has_space_for_refusal() { return false }
-  @refusals += 1
-  true
+  @replies.charge_refusal()
 }
 
-// Puts a list with this many lines behind those that are open, or returns none if too many are.
 pub fn Link.open_list(edit self, lines: Size) -> ListId? {
-  claim (result is none) == (old @lists).is_full()
-  claim identical(self, Link { ..old self, lists: @lists })
+  claim @has_only_replied(old self)
+  claim (result is not none) == (old @replies).has_space_for_list()
 
-  @lists.add(lines)
+  @replies.open_list(lines)
 }
 
 pub fn Link.close_list(edit self, id: ListId) {
-  claim identical(self, Link { ..old self, lists: @lists })
+  claim @has_only_replied(old self)
 
-  @lists.remove(id)
+  @replies.close_list(id)
 }
 
-fn Link.has_reserved_list_line(self) -> Bool {
-  not @do_lists_sit_out and @refusals + @reserved_list_lines < max_reserved_for_lists
-}
-
-// The extra lines are only for the lists that were open when they were set aside.
 pub fn Link.has_space_for_list_line(self, id: ListId) -> Bool {
-  list = @lists.if_next(id) else return false
-  @has_reserved_list_line() or (not list.is_new and @extra_lines_sent < @extra_lines)
+  @replies.has_space_for_list_line(id)
 }
 
-// Charges one line of a list to this interval, or returns false if it has to wait.
 pub fn Link.charge_list_line(edit self, id: ListId) -> Bool {
+  claim @has_only_replied(old self)
   claim result == (old self).has_space_for_list_line(id)
-  claim if not result { identical(self, old self) }
-  claim @reserved_list_lines + @extra_lines_sent
-    == old @reserved_list_lines + old @extra_lines_sent + if result { 1 } else { 0 }
-  claim identical(self, Link {
-    ..old self,
-    lists: @lists,
-    reserved_list_lines: @reserved_list_lines,
-    extra_lines_sent: @extra_lines_sent,
-  })
+  claim @replies.list_lines() == (old @replies).list_lines() + if result { 1 } else { 0 }
 
-  if not @has_space_for_list_line(id) { return false }
-  if @has_reserved_list_line() { @reserved_list_lines += 1 } else { @extra_lines_sent += 1 }
-  @lists.begin_line()
-  true
+  @replies.charge_list_line(id)
 }
 
-// Records that the line which was last charged for a list has been written.
 pub fn Link.end_list_line(edit self, id: ListId) {
-  claim identical(self, Link { ..old self, lists: @lists })
+  claim @has_only_replied(old self)
 
-  @lists.end_line(id)
+  @replies.end_list_line(id)
+}
+
+spec fn Link.has_only_replied(self, before: Link) -> Bool {
+  identical(self, Link { ..before, replies: @replies })
 }
 
 // ## Pausing and going on
@@ -544,12 +505,7 @@ pub fn Link.begin_interval(edit self) {
       and @was_granted_fairly(start)
   }
 
-  @do_lists_sit_out = @reserved_list_lines > 0 and not @has_space_for_refusal()
-  @refusals = 0
-  @reserved_list_lines = 0
-  @extra_lines_sent = 0
-  @extra_lines = 0
-  @lists.begin_interval()
+  @replies.begin_interval()
   @basic_totals.clear()
   @make_space()
   @grant_segments()
@@ -604,12 +560,12 @@ spec fn Link.was_granted_fairly(self, start: Link) -> Bool {
   any versions: List<Size> {
     @has_served(start, versions)
       and if start.has_late_room() {
-        @has_no_upgrade_since(start) and @extra_lines == 0
+        @has_no_upgrade_since(start) and @replies.extra_allowed == 0
       } else {
         start.has_best_worst_picture(versions)
           and start.withholds_nothing(versions)
           and start.is_unharmed_by_loans(versions)
-          and @has_given_lists_their_share(start.left_by(versions))
+          and @replies.has_share_of(start.left_by(versions))
       }
   }
 }
@@ -656,14 +612,6 @@ spec fn Link.withholds_nothing(self, versions: [Size]) -> Bool {
     and every i, room in @rooms { room.cannot_improve(versions[i], left, @damage) }
 }
 
-// **The lists' share** is half of what's left at most, and is less only if they need no more.
-spec fn Link.has_given_lists_their_share(self, left: Int) -> Bool {
-  needed = max(@lists.lines_left() - if @do_lists_sit_out { 0 } else { 6 }, 0)
-  2 * @extra_lines * line_size <= left
-    and @extra_lines <= needed
-    and (@extra_lines == needed or 2 * (@extra_lines + 1) * line_size > left)
-}
-
 // **Loans that are confirmed in time do no harm.** With nothing on its way, the lowest score is at
 // least what this interval could have reached if no byte had ever been lent.
 spec fn Link.is_unharmed_by_loans(self, versions: [Size]) -> Bool {
@@ -692,7 +640,9 @@ spec fn whole_costs(rooms: [Room], versions: [Size]) -> [Int] {
 }
 
 fn Link.grant_segments(edit self) {
-  proved require @has_space_for_basics() and @extra_lines == 0 and @basic_totals.is_empty()
+  proved require @has_space_for_basics()
+    and @replies.extra_allowed == 0
+    and @basic_totals.is_empty()
 
   claim @rooms.size == old @rooms.size
   claim every i, room in old @rooms { @rooms[i].has_moved_on_from(room) }
@@ -703,7 +653,7 @@ fn Link.grant_segments(edit self) {
   prove is_behind or @is_unharmed_by_loans(versions) by { loans_do_no_harm(self, versions) }
   @grant_due(versions)
   if not is_behind {
-    @set_aside_for_lists()
+    @replies.set_aside_extra_lines(@spare())
     @lend_spare()
   }
 
@@ -945,7 +895,7 @@ fn Link.fairest_versions(self) -> List<Size> {
 }
 
 fn Link.grant_due(edit self, versions: [Size]) {
-  proved require @can_carry(versions) and @extra_lines == 0 and @basic_totals.is_empty()
+  proved require @can_carry(versions) and @replies.extra_allowed == 0 and @basic_totals.is_empty()
 
   claim @rooms.size == old @rooms.size and @spare() == (old self).left_by(versions)
   claim every i, room in @rooms { room.was_granted_due(old @rooms[i], versions[i]) }
@@ -967,16 +917,7 @@ fn Link.grant_due(edit self, versions: [Size]) {
   }
 }
 
-fn Link.set_aside_for_lists(edit self) {
-  proved require @extra_lines == 0
-
-  claim @has_given_lists_their_share(@spare())
-
-  kept = if @do_lists_sit_out { 0 } else { max_reserved_for_lists }
-  @extra_lines = Int(min(max(@lists.lines_left() - kept, 0), @spare() / 2 / line_size))
-}
-
-fn Link.left_for_loans(self) -> Size { @spare() - @extra_lines * line_size }
+fn Link.left_for_loans(self) -> Size { @spare() - @replies.extra_allowed * line_size }
 
 fn Link.lend_spare(edit self) {
   // **Loans.** They come after what's due, and leave it as it was.

@@ -5,9 +5,9 @@ import server/listener
 import ./blocks { Part }
 import ./lesson { Lesson, max_version_size }
 import ./library { Library }
-import ./lists { ListId }
 import ./pace { SharedLink, interval_began, lists_moved, space_freed }
 import ./protocol { Control, Piece, Refusal, line_size }
+import ./replies { ListId }
 import ./room { RoomId }
 
 const max_refusal_wait = 60s
