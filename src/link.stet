@@ -9,6 +9,7 @@ import ./protocol { Piece, line_size, no_limit }
 import ./replies { ListId, Replies, reserved_bytes }
 import ./room { Room, RoomId, lacking_means_late }
 import ./share { Choice, max_budget, sums_le }
+import ./totals { BasicTotals, basic_total, fits_beside }
 
 pub const max_rooms = 256
 
@@ -22,27 +23,46 @@ pub type Budget = Int where 2048 <= it <= max_budget
 
 pub type Link {
   pub readonly budget: Budget,
-  pub readonly rooms: List<Room> = [],  // In the order that they were admitted.
-  // Each coming interval's `basic_total`, as far as it's worked out.
-  basic_totals: List<Size> = [],
+  pub readonly roster: Roster,
+  totals: BasicTotals = BasicTotals(),
   replies: Replies = Replies(),
+}
+  // **The budget.** Only an interval's start grants bytes, and a room can only receive those that
+  // it has been granted and hasn't confirmed. So this bounds all that arrives in one interval.
+  claim @roster.rooms.sum(room => room.unconfirmed)
+      + (@replies.refusals + @replies.list_lines()) * line_size
+    <= @budget
+  claim @roster.capacity == @budget - reserved_bytes
+  claim @replies.extra_allowed * line_size <= @roster.spare()
+
+  claim @totals.agree_with(@roster.rooms)
+
+  claim every pub method {
+    @budget == old @budget and @roster.next_id >= old @roster.next_id
+  }
+
+  // Damage is never forgotten.
+  claim every pub method except [mark_damaged] { identical(@roster.damage, old @roster.damage) }
+
+  // Only an interval's start grants bytes, or renews the allowance for refusals and lists.
+  claim every pub method except [begin_interval] {
+    @roster.spare() >= old @roster.spare() and @replies.is_unrenewed_since(old @replies)
+  }
+
+// The classes on the link. An interval's start changes nearly all of them, so its steps work on
+// this alone, and have no totals to keep up to date.
+pub type Roster {
+  capacity: Size,  // The part of the budget that isn't reserved for refusals and lists.
+  pub readonly rooms: List<Room> = [],  // In the order that they were admitted.
   next_id: Int = 0,
   next_turn: Int = 0,  // For the next class that begins to wait.
   damage: Damage = Damage(),
 }
-  // **The budget.** Only an interval's start grants bytes, and a room can only receive those that
-  // it has been granted and hasn't confirmed. So this bounds all that arrives in one interval.
-  claim @rooms.sum(room => room.unconfirmed)
-      + (@replies.refusals + @replies.list_lines()) * line_size
-    <= @budget
-  claim @rooms.sum(room => room.unconfirmed) + @replies.extra_allowed * line_size
-    <= @budget - reserved_bytes
+  claim @rooms.sum(room => room.unconfirmed) <= @capacity and @capacity <= max_budget
   claim @rooms.size <= max_rooms
 
   // **Basic versions.** Everyone's basic versions fit in every interval to come.
-  claim every ahead: Size { basic_total(@rooms, ahead) <= @budget - reserved_bytes }
-
-  claim every ahead, total in @basic_totals { total == basic_total(@rooms, ahead) }
+  claim every ahead: Size { basic_total(@rooms, ahead) <= @capacity }
 
   // A class that begins to wait gets a later turn than any that's waiting.
   claim every room in @rooms {
@@ -55,80 +75,14 @@ pub type Link {
     every i in 0..j { Int(@rooms[i].id) < Int(later.id) }
   }
 
-  claim every pub method { @budget == old @budget and @next_id >= old @next_id }
-
-  // Damage is never forgotten.
-  claim every pub method except [mark_damaged] { identical(@damage, old @damage) }
-
-  // Only an interval's start grants bytes, or renews the allowance for refusals and lists.
-  claim every pub method except [begin_interval] {
-    @spare() >= old @spare() and @replies.is_unrenewed_since(old @replies)
-  }
-
-// What all the basic versions take with their lines, `ahead` intervals after the next one.
-spec fn basic_total(rooms: [Room], ahead: Size) -> Int { rooms.sum(room => room.basic_cost(ahead)) }
-
-spec fn held(rooms: [Room]) -> Int { rooms.sum(room => room.held_place()) }
-
-pub fn Link.new(budget: Budget) -> Link { Link { budget } }
-
-// The part of the budget that's for lessons.
-pub fn Link.capacity(self) -> Size { @budget - reserved_bytes }
+pub fn Link.new(budget: Budget) -> Link {
+  Link { budget, roster: Roster { capacity: budget - reserved_bytes } }
+}
 
 // The part of the capacity that isn't on its way to a room.
-fn Link.spare(self) -> Size { @capacity() - @rooms.sum(room => room.unconfirmed) }
+fn Roster.spare(self) -> Size { @capacity - @rooms.sum(room => room.unconfirmed) }
 
-// Adding up every class's basic versions takes long. So it's done at most once between one
-// interval's start and the next, and the totals are adjusted as classes come, stop and go.
-fn Link.work_out_totals(edit self, intervals: Size) {
-  claim @basic_totals.size >= intervals
-    and identical(self, Link { ..old self, basic_totals: @basic_totals })
-
-  for ahead in @basic_totals.size..intervals {
-    @basic_totals.push(@rooms.sum(room => room.basic_cost(ahead)))
-  }
-}
-
-// Whether a class's basic versions fit to its end, in this many bytes beside the totals.
-fn Link.fits(self, room: Room, bytes: Int) -> Bool {
-  proved require room.segments_left() <= @basic_totals.size
-
-  claim result == every ahead in 0..room.segments_left() {
-    basic_total(@rooms, ahead) + room.basic_cost_if_playing(ahead) <= bytes
-  }
-
-  for ahead, size in room.basic_sizes() {
-    if @basic_totals[ahead] + line_size + size > bytes { return false }
-  }
-
-  true
-}
-
-fn add_to_totals(edit basic_totals: [Size], room: Room) {
-  proved require every total in basic_totals { total <= max_budget }
-
-  claim every ahead, total in basic_totals {
-    total == old basic_totals[ahead] + room.basic_cost(ahead)
-  }
-
-  if room.is_stopped() { return }
-  for ahead, size in room.basic_sizes().first_items(basic_totals.size) {
-    basic_totals[ahead] += line_size + size
-  }
-}
-
-fn remove_from_totals(edit basic_totals: [Size], room: Room) {
-  proved require every ahead, total in basic_totals { total >= room.basic_cost(ahead) }
-
-  claim every ahead, total in basic_totals {
-    total == old basic_totals[ahead] - room.basic_cost(ahead)
-  }
-
-  if room.is_stopped() { return }
-  for ahead, size in room.basic_sizes().first_items(basic_totals.size) {
-    basic_totals[ahead] -= line_size + size
-  }
-}
+spec fn held(rooms: [Room]) -> Int { rooms.sum(room => room.held_place()) }
 
 // ## Classes
 
@@ -145,105 +99,109 @@ pub fn Link.admit(
 
   // A class is refused only if it has to be, and asking never disturbs the others.
   claim (result is not none)
-    == (old @rooms.size < max_rooms and every segment in first_segment..lesson.segments.size {
-      basic_total(old @rooms, segment - first_segment)
-          + held(old @rooms)
-          + line_size
-          + lesson.segments[segment].versions[0].bytes
-        <= @capacity()
-    })
+    == (old @roster.rooms.size < max_rooms
+      and every segment in first_segment..lesson.segments.size {
+        basic_total(old @roster.rooms, segment - first_segment)
+            + held(old @roster.rooms)
+            + line_size
+            + lesson.segments[segment].versions[0].bytes
+          <= @roster.capacity
+      })
 
-  claim if result is none {
-    identical(self, Link { ..old self, basic_totals: @basic_totals })
-  }
+  claim if result is none { identical(self, Link { ..old self, totals: @totals }) }
 
   claim if result is some(id) {
     not (old self).has_class(id)
-      and identical(@rooms, old @rooms + [Room(id, lesson, first_segment, limit, @capacity())])
+      and identical(
+        @roster.rooms,
+        old @roster.rooms + [Room(id, lesson, first_segment, limit, @roster.capacity)],
+      )
   }
 
-  claim @spare() == old @spare()
+  claim @roster.spare() == old @roster.spare()
 
   // **A held place is never taken.** For as long as the new class plays, all the stopped ones could
   // be sent any basic version that they have left, or could go back to.
   claim result is none or every ahead in 0..lesson.segments.size - first_segment {
-    basic_total(@rooms, ahead) + held(@rooms) <= @capacity()
+    basic_total(@roster.rooms, ahead) + held(@roster.rooms) <= @roster.capacity
   }
 
-  if @rooms.size >= max_rooms { return none }
-  newcomer = Room(RoomId(@next_id), lesson, first_segment, limit, @capacity())
-  @work_out_totals(newcomer.segments_left())
-  if not @fits(newcomer, @capacity() - @rooms.sum(room => room.held_place())) { return none }
+  if @roster.rooms.size >= max_rooms { return none }
+  newcomer = Room(RoomId(@roster.next_id), lesson, first_segment, limit, @roster.capacity)
+  unheld = @roster.capacity - @roster.rooms.sum(room => room.held_place())
+  if not @totals.fits(@roster.rooms, newcomer, unheld) { return none }
 
   id = newcomer.id
-  @next_id += 1
-  add_to_totals(edit @basic_totals, newcomer)
-  @rooms.push(newcomer)
+  @roster.next_id += 1
+  @totals.add(newcomer)
+  @roster.rooms.push(newcomer)
   id
 }
 
 pub fn Link.leave(edit self, id: RoomId) {
   claim not @has_class(id)
   claim match (old self).position(id) {
-    some(at) => identical(@rooms, (old @rooms).without(at))
-    none => identical(@rooms, old @rooms)
+    some(at) => identical(@roster.rooms, (old @roster.rooms).without(at))
+    none => identical(@roster.rooms, old @roster.rooms)
   }
 
-  if @position(id) is some(at) { remove_from_totals(edit @basic_totals, @rooms.remove(at)) }
+  if @position(id) is some(at) { @totals.remove(@roster.rooms.remove(at)) }
 }
 
-fn Link.position(self, id: RoomId) -> Size? { @rooms.find_where(room => room.id == id) }
+fn Link.position(self, id: RoomId) -> Size? { @roster.rooms.find_where(room => room.id == id) }
 
 pub fn Link.has_class(self, id: RoomId) -> Bool { @position(id) is not none }
 
 pub fn Link.is_waiting_to_start(self, id: RoomId) -> Bool {
-  @position(id) is some(at) and not @rooms[at].has_started()
+  @position(id) is some(at) and not @roster.rooms[at].has_started()
 }
 
 pub fn Link.is_pause_spent(self, id: RoomId) -> Bool {
-  @position(id) is some(at) and @rooms[at].is_pause_spent()
+  @position(id) is some(at) and @roster.rooms[at].is_pause_spent()
 }
 
 pub fn Link.is_complete(self, id: RoomId) -> Bool {
-  @position(id) is some(at) and @rooms[at].is_complete()
+  @position(id) is some(at) and @roster.rooms[at].is_complete()
 }
 
 pub fn Link.confirm(edit self, id: RoomId, bytes: Size) -> Bool {
-  claim @spare() == old @spare() + if result { bytes } else { 0 }
+  claim @roster.spare() == old @roster.spare() + if result { bytes } else { 0 }
   claim @has_same_rooms_but(old self, id)
   claim if not result { identical(self, old self) }
 
   // A receipt is accepted if that many bytes have been taken to be sent, and is then recorded.
   claim match (old self).position(id) {
-    some(at) => result == (old @rooms[at]).may_confirm(bytes)
-      and (not result or @rooms[at].has_confirmed(old @rooms[at], bytes))
+    some(at) => result == (old @roster.rooms[at]).may_confirm(bytes)
+      and (not result or @roster.rooms[at].has_confirmed(old @roster.rooms[at], bytes))
     none => not result
   }
 
-  @rooms[@position(id) else return false].confirm(bytes)
+  @roster.rooms[@position(id) else return false].confirm(bytes)
 }
 
 // The piece that `take_piece` would return. No receipt can cover it until it's taken.
-pub fn Link.next_piece(self, id: RoomId) -> Piece? { @rooms[try @position(id)].outbox.first() }
+pub fn Link.next_piece(self, id: RoomId) -> Piece? {
+  @roster.rooms[try @position(id)].outbox.first()
+}
 
 pub fn Link.take_piece(edit self, id: RoomId) -> Piece? {
-  claim @spare() == old @spare()
+  claim @roster.spare() == old @roster.spare()
   claim @has_same_rooms_but(old self, id)
 
   // A room's pieces come out as they were granted, each once.
   claim match (old self).position(id) {
-    some(at) =>
-      result == (old @rooms[at]).outbox.first() and @rooms[at].has_given_piece(old @rooms[at])
+    some(at) => result == (old @roster.rooms[at]).outbox.first()
+      and @roster.rooms[at].has_given_piece(old @roster.rooms[at])
     none => result is none
   }
 
-  @rooms[try @position(id)].take_piece()
+  @roster.rooms[try @position(id)].take_piece()
 }
 
 // Whether every room but this one is just as it was `before`.
 spec fn Link.has_same_rooms_but(self, before: Link, id: RoomId) -> Bool {
-  @rooms.size == before.rooms.size and every i, room in before.rooms {
-    @rooms[i].is_same_class(room) and (room.id == id or identical(@rooms[i], room))
+  @roster.rooms.size == before.roster.rooms.size and every i, room in before.roster.rooms {
+    @roster.rooms[i].is_same_class(room) and (room.id == id or identical(@roster.rooms[i], room))
   }
 }
 
@@ -303,16 +261,17 @@ pub fn Link.pause(edit self, id: RoomId) -> Bool {
   claim @has_same_rooms_but(old self, id)
   claim if not result { identical(self, old self) }
   claim match (old self).position(id) {
-    some(at) => result == (old @rooms[at]).has_started()
+    some(at) => result == (old @roster.rooms[at]).has_started()
       and (not result
-        or (@rooms[at].stage == :paused(0) and @rooms[at].has_only_changed_stage(old @rooms[at])))
+        or (@roster.rooms[at].stage == :paused(0)
+          and @roster.rooms[at].has_only_changed_stage(old @roster.rooms[at])))
     none => not result
   }
 
   at = @position(id) else return false
-  if not @rooms[at].has_started() { return false }
-  remove_from_totals(edit @basic_totals, @rooms[at])
-  @rooms[at].pause()
+  if not @roster.rooms[at].has_started() { return false }
+  @totals.remove(@roster.rooms[at])
+  @roster.rooms[at].pause()
   true
 }
 
@@ -320,15 +279,15 @@ pub fn Link.pause(edit self, id: RoomId) -> Bool {
 pub fn Link.resume(edit self, id: RoomId) -> Bool {
   claim @has_same_rooms_but(old self, id)
   claim match (old self).position(id) {
-    some(at) => result == (old @rooms[at]).has_started()
-      and @rooms[at].has_resumed(old @rooms[at], old @next_turn)
+    some(at) => result == (old @roster.rooms[at]).has_started()
+      and @roster.rooms[at].has_resumed(old @roster.rooms[at], old @roster.next_turn)
     none => not result
   }
 
   at = @position(id) else return false
-  if not @rooms[at].has_started() { return false }
-  @rooms[at].resume(@next_turn)
-  @next_turn += 1
+  if not @roster.rooms[at].has_started() { return false }
+  @roster.rooms[at].resume(@roster.next_turn)
+  @roster.next_turn += 1
   true
 }
 
@@ -339,46 +298,43 @@ pub fn Link.jump(edit self, id: RoomId, segment: Size) -> Bool {
   claim if not result { identical(self, old self) }
   claim match (old self).position(id) {
     some(at) => result
-        == ((old @rooms[at]).has_started() and segment < @rooms[at].lesson.segments.size)
-      and (not result or @rooms[at].has_jumped(old @rooms[at], segment, old @next_turn))
+        == ((old @roster.rooms[at]).has_started()
+          and segment < @roster.rooms[at].lesson.segments.size)
+      and (not result
+        or @roster.rooms[at].has_jumped(old @roster.rooms[at], segment, old @roster.next_turn))
     none => not result
   }
 
   at = @position(id) else return false
-  if not @rooms[at].has_started() or segment >= @rooms[at].lesson.segments.size { return false }
-  remove_from_totals(edit @basic_totals, @rooms[at])
-  @rooms[at].jump(segment, @next_turn)
-  @next_turn += 1
+  if not @roster.rooms[at].has_started() or segment >= @roster.rooms[at].lesson.segments.size {
+    return false
+  }
+
+  @totals.remove(@roster.rooms[at])
+  @roster.rooms[at].jump(segment, @roster.next_turn)
+  @roster.next_turn += 1
   true
 }
 
 // Lets each waiting class go on if it fits, in the order that they began to wait.
-fn Link.let_waiting_go_on(edit self) {
+fn Roster.let_waiting_go_on(edit self) {
   proved require @has_space_for_started()
 
   claim @has_space_for_started() and @has_only_let_go_on(old self) and @keeps_none_waiting()
 
-  var longest: Size = 0
-  for seen, room in @rooms {
-    invariant every other in @rooms[..seen] {
-      not other.is_waiting() or other.segments_left() <= longest
-    }
-
-    if room.is_waiting() { longest = max(longest, room.segments_left()) }
-  }
-
-  @work_out_totals(longest)
+  var totals = BasicTotals()
   queue = @by_turn()
   for tried, at in queue {
-    invariant @has_space_for_started() and @has_only_let_go_on(old self) and @has_totals()
+    invariant @has_space_for_started() and @has_only_let_go_on(old self)
+    invariant totals.agree_with(@rooms)
     invariant every earlier in queue[..tried] { not @could_go_on(@rooms[earlier]) }
 
-    if @can_go_on(@rooms[at]) { @go_on(at) }
+    if @can_go_on(@rooms[at], edit totals) { @go_on(at, edit totals) }
   }
 }
 
 // The rooms' positions, with those that are waiting in the order of their turns.
-fn Link.by_turn(self) -> List<Size> {
+fn Roster.by_turn(self) -> List<Size> {
   claim every at in result { at < @rooms.size }
   claim every at in 0..@rooms.size { result.has(at) }
 
@@ -388,28 +344,18 @@ fn Link.by_turn(self) -> List<Size> {
 
 // Whether a class is waiting, though its basic versions fit to its end beside those of the classes
 // that are playing or admitted, and its first one fits beside all that has to be carried now.
-spec fn Link.could_go_on(self, room: Room) -> Bool {
+spec fn Roster.could_go_on(self, room: Room) -> Bool {
   room.is_waiting()
-    and need(@rooms, counts_asking: false) + room.basic_cost_if_playing(0)
-      <= @budget - reserved_bytes
-    and every ahead in 0..room.segments_left() {
-      basic_total(@rooms, ahead) + room.basic_cost_if_playing(ahead) <= @budget - reserved_bytes
-    }
+    and need(@rooms, counts_asking: false) + room.basic_cost_if_playing(0) <= @capacity
+    and fits_beside(@rooms, room, @capacity)
 }
 
-spec fn Link.keeps_none_waiting(self) -> Bool {
+spec fn Roster.keeps_none_waiting(self) -> Bool {
   every room in @rooms { not @could_go_on(room) }
 }
 
-// Whether the totals are worked out for each interval that a waiting class would need.
-spec fn Link.has_totals(self) -> Bool {
-  every room in @rooms {
-    not room.is_waiting() or room.segments_left() <= @basic_totals.size
-  }
-}
-
 // Whether nothing has changed since `before`, but that some waiting classes are playing.
-spec fn Link.has_only_let_go_on(self, before: Link) -> Bool {
+spec fn Roster.has_only_let_go_on(self, before: Roster) -> Bool {
   @rooms.size == before.rooms.size
     and need(@rooms, counts_asking: true) == need(before.rooms, counts_asking: true)
     and every i, room in @rooms {
@@ -419,40 +365,40 @@ spec fn Link.has_only_let_go_on(self, before: Link) -> Bool {
     }
 }
 
-fn Link.can_go_on(self, room: Room) -> Bool {
-  proved require not room.is_waiting() or room.segments_left() <= @basic_totals.size
+fn Roster.can_go_on(self, room: Room, edit totals: BasicTotals) -> Bool {
+  proved require totals.agree_with(@rooms)
 
-  claim result == @could_go_on(room)
+  claim result == @could_go_on(room) and totals.agree_with(@rooms)
 
   if not room.is_waiting() { return false }
   if @started_total() + room.basic_cost_if_playing(0) > @spare() { return false }
-  @fits(room, @capacity())
+  totals.fits(@rooms, room, @capacity)
 }
 
-fn Link.go_on(edit self, at: Size) {
-  proved require at < @rooms.size and @could_go_on(@rooms[at]) and @has_totals()
+fn Roster.go_on(edit self, at: Size, edit totals: BasicTotals) {
+  proved require at < @rooms.size and @could_go_on(@rooms[at]) and totals.agree_with(@rooms)
 
-  claim @has_space_for_started() and @has_only_let_go_on(old self) and @has_totals()
-  claim not @rooms[at].is_waiting()
+  claim @has_space_for_started() and @has_only_let_go_on(old self)
+  claim not @rooms[at].is_waiting() and totals.agree_with(@rooms)
   claim every i, room in @rooms {
     not @could_go_on(room) or (old self).could_go_on(old @rooms[i])
   }
 
   @rooms[at].go_on()
-  add_to_totals(edit @basic_totals, @rooms[at])
+  totals.add(@rooms[at])
 }
 
 // ## Damaged upgrades
 
 // Whether a piece is part of an upgrade whose file has gone bad.
 pub fn Link.is_damaged(self, lesson: Lesson, piece: Piece) -> Bool {
-  @damage.has(lesson, piece.segment, piece.version)
+  @roster.damage.has(lesson, piece.segment, piece.version)
 }
 
 // Stops granting the upgrade that a piece is part of. A basic version has no substitute, so it
 // stays.
 pub fn Link.mark_damaged(edit self, lesson: Lesson, piece: Piece) {
-  claim identical(@rooms, old @rooms)
+  claim identical(@roster.rooms, old @roster.rooms)
   claim every other: Lesson {
     every part: Piece {
       @is_damaged(other, part)
@@ -464,7 +410,7 @@ pub fn Link.mark_damaged(edit self, lesson: Lesson, piece: Piece) {
     }
   }
 
-  if piece.version > 0 { @damage.add(lesson, piece.segment, piece.version) }
+  if piece.version > 0 { @roster.damage.add(lesson, piece.segment, piece.version) }
 }
 
 // Drops or replaces a room's next piece, whose file is bad. Returns false if it can't do without
@@ -473,12 +419,12 @@ pub fn Link.fall_back(edit self, id: RoomId) -> Bool {
   claim @has_same_rooms_but(old self, id)
   claim if not result { identical(self, old self) }
   claim match (old self).position(id) {
-    some(at) => result == (old @rooms[at]).can_fall_back()
-      and (not result or @rooms[at].has_fallen_back(old @rooms[at]))
+    some(at) => result == (old @roster.rooms[at]).can_fall_back()
+      and (not result or @roster.rooms[at].has_fallen_back(old @roster.rooms[at]))
     none => not result
   }
 
-  @rooms[@position(id) else return false].fall_back()
+  @roster.rooms[@position(id) else return false].fall_back()
 }
 
 // ## Intervals
@@ -486,39 +432,47 @@ pub fn Link.fall_back(edit self, id: RoomId) -> Bool {
 // Grants each room the segment that's due, and divides what's left between lists and loans.
 pub fn Link.begin_interval(edit self) {
   // Once it has started, a room that keeps up is granted its next segment, whatever the others do.
-  claim every room in old @rooms {
-    not room.keeps_up() or any later in @rooms { later.has_moved_on_from(room) }
+  claim every room in old @roster.rooms {
+    not room.keeps_up() or any later in @roster.rooms { later.has_moved_on_from(room) }
   }
 
   // **Nobody goes without need,** and a class that has started never goes for the sake of a new
   // one, or of one that's waiting to go on.
-  claim every room in old @rooms {
-    if (old self).has_space_for(room) {
-      any later in @rooms { later.follows(room) }
+  claim every room in old @roster.rooms {
+    if (old @roster).has_space_for(room) {
+      any later in @roster.rooms { later.follows(room) }
     }
   }
 
-  // `start` is the link after any rooms have been cut off, and before anything is granted.
-  claim any start: Link {
-    start.is_what_remains_of(old self)
-      and start.has_let_go_on(old self)
-      and @was_granted_fairly(start)
+  // `start` is the roster after any rooms have been cut off, and before anything is granted.
+  claim any start: Roster {
+    start.is_what_remains_of(old @roster)
+      and start.has_let_go_on(old @roster)
+      and @roster.was_granted_fairly(start, @replies)
   }
 
+  // The totals count from the next interval, and that's about to be another.
+  @totals.clear()
   @replies.begin_interval()
-  @basic_totals.clear()
-  @make_space()
-  @grant_segments()
+  @roster.make_space()
+  @roster.grant_segments(edit @replies)
+}
+
+// Whether the next interval could begin without cutting off a room to make space.
+pub fn Link.has_space_for_started(self) -> Bool {
+  claim result == (need(@roster.rooms, counts_asking: false) <= @roster.capacity)
+
+  @roster.has_space_for_started()
 }
 
 // Whether a room has a right to the next interval. It does if it isn't late or owing too often or
 // paused too long, and the basic versions fit beside what's on its way. Once it has started, new
 // classes don't count, and nor do waiting ones.
-spec fn Link.has_space_for(self, room: Room) -> Bool {
+spec fn Roster.has_space_for(self, room: Room) -> Bool {
   (room.lacking == 0 or room.times_late + 1 < max_times_late)
     and (not room.is_owing() or room.times_owing + 1 < max_times_owing)
     and not room.is_pause_spent()
-    and need(@rooms, counts_asking: not room.has_started()) <= @budget - reserved_bytes
+    and need(@rooms, counts_asking: not room.has_started()) <= @capacity
 }
 
 // What the next interval has to carry: all that's on its way, and the basic versions of the classes
@@ -533,8 +487,8 @@ spec fn first_cost(room: Room, counts_asking: Bool) -> Int {
 }
 
 // Whether each room here is one from `before`, carried into a new interval.
-spec fn Link.is_what_remains_of(self, before: Link) -> Bool {
-  @budget == before.budget and identical(@damage, before.damage) and every room in @rooms {
+spec fn Roster.is_what_remains_of(self, before: Roster) -> Bool {
+  @capacity == before.capacity and identical(@damage, before.damage) and every room in @rooms {
     any earlier in before.rooms {
       room.is_carried_over_from(earlier)
         and not earlier.is_pause_spent()
@@ -545,44 +499,44 @@ spec fn Link.is_what_remains_of(self, before: Link) -> Bool {
 
 // **Nobody waits without need.** No class that's still waiting would fit, unless it was tried
 // beside a new class that has since been refused.
-spec fn Link.has_let_go_on(self, before: Link) -> Bool {
+spec fn Roster.has_let_go_on(self, before: Roster) -> Bool {
   @keeps_none_waiting() or @has_turned_away(before)
 }
 
-spec fn Link.has_turned_away(self, before: Link) -> Bool {
+spec fn Roster.has_turned_away(self, before: Roster) -> Bool {
   any earlier in before.rooms {
     not earlier.has_started() and every room in @rooms { room.id != earlier.id }
   }
 }
 
 // The rules for what one interval grants.
-spec fn Link.was_granted_fairly(self, start: Link) -> Bool {
+spec fn Roster.was_granted_fairly(self, start: Roster, replies: Replies) -> Bool {
   any versions: List<Size> {
     @has_served(start, versions)
       and if start.has_late_room() {
-        @has_no_upgrade_since(start) and @replies.extra_allowed == 0
+        @has_no_upgrade_since(start) and replies.extra_allowed == 0
       } else {
         start.has_best_worst_picture(versions)
           and start.withholds_nothing(versions)
           and start.is_unharmed_by_loans(versions)
-          and @replies.has_share_of(start.left_by(versions))
+          and replies.has_share_of(start.left_by(versions))
       }
   }
 }
 
-spec fn Link.has_late_room(self) -> Bool {
+spec fn Roster.has_late_room(self) -> Bool {
   any room in @rooms { room.is_late() }
 }
 
 // Every room that has a segment due is granted its entry in `versions`, ahead of any loans.
-spec fn Link.has_served(self, start: Link, versions: [Size]) -> Bool {
+spec fn Roster.has_served(self, start: Roster, versions: [Size]) -> Bool {
   @rooms.size == start.rooms.size
     and start.can_carry(versions)
     and every i, room in @rooms { room.was_served(start.rooms[i], versions[i]) }
 }
 
 // **Basics first.** No byte of an upgrade, and no loan, has been granted to anyone.
-spec fn Link.has_no_upgrade_since(self, start: Link) -> Bool {
+spec fn Roster.has_no_upgrade_since(self, start: Roster) -> Bool {
   @rooms.size == start.rooms.size and every i, room in @rooms {
     every at in start.rooms[i].outbox.size..room.outbox.size {
       room.outbox[at].is_due and (room.outbox[at].version == 0 or room.outbox[at].length == 0)
@@ -591,7 +545,7 @@ spec fn Link.has_no_upgrade_since(self, start: Link) -> Bool {
 }
 
 // **The worst picture.** No other choice of versions that fits has a better lowest score.
-spec fn Link.has_best_worst_picture(self, versions: [Size]) -> Bool {
+spec fn Roster.has_best_worst_picture(self, versions: [Size]) -> Bool {
   every rival: List<Size> {
     every score: Score {
       if @can_carry(rival) and @all_reach(rival, score) { @all_reach(versions, score) }
@@ -600,13 +554,13 @@ spec fn Link.has_best_worst_picture(self, versions: [Size]) -> Bool {
 }
 
 // The bytes that these versions leave for lists and loans.
-spec fn Link.left_by(self, versions: [Size]) -> Int {
-  @budget - reserved_bytes - @rooms.sum(room => room.unconfirmed) - costs(@rooms, versions).sum()
+spec fn Roster.left_by(self, versions: [Size]) -> Int {
+  @capacity - @rooms.sum(room => room.unconfirmed) - costs(@rooms, versions).sum()
 }
 
 // **Only spare bytes go to lists and loans.** All that these versions leave couldn't improve any
 // one of them.
-spec fn Link.withholds_nothing(self, versions: [Size]) -> Bool {
+spec fn Roster.withholds_nothing(self, versions: [Size]) -> Bool {
   left = @left_by(versions)
   versions.size == @rooms.size
     and every i, room in @rooms { room.cannot_improve(versions[i], left, @damage) }
@@ -614,7 +568,7 @@ spec fn Link.withholds_nothing(self, versions: [Size]) -> Bool {
 
 // **Loans that are confirmed in time do no harm.** With nothing on its way, the lowest score is at
 // least what this interval could have reached if no byte had ever been lent.
-spec fn Link.is_unharmed_by_loans(self, versions: [Size]) -> Bool {
+spec fn Roster.is_unharmed_by_loans(self, versions: [Size]) -> Bool {
   (any room in @rooms { room.unconfirmed > 0 }) or every rival: List<Size> {
     every score: Score {
       if @can_carry_whole(rival) and @all_reach(rival, score) { @all_reach(versions, score) }
@@ -623,9 +577,9 @@ spec fn Link.is_unharmed_by_loans(self, versions: [Size]) -> Bool {
 }
 
 // Whether all of each room's entry in `versions` is sound, and fits its limit and the budget.
-spec fn Link.can_carry_whole(self, versions: [Size]) -> Bool {
+spec fn Roster.can_carry_whole(self, versions: [Size]) -> Bool {
   versions.size == @rooms.size
-    and whole_costs(@rooms, versions).sum() <= @budget - reserved_bytes
+    and whole_costs(@rooms, versions).sum() <= @capacity
     and every i, room in @rooms {
       room.whole_cost(versions[i]) <= room.limit
         and not @damage.has(room.lesson, room.next, versions[i])
@@ -639,28 +593,27 @@ spec fn whole_costs(rooms: [Room], versions: [Size]) -> [Int] {
   range_list(0, rooms.size).map(i => rooms[i].whole_cost(versions.get(i) else 0))
 }
 
-fn Link.grant_segments(edit self) {
-  proved require @has_space_for_basics()
-    and @replies.extra_allowed == 0
-    and @basic_totals.is_empty()
+fn Roster.grant_segments(edit self, edit replies: Replies) {
+  proved require @has_space_for_basics() and replies.extra_allowed == 0
 
   claim @rooms.size == old @rooms.size
   claim every i, room in old @rooms { @rooms[i].has_moved_on_from(room) }
-  claim @was_granted_fairly(old self)
+  claim @was_granted_fairly(old self, replies)
+  claim replies.extra_allowed * line_size <= @spare()
 
   is_behind = @is_behind()
   versions = if is_behind { @versions_without_upgrades() } else { @fairest_versions() }
   prove is_behind or @is_unharmed_by_loans(versions) by { loans_do_no_harm(self, versions) }
   @grant_due(versions)
   if not is_behind {
-    @replies.set_aside_extra_lines(@spare())
-    @lend_spare()
+    replies.set_aside_extra_lines(@spare())
+    @lend_spare(for_lists: replies.extra_allowed * line_size)
   }
 
   prove @has_served(old self, versions)
 }
 
-fn Link.is_behind(self) -> Bool {
+fn Roster.is_behind(self) -> Bool {
   claim result == @has_late_room()
 
   prove every room in @rooms { (room.lacking > 0) == room.is_late() } by {
@@ -670,27 +623,24 @@ fn Link.is_behind(self) -> Bool {
   @rooms.any(room => room.lacking > 0)
 }
 
-fn Link.has_space_for_basics(self) -> Bool { @rooms.sum(room => room.basic_cost(0)) <= @spare() }
+fn Roster.has_space_for_basics(self) -> Bool { @rooms.sum(room => room.basic_cost(0)) <= @spare() }
 
-// Whether the next interval could begin without cutting off a room to make space.
-pub fn Link.has_space_for_started(self) -> Bool {
-  claim result == (need(@rooms, counts_asking: false) <= @capacity())
+fn Roster.has_space_for_started(self) -> Bool {
+  claim result == (need(@rooms, counts_asking: false) <= @capacity)
 
   @started_total() <= @spare()
 }
 
 // What the basic versions of the classes that have started take in the next interval.
-fn Link.started_total(self) -> Size {
+fn Roster.started_total(self) -> Size {
   @rooms.sum(room => if room.has_started() { room.basic_cost(0) } else { 0 })
 }
 
 // Bytes that are still on their way may arrive in the new interval, so they count against its
 // budget too. If that leaves too little for the classes that have started, those that are furthest
 // behind have to go. The space that's left is for the waiting classes, and then for new ones.
-fn Link.make_space(edit self) {
-  proved require @basic_totals.is_empty()
-
-  claim @has_space_for_basics() and @basic_totals.is_empty()
+fn Roster.make_space(edit self) {
+  claim @has_space_for_basics()
   claim every room in old @rooms { not room.keeps_up() or is_seated(@rooms, room) }
   claim every room in old @rooms {
     not (old self).has_space_for(room) or is_seated(@rooms, room)
@@ -706,14 +656,11 @@ fn Link.make_space(edit self) {
   }
 
   prove @is_what_remains_of(old self)
-  @basic_totals.clear()
   @turn_away_newest()
 }
 
 // Ends the interval, and cuts off the classes that can't stay for the next.
-fn Link.cut_off(edit self) {
-  proved require @basic_totals.is_empty()
-
+fn Roster.cut_off(edit self) {
   claim @has_space_for_started() and @is_what_remains_of(old self)
   claim need(@rooms, counts_asking: true) <= need(old @rooms, counts_asking: true)
   claim every room in old @rooms { not room.keeps_up() or is_seated(@rooms, room) }
@@ -751,9 +698,7 @@ spec fn are_among(rooms: [Room], earlier: [Room]) -> Bool {
   }
 }
 
-fn Link.end_spent_pauses(edit self) {
-  proved require @basic_totals.is_empty()
-
+fn Roster.end_spent_pauses(edit self) {
   claim every counts_asking: Bool {
     need(@rooms, counts_asking) <= need(old @rooms, counts_asking)
   }
@@ -763,7 +708,7 @@ fn Link.end_spent_pauses(edit self) {
   @rooms.retain(room => not room.is_pause_spent())
 }
 
-fn Link.end_interval(edit self) {
+fn Roster.end_interval(edit self) {
   proved require every room in @rooms { not room.is_pause_spent() }
 
   claim @rooms.size == old @rooms.size
@@ -777,9 +722,7 @@ fn Link.end_interval(edit self) {
   proof sums_le(@rooms, old @rooms, room => room.unconfirmed, room => room.unconfirmed)
 }
 
-fn Link.cut_off_late_or_owing(edit self) {
-  proved require @basic_totals.is_empty()
-
+fn Roster.cut_off_late_or_owing(edit self) {
   claim every counts_asking: Bool {
     need(@rooms, counts_asking) <= need(old @rooms, counts_asking)
   }
@@ -796,13 +739,11 @@ fn Link.cut_off_late_or_owing(edit self) {
   @rooms.retain(room => room.times_late < max_times_late and room.times_owing < max_times_owing)
 }
 
-fn Link.cut_off_furthest(edit self) {
-  proved require @basic_totals.is_empty()
-
+fn Roster.cut_off_furthest(edit self) {
   claim @has_space_for_started() and are_among(@rooms, old @rooms)
   claim need(@rooms, counts_asking: true) <= need(old @rooms, counts_asking: true)
   claim every room in old @rooms { room.unconfirmed > 0 or is_seated(@rooms, room) }
-  claim if need(old @rooms, counts_asking: false) <= @capacity() { identical(self, old self) }
+  claim if need(old @rooms, counts_asking: false) <= @capacity { identical(self, old self) }
 
   while not @has_space_for_started() {
     furthest = @rooms.find_max_by(room => room.unconfirmed) else panic("an empty link has space")
@@ -811,13 +752,13 @@ fn Link.cut_off_furthest(edit self) {
   }
 }
 
-fn Link.turn_away_newest(edit self) {
-  proved require @has_space_for_started() and @basic_totals.is_empty()
+fn Roster.turn_away_newest(edit self) {
+  proved require @has_space_for_started()
 
   claim @has_space_for_basics() and are_among(@rooms, old @rooms)
   claim every room in old @rooms { not room.has_started() or is_seated(@rooms, room) }
   claim identical(self, old self) or @has_turned_away(old self)
-  claim if need(old @rooms, counts_asking: true) <= @capacity() { identical(self, old self) }
+  claim if need(old @rooms, counts_asking: true) <= @capacity { identical(self, old self) }
 
   while not @has_space_for_basics() {
     newest = @rooms.find_last_where(room => not room.has_started()) else panic("the others fit")
@@ -827,11 +768,10 @@ fn Link.turn_away_newest(edit self) {
 
 // Whether each room could be granted its entry in `versions`, within this interval's budget and
 // its own limit.
-spec fn Link.can_carry(self, versions: [Size]) -> Bool {
+spec fn Roster.can_carry(self, versions: [Size]) -> Bool {
   versions.size == @rooms.size
     and (every i, room in @rooms { room.may_take(versions[i], @damage) })
-    and @rooms.sum(room => room.unconfirmed) + costs(@rooms, versions).sum()
-      <= @budget - reserved_bytes
+    and @rooms.sum(room => room.unconfirmed) + costs(@rooms, versions).sum() <= @capacity
 }
 
 // What each room's entry in `versions` would cost.
@@ -842,11 +782,11 @@ spec fn costs(rooms: [Room], versions: [Size]) -> [Int] {
   range_list(0, rooms.size).map(i => rooms[i].cost(0, versions.get(i) else 0))
 }
 
-spec fn Link.all_reach(self, versions: [Size], score: Int) -> Bool {
+spec fn Roster.all_reach(self, versions: [Size], score: Int) -> Bool {
   versions.size == @rooms.size and every i, room in @rooms { room.reaches(versions[i], score) }
 }
 
-fn Link.versions_without_upgrades(self) -> List<Size> {
+fn Roster.versions_without_upgrades(self) -> List<Size> {
   proved require @has_space_for_basics()
 
   claim @can_carry(result)
@@ -857,7 +797,7 @@ fn Link.versions_without_upgrades(self) -> List<Size> {
   versions
 }
 
-fn Link.fairest_versions(self) -> List<Size> {
+fn Roster.fairest_versions(self) -> List<Size> {
   proved require @has_space_for_basics()
 
   claim @can_carry(result) and @has_best_worst_picture(result) and @withholds_nothing(result)
@@ -894,8 +834,8 @@ fn Link.fairest_versions(self) -> List<Size> {
   versions
 }
 
-fn Link.grant_due(edit self, versions: [Size]) {
-  proved require @can_carry(versions) and @replies.extra_allowed == 0 and @basic_totals.is_empty()
+fn Roster.grant_due(edit self, versions: [Size]) {
+  proved require @can_carry(versions)
 
   claim @rooms.size == old @rooms.size and @spare() == (old self).left_by(versions)
   claim every i, room in @rooms { room.was_granted_due(old @rooms[i], versions[i]) }
@@ -910,29 +850,36 @@ fn Link.grant_due(edit self, versions: [Size]) {
     @rooms[index].grant_due(versions[index])
   }
 
-  prove every ahead: Size { basic_total(@rooms, ahead) <= @capacity() } by {
+  prove every ahead: Size { basic_total(@rooms, ahead) <= @capacity } by {
     spec later: Size = min(ahead, max_segments) + 1
     sums_le(@rooms, old @rooms, room => room.basic_cost(ahead), room => room.basic_cost(later))
-    prove basic_total(old @rooms, later) <= @capacity()
+    prove basic_total(old @rooms, later) <= @capacity
   }
 }
 
-fn Link.left_for_loans(self) -> Size { @spare() - @replies.extra_allowed * line_size }
+fn Roster.lend_spare(edit self, for_lists: Size) {
+  proved require for_lists <= @spare()
 
-fn Link.lend_spare(edit self) {
+  claim for_lists <= @spare()
+
   // **Loans.** They come after what's due, and leave it as it was.
   claim @rooms.size == old @rooms.size
   claim every i, room in @rooms { room.was_only_lent(old @rooms[i]) }
 
-  for loan in lend.propose_loans(@rooms, @left_for_loans(), @capacity(), @damage) { @lend(loan) }
+  for loan in lend.propose_loans(@rooms, @spare() - for_lists, @capacity, @damage) {
+    @lend(loan, for_lists)
+  }
 }
 
 // Grants as much of a loan as the link and the room's limit have space for.
-fn Link.lend(edit self, loan: Loan) {
+fn Roster.lend(edit self, loan: Loan, for_lists: Size) {
+  proved require for_lists <= @spare()
+
+  claim for_lists <= @spare()
   claim @rooms.size == old @rooms.size
   claim every i, room in @rooms { room.was_only_lent(old @rooms[i]) }
 
-  spare = @left_for_loans()
+  spare = @spare() - for_lists
   edit room = @rooms.get(loan.room) else panic("a loan is for a room that's playing")
   length = min(loan.length, plan.lendable(min(spare, room.headroom())))
   if length > 0 { room.grant_ahead(loan.ahead, loan.version, length) }
@@ -976,15 +923,15 @@ proof fn rival_sets_price(
   prove every i, room in rooms { share.price(choices[i], score) <= room.cost(0, rival[i]) }
 }
 
-proof fn loans_do_no_harm(link: Link, versions: [Size]) {
-  claim if link.has_best_worst_picture(versions) { link.is_unharmed_by_loans(versions) }
+proof fn loans_do_no_harm(roster: Roster, versions: [Size]) {
+  claim if roster.has_best_worst_picture(versions) { roster.is_unharmed_by_loans(versions) }
 
   prove every rival: List<Size> {
     every score: Score {
-      if (every room in link.rooms { room.unconfirmed == 0 })
-          and link.can_carry_whole(rival)
-          and link.all_reach(rival, score) {
-        link.can_carry(rival)
+      if (every room in roster.rooms { room.unconfirmed == 0 })
+          and roster.can_carry_whole(rival)
+          and roster.all_reach(rival, score) {
+        roster.can_carry(rival)
       }
     }
   }

@@ -93,7 +93,7 @@ test "late bytes count against the next budget, and only the room furthest behin
   link.begin_interval()
   _ = link.confirm_all(prompt)
   link.begin_interval()
-  expect link.rooms.map(room => room.id) == [slow, prompt]
+  expect link.roster.rooms.map(room => room.id) == [slow, prompt]
   expect link.take_piece(stuck) is none
 }
 
@@ -178,7 +178,7 @@ test "while a room is late, nothing is lent, but a version that has all been len
   prompt = link.start([slide, mouth, mouth])
   _ = link.start([slide, slide, slide])
   _ = link.play([prompt])
-  link.rooms[0].grant_ahead(0, 1, 1000)
+  link.roster.rooms[0].grant_ahead(0, 1, 1000)
   _ = link.confirm_all(prompt)
   link.begin_interval()
   expect link.confirm_all(prompt)
@@ -190,8 +190,8 @@ test "while a room is late, the best of the versions that have all been lent is 
   prompt = link.start([slide, mouth])
   _ = link.start([slide, slide])
   _ = link.play([prompt])
-  link.rooms[0].grant_ahead(0, 1, 1000)
-  link.rooms[0].grant_ahead(0, 2, 2000)
+  link.roster.rooms[0].grant_ahead(0, 1, 1000)
+  link.roster.rooms[0].grant_ahead(0, 2, 2000)
   _ = link.confirm_all(prompt)
   expect link.play([prompt]) == [2]
 }
@@ -239,7 +239,7 @@ test "a room whose loan is still on its way isn't cut off to make space for a ne
   expect link.confirm(playing, 200 + 128 + loan.length - 100)
   _ = link.start([costing(800)])
   link.begin_interval()
-  expect link.rooms.map(room => room.id) == [playing]
+  expect link.roster.rooms.map(room => room.id) == [playing]
 }
 
 test "a loan that isn't confirmed in time counts against the next interval, like any other bytes" {
@@ -284,7 +284,7 @@ test "a loan that's still on its way counts against the limit, but what has all 
   id = link.start([costing(200), mouth], limit)
   link.begin_interval()
   _ = link.confirm_all(id)
-  link.rooms[0].grant_ahead(0, 1, lent)
+  link.roster.rooms[0].grant_ahead(0, 1, lent)
   link.begin_interval()
   expect link.confirm_all(id).last()?.version == version
 }
@@ -309,7 +309,7 @@ test "rooms with limits share the intervals, so that the first don't leave the l
 
 // Finds that the file of the room's next piece is bad, and returns whether the class can go on.
 fn Link.find_damage(edit self, id: RoomId) -> Bool {
-  room = @rooms.first_where(each => each.id == id) else panic("it isn't playing")
+  room = @roster.rooms.first_where(each => each.id == id) else panic("it isn't playing")
   @mark_damaged(copy room.lesson, @next_piece(id) else panic("it has no piece"))
   @fall_back(id)
 }
@@ -319,7 +319,7 @@ test "a due piece gives way to the basic version only if that's no larger" {
   id = link.start([costing(200), [(300, 30), (1000, 60)]])
   _ = link.play([id])
   lent = each(700, 701, 1000)
-  link.rooms[0].grant_ahead(0, 1, lent)
+  link.roster.rooms[0].grant_ahead(0, 1, lent)
   _ = link.confirm_all(id)
   link.begin_interval()
   expect link.find_damage(id) == (lent == 700)
@@ -374,7 +374,7 @@ test "waiting classes are tried in turn, and one that doesn't fit doesn't hold u
   // Each one pauses just before its peak.
   for at, id in ids {
     _ = link.play_segments(ids)
-    expect link.pause(id) and link.rooms[at].segments_left() == 1
+    expect link.pause(id) and link.roster.rooms[at].segments_left() == 1
   }
 
   expect link.resume(ids[1]) and link.resume(ids[0]) and link.resume(ids[2])

@@ -310,9 +310,9 @@ fn City.expect_no_harm_from_waiting(self) {
 
 // The classes that are playing go on, or are cut off, just as if no new one had asked to start.
 fn expect_no_harm_from_newcomers(link: Link) {
-  playing = link.rooms.filter(room => room.has_started()).map(room => room.id)
+  playing = link.roster.rooms.filter(room => room.has_started()).map(room => room.id)
   var crowded = copy link, alone = copy link
-  for room in link.rooms {
+  for room in link.roster.rooms {
     if not playing.has(room.id) { alone.leave(room.id) }
   }
 
@@ -326,7 +326,7 @@ fn City.play_interval(edit self, shortfall_at: fn(Int) -> Shortfall) {
   @expect_no_harm_from_waiting()
   @link.begin_interval()
   @cut_off()
-  expect @link.rooms.map(room => room.id) == @viewers.map(viewer => viewer.id)
+  expect @link.roster.rooms.map(room => room.id) == @viewers.map(viewer => viewer.id)
   for ahead in 0..14 {
     expect @viewers.sum(viewer => viewer.basic_cost(ahead)) <= capacity
   }
