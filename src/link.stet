@@ -2,6 +2,8 @@
 // Nothing here waits or uses a port.
 must only panic explicitly
 
+part link/admission, link/pieces
+
 import ./lend { Loan }
 import ./lesson { Damage, Lesson, Score, max_segments }
 import ./plan
@@ -82,121 +84,7 @@ pub fn Link.new(budget: Budget) -> Link {
 // The part of the capacity that isn't on its way to a room.
 fn Roster.spare(self) -> Size { @capacity - @rooms.sum(room => room.unconfirmed) }
 
-spec fn held(rooms: [Room]) -> Int { rooms.sum(room => room.held_place()) }
-
-// ## Classes
-
-// Admits a class, or returns none if there's no space for it beside the others and the places that
-// are held. It starts in the next interval, unless bytes that are still on their way leave too
-// little by then.
-pub fn Link.admit(
-  edit self,
-  lesson: Frozen<Lesson>,
-  first_segment: Size,
-  limit: Size = no_limit,
-) -> RoomId? {
-  require first_segment < lesson.segments.size
-
-  // A class is refused only if it has to be, and asking never disturbs the others.
-  claim (result is not none)
-    == (old @roster.rooms.size < max_rooms
-      and every segment in first_segment..lesson.segments.size {
-        basic_total(old @roster.rooms, segment - first_segment)
-            + held(old @roster.rooms)
-            + line_size
-            + lesson.segments[segment].versions[0].bytes
-          <= @roster.capacity
-      })
-
-  claim if result is none { identical(self, Link { ..old self, totals: @totals }) }
-
-  claim if result is some(id) {
-    not (old self).has_class(id)
-      and identical(
-        @roster.rooms,
-        old @roster.rooms + [Room(id, lesson, first_segment, limit, @roster.capacity)],
-      )
-  }
-
-  claim @roster.spare() == old @roster.spare()
-
-  // **A held place is never taken.** For as long as the new class plays, all the stopped ones could
-  // be sent any basic version that they have left, or could go back to.
-  claim result is none or every ahead in 0..lesson.segments.size - first_segment {
-    basic_total(@roster.rooms, ahead) + held(@roster.rooms) <= @roster.capacity
-  }
-
-  if @roster.rooms.size >= max_rooms { return none }
-  newcomer = Room(RoomId(@roster.next_id), lesson, first_segment, limit, @roster.capacity)
-  unheld = @roster.capacity - @roster.rooms.sum(room => room.held_place())
-  if not @totals.fits(@roster.rooms, newcomer, unheld) { return none }
-
-  id = newcomer.id
-  @roster.next_id += 1
-  @totals.add(newcomer)
-  @roster.rooms.push(newcomer)
-  id
-}
-
-pub fn Link.leave(edit self, id: RoomId) {
-  claim not @has_class(id)
-  claim match (old self).position(id) {
-    some(at) => identical(@roster.rooms, (old @roster.rooms).without(at))
-    none => identical(@roster.rooms, old @roster.rooms)
-  }
-
-  if @position(id) is some(at) { @totals.remove(@roster.rooms.remove(at)) }
-}
-
 fn Link.position(self, id: RoomId) -> Size? { @roster.rooms.find_where(room => room.id == id) }
-
-pub fn Link.has_class(self, id: RoomId) -> Bool { @position(id) is not none }
-
-pub fn Link.is_waiting_to_start(self, id: RoomId) -> Bool {
-  @position(id) is some(at) and not @roster.rooms[at].has_started()
-}
-
-pub fn Link.is_pause_spent(self, id: RoomId) -> Bool {
-  @position(id) is some(at) and @roster.rooms[at].is_pause_spent()
-}
-
-pub fn Link.is_complete(self, id: RoomId) -> Bool {
-  @position(id) is some(at) and @roster.rooms[at].is_complete()
-}
-
-pub fn Link.confirm(edit self, id: RoomId, bytes: Size) -> Bool {
-  claim @roster.spare() == old @roster.spare() + if result { bytes } else { 0 }
-  claim @has_same_rooms_but(old self, id)
-  claim if not result { identical(self, old self) }
-
-  // A receipt is accepted if that many bytes have been taken to be sent, and is then recorded.
-  claim match (old self).position(id) {
-    some(at) => result == (old @roster.rooms[at]).may_confirm(bytes)
-      and (not result or @roster.rooms[at].has_confirmed(old @roster.rooms[at], bytes))
-    none => not result
-  }
-
-  @roster.rooms[@position(id) else return false].confirm(bytes)
-}
-
-// The piece that `take_piece` would return. No receipt can cover it until it's taken.
-pub fn Link.next_piece(self, id: RoomId) -> Piece? {
-  @roster.rooms[try @position(id)].outbox.first()
-}
-
-pub fn Link.take_piece(edit self, id: RoomId) -> Piece? {
-  claim @roster.spare() == old @roster.spare()
-  claim @has_same_rooms_but(old self, id)
-
-  // A room's pieces come out as they were granted, each once.
-  claim match (old self).position(id) {
-    some(at) => result == (old @roster.rooms[at]).outbox.first()
-      and @roster.rooms[at].has_given_piece(old @roster.rooms[at])
-    none => result is none
-  }
-
-  @roster.rooms[try @position(id)].take_piece()
-}
 
 // Whether every room but this one is just as it was `before`.
 spec fn Link.has_same_rooms_but(self, before: Link, id: RoomId) -> Bool {
@@ -204,8 +92,6 @@ spec fn Link.has_same_rooms_but(self, before: Link, id: RoomId) -> Bool {
     @roster.rooms[i].is_same_class(room) and (room.id == id or identical(@roster.rooms[i], room))
   }
 }
-
-// ## Refusals and lists
 
 // These only pass on what a connection asks of `Replies`.
 
@@ -253,8 +139,6 @@ pub fn Link.end_list_line(edit self, id: ListId) {
 spec fn Link.has_only_replied(self, before: Link) -> Bool {
   identical(self, Link { ..before, replies: @replies })
 }
-
-// ## Pausing and going on
 
 // Stops a class at once. Returns false if it hasn't started.
 pub fn Link.pause(edit self, id: RoomId) -> Bool {
@@ -387,47 +271,6 @@ fn Roster.go_on(edit self, at: Size, edit totals: BasicTotals) {
   @rooms[at].go_on()
   totals.add(@rooms[at])
 }
-
-// ## Damaged upgrades
-
-// Whether a piece is part of an upgrade whose file has gone bad.
-pub fn Link.is_damaged(self, lesson: Lesson, piece: Piece) -> Bool {
-  @roster.damage.has(lesson, piece.segment, piece.version)
-}
-
-// Stops granting the upgrade that a piece is part of. A basic version has no substitute, so it
-// stays.
-pub fn Link.mark_damaged(edit self, lesson: Lesson, piece: Piece) {
-  claim identical(@roster.rooms, old @roster.rooms)
-  claim every other: Lesson {
-    every part: Piece {
-      @is_damaged(other, part)
-        == ((old self).is_damaged(other, part)
-          or (piece.version > 0
-            and other.name == lesson.name
-            and part.segment == piece.segment
-            and part.version == piece.version))
-    }
-  }
-
-  if piece.version > 0 { @roster.damage.add(lesson, piece.segment, piece.version) }
-}
-
-// Drops or replaces a room's next piece, whose file is bad. Returns false if it can't do without
-// it.
-pub fn Link.fall_back(edit self, id: RoomId) -> Bool {
-  claim @has_same_rooms_but(old self, id)
-  claim if not result { identical(self, old self) }
-  claim match (old self).position(id) {
-    some(at) => result == (old @roster.rooms[at]).can_fall_back()
-      and (not result or @roster.rooms[at].has_fallen_back(old @roster.rooms[at]))
-    none => not result
-  }
-
-  @roster.rooms[@position(id) else return false].fall_back()
-}
-
-// ## Intervals
 
 // Grants each room the segment that's due, and divides what's left between lists and loans.
 pub fn Link.begin_interval(edit self) {
@@ -884,8 +727,6 @@ fn Roster.lend(edit self, loan: Loan, for_lists: Size) {
   length = min(loan.length, plan.lendable(min(spare, room.headroom())))
   if length > 0 { room.grant_ahead(loan.ahead, loan.version, length) }
 }
-
-// ## Lemmas
 
 proof fn step_is_cheapest_upgrade(room: Room, choice: Choice, left: Int, damage: Damage) {
   require room.is_offered(choice.offers, 0, room.headroom(), damage)
