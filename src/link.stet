@@ -2,7 +2,13 @@
 // Nothing here waits or uses a port.
 must only panic explicitly
 
-part link/admission, link/pieces, link/pausing, link/cutoffs
+part link/admission
+part link/pieces
+part link/pausing
+part link/cutoffs
+part link/granting
+part link/fairness
+part link/lemmas
 
 import ./lend { Loan }
 import ./lesson { Damage, Lesson, Score, max_segments }
@@ -168,287 +174,4 @@ pub fn Link.has_space_for_started(self) -> Bool {
   claim result == (need(@roster.rooms, counts_asking: false) <= @roster.capacity)
 
   @roster.has_space_for_started()
-}
-
-// The rules for what one interval grants.
-spec fn Roster.was_granted_fairly(self, start: Roster, replies: Replies) -> Bool {
-  any versions: List<Size> {
-    @has_served(start, versions)
-      and if start.has_late_room() {
-        @has_no_upgrade_since(start) and replies.extra_allowed == 0
-      } else {
-        start.has_best_worst_picture(versions)
-          and start.withholds_nothing(versions)
-          and start.is_unharmed_by_loans(versions)
-          and replies.has_share_of(start.left_by(versions))
-      }
-  }
-}
-
-spec fn Roster.has_late_room(self) -> Bool {
-  any room in @rooms { room.is_late() }
-}
-
-// Every room that has a segment due is granted its entry in `versions`, ahead of any loans.
-spec fn Roster.has_served(self, start: Roster, versions: [Size]) -> Bool {
-  @rooms.size == start.rooms.size
-    and start.can_carry(versions)
-    and every i, room in @rooms { room.was_served(start.rooms[i], versions[i]) }
-}
-
-// **Basics first.** No byte of an upgrade, and no loan, has been granted to anyone.
-spec fn Roster.has_no_upgrade_since(self, start: Roster) -> Bool {
-  @rooms.size == start.rooms.size and every i, room in @rooms {
-    every at in start.rooms[i].outbox.size..room.outbox.size {
-      room.outbox[at].is_due and (room.outbox[at].version == 0 or room.outbox[at].length == 0)
-    }
-  }
-}
-
-// **The worst picture.** No other choice of versions that fits has a better lowest score.
-spec fn Roster.has_best_worst_picture(self, versions: [Size]) -> Bool {
-  every rival: List<Size> {
-    every score: Score {
-      if @can_carry(rival) and @all_reach(rival, score) { @all_reach(versions, score) }
-    }
-  }
-}
-
-// The bytes that these versions leave for lists and loans.
-spec fn Roster.left_by(self, versions: [Size]) -> Int {
-  @capacity - @rooms.sum(room => room.unconfirmed) - costs(@rooms, versions).sum()
-}
-
-// **Only spare bytes go to lists and loans.** All that these versions leave couldn't improve any
-// one of them.
-spec fn Roster.withholds_nothing(self, versions: [Size]) -> Bool {
-  left = @left_by(versions)
-  versions.size == @rooms.size
-    and every i, room in @rooms { room.cannot_improve(versions[i], left, @damage) }
-}
-
-// **Loans that are confirmed in time do no harm.** With nothing on its way, the lowest score is at
-// least what this interval could have reached if no byte had ever been lent.
-spec fn Roster.is_unharmed_by_loans(self, versions: [Size]) -> Bool {
-  (any room in @rooms { room.unconfirmed > 0 }) or every rival: List<Size> {
-    every score: Score {
-      if @can_carry_whole(rival) and @all_reach(rival, score) { @all_reach(versions, score) }
-    }
-  }
-}
-
-// Whether all of each room's entry in `versions` is sound, and fits its limit and the budget.
-spec fn Roster.can_carry_whole(self, versions: [Size]) -> Bool {
-  versions.size == @rooms.size
-    and whole_costs(@rooms, versions).sum() <= @capacity
-    and every i, room in @rooms {
-      room.whole_cost(versions[i]) <= room.limit
-        and not @damage.has(room.lesson, room.next, versions[i])
-    }
-}
-
-spec fn whole_costs(rooms: [Room], versions: [Size]) -> [Int] {
-  claim result.size == rooms.size
-  claim every i, room in rooms { result[i] == room.whole_cost(versions.get(i) else 0) }
-
-  range_list(0, rooms.size).map(i => rooms[i].whole_cost(versions.get(i) else 0))
-}
-
-fn Roster.grant_segments(edit self, edit replies: Replies) {
-  proved require @has_space_for_basics() and replies.extra_allowed == 0
-
-  claim @rooms.size == old @rooms.size
-  claim every i, room in old @rooms { @rooms[i].has_moved_on_from(room) }
-  claim @was_granted_fairly(old self, replies)
-  claim replies.extra_allowed * line_size <= @spare()
-
-  is_behind = @is_behind()
-  versions = if is_behind { @versions_without_upgrades() } else { @fairest_versions() }
-  prove is_behind or @is_unharmed_by_loans(versions) by { loans_do_no_harm(self, versions) }
-  @grant_due(versions)
-  if not is_behind {
-    replies.set_aside_extra_lines(@spare())
-    @lend_spare(for_lists: replies.extra_allowed * line_size)
-  }
-
-  prove @has_served(old self, versions)
-}
-
-fn Roster.is_behind(self) -> Bool {
-  claim result == @has_late_room()
-
-  prove every room in @rooms { (room.lacking > 0) == room.is_late() } by {
-    lacking_means_late(room)
-  }
-
-  @rooms.any(room => room.lacking > 0)
-}
-
-// Whether each room could be granted its entry in `versions`, within this interval's budget and
-// its own limit.
-spec fn Roster.can_carry(self, versions: [Size]) -> Bool {
-  versions.size == @rooms.size
-    and (every i, room in @rooms { room.may_take(versions[i], @damage) })
-    and @rooms.sum(room => room.unconfirmed) + costs(@rooms, versions).sum() <= @capacity
-}
-
-// What each room's entry in `versions` would cost.
-spec fn costs(rooms: [Room], versions: [Size]) -> [Int] {
-  claim result.size == rooms.size
-  claim every i, room in rooms { result[i] == room.cost(0, versions.get(i) else 0) }
-
-  range_list(0, rooms.size).map(i => rooms[i].cost(0, versions.get(i) else 0))
-}
-
-spec fn Roster.all_reach(self, versions: [Size], score: Int) -> Bool {
-  versions.size == @rooms.size and every i, room in @rooms { room.reaches(versions[i], score) }
-}
-
-fn Roster.versions_without_upgrades(self) -> List<Size> {
-  proved require @has_space_for_basics()
-
-  claim @can_carry(result)
-  claim every i, room in @rooms { result[i] == 0 or room.cost(0, result[i]) == line_size }
-
-  versions = @rooms.map(room => room.version_without_upgrade(@damage))
-  proof sums_le(costs(@rooms, versions), @rooms, cost => cost, room => room.basic_cost(0))
-  versions
-}
-
-fn Roster.fairest_versions(self) -> List<Size> {
-  proved require @has_space_for_basics()
-
-  claim @can_carry(result) and @has_best_worst_picture(result) and @withholds_nothing(result)
-
-  var choices = @rooms.map(room => room.choice(0, room.headroom(), @damage))
-  proof sums_le(choices, @rooms, choice => choice.offer().cost, room => room.basic_cost(0))
-  _left = share.raise_lowest(edit choices, @spare())
-  versions = choices.map(choice => choice.offer().version)
-  prove every i, room in @rooms {
-    room.is_offered(choices[i].offers, 0, room.headroom(), @damage)
-      and versions[i] == choices[i].offer().version
-  }
-
-  prove every i, room in @rooms { room.may_take(versions[i], @damage) }
-  proof sums_le(costs(@rooms, versions), choices, cost => cost, choice => choice.offer().cost)
-  proof sums_le(choices, costs(@rooms, versions), choice => choice.offer().cost, cost => cost)
-  prove @can_carry(versions)
-  prove every i, room in @rooms { room.cannot_improve(versions[i], _left, @damage) } by {
-    step_is_cheapest_upgrade(room, choices[i], _left, @damage)
-  }
-
-  prove every rival: List<Size> {
-    every score: Score {
-      if @can_carry(rival) and @all_reach(rival, score) { @all_reach(versions, score) }
-    }
-  } by {
-    rival_sets_price(@rooms, choices, rival, score, @damage)
-    prove every choice in choices { choice.at >= share.rung(choice.offers, score) }
-    prove every i, room in @rooms { room.reaches(versions[i], score) } by {
-      rung_reaches(room, choices[i], rival[i], score, @damage)
-    }
-  }
-
-  versions
-}
-
-fn Roster.grant_due(edit self, versions: [Size]) {
-  proved require @can_carry(versions)
-
-  claim @rooms.size == old @rooms.size and @spare() == (old self).left_by(versions)
-  claim every i, room in @rooms { room.was_granted_due(old @rooms[i], versions[i]) }
-
-  for index in 0..@rooms.size {
-    invariant @rooms.size == old @rooms.size
-    invariant every i in 0..index { @rooms[i].was_granted_due(old @rooms[i], versions[i]) }
-    invariant every i in index..@rooms.size { identical(@rooms[i], old @rooms[i]) }
-    invariant @rooms.sum(room => room.unconfirmed)
-      == (old @rooms).sum(room => room.unconfirmed) + costs(old @rooms, versions)[..index].sum()
-
-    @rooms[index].grant_due(versions[index])
-  }
-
-  prove every ahead: Size { basic_total(@rooms, ahead) <= @capacity } by {
-    spec later: Size = min(ahead, max_segments) + 1
-    sums_le(@rooms, old @rooms, room => room.basic_cost(ahead), room => room.basic_cost(later))
-    prove basic_total(old @rooms, later) <= @capacity
-  }
-}
-
-fn Roster.lend_spare(edit self, for_lists: Size) {
-  proved require for_lists <= @spare()
-
-  claim for_lists <= @spare()
-
-  // **Loans.** They come after what's due, and leave it as it was.
-  claim @rooms.size == old @rooms.size
-  claim every i, room in @rooms { room.was_only_lent(old @rooms[i]) }
-
-  for loan in lend.propose_loans(@rooms, @spare() - for_lists, @capacity, @damage) {
-    @lend(loan, for_lists)
-  }
-}
-
-// Grants as much of a loan as the link and the room's limit have space for.
-fn Roster.lend(edit self, loan: Loan, for_lists: Size) {
-  proved require for_lists <= @spare()
-
-  claim for_lists <= @spare()
-  claim @rooms.size == old @rooms.size
-  claim every i, room in @rooms { room.was_only_lent(old @rooms[i]) }
-
-  spare = @spare() - for_lists
-  edit room = @rooms.get(loan.room) else panic("a loan is for a room that's playing")
-  length = min(loan.length, plan.lendable(min(spare, room.headroom())))
-  if length > 0 { room.grant_ahead(loan.ahead, loan.version, length) }
-}
-
-proof fn step_is_cheapest_upgrade(room: Room, choice: Choice, left: Int, damage: Damage) {
-  require room.is_offered(choice.offers, 0, room.headroom(), damage)
-  require if choice.step_cost() is some(cost) { cost > left }
-
-  claim room.cannot_improve(choice.offer().version, left, damage)
-}
-
-proof fn rung_reaches(room: Room, choice: Choice, rival: Size, score: Int, damage: Damage) {
-  require room.is_offered(choice.offers, 0, room.headroom(), damage) and room.reaches(rival, score)
-  require room.may_take(rival, damage)
-
-  claim share.price(choice, score) <= room.cost(0, rival)
-  claim if choice.at >= share.rung(choice.offers, score) {
-    room.reaches(choice.offer().version, score)
-  }
-}
-
-proof fn rival_sets_price(
-  rooms: [Room],
-  choices: [Choice],
-  rival: [Size],
-  score: Int,
-  damage: Damage,
-) {
-  require choices.size == rooms.size and rival.size == rooms.size
-  require every i, room in rooms {
-    room.is_offered(choices[i].offers, 0, room.headroom(), damage)
-      and room.reaches(rival[i], score)
-      and room.may_take(rival[i], damage)
-  }
-
-  claim choices.sum(choice => share.price(choice, score)) <= costs(rooms, rival).sum()
-
-  prove every i, room in rooms { share.price(choices[i], score) <= room.cost(0, rival[i]) }
-}
-
-proof fn loans_do_no_harm(roster: Roster, versions: [Size]) {
-  claim if roster.has_best_worst_picture(versions) { roster.is_unharmed_by_loans(versions) }
-
-  prove every rival: List<Size> {
-    every score: Score {
-      if (every room in roster.rooms { room.unconfirmed == 0 })
-          and roster.can_carry_whole(rival)
-          and roster.all_reach(rival, score) {
-        roster.can_carry(rival)
-      }
-    }
-  }
 }
