@@ -1,5 +1,8 @@
 // The link that all rooms share. It admits classes, and divides each interval's budget among them.
 // Nothing here waits or uses a port.
+//
+// This file has the link's state, the rules that it always keeps, and the start of an interval.
+// Each other job has a part in link/.
 must only panic explicitly
 
 part link/admission
@@ -93,7 +96,45 @@ spec fn Link.has_same_rooms_but(self, before: Link, id: RoomId) -> Bool {
   }
 }
 
-// These only pass on what a connection asks of `Replies`.
+// ## Intervals
+
+// Grants each room the segment that's due, and divides what's left between lists and loans.
+pub fn Link.begin_interval(edit self) {
+  // Once it has started, a room that keeps up is granted its next segment, whatever the others do.
+  claim every room in old @roster.rooms {
+    not room.keeps_up() or any later in @roster.rooms { later.has_moved_on_from(room) }
+  }
+
+  // **Nobody goes without need,** and a class that has started never goes for the sake of a new
+  // one, or of one that's waiting to go on.
+  claim every room in old @roster.rooms {
+    if (old @roster).has_space_for(room) {
+      any later in @roster.rooms { later.follows(room) }
+    }
+  }
+
+  // `start` is the roster after any rooms have been cut off, and before anything is granted.
+  claim any start: Roster {
+    start.is_what_remains_of(old @roster)
+      and start.has_let_go_on(old @roster)
+      and @roster.was_granted_fairly(start, @replies)
+  }
+
+  // Each playing class is about to move on a segment, which puts every total out of date.
+  @totals.clear()
+  @replies.begin_interval()
+  @roster.make_space()
+  @roster.grant_segments(edit @replies)
+}
+
+// Whether the next interval could begin without cutting off a room to make space.
+pub fn Link.has_space_for_started(self) -> Bool {
+  claim result == (need(@roster.rooms, counts_asking: false) <= @roster.capacity)
+
+  @roster.has_space_for_started()
+}
+
+// ## Refusals and lists, which replies.stet decides
 
 pub fn Link.has_space_for_refusal(self) -> Bool { @replies.has_space_for_refusal() }
 
@@ -138,40 +179,4 @@ pub fn Link.end_list_line(edit self, id: ListId) {
 
 spec fn Link.has_only_replied(self, before: Link) -> Bool {
   identical(self, Link { ..before, replies: @replies })
-}
-
-// Grants each room the segment that's due, and divides what's left between lists and loans.
-pub fn Link.begin_interval(edit self) {
-  // Once it has started, a room that keeps up is granted its next segment, whatever the others do.
-  claim every room in old @roster.rooms {
-    not room.keeps_up() or any later in @roster.rooms { later.has_moved_on_from(room) }
-  }
-
-  // **Nobody goes without need,** and a class that has started never goes for the sake of a new
-  // one, or of one that's waiting to go on.
-  claim every room in old @roster.rooms {
-    if (old @roster).has_space_for(room) {
-      any later in @roster.rooms { later.follows(room) }
-    }
-  }
-
-  // `start` is the roster after any rooms have been cut off, and before anything is granted.
-  claim any start: Roster {
-    start.is_what_remains_of(old @roster)
-      and start.has_let_go_on(old @roster)
-      and @roster.was_granted_fairly(start, @replies)
-  }
-
-  // The totals count from the next interval, and that's about to be another.
-  @totals.clear()
-  @replies.begin_interval()
-  @roster.make_space()
-  @roster.grant_segments(edit @replies)
-}
-
-// Whether the next interval could begin without cutting off a room to make space.
-pub fn Link.has_space_for_started(self) -> Bool {
-  claim result == (need(@roster.rooms, counts_asking: false) <= @roster.capacity)
-
-  @roster.has_space_for_started()
 }
