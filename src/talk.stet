@@ -1,4 +1,5 @@
-// Handles one connection, which is one class or one request for the list.
+// Handles one connection, which is one class or one request for the list. This file sorts out the
+// first line, and each kind of answer has a part in talk/.
 import net
 import tasks
 import server/listener
@@ -6,7 +7,7 @@ import ./blocks { Part }
 import ./lesson { Lesson, max_version_size }
 import ./library { Library }
 import ./pace { SharedLink, interval_began, lists_moved, space_freed }
-import ./protocol { Control, Piece, Refusal, line_size }
+import ./protocol { Control, Piece, Refusal, Request, line_size }
 import ./replies { ListId }
 import ./room { RoomId }
 
@@ -73,35 +74,59 @@ pub fn handle_connection(edit connection: listener.Connection, library: Library)
   if protocol.parse_control(line) is not none { return net.reset(connection.socket) }
   if protocol.is_list_request(line) { return send_list(edit connection, library) }
   request = protocol.parse_request(line) else return refuse_request(edit connection, :bad_request)
-  lesson =
-    library.find(request.lesson_name) else return refuse_request(edit connection, :no_such_lesson)
-  if request.first_segment >= lesson.segments.size {
-    return refuse_request(edit connection, :no_such_segment)
+  lesson = requested_lesson(library, request) catch refusal {
+    return refuse_request(edit connection, refusal)
   }
 
-  if lesson.basic_sizes[request.first_segment..].any(
-    size => line_size + Int(size) > request.limit
-  ) {
-    return refuse_request(edit connection, :too_slow)
+  seat = take_seat(edit connection, lesson, request) else return
+  play(edit connection, library, lesson.value, seat)
+}
+
+// Fails if the request couldn't be met however much space the link had.
+fn requested_lesson(library: Library, request: Request) -> Frozen<Lesson> {
+  lesson = library.find(request.lesson_name) else fail Refusal.no_such_lesson
+  if request.first_segment >= lesson.segments.size { fail Refusal.no_such_segment }
+  basic_sizes = lesson.basic_sizes[request.first_segment..]
+  if basic_sizes.any(size => line_size + Int(size) > request.limit) { fail Refusal.too_slow }
+  lesson
+}
+
+// Waits for the class's first interval. Returns none if it's refused, which the room is told, or if
+// the room sends a bad line before then.
+fn take_seat(
+  edit connection: listener.Connection,
+  lesson: Frozen<Lesson>,
+  request: Request,
+) -> Seat? {
+  id = SharedLink.admit(lesson, request.first_segment, request.limit) else {
+    refuse_request(edit connection, :link_full)
+    return none
   }
 
-  id = SharedLink.admit(lesson, request.first_segment, request.limit)
-    else return refuse_request(edit connection, :link_full)
   seat = Seat { id, socket: connection.socket }
 
   // The link has the last word when the next interval begins, and knows what's still on its way.
-  if not read_lines(edit connection, id, () => not SharedLink.is_waiting_to_start(id)) { return }
-  if not SharedLink.has_class(id) {
-    seat.cancel_cleanup()  // It has no share to give back, and a reset would lose the refusal.
-    return refuse_request(edit connection, :link_full)
+  if not read_lines(edit connection, id, () => not SharedLink.is_waiting_to_start(id)) {
+    return none
   }
 
+  if not SharedLink.has_class(id) {
+    seat.cancel_cleanup()  // It has no share to give back, and a reset would lose the refusal.
+    refuse_request(edit connection, :link_full)
+    return none
+  }
+
+  seat
+}
+
+// Returns when the class is complete or cut off, or its room breaks the protocol.
+fn play(edit connection: listener.Connection, library: Library, lesson: Lesson, seat: Seat) {
   // Receipts are read while a write waits, so that the link knows what's still on its way.
   _ = tasks.cancel_when(
-    () => read_lines(edit connection, id, () => SharedLink.is_complete(id)),
+    () => read_lines(edit connection, seat.id, () => SharedLink.is_complete(seat.id)),
     () => tasks.cancel_when(
-      () => send_pieces(seat.socket, library, lesson.value, id),
-      () => wait_until_cut_off(lesson.name, id),
+      () => send_pieces(seat.socket, library, lesson, seat.id),
+      () => wait_until_cut_off(lesson.name, seat.id),
     ),
   )
 }
