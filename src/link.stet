@@ -147,14 +147,14 @@ pub fn Link.charge_refusal(edit self) -> Bool {
 }
 
 pub fn Link.open_list(edit self, lines: Size) -> ListId? {
-  claim @has_only_replied(old self)
+  claim @has_only_replied(old self) and @replies.has_same_counts(old @replies)
   claim (result is not none) == (old @replies).has_space_for_list()
 
   @replies.open_list(lines)
 }
 
 pub fn Link.close_list(edit self, id: ListId) {
-  claim @has_only_replied(old self)
+  claim @has_only_replied(old self) and @replies.has_same_counts(old @replies)
 
   @replies.close_list(id)
 }
@@ -164,15 +164,16 @@ pub fn Link.has_space_for_list_line(self, id: ListId) -> Bool {
 }
 
 pub fn Link.charge_list_line(edit self, id: ListId) -> Bool {
-  claim @has_only_replied(old self)
+  claim @has_only_replied(old self) and @replies.refusals == old @replies.refusals
   claim result == (old self).has_space_for_list_line(id)
+  claim if not result { identical(self, old self) }
   claim @replies.list_lines() == (old @replies).list_lines() + if result { 1 } else { 0 }
 
   @replies.charge_list_line(id)
 }
 
 pub fn Link.end_list_line(edit self, id: ListId) {
-  claim @has_only_replied(old self)
+  claim @has_only_replied(old self) and @replies.has_same_counts(old @replies)
 
   @replies.end_list_line(id)
 }

@@ -138,7 +138,7 @@ pub fn Replies.close_list(edit self, id: ListId) {
 }
 
 // Whether nothing has changed since `before` but which lists are open, and how far they've got.
-spec fn Replies.has_same_counts(self, before: Replies) -> Bool {
+pub spec fn Replies.has_same_counts(self, before: Replies) -> Bool {
   identical(self, Replies { ..before, lists: @lists, next_id: @next_id })
 }
 
