@@ -105,7 +105,7 @@ pub fn check_file(path: Path, version: Version) {
 
 // Returns `length` bytes of a version's file, from `offset` on, or fails if it isn't sound.
 pub fn read_checked(path: Path, version: Version, offset: Size, length: Size) -> List<Part> {
-  proved require offset + length <= version.bytes
+  require offset + length <= version.bytes
 
   claim if succeeds { are_checked(result, version, offset, length) }
 
@@ -129,7 +129,7 @@ fn read_small_file(path: Path, version: Version) -> Block {
 }
 
 fn read_blocks(file: io.File, version: Version, offset: Size, end: Size) -> List<Part> {
-  proved require offset <= end <= version.bytes
+  require offset <= end <= version.bytes
 
   claim if succeeds { are_checked(result, version, offset, end - offset) }
 
