@@ -17,7 +17,7 @@ Rules 4 and 5 are about what's granted. If an upgrade then turns out to be damag
 
 ### Dividing an interval
 - Between equal scores, the class that was admitted first is raised first. If the lowest score's next version doesn't fit, the next lowest is tried.
-- An interval that begins with a late room has no upgrades or loans, though a better version that a room has already been lent in full is still shown. An unconfirmed loan doesn't make a room late.
+- Even while a room is late, an upgrade that has already been lent in full is still shown.
 - Pieces are sent side by side, once they're granted. So one room can have all of its upgrade while another's segment is still arriving, and an earlier loan is still sent while a room is late.
 - A room's basic version is granted even when it's behind, and so may pass its limit. So may the line that shows a version which has all been lent.
 - Bytes are lent only toward a version that its own interval couldn't carry, on the link or within the room's limit, and that the intervals until then are expected to complete. The scene that would look worst is provided for first, even if it then takes the bytes that would have upgraded a better one in its own interval. Of those that are provided for, the soonest is sent first, and then the worst, but not with bytes that a room with a limit needs now.
@@ -32,7 +32,8 @@ Rules 4 and 5 are about what's granted. If an upgrade then turns out to be damag
 
 ### Starting and going on
 - Admission counts whole basic versions and their lines, with no credit for bytes that were lent. If unconfirmed bytes leave too little for the new classes when their first interval begins, the newest is refused first.
-- A held place keeps out only the classes that ask while it's held. Pausing is never refused, so the places may add up to more than the link.
+- A new class has to fit beside all the held places, in every interval of its lesson. A place keeps out only the classes that ask while it's held. Pausing is never refused, so the places may add up to more than the link.
+- A waiting class goes on when its basic versions fit to the end beside those of the classes that are playing or admitted, and its first fits beside the unconfirmed bytes and the playing classes' basic versions.
 - Waiting classes are tried after any cut-offs and before new classes are settled, in the order that they began to wait. One that doesn't fit doesn't hold up the next. A further `RESUME`, with a segment or without, keeps its turn, and a `PAUSE` loses it. A new class counts as admitted then, even if it's refused as that same interval begins.
 - A paused or waiting class's fourth interval in a row with bytes unconfirmed resets it even if it could have gone on just then. Only an interval that ends with it playing, or with everything confirmed, restarts that count.
 
@@ -48,14 +49,5 @@ Rules 4 and 5 are about what's granted. If an upgrade then turns out to be damag
 ### Damage
 - Damage anywhere in a file is found when any of it is next sent. The exception is damage to a file of over 256 KiB that leaves its size and times as they were, as a failing disk's might. That's found when the bad block is read, and the sound blocks are sent until then.
 - An upgrade is withdrawn by its lesson, segment and number, so segments that share a file each find it damaged in turn. A basic version is never withdrawn, so it plays again once its file is mended.
-- The bytes that a dropped or replaced piece leaves aren't granted again in that interval.
+- Loans are planned to leave a due piece at least as large as the basic version, so that the basic version can replace it in the same interval. The bytes that a dropped or replaced piece leaves aren't granted again in that interval.
 - A room that's told `DAMAGED` and doesn't hang up is treated as a late one, until it's cut off.
-
-### What a client's or a lesson's author has to know
-- A room is cut off at once if it sends anything but a receipt, `PAUSE` or `RESUME`, or confirms more than it can have been sent.
-- `PAUSE` or `RESUME` in place of `PLAY` resets the connection. Any other bad first line is `REFUSED bad_request`. Any lines that a room sends after `LIST` are ignored.
-- A class that resumes with nothing left is closed as soon as everything is confirmed, without waiting for an interval.
-- Versions are numbered from 0 by size. One that's no better than a smaller one is ignored.
-- Lessons are read at startup. One that's broken, or has a space in its name, is logged and left out. If none is left, the server exits with 1.
-- A version's file has to be inside its lesson's folder, by a path without `..`. A link may not lead out of that folder, nor a lesson's link out of `--lessons`.
-- Nothing is saved. Stopping the server ends every class.
