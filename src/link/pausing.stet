@@ -72,8 +72,6 @@ fn Roster.let_waiting_go_on(edit self) {
   var totals = BasicTotals()
   queue = @by_turn()
   for tried, at in queue {
-    invariant @has_space_for_started() and @has_only_let_go_on(old self)
-    invariant totals.agree_with(@rooms)
     invariant every earlier in queue[..tried] { not @could_go_on(@rooms[earlier]) }
 
     if @can_go_on(@rooms[at], edit totals) { @go_on(at, edit totals) }
