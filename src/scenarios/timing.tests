@@ -37,6 +37,7 @@ fn use_up_waiting() {
 }
 
 test "however the server is held up, a receipt that reaches it in time counts" {
+  set_time_limit(120s)
   with_server(() => {
     use_up_waiting()
     expect tasks
